@@ -1,0 +1,143 @@
+// Finds a chart's axes, whether they're drawn as an L, a cross or a box.
+import ./grid { Grid, moved }
+import ./marks { Step, east, south }
+import ./remarks { Point }
+
+// The edges of a chart, and its lines: the axes, and any borders and dividers.
+pub data Frame {
+  top: Int,
+  bottom: Int,
+  left: Int,
+  right: Int,
+  rows: List<Int>,     // the rows that have a horizontal line
+  columns: List<Int>,  // the columns that have a vertical one
+  arrows: List<Step>,  // the ways that their arrowheads point
+}
+
+// Names often run past the end of an axis, so the left and right are open unless a line closes
+// them.
+pub fn Frame.contains(self, at: Point) -> Bool {
+  if not @top <= at.row <= @bottom { return false }
+  if @left <= at.column <= @right { return true }
+  edge = if at.column < @left { @left } else { @right }
+  not @columns.has(edge) and not @rows.has(at.row)
+}
+
+// All the strokes of one row or column that run along it. Names and markers may interrupt them.
+data Line { way: Step, first: Point, last: Point, strokes: Int }
+
+fn Line.length(self) -> Int {
+  (@last.row - @first.row) + (@last.column - @first.column) + 1
+}
+
+// Keyed by row if `way` is east, and otherwise by column.
+fn lines_along(grid: Grid, way: Step) -> Map<Int, Line> {
+  var lines = Map<Int, Line>()
+  for at in grid.points_where(mark => mark.runs(way) or mark is :joint) {
+    key = if way == east { at.row } else { at.column }
+    edit line = lines.get_or_insert(key, Line { way, first: at, last: at, strokes: 0 })
+    line.last = at
+    if grid.mark(at) is not :joint { line.strokes += 1 }
+  }
+
+  lines.retain((_, line) => line.strokes >= 2)
+  lines
+}
+
+// A line that ends at a marker is more likely a leader line than an axis.
+fn Line.ends_at_marker(self, grid: Grid) -> Bool {
+  grid.mark(moved(@first, @way, -1)) is :marker or grid.mark(moved(@last, @way)) is :marker
+}
+
+// The axes are the two lines that meet and span the largest area.
+fn find_axes(grid: Grid, rows: Map<Int, Line>, columns: Map<Int, Line>) -> (Line, Line)? {
+  var axes: (Line, Line)? = none, largest_area = 0
+  for row, across in rows {
+    for column in across.first.column - 1..=across.last.column + 1 {
+      upright = columns.get(column) else continue
+      area = across.length() * upright.length()
+      if area <= largest_area or not upright.first.row - 1 <= row <= upright.last.row + 1 {
+        continue
+      }
+
+      may_be_leader = across.ends_at_marker(grid) or upright.ends_at_marker(grid)
+      if may_be_leader and grid.mark(Point { row, column }) is not :joint | :marker { continue }
+      axes = (across, upright)
+      largest_area = area
+    }
+  }
+
+  axes
+}
+
+// How far a line may stop short of an edge, or stick out past it. Cells are twice as tall as wide.
+const row_slack = 1
+const column_slack = 2
+
+// Whether a line other than the axes crosses the whole chart, as a border or a divider does.
+fn Frame.is_crossed_by(self, line: Line, grid: Grid) -> Bool {
+  (place, low_edge, high_edge) = if line.way == east {
+    (line.first.row, @top, @bottom)
+  } else {
+    (line.first.column, @left, @right)
+  }
+
+  // An arrow under the chart, as in "easy ------> hard", can be as long as an axis, and so can a
+  // leader line inside it.
+  overhang = if line.way == east { 0 } else { column_slack }
+  if not low_edge <= place <= high_edge + overhang { return false }
+  if low_edge < place < high_edge and line.ends_at_marker(grid) { return false }
+
+  (shortfall, slack) = if line.way == east {
+    (max(line.first.column - @left, @right - line.last.column), column_slack)
+  } else {
+    (max(line.first.row - @top, @bottom - line.last.row), row_slack)
+  }
+
+  has_arrowhead = [line.first, line.last].any(end => grid.mark(end) is :arrowhead(_))
+  shortfall <= (if has_arrowhead { 0 } else { slack }) and line.strokes * 3 >= line.length()
+}
+
+fn Frame.claim_line(edit self, line: Line, edit grid: Grid) {
+  if line.way == east { @rows.push(line.first.row) } else { @columns.push(line.first.column) }
+  for distance in 0..line.length() {
+    at = moved(line.first, line.way, distance)
+    mark = grid.mark(at)
+    if mark is :arrowhead(way) { @arrows.push_unique(way) }
+    if mark.is_line() { grid.set_mark(at, :frame) }
+  }
+}
+
+// Moves an edge onto a line that's within `slack` of it.
+fn snapped(edge: Int, lines: [Int], slack: Int) -> Int {
+  lines.first_where(line => (line - edge).abs() <= slack) else edge
+}
+
+// Marks the frame's cells in the grid, so that the lines that remain are leader lines. Returns none
+// if there are no axes.
+pub fn find(edit grid: Grid) -> Frame? {
+  (rows, columns) = (lines_along(grid, east), lines_along(grid, south))
+  (across, upright) = try find_axes(grid, rows, columns)
+  var frame = Frame {
+    top: min(upright.first.row, across.first.row),
+    bottom: max(upright.last.row, across.first.row),
+    left: min(across.first.column, upright.first.column),
+    right: max(across.last.column, upright.first.column),
+    rows: [],
+    columns: [],
+    arrows: [],
+  }
+
+  lines = (rows.values() + columns.values()).filter(line => {
+    line == across or line == upright or frame.is_crossed_by(line, grid)
+  })
+
+  for line in lines { frame.claim_line(line, edit grid) }
+
+  Frame {
+    ..frame,
+    bottom: snapped(frame.bottom, frame.rows, row_slack),
+    left: snapped(frame.left, frame.columns, column_slack),
+    right: snapped(frame.right, frame.columns, column_slack),
+  }
+}
