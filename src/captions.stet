@@ -1,0 +1,104 @@
+// Understands the words that label an axis, such as "easy", "high benefit" or "Effort (weeks)".
+import unicode
+import ./votes { Scale }
+
+pub type Degree = low | high
+
+pub fn Degree.opposite(self) -> Degree {
+  if self is :low { :high } else { :low }
+}
+
+type Word =
+  | names(Scale)
+  | names_ease  // effort, counted backward
+  | degree(Degree)
+  | rates(Scale, Degree)
+  | number(F64)
+  | filler
+
+fn meaning(word: Str) -> Word? {
+  if word.bytes.any(b => b.is_digit()) { return :number(try word.to_float()) }
+  match word {
+    "effort" | "cost" | "work" | "difficulty" | "complexity" => :names(:effort)
+    "benefit" | "benefits" | "value" | "impact" | "payoff" | "gain" => :names(:benefit)
+    "ease" | "feasibility" => :names_ease
+    "low" | "lo" | "lower" | "lowest" | "less" | "least" | "min" => :degree(:low)
+    "small" | "little" | "no" | "none" => :degree(:low)
+    "high" | "hi" | "higher" | "highest" | "more" | "most" | "max" => :degree(:high)
+    "big" | "large" | "huge" | "lots" | "lot" | "much" => :degree(:high)
+    "easy" | "easier" | "easiest" | "cheap" | "cheaper" => :rates(:effort, :low)
+    "simple" | "quick" | "trivial" => :rates(:effort, :low)
+    "hard" | "harder" | "hardest" | "difficult" | "complex" => :rates(:effort, :high)
+    "costly" | "expensive" => :rates(:effort, :high)
+    "worse" | "worst" | "useless" => :rates(:benefit, :low)
+    "better" | "best" | "useful" | "valuable" => :rates(:benefit, :high)
+    "medium" | "med" | "mid" | "very" | "a" | "of" | "to" | "in" | "axis" => :filler
+    "business" | "customer" | "user" | "dev" | "engineering" | "implementation" => :filler
+    "hours" | "days" | "weeks" | "months" | "points" => :filler
+    else => none
+  }
+}
+
+// What a label says. It has two or more degrees or numbers if it reads "low to high" or "1 2 3".
+pub data Caption {
+  scales: List<Scale> = [],
+  is_ease: Bool = false,
+  degrees: List<Degree> = [],
+  numbers: List<F64> = [],
+}
+
+const separators = ascii_set(" -/(),:[]<>%")
+
+// Returns none unless all of the text is made of the words above.
+pub fn parse(text: Str) -> Caption? {
+  plain = unicode.lower(text).replace("→", " ")
+  words = plain.split_in(separators).filter(word => not word.is_empty())
+  var caption = Caption {}
+  for word in words {
+    match try meaning(word) {
+      :names(scale) => caption.scales.push_unique(scale)
+      :names_ease => {
+        caption.scales.push_unique(:effort)
+        caption.is_ease = true
+      }
+      :degree(degree) => caption.degrees.push(degree)
+      :rates(scale, degree) => {
+        caption.scales.push_unique(scale)
+        caption.degrees.push(degree)
+      }
+      :number(number) => caption.numbers.push(number)
+      :filler => {}
+    }
+  }
+
+  // In "less useful" or "more difficult", the first word says how much of the second there is.
+  if words.size == 2
+      and meaning(words[1]) is some(:rates(_, rated))
+      and meaning(words[0]) is some(:degree(amount)) {
+    caption.degrees = [if amount is :high { rated } else { rated.opposite() }]
+  }
+
+  if words.is_empty() { none } else { caption }
+}
+
+const quadrant_titles = [
+  "quick win", "easy win", "big bet", "major project", "fill in", "money pit", "time sink",
+  "thankless task",
+]
+
+// Whether the text names a quarter of the chart, as "Quick wins" or "low effort, high value" does.
+pub fn is_quadrant_title(text: Str) -> Bool {
+  quadrant_titles.has(unicode.lower(text).replace("-", " ").trim_chars(separators).trim_suffix("s"))
+    or (parse(text) is some(caption) and caption.scales.size > 1)
+}
+
+expect parse("High business value") == Caption { scales: [:benefit], degrees: [:high] }
+expect parse("easy -> hard") == Caption { scales: [:effort], degrees: [:low, :high] }
+expect parse("less useful") == Caption { scales: [:benefit], degrees: [:low] }
+expect parse("more easy") == Caption { scales: [:effort], degrees: [:low] }
+expect parse("Effort (weeks)") == Caption { scales: [:effort] }
+expect parse("10 5 0.5") == Caption { numbers: [10.0, 5.0, 0.5] }
+expect parse("Low power mode") is none
+expect parse("2FA") is none
+expect is_quadrant_title("(Fill-ins)") and is_quadrant_title("low effort, high value")
+expect not is_quadrant_title("low effort")
