@@ -1,0 +1,150 @@
+// Works out which axis a label is for, and which end of it, from where the label stands.
+import unicode
+import ./captions { Caption, Degree }
+import ./frames { Frame }
+import ./grid { Grid, Phrase, moved }
+import ./marks { Step, east, north, south, west }
+import ./remarks { Point }
+import ./votes { Scale }
+
+pub type Axis = horizontal | vertical
+
+pub fn Axis.ends(self) -> [Step; 2] {
+  if self is :horizontal { [west, east] } else { [north, south] }
+}
+
+// An end is named by the way to it from the middle. A title is for the whole axis, and has none.
+pub data Place { axis: Axis, end: Step? }
+
+// A label in a corner can be read for either axis, so it has two places. The likelier is first.
+pub data Clue { phrase: Phrase, caption: Caption, degree: Degree?, places: List<Place> }
+
+// How many columns from a vertical line its labels can be.
+const reach = 4
+
+// Which third of `low..=high` the middle of `first..=last` is in. The middle third is no end.
+fn end_near(axis: Axis, first: Int, last: Int, low: Int, high: Int) -> Step? {
+  if 3 * (first + last) < 2 * (2 * low + high) { return axis.ends()[0] }
+  if 3 * (first + last) > 2 * (low + 2 * high) { axis.ends()[1] } else { none }
+}
+
+fn places_beside(frame: Frame, phrase: Phrase, has_degree: Bool) -> List<Place> {
+  horizontal = Place {
+    axis: :horizontal,
+    end: end_near(:horizontal, phrase.first, phrase.last, frame.left, frame.right),
+  }
+
+  vertical = Place {
+    axis: :vertical,
+    end: end_near(:vertical, phrase.row, phrase.row, frame.top, frame.bottom),
+  }
+
+  is_near_column =
+    frame.columns.any(column => phrase.first - reach <= column <= phrase.last + reach)
+
+  // As in a cross, "high" may stand over the middle of a box, and "easy" beside its middle.
+  if not frame.top <= phrase.row <= frame.bottom {
+    edge = if phrase.row < frame.top { frame.top } else { frame.bottom }
+    if not frame.rows.has(edge) { return [vertical] }
+    if is_near_column or (has_degree and horizontal.end is none) { return [horizontal, vertical] }
+    return [horizontal]
+  }
+
+  is_left = phrase.last < frame.left and frame.columns.has(frame.left)
+  if is_left or (phrase.first > frame.right and frame.columns.has(frame.right)) {
+    is_on_row = frame.rows.has(phrase.row)
+    if is_on_row or (has_degree and vertical.end is none) { return [vertical, horizontal] }
+    return [vertical]
+  }
+
+  var places = List<Place>()
+  if frame.rows.any(row => (row - phrase.row).abs() <= 1) { places.push(horizontal) }
+  if is_near_column { places.push(vertical) }
+  places
+}
+
+// The arrowheads of a line that leaves a label at `start`, unless it leads to another label.
+fn arrowheads_from(grid: Grid, start: Point, way: Step) -> List<Step> {
+  gap = if way.down == 0 { 1 } else { 0 }
+  var at = if grid.mark(start) is :blank { moved(start, way, gap) } else { start }
+  var heads = List<Step>()
+  while grid.mark(at).is_line() {
+    if grid.mark(at) is :arrowhead(head) { heads.push(head) }
+    at = moved(at, way)
+  }
+
+  if grid.mark(at) is :text or grid.mark(moved(at, way, gap)) is :text { [] } else { heads }
+}
+
+// The way that a label's own arrow points, as in "<-- Effort".
+fn arrow_of(grid: Grid, phrase: Phrase) -> Step? {
+  var heads = arrowheads_from(grid, moved(phrase.start(), west), west)
+  heads += arrowheads_from(grid, Point { row: phrase.row, column: phrase.last + 1 }, east)
+  for column in phrase.first..=phrase.last {
+    for way in [north, south] {
+      heads += arrowheads_from(grid, moved(Point { row: phrase.row, column }, way), way)
+    }
+  }
+
+  head = try heads.first()
+  if heads.all(other => other == head) { head } else { none }
+}
+
+// Returns none if the phrase doesn't label an axis.
+pub fn clue(grid: Grid, frame: Frame, phrase: Phrase) -> Clue? {
+  caption = try captions.parse(phrase.text)
+  if caption.scales.size > 1 { return none }
+  var degree = caption.degrees.first()
+  var places = places_beside(frame, phrase, degree is not none)
+
+  // Inside the chart, a word such as "More" or "2027" is an idea unless it's placed as a label is.
+  if frame.contains(phrase.start()) and caption.scales.is_empty() {
+    places.retain(place => if degree is none {
+      is_divider(frame, place.axis)
+    } else {
+      place.end is not none
+    })
+  }
+
+  if places.is_empty() { return none }
+
+  if caption.degrees.last() != degree {
+    // "low to high" reads from the left, and says nothing of up and down.
+    for edit place in places {
+      place.end = if place.axis is :horizontal { west } else { none }
+    }
+  } else if arrow_of(grid, phrase) is some(way) and caption.numbers.is_empty() {
+    degree = degree else :high
+    places = [Place { axis: if way.down == 0 { :horizontal } else { :vertical }, end: way }]
+  }
+
+  Clue { phrase, caption, degree, places }
+}
+
+// Whether the axis runs through the chart, so that its labels have to be inside.
+fn is_divider(frame: Frame, axis: Axis) -> Bool {
+  match axis {
+    :horizontal => not frame.rows.has(frame.top) and not frame.rows.has(frame.bottom)
+    :vertical => not frame.columns.has(frame.left) and not frame.columns.has(frame.right)
+  }
+}
+
+// Finds the titles that are spelled down the left margin, a letter to a row, and takes their
+// letters out of the grid.
+pub fn take_spelled_titles(edit grid: Grid, frame: Frame) -> List<Phrase> {
+  letters = grid.points_where(mark => mark is :text | :marker | :arrowhead(_)).filter(at => {
+    at.column < frame.left
+      and grid.glyph(at).chars.any(c => unicode.is_letter(c))
+      and [west, east].all(way => grid.mark(moved(at, way)) is not :text)
+  })
+
+  var titles = List<Phrase>()
+  for column, points in letters.group_by(at => at.column) {
+    text = points.map(at => Text(grid.glyph(at))).join("")
+    if captions.parse(text) is not some(caption) or caption.scales.is_empty() { continue }
+    for at in points { grid.set_mark(at, :frame) }
+    titles.push(Phrase { text, row: (frame.top + frame.bottom) / 2, first: column, last: column })
+  }
+
+  titles
+}
