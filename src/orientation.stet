@@ -1,0 +1,157 @@
+// Decides which axis is effort and which is benefit, and which way each one grows. There are eight
+// possibilities, and each label rules some out.
+import ./clues { Axis, Clue, Place }
+import ./frames { Frame }
+import ./marks { Step, east, north, south, west }
+import ./remarks { Point, Remark }
+import ./votes { Scale }
+
+// The ways in which effort and benefit grow.
+pub data Orientation { effort: Step, benefit: Step }
+
+fn axis_of(way: Step) -> Axis {
+  if way.down == 0 { :horizontal } else { :vertical }
+}
+
+fn Orientation.scale_on(self, axis: Axis) -> Scale {
+  if axis_of(@effort) == axis { :effort } else { :benefit }
+}
+
+// The end where this axis's labels say "high". On an axis of ease, that's the least effort.
+fn Orientation.high_end(self, axis: Axis, counts_ease: Bool) -> Step {
+  if @scale_on(axis) is :benefit { return @benefit }
+  if counts_ease { @effort.opposite() } else { @effort }
+}
+
+fn Orientation.fits(self, clue: Clue, place: Place, counts_ease: Bool) -> Bool {
+  if clue.caption.scales.any(scale => scale != @scale_on(place.axis)) { return false }
+  degree = clue.degree else return true
+  end = place.end else return true
+
+  // "hard" means the same on an axis of effort and on one of ease, but "high" doesn't.
+  is_ease = if clue.caption.scales.is_empty() { counts_ease } else { clue.caption.is_ease }
+  (end == @high_end(place.axis, is_ease)) == (degree is :high)
+}
+
+// The possibilities that are left. There's always at least one.
+type Choices { left: List<Orientation> }
+
+fn Choices.new() -> Choices {
+  var left = List<Orientation>()
+  for across in [east, west] {
+    for upright in [north, south] {
+      left.push(Orientation { effort: across, benefit: upright })
+      left.push(Orientation { effort: upright, benefit: across })
+    }
+  }
+
+  Choices { left }
+}
+
+// Keeps the possibilities that pass the test. If none does, it keeps them all and returns false.
+fn Choices.narrow(edit self, passes: fn(Orientation) -> Bool) -> Bool {
+  if not @left.any(passes) { return false }
+  @left.retain(passes)
+  true
+}
+
+// Two opposite labels on one row are left and right of each other, wherever they stand.
+fn with_pairs_resolved(labels: [Clue]) -> List<Clue> {
+  labels.map(clue => {
+    partner = labels.first_where(other => {
+      other.phrase.row == clue.phrase.row
+        and other.caption.degrees.size == 1
+        and clue.caption.degrees == [other.caption.degrees[0].opposite()]
+        and other.places.any(place => place.axis is :horizontal)
+    }) else return clue
+
+    end = if clue.phrase.first < partner.phrase.first { west } else { east }
+    places = clue.places.map(place => if place.axis is :horizontal {
+      Place { ..place, end }
+    } else {
+      place
+    })
+
+    Clue { ..clue, places }
+  })
+}
+
+// The end of an axis that has the larger number, if it's numbered. The clues are in reading order.
+fn numbered_high_end(labels: [Clue], axis: Axis) -> Step? {
+  var ticks = labels.filter(clue => clue.caption.scales.is_empty() and clue.places[0].axis == axis)
+  if axis is :horizontal { ticks.sort_by(clue => clue.phrase.first) }
+  numbers = ticks.flat_map(clue => clue.caption.numbers)
+  (first, last) = (try numbers.first(), try numbers.last())
+  if first == last {
+    none
+  } else {
+    axis.ends()[if first > last { 0 } else { 1 }]
+  }
+}
+
+// An axis with an arrowhead at only one end grows toward it.
+fn pointed_end(frame: Frame, axis: Axis) -> Step? {
+  if frame.arrows.filter(way => axis_of(way) == axis) is [way] { way } else { none }
+}
+
+fn follow_words(edit choices: Choices, labels: [Clue], counts_ease: Bool) {
+  for clue in labels {
+    if not choices.narrow(
+      choice => clue.places.any(place => choice.fits(clue, place, counts_ease))
+    ) {
+      fail Remark {
+        at: clue.phrase.start(),
+        message: "the axis label \"{clue.phrase.text}\" contradicts the other labels",
+      }
+    }
+  }
+
+  // A label that has two places goes to the likelier one, unless the rest already account for it.
+  for clue in labels {
+    places =
+      clue.places.filter(place => place.end is not none or not clue.caption.scales.is_empty())
+    if places.any(place => choices.left.all(choice => choice.fits(clue, place, counts_ease))) {
+      continue
+    }
+
+    for place in places.sorted_by(place => clue.degree is not none and place.end is none) {
+      if choices.narrow(choice => choice.fits(clue, place, counts_ease)) { break }
+    }
+  }
+}
+
+// Words count first, then numbers, and then arrowheads. What they leave open is assumed, with a
+// warning. Fails if the words contradict each other.
+pub fn decide(frame: Frame, labels: [Clue], edit warnings: List<Remark>) -> Orientation {
+  counts_ease = labels.any(clue => clue.caption.is_ease)
+  var choices = Choices()
+  follow_words(edit choices, with_pairs_resolved(labels), counts_ease)
+
+  at = Point { row: frame.bottom, column: frame.left }
+  if Scale.all.all(scale => choices.left.any(choice => choice.scale_on(:horizontal) == scale)) {
+    _ = choices.narrow(choice => choice.scale_on(:horizontal) is :effort)
+    warnings.push(Remark { at, message: "the axes aren't named, so effort is taken to run across" })
+  }
+
+  for (axis, usual_end, words) in [
+    (Axis.horizontal, east, "to the right"),
+    (Axis.vertical, north, "upward"),
+  ] {
+    if choices.left.all(
+      choice => choice.high_end(axis, false) == choices.left[0].high_end(axis, false)
+    ) {
+      continue
+    }
+
+    shown_end = numbered_high_end(labels, axis) else pointed_end(frame, axis)
+    _ = choices.narrow(choice => choice.high_end(axis, counts_ease) == (shown_end else usual_end))
+    if shown_end is none {
+      warnings.push(Remark {
+        at,
+        message: "the {axis.name} axis has no direction, so it's taken to grow {words}",
+      })
+    }
+  }
+
+  choices.left[0]
+}

@@ -1,0 +1,90 @@
+import ./grid { Grid }
+
+fn way_name(way: Step) -> Str {
+  if way == north { return "up" }
+  if way == south { return "down" }
+  if way == west { "left" } else { "right" }
+}
+
+// The ways that effort and benefit grow, and a question mark for each warning.
+fn growth(lines: [Text]) -> Text {
+  var grid = Grid(lines, 0), warnings = List<Remark>()
+  frame = frames.find(edit grid) else panic("it has axes")
+  labels = grid.phrases().filter_map(phrase => clues.clue(grid, frame, phrase))
+  found = decide(frame, labels, edit warnings)
+  "{way_name(found.effort)} {way_name(found.benefit)}{"?".repeat(warnings.size)}"
+}
+
+// An L with labels left of its top and its bottom, and a line of text under it.
+fn l_chart(top: Str, bottom: Str, under: Str) -> Text {
+  bar = "".pad_start(13) + "|"
+  growth([
+    "{top.pad_start(12)} |",
+    bar,
+    bar,
+    bar,
+    "{bottom.pad_start(12)} +{"-".repeat(30)}",
+    "{" ".repeat(13)}{under}",
+  ])
+}
+
+test "words say which axis is which, and which way each runs" {
+  expect l_chart("high benefit", "low", "easy                       hard") == "right up"
+  expect l_chart("low benefit", "high", "hard                       easy") == "left down"
+  expect l_chart("easy", "hard", "low         value          high") == "down right"
+  expect l_chart("high", "low", "high        effort          low") == "left up"
+  expect l_chart("low", "high", "low         effort         high") == "right down"
+  expect l_chart("better", "", "hard --> easy") == "left up"
+  expect l_chart("better", "", "     Effort (high to low)") == "left up"
+  expect l_chart("better", "", "          <-- more effort") == "left up"
+  expect l_chart("better", "", "          <-- less effort") == "right up"
+  expect l_chart("better", "", "easy <----- effort -----> hard") == "right up"
+}
+
+test "ease is effort counted backward" {
+  expect l_chart("high impact", "", "low          ease          high") == "left up"
+  expect l_chart("high impact", "", "easy         ease          hard") == "right up"
+  expect l_chart("high impact", "", "             ease -->") == "left up"
+}
+
+test "numbers give a direction, but words overrule them" {
+  expect l_chart("0", "10", "9   6   3   0      effort") == "left down"
+  expect l_chart("best", "", "1 2 3 4 5                  easy") == "left up"
+}
+
+test "an arrowhead gives a direction, but words overrule it" {
+  expect growth(["<--------+", "  effort |", "         |", "         v"]) == "left down"
+  expect growth(["worse ^", "      |", "      +--------------> easy"]) == "left down"
+}
+
+test "a box may be labeled along its sides, or at their middles" {
+  (edge, side) = ("     +------------------------+", "     |                        |")
+  expect growth([
+    edge,
+    "low  |" + side[6..],
+    side,
+    "high |" + side[6..],
+    edge,
+    "     hard                  easy",
+  ]) == "left down"
+  expect growth([
+    "                hard",
+    edge,
+    side,
+    "best |" + side[6..],
+    side,
+    edge,
+    "                easy",
+  ]) == "up left"
+}
+
+test "what isn't labeled is assumed, with a warning" {
+  expect l_chart("", "", "") == "right up???"
+  expect l_chart("Effort", "", "") == "up right??"
+  expect l_chart("low value", "", "          More effort") == "right down?"
+}
+
+test "labels that contradict each other are refused" {
+  expect l_chart("better", "", "easy                       easy") fails Remark { .. }
+  expect l_chart("effort", "", "             effort") fails Remark { .. }
+}
