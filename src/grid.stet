@@ -3,7 +3,7 @@ import unicode
 import ./marks { Cell, Mark, Step }
 import ./remarks { Point, Remark }
 
-const tab_width = 8
+pub const tab_width = 8
 
 pub fn moved(point: Point, step: Step, times: Int = 1) -> Point {
   Point { row: point.row + step.down * times, column: point.column + step.right * times }

@@ -7,7 +7,9 @@ import ./remarks { Point, Remark }
 import ./votes { Scale }
 
 // The ways in which effort and benefit grow.
-pub data Orientation { effort: Step, benefit: Step }
+pub data Orientation { effort: Way, benefit: Way }
+
+pub type Way = Step where it == north or it == south or it == west or it == east
 
 fn axis_of(way: Step) -> Axis {
   if way.down == 0 { :horizontal } else { :vertical }

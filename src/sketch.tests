@@ -1,0 +1,37 @@
+// Puts labeled axes around the rows. The first column after the axis is column 0.
+fn framed(rows: Str) -> List<Text> {
+  lines: List<Text> = ["better", "|"]
+  lines + rows.lines().map(row => "|{row}") + ["|", "+{"-".repeat(44)} hard"]
+}
+
+// Each idea with its row and column in `rows`, and then each warning.
+fn ideas_in(rows: Str) -> Text {
+  found = parse(framed(rows), 0)
+  ideas = found.placements.map(placed => {
+    "{placed.name} {F64(placed.spot.down) / 2.0 - 2.0},{F64(placed.spot.right) / 2.0 - 1.0}"
+  })
+
+  (ideas + found.warnings.map(warning => warning.message)).join("; ")
+}
+
+test "a name by itself stands at its middle" {
+  expect ideas_in("Search   Dark mode\n\n   Sync") == "Search 0,2.5; Dark mode 0,13; Sync 2,4.5"
+}
+
+test "a name may run past the end of an axis" {
+  expect ideas_in("Rewrite".pad_start(60)) == "Rewrite 0,56"
+}
+
+test "the titles of quadrants aren't ideas" {
+  expect ideas_in("Quick wins     high effort, high value\n\n API") == "API 2,2"
+}
+
+test "text outside the chart is left out, with a warning" {
+  found = parse(framed("API") + ["  Not sure about Sync"], 10)
+  expect found.placements.size == 1
+  expect found.warnings.map(warning => warning.located())
+    == ["16:3: \"Not sure about Sync\" is outside the chart, and is left out"]
+}
+
+expect ideas_in("\tAPI") == "API 0,8; tabs are taken to stop every 8 columns"
+expect parse(["Search", "Export"], 3) fails Remark { at: Point { row: 3, column: 0 }, .. }
