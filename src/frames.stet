@@ -45,8 +45,15 @@ fn lines_along(grid: Grid, way: Step) -> Map<Int, Line> {
 }
 
 // A line that ends at a marker is more likely a leader line than an axis.
-fn Line.ends_at_marker(self, grid: Grid) -> Bool {
-  grid.mark(moved(@first, @way, -1)) is :marker or grid.mark(moved(@last, @way)) is :marker
+fn Line.ends_at_marker(self, grid: Grid) -> Bool { @reach(grid) != (@first, @last) }
+
+// The line's two ends, counting a marker that stands on one.
+fn Line.reach(self, grid: Grid) -> (Point, Point) {
+  (before, after) = (moved(@first, @way, -1), moved(@last, @way))
+  (
+    if grid.mark(before) is :marker { before } else { @first },
+    if grid.mark(after) is :marker { after } else { @last },
+  )
 }
 
 // The axes are the two lines that meet and span the largest area.
@@ -118,11 +125,13 @@ fn snapped(edge: Int, lines: [Int], slack: Int) -> Int {
 pub fn find(edit grid: Grid) -> Frame? {
   (rows, columns) = (lines_along(grid, east), lines_along(grid, south))
   (across, upright) = try find_axes(grid, rows, columns)
+  (left, right) = across.reach(grid)
+  (top, bottom) = upright.reach(grid)
   var frame = Frame {
-    top: min(upright.first.row, across.first.row),
-    bottom: max(upright.last.row, across.first.row),
-    left: min(across.first.column, upright.first.column),
-    right: max(across.last.column, upright.first.column),
+    top: min(top.row, left.row),
+    bottom: max(bottom.row, left.row),
+    left: min(left.column, top.column),
+    right: max(right.column, top.column),
     rows: [],
     columns: [],
     arrows: [],

@@ -1,4 +1,5 @@
 // Splits a file into people's charts.
+import printf
 import unicode
 
 // `first_row` is the row of the file where the lines start.
@@ -18,10 +19,17 @@ fn heading(line: Str) -> Str? {
 
 // A line such as "# Ann" starts Ann's chart. A chart with no heading is named after its file.
 pub fn split(path: Str, contents: Str) -> List<Section> {
-  var sections: List<Section> = [Section { path, voter: file_stem(path), first_row: 0, lines: [] }]
+  var sections: List<Section> = [
+    Section { path, voter: printf.replace_control_chars(file_stem(path)), first_row: 0, lines: [] },
+  ]
   for row, line in contents.trim_prefix("\u{feff}").lines() {
     if heading(line) is some(voter) {
-      sections.push(Section { path, voter, first_row: row + 1, lines: [] })
+      sections.push(Section {
+        path,
+        voter: printf.replace_control_chars(voter),
+        first_row: row + 1,
+        lines: [],
+      })
     } else {
       // A chart that's pasted from a chat comes in a code fence.
       sections[sections.size - 1].lines.push(if line.trim().starts_with("```") { "" } else { line })

@@ -1,9 +1,9 @@
 // Reads one person's chart: its axes, and then the name and the spot of each idea.
-import ./captions
 import ./clues { Clue }
-import ./frames
-import ./grid { Grid, Phrase, tab_width }
+import ./grid { tab_width }
+import ./markers
 import ./orientation { Orientation }
+import ./page { Page, Role }
 import ./rating { Spot }
 import ./remarks { Point, Remark }
 
@@ -14,12 +14,8 @@ pub data Sketch { growth: Orientation, placements: List<Placement>, warnings: Li
 
 // `first_row` is where the lines start in their file. Fails with a Remark if they can't be read.
 pub fn parse(lines: [Text], first_row: Int) -> Sketch {
-  var grid = Grid(lines, first_row), warnings = List<Remark>()
-  frame = frames.find(edit grid) else fail Remark {
-    at: Point { row: first_row, column: 0 },
-    message: "there's no chart here: draw an axis of | and an axis of - that meet",
-  }
-
+  page = Page(lines, first_row)
+  var warnings = List<Remark>()
   if lines.find_where(line => line.has('\t')) is some(index) {
     warnings.push(Remark {
       at: Point { row: first_row + index, column: 0 },
@@ -27,15 +23,23 @@ pub fn parse(lines: [Text], first_row: Int) -> Sketch {
     })
   }
 
-  titles = clues.take_spelled_titles(edit grid, frame)
+  var spots = Map<Size, Point>()
+  markers.pair(page, edit spots)
+
   var labels = List<Clue>(), placements = List<Placement>()
-  for phrase in titles + grid.phrases() {
-    if clues.clue(grid, frame, phrase) is some(label) {
-      labels.push(label)
-    } else if captions.is_quadrant_title(phrase.text) {
-      continue
-    } else if frame.contains(phrase.start()) {
-      spot = Spot { down: 2 * phrase.row, right: phrase.first + phrase.last }
+  for index, phrase in page.phrases {
+    marker = spots.get(index)
+    role = if marker is none { page.roles[index] } else { Role.name }
+    if role is :axis_label(label) { labels.push(label) }
+    if role is not :name { continue }
+
+    if page.frame.contains(marker else phrase.start()) {
+      spot = if marker is some(at) {
+        Spot { down: 2 * at.row, right: 2 * at.column }
+      } else {
+        Spot { down: 2 * phrase.row, right: phrase.first + phrase.last }
+      }
+
       placements.push(Placement { name: phrase.text, written_at: phrase.start(), spot })
     } else {
       message = "\"{phrase.text}\" is outside the chart, and is left out"
@@ -43,6 +47,6 @@ pub fn parse(lines: [Text], first_row: Int) -> Sketch {
     }
   }
 
-  growth = orientation.decide(frame, labels, edit warnings)
+  growth = orientation.decide(page.frame, labels, edit warnings)
   Sketch { growth, placements, warnings }
 }

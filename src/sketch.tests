@@ -35,3 +35,36 @@ test "text outside the chart is left out, with a warning" {
 
 expect ideas_in("\tAPI") == "API 0,8; tabs are taken to stop every 8 columns"
 expect parse(["Search", "Export"], 3) fails Remark { at: Point { row: 3, column: 0 }, .. }
+
+test "a marker may be on any side of its name" {
+  expect ideas_in("* Search    Sync x    •API") == "Search 0,0; Sync 0,17; API 0,22"
+  expect ideas_in("  *     Sync\nSearch    o") == "Sync 1,10; Search 0,2"
+}
+
+test "in a crowded row, the markers at the ends settle the rest" {
+  expect ideas_in("* API * Sync * Search") == "API 0,0; Sync 0,6; Search 0,13"
+  expect ideas_in("API * Sync * Search *") == "API 0,4; Sync 0,11; Search 0,20"
+}
+
+test "a marker prefers the name that's close on its own row" {
+  expect ideas_in("  Search\n  * API   Sync") == "Search 0,4.5; API 1,2; Sync 1,11.5"
+}
+
+test "with a marker, a word for an axis or a quadrant is an idea" {
+  expect ideas_in("* Cost    * Quick wins") == "Cost 0,0; Quick wins 0,10"
+}
+
+test "a marker that can't be paired is refused" {
+  expect ideas_in("API * Sync") fails Remark {
+    message: "this marker could be for \"API\" or \"Sync\": move one away",
+    ..,
+  }
+
+  expect ideas_in("* API *") fails Remark { message: "\"API\" is next to more than one marker", .. }
+  expect ideas_in("API        *") fails Remark { at: Point { row: 2, column: 12 }, .. }
+}
+
+test "a marker may stand on an axis" {
+  found = parse(["high * API", "     |", "     |   Sync", "     +----*-----", "     easy"], 0)
+  expect found.placements.map(placed => (placed.spot.down, placed.spot.right)) == [(0, 10), (6, 20)]
+}

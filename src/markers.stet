@@ -1,0 +1,97 @@
+// Gives each marker, such as the star of "* Search", to the name that it's next to.
+import ./grid { moved }
+import ./marks { Step, east, north, south, west }
+import ./page { Page }
+import ./remarks { Point, Remark }
+
+// A phrase is close if at most one space parts it from the marker, on the same row.
+data Neighbor { phrase: Size, is_close: Bool }
+
+const widest_gap = 3
+
+fn neighbor_toward(page: Page, marker: Point, way: Step) -> Neighbor? {
+  var is_close = true
+  for gap in 0..=widest_gap {
+    at = moved(marker, way, gap + 1)
+    if page.phrase_at(at) is some(phrase) {
+      return Neighbor { phrase, is_close: is_close and gap <= 1 }
+    }
+
+    match page.grid.mark(at) {
+      :blank => {}
+      :frame => is_close = false
+      else => return none
+    }
+  }
+
+  none
+}
+
+fn neighbors(page: Page, marker: Point) -> List<Neighbor> {
+  var found = [west, east].filter_map(way => neighbor_toward(page, marker, way))
+  for way in [north, south] {
+    at = moved(marker, way)
+    for cell in [at, moved(at, west), moved(at, east)] {
+      if page.phrase_at(cell) is some(phrase) {
+        _ = found.push_unique(Neighbor { phrase, is_close: false })
+      }
+    }
+  }
+
+  found.filter(
+    near => page.roles[near.phrase] is :name or (near.is_close and page.is_inside(near.phrase))
+  )
+}
+
+// A marker that has no name yet, and the names beside it that have no spot yet.
+data Unpaired { at: Point, choices: List<Neighbor> }
+
+// Pairs each marker that has only one choice, unless that's another's only choice too. All
+// are decided at once, so that the order of reading can't matter. Returns whether any was paired.
+fn pair_forced(
+  edit waiting: List<Unpaired>,
+  edit spots: Map<Size, Point>,
+  only_close: Bool,
+) -> Bool {
+  var claims = Map<Size, List<Point>>()
+  for marker in waiting {
+    if marker.choices.filter(near => near.is_close or not only_close) is [only] {
+      claims.get_or_insert(only.phrase, []).push(marker.at)
+    }
+  }
+
+  var paired = Set<Point>()
+  for phrase, claimants in claims {
+    if claimants is [at] {
+      spots[phrase] = at
+      paired.add(at)
+    }
+  }
+
+  waiting.retain(marker => not paired.has(marker.at))
+  for edit marker in waiting { marker.choices.retain(near => not spots.has(near.phrase)) }
+  not paired.is_empty()
+}
+
+fn complaint(page: Page, marker: Unpaired) -> Text {
+  match marker.choices.map(near => page.phrases[near.phrase].text) {
+    [] => "this marker has no name: put one next to it, or draw a line to one"
+    [name] => "\"{name}\" is next to more than one marker"
+    [first, second, ..] => "this marker could be for \"{first}\" or \"{second}\": move one away"
+  }
+}
+
+// Adds to `spots`, which is keyed by phrase. Fails with a Remark if a marker in the chart is left
+// without a name.
+pub fn pair(page: Page, edit spots: Map<Size, Point>) {
+  var waiting = page.grid.points_where(mark => mark is :marker).map(at => {
+    Unpaired { at, choices: neighbors(page, at).filter(near => not spots.has(near.phrase)) }
+  })
+
+  while pair_forced(edit waiting, edit spots, false)
+    or pair_forced(edit waiting, edit spots, true) {}
+
+  if waiting.first_where(marker => page.frame.contains(marker.at)) is some(marker) {
+    fail Remark { at: marker.at, message: complaint(page, marker) }
+  }
+}

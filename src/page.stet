@@ -1,0 +1,47 @@
+// A chart once its frame and its phrases have been found, and before any phrase has a spot.
+import ./captions
+import ./clues { Clue }
+import ./frames { Frame }
+import ./grid { Grid, Phrase }
+import ./remarks { Point, Remark }
+
+// A label or a quadrant's title is still an idea if a marker turns out to be its own.
+pub type Role = name | axis_label(Clue) | quadrant_title
+
+// A phrase is known by its position in `phrases`, and `roles` has the same order.
+pub type Page {
+  pub readonly grid: Grid,
+  pub readonly frame: Frame,
+  pub readonly phrases: List<Phrase>,
+  pub readonly roles: List<Role>,
+  covered: Map<Point, Size>,
+}
+
+fn role_of(grid: Grid, frame: Frame, phrase: Phrase) -> Role {
+  if clues.clue(grid, frame, phrase) is some(clue) { return :axis_label(clue) }
+  if captions.is_quadrant_title(phrase.text) { :quadrant_title } else { :name }
+}
+
+// `first_row` is where the lines start in their file. Fails with a Remark if they aren't a chart.
+pub fn Page.new(lines: [Text], first_row: Int) -> Page {
+  var grid = Grid(lines, first_row)
+  frame = frames.find(edit grid) else fail Remark {
+    at: Point { row: first_row, column: 0 },
+    message: "there's no chart here: draw an axis of | and an axis of - that meet",
+  }
+
+  titles = clues.take_spelled_titles(edit grid, frame)
+  phrases = titles + grid.phrases()
+  var covered = Map<Point, Size>()
+  for index, phrase in phrases {
+    for column in phrase.first..=phrase.last { covered[Point { row: phrase.row, column }] = index }
+  }
+
+  roles = phrases.map(phrase => role_of(grid, frame, phrase))
+  Page { grid, frame, phrases, roles, covered }
+}
+
+// The phrase that covers a cell, which may be a space between its words.
+pub fn Page.phrase_at(self, at: Point) -> Size? { @covered.get(at) }
+
+pub fn Page.is_inside(self, phrase: Size) -> Bool { @frame.contains(@phrases[phrase].start()) }
