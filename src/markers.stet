@@ -30,7 +30,7 @@ fn neighbor_toward(page: Page, marker: Point, way: Step) -> Neighbor? {
 fn neighbors(page: Page, marker: Point) -> List<Neighbor> {
   var found = [west, east].filter_map(way => neighbor_toward(page, marker, way))
   for way in [north, south] {
-    at = moved(marker, way)
+    at = moved(marker, way, if page.grid.mark(moved(marker, way)) is :frame { 2 } else { 1 })
     for cell in [at, moved(at, west), moved(at, east)] {
       if page.phrase_at(cell) is some(phrase) {
         _ = found.push_unique(Neighbor { phrase, is_close: false })
@@ -81,10 +81,12 @@ fn complaint(page: Page, marker: Unpaired) -> Text {
   }
 }
 
-// Adds to `spots`, which is keyed by phrase. Fails with a Remark if a marker in the chart is left
-// without a name.
-pub fn pair(page: Page, edit spots: Map<Size, Point>) {
-  var waiting = page.grid.points_where(mark => mark is :marker).map(at => {
+// Adds to `spots`, which is keyed by phrase, and already has those that leader lines gave. Fails
+// with a Remark if a marker in the chart is left without a name.
+pub fn pair(page: Page, edit spots: Map<Size, Point>, edit warnings: List<Remark>) {
+  markers = page.grid.points_where(mark => mark is :marker)
+  has_line = Set.of(spots.values())
+  var waiting = markers.filter(at => not has_line.has(at)).map(at => {
     Unpaired { at, choices: neighbors(page, at).filter(near => not spots.has(near.phrase)) }
   })
 
@@ -93,5 +95,17 @@ pub fn pair(page: Page, edit spots: Map<Size, Point>) {
 
   if waiting.first_where(marker => page.frame.contains(marker.at)) is some(marker) {
     fail Remark { at: marker.at, message: complaint(page, marker) }
+  }
+
+  for at in markers.filter(at => has_line.has(at)) {
+    for near in neighbors(page, at) {
+      if not near.is_close or spots.has(near.phrase) { continue }
+      spots[near.phrase] = at
+      name = page.phrases[near.phrase].text
+      warnings.push(Remark {
+        at,
+        message: "\"{name}\" is taken to share this marker with another idea",
+      })
+    }
   }
 }

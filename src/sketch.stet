@@ -1,6 +1,7 @@
 // Reads one person's chart: its axes, and then the name and the spot of each idea.
 import ./clues { Clue }
 import ./grid { tab_width }
+import ./leaders
 import ./markers
 import ./orientation { Orientation }
 import ./page { Page, Role }
@@ -23,8 +24,8 @@ pub fn parse(lines: [Text], first_row: Int) -> Sketch {
     })
   }
 
-  var spots = Map<Size, Point>()
-  markers.pair(page, edit spots)
+  var spots = leaders.follow(page, edit warnings)
+  markers.pair(page, edit spots, edit warnings)
 
   var labels = List<Clue>(), placements = List<Placement>()
   for index, phrase in page.phrases {

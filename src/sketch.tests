@@ -68,3 +68,61 @@ test "a marker may stand on an axis" {
   found = parse(["high * API", "     |", "     |   Sync", "     +----*-----", "     easy"], 0)
   expect found.placements.map(placed => (placed.spot.down, placed.spot.right)) == [(0, 10), (6, 20)]
 }
+
+fn ideas_on(rows: [Str]) -> Text { ideas_in(rows.join("\n")) }
+
+test "a leader line leads to a marker or an arrowhead" {
+  expect ideas_in("API ----*   *- - - Sync") == "API 0,8; Sync 0,12"
+  expect ideas_in("API --> *   <---Sync") == "API 0,8; Sync 0,12"
+  expect ideas_in("*---> API   •──── Sync") == "API 0,0; Sync 0,12"
+  expect ideas_on([" API  ^", "  |   |", "  v  Sync"]) == "API 2,2; Sync 0,6"
+}
+
+test "a leader line may slant and bend" {
+  expect ideas_on([
+    `*     .-- API    Sync`,
+    ` \    |          /`,
+    `  \   *    *----'`,
+    `   \___ Search`,
+  ]) == "API 2,6; Sync 2,11; Search 0,0"
+}
+
+test "leader lines may cross each other" {
+  expect ideas_on([
+    "       *  *",
+    "API ---|--+---*",
+    "       |  |",
+    "   Search +-- Sync",
+  ]) == "API 1,14; Search 0,7; Sync 0,10"
+  expect ideas_on(["   *", "   |", "*------ API", "   |", "  Sync"]) == "API 2,0; Sync 0,3"
+}
+
+test "a name outside the chart may point into it" {
+  found = parse(
+    ["better |", " API --|--*", "       |    *", "       +----|--- hard", "           Sync"],
+    0,
+  )
+  expect found.placements.map(placed => (placed.spot.down, placed.spot.right)) == [(2, 20), (4, 24)]
+  expect found.warnings.is_empty()
+}
+
+test "several ideas may share a spot" {
+  expect ideas_on(["*", "+-- API", "+-- Sync"]) == "API 0,0; Sync 0,0"
+  expect ideas_in("API --*-- Sync") == "API 0,6; Sync 0,6"
+  expect ideas_in("API --* Sync")
+    == "API 0,6; Sync 0,6; \"Sync\" is taken to share this marker with another idea"
+}
+
+test "a line with no marker points to its end, with a warning" {
+  expect ideas_in("API ----")
+    == "API 0,7; the line from \"API\" has no marker, so its end is taken as the spot"
+}
+
+test "a line that touches no name, or a stray bar, is ignored" {
+  expect ideas_on(["API     -----", " |"]) == "API 0,1"
+}
+
+test "a line that doesn't give one spot is refused" {
+  rows = each("API ---- Sync", "*-- API --*", "API --+--*\n      |\n      *", "*----*")
+  expect ideas_in(rows) fails Remark { .. }
+}
