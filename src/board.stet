@@ -4,7 +4,7 @@ import ./names
 import ./rating
 import ./remarks { Point, Remark }
 import ./sections { Section }
-import ./sketch { Sketch }
+import ./sketch { Draft, Sketch }
 import ./votes { Ballot, Idea, Rating }
 
 // The ideas are in alphabetical order, so that no result depends on the order of reading.
@@ -15,26 +15,45 @@ pub data Refusal { message: Text }
 
 fn located(section: Section, remark: Remark) -> Text { "{section.path}:{remark.located()}" }
 
+fn refusal(section: Section, remark: Remark) -> Refusal {
+  Refusal { message: located(section, remark) }
+}
+
 fn refuse_second_charts(charts: [Section]) {
   var voters = Set<Text>()
   for chart in charts {
     if voters.add(unicode.name_key(chart.voter)) { continue }
-    fail Refusal {
-      message: located(chart, Remark {
-        at: Point { row: chart.first_row, column: 0 },
-        message: "{chart.voter} already has a chart: give this one a heading such as \"# Name\"",
-      }),
-    }
+    fail refusal(chart, Remark {
+      at: Point { row: chart.first_row, column: 0 },
+      message: "{chart.voter} already has a chart: give this one a heading such as \"# Name\"",
+    })
   }
 }
 
-// An idea is spelled as the first chart that has it spells it. The keys are in order.
+// The names that are plain to see on one chart help to read the wrapped names on the others.
+fn read_together(charts: [Section]) -> List<Sketch> {
+  var drafts = List<Draft>(), team_keys = Set<Text>()
+  for chart in charts {
+    draft = Draft(chart.lines, chart.first_row) catch remark { fail refusal(chart, remark) }
+    team_keys.add_all(draft.sure_keys())
+    drafts.push(draft)
+  }
+
+  var sketches = List<Sketch>()
+  for index, draft in drafts {
+    sketches.push(draft.finish(team_keys) catch remark { fail refusal(charts[index], remark) })
+  }
+
+  sketches
+}
+
+// Each idea's key and spelling, in the order of the keys. The first spelling on one line is used.
 fn spellings(sketches: [Sketch]) -> List<(Text, Text)> {
   var by_key = Map<Text, Text>()
-  for found in sketches {
-    for placed in found.placements {
-      _ = by_key.get_or_insert(names.key(placed.name), names.tidied(placed.name))
-    }
+  for placed in sketches
+      .flat_map(found => found.placements)
+      .sorted_by(placed => placed.is_wrapped) {
+    _ = by_key.get_or_insert(names.key(placed.name), names.tidied(placed.name))
   }
 
   by_key.map((key, name) => (key, name)).sorted()
@@ -63,12 +82,7 @@ fn ballot_of(voter: Str, found: Sketch, ideas: Map<Text, Idea>) -> Ballot {
 // Fails with a Refusal if any chart can't be read, since a result without it would mislead.
 pub fn line_up(charts: [Section]) -> Board {
   refuse_second_charts(charts)
-  sketches = charts.map(chart => {
-    sketch.parse(chart.lines, chart.first_row) catch remark {
-      fail Refusal { message: located(chart, remark) }
-    }
-  })
-
+  sketches = read_together(charts)
   spelled = spellings(sketches)
   var ideas = Map<Text, Idea>()
   for idea, (key, _) in spelled { ideas[key] = idea }
@@ -77,7 +91,7 @@ pub fn line_up(charts: [Section]) -> Board {
   for index, chart in charts {
     found = sketches[index]
     board.ballots.push(ballot_of(chart.voter, found, ideas) catch remark {
-      fail Refusal { message: located(chart, remark) }
+      fail refusal(chart, remark)
     })
 
     for warning in found.warnings.sorted_by(remark => (remark.at.row, remark.at.column)) {

@@ -22,3 +22,10 @@ test "nobody gets two votes" {
 
   expect board_of(chart("Ann", ["API"]) + chart("ann", ["API"])) fails Refusal { .. }
 }
+
+test "one person's chart shows how another's names wrap, whichever comes first" {
+  (ann, bob) = (chart("Ann", ["Single\n|Sign On\n|API"]), chart("Bob", ["Single sign-on  API"]))
+  board = board_of(each(ann + bob, bob + ann))
+  expect board.ideas == ["API", "Single sign-on"]
+  expect board.warnings.is_empty()
+}

@@ -1,20 +1,27 @@
 // Reads one person's chart: its axes, and then the name and the spot of each idea.
 import ./clues { Clue }
+import ./frames { Frame }
 import ./grid { tab_width }
 import ./leaders
 import ./markers
+import ./names
 import ./orientation { Orientation }
-import ./page { Page, Role }
+import ./page { Page }
 import ./rating { Spot }
 import ./remarks { Point, Remark }
+import ./stacks { Piece }
+import ./wrapping { Group, Vocabulary }
 
 // `written_at` is where the name starts.
-pub data Placement { name: Text, written_at: Point, spot: Spot }
+pub data Placement { name: Text, written_at: Point, is_wrapped: Bool, spot: Spot }
 
 pub data Sketch { growth: Orientation, placements: List<Placement>, warnings: List<Remark> }
 
+// A chart that's been read as far as it can be without the others: all but its wrapped names.
+pub type Draft { frame: Frame, stacks: List<List<Piece>>, warnings: List<Remark> }
+
 // `first_row` is where the lines start in their file. Fails with a Remark if they can't be read.
-pub fn parse(lines: [Text], first_row: Int) -> Sketch {
+pub fn Draft.new(lines: [Text], first_row: Int) -> Draft {
   page = Page(lines, first_row)
   var warnings = List<Remark>()
   if lines.find_where(line => line.has('\t')) is some(index) {
@@ -26,28 +33,73 @@ pub fn parse(lines: [Text], first_row: Int) -> Sketch {
 
   var spots = leaders.follow(page, edit warnings)
   markers.pair(page, edit spots, edit warnings)
+  Draft { frame: page.frame, stacks: stacks.find(page, spots), warnings }
+}
 
-  var labels = List<Clue>(), placements = List<Placement>()
-  for index, phrase in page.phrases {
-    marker = spots.get(index)
-    role = if marker is none { page.roles[index] } else { Role.name }
-    if role is :axis_label(label) { labels.push(label) }
-    if role is not :name { continue }
+fn marked_spot(pieces: [Piece]) -> Point? { pieces.filter_map(piece => piece.spot).first() }
 
-    if page.frame.contains(marker else phrase.start()) {
-      spot = if marker is some(at) {
-        Spot { down: 2 * at.row, right: 2 * at.column }
-      } else {
-        Spot { down: 2 * phrase.row, right: phrase.first + phrase.last }
-      }
+fn Draft.is_on_chart(self, pieces: [Piece]) -> Bool {
+  @frame.contains(marked_spot(pieces) else pieces[0].phrase.start())
+}
 
-      placements.push(Placement { name: phrase.text, written_at: phrase.start(), spot })
-    } else {
-      message = "\"{phrase.text}\" is outside the chart, and is left out"
-      warnings.push(Remark { at: phrase.start(), message })
-    }
+// The keys of the names that can only be read one way.
+pub fn Draft.sure_keys(self) -> Set<Text> {
+  on_chart = @stacks.filter(stack => @is_on_chart(stack))
+  Set.of(on_chart.flat_map(stack => wrapping.sure_names(stack)).map(name => names.key(name)))
+}
+
+// A name without a marker stands at its middle, which stays put when an axis is reversed.
+fn spot_of(pieces: [Piece]) -> Spot {
+  if marked_spot(pieces) is some(at) { return Spot { down: 2 * at.row, right: 2 * at.column } }
+  var left = pieces[0].phrase.first, right = pieces[0].phrase.last
+  for piece in pieces {
+    left = min(left, piece.phrase.first)
+    right = max(right, piece.phrase.last)
   }
 
-  growth = orientation.decide(page.frame, labels, edit warnings)
+  Spot { down: pieces[0].phrase.row + pieces[pieces.size - 1].phrase.row, right: left + right }
+}
+
+fn doubts(group: Group, name: Str) -> List<Text> {
+  var messages = List<Text>()
+  if group.is_guess { messages.push("\"{name}\" is taken as one wrapped name") }
+  if group.may_go_on {
+    messages.push("\"{name}\" and the line under it are taken as two ideas")
+  }
+
+  messages
+}
+
+// `team_keys` has the sure keys of everyone's charts. Fails with a Remark if the axes' labels
+// contradict each other.
+pub fn Draft.finish(self, team_keys: Set<Text>) -> Sketch {
+  known = Vocabulary(team_keys.difference(@sure_keys()))
+  marks_all = @stacks.all(stack => {
+    marked_spot(stack) is not none
+      or not @is_on_chart(stack)
+      or stack.all(piece => piece.role is not :name)
+  })
+
+  var labels = List<Clue>(), placements = List<Placement>(), warnings = @warnings
+  for group in @stacks.flat_map(stack => wrapping.split(stack, known, marks_all)) {
+    if group.pieces is [piece] and piece.role is not :name {
+      if piece.role is :axis_label(label) { labels.push(label) }
+      continue
+    }
+
+    (name, at) = (wrapping.joined(group.pieces), group.pieces[0].phrase.start())
+    if not @is_on_chart(group.pieces) {
+      warnings.push(Remark { at, message: "\"{name}\" is outside the chart, and is left out" })
+      continue
+    }
+
+    is_wrapped = group.pieces.size > 1
+    placements.push(Placement { name, written_at: at, is_wrapped, spot: spot_of(group.pieces) })
+    for message in doubts(group, name) { warnings.push(Remark { at, message }) }
+  }
+
+  labels.sort_by(label => (label.phrase.row, label.phrase.first))
+  placements.sort_by(placed => (placed.written_at.row, placed.written_at.column))
+  growth = orientation.decide(@frame, labels, edit warnings)
   Sketch { growth, placements, warnings }
 }

@@ -1,3 +1,8 @@
+// Reads a chart whose author's teammates have the ideas in `known`.
+fn parse(lines: [Text], first_row: Int, known: [Str] = []) -> Sketch {
+  Draft(lines, first_row).finish(Set.of(known.map(name => names.key(name))))
+}
+
 // Puts labeled axes around the rows. The first column after the axis is column 0.
 fn framed(rows: Str) -> List<Text> {
   lines: List<Text> = ["better", "|"]
@@ -5,8 +10,8 @@ fn framed(rows: Str) -> List<Text> {
 }
 
 // Each idea with its row and column in `rows`, and then each warning.
-fn ideas_in(rows: Str) -> Text {
-  found = parse(framed(rows), 0)
+fn ideas_in(rows: Str, known: [Str] = []) -> Text {
+  found = parse(framed(rows), 0, known)
   ideas = found.placements.map(placed => {
     "{placed.name} {F64(placed.spot.down) / 2.0 - 2.0},{F64(placed.spot.right) / 2.0 - 1.0}"
   })
@@ -47,7 +52,7 @@ test "in a crowded row, the markers at the ends settle the rest" {
 }
 
 test "a marker prefers the name that's close on its own row" {
-  expect ideas_in("  Search\n  * API   Sync") == "Search 0,4.5; API 1,2; Sync 1,11.5"
+  expect ideas_in("  Search\n  * API   Sync", ["Search"]) == "Search 0,4.5; API 1,2; Sync 1,11.5"
 }
 
 test "with a marker, a word for an axis or a quadrant is an idea" {
@@ -125,4 +130,47 @@ test "a line that touches no name, or a stray bar, is ignored" {
 test "a line that doesn't give one spot is refused" {
   rows = each("API ---- Sync", "*-- API --*", "API --+--*\n      |\n      *", "*----*")
   expect ideas_in(rows) fails Remark { .. }
+}
+
+test "a hyphen or an open bracket continues a name" {
+  expect ideas_in("* Notifi-\n  cations") == "Notifications 0,0"
+  expect ideas_in("* Import/\n  Export") == "Import/Export 0,0"
+  expect ideas_in("[Single\n Sign\n On]\n[API]", ["Sign"]) == "[Single Sign On] 1,3; [API] 3,2"
+}
+
+test "lines that spell a teammate's idea are one name" {
+  expect ideas_in("Single\nSign\nOn\nAPI", ["single sign-on"]) == "Single Sign On 1,2.5; API 3,1"
+  expect ideas_in("Offline\n  Sync ---*", ["Offline sync"]) == "Offline Sync 1,10"
+  expect ideas_in("Reduce\ncost", ["Reduce cost"]) == "Reduce cost 0.5,2.5"
+}
+
+test "a line that's a teammate's idea is an idea" {
+  expect ideas_in("Search\nbilling", ["Billing"]) == "Search 0,2.5; billing 1,3"
+  expect ideas_in("Search\n* API", ["Search"]) == "Search 0,2.5; API 1,0"
+}
+
+test "lines that each have a spot, or brackets, are never joined" {
+  expect ideas_in("* Offline\n* sync", ["Offline sync"]) == "Offline 0,0; sync 1,0"
+  expect ideas_in("[Offline]\nsync", ["Offline sync"]) == "[Offline] 0,4; sync 1,1.5"
+}
+
+test "a name that's whole on this chart isn't read into it again" {
+  expect ideas_in("Search   Search API\nAPI", ["Search API", "Search", "API"])
+    == "Search 0,2.5; Search API 0,13.5; API 1,1"
+}
+
+test "names may wrap side by side" {
+  expect ideas_in("Dark  Bulk\nmode  edit", ["Dark mode", "Bulk edit"])
+    == "Dark mode 0.5,1.5; Bulk edit 0.5,7.5"
+}
+
+test "a guess about wrapping comes with a warning" {
+  expect ideas_in("Offline\nsync")
+    == "Offline sync 0.5,3; \"Offline sync\" is taken as one wrapped name"
+  expect ideas_in("* Offline\n  Sync")
+    == "Offline Sync 0,0; \"Offline Sync\" is taken as one wrapped name"
+  expect ideas_in("Search\nAPI", ["Search API", "Search", "API"])
+    == "Search API 0.5,2.5; \"Search API\" is taken as one wrapped name"
+  expect ideas_in("Search\niOS app")
+    == "Search 0,2.5; iOS app 1,3; \"Search\" and the line under it are taken as two ideas"
 }

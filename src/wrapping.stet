@@ -1,0 +1,133 @@
+// Decides which lines of a stack are one wrapped name. The layout alone can't say, so it also goes
+// by punctuation, by capitals, and by the names that are plain to see on teammates' charts.
+import unicode
+import ./names
+import ./stacks { Piece }
+
+// The keys of the names that other people have on their charts, and that this one still lacks.
+pub type Vocabulary { keys: Set<Text>, longest: Int }
+
+pub fn Vocabulary.new(take keys: Set<Text>) -> Vocabulary {
+  longest = keys.map(key => key.size).max() else 0
+  Vocabulary { keys, longest }
+}
+
+fn Vocabulary.knows(self, pieces: [Piece]) -> Bool { @keys.has(names.key(joined(pieces))) }
+
+// How many of the first pieces spell a known name. It's the most that do, and may be 0.
+fn Vocabulary.match_size(self, pieces: [Piece]) -> Int {
+  var size = 0
+  for end in 1..=pieces.size {
+    if end > 1 and is_parted(pieces[..end - 1], pieces[end - 1]) { break }
+    key = names.key(joined(pieces[..end]))
+    if @keys.has(key) { size = end }
+
+    // A key may yet lose the bracket or the quote that it starts with.
+    if key.size > @longest + 1 { break }
+  }
+
+  size
+}
+
+fn starts_in_lower_case(text: Str) -> Bool {
+  word = text.cut(' ').0
+  word == unicode.lower(word)
+    and not word[0].is_digit()
+    and (word != unicode.upper(word) or word == "&")
+}
+
+pub fn joined(pieces: [Piece]) -> Text {
+  var text = ""
+  for piece in pieces {
+    is_mid_word = (text.ends_with("-") or text.ends_with("/")) and text.get(text.size - 2) != ' '
+    if is_mid_word and text.ends_with("-") and starts_in_lower_case(piece.phrase.text) {
+      _ = text.pop()
+    }
+
+    if not is_mid_word and not text.is_empty() { text.add(" ") }
+    text.add(piece.phrase.text)
+  }
+
+  text
+}
+
+fn has_spot(pieces: [Piece]) -> Bool { pieces.any(piece => piece.spot is not none) }
+
+// Whether `next` is surely not part of the name above it.
+fn is_parted(name: [Piece], next: Piece) -> Bool {
+  (has_spot(name) and next.spot is not none)
+    or name[name.size - 1].phrase.text.ends_with("]")
+    or next.phrase.text.starts_with("[")
+}
+
+// Whether the name's own punctuation says that it goes on.
+fn is_unfinished(name: [Piece], rest: [Piece]) -> Bool {
+  text = joined(name)
+  ["-", "/", "&"].any(ending => text.ends_with(ending))
+    or [("[", "]"), ("(", ")")].any(((opener, closer)) => {
+      text.count(opener) > text.count(closer)
+        and rest.any(piece => piece.phrase.text.contains(closer))
+    })
+}
+
+// The names in a stack that can't be part of a longer one.
+pub fn sure_names(stack: [Piece]) -> List<Text> {
+  var sure = List<Text>()
+  for index, piece in stack {
+    is_first = index == 0 or is_parted(stack[index - 1..index], piece)
+    is_last = index == stack.size - 1 or is_parted(stack[index..index + 1], stack[index + 1])
+    if is_first and is_last and piece.role is :name { sure.push(piece.phrase.text) }
+  }
+
+  sure
+}
+
+// Whether `next` looks like the rest of the name, when nothing says so for sure.
+fn seems_to_continue(name: [Piece], next: Piece, known: Vocabulary, marks_all: Bool) -> Bool {
+  if name[0].role is not :name or (next.role is not :name and known.knows(name)) { return false }
+  if starts_in_lower_case(next.phrase.text) and not starts_in_lower_case(name[0].phrase.text) {
+    return true
+  }
+
+  marks_all and next.role is :name and not known.knows(name)
+}
+
+// `is_guess` says that these lines might be several names, and `may_go_on` that the next group
+// might be the rest of this one.
+pub data Group { pieces: List<Piece>, is_guess: Bool, may_go_on: Bool }
+
+fn first_group(stack: [Piece], known: Vocabulary, marks_all: Bool) -> Group {
+  matched = known.match_size(stack)
+  var size = max(matched, 1)
+  var is_guess = matched > 1 and stack[..matched].all(piece => known.knows([piece]))
+  var may_go_on = false
+  while size < stack.size and not is_parted(stack[..size], stack[size]) {
+    (name, rest) = (stack[..size], stack[size..])
+    if not is_unfinished(name, rest) {
+      if matched > 1 or known.match_size(rest) > 0 { break }
+      if not seems_to_continue(name, rest[0], known, marks_all) {
+        may_go_on = rest[0].role is :name and not known.knows(name)
+        break
+      }
+
+      is_guess = true
+    }
+
+    size += 1
+  }
+
+  Group { pieces: stack[..size], is_guess, may_go_on }
+}
+
+// `marks_all` says that this chart gives every idea a marker or a line, so that a phrase without
+// one is probably part of a name that has one.
+pub fn split(stack: [Piece], known: Vocabulary, marks_all: Bool) -> List<Group> {
+  var groups = List<Group>(), done = 0
+  while done < stack.size {
+    group = first_group(stack[done..], known, marks_all)
+    done += group.pieces.size
+    groups.push(group)
+  }
+
+  groups
+}
