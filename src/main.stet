@@ -1,4 +1,4 @@
-// quadrants [FILE...]
+// quadrants [--top N] [FILE...]
 //
 // Reads the team's charts and prints the comparison. Only this module touches files and streams.
 import cli
@@ -10,9 +10,12 @@ import ./sections { Section }
 
 // Compares hand-typed charts of effort against benefit. Each FILE has one person's chart, or
 // several under headings such as "# Ann". With no FILE, it reads standard input.
-data Options { files: List<cli.FileOrDash> }
+data Options {
+  files: List<cli.FileOrDash>,
+  top: Size = 5,  // list this many disagreements
+}
 
-Options is cli.Cli { files as "FILE" }
+Options is cli.Cli { files as "FILE", top as "--top N" }
 
 type Failure = bad_chart(Text) | read_failed(Text) | write_failed(Text)
 
@@ -30,7 +33,7 @@ fn run(options: Options) {
 
   lined_up = board.line_up(charts) catch refusal { fail Failure.bad_chart(refusal.message) }
   for warning in lined_up.warnings { io.print_error("quadrants: warning: {warning}") }
-  io.with_stdout(printer => printer(report.compose(lined_up))) catch e {
+  io.with_stdout(printer => printer(report.compose(lined_up, options.top))) catch e {
     fail Failure.write_failed("the output is incomplete: {e.text()}")
   }
 }

@@ -38,6 +38,10 @@ const comparison = """
     Sync    4 / 2  4 / 2  2 / 1
     Themes  3 / 4  3 / 4  -
 
+  Sharpest disagreements
+    Export, on effort (1 clash)
+      Ann has it easier than Sync; Bob has it harder
+
   Easier and better, say all
     Search beats Export
 
@@ -53,6 +57,14 @@ test "compares charts from files, or from standard input" with scenarios {
     expect run_command("Ann.txt Bob.txt") == expected
     expect run_command("", input: "# Ann\n{ann}\n# Bob\n{bob}") == expected
     expect run_command("Ann.txt -", input: "# Bob\n{bob}") == expected
+  })
+}
+
+test "--top limits the disagreements, and says how many are left" with scenarios {
+  with_tool(() => {
+    expect run_command("--top 0 Ann.txt Bob.txt").stdout
+      .contains("Sharpest disagreements\n  (1 more, which --top 1 shows)\n")
+    expect run_command("--top -1 Ann.txt").exit_code == 2
   })
 }
 

@@ -1,9 +1,10 @@
 // Words the comparison for the team.
 import unicode
 import ./board { Board }
+import ./disputes { Dispute }
 import ./names { listed }
 import ./team
-import ./votes { Idea, Rating }
+import ./votes { Idea, Rating, Vote }
 
 fn ranks_cell(rating: Rating?) -> Text {
   if rating is some(rated) { "{rated.effort} / {rated.benefit}" } else { "-" }
@@ -66,12 +67,52 @@ fn agreements(board: Board, combined: [Rating]) -> (Text, Text) {
   (unanimous, partial)
 }
 
+fn voters_who(board: Board, dispute: Dispute, rival: Idea, vote: Vote) -> Text {
+  voters: List<Text> = board.ballots.filter_map(
+    ballot => if ballot.vote(dispute.idea, rival, dispute.scale) == vote {
+      ballot.voter
+    } else {
+      none
+    }
+  )
+  "{listed(voters)} {if voters.size == 1 { "has" } else { "have" }}"
+}
+
+// Rivals on which the team splits in the same way share a line.
+fn sides(board: Board, dispute: Dispute) -> List<Text> {
+  by_split = dispute.rivals.group_by(rival => {
+    (voters_who(board, dispute, rival, :ahead), voters_who(board, dispute, rival, :behind))
+  })
+
+  by_split.map((split, rivals) => {
+    others = listed(rivals.map(rival => board.ideas[rival]))
+    "{split.0} it {dispute.scale.ahead} than {others}; {split.1} it {dispute.scale.behind}"
+  })
+}
+
+fn disagreements(board: Board, most: Size) -> Text {
+  all = disputes.ranked(board.ballots, board.ideas.size)
+  var text = ""
+  for dispute in all.first_items(most) {
+    text.add(
+      "{board.ideas[dispute.idea]}, on {dispute.scale.name} ({dispute.clashes.with_noun("clash", "clashes")})\n"
+    )
+    for line in sides(board, dispute) { text.add("  {line}\n") }
+  }
+
+  if all.size > most {
+    text.add("({all.size - most} more, which --top {all.size} shows)\n")
+  }
+
+  text
+}
+
 fn section(title: Str, body: Str) -> Text {
   if body.is_empty() { return "{title}\n  None.\n" }
   "{title}\n{body.lines().map(line => "  {line}\n").join("")}"
 }
 
-pub fn compose(board: Board) -> Text {
+pub fn compose(board: Board, most_disputes: Size) -> Text {
   combined = team.ratings(board.ballots, board.ideas.size)
   (unanimous, partial) = agreements(board, combined)
   var sections: List<Text> = [
@@ -79,6 +120,7 @@ pub fn compose(board: Board) -> Text {
       "Rankings (effort / benefit, where 1 is the easiest or the best)",
       rankings(board, combined),
     ),
+    section("Sharpest disagreements", disagreements(board, most_disputes)),
     section("Easier and better, say all", unanimous),
   ]
   if not partial.is_empty() {
