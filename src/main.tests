@@ -31,6 +31,20 @@ fn with_tool(scene: fn()) {
 }
 
 const comparison = """
+  Combined chart
+    high benefit
+    ^
+    |   * Search
+    |
+    |                                       * Sync
+    |
+    |               * Export
+    |
+    |                           * Themes
+    |
+    +------------------------------------------>
+    low effort                       high effort
+
   Rankings (effort / benefit, where 1 is the easiest or the best)
     Idea    Team   Ann    Bob
     Search  1 / 1  1 / 1  1 / 1

@@ -3,6 +3,7 @@ import unicode
 import ./board { Board }
 import ./disputes { Dispute }
 import ./names { listed }
+import ./plot
 import ./team
 import ./votes { Idea, Rating, Vote }
 
@@ -116,6 +117,7 @@ pub fn compose(board: Board, most_disputes: Size) -> Text {
   combined = team.ratings(board.ballots, board.ideas.size)
   (unanimous, partial) = agreements(board, combined)
   var sections: List<Text> = [
+    section("Combined chart", plot.draw(board.ideas, combined)),
     section(
       "Rankings (effort / benefit, where 1 is the easiest or the best)",
       rankings(board, combined),
