@@ -126,8 +126,8 @@ fn keep_attached_punctuation(edit row: [Cell]) {
 fn mark_lone_letters(edit row: [Cell], above: [Cell]) {
   for column in 0..row.size {
     if mark_at(row, column - 1) is :text or mark_at(row, column + 1) is :text { continue }
-    is_under_line =
-      [-1, 0, 1].any(right => mark_at(above, column + right).runs(Step { down: -1, right }))
+    is_under_line = mark_at(above, column) is :joint
+      or [-1, 0, 1].any(right => mark_at(above, column + right).runs(Step { down: -1, right }))
     edit cell = row[column]
     if cell.glyph == "o" or cell.glyph == "x" { cell.mark = :marker }
     if (cell.glyph == "v" or cell.glyph == "V") and is_under_line { cell.mark = :arrowhead(south) }

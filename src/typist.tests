@@ -1,0 +1,127 @@
+// Types up a chart from known positions, in many layouts, for the tests of the whole reader.
+
+pub type Level = Int where 0 <= it <= 3
+type Stretch = Int where 0 <= it <= 5
+pub type Shape = corner | cross | box
+pub type Wording = phrases | titles | numbers
+
+pub type Style =
+  | bare
+  | bare_wrapped
+  | marker_before
+  | marker_after
+  | marker_wrapped
+  | leader_across
+  | leader_up
+  | leader_slanted
+  | arrow_bent
+
+pub data Entry { effort: Level, benefit: Level, style: Style }
+
+// The stretches are extra blank columns and rows before each level, and after the last.
+pub data Layout {
+  shape: Shape,
+  wording: Wording,
+  is_swapped: Bool,
+  runs_leftward: Bool,
+  runs_downward: Bool,
+  extra_columns: [Stretch; 5],
+  extra_rows: [Stretch; 5],
+}
+
+type Canvas { rows: List<List<u8>> = [] }
+
+fn Canvas.write(edit self, row: Int, column: Int, text: Str) {
+  if @rows.size <= row { @rows.grow_to(row + 1, []) }
+  edit line = @rows[row]
+  if line.size < column + text.size { line.grow_to(column + text.size, ' ') }
+  for offset, byte in text.bytes { line[column + offset] = byte }
+}
+
+// Each name is three words of three letters.
+fn Canvas.place(edit self, row: Int, column: Int, name: Str, style: Style) {
+  strokes: List<(Int, Int, Text)> = match style {
+    :bare => [(0, -5, name)]
+    :bare_wrapped => [(-1, -1, name[..3]), (0, -1, name[4..7]), (1, -1, name[8..])]
+    :marker_before => [(0, 0, "* {name}")]
+    :marker_after => [(0, -12, "{name} x")]
+    :marker_wrapped => [(0, 0, "o {name[..7]}"), (1, 2, name[8..])]
+    :leader_across => [(0, 0, "*-- {name[..3]}"), (1, 4, name[4..])]
+    :leader_up => [(-2, -3, name), (-1, 0, "|"), (0, 0, "*")]
+    :leader_slanted => [(0, 0, "*"), (1, -1, "/"), (2, -12, name)]
+    :arrow_bent => [(0, 0, "^"), (1, 0, "|"), (2, -14, "{name} --+")]
+  }
+
+  for (down, right, text) in strokes { @write(row + down, column + right, text) }
+}
+
+// The labels of an axis's low end and its high end.
+fn end_labels(wording: Wording, scale: Str) -> (Text, Text) {
+  match wording {
+    :phrases => ("low {scale}", "high {scale}")
+    :titles => ("low", "high")
+    :numbers => ("1", "10")
+  }
+}
+
+const top = 2
+const left = 16
+
+pub fn type_up(names: [Text], entries: [Entry?], layout: Layout) -> Text {
+  columns =
+    List.filled_by(5, level => left + 17 + 34 * level + layout.extra_columns[..level + 1].sum())
+  rows = List.filled_by(5, level => top + 4 + 8 * level + layout.extra_rows[..level + 1].sum())
+  (right, bottom) = (columns[4] - 17, rows[4] - 4)
+  (middle_column, middle_row) = (columns[2] - 17, rows[2] - 4)
+  (line_rows, line_columns): (List<Int>, List<Int>) = match layout.shape {
+    :corner => ([bottom], [left])
+    :cross => ([middle_row], [middle_column])
+    :box => ([top, middle_row, bottom], [left, middle_column, right])
+  }
+
+  var canvas = Canvas {}
+  for row in line_rows { canvas.write(row, left, "-".repeat(right - left + 1)) }
+  for column in line_columns {
+    for row in top..=bottom {
+      canvas.write(row, column, if line_rows.has(row) { "+" } else { "|" })
+    }
+  }
+
+  (across, upright) = if layout.is_swapped { ("benefit", "effort") } else { ("effort", "benefit") }
+  var (at_left, at_right) = end_labels(layout.wording, across)
+  var (at_bottom, at_top) = end_labels(layout.wording, upright)
+  if layout.runs_leftward { swap(edit at_left, edit at_right) }
+  if layout.runs_downward { swap(edit at_bottom, edit at_top) }
+  if layout.shape is :cross {
+    canvas.write(middle_row, left - 1 - at_left.size, at_left)
+    canvas.write(middle_row, right + 2, at_right)
+    canvas.write(top - 1, middle_column - 1, at_top)
+    canvas.write(bottom + 1, middle_column - 1, at_bottom)
+    if layout.wording is not :phrases { canvas.write(top - 2, middle_column - 2, upright) }
+  } else {
+    canvas.write(bottom + 1, left, at_left)
+    canvas.write(bottom + 1, right - at_right.size, at_right)
+    canvas.write(top, left - 1 - at_top.size, at_top)
+    canvas.write(bottom, left - 1 - at_bottom.size, at_bottom)
+    if layout.wording is not :phrases { canvas.write(bottom + 2, middle_column - 2, across) }
+  }
+
+  for index, entry in entries {
+    placed = entry else continue
+    (x, y) = if layout.is_swapped {
+      (placed.benefit, placed.effort)
+    } else {
+      (placed.effort, placed.benefit)
+    }
+
+    row = rows[if layout.runs_downward { y } else { 3 - y }]
+    canvas.place(
+      row,
+      columns[if layout.runs_leftward { 3 - x } else { x }],
+      names[index],
+      placed.style,
+    )
+  }
+
+  canvas.rows.map(line => "{line.utf8_lossy()}\n").join("")
+}
