@@ -1,5 +1,6 @@
 // Understands the words that label an axis, such as "easy", "high benefit" or "Effort (weeks)".
 import unicode
+import ./marks { Step }
 import ./votes { Scale }
 
 pub type Degree = low | high
@@ -14,6 +15,7 @@ type Word =
   | degree(Degree)
   | rates(Scale, Degree)
   | number(F64)
+  | side(Step)
   | filler
 
 fn meaning(word: Str) -> Word? {
@@ -32,6 +34,11 @@ fn meaning(word: Str) -> Word? {
     "costly" | "expensive" => :rates(:effort, :high)
     "worse" | "worst" | "useless" => :rates(:benefit, :low)
     "better" | "best" | "useful" | "valuable" => :rates(:benefit, :high)
+    "left" => :side(marks.west)
+    "right" => :side(marks.east)
+    "top" | "up" => :side(marks.north)
+    "bottom" | "down" => :side(marks.south)
+    "at" | "on" | "the" | "is" | "=" => :filler
     "medium" | "med" | "mid" | "very" | "a" | "of" | "to" | "in" | "axis" => :filler
     "business" | "customer" | "user" | "dev" | "engineering" | "implementation" => :filler
     "hours" | "days" | "weeks" | "months" | "points" => :filler
@@ -45,6 +52,7 @@ pub data Caption {
   is_ease: Bool = false,
   degrees: List<Degree> = [],
   numbers: List<F64> = [],
+  sides: List<Step> = [],  // as in "high on the left"
 }
 
 const separators = ascii_set(" -/(),:[]<>%")
@@ -67,6 +75,7 @@ pub fn parse(text: Str) -> Caption? {
         caption.degrees.push(degree)
       }
       :number(number) => caption.numbers.push(number)
+      :side(way) => caption.sides.push(way)
       :filler => {}
     }
   }

@@ -13,6 +13,10 @@ pub fn Axis.ends(self) -> [Step; 2] {
   if self is :horizontal { [west, east] } else { [north, south] }
 }
 
+pub fn axis_of(way: Step) -> Axis {
+  if way.down == 0 { :horizontal } else { :vertical }
+}
+
 // An end is named by the way to it from the middle. A title is for the whole axis, and has none.
 pub data Place { axis: Axis, end: Step? }
 
@@ -108,14 +112,16 @@ pub fn clue(grid: Grid, frame: Frame, phrase: Phrase) -> Clue? {
 
   if places.is_empty() { return none }
 
-  if caption.degrees.last() != degree {
+  if caption.sides.first() is some(way) and degree is not none {
+    places = [Place { axis: axis_of(way), end: way }]
+  } else if caption.degrees.last() != degree {
     // "low to high" reads from the left, and says nothing of up and down.
     for edit place in places {
       place.end = if place.axis is :horizontal { west } else { none }
     }
   } else if arrow_of(grid, phrase) is some(way) and caption.numbers.is_empty() {
     degree = degree else :high
-    places = [Place { axis: if way.down == 0 { :horizontal } else { :vertical }, end: way }]
+    places = [Place { axis: axis_of(way), end: way }]
   }
 
   Clue { phrase, caption, degree, places }

@@ -101,7 +101,7 @@ fn symbol_runs(row: [Cell]) -> List<Run> {
 const inside_a_word = ["-", "–", "—", "_", "/", "\\", ".", "'", ":", "+", "=", ">", "->", "://"]
 const after_a_word = ["-", "/", ".", "...", "'", ":", "+"]
 const before_a_word = ["/", ".", "'", "+", "<", ">"]
-const between_words = ["-", "–", "—", "/", "+", "->", "→"]
+const between_words = ["-", "=", "–", "—", "/", "+", "->", "→"]
 
 // Keeps the punctuation of "A/B tests", "C++" and ".NET", and a hyphen that ends a line of a name.
 fn keep_attached_punctuation(edit row: [Cell]) {

@@ -1,6 +1,6 @@
 // Decides which axis is effort and which is benefit, and which way each one grows. There are eight
 // possibilities, and each label rules some out.
-import ./clues { Axis, Clue, Place }
+import ./clues { Axis, Clue, Place, axis_of }
 import ./frames { Frame }
 import ./marks { Step, east, north, south, west }
 import ./remarks { Point, Remark }
@@ -10,10 +10,6 @@ import ./votes { Scale }
 pub data Orientation { effort: Way, benefit: Way }
 
 pub type Way = Step where it == north or it == south or it == west or it == east
-
-fn axis_of(way: Step) -> Axis {
-  if way.down == 0 { :horizontal } else { :vertical }
-}
 
 fn Orientation.scale_on(self, axis: Axis) -> Scale {
   if axis_of(@effort) == axis { :effort } else { :benefit }

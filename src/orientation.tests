@@ -36,6 +36,8 @@ test "words say which axis is which, and which way each runs" {
   expect l_chart("low", "high", "low         effort         high") == "right down"
   expect l_chart("better", "", "hard --> easy") == "left up"
   expect l_chart("better", "", "     Effort (high to low)") == "left up"
+  expect l_chart("better", "", "Effort (low on the right)") == "left up"
+  expect l_chart("", "", "Benefit: bottom = high     easy") == "left down"
   expect l_chart("better", "", "          <-- more effort") == "left up"
   expect l_chart("better", "", "          <-- less effort") == "right up"
   expect l_chart("better", "", "easy <----- effort -----> hard") == "right up"
