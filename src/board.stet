@@ -99,5 +99,26 @@ pub fn line_up(charts: [Section]) -> Board {
     }
   }
 
+  board.warnings += likely_typos(board)
   board
+}
+
+// Names are never merged by a guess, but a typo costs an idea a vote, so it's worth a warning.
+fn likely_typos(board: Board) -> List<Text> {
+  keys = board.ideas.map(name => names.key(name))
+  var warnings = List<Text>()
+  for b in 0..keys.size {
+    for a in 0..b {
+      if board.ballots.any(ballot => ballot.has_both(a, b))
+          or not names.is_near_miss(keys[a], keys[b]) {
+        continue
+      }
+
+      warnings.push(
+        "\"{board.ideas[a]}\" and \"{board.ideas[b]}\" are taken as two ideas, though nobody has both"
+      )
+    }
+  }
+
+  warnings
 }

@@ -18,6 +18,13 @@ test "ideas are matched across spellings, and one that's left out has no rating"
   expect board.ballots == [ballot("Ann", "2/3 3/2 1/1"), ballot("Bob", "- 1/1 2/1")]
 }
 
+test "a likely typo gets a warning, unless someone has both spellings" {
+  typo = chart("Ann", ["Search"]) + chart("Bob", ["Serach"])
+  expect board_of(typo).warnings
+    == ["\"Search\" and \"Serach\" are taken as two ideas, though nobody has both"]
+  expect board_of(typo + chart("Cy", ["Search  Serach"])).warnings.is_empty()
+}
+
 test "nobody gets two votes" {
   expect board_of(chart("Ann", ["API", "  api"])) fails Refusal {
     message: "team:6:4: \"api\" is on Ann's chart twice",
@@ -67,7 +74,8 @@ test "size, direction and style never change a chart's rankings" (
   board = board_of("# Ann\n{typist.type_up(idea_names, entries, layout)}{teammate()}")
   expect board.ideas == idea_names
   expect board.ballots[0].ratings == expected
-  expect board.warnings.is_empty()
+  expect board.warnings.size == Int(placed.is_empty())
+  expect board.warnings.all(warning => warning.ends_with("this chart has no ideas on it"))
 }
 
 const busy_chart = """

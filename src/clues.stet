@@ -103,10 +103,9 @@ pub fn clue(grid: Grid, frame: Frame, phrase: Phrase) -> Clue? {
 
   // Inside the chart, a word such as "More" or "2027" is an idea unless it's placed as a label is.
   if frame.contains(phrase.start()) and caption.scales.is_empty() {
-    places.retain(place => if degree is none {
-      is_divider(frame, place.axis)
-    } else {
-      place.end is not none
+    places.retain(place => {
+      if degree is not none { return place.end is not none }
+      not caption.numbers.is_empty() and is_divider(frame, place.axis)
     })
   }
 

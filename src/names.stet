@@ -35,6 +35,20 @@ pub fn key(written: Str) -> Text {
   letters
 }
 
+// Whether two keys differ by one letter, or by two that are swapped. Short names and numbered ones,
+// such as "Phase 1" and "Phase 2", often differ that little on purpose.
+pub fn is_near_miss(first: Str, second: Str) -> Bool {
+  (a, b) = (first.char_list(), second.char_list())
+  shorter = min(a.size, b.size)
+  if shorter < 5 or a == b { return false }
+  var start = 0, end = 0
+  while start < shorter and a[start] == b[start] { start += 1 }
+  while start + end < shorter and a[a.size - 1 - end] == b[b.size - 1 - end] { end += 1 }
+  (x, y) = (a[start..a.size - end], b[start..b.size - end])
+  if x.any(c => c.is_digit()) or y.any(c => c.is_digit()) { return false }
+  max(x.size, y.size) == 1 or (x.size == 2 and x.reversed() == y)
+}
+
 // As in "Ann, Bob and Cy".
 pub fn listed(names: [Text]) -> Text {
   last = names.last() else return ""
@@ -46,3 +60,5 @@ expect key("Phase 1-2") != key("Phase 12")
 expect key("C++") != key("C#")
 expect tidied("(Old) API (v1)") == "(Old) API (v1)"
 expect listed(["Ann"]) == "Ann" and listed(["Ann", "Bob", "Cy"]) == "Ann, Bob and Cy"
+expect is_near_miss("search", each("serach", "searh", "searchs", "seerch"))
+expect not is_near_miss("phase1", each("phase1", "phase2", "phase", "chaser1"))

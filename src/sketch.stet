@@ -84,6 +84,13 @@ pub fn Draft.finish(self, team_keys: Set<Text>) -> Sketch {
   for group in @stacks.flat_map(stack => wrapping.split(stack, known, marks_all)) {
     if group.pieces is [piece] and piece.role is not :name {
       if piece.role is :axis_label(label) { labels.push(label) }
+      if @is_on_chart([piece]) and known.knows([piece]) {
+        warnings.push(Remark {
+          at: piece.phrase.start(),
+          message: "\"{piece.phrase.text}\" is taken as a label: give it a marker if it's an idea",
+        })
+      }
+
       continue
     }
 
@@ -96,6 +103,13 @@ pub fn Draft.finish(self, team_keys: Set<Text>) -> Sketch {
     is_wrapped = group.pieces.size > 1
     placements.push(Placement { name, written_at: at, is_wrapped, spot: spot_of(group.pieces) })
     for message in doubts(group, name) { warnings.push(Remark { at, message }) }
+  }
+
+  if placements.is_empty() {
+    warnings.push(Remark {
+      at: Point { row: @frame.top, column: @frame.left },
+      message: "this chart has no ideas on it",
+    })
   }
 
   labels.sort_by(label => (label.phrase.row, label.phrase.first))

@@ -174,3 +174,15 @@ test "a guess about wrapping comes with a warning" {
   expect ideas_in("Search\niOS app")
     == "Search 0,2.5; iOS app 1,3; \"Search\" and the line under it are taken as two ideas"
 }
+
+test "a teammate's idea that reads as a label gets a warning" {
+  expect ideas_in("API      Quick wins", ["Quick wins"])
+    == "API 0,1; \"Quick wins\" is taken as a label: give it a marker if it's an idea"
+}
+
+test "a short name beside the axis of a cross is an idea" {
+  found = parse(["    |", "  A | User", "----+------", "    |", "  better"], 0)
+  expect found.placements.map(placed => placed.name) == ["A", "User"]
+}
+
+expect ideas_in("") == "this chart has no ideas on it"

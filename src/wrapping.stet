@@ -12,7 +12,7 @@ pub fn Vocabulary.new(take keys: Set<Text>) -> Vocabulary {
   Vocabulary { keys, longest }
 }
 
-fn Vocabulary.knows(self, pieces: [Piece]) -> Bool { @keys.has(names.key(joined(pieces))) }
+pub fn Vocabulary.knows(self, pieces: [Piece]) -> Bool { @keys.has(names.key(joined(pieces))) }
 
 // How many of the first pieces spell a known name. It's the most that do, and may be 0.
 fn Vocabulary.match_size(self, pieces: [Piece]) -> Int {
