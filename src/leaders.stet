@@ -180,6 +180,11 @@ fn tip_of(page: Page, ends: Ends, edit warnings: List<Remark>) -> Point {
   tip
 }
 
+// By itself, a bar has slipped out of a border, and a dot is graph paper.
+fn is_stray(grid: Grid, at: Point) -> Bool {
+  grid.mark(at) == :stroke(south) or grid.glyph(at) == "."
+}
+
 // Returns the spot of each phrase that has a line. A line that touches no name is decoration. Fails
 // with a Remark if a name would have two spots.
 pub fn follow(page: Page, edit warnings: List<Remark>) -> Map<Size, Point> {
@@ -189,8 +194,9 @@ pub fn follow(page: Page, edit warnings: List<Remark>) -> Map<Size, Point> {
     var ends = ends_of(page, cells, linked)
     if not (cells + ends.markers).any(at => page.frame.contains(at)) { continue }
     if ends.markers.is_empty() {
-      // A bar by itself has slipped out of a border, and an arrow beside a label belongs to it.
-      if cells is [only] and page.grid.mark(only) == :stroke(south) { continue }
+      if cells is [only] and is_stray(page.grid, only) { continue }
+
+      // An arrow beside an axis's label belongs to that label.
       ends.phrases.retain(phrase => page.roles[phrase] is :name)
     }
 

@@ -125,6 +125,7 @@ test "a line with no marker points to its end, with a warning" {
 
 test "a line that touches no name, or a stray bar, is ignored" {
   expect ideas_on(["API     -----", " |"]) == "API 0,1"
+  expect ideas_on([".   .   .   .", ".  * API  .  ."]) == "API 1,3"
 }
 
 test "a line that doesn't give one spot is refused" {
