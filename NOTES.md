@@ -5,7 +5,8 @@
   those who placed both ideas, even if that's one person. The report keeps such pairs apart from
   those that the whole team voted on, and says who voted.
 - **Where is a name that has no marker?** At its middle, since that's the only point that stays put
-  when an axis is reversed. So names of different lengths that start in one column aren't tied.
+  when an axis is reversed. So names of different lengths that start in one column aren't tied, and
+  a name that wraps onto two lines stands between them.
 - **Is a name that's right above another one idea or two?** The text can't always tell. README.md
   gives the rule, and a guess is always reported.
 
@@ -17,5 +18,23 @@
 4. If I leave an idea out, it gets no vote from me, for it or against it.
 5. An idea is said to beat another exactly when everyone who placed both rated it both easier and
    better. A tie isn't a win.
-6. Nothing that I typed is dropped silently. If my chart can't be read, or a part is left out, I'm
-   told where.
+6. If my chart can't be read, or a name on it is left out, I'm told where.
+
+## Other rules
+- If any chart can't be read, there's no report. That covers a chart with no axes, labels that
+  contradict each other, a marker or a line that doesn't give one name one spot, an idea that's on a
+  chart twice, and a person with two charts.
+- Where nothing says otherwise, effort grows to the right and benefit upward, with a warning. Words
+  overrule numbers, and numbers overrule arrowheads. An axis of "ease" is effort counted backward.
+- Text above, below or behind the axes is left out with a warning, unless its marker is inside. A
+  name may run past the open end of the horizontal axis.
+- A quadrant's title, such as "Quick wins", and an axis word beside an axis are labels and not ideas,
+  unless they have a marker. There's a warning only if a teammate has that name as an idea.
+- A leader line with no marker or arrowhead points to its loose end, with a warning.
+- Names that differ by a typo stay two ideas, with a warning if nobody has both.
+- Tied ideas share a rank and use up the next ones: 1, 2, 2, 4.
+- In the team's ranks a tie is half a win, and an idea that was never compared wins half. An idea can
+  rank behind one that it beats, if others placed only one of the two.
+- The combined chart shows order and ties, and not distance.
+- Each clash is listed once, under the more disputed of its two ideas.
+- Columns are those of a terminal: a wide character takes two, and tabs stop every 8, with a warning.

@@ -37,3 +37,9 @@ expect_text err 'no such file or folder'
 
 expect_exit 0 "$PROGRAM" --help
 expect_text out usage
+
+# The examples are read without a warning, and give the report that README.md shows.
+project=$(dirname "$0")/..
+expect_exit 0 "$PROGRAM" "$project"/examples/*.txt
+[ ! -s err ]
+sed -n '/^Combined chart/,/^```/p' "$project/README.md" | sed '$d' | diff - out

@@ -1,0 +1,36 @@
+#!/bin/sh
+# Twenty people place 400 ideas in the same order. Each chart has its own size, and half of them
+# run backward, so any disagreement in the report is a misreading.
+set -eu
+
+awk 'BEGIN {
+  side = 20
+  for (person = 0; person < 20; person++) {
+    backward = person % 2
+    width = 14 + person
+    print "# Person " person
+    print (backward ? "low benefit" : "high benefit")
+    for (row = 0; row < side; row++) {
+      line = "|"
+      for (column = 0; column < side; column++) {
+        idea = row * side + column
+        if (backward) idea = side * side - 1 - idea
+        line = line sprintf("%-" width "s", " * Idea " idea)
+      }
+      print line
+      for (gap = 0; gap < person % 3; gap++) print "|"
+    }
+    axis = "+"
+    for (column = 0; column < side * width; column++) axis = axis "-"
+    print axis (backward ? " easy" : " hard")
+  }
+}' > team.txt
+
+"$PROGRAM" team.txt > out 2> err
+[ ! -s err ]
+grep -A1 '^Sharpest disagreements' out | grep -q 'None\.'
+grep -qE '^  Idea 399( +381 / 381){21}$' out
+
+# An idea beats those that are both below it and to its right, so the last row and column beat none.
+[ "$(grep -c ' beats ' out)" = 361 ]
+grep -qx '  Idea 378 beats Idea 399' out
