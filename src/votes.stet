@@ -27,6 +27,8 @@ pub fn Ballot.rating(self, idea: Idea) -> Rating? {
 }
 
 pub fn Ballot.has_both(self, a: Idea, b: Idea) -> Bool {
+  claim result == [a, b].all(idea => idea < @ratings.size and @ratings[idea] is not none)
+
   @rating(a) is not none and @rating(b) is not none
 }
 
@@ -35,6 +37,10 @@ pub type Vote = ahead | behind | tied | abstains
 // Where this person has `idea`, compared with `rival`.
 pub fn Ballot.vote(self, idea: Idea, rival: Idea, scale: Scale) -> Vote {
   claim (result is :abstains) == (@rating(idea) is none or @rating(rival) is none)
+  claim if @rating(idea) is some(a) and @rating(rival) is some(b) {
+    (ours, theirs) = if scale is :effort { (a.effort, b.effort) } else { (a.benefit, b.benefit) }
+    (result is :ahead) == (ours < theirs) and (result is :behind) == (ours > theirs)
+  }
 
   own = @rating(idea) else return :abstains
   other = @rating(rival) else return :abstains
