@@ -63,6 +63,8 @@ pub proof fn layout_is_ignored(a: [Spot], a_growth: Orientation, b: [Spot], b_gr
   claim rate(a, a_growth) == rate(b, b_growth)
 
   same_order_same_ranks(a, a_growth.effort.opposite(), b, b_growth.effort.opposite())
+
+  // Benefit goes the same way as effort, except that more of it is better.
   same_order_same_ranks(a, a_growth.benefit, b, b_growth.benefit)
 }
 
@@ -76,6 +78,7 @@ proof fn same_order_same_ranks(a: [Spot], a_way: Way, b: [Spot], b_way: Way) {
   if best_end(a_way) == best_end(b_way) {
     ranking.stretching_keeps_ranks(before, after, best_end(a_way))
   } else {
+    // The axis is reversed, so the positions and the preferred end have both turned around.
     ranking.reversing_keeps_ranks(before, after)
   }
 }
