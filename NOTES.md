@@ -1,14 +1,7 @@
 # Notes
 
 ## Open questions about the spec
-- **Who is "everyone" if someone left an idea out?** That person abstains, so a pair is judged by
-  those who placed both ideas, even if that's one person. The report keeps such pairs apart from
-  those that the whole team voted on, and says who voted.
-- **Where is a name that has no marker?** At its middle, since that's the only point that stays put
-  when an axis is reversed. So names of different lengths that start in one column aren't tied, and
-  a name that wraps onto two lines stands between them.
-- **Is a name that's right above another one idea or two?** The text can't always tell. README.md
-  gives the rule, and a guess is always reported.
+None.
 
 ## Rules that must always hold
 1. Stretching my chart never changes my rankings.
@@ -21,6 +14,12 @@
 6. If my chart can't be read, or a name on it is left out, I'm told where.
 
 ## Other rules
+- Someone who left an idea out abstains, so a pair is judged by those who placed both ideas, even if
+  that's one person. The report keeps such pairs apart from those that the whole team voted on, and
+  says who voted.
+- A name with no marker stands at its middle, since that's the only point that stays put when an axis
+  is reversed. So names of different lengths that start in one column aren't tied, and a name that
+  wraps onto two lines stands between them.
 - If any chart can't be read, there's no report. That covers a chart with no axes, labels that
   contradict each other, a marker or a line that doesn't give one name one spot, an idea that's on a
   chart twice, and a person with two charts.
