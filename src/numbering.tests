@@ -1,5 +1,6 @@
 // Reads whole charts whose axes are numbered.
 import ./board
+import ./ruler { Drawing, Marking }
 import ./sections
 
 // Each idea's ranks for effort and benefit, and then each warning.
@@ -41,4 +42,46 @@ test "numbers that rise and fall give no direction, with a warning" {
 test "a number may be repeated" {
   expect over("5    5    3") == leftward
   expect over("5    5") == rightward
+}
+
+type Count = Int where 0 <= it <= 60
+type Ticks<T> { first: T, second: T, more: [T?; 3] }
+
+fn Ticks.list<T: Copy>(self) -> List<T> { [@first, @second] + @more.filter_map(tick => tick) }
+
+// The ranks that the chart has when the words "low" and "high" stand where the ticks would.
+fn in_words(drawing: Drawing, is_rising: Bool = true) -> Text {
+  ticks: List<Text> = if is_rising { ["low", "high"] } else { ["high", "low"] }
+  found = ranks(drawing.typed(Marking { ticks }))
+  expect found.count(";") == 1  // There are two ideas, and no warning.
+  found
+}
+
+// Ticks that give no direction add one warning, and otherwise count for nothing.
+fn expect_unordered(drawing: Drawing, marking: Marking) {
+  found = ranks(drawing.typed(marking)).split_text("; ").list()
+  expect found.count(part => part.contains("numbers")) == 1
+  expect found.filter(part => not part.contains("numbers")).join("; ")
+    == ranks(drawing.typed(Marking { ticks: [] }))
+}
+
+// `sizes` are what the ticks stand for, all in one unit.
+fn expect_read_by_size(drawing: Drawing, ticks: [Text], sizes: [Int]) {
+  marking = Marking { ticks }
+  match (sizes.is_sorted(), sizes.reversed().is_sorted()) {
+    (true, true) =>
+      expect ranks(drawing.typed(marking)) == ranks(drawing.typed(Marking { ticks: [] }))
+    (false, false) => expect_unordered(drawing, marking)
+    (is_rising, _) => expect ranks(drawing.typed(marking)) == in_words(drawing, is_rising)
+  }
+}
+
+test "numbers in order read as words do, and others get a warning" (
+  drawing: Drawing,
+  counts: Ticks<Count>,
+) {
+  sizes = counts.list().map(count => Int(count))
+  for order in [sizes, sizes.sorted()] {
+    expect_read_by_size(drawing, order.map(size => "{size}"), order)
+  }
 }

@@ -29,14 +29,16 @@ pub data Layout {
   extra_rows: [Stretch; 5],
 }
 
-type Canvas { rows: List<List<u8>> = [] }
+pub data Canvas { rows: List<List<u8>> = [] }
 
-fn Canvas.write(edit self, row: Int, column: Int, text: Str) {
+pub fn Canvas.write(edit self, row: Int, column: Int, text: Str) {
   if @rows.size <= row { @rows.grow_to(row + 1, []) }
   edit line = @rows[row]
   if line.size < column + text.size { line.grow_to(column + text.size, ' ') }
   for offset, byte in text.bytes { line[column + offset] = byte }
 }
+
+pub fn Canvas.text(self) -> Text { @rows.map(line => "{line.utf8_lossy()}\n").join("") }
 
 // Each name is three words of three letters.
 fn Canvas.place(edit self, row: Int, column: Int, name: Str, style: Style) {
@@ -123,5 +125,5 @@ pub fn type_up(names: [Text], entries: [Entry?], layout: Layout) -> Text {
     )
   }
 
-  canvas.rows.map(line => "{line.utf8_lossy()}\n").join("")
+  canvas.text()
 }

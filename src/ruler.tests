@@ -1,0 +1,96 @@
+// Types up a chart of two ideas in many layouts, with the given ticks and title on one of its axes.
+import ./typist { Canvas, Shape }
+import ./votes { Scale }
+
+// How far along its axis a title stands, from the left or the top.
+pub type Slot = Int where 0 <= it <= 4
+
+// The ticks are evenly spaced, in the way that the axis runs. `note` follows the title.
+pub data Marking { ticks: List<Text>, note: Text = "" }
+
+type Arrow = absent | forward | backward
+
+// The other axis runs the usual way, and has words or numbers at its ends.
+pub data Drawing {
+  shape: Shape,
+  scale: Scale,
+  is_upright: Bool,
+  is_reversed: Bool,
+  arrow: Arrow,
+  title_slot: Slot,
+  is_other_numbered: Bool,
+}
+
+const top = 2
+const bottom = 26
+const left = 60
+const right = 260
+
+// Where the horizontal axis and the vertical one meet.
+fn Drawing.origin(self) -> (Int, Int) {
+  if @shape is :cross { ((top + bottom) / 2, (left + right) / 2) } else { (bottom, left) }
+}
+
+fn Drawing.draw_lines(self, edit canvas: Canvas) {
+  (row, column) = @origin()
+  rows: List<Int> = if @shape is :box { [top, row] } else { [row] }
+  columns: List<Int> = if @shape is :box { [column, right] } else { [column] }
+  for at in rows { canvas.write(at, left, "-".repeat(right - left + 1)) }
+  for at in columns {
+    for down in top..=bottom { canvas.write(down, at, if rows.has(down) { "+" } else { "|" }) }
+  }
+
+  // Only a cross has a loose end on the left and at the bottom, and a box has none.
+  match (@shape, @arrow, @is_upright) {
+    (:corner | :cross, :forward, false) => canvas.write(row, right, ">")
+    (:corner | :cross, :forward, true) => canvas.write(top, column, "^")
+    (:cross, :backward, false) => canvas.write(row, left, "<")
+    (:cross, :backward, true) => canvas.write(bottom, column, "v")
+    else => {}
+  }
+}
+
+// The ticks run from the left.
+fn Drawing.label_across(self, edit canvas: Canvas, ticks: [Text], title: Str, slot: Slot) {
+  row = @origin().0
+  for index, tick in ticks {
+    canvas.write(row + 1, left + index * (right - left - tick.size) / (ticks.size - 1), tick)
+  }
+
+  title_row = if @shape is :cross { row - 1 } else { row + 2 }
+  start = if @shape is :cross { [0, 45, 103, 130, 160][slot] } else { 40 * slot }
+  canvas.write(title_row, left + start, title)
+}
+
+// The ticks run from the bottom.
+fn Drawing.label_upright(self, edit canvas: Canvas, ticks: [Text], title: Str, slot: Slot) {
+  column = @origin().1
+  for index, tick in ticks {
+    canvas.write(bottom - index * (bottom - top) / (ticks.size - 1), column - 1 - tick.size, tick)
+  }
+
+  if slot == 0 { return canvas.write(top - 1, column - 1, title) }
+  start = if @shape is :cross { column + 2 } else { 0 }
+  canvas.write([top, top + 8, bottom - 8, bottom][slot - 1], start, title)
+}
+
+pub fn Drawing.typed(self, marking: Marking) -> Text {
+  var canvas = Canvas {}
+  @draw_lines(edit canvas)
+  canvas.write(top + 3, left + 20, "* Search")
+  canvas.write(bottom - 3, right - 30, "* Rewrite")
+
+  ticks = if @is_reversed { marking.ticks.reversed() } else { marking.ticks }
+  title = "{@scale.name} {marking.note}"
+  other_ticks: List<Text> = if @is_other_numbered { ["1", "50", "99"] } else { ["low", "high"] }
+  other_title = if @scale is :effort { "benefit" } else { "effort" }
+  if @is_upright {
+    @label_upright(edit canvas, ticks, title.trim(), @title_slot)
+    @label_across(edit canvas, other_ticks, other_title, 1)
+  } else {
+    @label_across(edit canvas, ticks, title.trim(), @title_slot)
+    @label_upright(edit canvas, other_ticks, other_title, 2)
+  }
+
+  canvas.text()
+}
