@@ -12,6 +12,7 @@ None.
 5. An idea is said to beat another exactly when everyone who placed both rated it both easier and
    better. A tie isn't a win.
 6. If my chart can't be read, or a name on it is left out, I'm told where.
+7. If my axis's numbers can't be put in order, and no words give its direction, I'm told.
 
 ## Other rules
 - Someone who left an idea out abstains, so a pair is judged by those who placed both ideas, even if
@@ -25,6 +26,9 @@ None.
   chart twice, and a person with two charts.
 - Where nothing says otherwise, effort grows to the right and benefit upward, with a warning. Words
   overrule numbers, and numbers overrule arrowheads. An axis of "ease" is effort counted backward.
+- A number may be repeated along an axis. One number, or several equal ones, count as none.
+- A number where the axes meet is for the axis whose other numbers it lines up with. If that's both,
+  it's for the vertical one when it's in the side margin, and otherwise for the horizontal one.
 - Text above, below or behind the axes is left out with a warning, unless its marker is inside. A
   name may run past the open end of the horizontal axis.
 - A quadrant's title, such as "Quick wins", and an axis word beside an axis are labels and not ideas,

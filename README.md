@@ -88,6 +88,9 @@ option or a file that can't be read, and 3 if the output was lost.
 - **Axis labels** go beside an axis or at its ends: `easy`, `hard`, `better`, `high impact`, a title
   such as `Cost` with `low` and `high` or with numbers, `<-- Effort`, or `Effort (high on the left)`.
   src/captions.stet has all the words. With none of these, an axis grows toward its arrowhead.
+- **Numbers** along an axis say which way it grows. Words overrule them, and they overrule an
+  arrowhead. They give no direction if they both rise and fall. Unless words give it, there's then a
+  warning, and the axis grows toward its arrowhead, or else to the right or upward.
 - **Names** are parted by two spaces or more. Case, spaces and hyphens don't matter when charts are
   lined up. Symbols in `[brackets]` are part of the name, and never a line or a marker.
 - **A name's spot** is the `*`, `o`, `x` or `•` next to it, or the marker or arrowhead at the end of

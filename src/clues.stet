@@ -23,6 +23,8 @@ pub data Place { axis: Axis, end: Step? }
 // A label in a corner can be read for either axis, so it has two places. The likelier is first.
 pub data Clue { phrase: Phrase, caption: Caption, degree: Degree?, places: List<Place> }
 
+pub fn Clue.may_be_for(self, axis: Axis) -> Bool { @places.any(place => place.axis == axis) }
+
 // How many columns from a vertical line its labels can be.
 const reach = 4
 

@@ -44,6 +44,27 @@ test "a number may be repeated" {
   expect over("5    5") == rightward
 }
 
+test "a number where the axes meet is for the axis that it lines up with" {
+  expect ranks("""
+                 value
+                  10 |
+       * Search      |
+                   7 |
+    10 --------------+-------------- 1
+                   3 |
+                     |   * Rewrite
+                   1 |
+    """)
+    == leftward
+  expect ranks("""
+    better |  * Search
+           |
+           |            * Rewrite
+        10 +-----------------------> 1
+    """)
+    == leftward
+}
+
 type Count = Int where 0 <= it <= 60
 type Ticks<T> { first: T, second: T, more: [T?; 3] }
 

@@ -3,6 +3,7 @@
 import ./clues { Axis, Clue, Place, axis_of }
 import ./frames { Frame }
 import ./marks { Step, east, north, south, west }
+import ./numbering
 import ./remarks { Point, Remark }
 import ./votes { Scale }
 
@@ -60,7 +61,7 @@ fn with_pairs_resolved(labels: [Clue]) -> List<Clue> {
       other.phrase.row == clue.phrase.row
         and other.caption.degrees.size == 1
         and clue.caption.degrees == [other.caption.degrees[0].opposite()]
-        and other.places.any(place => place.axis is :horizontal)
+        and other.may_be_for(:horizontal)
     }) else return clue
 
     end = if clue.phrase.first < partner.phrase.first { west } else { east }
@@ -72,19 +73,6 @@ fn with_pairs_resolved(labels: [Clue]) -> List<Clue> {
 
     Clue { ..clue, places }
   })
-}
-
-// The end of an axis that has the larger number, if it's numbered. The clues are in reading order.
-fn numbered_high_end(labels: [Clue], axis: Axis) -> Step? {
-  var ticks = labels.filter(clue => clue.caption.scales.is_empty() and clue.places[0].axis == axis)
-  if axis is :horizontal { ticks.sort_by(clue => clue.phrase.first) }
-  numbers = ticks.flat_map(clue => clue.caption.numbers)
-  (first, last) = (try numbers.first(), try numbers.last())
-  if first == last {
-    none
-  } else {
-    axis.ends()[if first > last { 0 } else { 1 }]
-  }
 }
 
 // An axis with an arrowhead at only one end grows toward it.
@@ -141,7 +129,15 @@ pub fn decide(frame: Frame, labels: [Clue], edit warnings: List<Remark>) -> Orie
       continue
     }
 
-    shown_end = numbered_high_end(labels, axis) else pointed_end(frame, axis)
+    numbers = numbering.read(labels, frame, axis)
+    if numbers is :unordered {
+      warnings.push(Remark {
+        at,
+        message: "the numbers on the {axis.name} axis can't be put in order",
+      })
+    }
+
+    shown_end: Step? = if numbers is :larger_at(end) { end } else { pointed_end(frame, axis) }
     _ = choices.narrow(choice => choice.high_end(axis, counts_ease) == (shown_end else usual_end))
     if shown_end is none {
       warnings.push(Remark {

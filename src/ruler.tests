@@ -37,7 +37,9 @@ fn Drawing.draw_lines(self, edit canvas: Canvas) {
   columns: List<Int> = if @shape is :box { [column, right] } else { [column] }
   for at in rows { canvas.write(at, left, "-".repeat(right - left + 1)) }
   for at in columns {
-    for down in top..=bottom { canvas.write(down, at, if rows.has(down) { "+" } else { "|" }) }
+    for down in top..=bottom {
+      canvas.write(down, at, if rows.has(down) { "+" } else { "|" })
+    }
   }
 
   // Only a cross has a loose end on the left and at the bottom, and a box has none.
