@@ -65,6 +65,24 @@ test "a number where the axes meet is for the axis that it lines up with" {
     == leftward
 }
 
+test "a comma may mark thousands" {
+  expect ranks("""
+    Value
+    2,000 |  * Search
+          |
+      500 |                     * Rewrite
+          +------------------------------------
+           500          1,000           2,000
+                        Cost
+    """)
+    == rightward
+  expect over("1,000,000     2,500.5     900") == leftward
+}
+
+test "any other comma parts two numbers" {
+  expect over(each("3,2,1", "30,20", "3000,2000", "300, 200")) == leftward
+}
+
 type Count = Int where 0 <= it <= 60
 type Ticks<T> { first: T, second: T, more: [T?; 3] }
 
