@@ -84,6 +84,7 @@ test "any other comma parts two numbers" {
 }
 
 type Count = Int where 0 <= it <= 60
+type Zeros = Int where 0 <= it <= 6
 type Ticks<T> { first: T, second: T, more: [T?; 3] }
 
 fn Ticks.list<T: Copy>(self) -> List<T> { [@first, @second] + @more.filter_map(tick => tick) }
@@ -122,5 +123,19 @@ test "numbers in order read as words do, and others get a warning" (
   sizes = counts.list().map(count => Int(count))
   for order in [sizes, sizes.sorted()] {
     expect_read_by_size(drawing, order.map(size => "{size}"), order)
+  }
+}
+
+test "numbers of any length are read by their value, with or without commas" (
+  drawing: Drawing,
+  ticks: Ticks<(Count, Zeros, Bool)>,
+) {
+  written = ticks.list().map(((count, zeros, has_commas)) => {
+    size = count * 37 * 10.pow(zeros)
+    (size, if has_commas { size.with_commas() } else { "{size}" })
+  })
+
+  for order in [written, written.sorted()] {
+    expect_read_by_size(drawing, order.map(tick => tick.1), order.map(tick => tick.0))
   }
 }
