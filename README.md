@@ -91,6 +91,7 @@ option or a file that can't be read, and 3 if the output was lost.
 - **Numbers** along an axis say which way it grows. Words overrule them, and they overrule an
   arrowhead. They give no direction if they both rise and fall. Unless words give it, there's then a
   warning, and the axis grows toward its arrowhead, or else to the right or upward.
+  - A comma between a digit and exactly three more digits is part of the number, as in `2,000`.
 - **Names** are parted by two spaces or more. Case, spaces and hyphens don't matter when charts are
   lined up. Symbols in `[brackets]` are part of the name, and never a line or a marker.
 - **A name's spot** is the `*`, `o`, `x` or `•` next to it, or the marker or arrowhead at the end of

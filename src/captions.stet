@@ -56,10 +56,23 @@ pub data Caption {
 }
 
 const separators = ascii_set(" -/(),:[]<>%")
+const digits = ascii_set("0123456789")
+
+// A comma between a digit and exactly three more is part of the number, and doesn't end a word.
+fn without_thousands_commas(text: Str) -> Text {
+  var joined = ""
+  for index, part in text.split(',').list() {
+    follows_digit = joined.bytes.last() is some(last) and last.is_digit()
+    if index > 0 and not (follows_digit and part.bytes.skip(0, digits) == 3) { joined.add(",") }
+    joined.add(part)
+  }
+
+  joined
+}
 
 // Returns none unless all of the text is made of the words above.
 pub fn parse(text: Str) -> Caption? {
-  plain = unicode.lower(text).replace("→", " ")
+  plain = without_thousands_commas(unicode.lower(text)).replace("→", " ")
   words = plain.split_in(separators).filter(word => not word.is_empty())
   var caption = Caption {}
   for word in words {
