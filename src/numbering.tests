@@ -83,6 +83,89 @@ test "any other comma parts two numbers" {
   expect over(each("3,2,1", "30,20", "3000,2000", "300, 200")) == leftward
 }
 
+test "lengths of time are compared by their length" {
+  expect ranks("""
+    high benefit
+    |                    * Search
+    |
+    |  * Rewrite
+    +-----------------------------
+     hard                    easy
+    """)
+    == rightward
+  expect over("3 days                      2 weeks") == rightward
+  expect over("1 month       2 weeks        36 hours") == leftward
+  expect over(
+    each("25 hours  1 day  23 hours", "8 days  1 week  6 days", "31 days  1 month  29 days")
+  ) == leftward
+  expect over("1 week  7 days  168 hours  0.1 days  2.4 hours  0.1 days  0") == leftward
+  expect over("2 weeks    3 business days") == leftward
+  expect ranks("""
+    Effort
+    2 months |  * Rewrite
+             |
+     3 weeks |               * Export
+             |
+      4 days |                           * Search
+             +------------------------------------
+              low           benefit          high
+    """)
+    == "Export 2/2; Rewrite 3/3; Search 1/1"
+}
+
+test "on an axis that names one unit, every number is in it" {
+  expect over(each("8    4    2 weeks", "8 4 2 weeks", "8 weeks   4   2", "8   4   2   weeks"))
+    == leftward
+  expect over("8    4    1 point") == leftward
+  expect over("8    4    2", title: each("Effort (weeks)", "Effort (week)")) == leftward
+}
+
+test "on an axis with no numbers, a unit by itself is one of it" {
+  expect over(each("months    weeks    days", "month  week  day", "weeks to hours")) == leftward
+  expect over(each("months    weeks    days -->", "<-- months      days -->")) == leftward
+  expect over("hours    3 weeks    2 weeks    months") == leftward
+}
+
+test "a title's unit marks no place" {
+  expect over("months", title: "Effort (weeks)") == rightward
+  expect over("weeks   days", title: "Effort (months)") == leftward
+  expect over("       <-- weeks") == leftward
+  expect ranks("""
+          Effort ^  * Rewrite
+    (days/weeks) |
+                 |                * Search
+                 +--------------------------- better
+    """)
+    == rightward
+}
+
+test "units that can't be compared give no direction, with a warning" {
+  under = each(
+    "8 points    2 days",
+    "2 days    1 point",
+    "months    points",
+    "8 weeks    4    2 days",
+    "weeks    days    months",
+    "3 days    2 weeks    1 day",
+  )
+
+  expect over(under) == "{rightward}; {unordered}"
+  expect over("3 days    2", title: "Effort (weeks)") == "{rightward}; {unordered}"
+}
+
+test "a name that only has a unit in it is still an idea" {
+  name = each("Points", "Day", "Day 1", "Work week", "Big day", "Business hours")
+  expect ranks("""
+                      better
+                        |
+           {name}
+    easy ---------------+--------------- hard
+                        |
+                        |
+    """)
+    == "{name} 1/1"
+}
+
 type Count = Int where 0 <= it <= 60
 type Zeros = Int where 0 <= it <= 6
 type Ticks<T> { first: T, second: T, more: [T?; 3] }
