@@ -222,3 +222,61 @@ test "numbers of any length are read by their value, with or without commas" (
     expect_read_by_size(drawing, order.map(tick => tick.1), order.map(tick => tick.0))
   }
 }
+
+table Period | hours: Int {
+  hour       | 1
+  day        | 24
+  week       | 7 * 24
+  month      | 30 * 24
+}
+
+fn plural(unit: Str, is_plural: Bool) -> Text {
+  if is_plural { "{unit}s" } else { unit }
+}
+
+test "lengths of time read as words do" (drawing: Drawing, ticks: Ticks<(Count, Period, Bool)>) {
+  written = ticks.list().map(((count, period, is_plural)) => {
+    (count * period.hours, "{count} {plural(period.name, is_plural)}")
+  })
+
+  for order in [written, written.sorted()] {
+    expect_read_by_size(drawing, order.map(tick => tick.1), order.map(tick => tick.0))
+  }
+}
+
+test "units by themselves read as words do" (drawing: Drawing, ticks: Ticks<(Period, Bool)>) {
+  written =
+    ticks.list().map(((period, is_plural)) => (period.hours, plural(period.name, is_plural)))
+  for order in [written, written.sorted()] {
+    expect_read_by_size(drawing, order.map(tick => tick.1), order.map(tick => tick.0))
+  }
+}
+
+type Suffix = nothing | points | time(Period)
+
+test "numbers whose units differ or are missing are read by length, or get a warning" (
+  drawing: Drawing,
+  ticks: Ticks<(Count, Suffix)>,
+) {
+  written = ticks.list().sorted_by(tick => tick.0)
+  texts = written.map(((count, suffix)) => match suffix {
+    :nothing => "{count}"
+    :points => "{count} points"
+    :time(period) => "{count} {period.name}s"
+  })
+
+  units = Set.of(written.map(tick => tick.1).filter(suffix => suffix is not :nothing))
+  if units.size <= 1 {
+    expect_read_by_size(drawing, texts, written.map(tick => Int(tick.0)))
+  } else if units.has(:points) or written.any(tick => tick.0 != 0 and tick.1 is :nothing) {
+    expect_unordered(drawing, Marking { ticks: texts })
+  } else {
+    hours = written.map(((count, suffix)) => if suffix is :time(period) {
+      count * period.hours
+    } else {
+      0
+    })
+
+    expect_read_by_size(drawing, texts, hours)
+  }
+}
