@@ -89,9 +89,16 @@ option or a file that can't be read, and 3 if the output was lost.
   such as `Cost` with `low` and `high` or with numbers, `<-- Effort`, or `Effort (high on the left)`.
   src/captions.stet has all the words. With none of these, an axis grows toward its arrowhead.
 - **Numbers** along an axis say which way it grows. Words overrule them, and they overrule an
-  arrowhead. They give no direction if they both rise and fall. Unless words give it, there's then a
-  warning, and the axis grows toward its arrowhead, or else to the right or upward.
+  arrowhead.
   - A comma between a digit and exactly three more digits is part of the number, as in `2,000`.
+  - Hours, days, weeks and months, singular or plural, are compared by their length. A day is 24
+    hours, a week 7 days and a month 30 days. The only other unit is points.
+  - If an axis names only one unit, as in `8  4  2 weeks`, all of its numbers are in that unit.
+  - If it has no numbers, a unit by itself counts as one of it, as in `months  weeks  days`. A title
+    such as `Effort (weeks)` marks no place.
+  - Numbers give no direction if they both rise and fall, if they mix points with time, or if one
+    other than 0 has no unit among several units. Unless words give the direction, there's then a
+    warning, and the axis grows toward its arrowhead, or else to the right or upward.
 - **Names** are parted by two spaces or more. Case, spaces and hyphens don't matter when charts are
   lined up. Symbols in `[brackets]` are part of the name, and never a line or a marker.
 - **A name's spot** is the `*`, `o`, `x` or `•` next to it, or the marker or arrowhead at the end of

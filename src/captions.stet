@@ -1,5 +1,6 @@
 // Understands the words that label an axis, such as "easy", "high benefit" or "Effort (weeks)".
 import unicode
+import ./amounts { Amount, Unit }
 import ./marks { Step }
 import ./votes { Scale }
 
@@ -15,11 +16,13 @@ type Word =
   | degree(Degree)
   | rates(Scale, Degree)
   | number(F64)
+  | unit(Unit)
   | side(Step)
   | filler
 
 fn meaning(word: Str) -> Word? {
   if word.bytes.any(b => b.is_digit()) { return :number(try word.to_float()) }
+  if Unit.from_name(word.trim_suffix("s")) is some(unit) { return :unit(unit) }
   match word {
     "effort" | "cost" | "work" | "difficulty" | "complexity" => :names(:effort)
     "benefit" | "benefits" | "value" | "impact" | "payoff" | "gain" => :names(:benefit)
@@ -41,7 +44,6 @@ fn meaning(word: Str) -> Word? {
     "at" | "on" | "the" | "is" | "=" => :filler
     "medium" | "med" | "mid" | "very" | "a" | "of" | "to" | "in" | "axis" => :filler
     "business" | "customer" | "user" | "dev" | "engineering" | "implementation" => :filler
-    "hours" | "days" | "weeks" | "months" | "points" => :filler
     else => none
   }
 }
@@ -51,8 +53,10 @@ pub data Caption {
   scales: List<Scale> = [],
   is_ease: Bool = false,
   degrees: List<Degree> = [],
-  numbers: List<F64> = [],
-  sides: List<Step> = [],  // as in "high on the left"
+  numbers: List<Amount> = [],
+  units: List<Unit> = [],       // whether or not they follow a number
+  is_only_units: Bool = false,  // as in "weeks" or "days to months"
+  sides: List<Step> = [],       // as in "high on the left"
 }
 
 const separators = ascii_set(" -/(),:[]<>%")
@@ -74,9 +78,15 @@ fn without_thousands_commas(text: Str) -> Text {
 pub fn parse(text: Str) -> Caption? {
   plain = without_thousands_commas(unicode.lower(text)).replace("→", " ")
   words = plain.split_in(separators).filter(word => not word.is_empty())
-  var caption = Caption {}
+  var caption = Caption {
+    is_only_units: words.any(word => word != "to")
+      and words.all(word => word == "to" or meaning(word) is some(:unit(_))),
+  }
+
+  var follows_number = false
   for word in words {
-    match try meaning(word) {
+    meant = try meaning(word)
+    match meant {
       :names(scale) => caption.scales.push_unique(scale)
       :names_ease => {
         caption.scales.push_unique(:effort)
@@ -87,10 +97,19 @@ pub fn parse(text: Str) -> Caption? {
         caption.scales.push_unique(scale)
         caption.degrees.push(degree)
       }
-      :number(number) => caption.numbers.push(number)
+      :number(number) => caption.numbers.push(Amount { number })
+      :unit(unit) => {
+        // "Day 1" and "Work week" are more likely ideas than labels.
+        is_alone = caption.is_only_units or plain.contains("({word})")
+        if not (word.ends_with("s") or follows_number or is_alone) { return none }
+        if follows_number { caption.numbers[caption.numbers.size - 1].unit = unit }
+        caption.units.push(unit)
+      }
       :side(way) => caption.sides.push(way)
-      :filler => {}
+      :filler => continue
     }
+
+    follows_number = meant is :number(_)
   }
 
   // In "less useful" or "more difficult", the first word says how much of the second there is.
@@ -118,8 +137,11 @@ expect parse("High business value") == Caption { scales: [:benefit], degrees: [:
 expect parse("easy -> hard") == Caption { scales: [:effort], degrees: [:low, :high] }
 expect parse("less useful") == Caption { scales: [:benefit], degrees: [:low] }
 expect parse("more easy") == Caption { scales: [:effort], degrees: [:low] }
-expect parse("Effort (weeks)") == Caption { scales: [:effort] }
-expect parse("10 5 0.5") == Caption { numbers: [10.0, 5.0, 0.5] }
+expect parse("Effort (weeks)") == Caption { scales: [:effort], units: [:week] }
+
+expect parse("10 5 0.5")
+  == Caption { numbers: [Amount { number: 10.0 }, Amount { number: 5.0 }, Amount { number: 0.5 }] }
+
 expect parse("Low power mode") is none
 expect parse("2FA") is none
 expect is_quadrant_title("(Fill-ins)") and is_quadrant_title("low effort, high value")

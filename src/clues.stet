@@ -107,7 +107,7 @@ pub fn clue(grid: Grid, frame: Frame, phrase: Phrase) -> Clue? {
   if frame.contains(phrase.start()) and caption.scales.is_empty() {
     places.retain(place => {
       if degree is not none { return place.end is not none }
-      not caption.numbers.is_empty() and is_divider(frame, place.axis)
+      (caption.is_only_units or not caption.numbers.is_empty()) and is_divider(frame, place.axis)
     })
   }
 

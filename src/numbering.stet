@@ -1,7 +1,10 @@
 // Reads the numbers along an axis, and says which end has the larger.
+import ./amounts { Amount, exceeds }
+import ./captions { Caption }
 import ./clues { Axis, Clue }
 import ./frames { Frame }
 import ./marks { Step }
+import ./votes { Scale }
 
 // An axis is `level` if it has no two numbers that differ.
 pub type Numbering = level | unordered | larger_at(Step)
@@ -16,23 +19,46 @@ fn axis_of_tick(tick: Clue, ticks: [Clue], frame: Frame) -> Axis {
     others.any(other => other.phrase.row != tick.phrase.row and other.may_be_for(:vertical))
   match (is_in_row, is_in_column) {
     (true, false) => :horizontal
-    (false, true) if frame.contains(tick.phrase.start()) and tick.caption.numbers.size == 1 =>
-      :vertical
+    (false, true)
+      if frame.contains(tick.phrase.start())
+        and max(tick.caption.numbers.size, tick.caption.units.size) == 1 => :vertical
     else => tick.places[0].axis
   }
 }
 
-// The labels are in reading order.
-pub fn read(labels: [Clue], frame: Frame, axis: Axis) -> Numbering {
-  ticks =
-    labels.filter(clue => clue.caption.scales.is_empty() and not clue.caption.numbers.is_empty())
+// The labels that have a number or a unit and name no scale, from the axis's left or its top.
+fn ticks_on(labels: [Clue], frame: Frame, axis: Axis) -> List<Caption> {
+  ticks = labels.filter(clue => {
+    clue.caption.scales.is_empty()
+      and not (clue.caption.numbers.is_empty() and clue.caption.units.is_empty())
+  })
+
   var own = ticks.filter(tick => axis_of_tick(tick, ticks, frame) == axis)
   if axis is :horizontal { own.sort_by(tick => tick.phrase.first) }
-  numbers = own.flat_map(tick => tick.caption.numbers)
+  own.map(tick => tick.caption)
+}
+
+// On an axis with no numbers, a unit by itself counts as one of it.
+fn amounts_of(ticks: [Caption], axis: Axis) -> List<Amount> {
+  numbers = ticks.flat_map(tick => tick.numbers)
+  if not numbers.is_empty() { return numbers }
+
+  // Like "low to high", "days to weeks" says nothing of up and down.
+  ticks
+    .filter(tick => tick.is_only_units and (axis is :horizontal or tick.units.size == 1))
+    .flat_map(tick => tick.units.map(unit => Amount { number: 1.0, unit }))
+}
+
+// The labels are in reading order, and `scale` is what the axis measures.
+pub fn read(labels: [Clue], frame: Frame, axis: Axis, scale: Scale) -> Numbering {
+  ticks = ticks_on(labels, frame, axis)
+  titles = labels.map(clue => clue.caption).filter(caption => caption.scales.has(scale))
+  units = Set.of((ticks + titles).flat_map(caption => caption.units)).keys()
+  sizes = amounts.sizes(amounts_of(ticks, axis), units) else return :unordered
   var rises = false, falls = false
-  for at in 1..numbers.size {
-    if numbers[at] > numbers[at - 1] { rises = true }
-    if numbers[at] < numbers[at - 1] { falls = true }
+  for at in 1..sizes.size {
+    if exceeds(sizes[at], sizes[at - 1]) { rises = true }
+    if exceeds(sizes[at - 1], sizes[at]) { falls = true }
   }
 
   match (rises, falls) {

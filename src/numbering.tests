@@ -129,7 +129,7 @@ test "on an axis with no numbers, a unit by itself is one of it" {
 test "a title's unit marks no place" {
   expect over("months", title: "Effort (weeks)") == rightward
   expect over("weeks   days", title: "Effort (months)") == leftward
-  expect over("       <-- weeks") == leftward
+  expect over(each("       <-- weeks", "1   2   3     <-- weeks")) == leftward
   expect ranks("""
           Effort ^  * Rewrite
     (days/weeks) |

@@ -75,6 +75,17 @@ fn with_pairs_resolved(labels: [Clue]) -> List<Clue> {
   })
 }
 
+// "weeks -->" is a title with an arrow, but among other units it's a number, and overrules arrows.
+fn without_arrows_of_units(labels: [Clue]) -> List<Clue> {
+  labels.map(clue => {
+    if not clue.caption.is_only_units { return clue }
+    series =
+      labels.filter(other => other.caption.is_only_units and other.may_be_for(clue.places[0].axis))
+    units = Set.of(series.flat_map(other => other.caption.units))
+    if units.size > 1 { Clue { ..clue, degree: none } } else { clue }
+  })
+}
+
 // An axis with an arrowhead at only one end grows toward it.
 fn pointed_end(frame: Frame, axis: Axis) -> Step? {
   if frame.arrows.filter(way => axis_of(way) == axis) is [way] { way } else { none }
@@ -111,7 +122,7 @@ fn follow_words(edit choices: Choices, labels: [Clue], counts_ease: Bool) {
 pub fn decide(frame: Frame, labels: [Clue], edit warnings: List<Remark>) -> Orientation {
   counts_ease = labels.any(clue => clue.caption.is_ease)
   var choices = Choices()
-  follow_words(edit choices, with_pairs_resolved(labels), counts_ease)
+  follow_words(edit choices, with_pairs_resolved(without_arrows_of_units(labels)), counts_ease)
 
   at = Point { row: frame.bottom, column: frame.left }
   if Scale.all.all(scale => choices.left.any(choice => choice.scale_on(:horizontal) == scale)) {
@@ -129,7 +140,7 @@ pub fn decide(frame: Frame, labels: [Clue], edit warnings: List<Remark>) -> Orie
       continue
     }
 
-    numbers = numbering.read(labels, frame, axis)
+    numbers = numbering.read(labels, frame, axis, choices.left[0].scale_on(axis))
     if numbers is :unordered {
       warnings.push(Remark {
         at,

@@ -22,6 +22,30 @@ fn role_of(grid: Grid, frame: Frame, phrase: Phrase) -> Role {
   if captions.is_quadrant_title(phrase.text) { :quadrant_title } else { :name }
 }
 
+// Whether a unit stands with other units along its axis, or in a row of numbers.
+fn is_in_series(unit: Clue, labels: [Clue]) -> Bool {
+  unit.caption.units.size > 1 or labels.any(other => {
+    if other.caption.is_only_units {
+      other.phrase != unit.phrase and unit.places.any(place => other.may_be_for(place.axis))
+    } else {
+      other.phrase.row == unit.phrase.row and not other.caption.numbers.is_empty()
+    }
+  })
+}
+
+// Inside the chart, a unit such as "Points" is an idea unless it's one of a series.
+fn roles_of(grid: Grid, frame: Frame, phrases: [Phrase]) -> List<Role> {
+  roles = phrases.map(phrase => role_of(grid, frame, phrase))
+  labels = roles.filter_map(role => if role is :axis_label(label) { label } else { none })
+  roles.map(role => {
+    is_idea = role is :axis_label(label)
+      and label.caption.is_only_units
+      and frame.contains(label.phrase.start())
+      and not is_in_series(label, labels)
+    if is_idea { Role.name } else { role }
+  })
+}
+
 // `first_row` is where the lines start in their file. Fails with a Remark if they aren't a chart.
 pub fn Page.new(lines: [Text], first_row: Int) -> Page {
   var grid = Grid(lines, first_row)
@@ -37,7 +61,7 @@ pub fn Page.new(lines: [Text], first_row: Int) -> Page {
     for column in phrase.first..=phrase.last { covered[Point { row: phrase.row, column }] = index }
   }
 
-  roles = phrases.map(phrase => role_of(grid, frame, phrase))
+  roles = roles_of(grid, frame, phrases)
   Page { grid, frame, phrases, roles, covered }
 }
 
