@@ -166,6 +166,101 @@ test "a name that only has a unit in it is still an idea" {
     == "{name} 1/1"
 }
 
+test "a title's key says what the numbers mean" {
+  expect ranks("""
+    Impact (1 = low)
+    5 |  * Search
+      |
+    3 |                * Export
+      |
+    1 |                              * Rewrite
+      +----------------------------------------------
+       1          2          3          4          5
+       Effort (5 = hard)
+    """)
+    == "Export 2/2; Rewrite 3/3; Search 1/1"
+  expect ranks("""
+    Impact (1 = high)
+    5 |  * Rewrite
+      |
+    3 |                * Export
+      |
+    1 |                              * Search
+      +----------------------------------------------
+       5          4          3          2          1
+               Effort (1 = easy, 5 = hard)
+    """)
+    == "Export 2/2; Rewrite 3/3; Search 1/1"
+}
+
+const one_to_five = "1       2       3       4       5"
+
+test "a key may be worded in several ways" {
+  title = each(
+    "Effort (1=hard)",
+    "Effort: 1 = very hard",
+    "Effort (1 is hard)",
+    "Effort (1: hard, 5: easy)",
+    "Effort (hard = 1, easy = 5)",
+    "Effort 1-5 (5 = least difficult)",
+    "Effort (5 = quick/easy, 3 = medium)",
+    "Effort (4 = hard, 5 = easy)",
+    "Ease (5 = high)",
+    "Ease (5 = easy)",
+    "Ease (1 = high effort)",
+  )
+
+  expect over(one_to_five, title) == leftward
+}
+
+test "a key's number may have a unit or a comma" {
+  expect over("3 days          2 weeks", title: "Effort (100 hours = hard)") == leftward
+  expect over("2     4     8 weeks", title: each("Effort (3 = hard)", "Effort (9 days = hard)"))
+    == leftward
+  expect over("500          2,000", title: "Cost (1,900 = low)") == leftward
+}
+
+test "a key that picks no end only names the axis" {
+  expect over(each("", "5", "5   5"), title: "Effort (5 = easy)") == rightward
+  expect over("5       3       1", title: each("Effort (3 = easy)", "Effort (3 = hard)"))
+    == leftward
+  expect over("0.5          0.1", title: each("Effort (0.3 = easy)", "Effort (0.3 = hard)"))
+    == leftward
+  expect over("2 weeks      3 days", title: "Effort (5 = hard)") == leftward
+  expect over("5    9    3", title: "Effort (3 = hard)") == "{rightward}; {unordered}"
+}
+
+test "a key that contradicts the other words, or itself, is refused" {
+  expect over("1       3       5           easy", title: "Effort (5 = hard)") fails board.Refusal {
+    ..,
+  }
+
+  expect over(
+    one_to_five,
+    title: each("Effort (1 = easy, 5 = easy)", "Effort (1 = easy, 1 = hard)"),
+  ) fails board.Refusal { .. }
+}
+
+test "a label for an end is no key" {
+  under = each("5 = hard", "5 = high effort", "High effort (5)", "Effort (high)", "Effort 5 (high)")
+  expect over(under, title: "1  3  5") == leftward
+  expect over(one_to_five, title: each("Effort (high on the left)", "Effort 1-5 (high to low)"))
+    == leftward
+}
+
+test "two titles may both be in corners" {
+  expect ranks("""
+      Impact (1 = low)
+    5 +------------------------------+
+      |  * Search                    |
+      |                  * Rewrite   |
+    1 +------------------------------+
+      5                              1
+      Effort (5 = hard)
+    """)
+    == leftward
+}
+
 type Count = Int where 0 <= it <= 60
 type Zeros = Int where 0 <= it <= 6
 type Ticks<T> { first: T, second: T, more: [T?; 3] }
