@@ -2,6 +2,7 @@
 import ./board
 import ./ruler { Drawing, Marking }
 import ./sections
+import ./votes { Scale }
 
 // Each idea's ranks for effort and benefit, and then each warning.
 fn ranks(chart: Str) -> Text {
@@ -373,5 +374,47 @@ test "numbers whose units differ or are missing are read by length, or get a war
     })
 
     expect_read_by_size(drawing, texts, hours)
+  }
+}
+
+// `is_plain` chooses "low" and "high" over the scale's own words, such as "easy".
+fn degree_word(scale: Scale, is_high: Bool, is_plain: Bool) -> Str {
+  if is_plain {
+    return if is_high { "high" } else { "low" }
+  }
+
+  match scale {
+    :effort => if is_high { "hard" } else { "easy" }
+    :benefit => if is_high { "best" } else { "worst" }
+  }
+}
+
+test "a key reads as words do, wherever its title is typed" (
+  drawing: Drawing,
+  counts: Ticks<Count>,
+  key: Count,
+  is_high: Bool,
+  is_plain: Bool,
+  gives_both_ends: Bool,
+) {
+  sizes = counts.list().sorted()
+  (smallest, largest) = (sizes[0], sizes[sizes.size - 1])
+  ticks = sizes.map(size => "{size}")
+  (word, opposite) = (
+    degree_word(drawing.scale, is_high, is_plain),
+    degree_word(drawing.scale, not is_high, is_plain),
+  )
+
+  (to_smallest, to_largest) = ((key - smallest).abs(), (key - largest).abs())
+  (note, expected) = if gives_both_ends and smallest < largest {
+    ("({smallest} = {opposite}, {largest} = {word})", in_words(drawing, is_high))
+  } else if to_smallest == to_largest {
+    ("({key} = {word})", ranks(drawing.typed(Marking { ticks })))
+  } else {
+    ("({key} = {word})", in_words(drawing, is_high == (to_largest < to_smallest)))
+  }
+
+  for title_slot in 0..=4 {
+    expect ranks(Drawing { ..drawing, title_slot }.typed(Marking { ticks, note })) == expected
   }
 }
