@@ -14,7 +14,8 @@ None.
 6. If my chart can't be read, or a name on it is left out, I'm told where.
 7. Numbering my axis in any of the ways in README.md gives the same rankings as labeling its ends in
    words, whether it runs forward or backward, across or upright.
-8. If my axis's numbers can't be put in order, and no words give its direction, I'm told.
+8. Moving a title with a key along its axis never changes my rankings.
+9. If my axis's numbers can't be put in order, and no words give its direction, I'm told.
 
 ## Other rules
 - Someone who left an idea out abstains, so a pair is judged by those who placed both ideas, even if
@@ -29,13 +30,18 @@ None.
 - Where nothing says otherwise, effort grows to the right and benefit upward, with a warning. Words
   overrule numbers, and numbers overrule arrowheads. An axis of "ease" is effort counted backward.
 - A number may be repeated along an axis. One number, or several equal ones, count as none.
-- The unit in a title such as `Effort (weeks)` is one that its axis names. On an axis that has a
-  number, a unit by itself marks no place, and beside a vertical axis, nor does `days to weeks`.
+- A title's one unit, as in `Effort (weeks)`, is among those that its axis names. On an axis that has
+  a number, a unit by itself marks no place, and beside a vertical axis, nor does `days to weeks`.
 - Inside a cross, a unit by itself, such as "Points", is a label only if it stands with other units
   or in a row of numbers. A singular unit is a label's word only after a number, by itself or in
   parentheses, so "Day 1" and "Work week" are ideas.
 - A number where the axes meet is for the axis whose other numbers it lines up with. If that's both,
   it's for the vertical one when it's in the side margin, and otherwise for the horizontal one.
+- A key follows the axis's name, and joins each degree to a number with `=`, `is` or `:`, either way
+  round. So `5 = high effort` and `Effort 5 (high)` label an end.
+- A key that gives both ends goes by its own order: `(1 = easy, 5 = hard)` also fits an axis of 1 to
+  10. A key's number may have a unit. If it can't be compared with the axis's numbers, the title only
+  names the axis.
 - Text above, below or behind the axes is left out with a warning, unless its marker is inside. A
   name may run past the open end of the horizontal axis.
 - A quadrant's title, such as "Quick wins", and an axis word beside an axis are labels and not ideas,

@@ -99,6 +99,12 @@ option or a file that can't be read, and 3 if the output was lost.
   - Numbers give no direction if they both rise and fall, if they mix points with time, or if one
     other than 0 has no unit among several units. Unless words give the direction, there's then a
     warning, and the axis grows toward its arrowhead, or else to the right or upward.
+- **A title with a key,** such as `Effort (5 = hard)` or `Effort (1 = easy, 5 = hard)`, says what the
+  axis's numbers mean, wherever it's typed along that axis. With `Impact (1 = high)`, the end whose
+  number is nearer 1 has the most benefit. A key counts as words, so one that contradicts the others
+  is refused. If the numbers give no direction, or the key's number is midway between the ends, the
+  title only names the axis. Type the key right after its title, since `5 = hard` by itself labels
+  the end where it stands.
 - **Names** are parted by two spaces or more. Case, spaces and hyphens don't matter when charts are
   lined up. Symbols in `[brackets]` are part of the name, and never a line or a marker.
 - **A name's spot** is the `*`, `o`, `x` or `•` next to it, or the marker or arrowhead at the end of
@@ -125,7 +131,8 @@ Proved, once each person's rankings have been matched to the team's ideas:
   nothing to its score.
 - Two ideas clash exactly when one person has the first ahead and another has it behind.
 
-Only tested: reading a chart's axes, labels, markers, lines and wrapped names, matching names, the
-team's ranks, the order of the disagreements, and drawing and wording the report. The tests type up
-random charts in many sizes, directions and styles and compare the rankings with a simple model's,
-read the combined chart back in, and damage a chart at random.
+Only tested: reading a chart's axes, labels, numbers, keys, markers, lines and wrapped names, matching
+names, the team's ranks, the order of the disagreements, and drawing and wording the report. The tests
+type up random charts in many sizes, directions and styles and compare the rankings with a simple
+model's, compare random numbers, units and keys with the same axis labeled in words, read the combined
+chart back in, and damage a chart at random.

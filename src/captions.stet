@@ -10,6 +10,11 @@ pub fn Degree.opposite(self) -> Degree {
   if self is :low { :high } else { :low }
 }
 
+// In "less useful" or "more difficult", the first word says how much of the second there is.
+fn Degree.times(self, rated: Degree) -> Degree {
+  if self is :high { rated } else { rated.opposite() }
+}
+
 type Word =
   | names(Scale)
   | names_ease  // effort, counted backward
@@ -18,6 +23,7 @@ type Word =
   | number(F64)
   | unit(Unit)
   | side(Step)
+  | equals
   | filler
 
 fn meaning(word: Str) -> Word? {
@@ -41,12 +47,16 @@ fn meaning(word: Str) -> Word? {
     "right" => :side(marks.east)
     "top" | "up" => :side(marks.north)
     "bottom" | "down" => :side(marks.south)
-    "at" | "on" | "the" | "is" | "=" => :filler
+    "is" | "=" => :equals
+    "at" | "on" | "the" => :filler
     "medium" | "med" | "mid" | "very" | "a" | "of" | "to" | "in" | "axis" => :filler
     "business" | "customer" | "user" | "dev" | "engineering" | "implementation" => :filler
     else => none
   }
 }
+
+// One part of a key, such as "5 = hard". The degree is of effort or benefit, and never of ease.
+pub data KeyEntry { amount: Amount, degree: Degree }
 
 // What a label says. It has two or more degrees or numbers if it reads "low to high" or "1 2 3".
 pub data Caption {
@@ -57,6 +67,7 @@ pub data Caption {
   units: List<Unit> = [],       // whether or not they follow a number
   is_only_units: Bool = false,  // as in "weeks" or "days to months"
   sides: List<Step> = [],       // as in "high on the left"
+  key: List<KeyEntry> = [],     // as in "Effort (5 = hard)", which then has no degree of its own
 }
 
 const separators = ascii_set(" -/(),:[]<>%")
@@ -74,10 +85,18 @@ fn without_thousands_commas(text: Str) -> Text {
   joined
 }
 
+fn words_of(plain: Str) -> List<Str> {
+  plain.split_in(separators).filter(word => not word.is_empty())
+}
+
 // Returns none unless all of the text is made of the words above.
 pub fn parse(text: Str) -> Caption? {
   plain = without_thousands_commas(unicode.lower(text)).replace("→", " ")
-  words = plain.split_in(separators).filter(word => not word.is_empty())
+  title_with_key(plain) else caption_of(plain)
+}
+
+fn caption_of(plain: Str) -> Caption? {
+  words = words_of(plain)
   var caption = Caption {
     is_only_units: words.any(word => word != "to")
       and words.all(word => word == "to" or meaning(word) is some(:unit(_))),
@@ -106,20 +125,73 @@ pub fn parse(text: Str) -> Caption? {
         caption.units.push(unit)
       }
       :side(way) => caption.sides.push(way)
-      :filler => continue
+      :equals | :filler => continue
     }
 
     follows_number = meant is :number(_)
   }
 
-  // In "less useful" or "more difficult", the first word says how much of the second there is.
   if words.size == 2
       and meaning(words[1]) is some(:rates(_, rated))
       and meaning(words[0]) is some(:degree(amount)) {
-    caption.degrees = [if amount is :high { rated } else { rated.opposite() }]
+    caption.degrees = [amount.times(rated)]
   }
 
   if words.is_empty() { none } else { caption }
+}
+
+// The words that matter to a key. "high effort", "less easy" and "hard/costly" each become one.
+fn key_terms(plain: Str) -> List<Word> {
+  var terms = List<Word>()
+  for word in words_of(plain).filter_map(word => meaning(word)) {
+    if word is :filler | :unit(_) { continue }
+    joined: Word? = match (terms.last(), word) {
+      (some(:degree(amount)), :rates(scale, rated)) => :rates(scale, amount.times(rated))
+      (some(:degree(amount)), :names(scale)) => :rates(scale, amount)
+      (some(:degree(amount)), :names_ease) => :rates(:effort, amount.opposite())
+      (some(last), :degree(_) | :rates(_, _)) if last == word => word
+      else => none
+    }
+
+    if joined is not none { _ = terms.pop() }
+    terms.push(joined else word)
+  }
+
+  terms
+}
+
+// Returns none unless the text names its axis first, and then equates each degree with a number.
+// So "5 = high effort" and "Effort (high)" are labels for an end.
+fn title_with_key(plain: Str) -> Caption? {
+  spaced = plain.replace(if plain.has('=') { "=" } else { ":" }, " = ")
+  caption = try caption_of(spaced)
+  if caption.scales.size != 1 or caption.degrees.is_empty() or not caption.sides.is_empty() {
+    return none
+  }
+
+  terms = key_terms(spaced)
+  var key = List<KeyEntry>(), is_named = false, numbers_seen = 0
+  for at, term in terms {
+    if term is :names(_) | :names_ease { is_named = true }
+    if term is :number(_) { numbers_seen += 1 }
+    degree = match term {
+      :rates(_, rated) => rated
+      :degree(amount) => if caption.is_ease { amount.opposite() } else { amount }
+      else => continue
+    }
+
+    is_after_number = terms[..at].last_items(2) is [:number(_), :equals]
+    if not is_named or not (is_after_number or terms[at + 1..] is [:equals, :number(_), ..]) {
+      return none
+    }
+
+    amount = caption.numbers[if is_after_number { numbers_seen - 1 } else { numbers_seen }]
+    key.push(KeyEntry { amount, degree })
+  }
+
+  // The key's own units aren't the axis's.
+  units = caption.units.filter(unit => key.all(entry => entry.amount.unit != unit))
+  Caption { ..caption, degrees: [], units, key }
 }
 
 const quadrant_titles = [

@@ -1,13 +1,38 @@
 // Reads the numbers along an axis, and says which end has the larger.
-import ./amounts { Amount, exceeds }
-import ./captions { Caption }
+import ./amounts { Amount, Unit, exceeds }
+import ./captions { Caption, Degree, KeyEntry }
 import ./clues { Axis, Clue }
 import ./frames { Frame }
 import ./marks { Step }
 import ./votes { Scale }
 
 // An axis is `level` if it has no two numbers that differ.
-pub type Numbering = level | unordered | larger_at(Step)
+pub type Numbering = level | unordered | ordered(Span)
+
+// The numbers at the two ends of an axis, and the units that it names.
+pub data Span { larger_end: Step, ends: List<Amount>, units: List<Unit> }
+
+fn distinct(units: [Unit]) -> List<Unit> { Set.of(units).keys() }
+
+// What a key says of the end that has the larger number. That's nothing if the key's number is
+// midway or can't be compared with the axis's, and both degrees if the key contradicts itself.
+pub fn Span.degrees_at_larger_end(self, key: [KeyEntry]) -> List<Degree> {
+  keyed = key.map(entry => entry.amount)
+  units = if @units.is_empty() { distinct(keyed.filter_map(amount => amount.unit)) } else { @units }
+  sizes = amounts.sizes(keyed + @ends, units) else return []
+  middle = sizes[key.size..].sum() / 2.0
+  var degrees = List<Degree>()
+  for index, entry in key {
+    // A key that gives both ends is judged by its own order, since the axis may run past it.
+    opposite =
+      key.find_where(other => other.degree != entry.degree and other.amount != entry.amount)
+    pivot = if opposite is some(at) { sizes[at] } else { middle }
+    if exceeds(sizes[index], pivot) { _ = degrees.push_unique(entry.degree) }
+    if exceeds(pivot, sizes[index]) { _ = degrees.push_unique(entry.degree.opposite()) }
+  }
+
+  degrees
+}
 
 // A number where the axes meet is for the likelier one, unless it only lines up with the other's.
 fn axis_of_tick(tick: Clue, ticks: [Clue], frame: Frame) -> Axis {
@@ -52,19 +77,28 @@ fn amounts_of(ticks: [Caption], axis: Axis) -> List<Amount> {
 // The labels are in reading order, and `scale` is what the axis measures.
 pub fn read(labels: [Clue], frame: Frame, axis: Axis, scale: Scale) -> Numbering {
   ticks = ticks_on(labels, frame, axis)
-  titles = labels.map(clue => clue.caption).filter(caption => caption.scales.has(scale))
-  units = Set.of((ticks + titles).flat_map(caption => caption.units)).keys()
-  sizes = amounts.sizes(amounts_of(ticks, axis), units) else return :unordered
+
+  // A title with several units, such as "Effort (1 = days, 5 = months)", doesn't give the numbers
+  // one.
+  titles = labels
+    .map(clue => clue.caption)
+    .filter(title => title.scales.has(scale) and title.units.size == 1)
+  units = distinct((ticks + titles).flat_map(caption => caption.units))
+  numbers = amounts_of(ticks, axis)
+  sizes = amounts.sizes(numbers, units) else return :unordered
   var rises = false, falls = false
   for at in 1..sizes.size {
     if exceeds(sizes[at], sizes[at - 1]) { rises = true }
     if exceeds(sizes[at - 1], sizes[at]) { falls = true }
   }
 
-  match (rises, falls) {
-    (false, false) => :level
-    (true, true) => :unordered
-    (true, false) => :larger_at(axis.ends()[1])
-    (false, true) => :larger_at(axis.ends()[0])
+  if rises == falls {
+    return if rises { :unordered } else { :level }
   }
+
+  :ordered(Span {
+    larger_end: axis.ends()[if rises { 1 } else { 0 }],
+    ends: [numbers[0], numbers[numbers.size - 1]],
+    units,
+  })
 }

@@ -119,6 +119,7 @@ test "on an axis that names one unit, every number is in it" {
     == leftward
   expect over("8    4    1 point") == leftward
   expect over("8    4    2", title: each("Effort (weeks)", "Effort (week)")) == leftward
+  expect over("5    3    1", title: "Effort (1 = days, 5 = months)") == leftward
 }
 
 test "on an axis with no numbers, a unit by itself is one of it" {

@@ -1,5 +1,6 @@
 // Decides which axis is effort and which is benefit, and which way each one grows. There are eight
 // possibilities, and each label rules some out.
+import ./captions { Caption }
 import ./clues { Axis, Clue, Place, axis_of }
 import ./frames { Frame }
 import ./marks { Step, east, north, south, west }
@@ -117,12 +118,40 @@ fn follow_words(edit choices: Choices, labels: [Clue], counts_ease: Bool) {
   }
 }
 
+// Turns each title that has a key into a title for one axis, and a label for the end that the key
+// picks. The axis is settled first, so that a key can't escape a contradiction by changing axes.
+fn with_keys_resolved(frame: Frame, labels: [Clue], counts_ease: Bool) -> List<Clue> {
+  if labels.all(clue => clue.caption.key.is_empty()) { return labels }
+
+  // Of two titles in corners, one under the chart is the likelier to be the horizontal axis's.
+  by_likelihood = labels.sorted_by(clue => (frame.contains(clue.phrase.start()), -clue.phrase.row))
+  var named = Choices()
+  follow_words(edit named, by_likelihood, counts_ease)
+
+  labels.flat_map(clue => {
+    var resolved: List<Clue> = [clue]
+    if clue.caption.key.is_empty() { return resolved }
+    scale = clue.caption.scales[0]
+    axis: Axis = if named.left[0].scale_on(:horizontal) == scale { :horizontal } else { :vertical }
+    resolved[0].places = [Place { axis, end: none }]
+    if numbering.read(labels, frame, axis, scale) is :ordered(span) {
+      (caption, place) = (Caption { scales: [scale] }, Place { axis, end: span.larger_end })
+      for degree in span.degrees_at_larger_end(clue.caption.key) {
+        resolved.push(Clue { phrase: clue.phrase, caption, degree, places: [place] })
+      }
+    }
+
+    resolved
+  })
+}
+
 // Words count first, then numbers, and then arrowheads. What they leave open is assumed, with a
 // warning. Fails if the words contradict each other.
 pub fn decide(frame: Frame, labels: [Clue], edit warnings: List<Remark>) -> Orientation {
   counts_ease = labels.any(clue => clue.caption.is_ease)
+  worded = with_pairs_resolved(without_arrows_of_units(labels))
   var choices = Choices()
-  follow_words(edit choices, with_pairs_resolved(without_arrows_of_units(labels)), counts_ease)
+  follow_words(edit choices, with_keys_resolved(frame, worded, counts_ease), counts_ease)
 
   at = Point { row: frame.bottom, column: frame.left }
   if Scale.all.all(scale => choices.left.any(choice => choice.scale_on(:horizontal) == scale)) {
@@ -148,7 +177,12 @@ pub fn decide(frame: Frame, labels: [Clue], edit warnings: List<Remark>) -> Orie
       })
     }
 
-    shown_end: Step? = if numbers is :larger_at(end) { end } else { pointed_end(frame, axis) }
+    shown_end: Step? = if numbers is :ordered(span) {
+      span.larger_end
+    } else {
+      pointed_end(frame, axis)
+    }
+
     _ = choices.narrow(choice => choice.high_end(axis, counts_ease) == (shown_end else usual_end))
     if shown_end is none {
       warnings.push(Remark {
