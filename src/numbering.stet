@@ -51,6 +51,16 @@ fn axis_of_tick(tick: Clue, ticks: [Clue], frame: Frame) -> Axis {
   }
 }
 
+// Among other numbers, a range such as "3-5" marks one place, so it counts as its last number.
+// Otherwise "8-13  3-5" would both rise and fall, though "3-5  8-13" doesn't.
+fn with_range_as_number(tick: Clue) -> Caption {
+  if tick.caption.numbers is [from, to] and from.unit is none and tick.phrase.text.has('-') {
+    Caption { ..tick.caption, numbers: [to] }
+  } else {
+    tick.caption
+  }
+}
+
 // The labels that have a number or a unit and name no scale, from the axis's left or its top.
 fn ticks_on(labels: [Clue], frame: Frame, axis: Axis) -> List<Caption> {
   ticks = labels.filter(clue => {
@@ -60,7 +70,8 @@ fn ticks_on(labels: [Clue], frame: Frame, axis: Axis) -> List<Caption> {
 
   var own = ticks.filter(tick => axis_of_tick(tick, ticks, frame) == axis)
   if axis is :horizontal { own.sort_by(tick => tick.phrase.first) }
-  own.map(tick => tick.caption)
+  has_several = own.count(tick => not tick.caption.numbers.is_empty()) > 1
+  own.map(tick => if has_several { with_range_as_number(tick) } else { tick.caption })
 }
 
 // On an axis with no numbers, a unit by itself counts as one of it.
@@ -78,8 +89,7 @@ fn amounts_of(ticks: [Caption], axis: Axis) -> List<Amount> {
 pub fn read(labels: [Clue], frame: Frame, axis: Axis, scale: Scale) -> Numbering {
   ticks = ticks_on(labels, frame, axis)
 
-  // A title with several units, such as "Effort (1 = days, 5 = months)", doesn't give the numbers
-  // one.
+  // In a title such as "Effort (1 = days, 5 = months)", neither unit is the axis's.
   titles = labels
     .map(clue => clue.caption)
     .filter(title => title.scales.has(scale) and title.units.size == 1)

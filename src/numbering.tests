@@ -45,6 +45,13 @@ test "a number may be repeated" {
   expect over("5    5") == rightward
 }
 
+test "a range marks one place, so ranges may run backward" {
+  expect over("1-2    3-5    8-13", tip: "") == rightward
+  expect over(each("8-13    3-5    1-2", "13    3-5    1", "1-2 weeks    2-3 days", "5-1"))
+    == leftward
+  expect over(each("3-5    8-13    1-2", "5 9    3")) == "{rightward}; {unordered}"
+}
+
 test "a number where the axes meet is for the axis that it lines up with" {
   expect ranks("""
                  value
