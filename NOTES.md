@@ -1,7 +1,9 @@
 # Notes
 
 ## Open questions about the spec
-None.
+- **Which axis is a title for, if it's typed where the two meet?** Right beside a crossing, or over a
+  box's corner, it's along both. The other labels decide, and if none names an axis, it's the
+  horizontal one's, with or without a key. So rule 8 doesn't cover moving the vertical title there.
 
 ## Rules that must always hold
 1. Stretching my chart never changes my rankings.
