@@ -1,7 +1,6 @@
 // Lines up the team's charts: one list of ideas, and each person's ratings of them.
 import unicode
 import ./names
-import ./rating
 import ./remarks { Point, Remark }
 import ./sections { Section }
 import ./sketch { Draft, Sketch }
@@ -49,21 +48,82 @@ fn read_together(charts: [Section]) -> List<Sketch> {
 
 // Each idea's key and spelling, in the order of the keys. The first spelling on one line is used.
 fn spellings(sketches: [Sketch]) -> List<(Text, Text)> {
+  // Every name on every chart is one of the ideas, no idea is listed twice, and none is made up.
+  spec written = sketches.flat_map(found => found.placements)
+  claim every placed in written {
+    any entry in result { entry.0 == names.key(placed.name) }
+  }
+
+  claim every b in 0..result.size {
+    every a in 0..b { result[a].0 != result[b].0 }
+  }
+
+  claim every entry in result {
+    any placed in written {
+      entry.0 == names.key(placed.name) and entry.1 == names.tidied(placed.name)
+    }
+  }
+
+  placements = sketches.flat_map(found => found.placements).sorted_by(placed => placed.is_wrapped)
   var by_key = Map<Text, Text>()
-  for placed in sketches
-      .flat_map(found => found.placements)
-      .sorted_by(placed => placed.is_wrapped) {
+  for placed in placements {
+    invariant every key, name in by_key {
+      any first in placements {
+        key == names.key(first.name) and name == names.tidied(first.name)
+      }
+    }
+
     _ = by_key.get_or_insert(names.key(placed.name), names.tidied(placed.name))
   }
 
   by_key.map((key, name) => (key, name)).sorted()
 }
 
+// The idea that each key stands for.
+fn ideas_by_key(spelled: [(Text, Text)]) -> Map<Text, Idea> {
+  proved require every b in 0..spelled.size {
+    every a in 0..b { spelled[a].0 != spelled[b].0 }
+  }
+
+  claim result.size == spelled.size
+  claim every idea, entry in spelled { result.get(entry.0) == idea }
+  claim every key, idea in result { idea < spelled.size and spelled[idea].0 == key }
+
+  var ideas = Map<Text, Idea>()
+  for idea, (key, _) in spelled { ideas[key] = idea }
+  ideas
+}
+
 // Fails with a Remark if the sketch has an idea twice.
 fn ballot_of(voter: Str, found: Sketch, ideas: Map<Text, Idea>) -> Ballot {
+  spec placements = found.placements
+  claim if succeeds { result.voter == voter and result.ratings.size == ideas.size }
+  claim if succeeds {
+    every index, placed in placements {
+      ideas.get(names.key(placed.name)) is some(idea)
+        and result.rating(idea) == found.ratings()[index]
+    }
+  }
+
+  claim if succeeds {
+    every idea, rated in result.ratings {
+      rated is none or any placed in placements { ideas.get(names.key(placed.name)) == idea }
+    }
+  }
+
+  claim succeeds == every b in 0..placements.size {
+    every a in 0..b {
+      ideas.get(names.key(placements[a].name)) != ideas.get(names.key(placements[b].name))
+    }
+  }
+
   var ratings = List<Rating?>.filled(ideas.size, none)
-  rated = rating.rate(found.placements.map(placed => placed.spot), found.growth)
+  rated = found.ratings()
   for index, placed in found.placements {
+    invariant every idea, own in ratings {
+      own is none or any a in 0..index { ideas.get(names.key(placements[a].name)) == idea }
+    }
+
     idea =
       ideas.get(names.key(placed.name)) else panic("the ideas were collected from the sketches")
     if ratings[idea] is not none {
@@ -79,22 +139,78 @@ fn ballot_of(voter: Str, found: Sketch, ideas: Map<Text, Idea>) -> Ballot {
   Ballot { voter, ratings }
 }
 
-// Fails with a Refusal if any chart can't be read, since a result without it would mislead.
-pub fn line_up(charts: [Section]) -> Board {
-  refuse_second_charts(charts)
-  sketches = read_together(charts)
-  spelled = spellings(sketches)
-  var ideas = Map<Text, Idea>()
-  for idea, (key, _) in spelled { ideas[key] = idea }
+// Gives each person a ballot on all of the team's ideas. `sketches` has one for each chart.
+fn matched(charts: [Section], sketches: [Sketch]) -> Board {
+  require charts.size == sketches.size
 
-  var board = Board { ideas: spelled.map(((_, name)) => name), ballots: [], warnings: [] }
+  claim if succeeds {
+    result.ideas == spellings(sketches).map(entry => entry.1) and result.ballots.size == charts.size
+  }
+
+  claim if succeeds {
+    every person, ballot in result.ballots {
+      ballot.voter == charts[person].voter and ballot.ratings.size == result.ideas.size
+    }
+  }
+
+  // A person's rating for an idea is the one that their own chart gives its name.
+  claim if succeeds {
+    every person, ballot in result.ballots {
+      every idea, entry in spellings(sketches) {
+        every index, placed in sketches[person].placements {
+          if names.key(placed.name) == entry.0 {
+            ballot.rating(idea) == sketches[person].ratings()[index]
+          }
+        }
+      }
+    }
+  }
+
+  // An idea that they left out has no rating from them.
+  claim if succeeds {
+    every person, ballot in result.ballots {
+      every idea, entry in spellings(sketches) {
+        ballot.rating(idea) is none
+          or any placed in sketches[person].placements { names.key(placed.name) == entry.0 }
+      }
+    }
+  }
+
+  // The charts are refused exactly when one of them has an idea twice.
+  claim succeeds == every found in sketches {
+    every b in 0..found.placements.size {
+      every a in 0..b {
+        names.key(found.placements[a].name) != names.key(found.placements[b].name)
+      }
+    }
+  }
+
+  spelled = spellings(sketches)
+  ideas = ideas_by_key(spelled)
+  var ballots = List<Ballot>()
   for index, chart in charts {
-    found = sketches[index]
-    board.ballots.push(ballot_of(chart.voter, found, ideas) catch remark {
+    ballots.push(ballot_of(chart.voter, sketches[index], ideas) catch remark {
       fail refusal(chart, remark)
     })
+  }
 
-    for warning in found.warnings.sorted_by(remark => (remark.at.row, remark.at.column)) {
+  Board { ideas: spelled.map(((_, name)) => name), ballots, warnings: [] }
+}
+
+// Fails with a Refusal if any chart can't be read, since a result without it would mislead.
+pub fn line_up(charts: [Section]) -> Board {
+  claim if succeeds {
+    read_together(charts) returns sketches
+      and matched(charts, sketches) returns lined_up
+      and result.ideas == lined_up.ideas
+      and result.ballots == lined_up.ballots
+  }
+
+  refuse_second_charts(charts)
+  sketches = read_together(charts)
+  var board = matched(charts, sketches)
+  for index, chart in charts {
+    for warning in sketches[index].warnings.sorted_by(remark => (remark.at.row, remark.at.column)) {
       board.warnings.push(located(chart, warning))
     }
   }

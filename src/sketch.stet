@@ -10,12 +10,20 @@ import ./page { Page }
 import ./rating { Spot }
 import ./remarks { Point, Remark }
 import ./stacks { Piece }
+import ./votes { Rating }
 import ./wrapping { Group, Vocabulary }
 
 // `written_at` is where the name starts.
 pub data Placement { name: Text, written_at: Point, is_wrapped: Bool, spot: Spot }
 
 pub data Sketch { growth: Orientation, placements: List<Placement>, warnings: List<Remark> }
+
+// A rating for each of the placements.
+pub fn Sketch.ratings(self) -> List<Rating> {
+  claim result == rating.rate(@placements.map(placed => placed.spot), @growth)
+
+  rating.rate(@placements.map(placed => placed.spot), @growth)
+}
 
 // A chart that's been read as far as it can be without the others: all but its wrapped names.
 pub type Draft { frame: Frame, stacks: List<List<Piece>>, warnings: List<Remark> }
