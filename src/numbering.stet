@@ -87,6 +87,8 @@ fn amounts_of(ticks: [Caption], axis: Axis) -> List<Amount> {
 
 // The labels are in reading order, and `scale` is what the axis measures.
 pub fn read(labels: [Clue], frame: Frame, axis: Axis, scale: Scale) -> Numbering {
+  claim if result is :ordered(span) { axis.ends().has(span.larger_end) }
+
   ticks = ticks_on(labels, frame, axis)
 
   // In a title such as "Effort (1 = days, 5 = months)", neither unit is the axis's.

@@ -4,7 +4,7 @@ import ./captions { Caption }
 import ./clues { Axis, Clue, Place, axis_of }
 import ./frames { Frame }
 import ./marks { Step, east, north, south, west }
-import ./numbering
+import ./numbering { Numbering }
 import ./remarks { Point, Remark }
 import ./votes { Scale }
 
@@ -12,6 +12,65 @@ import ./votes { Scale }
 pub data Orientation { effort: Way, benefit: Way }
 
 pub type Way = Step where it == north or it == south or it == west or it == east
+
+// The terms that the claims use. They share no code with the decision that they check.
+
+// One scale runs across, and the other upright.
+spec fn is_square(growth: Orientation) -> Bool {
+  (growth.effort.down == 0) != (growth.benefit.down == 0)
+}
+
+spec fn measured(growth: Orientation, axis: Axis) -> Scale {
+  if (growth.effort.down == 0) == (axis is :horizontal) { :effort } else { :benefit }
+}
+
+// Whether this end of the axis has the most of what the axis counts.
+spec fn has_most(growth: Orientation, axis: Axis, end: Step, is_ease: Bool) -> Bool {
+  if measured(growth, axis) is :benefit { return end == growth.benefit }
+  if is_ease {
+    end.down == -growth.effort.down and end.right == -growth.effort.right
+  } else {
+    end == growth.effort
+  }
+}
+
+spec fn is_true_at(clue: Clue, place: Place, growth: Orientation, counts_ease: Bool) -> Bool {
+  is_ease = if clue.caption.scales.size == 0 { counts_ease } else { clue.caption.is_ease }
+  (every scale in clue.caption.scales { scale == measured(growth, place.axis) })
+    and if clue.degree is some(degree) and place.end is some(end) {
+      has_most(growth, place.axis, end, is_ease) == (degree is :high)
+    }
+}
+
+// Whether each label is true of a chart that grows this way, in one of the places that it's for.
+spec fn are_true(labels: [Clue], growth: Orientation, counts_ease: Bool) -> Bool {
+  every clue in labels {
+    any place in clue.places { is_true_at(clue, place, growth, counts_ease) }
+  }
+}
+
+// Whether a label at one of its ends says that the axis runs this way.
+spec fn is_worded(labels: [Clue], growth: Orientation, axis: Axis, counts_ease: Bool) -> Bool {
+  any clue in labels {
+    any place in clue.places {
+      place.axis == axis
+        and place.end is not none
+        and clue.degree is not none
+        and is_true_at(clue, place, growth, counts_ease)
+    }
+  }
+}
+
+spec fn turned(way: Way, axis: Axis) -> Way {
+  match axis {
+    :horizontal => if way == east { west } else if way == west { east } else { way }
+    :vertical => if way == north { south } else if way == south { north } else { way }
+  }
+}
+
+spec fn reversed(growth: Orientation, axis: Axis) -> Orientation {
+  Orientation { effort: turned(growth.effort, axis), benefit: turned(growth.benefit, axis) }
+}
 
 fn Orientation.scale_on(self, axis: Axis) -> Scale {
   if axis_of(@effort) == axis { :effort } else { :benefit }
@@ -24,6 +83,8 @@ fn Orientation.high_end(self, axis: Axis, counts_ease: Bool) -> Step {
 }
 
 fn Orientation.fits(self, clue: Clue, place: Place, counts_ease: Bool) -> Bool {
+  claim result == is_true_at(clue, place, self, counts_ease)
+
   if clue.caption.scales.any(scale => scale != @scale_on(place.axis)) { return false }
   degree = clue.degree else return true
   end = place.end else return true
@@ -35,8 +96,11 @@ fn Orientation.fits(self, clue: Clue, place: Place, counts_ease: Bool) -> Bool {
 
 // The possibilities that are left. There's always at least one.
 type Choices { left: List<Orientation> }
+  claim @left.size > 0 and every choice in @left { is_square(choice) }
 
 fn Choices.new() -> Choices {
+  claim every growth: Orientation { result.left.has(growth) == is_square(growth) }
+
   var left = List<Orientation>()
   for across in [east, west] {
     for upright in [north, south] {
@@ -89,11 +153,26 @@ fn without_arrows_of_units(labels: [Clue]) -> List<Clue> {
 
 // An axis with an arrowhead at only one end grows toward it.
 fn pointed_end(frame: Frame, axis: Axis) -> Step? {
-  if frame.arrows.filter(way => axis_of(way) == axis) is [way] { way } else { none }
+  if axis.ends().filter(end => frame.arrows.has(end)) is [way] { way } else { none }
 }
 
-fn follow_words(edit choices: Choices, labels: [Clue], counts_ease: Bool) {
-  for clue in labels {
+// The possibilities that every label is true of. Fails with a Remark if there are none.
+fn fitting(labels: [Clue], counts_ease: Bool) -> Choices {
+  claim succeeds
+    == any growth: Orientation { is_square(growth) and are_true(labels, growth, counts_ease) }
+  claim if succeeds {
+    every growth: Orientation {
+      result.left.has(growth) == (is_square(growth) and are_true(labels, growth, counts_ease))
+    }
+  }
+
+  var choices = Choices()
+  for done, clue in labels {
+    invariant every growth: Orientation {
+      choices.left.has(growth)
+        == (is_square(growth) and are_true(labels[..done], growth, counts_ease))
+    }
+
     if not choices.narrow(
       choice => clue.places.any(place => choice.fits(clue, place, counts_ease))
     ) {
@@ -104,8 +183,63 @@ fn follow_words(edit choices: Choices, labels: [Clue], counts_ease: Bool) {
     }
   }
 
+  choices
+}
+
+// Whether each axis can still run either way, unless a label says how it runs.
+spec fn is_open_unless_worded(
+  left: [Orientation],
+  labels: [Clue],
+  axis: Axis,
+  counts_ease: Bool,
+) -> Bool {
+  every choice in left {
+    is_worded(labels, choice, axis, counts_ease) or left.has(reversed(choice, axis))
+  }
+}
+
+proof fn placing_keeps_open(
+  before: [Orientation],
+  after: [Orientation],
+  labels: [Clue],
+  at: Int,
+  place: Place,
+  axis: Axis,
+  counts_ease: Bool,
+) {
+  require 0 <= at < labels.size, labels[at].places.has(place)
+  require every choice in before { is_square(choice) }
+  require every choice: Orientation {
+    after.has(choice) == (before.has(choice) and is_true_at(labels[at], place, choice, counts_ease))
+  }
+
+  require is_open_unless_worded(before, labels, axis, counts_ease)
+
+  claim is_open_unless_worded(after, labels, axis, counts_ease)
+}
+
+fn follow_words(labels: [Clue], counts_ease: Bool) -> Choices {
+  claim succeeds
+    == any growth: Orientation { is_square(growth) and are_true(labels, growth, counts_ease) }
+  claim if succeeds {
+    every choice in result.left { are_true(labels, choice, counts_ease) }
+  }
+
+  claim if succeeds {
+    every axis: Axis {
+      is_open_unless_worded(result.left, labels, axis, counts_ease)
+    }
+  }
+
+  var choices = fitting(labels, counts_ease)
+
   // A label that has two places goes to the likelier one, unless the rest already account for it.
-  for clue in labels {
+  for at, clue in labels {
+    invariant every choice in choices.left { are_true(labels, choice, counts_ease) }
+    invariant every axis: Axis {
+      is_open_unless_worded(choices.left, labels, axis, counts_ease)
+    }
+
     places =
       clue.places.filter(place => place.end is not none or not clue.caption.scales.is_empty())
     if places.any(place => choices.left.all(choice => choice.fits(clue, place, counts_ease))) {
@@ -113,9 +247,27 @@ fn follow_words(edit choices: Choices, labels: [Clue], counts_ease: Bool) {
     }
 
     for place in places.sorted_by(place => clue.degree is not none and place.end is none) {
-      if choices.narrow(choice => choice.fits(clue, place, counts_ease)) { break }
+      invariant every choice in choices.left { are_true(labels, choice, counts_ease) }
+      invariant every axis: Axis {
+        is_open_unless_worded(choices.left, labels, axis, counts_ease)
+      }
+
+      spec before = choices.left
+      is_placed = choices.narrow(choice => choice.fits(clue, place, counts_ease))
+      prove clue.places.has(place)
+      prove every axis: Axis {
+        is_open_unless_worded(choices.left, labels, axis, counts_ease)
+      } by {
+        if is_placed {
+          placing_keeps_open(before, choices.left, labels, at, place, axis, counts_ease)
+        }
+      }
+
+      if is_placed { break }
     }
   }
+
+  choices
 }
 
 // Turns each title that has a key into a title for one axis, and a label for the end that the key
@@ -125,72 +277,161 @@ fn with_keys_resolved(frame: Frame, labels: [Clue], counts_ease: Bool) -> List<C
 
   // Of two titles in corners, one under the chart is the likelier to be the horizontal axis's.
   by_likelihood = labels.sorted_by(clue => (frame.contains(clue.phrase.start()), -clue.phrase.row))
-  var named = Choices()
-  follow_words(edit named, by_likelihood, counts_ease)
+  named = follow_words(by_likelihood, counts_ease)
 
   labels.flat_map(clue => {
-    var resolved: List<Clue> = [clue]
-    if clue.caption.key.is_empty() { return resolved }
+    var meant: List<Clue> = [clue]
+    if clue.caption.key.is_empty() { return meant }
     scale = clue.caption.scales[0]
     axis: Axis = if named.left[0].scale_on(:horizontal) == scale { :horizontal } else { :vertical }
-    resolved[0].places = [Place { axis, end: none }]
+    meant[0].places = [Place { axis, end: none }]
     if numbering.read(labels, frame, axis, scale) is :ordered(span) {
       (caption, place) = (Caption { scales: [scale] }, Place { axis, end: span.larger_end })
       for degree in span.degrees_at_larger_end(clue.caption.key) {
-        resolved.push(Clue { phrase: clue.phrase, caption, degree, places: [place] })
+        meant.push(Clue { phrase: clue.phrase, caption, degree, places: [place] })
       }
     }
 
-    resolved
+    meant
   })
+}
+
+// The labels as they're meant, which for some depends on the others.
+fn resolved(frame: Frame, labels: [Clue], counts_ease: Bool) -> List<Clue> {
+  with_keys_resolved(frame, with_pairs_resolved(without_arrows_of_units(labels)), counts_ease)
+}
+
+// Where a warning about the axes is given.
+fn corner(frame: Frame) -> Point { Point { row: frame.bottom, column: frame.left } }
+
+// Settles which scale each axis is for, and leaves their directions as open as they were.
+fn Choices.name_axes(edit self, frame: Frame, edit warnings: List<Remark>) {
+  claim every choice in @left { (old @left).has(choice) }
+  claim is_named(@left)
+  claim every choice in @left {
+    every axis: Axis {
+      if (old @left).has(reversed(choice, axis)) { @left.has(reversed(choice, axis)) }
+    }
+  }
+
+  claim (old warnings).is_prefix_of(warnings)
+
+  if Scale.all.all(scale => @left.any(choice => choice.scale_on(:horizontal) == scale)) {
+    _ = @narrow(choice => choice.scale_on(:horizontal) is :effort)
+    warnings.push(Remark {
+      at: corner(frame),
+      message: "the axes aren't named, so effort is taken to run across",
+    })
+  }
+}
+
+spec fn is_named(left: [Orientation]) -> Bool {
+  every a in left {
+    every b in left { measured(a, :horizontal) == measured(b, :horizontal) }
+  }
+}
+
+// The end that has the larger number, or failing that the only arrowhead.
+spec fn shown_end(numbers: Numbering, frame: Frame, axis: Axis) -> Step? {
+  if numbers is :ordered(span) { return span.larger_end }
+  (first, last) = if axis is :horizontal { (west, east) } else { (north, south) }
+  if frame.arrows.has(first) == frame.arrows.has(last) { return none }
+  if frame.arrows.has(first) { first } else { last }
+}
+
+// With nothing to show its direction, an axis grows to the right or upward.
+spec fn grows_as_shown(growth: Orientation, axis: Axis, shown: Step?, counts_ease: Bool) -> Bool {
+  has_most(growth, axis, shown else if axis is :horizontal { east } else { north }, counts_ease)
+}
+
+fn unordered_warning(frame: Frame, axis: Axis) -> Remark {
+  Remark { at: corner(frame), message: "the numbers on the {axis.name} axis can't be put in order" }
+}
+
+fn undirected_warning(frame: Frame, axis: Axis) -> Remark {
+  way = if axis is :horizontal { "to the right" } else { "upward" }
+  Remark {
+    at: corner(frame),
+    message: "the {axis.name} axis has no direction, so it's taken to grow {way}",
+  }
+}
+
+// Gives the axis a direction, if the words have left that open.
+fn Choices.direct(
+  edit self,
+  frame: Frame,
+  axis: Axis,
+  numbers: Numbering,
+  counts_ease: Bool,
+  edit warnings: List<Remark>,
+) {
+  proved require is_named(@left)
+  proved require if numbers is :ordered(span) { axis.ends().has(span.larger_end) }
+
+  claim every choice in @left { (old @left).has(choice) }
+  claim every choice in @left {
+    every other: Axis {
+      if other != axis and (old @left).has(reversed(choice, other)) {
+        @left.has(reversed(choice, other))
+      }
+    }
+  }
+
+  claim every choice in @left {
+    if (old @left).has(reversed(choice, axis)) {
+      grows_as_shown(choice, axis, shown_end(numbers, frame, axis), counts_ease)
+        and (if numbers is :unordered { warnings.has(unordered_warning(frame, axis)) })
+        and if shown_end(numbers, frame, axis) is none {
+          warnings.has(undirected_warning(frame, axis))
+        }
+    }
+  }
+
+  claim (old warnings).is_prefix_of(warnings)
+
+  if @left.all(choice => choice.high_end(axis, false) == @left[0].high_end(axis, false)) { return }
+  shown: Step? = if numbers is :ordered(span) { span.larger_end } else { pointed_end(frame, axis) }
+  usual = if axis is :horizontal { east } else { north }
+  _ = @narrow(choice => choice.high_end(axis, counts_ease) == (shown else usual))
+  if numbers is :unordered { warnings.push(unordered_warning(frame, axis)) }
+  if shown is none { warnings.push(undirected_warning(frame, axis)) }
 }
 
 // Words count first, then numbers, and then arrowheads. What they leave open is assumed, with a
 // warning. Fails if the words contradict each other.
 pub fn decide(frame: Frame, labels: [Clue], edit warnings: List<Remark>) -> Orientation {
-  counts_ease = labels.any(clue => clue.caption.is_ease)
-  worded = with_pairs_resolved(without_arrows_of_units(labels))
-  var choices = Choices()
-  follow_words(edit choices, with_keys_resolved(frame, worded, counts_ease), counts_ease)
+  spec is_ease = any clue in labels { clue.caption.is_ease }
 
-  at = Point { row: frame.bottom, column: frame.left }
-  if Scale.all.all(scale => choices.left.any(choice => choice.scale_on(:horizontal) == scale)) {
-    _ = choices.narrow(choice => choice.scale_on(:horizontal) is :effort)
-    warnings.push(Remark { at, message: "the axes aren't named, so effort is taken to run across" })
-  }
-
-  for (axis, usual_end, words) in [
-    (Axis.horizontal, east, "to the right"),
-    (Axis.vertical, north, "upward"),
-  ] {
-    if choices.left.all(
-      choice => choice.high_end(axis, false) == choices.left[0].high_end(axis, false)
-    ) {
-      continue
-    }
-
-    numbers = numbering.read(labels, frame, axis, choices.left[0].scale_on(axis))
-    if numbers is :unordered {
-      warnings.push(Remark {
-        at,
-        message: "the numbers on the {axis.name} axis can't be put in order",
-      })
-    }
-
-    shown_end: Step? = if numbers is :ordered(span) {
-      span.larger_end
+  // No label is ever overruled, and a chart is only refused if there's no way to honor them all.
+  claim if resolved(frame, labels, is_ease) returns words {
+    if succeeds {
+      is_square(result) and are_true(words, result, is_ease)
     } else {
-      pointed_end(frame, axis)
-    }
-
-    _ = choices.narrow(choice => choice.high_end(axis, counts_ease) == (shown_end else usual_end))
-    if shown_end is none {
-      warnings.push(Remark {
-        at,
-        message: "the {axis.name} axis has no direction, so it's taken to grow {words}",
-      })
+      every growth: Orientation { not (is_square(growth) and are_true(words, growth, is_ease)) }
     }
   }
 
+  // Any other axis goes by its numbers or its arrowhead, and a guess always comes with a warning.
+  claim if succeeds and resolved(frame, labels, is_ease) returns words {
+    every axis: Axis {
+      numbers = numbering.read(labels, frame, axis, measured(result, axis))
+      shown = shown_end(numbers, frame, axis)
+      if not is_worded(words, result, axis, is_ease) {
+        grows_as_shown(result, axis, shown, is_ease)
+          and (if numbers is :unordered { warnings.has(unordered_warning(frame, axis)) })
+          and if shown is none { warnings.has(undirected_warning(frame, axis)) }
+      }
+    }
+  }
+
+  claim (old warnings).is_prefix_of(warnings)
+
+  counts_ease = labels.any(clue => clue.caption.is_ease)
+  var choices = follow_words(resolved(frame, labels, counts_ease), counts_ease)
+  choices.name_axes(frame, edit warnings)
+  across = numbering.read(labels, frame, :horizontal, choices.left[0].scale_on(:horizontal))
+  upright = numbering.read(labels, frame, :vertical, choices.left[0].scale_on(:vertical))
+  choices.direct(frame, :horizontal, across, counts_ease, edit warnings)
+  choices.direct(frame, :vertical, upright, counts_ease, edit warnings)
   choices.left[0]
 }
