@@ -3,7 +3,7 @@ import ./amounts { Amount, Unit, exceeds }
 import ./captions { Caption, Degree, KeyEntry }
 import ./clues { Axis, Clue }
 import ./frames { Frame }
-import ./marks { Step }
+import ./marks { Step, east, north, south, west }
 import ./votes { Scale }
 
 // An axis is `level` if it has no two numbers that differ.
@@ -85,6 +85,66 @@ fn amounts_of(ticks: [Caption], axis: Axis) -> List<Amount> {
     .flat_map(tick => tick.units.map(unit => Amount { number: 1.0, unit }))
 }
 
+type Trend = level | rising | falling | mixed
+
+spec fn rises(sizes: [F64]) -> Bool {
+  any at in 1..sizes.size { exceeds(sizes[at], sizes[at - 1]) }
+}
+
+spec fn falls(sizes: [F64]) -> Bool {
+  any at in 1..sizes.size { exceeds(sizes[at - 1], sizes[at]) }
+}
+
+fn trend(sizes: [F64]) -> Trend {
+  claim (result is :rising | :mixed) == rises(sizes)
+  claim (result is :falling | :mixed) == falls(sizes)
+
+  var has_risen = false, has_fallen = false
+  for at in 1..sizes.size {
+    if exceeds(sizes[at], sizes[at - 1]) { has_risen = true }
+    if exceeds(sizes[at - 1], sizes[at]) { has_fallen = true }
+  }
+
+  match (has_risen, has_fallen) {
+    (false, false) => :level
+    (true, false) => :rising
+    (false, true) => :falling
+    (true, true) => :mixed
+  }
+}
+
+// Typing an axis's numbers in the opposite order turns its direction around, and never loses it.
+pub proof fn reversing_turns_the_trend(forward: [F64], backward: [F64]) {
+  require identical(backward, forward.reversed())
+
+  claim rises(backward) == falls(forward) and falls(backward) == rises(forward)
+}
+
+// `numbers` run from the axis's left or its top, and `units` are those that it names.
+fn ordered(numbers: [Amount], take units: List<Unit>, axis: Axis) -> Numbering {
+  claim if amounts.sizes(numbers, units) is some(sizes) {
+    (first, last) = if axis is :horizontal { (west, east) } else { (north, south) }
+    match result {
+      :level => not rises(sizes) and not falls(sizes)
+      :unordered => rises(sizes) and falls(sizes)
+      :ordered(span) => rises(sizes) != falls(sizes)
+        and span.larger_end == if rises(sizes) { last } else { first }
+    }
+  } else {
+    result is :unordered
+  }
+
+  sizes = amounts.sizes(numbers, units) else return :unordered
+  larger_end = match trend(sizes) {
+    :level => return :level
+    :mixed => return :unordered
+    :falling => axis.ends()[0]
+    :rising => axis.ends()[1]
+  }
+
+  :ordered(Span { larger_end, ends: [numbers[0], numbers[numbers.size - 1]], units })
+}
+
 // The labels are in reading order, and `scale` is what the axis measures.
 pub fn read(labels: [Clue], frame: Frame, axis: Axis, scale: Scale) -> Numbering {
   claim if result is :ordered(span) { axis.ends().has(span.larger_end) }
@@ -96,21 +156,5 @@ pub fn read(labels: [Clue], frame: Frame, axis: Axis, scale: Scale) -> Numbering
     .map(clue => clue.caption)
     .filter(title => title.scales.has(scale) and title.units.size == 1)
   units = distinct((ticks + titles).flat_map(caption => caption.units))
-  numbers = amounts_of(ticks, axis)
-  sizes = amounts.sizes(numbers, units) else return :unordered
-  var rises = false, falls = false
-  for at in 1..sizes.size {
-    if exceeds(sizes[at], sizes[at - 1]) { rises = true }
-    if exceeds(sizes[at - 1], sizes[at]) { falls = true }
-  }
-
-  if rises == falls {
-    return if rises { :unordered } else { :level }
-  }
-
-  :ordered(Span {
-    larger_end: axis.ends()[if rises { 1 } else { 0 }],
-    ends: [numbers[0], numbers[numbers.size - 1]],
-    units,
-  })
+  ordered(amounts_of(ticks, axis), units, axis)
 }

@@ -273,6 +273,14 @@ fn follow_words(labels: [Clue], counts_ease: Bool) -> Choices {
 // Turns each title that has a key into a title for one axis, and a label for the end that the key
 // picks. The axis is settled first, so that a key can't escape a contradiction by changing axes.
 fn with_keys_resolved(frame: Frame, labels: [Clue], counts_ease: Bool) -> List<Clue> {
+  claim if succeeds {
+    every clue in labels {
+      if clue.caption.key.size == 0 {
+        any word in result { identical(word, clue) }
+      }
+    }
+  }
+
   if labels.all(clue => clue.caption.key.is_empty()) { return labels }
 
   // Of two titles in corners, one under the chart is the likelier to be the horizontal axis's.
@@ -296,9 +304,32 @@ fn with_keys_resolved(frame: Frame, labels: [Clue], counts_ease: Bool) -> List<C
   })
 }
 
+// Whether the label has no key, isn't only a unit, and has no opposite on its row.
+spec fn stands_alone(clue: Clue, labels: [Clue]) -> Bool {
+  clue.caption.key.size == 0 and not clue.caption.is_only_units and every other in labels {
+    other.phrase.row != clue.phrase.row
+      or other.caption.degrees.size != 1
+      or clue.caption.degrees.size != 1
+      or other.caption.degrees[0] == clue.caption.degrees[0]
+  }
+}
+
 // The labels as they're meant, which for some depends on the others.
 fn resolved(frame: Frame, labels: [Clue], counts_ease: Bool) -> List<Clue> {
-  with_keys_resolved(frame, with_pairs_resolved(without_arrows_of_units(labels)), counts_ease)
+  claim if succeeds {
+    every clue in labels {
+      if stands_alone(clue, labels) {
+        any word in result { identical(word, clue) }
+      }
+    }
+  }
+
+  paired = with_pairs_resolved(without_arrows_of_units(labels))
+  prove every at, clue in labels {
+    if stands_alone(clue, labels) { identical(paired[at], clue) }
+  }
+
+  with_keys_resolved(frame, paired, counts_ease)
 }
 
 // Where a warning about the axes is given.
@@ -411,7 +442,22 @@ pub fn decide(frame: Frame, labels: [Clue], edit warnings: List<Remark>) -> Orie
     }
   }
 
-  // Any other axis goes by its numbers or its arrowhead, and a guess always comes with a warning.
+  // Nobody's votes are turned upside down: the end that says "easy" or "worse" never has the most.
+  claim if succeeds {
+    every clue in labels {
+      if stands_alone(clue, labels)
+          and not clue.caption.is_ease
+          and clue.caption.scales is [scale]
+          and clue.degree is some(degree)
+          and clue.places is [place]
+          and place.end is some(end) {
+        (end == if scale is :effort { result.effort } else { result.benefit }) == (degree is :high)
+      }
+    }
+  }
+
+  // An axis with no such label goes by its numbers or its arrowhead, and a guess always comes with
+  // a warning.
   claim if succeeds and resolved(frame, labels, is_ease) returns words {
     every axis: Axis {
       numbers = numbering.read(labels, frame, axis, measured(result, axis))

@@ -29,7 +29,7 @@ pub fn rate(spots: [Spot], growth: Orientation) -> List<Rating> {
 }
 
 // How much of a quantity a spot stands for, if the quantity grows in the direction `way`.
-spec fn amount(spot: Spot, way: Step) -> Int {
+pub spec fn amount(spot: Spot, way: Step) -> Int {
   if way.down == 1 { return spot.down }
   if way.down == -1 { return -spot.down }
   if way.right == 1 { spot.right } else { -spot.right }

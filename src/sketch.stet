@@ -7,7 +7,7 @@ import ./markers
 import ./names
 import ./orientation { Orientation }
 import ./page { Page }
-import ./rating { Spot }
+import ./rating { Spot, amount }
 import ./remarks { Point, Remark }
 import ./stacks { Piece }
 import ./votes { Rating }
@@ -20,7 +20,17 @@ pub data Sketch { growth: Orientation, placements: List<Placement>, warnings: Li
 
 // A rating for each of the placements.
 pub fn Sketch.ratings(self) -> List<Rating> {
-  claim result == rating.rate(@placements.map(placed => placed.spot), @growth)
+  claim result.size == @placements.size
+  claim every i, a in @placements {
+    every j, b in @placements {
+      (result[i].effort <= result[j].effort)
+          == (amount(a.spot, @growth.effort) <= amount(b.spot, @growth.effort))
+        and (result[i].benefit <= result[j].benefit)
+          == (amount(a.spot, @growth.benefit) >= amount(b.spot, @growth.benefit))
+    }
+  } by {
+    rating.ratings_follow_the_chart(@placements.map(placed => placed.spot), @growth, i, j)
+  }
 
   rating.rate(@placements.map(placed => placed.spot), @growth)
 }
