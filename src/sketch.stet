@@ -9,7 +9,7 @@ import ./orientation { Orientation }
 import ./page { Page }
 import ./rating { Spot, amount }
 import ./remarks { Point, Remark }
-import ./stacks { Piece }
+import ./stacks { Neighbors, Piece }
 import ./votes { Rating }
 import ./wrapping { Group, Vocabulary }
 
@@ -36,7 +36,7 @@ pub fn Sketch.ratings(self) -> List<Rating> {
 }
 
 // A chart that's been read as far as it can be without the others: all but its wrapped names.
-pub type Draft { frame: Frame, stacks: List<List<Piece>>, warnings: List<Remark> }
+pub type Draft { frame: Frame, neighbors: Neighbors, warnings: List<Remark> }
 
 // `first_row` is where the lines start in their file. Fails with a Remark if they can't be read.
 pub fn Draft.new(lines: [Text], first_row: Int) -> Draft {
@@ -51,7 +51,7 @@ pub fn Draft.new(lines: [Text], first_row: Int) -> Draft {
 
   var spots = leaders.follow(page, edit warnings)
   markers.pair(page, edit spots, edit warnings)
-  Draft { frame: page.frame, stacks: stacks.find(page, spots), warnings }
+  Draft { frame: page.frame, neighbors: Neighbors(page, spots), warnings }
 }
 
 fn marked_spot(pieces: [Piece]) -> Point? { pieces.filter_map(piece => piece.spot).first() }
@@ -62,7 +62,7 @@ fn Draft.is_on_chart(self, pieces: [Piece]) -> Bool {
 
 // The keys of the names that can only be read one way.
 pub fn Draft.sure_keys(self) -> Set<Text> {
-  on_chart = @stacks.filter(stack => @is_on_chart(stack))
+  on_chart = @neighbors.stacks(Vocabulary(Set())).filter(stack => @is_on_chart(stack))
   Set.of(on_chart.flat_map(stack => wrapping.sure_names(stack)).map(name => names.key(name)))
 }
 
@@ -92,14 +92,15 @@ fn doubts(group: Group, name: Str) -> List<Text> {
 // contradict each other.
 pub fn Draft.finish(self, team_keys: Set<Text>) -> Sketch {
   known = Vocabulary(team_keys.difference(@sure_keys()))
-  marks_all = @stacks.all(stack => {
+  stacked = @neighbors.stacks(known)
+  marks_all = stacked.all(stack => {
     marked_spot(stack) is not none
       or not @is_on_chart(stack)
       or stack.all(piece => piece.role is not :name)
   })
 
   var labels = List<Clue>(), placements = List<Placement>(), warnings = @warnings
-  for group in @stacks.flat_map(stack => wrapping.split(stack, known, marks_all)) {
+  for group in stacked.flat_map(stack => wrapping.split(stack, known, marks_all)) {
     if group.pieces is [piece] and piece.role is not :name {
       if piece.role is :axis_label(label) { labels.push(label) }
       if @is_on_chart([piece]) and known.knows([piece]) {

@@ -165,6 +165,17 @@ test "names may wrap side by side" {
     == "Dark mode 0.5,1.5; Bulk edit 0.5,7.5"
 }
 
+test "a name wraps past another that lines up with it just as well" {
+  rows = "* Export to\n* API   CSV"
+  expect ideas_in(rows, ["Export to CSV"]) == "Export to CSV 0,0; API 1,0"
+  expect ideas_in(rows)
+    == "Export to CSV 0,0; API 1,0; \"Export to CSV\" is taken as one wrapped name"
+  expect ideas_in("Reduce hosting\nAPI  cost\n |    |\n *    *", ["Reduce hosting cost"])
+    == "Reduce hosting cost 3,6; API 3,1"
+  expect ideas_in("[Reduce hosting\nAPI  cost]\n |    |\n *    *")
+    == "[Reduce hosting cost] 3,6; API 3,1"
+}
+
 test "a guess about wrapping comes with a warning" {
   expect ideas_in("Offline\nsync")
     == "Offline sync 0.5,3; \"Offline sync\" is taken as one wrapped name"

@@ -2,6 +2,7 @@
 import ./grid { Phrase }
 import ./page { Page, Role }
 import ./remarks { Point }
+import ./wrapping { Vocabulary }
 
 // A phrase, and the spot that a marker or a leader line gave it.
 pub data Piece { phrase: Phrase, role: Role, spot: Point? }
@@ -19,34 +20,61 @@ fn may_stack(page: Page, a: Size, b: Size) -> Bool {
   page.roles[a] is :name and page.roles[b] is :name
 }
 
-// The best aligned of the phrases that overlap this one in the row `down` rows below.
-fn nearest(page: Page, index: Size, down: Int) -> Size? {
+// The phrases that overlap this one in the row `down` rows below.
+fn touching(page: Page, index: Size, down: Int) -> List<Size> {
   phrase = page.phrases[index]
-  var touching = List<Size>()
+  var found = List<Size>()
   for column in phrase.first..=phrase.last {
     other = page.phrase_at(Point { row: phrase.row + down, column }) else continue
-    if may_stack(page, index, other) { _ = touching.push_unique(other) }
+    if may_stack(page, index, other) { _ = found.push_unique(other) }
   }
 
-  touching.min_by(other => misalignment(phrase, page.phrases[other]))
+  found
 }
 
-fn next_line(page: Page, index: Size, down: Int) -> Size? {
-  other = try nearest(page, index, down)
-  if nearest(page, other, -down) == index { other } else { none }
-}
+// A chart's pieces, and for each one the positions of those right above it and right below it.
+pub type Neighbors { pieces: List<Piece>, above: List<List<Size>>, below: List<List<Size>> }
 
-// Every phrase is in exactly one stack, which runs downward. Most stacks have one piece.
-pub fn find(page: Page, spots: Map<Size, Point>) -> List<List<Piece>> {
-  var stacks = List<List<Piece>>()
-  for top in 0..page.phrases.size {
-    if next_line(page, top, -1) is not none { continue }
-    var stack = List<Piece>(), next: Size? = top
-    while next is some(index) {
+pub fn Neighbors.new(page: Page, spots: Map<Size, Point>) -> Neighbors {
+  count = page.phrases.size
+  Neighbors {
+    pieces: List.filled_by(count, index => {
       spot = spots.get(index)
       role = if spot is none { page.roles[index] } else { Role.name }
-      stack.push(Piece { phrase: page.phrases[index], role, spot })
-      next = next_line(page, index, 1)
+      Piece { phrase: page.phrases[index], role, spot }
+    }),
+    above: List.filled_by(count, index => touching(page, index, -1)),
+    below: List.filled_by(count, index => touching(page, index, 1)),
+  }
+}
+
+// Of the pieces above or below this one, the likeliest to be a line of the same name. Alignment
+// only breaks ties, since on a crowded chart another name may line up just as well.
+fn Neighbors.likeliest(self, index: Size, others: [Size], known: Vocabulary) -> Size? {
+  if others is [only] { return only }
+  others.min_by(other => {
+    (upper, lower) = if @pieces[other].phrase.row < @pieces[index].phrase.row {
+      (other, index)
+    } else {
+      (index, other)
+    }
+
+    bond = known.bond(@pieces[upper], @pieces[lower])
+    (-Int(bond), misalignment(@pieces[upper].phrase, @pieces[lower].phrase))
+  })
+}
+
+// Every piece is in exactly one stack, which runs downward. Most stacks have one piece.
+pub fn Neighbors.stacks(self, known: Vocabulary) -> List<List<Piece>> {
+  ups = List.filled_by(@pieces.size, index => @likeliest(index, @above[index], known))
+  downs = List.filled_by(@pieces.size, index => @likeliest(index, @below[index], known))
+  var stacks = List<List<Piece>>()
+  for top in 0..@pieces.size {
+    if ups[top] is some(upper) and downs[upper] == top { continue }
+    var stack: List<Piece> = [@pieces[top]], last = top
+    while downs[last] is some(lower) and ups[lower] == last {
+      stack.push(@pieces[lower])
+      last = lower
     }
 
     stacks.push(stack)

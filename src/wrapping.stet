@@ -60,14 +60,32 @@ fn is_parted(name: [Piece], next: Piece) -> Bool {
     or next.phrase.text.starts_with("[")
 }
 
+// Whether the name opens a bracket that the rest closes.
+fn has_open_bracket(name: [Piece], rest: [Piece]) -> Bool {
+  text = joined(name)
+  [("[", "]"), ("(", ")")].any(((opener, closer)) => {
+    text.count(opener) > text.count(closer)
+      and rest.any(piece => piece.phrase.text.contains(closer))
+  })
+}
+
 // Whether the name's own punctuation says that it goes on.
 fn is_unfinished(name: [Piece], rest: [Piece]) -> Bool {
-  text = joined(name)
-  ["-", "/", "&"].any(ending => text.ends_with(ending))
-    or [("[", "]"), ("(", ")")].any(((opener, closer)) => {
-      text.count(opener) > text.count(closer)
-        and rest.any(piece => piece.phrase.text.contains(closer))
-    })
+  ["-", "/", "&"].any(ending => name[name.size - 1].phrase.text.ends_with(ending))
+    or has_open_bracket(name, rest)
+}
+
+// How surely two lines, one right above the other, are part of one name, from the least sure.
+pub type Bond = parted | possible | likely
+
+pub fn Vocabulary.bond(self, upper: Piece, lower: Piece) -> Bond {
+  if is_parted([upper], lower) { return :parted }
+  spelled = names.key(joined([upper, lower]))
+  if has_open_bracket([upper], [lower]) or @keys.any(key => key.contains(spelled)) {
+    :likely
+  } else {
+    :possible
+  }
 }
 
 // The names in a stack that can't be part of a longer one.
