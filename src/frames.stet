@@ -81,6 +81,23 @@ fn find_axes(grid: Grid, rows: Map<Int, Line>, columns: Map<Int, Line>) -> (Line
 const row_slack = 1
 const column_slack = 2
 
+// Whether a line that ends here, heading `way`, meets a name in the chart or turns off toward one.
+fn Frame.leads_to_name(self, end: Point, way: Step, grid: Grid) -> Bool {
+  if grid.mark(end) is not :joint {
+    return grid.mark(moved(end, way)) is :text and @contains(moved(end, way))
+  }
+
+  side = if way.down == 0 { south } else { east }
+  grid.mark(moved(end, side)).runs(side) != grid.mark(moved(end, side, -1)).runs(side)
+}
+
+// Two leader lines that leave their markers in opposite ways may together be as long as a divider.
+fn Frame.is_pair_of_leaders(self, line: Line, grid: Grid) -> Bool {
+  @leads_to_name(line.first, line.way.opposite(), grid)
+    and @leads_to_name(line.last, line.way, grid)
+    and List.filled_by(line.length(), at => grid.mark(moved(line.first, line.way, at))).has(:marker)
+}
+
 // Whether a line other than the axes crosses the whole chart, as a border or a divider does.
 fn Frame.is_crossed_by(self, line: Line, grid: Grid) -> Bool {
   (place, low_edge, high_edge) = if line.way == east {
@@ -93,7 +110,10 @@ fn Frame.is_crossed_by(self, line: Line, grid: Grid) -> Bool {
   // leader line inside it.
   overhang = if line.way == east { 0 } else { column_slack }
   if not low_edge <= place <= high_edge + overhang { return false }
-  if low_edge < place < high_edge and line.ends_at_marker(grid) { return false }
+  if low_edge < place < high_edge
+      and (line.ends_at_marker(grid) or @is_pair_of_leaders(line, grid)) {
+    return false
+  }
 
   (shortfall, slack) = if line.way == east {
     (max(line.first.column - @left, @right - line.last.column), column_slack)

@@ -38,6 +38,18 @@ test "a box with dividers" {
   ]) == "0 4 0 10 [0, 2, 4] [0, 5, 10]"
 }
 
+test "a divider may have a marker on it, and labels at its ends" {
+  expect outline([
+    "    high",
+    "+----+----+",
+    "|    |    |",
+    "|    * API|",
+    "|    |    |",
+    "+----+----+",
+    "    low",
+  ]) == "1 5 0 10 [1, 5] [0, 5, 10]"
+}
+
 test "long leader lines and arrows aren't part of the frame" {
   expect outline([
     "          |  Sync",

@@ -102,6 +102,13 @@ test "leader lines may cross each other" {
   expect ideas_on(["   *", "   |", "*------ API", "   |", "  Sync"]) == "API 2,0; Sync 0,3"
 }
 
+test "two leader lines in one column aren't a divider" {
+  top = each("|  API", "|   +-- API")
+  found = parse([top, "|   |", "|   *", "|   *", "|   |", "|   +-- Sync", "+--------------"], 0)
+  expect found.placements.map(placed => (placed.name[..], placed.spot.down, placed.spot.right))
+    == [("API", 4, 8), ("Sync", 6, 8)]
+}
+
 test "a name outside the chart may point into it" {
   found = parse(
     ["better |", " API --|--*", "       |    *", "       +----|--- hard", "           Sync"],
