@@ -49,6 +49,10 @@
   name may run past the open end of the horizontal axis.
 - A quadrant's title, such as "Quick wins", and an axis word beside an axis are labels and not ideas,
   unless they have a marker. There's a warning only if a teammate has that name as an idea.
+- Two corners of leader lines, one right above the other or with only an axis or a line between,
+  make one line. If that joins two markers, the chart is refused.
+- Of several phrases under a line of a name, the name wraps onto the one that closes its bracket or
+  helps to spell a teammate's idea, or else onto the best aligned that could be part of it.
 - A leader line with no marker or arrowhead points to its loose end, with a warning.
 - Names that differ by a typo stay two ideas, with a warning if nobody has both.
 - Tied ideas share a rank and use up the next ones: 1, 2, 2, 4.

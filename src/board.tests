@@ -1,5 +1,7 @@
+import random
 import tasks
 import ./ballots { ballot }
+import ./crowd { Wish }
 import ./report
 import ./typist { Entry, Layout }
 
@@ -57,24 +59,28 @@ fn typable(entries: [Entry?]) -> List<Entry?> {
   })
 }
 
+// The ratings for ideas with this much effort and benefit.
+fn model_ratings(amounts: [(Int, Int)?]) -> List<Rating?> {
+  placed = amounts.filter_map(amount => amount)
+  amounts.map(amount => {
+    (effort, benefit) = amount else return none
+    Rating {
+      effort: 1 + placed.count(other => other.0 < effort),
+      benefit: 1 + placed.count(other => other.1 > benefit),
+    }
+  })
+}
+
 test "size, direction and style never change a chart's rankings" (
   wanted: [Entry?; 5],
   layout: Layout,
 ) {
   entries = typable(wanted)
-  placed = entries.filter_map(entry => entry)
-  expected = entries.map(entry => {
-    own = entry else return none
-    Rating {
-      effort: 1 + placed.count(other => other.effort < own.effort),
-      benefit: 1 + placed.count(other => other.benefit > own.benefit),
-    }
-  })
-
+  expected = model_ratings(entries.map(entry => entry.map(at => (Int(at.effort), Int(at.benefit)))))
   board = board_of("# Ann\n{typist.type_up(idea_names, entries, layout)}{teammate()}")
   expect board.ideas == idea_names
   expect board.ballots[0].ratings == expected
-  expect board.warnings.size == Int(placed.is_empty())
+  expect board.warnings.size == Int(entries.all(entry => entry is none))
   expect board.warnings.all(warning => warning.ends_with("this chart has no ideas on it"))
 }
 
@@ -108,3 +114,62 @@ test "a damaged chart is read or refused" (slips: List<(u16, u8, Bool)>) {
 
 expect board_of(busy_chart).ideas
   == ["API", "C++", "Dark mode", "Notifications", "Offline", "Search"]
+
+const crowded_names: List<Text> = [
+  "A/B tests",
+  "API",
+  "Bulk Edit",
+  "Dark mode",
+  "Export to CSV",
+  "More themes",
+  "offline sync",
+  "Reduce hosting cost",
+  "Search",
+  "Single sign-on for teams",
+]
+
+fn expect_crowd_is_read(wishes: [Wish], layout: Layout) {
+  (typed, entries) = crowd.type_up(crowded_names, wishes, layout)
+  amounts = entries.map(entry => entry.map(at => (Int(at.effort), Int(at.benefit))))
+  board = board_of("# Ann\n{typed}{chart("Bob", crowded_names.map(name => name[..]))}")
+  expect board.ideas == crowded_names
+  expect board.ballots[0].ratings == model_ratings(amounts)
+  expect board.warnings.is_empty()
+}
+
+// Drawn wishes often share a spot, which thins the crowd. These never do.
+fn packed(seed: u32) -> List<Wish> {
+  var rng = random.new(seed), spots = List.filled_by(25, spot => spot)
+  rng.shuffle(edit spots)
+  spots[..crowded_names.size].map(spot => Wish {
+    effort: spot / 5,
+    benefit: spot % 5,
+    width: rng.below(21),
+    alignment: crowd.Alignment.all[rng.below(3)],
+    length: rng.below(2) * rng.below(10),
+    turn: rng.below(12),
+  })
+}
+
+test "crowding never changes a chart's rankings" (wishes: [Wish; 10], seed: u32, layout: Layout) {
+  expect_crowd_is_read(wishes, layout)
+  expect_crowd_is_read(packed(seed), layout)
+}
+
+// The test above would pass if the typist found room for nothing, or never needed a line.
+test "the tightest charts keep most of their names, on lines of every kind" {
+  layout = Layout {
+    shape: :corner,
+    wording: :phrases,
+    is_swapped: false,
+    runs_leftward: false,
+    runs_downward: false,
+    extra_columns: [0; 5],
+    extra_rows: [0; 5],
+  }
+
+  charts = List.filled_by(100, seed => crowd.type_up(crowded_names, packed(u32(seed)), layout))
+  expect charts.sum(typed => typed.1.count(entry => entry is not none)) >= 800
+  part = each(" / ", " \\ ", "*-", "+-- ", "-|-", " Dark  ")
+  expect charts.any(typed => typed.0.contains(part))
+}

@@ -140,6 +140,16 @@ test "a line that doesn't give one spot is refused" {
   expect ideas_in(rows) fails Remark { .. }
 }
 
+test "two corners make one line, even across an axis" {
+  (upper, lower) = (["   |  *", "   |  +-- API"], ["   |  +-- Sync", "   |  *"])
+  axis = "---+------------"
+  expect parse([upper[0], upper[1], axis, lower[0], "   |"], 0).placements.size == 2
+  expect parse([upper[0], upper[1], axis, lower[0], lower[1]], 0) fails Remark {
+    at: Point { row: 0, column: 6 },
+    message: "a line joins this marker to another",
+  }
+}
+
 test "a hyphen or an open bracket continues a name" {
   expect ideas_in("* Notifi-\n  cations") == "Notifications 0,0"
   expect ideas_in("* Import/\n  Export") == "Import/Export 0,0"

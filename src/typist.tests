@@ -66,16 +66,13 @@ fn end_labels(wording: Wording, scale: Str) -> (Text, Text) {
   }
 }
 
-const top = 2
-const left = 16
+pub const top = 2
+pub const left = 16
 
-pub fn type_up(names: [Text], entries: [Entry?], layout: Layout) -> Text {
-  columns =
-    List.filled_by(5, level => left + 17 + 34 * level + layout.extra_columns[..level + 1].sum())
-  rows = List.filled_by(5, level => top + 4 + 8 * level + layout.extra_rows[..level + 1].sum())
-  (right, bottom) = (columns[4] - 17, rows[4] - 4)
-  (middle_column, middle_row) = (columns[2] - 17, rows[2] - 4)
-  (line_rows, line_columns): (List<Int>, List<Int>) = match layout.shape {
+// The labeled axes, with no ideas yet. `middle` is where a cross's lines or a box's dividers meet.
+pub fn Layout.axes(self, bottom: Int, right: Int, middle: (Int, Int)) -> Canvas {
+  (middle_row, middle_column) = middle
+  (line_rows, line_columns): (List<Int>, List<Int>) = match @shape {
     :corner => ([bottom], [left])
     :cross => ([middle_row], [middle_column])
     :box => ([top, middle_row, bottom], [left, middle_column, right])
@@ -89,40 +86,43 @@ pub fn type_up(names: [Text], entries: [Entry?], layout: Layout) -> Text {
     }
   }
 
-  (across, upright) = if layout.is_swapped { ("benefit", "effort") } else { ("effort", "benefit") }
-  var (at_left, at_right) = end_labels(layout.wording, across)
-  var (at_bottom, at_top) = end_labels(layout.wording, upright)
-  if layout.runs_leftward { swap(edit at_left, edit at_right) }
-  if layout.runs_downward { swap(edit at_bottom, edit at_top) }
-  if layout.shape is :cross {
+  (across, upright) = if @is_swapped { ("benefit", "effort") } else { ("effort", "benefit") }
+  var (at_left, at_right) = end_labels(@wording, across)
+  var (at_bottom, at_top) = end_labels(@wording, upright)
+  if @runs_leftward { swap(edit at_left, edit at_right) }
+  if @runs_downward { swap(edit at_bottom, edit at_top) }
+  if @shape is :cross {
     canvas.write(middle_row, left - 1 - at_left.size, at_left)
     canvas.write(middle_row, right + 2, at_right)
     canvas.write(top - 1, middle_column - 1, at_top)
     canvas.write(bottom + 1, middle_column - 1, at_bottom)
-    if layout.wording is not :phrases { canvas.write(top - 2, middle_column - 2, upright) }
+    if @wording is not :phrases { canvas.write(top - 2, middle_column - 2, upright) }
   } else {
     canvas.write(bottom + 1, left, at_left)
     canvas.write(bottom + 1, right - at_right.size, at_right)
     canvas.write(top, left - 1 - at_top.size, at_top)
     canvas.write(bottom, left - 1 - at_bottom.size, at_bottom)
-    if layout.wording is not :phrases { canvas.write(bottom + 2, middle_column - 2, across) }
+    if @wording is not :phrases { canvas.write(bottom + 2, middle_column - 2, across) }
   }
 
+  canvas
+}
+
+// How many levels from the top and from the left an idea is typed, if the last level is `highest`.
+pub fn Layout.levels(self, effort: Int, benefit: Int, highest: Int) -> (Int, Int) {
+  (x, y) = if @is_swapped { (benefit, effort) } else { (effort, benefit) }
+  (if @runs_downward { y } else { highest - y }, if @runs_leftward { highest - x } else { x })
+}
+
+pub fn type_up(names: [Text], entries: [Entry?], layout: Layout) -> Text {
+  columns =
+    List.filled_by(5, level => left + 17 + 34 * level + layout.extra_columns[..level + 1].sum())
+  rows = List.filled_by(5, level => top + 4 + 8 * level + layout.extra_rows[..level + 1].sum())
+  var canvas = layout.axes(rows[4] - 4, columns[4] - 17, (rows[2] - 4, columns[2] - 17))
   for index, entry in entries {
     placed = entry else continue
-    (x, y) = if layout.is_swapped {
-      (placed.benefit, placed.effort)
-    } else {
-      (placed.effort, placed.benefit)
-    }
-
-    row = rows[if layout.runs_downward { y } else { 3 - y }]
-    canvas.place(
-      row,
-      columns[if layout.runs_leftward { 3 - x } else { x }],
-      names[index],
-      placed.style,
-    )
+    (down, right) = layout.levels(placed.effort, placed.benefit, 3)
+    canvas.place(rows[down], columns[right], names[index], placed.style)
   }
 
   canvas.text()
