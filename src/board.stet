@@ -209,19 +209,21 @@ pub fn line_up(charts: [Section]) -> Board {
   refuse_second_charts(charts)
   sketches = read_together(charts)
   var board = matched(charts, sketches)
+  keys = board.ideas.map(name => names.key(name))
+  team_keys = Set.of(keys)
   for index, chart in charts {
-    for warning in sketches[index].warnings.sorted_by(remark => (remark.at.row, remark.at.column)) {
+    warnings = sketches[index].warnings + sketches[index].lost_ideas(team_keys)
+    for warning in warnings.sorted_by(remark => (remark.at.row, remark.at.column)) {
       board.warnings.push(located(chart, warning))
     }
   }
 
-  board.warnings += likely_typos(board)
+  board.warnings += likely_typos(board, keys)
   board
 }
 
 // Names are never merged by a guess, but a typo costs an idea a vote, so it's worth a warning.
-fn likely_typos(board: Board) -> List<Text> {
-  keys = board.ideas.map(name => names.key(name))
+fn likely_typos(board: Board, keys: [Text]) -> List<Text> {
   var warnings = List<Text>()
   for b in 0..keys.size {
     for a in 0..b {

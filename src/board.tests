@@ -42,6 +42,14 @@ test "one person's chart shows how another's names wrap, whichever comes first" 
   expect board.warnings.is_empty()
 }
 
+test "I'm told that a teammate's idea was taken as a label, however they typed it" {
+  bob = chart("Bob", [each("* Quick wins", "* [Quick\n|  wins]", "* Quick wins\n|  API")])
+  ann = chart("Ann", ["API      Quick wins"])
+  expect board_of(ann + bob).warnings
+    == ["team:4:11: \"Quick wins\" is taken as a label: give it a marker if it's an idea"]
+  expect board_of(chart("Ann", ["API      Quick wins", "* Quick wins"]) + bob).warnings.is_empty()
+}
+
 const idea_names: List<Text> = [
   "Add new API", "Fix the CLI", "Log all Ops", "map our ETL", "Tag any doc",
 ]

@@ -1,7 +1,7 @@
 // Reads one person's chart: its axes, and then the name and the spot of each idea.
 import ./clues { Clue }
 import ./frames { Frame }
-import ./grid { tab_width }
+import ./grid { Phrase, tab_width }
 import ./leaders
 import ./markers
 import ./names
@@ -16,7 +16,24 @@ import ./wrapping { Group, Vocabulary }
 // `written_at` is where the name starts.
 pub data Placement { name: Text, written_at: Point, is_wrapped: Bool, spot: Spot }
 
-pub data Sketch { growth: Orientation, placements: List<Placement>, warnings: List<Remark> }
+// `inner_labels` are the phrases on the chart that were taken as labels, and not as ideas.
+pub data Sketch {
+  growth: Orientation,
+  placements: List<Placement>,
+  inner_labels: List<Phrase>,
+  warnings: List<Remark>,
+}
+
+// A warning for each of the team's ideas that this chart only has as a label.
+pub fn Sketch.lost_ideas(self, team_keys: Set<Text>) -> List<Remark> {
+  suspects = @inner_labels.filter(label => team_keys.has(names.key(label.text)))
+  if suspects.is_empty() { return [] }
+  own_keys = Set.of(@placements.map(placed => names.key(placed.name)))
+  suspects.filter(label => not own_keys.has(names.key(label.text))).map(label => Remark {
+    at: label.start(),
+    message: "\"{label.text}\" is taken as a label: give it a marker if it's an idea",
+  })
+}
 
 // A rating for each of the placements.
 pub fn Sketch.ratings(self) -> List<Rating> {
@@ -99,17 +116,12 @@ pub fn Draft.finish(self, team_keys: Set<Text>) -> Sketch {
       or stack.all(piece => piece.role is not :name)
   })
 
-  var labels = List<Clue>(), placements = List<Placement>(), warnings = @warnings
+  var labels = List<Clue>(), inner_labels = List<Phrase>()
+  var placements = List<Placement>(), warnings = @warnings
   for group in stacked.flat_map(stack => wrapping.split(stack, known, marks_all)) {
     if group.pieces is [piece] and piece.role is not :name {
       if piece.role is :axis_label(label) { labels.push(label) }
-      if @is_on_chart([piece]) and known.knows([piece]) {
-        warnings.push(Remark {
-          at: piece.phrase.start(),
-          message: "\"{piece.phrase.text}\" is taken as a label: give it a marker if it's an idea",
-        })
-      }
-
+      if @is_on_chart([piece]) { inner_labels.push(piece.phrase) }
       continue
     }
 
@@ -134,5 +146,5 @@ pub fn Draft.finish(self, team_keys: Set<Text>) -> Sketch {
   labels.sort_by(label => (label.phrase.row, label.phrase.first))
   placements.sort_by(placed => (placed.written_at.row, placed.written_at.column))
   growth = orientation.decide(@frame, labels, edit warnings)
-  Sketch { growth, placements, warnings }
+  Sketch { growth, placements, inner_labels, warnings }
 }

@@ -1,6 +1,8 @@
 // Reads a chart whose author's teammates have the ideas in `known`.
 fn parse(lines: [Text], first_row: Int, known: [Str] = []) -> Sketch {
-  Draft(lines, first_row).finish(Set.of(known.map(name => names.key(name))))
+  team_keys = Set.of(known.map(name => names.key(name)))
+  found = Draft(lines, first_row).finish(team_keys)
+  Sketch { ..found, warnings: found.warnings + found.lost_ideas(team_keys) }
 }
 
 // Puts labeled axes around the rows. The first column after the axis is column 0.
