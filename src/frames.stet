@@ -47,6 +47,37 @@ fn lines_along(grid: Grid, way: Step) -> Map<Int, Line> {
 // A line that ends at a marker is more likely a leader line than an axis.
 fn Line.ends_at_marker(self, grid: Grid) -> Bool { @reach(grid) != (@first, @last) }
 
+// Whether a line that ends here, heading `way`, meets some text or turns off toward it.
+fn leads_to_text(grid: Grid, end: Point, way: Step) -> Bool {
+  if grid.mark(end) is :joint {
+    side = if way.down == 0 { south } else { east }
+    return grid.mark(moved(end, side)).runs(side) != grid.mark(moved(end, side, -1)).runs(side)
+  }
+
+  gap = if way.down == 0 and grid.mark(moved(end, way)) is :blank { 1 } else { 0 }
+  grid.mark(moved(end, way, gap + 1)) is :text
+}
+
+// Two leader lines, as in "API ---*    *--- Sync", may together be as long as an axis.
+fn Line.is_pair_of_leaders(self, grid: Grid) -> Bool {
+  if not leads_to_text(grid, @first, @way.opposite()) or not leads_to_text(grid, @last, @way) {
+    return false
+  }
+
+  var follows_marker = false
+  for distance in 0..@length() {
+    mark = grid.mark(moved(@first, @way, distance))
+    if mark is :marker and follows_marker { return true }
+    if mark is :marker or mark.runs(@way) { follows_marker = mark is :marker }
+  }
+
+  false
+}
+
+fn Line.may_be_leader(self, grid: Grid) -> Bool {
+  @ends_at_marker(grid) or @is_pair_of_leaders(grid)
+}
+
 // The line's two ends, counting a marker that stands on one.
 fn Line.reach(self, grid: Grid) -> (Point, Point) {
   (before, after) = (moved(@first, @way, -1), moved(@last, @way))
@@ -67,7 +98,7 @@ fn find_axes(grid: Grid, rows: Map<Int, Line>, columns: Map<Int, Line>) -> (Line
         continue
       }
 
-      may_be_leader = across.ends_at_marker(grid) or upright.ends_at_marker(grid)
+      may_be_leader = across.may_be_leader(grid) or upright.may_be_leader(grid)
       if may_be_leader and grid.mark(Point { row, column }) is not :joint | :marker { continue }
       axes = (across, upright)
       largest_area = area
@@ -81,23 +112,6 @@ fn find_axes(grid: Grid, rows: Map<Int, Line>, columns: Map<Int, Line>) -> (Line
 const row_slack = 1
 const column_slack = 2
 
-// Whether a line that ends here, heading `way`, meets a name in the chart or turns off toward one.
-fn Frame.leads_to_name(self, end: Point, way: Step, grid: Grid) -> Bool {
-  if grid.mark(end) is not :joint {
-    return grid.mark(moved(end, way)) is :text and @contains(moved(end, way))
-  }
-
-  side = if way.down == 0 { south } else { east }
-  grid.mark(moved(end, side)).runs(side) != grid.mark(moved(end, side, -1)).runs(side)
-}
-
-// Two leader lines that leave their markers in opposite ways may together be as long as a divider.
-fn Frame.is_pair_of_leaders(self, line: Line, grid: Grid) -> Bool {
-  @leads_to_name(line.first, line.way.opposite(), grid)
-    and @leads_to_name(line.last, line.way, grid)
-    and List.filled_by(line.length(), at => grid.mark(moved(line.first, line.way, at))).has(:marker)
-}
-
 // Whether a line other than the axes crosses the whole chart, as a border or a divider does.
 fn Frame.is_crossed_by(self, line: Line, grid: Grid) -> Bool {
   (place, low_edge, high_edge) = if line.way == east {
@@ -110,10 +124,7 @@ fn Frame.is_crossed_by(self, line: Line, grid: Grid) -> Bool {
   // leader line inside it.
   overhang = if line.way == east { 0 } else { column_slack }
   if not low_edge <= place <= high_edge + overhang { return false }
-  if low_edge < place < high_edge
-      and (line.ends_at_marker(grid) or @is_pair_of_leaders(line, grid)) {
-    return false
-  }
+  if low_edge < place < high_edge and line.may_be_leader(grid) { return false }
 
   (shortfall, slack) = if line.way == east {
     (max(line.first.column - @left, @right - line.last.column), column_slack)

@@ -61,6 +61,20 @@ test "long leader lines and arrows aren't part of the frame" {
   ]) == "0 4 10 18 [4] [10]"
 }
 
+test "two leader lines in one row are neither an axis nor a divider" {
+  expect outline([
+    "      |",
+    each("API --|--*       *----- Sync", "API --|------* *------ Sync"),
+    "      |",
+    "      +---------------",
+  ]) == "0 3 6 21 [3] [6]"
+}
+
+test "an axis may have two markers on it, and labels at its ends" {
+  bar = "           |"
+  expect outline([bar, "easy --*  *+------ hard", bar, bar]) == "0 3 5 17 [1] [11]"
+}
+
 expect outline(["Search  Export", "------"]) == "none"
 expect frame_of(["  |", "<-+--", "  |", "  v"])?.arrows == [marks.west, south]
 
