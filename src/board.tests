@@ -3,6 +3,7 @@ import tasks
 import ./ballots { ballot }
 import ./crowd { Wish }
 import ./report
+import ./scribbles { Column, Row, Sheet }
 import ./typist { Entry, Layout }
 
 // A chart with the usual axes, and a blank row after each of these.
@@ -180,4 +181,85 @@ test "the tightest charts keep most of their names, on lines of every kind" {
   expect charts.sum(typed => typed.1.count(entry => entry is not none)) >= 800
   part = each(" / ", " \\ ", "*-", "+-- ", "-|-", " Dark  ")
   expect charts.any(typed => typed.0.contains(part))
+}
+
+// Ann's chart comes after some of Bob's rows, so that her lines aren't the file's.
+fn after_bob(sheet: Sheet, blank_rows: Row) -> (Text, Int) {
+  before = "{chart("Bob", ["API"])}{"\n".repeat(blank_rows)}# Ann\n"
+  (before + sheet.text(), before.count("\n"))
+}
+
+// What's typed before a name and after it.
+table Dress | before: Str | after: Str {
+  bare      | ""          | ""
+  starred   | "* "        | ""
+  led       | "*--- "     | ""
+  followed  | ""          | " --*"
+}
+
+const stray_names: List<Text> = ["Billing", "Dark mode", "offline sync", "Zip export"]
+
+test "each name is an idea, or I'm told where it was left out" (
+  strays: [(Row, Column, Dress); 4],
+  layout: Layout,
+  blank_rows: Row,
+) {
+  var sheet = Sheet(layout), kept: List<Text> = ["API"], left_out = List<(Int, Int, Text)>()
+  for index, (row, column, dress) in strays {
+    name = stray_names[index]
+    text = "{dress.before}{name}{dress.after}"
+    if not sheet.add(row, column, text) { continue }
+    if sheet.is_outside(row, column + (text.find('*') else 0)) {
+      left_out.push((row, column + dress.before.size, name))
+    } else {
+      kept.push(name)
+    }
+  }
+
+  (contents, first_row) = after_bob(sheet, blank_rows)
+  board = board_of(contents)
+  expect board.ideas == kept
+  expect board.ballots[1].ratings.all(rating => rating is not none)
+  expect board.warnings == left_out.sorted().map(((row, column, name)) => {
+    "team:{first_row + row + 1}:{column + 1}: \"{name}\" is outside the chart, and is left out"
+  })
+}
+
+// `offset` is how far into the text the complaint points.
+table Slip    | typed: Str        | offset: Int | complaint: Str {
+  no_name     | "*"               | 0           | "this marker has no name"
+  two_names   | "Tags * Sync"     | 5           | "this marker could be for \"Tags\" or \"Sync\""
+  two_markers | "* Sync *"        | 0           | "\"Sync\" is next to more than one marker"
+  two_lines   | "*-- Sync --*"    | 4           | "\"Sync\" has lines to two spots"
+  bare_line   | "*----*"          | 0           | "this marker has no name"
+  no_spot     | "Tags --- Sync"   | 0           | "the line from \"Tags\" doesn't lead to one spot"
+  twice       | "* Sync   * sync" | 11          | "\"sync\" is on Ann's chart twice"
+  control     | "Sy\u{7}nc"       | 2           | "there's a control character here"
+}
+
+test "a slip on the chart is refused where it was typed" (
+  row: Row,
+  column: Column,
+  layout: Layout,
+  blank_rows: Row,
+) {
+  for slip in Slip.all {
+    var sheet = Sheet(layout)
+    if sheet.is_outside(row, column) or not sheet.add(row, column, slip.typed) { continue }
+    (contents, first_row) = after_bob(sheet, blank_rows)
+    message = (board_of(contents).warnings.join("; ")) catch refusal { refusal.message }
+    expect board_of(contents) fails Refusal { .. }
+    expect message.starts_with(
+      "team:{first_row + row + 1}:{column + slip.offset + 1}: {slip.complaint}"
+    )
+  }
+}
+
+test "dashes on an axis's row are more of the axis, and no leader line" {
+  typed = "# Ann\nbetter\n|\n|  API\n+------------------ hard      "
+  expect board_of(typed + "*--- Sync") fails Refusal {
+    message: "team:5:31: this marker has no name: put one next to it, or draw a line to one",
+  }
+
+  expect board_of(typed + "Sync --*").ballots[0] == ballot("Ann", "1/1 2/2")
 }
