@@ -197,6 +197,15 @@ fn matched(charts: [Section], sketches: [Sketch]) -> Board {
   Board { ideas: spelled.map(((_, name)) => name), ballots, warnings: [] }
 }
 
+// A chart's warnings, in reading order.
+fn warnings_for(chart: Section, found: Sketch, team_keys: Set<Text>) -> List<Text> {
+  claim every warning in found.warnings { result.has(located(chart, warning)) }
+
+  (found.warnings + found.lost_ideas(team_keys))
+    .sorted_by(remark => (remark.at.row, remark.at.column))
+    .map(remark => located(chart, remark))
+}
+
 // Fails with a Refusal if any chart can't be read, since a result without it would mislead.
 pub fn line_up(charts: [Section]) -> Board {
   claim if succeeds {
@@ -206,16 +215,26 @@ pub fn line_up(charts: [Section]) -> Board {
       and result.ballots == lined_up.ballots
   }
 
+  // No warning about a chart is dropped.
+  claim if succeeds and read_together(charts) returns sketches {
+    every person, chart in charts {
+      every warning in sketches[person].warnings { result.warnings.has(located(chart, warning)) }
+    }
+  }
+
   refuse_second_charts(charts)
   sketches = read_together(charts)
   var board = matched(charts, sketches)
   keys = board.ideas.map(name => names.key(name))
   team_keys = Set.of(keys)
   for index, chart in charts {
-    warnings = sketches[index].warnings + sketches[index].lost_ideas(team_keys)
-    for warning in warnings.sorted_by(remark => (remark.at.row, remark.at.column)) {
-      board.warnings.push(located(chart, warning))
+    invariant every person in 0..index {
+      every warning in sketches[person].warnings {
+        board.warnings.has(located(charts[person], warning))
+      }
     }
+
+    board.warnings += warnings_for(chart, sketches[index], team_keys)
   }
 
   board.warnings += likely_typos(board, keys)

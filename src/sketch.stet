@@ -105,9 +105,14 @@ fn doubts(group: Group, name: Str) -> List<Text> {
   messages
 }
 
-// `team_keys` has the sure keys of everyone's charts. Fails with a Remark if the axes' labels
-// contradict each other.
-pub fn Draft.finish(self, team_keys: Set<Text>) -> Sketch {
+// The chart's labels and names, each with all of its lines.
+fn Draft.groups(self, team_keys: Set<Text>) -> List<Group> {
+  claim every piece in @neighbors.pieces {
+    any group in result {
+      any other in group.pieces { identical(other, piece) }
+    }
+  }
+
   known = Vocabulary(team_keys.difference(@sure_keys()))
   stacked = @neighbors.stacks(known)
   marks_all = stacked.all(stack => {
@@ -116,21 +121,51 @@ pub fn Draft.finish(self, team_keys: Set<Text>) -> Sketch {
       or stack.all(piece => piece.role is not :name)
   })
 
+  stacked.flat_map(stack => wrapping.split(stack, known, marks_all))
+}
+
+fn left_out_warning(group: Group) -> Remark {
+  name = wrapping.joined(group.pieces)
+  Remark {
+    at: group.pieces[0].phrase.start(),
+    message: "\"{name}\" is outside the chart, and is left out",
+  }
+}
+
+// `team_keys` has the sure keys of everyone's charts. Fails with a Remark if the axes' labels
+// contradict each other.
+pub fn Draft.finish(self, team_keys: Set<Text>) -> Sketch {
+  // Whatever isn't a label is placed if it's on the chart, and otherwise I'm told where it is.
+  claim if succeeds {
+    every group in @groups(team_keys) {
+      first = group.pieces[0]
+      if group.pieces.size > 1 or first.role is :name {
+        if @is_on_chart(group.pieces) {
+          any placed in result.placements {
+            placed.name == wrapping.joined(group.pieces) and placed.spot == spot_of(group.pieces)
+          }
+        } else {
+          result.warnings.has(left_out_warning(group))
+        }
+      }
+    }
+  }
+
   var labels = List<Clue>(), inner_labels = List<Phrase>()
   var placements = List<Placement>(), warnings = @warnings
-  for group in stacked.flat_map(stack => wrapping.split(stack, known, marks_all)) {
+  for group in @groups(team_keys) {
     if group.pieces is [piece] and piece.role is not :name {
       if piece.role is :axis_label(label) { labels.push(label) }
       if @is_on_chart([piece]) { inner_labels.push(piece.phrase) }
       continue
     }
 
-    (name, at) = (wrapping.joined(group.pieces), group.pieces[0].phrase.start())
     if not @is_on_chart(group.pieces) {
-      warnings.push(Remark { at, message: "\"{name}\" is outside the chart, and is left out" })
+      warnings.push(left_out_warning(group))
       continue
     }
 
+    (name, at) = (wrapping.joined(group.pieces), group.pieces[0].phrase.start())
     is_wrapped = group.pieces.size > 1
     placements.push(Placement { name, written_at: at, is_wrapped, spot: spot_of(group.pieces) })
     for message in doubts(group, name) { warnings.push(Remark { at, message }) }

@@ -33,9 +33,15 @@ fn touching(page: Page, index: Size, down: Int) -> List<Size> {
 }
 
 // A chart's pieces, and for each one the positions of those right above it and right below it.
-pub type Neighbors { pieces: List<Piece>, above: List<List<Size>>, below: List<List<Size>> }
+pub type Neighbors {
+  pub readonly pieces: List<Piece>,
+  above: List<List<Size>>,
+  below: List<List<Size>>,
+}
 
 pub fn Neighbors.new(page: Page, spots: Map<Size, Point>) -> Neighbors {
+  claim result.pieces.map(piece => piece.phrase) == page.phrases
+
   count = page.phrases.size
   Neighbors {
     pieces: List.filled_by(count, index => {
@@ -66,18 +72,33 @@ fn Neighbors.likeliest(self, index: Size, others: [Size], known: Vocabulary) -> 
 
 // Every piece is in exactly one stack, which runs downward. Most stacks have one piece.
 pub fn Neighbors.stacks(self, known: Vocabulary) -> List<List<Piece>> {
+  claim every piece in @pieces {
+    any stack in result {
+      any other in stack { identical(other, piece) }
+    }
+  }
+
+  claim result.sum(stack => stack.size) == @pieces.size
+
   ups = List.filled_by(@pieces.size, index => @likeliest(index, @above[index], known))
   downs = List.filled_by(@pieces.size, index => @likeliest(index, @below[index], known))
-  var stacks = List<List<Piece>>()
-  for top in 0..@pieces.size {
-    if ups[top] is some(upper) and downs[upper] == top { continue }
-    var stack: List<Piece> = [@pieces[top]], last = top
-    while downs[last] is some(lower) and ups[lower] == last {
-      stack.push(@pieces[lower])
-      last = lower
+
+  // The pieces are in reading order, so the one above is already in a stack.
+  var stacks = List<List<Piece>>(), stack_of = List<Size>()
+  for index, piece in @pieces {
+    invariant stack_of.size == index
+    invariant every at in 0..index {
+      stack_of[at] < stacks.size
+        and any other in stacks[stack_of[at]] { identical(other, @pieces[at]) }
     }
 
-    stacks.push(stack)
+    if ups[index] is some(upper) and upper < index and downs[upper] == index {
+      stacks[stack_of[upper]].push(piece)
+      stack_of.push(stack_of[upper])
+    } else {
+      stack_of.push(stacks.size)
+      stacks.push([piece])
+    }
   }
 
   stacks

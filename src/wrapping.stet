@@ -115,6 +115,10 @@ fn seems_to_continue(name: [Piece], next: Piece, known: Vocabulary, marks_all: B
 pub data Group { pieces: List<Piece>, is_guess: Bool, may_go_on: Bool }
 
 fn first_group(stack: [Piece], known: Vocabulary, marks_all: Bool) -> Group {
+  claim result.pieces.size > 0
+    and result.pieces.size <= stack.size
+    and identical(result.pieces, stack[..result.pieces.size])
+
   matched = known.match_size(stack)
   var size = max(matched, 1)
   var is_guess = matched > 1 and stack[..matched].all(piece => known.knows([piece]))
@@ -140,8 +144,14 @@ fn first_group(stack: [Piece], known: Vocabulary, marks_all: Bool) -> Group {
 // `marks_all` says that this chart gives every idea a marker or a line, so that a phrase without
 // one is probably part of a name that has one.
 pub fn split(stack: [Piece], known: Vocabulary, marks_all: Bool) -> List<Group> {
+  // No line is lost or repeated.
+  claim identical(result.flat_map(group => group.pieces), stack)
+
   var groups = List<Group>(), done = 0
   while done < stack.size {
+    invariant done <= stack.size
+      and identical(groups.flat_map(group => group.pieces), stack[..done])
+
     group = first_group(stack[done..], known, marks_all)
     done += group.pieces.size
     groups.push(group)
