@@ -217,6 +217,7 @@ test "a key may be worded in several ways" {
     "Ease (5 = high)",
     "Ease (5 = easy)",
     "Ease (1 = high effort)",
+    "Effort (5 = high ease)",
   )
 
   expect over(one_to_five, title) == leftward

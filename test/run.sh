@@ -35,6 +35,12 @@ expect_text err "list.txt:1:1: there's no chart here"
 expect_exit 2 "$PROGRAM" missing
 expect_text err 'no such file or folder'
 
+# A report that can't be written mustn't look like a success.
+if [ -w /dev/full ]; then
+  expect_exit 3 sh -c '"$PROGRAM" ann.txt > /dev/full'
+  expect_text err 'the output is incomplete'
+fi
+
 expect_exit 0 "$PROGRAM" --help
 expect_text out usage
 
