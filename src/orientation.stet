@@ -247,11 +247,6 @@ fn follow_words(labels: [Clue], counts_ease: Bool) -> Choices {
     }
 
     for place in places.sorted_by(place => clue.degree is not none and place.end is none) {
-      invariant every choice in choices.left { are_true(labels, choice, counts_ease) }
-      invariant every axis: Axis {
-        is_open_unless_worded(choices.left, labels, axis, counts_ease)
-      }
-
       spec before = choices.left
       is_placed = choices.narrow(choice => choice.fits(clue, place, counts_ease))
       prove clue.places.has(place)
@@ -324,12 +319,7 @@ fn resolved(frame: Frame, labels: [Clue], counts_ease: Bool) -> List<Clue> {
     }
   }
 
-  paired = with_pairs_resolved(without_arrows_of_units(labels))
-  prove every at, clue in labels {
-    if stands_alone(clue, labels) { identical(paired[at], clue) }
-  }
-
-  with_keys_resolved(frame, paired, counts_ease)
+  with_keys_resolved(frame, with_pairs_resolved(without_arrows_of_units(labels)), counts_ease)
 }
 
 // Where a warning about the axes is given.

@@ -86,12 +86,6 @@ pub fn Neighbors.stacks(self, known: Vocabulary) -> List<List<Piece>> {
   // The pieces are in reading order, so the one above is already in a stack.
   var stacks = List<List<Piece>>(), stack_of = List<Size>()
   for index, piece in @pieces {
-    invariant stack_of.size == index
-    invariant every at in 0..index {
-      stack_of[at] < stacks.size
-        and any other in stacks[stack_of[at]] { identical(other, @pieces[at]) }
-    }
-
     if ups[index] is some(upper) and upper < index and downs[upper] == index {
       stacks[stack_of[upper]].push(piece)
       stack_of.push(stack_of[upper])

@@ -50,6 +50,9 @@ fn score_on(ballot: Ballot, idea: Idea, idea_count: Size, scale: Scale) -> Score
 
   var score = Score { half_wins: 0, comparisons: 0 }
   for rival in 0..idea_count {
+    // The prover can find this, but only by a long search.
+    invariant (score.half_wins, score.comparisons) == record(ballot, idea, rival, scale)
+
     vote = ballot.vote(idea, rival, scale)
     if rival == idea or vote is :abstains { continue }
     score.half_wins += half_wins(vote)

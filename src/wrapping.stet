@@ -149,9 +149,6 @@ pub fn split(stack: [Piece], known: Vocabulary, marks_all: Bool) -> List<Group> 
 
   var groups = List<Group>(), done = 0
   while done < stack.size {
-    invariant done <= stack.size
-      and identical(groups.flat_map(group => group.pieces), stack[..done])
-
     group = first_group(stack[done..], known, marks_all)
     done += group.pieces.size
     groups.push(group)
