@@ -120,20 +120,61 @@ option or a file that can't be read, and 3 if the output was lost.
   Brackets settle any doubt: one pair around a wrapped name, or a pair around each of two names.
 
 ## What's proved and what's tested
-Proved, once the spots and the axes' directions have been read:
-- On one chart, less effort and more benefit rank first, and spots that are level on an axis are tied
-  on it, in whatever order they're read.
+Each proof covers one stage, and starts from what the stage before has read. They're about runs that
+finish, and none says that the program can't panic.
+
+**An axis's direction,** once its labels, numbers and arrowheads have been found, and keys, units with
+arrows and pairs of opposites on a row have been turned into plain labels:
+- One axis is effort and the other benefit, and every label is true of the result. A label in a
+  corner is true for at least one of its two axes. The labels are refused only if no result would do.
+- Unless a word at one of its ends says so, an axis grows toward its larger number, or else its only
+  arrowhead, or else to the right or upward. There's then a warning if its numbers can't be put in
+  order, and one if its direction is assumed.
+- Numbers give a direction exactly when they can be compared and only rise or only fall along the
+  axis. In the opposite order they give the opposite direction.
+
+Only tested: what a label's words mean, which axis and end a label or a number is for, keys, how two
+amounts compare, and that effort runs across if nothing names the axes.
+
+**A chart's names,** once its phrases have been found and told from its labels:
+- No phrase is lost as wrapped lines are joined. Each name is either placed, or has a warning at its
+  start that it's left out, and that warning is among those that are handed over to be printed.
+
+Only tested: finding the axes, phrases, markers and leader lines, which lines are one name, what counts
+as outside the chart, the warning for an idea that's taken as a label, and where a refusal points.
+
+**One chart's rankings,** once the spots and the directions have been read:
+- Less effort and more benefit rank first, and spots that are level on an axis are tied on it, in
+  whatever order they're read.
 - Stretching a chart, reversing an axis or swapping the two never changes its rankings.
 
-Proved, once each person's rankings have been matched to the team's ideas:
+**Lining up the charts,** once each has been read:
+- The team's ideas are the names on the charts, each once.
+- A person's rating for an idea is the one that their own chart gives it. If they left it out, they
+  have none.
+- At this stage, the charts are refused exactly when one of them has an idea twice.
+
+Only tested: which spellings count as one name, and splitting a file into people's charts.
+
+**Comparing the rankings:**
 - The test for "beats" passes exactly when someone placed both ideas, and all who did rated the first
   both easier and better. No two ideas beat each other.
 - Someone who left an idea out has no say in what it beats or is beaten by, and their chart adds
   nothing to its score.
+- An idea's rank for the team is 1 plus the number of ideas that win a larger share of their
+  comparisons. A tie is half a win, and an idea that was never compared wins half.
 - Two ideas clash exactly when one person has the first ahead and another has it behind.
 
-Only tested: reading a chart's axes, labels, numbers, keys, markers, lines and wrapped names, matching
-names, the team's ranks, the order of the disagreements, and drawing and wording the report. The tests
-type up random charts in many sizes, directions and styles and compare the rankings with a simple
-model's, compare random numbers, units and keys with the same axis labeled in words, read the combined
-chart back in, and damage a chart at random.
+Only tested: counting the clashes, listing each once with the sharpest first, and all that's printed.
+
+**The tests** draw random inputs, and:
+- type up charts in many sizes, directions and styles, both roomy and crowded, and compare their
+  rankings with a plain model's. A teammate always has the names, so guesses about wrapping have only
+  single examples.
+- compare numbers, units and keys with the same axis labeled in words.
+- type names and slips in and around a chart, and check the line and column of each warning or refusal.
+- compare the team's ranks and the list of clashes with plain models.
+- read the report back. Its two lists of wins have to be exactly the pairs that pass the test for
+  "beats", each with its voters, and its table, disagreements and combined chart have to match the
+  rankings.
+- damage a chart, which has to end in a report or a refusal.
