@@ -124,6 +124,15 @@ fn Draft.groups(self, team_keys: Set<Text>) -> List<Group> {
   stacked.flat_map(stack => wrapping.split(stack, known, marks_all))
 }
 
+fn placement(group: Group) -> Placement {
+  Placement {
+    name: wrapping.joined(group.pieces),
+    written_at: group.pieces[0].phrase.start(),
+    is_wrapped: group.pieces.size > 1,
+    spot: spot_of(group.pieces),
+  }
+}
+
 fn left_out_warning(group: Group) -> Remark {
   name = wrapping.joined(group.pieces)
   Remark {
@@ -138,12 +147,9 @@ pub fn Draft.finish(self, team_keys: Set<Text>) -> Sketch {
   // Whatever isn't a label is placed if it's on the chart, and otherwise I'm told where it is.
   claim if succeeds {
     every group in @groups(team_keys) {
-      first = group.pieces[0]
-      if group.pieces.size > 1 or first.role is :name {
+      if group.pieces.size > 1 or group.pieces[0].role is :name {
         if @is_on_chart(group.pieces) {
-          any placed in result.placements {
-            placed.name == wrapping.joined(group.pieces) and placed.spot == spot_of(group.pieces)
-          }
+          result.placements.has(placement(group))
         } else {
           result.warnings.has(left_out_warning(group))
         }
@@ -153,7 +159,19 @@ pub fn Draft.finish(self, team_keys: Set<Text>) -> Sketch {
 
   var labels = List<Clue>(), inner_labels = List<Phrase>()
   var placements = List<Placement>(), warnings = @warnings
-  for group in @groups(team_keys) {
+  groups = @groups(team_keys)
+  for done, group in groups {
+    // The prover can find this, but only by a long search.
+    invariant every earlier in groups[..done] {
+      if earlier.pieces.size > 1 or earlier.pieces[0].role is :name {
+        if @is_on_chart(earlier.pieces) {
+          placements.has(placement(earlier))
+        } else {
+          warnings.has(left_out_warning(earlier))
+        }
+      }
+    }
+
     if group.pieces is [piece] and piece.role is not :name {
       if piece.role is :axis_label(label) { labels.push(label) }
       if @is_on_chart([piece]) { inner_labels.push(piece.phrase) }
@@ -165,10 +183,12 @@ pub fn Draft.finish(self, team_keys: Set<Text>) -> Sketch {
       continue
     }
 
-    (name, at) = (wrapping.joined(group.pieces), group.pieces[0].phrase.start())
-    is_wrapped = group.pieces.size > 1
-    placements.push(Placement { name, written_at: at, is_wrapped, spot: spot_of(group.pieces) })
-    for message in doubts(group, name) { warnings.push(Remark { at, message }) }
+    placed = placement(group)
+    for message in doubts(group, placed.name) {
+      warnings.push(Remark { at: placed.written_at, message })
+    }
+
+    placements.push(placed)
   }
 
   if placements.is_empty() {
