@@ -127,14 +127,14 @@ finish, and none says that the program can't panic.
 arrows and pairs of opposites on a row have been turned into plain labels:
 - One axis is effort and the other benefit, and every label is true of the result. A label in a
   corner is true for at least one of its two axes. The labels are refused only if no result would do.
-- Unless a word at one of its ends says so, an axis grows toward its larger number, or else its only
-  arrowhead, or else to the right or upward. There's then a warning if its numbers can't be put in
-  order, and one if its direction is assumed.
+- Unless a word at one of its ends gives its direction, an axis grows toward its larger number, or
+  else its only arrowhead, or else to the right or upward. There's then a warning if its numbers can't
+  be put in order, and one if its direction is assumed.
 - Numbers give a direction exactly when they can be compared and only rise or only fall along the
   axis. In the opposite order they give the opposite direction.
 
-Only tested: what a label's words mean, which axis and end a label or a number is for, keys, how two
-amounts compare, and that effort runs across if nothing names the axes.
+Only tested: what a label's words mean, which axis and end a label is for, keys, gathering each axis's
+numbers, how two amounts compare, and that effort runs across if nothing names the axes.
 
 **A chart's names,** once its phrases have been found and told from its labels:
 - No phrase is lost as wrapped lines are joined. Each name is either placed, or has a warning at its
