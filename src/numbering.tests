@@ -1,35 +1,9 @@
 // Reads whole charts whose axes are numbered.
 import ./board
+import ./readings { in_words, leftward, over, ranks, rightward }
 import ./ruler { Drawing, Marking }
-import ./sections
 import ./votes { Scale }
 
-// Each idea's ranks for effort and benefit, and then each warning.
-fn ranks(chart: Str) -> Text {
-  found = board.line_up(sections.split("Ann", chart))
-  rated = List.filled_by(found.ideas.size, idea => {
-    rating = found.ballots[0].ratings[idea] else panic("there's only one chart")
-    "{found.ideas[idea]} {rating.effort}/{rating.benefit}"
-  })
-
-  (rated + found.warnings.map(warning => Text(warning.cut(' ').1 else ""))).join("; ")
-}
-
-// Search is left of Rewrite, and above it. `tip` ends the horizontal axis.
-fn over(under: Str, title: Str = "Effort", tip: Str = ">") -> Text {
-  ranks("""
-    high benefit
-    |  * Search
-    |
-    |                           * Rewrite
-    +------------------------------------{tip}
-     {under}
-                   {title}
-    """)
-}
-
-const rightward = "Rewrite 2/2; Search 1/1"
-const leftward = "Rewrite 1/2; Search 2/1"
 const unordered = "the numbers on the horizontal axis can't be put in order"
 
 test "numbers that rise and fall give no direction, with a warning" {
@@ -276,14 +250,6 @@ type Zeros = Int where 0 <= it <= 6
 type Ticks<T> { first: T, second: T, more: [T?; 3] }
 
 fn Ticks.list<T: Copy>(self) -> List<T> { [@first, @second] + @more.filter_map(tick => tick) }
-
-// The ranks that the chart has when the words "low" and "high" stand where the ticks would.
-fn in_words(drawing: Drawing, is_rising: Bool = true) -> Text {
-  ticks: List<Text> = if is_rising { ["low", "high"] } else { ["high", "low"] }
-  found = ranks(drawing.typed(Marking { ticks }))
-  expect found.count(";") == 1  // There are two ideas, and no warning.
-  found
-}
 
 // Ticks that give no direction add one warning, and otherwise count for nothing.
 fn expect_unordered(drawing: Drawing, marking: Marking) {

@@ -1,0 +1,39 @@
+// Reads a whole chart, for the tests of how its axes are labeled.
+import ./board
+import ./ruler { Drawing, Marking }
+import ./sections
+
+// Each idea's ranks for effort and benefit, and then each warning.
+pub fn ranks(chart: Str) -> Text {
+  found = board.line_up(sections.split("Ann", chart))
+  rated = List.filled_by(found.ideas.size, idea => {
+    rating = found.ballots[0].ratings[idea] else panic("there's only one chart")
+    "{found.ideas[idea]} {rating.effort}/{rating.benefit}"
+  })
+
+  (rated + found.warnings.map(warning => Text(warning.cut(' ').1 else ""))).join("; ")
+}
+
+// Search is left of Rewrite, and above it. `tip` ends the horizontal axis.
+pub fn over(under: Str, title: Str = "Effort", tip: Str = ">") -> Text {
+  ranks("""
+    high benefit
+    |  * Search
+    |
+    |                           * Rewrite
+    +------------------------------------{tip}
+     {under}
+                   {title}
+    """)
+}
+
+pub const rightward = "Rewrite 2/2; Search 1/1"
+pub const leftward = "Rewrite 1/2; Search 2/1"
+
+// The ranks that the chart has when the words "low" and "high" stand where the ticks would.
+pub fn in_words(drawing: Drawing, is_rising: Bool = true) -> Text {
+  ticks: List<Text> = if is_rising { ["low", "high"] } else { ["high", "low"] }
+  found = ranks(drawing.typed(Marking { ticks }))
+  expect found.count(";") == 1  // There are two ideas, and no warning.
+  found
+}
