@@ -217,3 +217,8 @@ test "a short name beside the axis of a cross is an idea" {
 }
 
 expect ideas_in("") == "this chart has no ideas on it"
+
+test "an accent that has lost its letter is part of a name" {
+  expect ideas_in("Search\n \u{301}a")
+    == "Search 0,2.5;  \u{301}a 1,0.5; \"Search\" and the line under it are taken as two ideas"
+}
