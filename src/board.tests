@@ -121,6 +121,18 @@ test "a damaged chart is read or refused" (slips: List<(u16, u8, Bool)>) {
   })
 }
 
+// Characters that are wide, have no width, are blank, or join up with the one before or after.
+const odd_characters = "検👍\u{301}\u{fe0f}\u{200b}\u{200d}\u{ad}\u{a0}\u{3000}\u{600}ßİ→•"
+
+test "a chart is read or refused, wherever an odd character is pasted into it" {
+  pasted = each(odd_characters.char_list())
+  for at in 0..=busy_chart.size {
+    contents = "{busy_chart[..at]}{pasted}{busy_chart[at..]}\n{teammate()}"
+    outcome = report.compose(board_of(contents), 5) catch refusal { refusal.message }
+    expect outcome.starts_with("Combined chart") or outcome.starts_with("team:")
+  }
+}
+
 expect board_of(busy_chart).ideas
   == ["API", "C++", "Dark mode", "Notifications", "Offline", "Search"]
 
