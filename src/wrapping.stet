@@ -32,7 +32,7 @@ fn Vocabulary.match_size(self, pieces: [Piece]) -> Int {
 fn starts_in_lower_case(text: Str) -> Bool {
   word = text.cut(' ').0
   word == unicode.lower(word)
-    and not word[0].is_digit()
+    and word.get(0) is not some('0'..='9')
     and (word != unicode.upper(word) or word == "&")
 }
 
