@@ -61,6 +61,14 @@ test "a comma may mark thousands" {
   expect over("1,000,000     2,500.5     900") == leftward
 }
 
+test "a number may be negative" {
+  expect over(each("-10    0", "-3    -1", "-10   +5", "-2 -1 0 1 2", "\u{2212}3    \u{2212}1"))
+    == rightward
+  expect over(each("5    -5", "0    -10", "2  1  0  -1  -2", "-1   -1   -2", "5 to -5")) == leftward
+  expect over("-2    0    2", title: "Effort (-2 = hard)") == leftward
+  expect over("-2    0    2", title: "Effort (hard = 2)") == rightward
+}
+
 test "any other comma parts two numbers" {
   expect over(each("3,2,1", "30,20", "3000,2000", "300, 200")) == leftward
 }
