@@ -288,6 +288,17 @@ test "numbers in order read as words do, and others get a warning" (
   }
 }
 
+test "moving an axis's zero never changes how its numbers are read" (
+  drawing: Drawing,
+  counts: Ticks<Count>,
+  zero: Count,
+) {
+  sizes = counts.list().map(count => count - zero)
+  for order in [sizes, sizes.sorted()] {
+    expect_read_by_size(drawing, order.map(size => "{size}"), order)
+  }
+}
+
 test "numbers of any length are read by their value, with or without commas" (
   drawing: Drawing,
   ticks: Ticks<(Count, Zeros, Bool)>,

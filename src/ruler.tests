@@ -68,7 +68,9 @@ fn Drawing.label_across(self, edit canvas: Canvas, ticks: [Text], title: Str, sl
 fn Drawing.label_upright(self, edit canvas: Canvas, ticks: [Text], title: Str, slot: Slot) {
   column = @origin().1
   for index, tick in ticks {
-    canvas.write(bottom - index * (bottom - top) / (ticks.size - 1), column - 1 - tick.size, tick)
+    // Where a tick is typed over the other axis, only a space tells its sign from the line.
+    typed = if tick.starts_with("-") { " {tick}" } else { tick }
+    canvas.write(bottom - index * (bottom - top) / (ticks.size - 1), column - 1 - typed.size, typed)
   }
 
   if slot == 0 { return canvas.write(top - 1, column - 1, title) }
