@@ -9,7 +9,6 @@ pub table Unit | length: Int {
   point        | 1
 }
 
-// A hyphen parts two numbers, so none is negative.
 pub data Amount { number: F64, unit: Unit? = none }
 
 // The amounts on one scale, or none if they can't be compared. `named` has the units that their
@@ -30,4 +29,4 @@ pub fn sizes(amounts: [Amount], named: [Unit]) -> List<F64>? {
 }
 
 // Whether one size is larger by more than a rounding error, so that 0.1 days equals 2.4 hours.
-pub fn exceeds(size: F64, other: F64) -> Bool { size > other * (1.0 + 8.0 * F64.epsilon()) }
+pub fn exceeds(size: F64, other: F64) -> Bool { size > other + other.abs() * 8.0 * F64.epsilon() }

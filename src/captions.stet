@@ -26,8 +26,10 @@ type Word =
   | equals
   | filler
 
+const minus = "\u{2212}"
+
 fn meaning(word: Str) -> Word? {
-  if word.bytes.any(b => b.is_digit()) { return :number(try word.to_float()) }
+  if word.bytes.any(b => b.is_digit()) { return :number(try word.replace(minus, "-").to_float()) }
   if Unit.from_name(word.trim_suffix("s")) is some(unit) { return :unit(unit) }
   match word {
     "effort" | "cost" | "work" | "difficulty" | "complexity" => :names(:effort)
@@ -85,13 +87,29 @@ fn without_thousands_commas(text: Str) -> Text {
   joined
 }
 
+// A hyphen that starts a number is its sign. One that follows a number or a word parts the two.
+fn with_minus_signs(text: Str) -> Text {
+  var signed = ""
+  for index, part in text.split('-').list() {
+    follows_word = signed.bytes.last() is some(last) and (last.is_digit() or last.is_letter())
+    is_sign = not follows_word and part.bytes.skip(0, digits) > 0
+    if index > 0 {
+      signed.add(if is_sign { minus } else { "-" })
+    }
+
+    signed.add(part)
+  }
+
+  signed
+}
+
 fn words_of(plain: Str) -> List<Str> {
   plain.split_in(separators).filter(word => not word.is_empty())
 }
 
 // Returns none unless all of the text is made of the words above.
 pub fn parse(text: Str) -> Caption? {
-  plain = without_thousands_commas(unicode.lower(text)).replace("→", " ")
+  plain = with_minus_signs(without_thousands_commas(unicode.lower(text))).replace("→", " ")
   title_with_key(plain) else caption_of(plain)
 }
 

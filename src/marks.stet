@@ -103,7 +103,8 @@ const after_a_word = ["-", "/", ".", "...", "'", ":", "+"]
 const before_a_word = ["/", ".", "'", "+", "<", ">"]
 const between_words = ["-", "=", "–", "—", "/", "+", "->", "→"]
 
-// Keeps the punctuation of "A/B tests", "C++" and ".NET", and a hyphen that ends a line of a name.
+// Keeps the punctuation of "A/B tests", "C++", ".NET" and "-5", and a hyphen that ends a line of a
+// name.
 fn keep_attached_punctuation(edit row: [Cell]) {
   for run in symbol_runs(row) {
     follows_text = mark_at(row, run.start - 1) is :text
@@ -111,6 +112,7 @@ fn keep_attached_punctuation(edit row: [Cell]) {
       (true, true) => inside_a_word.has(run.symbols)
       (true, false) => after_a_word.has(run.symbols)
       (false, true) => before_a_word.has(run.symbols)
+        or (run.symbols == "-" and row[run.end].glyph.get(0) is some('0'..='9'))
       (false, false) => false
     }
 
