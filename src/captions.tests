@@ -1,5 +1,6 @@
 // Reads whole charts whose axes are labeled in words.
-import ./readings { leftward, over, rightward }
+import ./readings { in_words, leftward, over, ranks, rightward }
+import ./ruler { Drawing, Marking }
 
 test "several words may give one degree" {
   easy = each("Low (easy)", "small/quick", "a lot easier", "much less effort", "a little easier")
@@ -8,4 +9,83 @@ test "several words may give one degree" {
   expect over("Low (easy)              High (hard)") == rightward
   expect over("", title: "Effort (most easy to least easy)") == rightward
   expect over("1     3     5", title: "Effort (1 = low/easy, 5 = high/hard)") == rightward
+}
+
+// Ways to say that an end has little of a scale, and ways to say that it has much.
+const little_effort = [
+  "easy",
+  "very easy",
+  "most easy",
+  "much easier",
+  "a little easier",
+  "less hard",
+  "the least difficult",
+  "much less costly",
+  "a lot less effort",
+  "a little less effort",
+  "little effort",
+  "no effort",
+  "Low (easy)",
+  "easy (low)",
+  "small/quick",
+  "less - cheap",
+  "quick/easy",
+]
+
+const much_effort = [
+  "hard",
+  "very hard",
+  "most hard",
+  "much harder",
+  "a little harder",
+  "less easy",
+  "the least easy",
+  "much less simple",
+  "a lot more effort",
+  "a little more effort",
+  "lots of effort",
+  "much effort",
+  "High (hard)",
+  "hard (high)",
+  "big/complex",
+  "more - costly",
+  "hard/costly",
+]
+
+const little_benefit = [
+  "worse",
+  "much worse",
+  "a little worse",
+  "less useful",
+  "a lot less valuable",
+  "little value",
+  "Low (worst)",
+  "none/useless",
+]
+
+const much_benefit = [
+  "better",
+  "much better",
+  "a little better",
+  "most useful",
+  "a lot more valuable",
+  "lots of value",
+  "High (best)",
+  "big/useful",
+]
+
+// One way to label the low end of an axis, and one for its high end.
+fn end_words(scale: Scale, low: u8, high: u8) -> (Text, Text) {
+  if scale is :effort {
+    (little_effort[Int(low) % little_effort.size], much_effort[Int(high) % much_effort.size])
+  } else {
+    (little_benefit[Int(low) % little_benefit.size], much_benefit[Int(high) % much_benefit.size])
+  }
+}
+
+test "an end's degree means the same however it's worded" (drawing: Drawing, low: u8, high: u8) {
+  (little, much) = end_words(drawing.scale, low, high)
+  expect ranks(drawing.typed(Marking { ticks: [little, much] })) == in_words(drawing)
+  key = Marking { ticks: ["1", "5"], note: "(1 = {little}, 5 = {much})" }
+  expect ranks(Drawing { ..drawing, title_slot: 0 }.typed(key)) == in_words(drawing)
 }
