@@ -10,11 +10,6 @@ pub fn Degree.opposite(self) -> Degree {
   if self is :low { :high } else { :low }
 }
 
-// In "less useful" or "more difficult", the first word says how much of the second there is.
-fn Degree.times(self, rated: Degree) -> Degree {
-  if self is :high { rated } else { rated.opposite() }
-}
-
 type Word =
   | names(Scale)
   | names_ease  // effort, counted backward
@@ -72,6 +67,7 @@ pub data Caption {
   key: List<KeyEntry> = [],     // as in "Effort (5 = hard)", which then has no degree of its own
 }
 
+const punctuation = ascii_set("-/(),:[]<>%")
 const separators = ascii_set(" -/(),:[]<>%")
 const digits = ascii_set("0123456789")
 
@@ -107,6 +103,37 @@ fn words_of(plain: Str) -> List<Str> {
   plain.split_in(separators).filter(word => not word.is_empty())
 }
 
+const softeners = ["much", "lot", "lots", "little"]
+
+const comparatives = [
+  "less", "more", "lower", "higher", "easier", "harder", "cheaper", "better", "worse",
+]
+
+// What a word means, given the one before it. In "much less" and "less useful", the two make one.
+fn modified(modifier: Str, word: Str) -> Word? {
+  if softeners.has(modifier) and comparatives.has(word) { return meaning(word) }
+  (some(:degree(amount)), some(:rates(scale, rated))) =
+    (meaning(modifier), meaning(word)) else return none
+  if modifier == "less" or modifier == "least" { return :rates(scale, rated.opposite()) }
+  :rates(scale, if amount is :high { rated } else { amount })
+}
+
+// Each word with its meaning, or none if any is unknown. A word that modifies the next is left out.
+// Punctuation prevents that, so "less (easy)" isn't "less easy".
+fn meanings(plain: Str) -> List<(Text, Word)>? {
+  var found = List<(Text, Word)>()
+  for clause in plain.split_in(punctuation) {
+    words = words_of(clause)
+    for at, word in words {
+      joined = if at > 0 { modified(words[at - 1], word) } else { none }
+      if joined is not none { _ = found.pop() }
+      found.push((word, try (joined else meaning(word))))
+    }
+  }
+
+  found
+}
+
 // Returns none unless all of the text is made of the words above.
 pub fn parse(text: Str) -> Caption? {
   plain = with_minus_signs(without_thousands_commas(unicode.lower(text))).replace("→", " ")
@@ -121,8 +148,7 @@ fn caption_of(plain: Str) -> Caption? {
   }
 
   var follows_number = false
-  for word in words {
-    meant = try meaning(word)
+  for (word, meant) in try meanings(plain) {
     match meant {
       :names(scale) => caption.scales.push_unique(scale)
       :names_ease => {
@@ -149,24 +175,21 @@ fn caption_of(plain: Str) -> Caption? {
     follows_number = meant is :number(_)
   }
 
-  if words.size == 2
-      and meaning(words[1]) is some(:rates(_, rated))
-      and meaning(words[0]) is some(:degree(amount)) {
-    caption.degrees = [amount.times(rated)]
-  }
+  caption.degrees.dedup()
 
   if words.is_empty() { none } else { caption }
 }
 
-// The words that matter to a key. "high effort", "less easy" and "hard/costly" each become one.
-fn key_terms(plain: Str) -> List<Word> {
+// The words that matter to a key. "high effort", "low/easy" and "hard/costly" each become one.
+fn key_terms(words: [(Text, Word)]) -> List<Word> {
   var terms = List<Word>()
-  for word in words_of(plain).filter_map(word => meaning(word)) {
+  for (_, word) in words {
     if word is :filler | :unit(_) { continue }
     joined: Word? = match (terms.last(), word) {
-      (some(:degree(amount)), :rates(scale, rated)) => :rates(scale, amount.times(rated))
       (some(:degree(amount)), :names(scale)) => :rates(scale, amount)
       (some(:degree(amount)), :names_ease) => :rates(:effort, amount.opposite())
+      (some(:degree(amount)), :rates(_, rated)) if amount == rated => word
+      (some(:rates(scale, rated)), :degree(amount)) if amount == rated => :rates(scale, rated)
       (some(last), :degree(_) | :rates(_, _)) if last == word => word
       else => none
     }
@@ -187,7 +210,7 @@ fn title_with_key(plain: Str) -> Caption? {
     return none
   }
 
-  terms = key_terms(spaced)
+  terms = key_terms(try meanings(spaced))
   var key = List<KeyEntry>(), is_named = false, numbers_seen = 0
   for at, term in terms {
     if term is :names(_) | :names_ease { is_named = true }
