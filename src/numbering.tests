@@ -26,6 +26,29 @@ test "a range marks one place, so ranges may run backward" {
   expect over(each("3-5    8-13    1-2", "5 9    3")) == "{rightward}; {unordered}"
 }
 
+test "a range beside a vertical axis says nothing of up and down" {
+  expect ranks("""
+    Benefit ^
+    {each("  (1-5)", " 1 to 5", "   5-1 ")} |  * Search
+            |
+            |           * Rewrite
+            +------------------>
+           easy          hard
+    """)
+    == rightward
+}
+
+test "a range may be typed with a dash or a word" {
+  expect over(each("8 to 13    3 to 5", "8\u{2013}13    3\u{2013}5", "8 - 13    3 - 5")) == leftward
+  expect over("1 week to 2 weeks    1 day to 3 days") == leftward
+}
+
+test "a fraction is one number" {
+  expect over(each("1 day    1/2 day", "3/4    1/2", "1 1/2 days    1 day", "2    1 1/2"))
+    == leftward
+  expect over(each("1/2 day    1 day", "1/5    3/5    5/5", "0    1/2    1    1 1/2")) == rightward
+}
+
 test "a number where the axes meet is for the axis that it lines up with" {
   expect ranks("""
                  value
