@@ -336,6 +336,33 @@ test "numbers of any length are read by their value, with or without commas" (
   }
 }
 
+// The ways to type a tick that has more than one number in it.
+type Form = whole | hyphen | worded | quarters | mixed
+
+fn in_form(form: Form, quarters: Int) -> Text {
+  (size, lower) = (F64(quarters) / 4.0, F64(quarters) / 8.0)
+  match form {
+    :whole => "{size}"
+    :hyphen => "{lower}-{size}"
+    :worded => "{lower} to {size}"
+    :quarters => "{quarters}/4"
+    :mixed => if quarters % 4 == 0 { "{size}" } else { "{quarters / 4} {quarters % 4}/4" }
+  }
+}
+
+test "a tick marks one place, however many numbers it's typed with" (
+  drawing: Drawing,
+  ticks: Ticks<(Count, Form)>,
+) {
+  for order in [ticks.list(), ticks.list().sorted_by(tick => tick.0)] {
+    expect_read_by_size(
+      drawing,
+      order.map(((quarters, form)) => in_form(form, quarters)),
+      order.map(tick => Int(tick.0)),
+    )
+  }
+}
+
 table Period | hours: Int {
   hour       | 1
   day        | 24
