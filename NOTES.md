@@ -32,7 +32,8 @@
 - Where nothing says otherwise, effort grows to the right and benefit upward, with a warning. Words
   overrule numbers, and numbers overrule arrowheads. An axis of "ease" is effort counted backward.
 - A number may be repeated along an axis. One number, or several equal ones, count as none.
-- Among other numbers, a range such as `3-5` counts as its last number, so that rule 2 holds for it.
+- Among other numbers, or beside a vertical axis, a range such as `3-5` or `3 to 5` counts as its last
+  number, so that rule 2 holds for it.
 - A title's one unit, as in `Effort (weeks)`, is among those that its axis names. On an axis that has
   a number, a unit by itself marks no place, and beside a vertical axis, nor does `days to weeks`.
 - Inside a cross, a unit by itself, such as "Points", is a label only if it stands with other units

@@ -91,7 +91,7 @@ option or a file that can't be read, and 3 if the output was lost.
 - **Numbers** along an axis say which way it grows. Words overrule them, and they overrule an
   arrowhead.
   - A comma between a digit and exactly three more digits is part of the number, as in `2,000`.
-    So is a minus sign, as in `-5`, unless it touches a line.
+    So is a minus sign, as in `-5`, unless it touches a line. `1/2` and `1 1/2` are one number each.
   - Hours, days, weeks and months, singular or plural, are compared by their length. A day is 24
     hours, a week 7 days and a month 30 days. The only other unit is points.
   - If an axis names only one unit, as in `8  4  2 weeks`, all of its numbers are in that unit.

@@ -2,6 +2,7 @@
 import unicode
 import ./amounts { Amount, Unit }
 import ./marks { Step }
+import ./numerals
 import ./votes { Scale }
 
 pub type Degree = low | high
@@ -21,10 +22,8 @@ type Word =
   | equals
   | filler
 
-const minus = "\u{2212}"
-
 fn meaning(word: Str) -> Word? {
-  if word.bytes.any(b => b.is_digit()) { return :number(try word.replace(minus, "-").to_float()) }
+  if word.bytes.any(b => b.is_digit()) { return :number(try numerals.value(word)) }
   if Unit.from_name(word.trim_suffix("s")) is some(unit) { return :unit(unit) }
   match word {
     "effort" | "cost" | "work" | "difficulty" | "complexity" => :names(:effort)
@@ -69,35 +68,6 @@ pub data Caption {
 
 const punctuation = ascii_set("-/(),:[]<>%")
 const separators = ascii_set(" -/(),:[]<>%")
-const digits = ascii_set("0123456789")
-
-// A comma between a digit and exactly three more is part of the number, and doesn't end a word.
-fn without_thousands_commas(text: Str) -> Text {
-  var joined = ""
-  for index, part in text.split(',').list() {
-    follows_digit = joined.bytes.last() is some(last) and last.is_digit()
-    if index > 0 and not (follows_digit and part.bytes.skip(0, digits) == 3) { joined.add(",") }
-    joined.add(part)
-  }
-
-  joined
-}
-
-// A hyphen that starts a number is its sign. One that follows a number or a word parts the two.
-fn with_minus_signs(text: Str) -> Text {
-  var signed = ""
-  for index, part in text.split('-').list() {
-    follows_word = signed.bytes.last() is some(last) and (last.is_digit() or last.is_letter())
-    is_sign = not follows_word and part.bytes.skip(0, digits) > 0
-    if index > 0 {
-      signed.add(if is_sign { minus } else { "-" })
-    }
-
-    signed.add(part)
-  }
-
-  signed
-}
 
 fn words_of(plain: Str) -> List<Str> {
   plain.split_in(separators).filter(word => not word.is_empty())
@@ -136,7 +106,7 @@ fn meanings(plain: Str) -> List<(Text, Word)>? {
 
 // Returns none unless all of the text is made of the words above.
 pub fn parse(text: Str) -> Caption? {
-  plain = with_minus_signs(without_thousands_commas(unicode.lower(text))).replace("→", " ")
+  plain = numerals.as_words(unicode.lower(text).replace("\u{2013}", "-")).replace("→", " ")
   title_with_key(plain) else caption_of(plain)
 }
 

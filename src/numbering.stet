@@ -4,6 +4,7 @@ import ./captions { Caption, Degree, KeyEntry }
 import ./clues { Axis, Clue }
 import ./frames { Frame }
 import ./marks { Step, east, north, south, west }
+import ./numerals
 import ./votes { Scale }
 
 // An axis is `level` if it has no two numbers that differ.
@@ -46,19 +47,17 @@ fn axis_of_tick(tick: Clue, ticks: [Clue], frame: Frame) -> Axis {
     (true, false) => :horizontal
     (false, true)
       if frame.contains(tick.phrase.start())
-        and max(tick.caption.numbers.size, tick.caption.units.size) == 1 => :vertical
+        and (is_range(tick) or max(tick.caption.numbers.size, tick.caption.units.size) == 1) =>
+          :vertical
     else => tick.places[0].axis
   }
 }
 
 // Among other numbers, a range such as "3-5" marks one place, so it counts as its last number.
 // Otherwise "8-13  3-5" would both rise and fall, though "3-5  8-13" doesn't.
-fn with_range_as_number(tick: Clue) -> Caption {
-  if tick.caption.numbers is [from, to] and from.unit is none and tick.phrase.text.has('-') {
-    Caption { ..tick.caption, numbers: [to] }
-  } else {
-    tick.caption
-  }
+fn is_range(tick: Clue) -> Bool {
+  tick.caption.numbers.size == 2
+    and ["-", "\u{2013}", " to "].any(part => numerals.as_words(tick.phrase.text).contains(part))
 }
 
 // The labels that have a number or a unit and name no scale, from the axis's left or its top.
@@ -71,7 +70,15 @@ fn ticks_on(labels: [Clue], frame: Frame, axis: Axis) -> List<Caption> {
   var own = ticks.filter(tick => axis_of_tick(tick, ticks, frame) == axis)
   if axis is :horizontal { own.sort_by(tick => tick.phrase.first) }
   has_several = own.count(tick => not tick.caption.numbers.is_empty()) > 1
-  own.map(tick => if has_several { with_range_as_number(tick) } else { tick.caption })
+  own.map(tick => {
+    // A label is on one row, so it's at one place on the vertical axis, whatever it says.
+    is_one_place = axis is :vertical or (has_several and is_range(tick))
+    if is_one_place {
+      Caption { ..tick.caption, numbers: tick.caption.numbers.last_items(1) }
+    } else {
+      tick.caption
+    }
+  })
 }
 
 // On an axis with no numbers, a unit by itself counts as one of it.
