@@ -11,6 +11,20 @@ test "several words may give one degree" {
   expect over("1     3     5", title: "Effort (1 = low/easy, 5 = high/hard)") == rightward
 }
 
+test "easy is easy on an axis of ease too" {
+  title = each(
+    "Ease (easy to hard)",
+    "Feasibility (easy on the left)",
+    "Ease (low effort on the left)",
+    "Ease: easy <--> hard",
+    "Ease: high <--> low",
+    "Ease: high <--> hard",
+  )
+
+  expect over("", title) == rightward
+  expect over("1     3     5", title: "Ease (1 = high/easy, 5 = low/hard)") == rightward
+}
+
 // Ways to say that an end has little of a scale, and ways to say that it has much.
 const little_effort = [
   "easy",
