@@ -103,3 +103,16 @@ test "an end's degree means the same however it's worded" (drawing: Drawing, low
   key = Marking { ticks: ["1", "5"], note: "(1 = {little}, 5 = {much})" }
   expect ranks(Drawing { ..drawing, title_slot: 0 }.typed(key)) == in_words(drawing)
 }
+
+test "naming an axis for ease only turns a plain low or high around" (low: u8, high: u8) {
+  // These wordings have a low or a high that's about effort without saying so.
+  (little, much) = end_words(:effort, low, high)
+  if [little, much].any(words => words.has('(') or words.has('/') or words.has('-')) { return }
+  (easy, hard) =
+    (each(little[..], "high", "high ease", "easy (high)"), each(much[..], "low", "low ease"))
+  expect over("", title: "Ease: {easy} to {hard}", tip: "") == rightward
+  expect over("", title: "Ease: {hard} to {easy}", tip: "") == leftward
+  expect over("", title: "Ease ({easy} on the right)", tip: "") == leftward
+  expect over("", title: "Ease: {easy}    {hard}", tip: "") == rightward
+  expect over("5    3    1", title: "Ease (1 = {easy}, 5 = {hard})", tip: "") == leftward
+}
