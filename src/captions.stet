@@ -55,6 +55,7 @@ fn meaning(word: Str) -> Word? {
 pub data KeyEntry { amount: Amount, degree: Degree }
 
 // What a label says. It has two or more degrees or numbers if it reads "low to high" or "1 2 3".
+// Its degrees are of its scale and never of ease, so that of "high ease" is low.
 pub data Caption {
   scales: List<Scale> = [],
   is_ease: Bool = false,
@@ -118,18 +119,16 @@ fn caption_of(plain: Str) -> Caption? {
   }
 
   var follows_number = false
-  for (word, meant) in try meanings(plain) {
+  meant_words = try meanings(plain)
+  for (word, meant) in meant_words {
     match meant {
       :names(scale) => caption.scales.push_unique(scale)
       :names_ease => {
         caption.scales.push_unique(:effort)
         caption.is_ease = true
       }
-      :degree(degree) => caption.degrees.push(degree)
-      :rates(scale, degree) => {
-        caption.scales.push_unique(scale)
-        caption.degrees.push(degree)
-      }
+      :degree(_) => {}
+      :rates(scale, _) => caption.scales.push_unique(scale)
       :number(number) => caption.numbers.push(Amount { number })
       :unit(unit) => {
         // "Day 1" and "Work week" are more likely ideas than labels.
@@ -145,27 +144,29 @@ fn caption_of(plain: Str) -> Caption? {
     follows_number = meant is :number(_)
   }
 
+  caption.degrees =
+    terms_of(meant_words).filter_map(term => if term is :degree(degree) { degree } else { none })
   caption.degrees.dedup()
-
   if words.is_empty() { none } else { caption }
 }
 
-// The words that matter to a key. "high effort", "low/easy" and "hard/costly" each become one.
-fn key_terms(words: [(Text, Word)]) -> List<Word> {
+// The words that matter, with each rating as a degree of the label's scale. "high effort", "low
+// ease" and "hard/costly" each become one high degree.
+fn terms_of(words: [(Text, Word)]) -> List<Word> {
+  is_ease = words.any(word => word.1 is :names_ease)
+  var rest = words.map(word => word.1).filter(word => word is not :filler | :unit(_))
   var terms = List<Word>()
-  for (_, word) in words {
-    if word is :filler | :unit(_) { continue }
-    joined: Word? = match (terms.last(), word) {
-      (some(:degree(amount)), :names(scale)) => :rates(scale, amount)
-      (some(:degree(amount)), :names_ease) => :rates(:effort, amount.opposite())
-      (some(:degree(amount)), :rates(_, rated)) if amount == rated => word
-      (some(:rates(scale, rated)), :degree(amount)) if amount == rated => :rates(scale, rated)
-      (some(last), :degree(_) | :rates(_, _)) if last == word => word
-      else => none
+  while not rest.is_empty() {
+    (term, size): (Word, Int) = match rest[..] {
+      [:degree(amount), :names(_), ..] => (:degree(amount), 2)
+      [:degree(amount), :names_ease, ..] => (:degree(amount.opposite()), 2)
+      [:degree(amount), ..] if is_ease => (:degree(amount.opposite()), 1)
+      [:rates(_, rated), ..] => (:degree(rated), 1)
+      else => (rest[0], 1)
     }
 
-    if joined is not none { _ = terms.pop() }
-    terms.push(joined else word)
+    if term is not :degree(_) or terms.last() != term { terms.push(term) }
+    rest.remove_range(0, size)
   }
 
   terms
@@ -180,17 +181,12 @@ fn title_with_key(plain: Str) -> Caption? {
     return none
   }
 
-  terms = key_terms(try meanings(spaced))
+  terms = terms_of(try meanings(spaced))
   var key = List<KeyEntry>(), is_named = false, numbers_seen = 0
   for at, term in terms {
     if term is :names(_) | :names_ease { is_named = true }
     if term is :number(_) { numbers_seen += 1 }
-    degree = match term {
-      :rates(_, rated) => rated
-      :degree(amount) => if caption.is_ease { amount.opposite() } else { amount }
-      else => continue
-    }
-
+    :degree(degree) = term else continue
     is_after_number = terms[..at].last_items(2) is [:number(_), :equals]
     if not is_named or not (is_after_number or terms[at + 1..] is [:equals, :number(_), ..]) {
       return none

@@ -121,7 +121,7 @@ pub fn clue(grid: Grid, frame: Frame, phrase: Phrase) -> Clue? {
       place.end = if place.axis is :horizontal { west } else { none }
     }
   } else if arrow_of(grid, phrase) is some(way) and caption.numbers.is_empty() {
-    degree = degree else :high
+    degree = degree else if caption.is_ease { :low } else { :high }
     places = [Place { axis: axis_of(way), end: way }]
   }
 

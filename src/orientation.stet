@@ -33,7 +33,7 @@ fn Orientation.fits(self, clue: Clue, place: Place, counts_ease: Bool) -> Bool {
   end = place.end else return true
 
   // "hard" means the same on an axis of effort and on one of ease, but "high" doesn't.
-  is_ease = if clue.caption.scales.is_empty() { counts_ease } else { clue.caption.is_ease }
+  is_ease = counts_ease and clue.caption.scales.is_empty()
   (end == @high_end(place.axis, is_ease)) == (degree is :high)
 }
 
@@ -62,13 +62,19 @@ fn Choices.narrow(edit self, passes: fn(Orientation) -> Bool) -> Bool {
   true
 }
 
+// On an axis of ease, "hard" is the opposite of a plain "high".
+fn are_opposites(a: Caption, b: Caption, counts_ease: Bool) -> Bool {
+  ([first], [second]) = (a.degrees[..], b.degrees[..]) else return false
+  is_turned = counts_ease and a.scales.has(:effort) != b.scales.has(:effort)
+  (first != second) != is_turned
+}
+
 // Two opposite labels on one row are left and right of each other, wherever they stand.
-fn with_pairs_resolved(labels: [Clue]) -> List<Clue> {
+fn with_pairs_resolved(labels: [Clue], counts_ease: Bool) -> List<Clue> {
   labels.map(clue => {
     partner = labels.first_where(other => {
       other.phrase.row == clue.phrase.row
-        and other.caption.degrees.size == 1
-        and clue.caption.degrees == [other.caption.degrees[0].opposite()]
+        and are_opposites(clue.caption, other.caption, counts_ease)
         and other.may_be_for(:horizontal)
     }) else return clue
 
@@ -214,13 +220,17 @@ fn with_keys_resolved(frame: Frame, labels: [Clue], counts_ease: Bool) -> List<C
 fn resolved(frame: Frame, labels: [Clue], counts_ease: Bool) -> List<Clue> {
   claim if succeeds {
     every clue in labels {
-      if stands_alone(clue, labels) {
+      if stands_alone(clue, labels, counts_ease) {
         any word in result { identical(word, clue) }
       }
     }
   }
 
-  with_keys_resolved(frame, with_pairs_resolved(without_arrows_of_units(labels)), counts_ease)
+  with_keys_resolved(
+    frame,
+    with_pairs_resolved(without_arrows_of_units(labels), counts_ease),
+    counts_ease,
+  )
 }
 
 // Where a warning about the axes is given.
@@ -317,8 +327,7 @@ pub fn decide(frame: Frame, labels: [Clue], edit warnings: List<Remark>) -> Orie
   // Nobody's votes are turned upside down: the end that says "easy" or "worse" never has the most.
   claim if succeeds {
     every clue in labels {
-      if stands_alone(clue, labels)
-          and not clue.caption.is_ease
+      if stands_alone(clue, labels, is_ease)
           and clue.caption.scales is [scale]
           and clue.degree is some(degree)
           and clue.places is [place]

@@ -23,7 +23,7 @@ spec fn has_most(growth: Orientation, axis: Axis, end: Step, is_ease: Bool) -> B
 
 // Whether a label is true of a chart that grows this way, if it's read as standing in this place.
 spec fn is_true_at(clue: Clue, place: Place, growth: Orientation, counts_ease: Bool) -> Bool {
-  is_ease = if clue.caption.scales.size == 0 { counts_ease } else { clue.caption.is_ease }
+  is_ease = counts_ease and clue.caption.scales.size == 0
   (every scale in clue.caption.scales { scale == measured(growth, place.axis) })
     and if clue.degree is some(degree) and place.end is some(end) {
       has_most(growth, place.axis, end, is_ease) == (degree is :high)
@@ -95,12 +95,14 @@ proof fn placing_keeps_open(
 }
 
 // Whether the label has no key, isn't only a unit, and has no opposite on its row.
-spec fn stands_alone(clue: Clue, labels: [Clue]) -> Bool {
+spec fn stands_alone(clue: Clue, labels: [Clue], counts_ease: Bool) -> Bool {
   clue.caption.key.size == 0 and not clue.caption.is_only_units and every other in labels {
     other.phrase.row != clue.phrase.row
       or other.caption.degrees.size != 1
       or clue.caption.degrees.size != 1
-      or other.caption.degrees[0] == clue.caption.degrees[0]
+      or (other.caption.degrees[0] == clue.caption.degrees[0])
+        == (not counts_ease
+          or other.caption.scales.has(:effort) == clue.caption.scales.has(:effort))
   }
 }
 
