@@ -28,6 +28,18 @@ fn l_chart(top: Str, bottom: Str, under: Str) -> Text {
   ])
 }
 
+// An L whose bottom is labeled on the row under the corner.
+fn l_under(corner: Str, under: Str) -> Text {
+  bar = "".pad_start(13) + "|"
+  growth([
+    "  high value |",
+    bar,
+    bar,
+    "{" ".repeat(13)}+{"-".repeat(30)}",
+    "{corner.pad_start(11)}  {under}",
+  ])
+}
+
 test "words say which axis is which, and which way each runs" {
   expect l_chart("high benefit", "low", "easy                       hard") == "right up"
   expect l_chart("low benefit", "high", "hard                       easy") == "left down"
@@ -41,6 +53,12 @@ test "words say which axis is which, and which way each runs" {
   expect l_chart("better", "", "          <-- more effort") == "left up"
   expect l_chart("better", "", "          <-- less effort") == "right up"
   expect l_chart("better", "", "easy <----- effort -----> hard") == "right up"
+}
+
+test "the vertical axis's label may be on the same row as the horizontal one's" {
+  expect l_under("low value", "hard") == "left up"
+  expect l_under("low value", "hard                       easy") == "left up"
+  expect l_under("low", "high       effort          low") == "left up"
 }
 
 test "ease is effort counted backward" {
