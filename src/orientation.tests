@@ -108,3 +108,16 @@ test "labels that contradict each other are refused" {
   expect l_chart("better", "", "easy                       easy") fails Remark { .. }
   expect l_chart("effort", "", "             effort") fails Remark { .. }
 }
+
+test "reversing the horizontal axis only reverses it, whatever is under the corner" {
+  corner = each("", "low", "low value", "worse")
+  (easy, hard) =
+    each(("easy", "hard"), ("low effort", "high effort"), ("low effort", "high"), ("less", "hard"))
+  has_far_end = each(true, false)
+  for (left, right, way) in [(easy, hard, "right"), (hard, easy, "left")] {
+    under = left + if has_far_end { right.pad_start(30 - left.size) } else { "" }
+
+    // By itself, a plain degree under the corner may be the vertical axis's.
+    if has_far_end or left != "less" { expect l_under(corner, under) == "{way} up" }
+  }
+}
