@@ -34,6 +34,12 @@ fn end_near(axis: Axis, first: Int, last: Int, low: Int, high: Int) -> Step? {
   if 3 * (first + last) > 2 * (low + 2 * high) { axis.ends()[1] } else { none }
 }
 
+// Whether the phrase is wholly beyond a vertical line that closes one of the chart's sides.
+pub fn is_in_side_margin(frame: Frame, phrase: Phrase) -> Bool {
+  (phrase.last < frame.left and frame.columns.has(frame.left))
+    or (phrase.first > frame.right and frame.columns.has(frame.right))
+}
+
 fn places_beside(frame: Frame, phrase: Phrase, has_degree: Bool) -> List<Place> {
   horizontal = Place {
     axis: :horizontal,
@@ -56,8 +62,7 @@ fn places_beside(frame: Frame, phrase: Phrase, has_degree: Bool) -> List<Place> 
     return [horizontal]
   }
 
-  is_left = phrase.last < frame.left and frame.columns.has(frame.left)
-  if is_left or (phrase.first > frame.right and frame.columns.has(frame.right)) {
+  if is_in_side_margin(frame, phrase) {
     is_on_row = frame.rows.has(phrase.row)
     if is_on_row or (has_degree and vertical.end is none) { return [vertical, horizontal] }
     return [vertical]

@@ -69,13 +69,24 @@ fn are_opposites(a: Caption, b: Caption, counts_ease: Bool) -> Bool {
   (first != second) != is_turned
 }
 
+// A label that's behind the vertical axis may be that axis's, and then it's no partner for one
+// that's along the horizontal axis.
+fn share_an_axis(frame: Frame, a: Clue, b: Clue) -> Bool {
+  if not a.caption.scales.is_empty() and not b.caption.scales.is_empty() {
+    return a.caption.scales == b.caption.scales
+  }
+
+  not clues.is_in_side_margin(frame, a.phrase) and not clues.is_in_side_margin(frame, b.phrase)
+}
+
 // Two opposite labels on one row are left and right of each other, wherever they stand.
-fn with_pairs_resolved(labels: [Clue], counts_ease: Bool) -> List<Clue> {
+fn with_pairs_resolved(frame: Frame, labels: [Clue], counts_ease: Bool) -> List<Clue> {
   labels.map(clue => {
     partner = labels.first_where(other => {
       other.phrase.row == clue.phrase.row
         and are_opposites(clue.caption, other.caption, counts_ease)
         and other.may_be_for(:horizontal)
+        and share_an_axis(frame, clue, other)
     }) else return clue
 
     end = if clue.phrase.first < partner.phrase.first { west } else { east }
@@ -228,7 +239,7 @@ fn resolved(frame: Frame, labels: [Clue], counts_ease: Bool) -> List<Clue> {
 
   with_keys_resolved(
     frame,
-    with_pairs_resolved(without_arrows_of_units(labels), counts_ease),
+    with_pairs_resolved(frame, without_arrows_of_units(labels), counts_ease),
     counts_ease,
   )
 }
