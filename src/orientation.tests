@@ -61,6 +61,11 @@ test "the vertical axis's label may be on the same row as the horizontal one's" 
   expect l_under("low", "high       effort          low") == "left up"
 }
 
+test "an arrow from a title says which end has the degree that it points at" {
+  expect l_chart("better", "", each("Effort->high", "Cost → hi", "Cost-->hi")) == "right up"
+  expect l_chart("better", "", "                    hi <-- Cost") == "left up"
+}
+
 test "ease is effort counted backward" {
   expect l_chart("high impact", "", "low          ease          high") == "left up"
   expect l_chart("high impact", "", "easy         ease          hard") == "right up"
