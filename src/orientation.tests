@@ -126,3 +126,25 @@ test "reversing the horizontal axis only reverses it, whatever is under the corn
     if has_far_end or left != "less" { expect l_under(corner, under) == "{way} up" }
   }
 }
+
+type Length = Int where 20 <= it <= 120
+
+test "stretching an axis never changes what an arrow under it says" (
+  length: Length,
+  indent: Length,
+) {
+  (typed, way) = each(
+    ("Effort -->", "right"),
+    ("<-- Effort", "left"),
+    ("Effort --> high", "right"),
+    ("Effort -> low", "left"),
+    ("Ease -> more", "left"),
+    ("hard <-- Effort", "left"),
+    ("low <- Effort", "right"),
+    ("easy <-- Effort --> hard", "right"),
+    ("hard --> easy", "left"),
+  )
+
+  under = " ".repeat((indent - 20) % length) + typed
+  expect growth(["better", "|", "|", "+{"-".repeat(length)}", under]) == "{way} up"
+}
