@@ -101,6 +101,25 @@ fn arrow_of(grid: Grid, phrase: Phrase) -> Step? {
   if heads.all(other => other == head) { head } else { none }
 }
 
+// The end that a degree is for if an arrow points at it, as in "Effort --> high".
+fn end_pointed_at(grid: Grid, phrase: Phrase) -> Step? {
+  if phrase.text.replace("→", "->").cut_text("->") is (title, some(_)) {
+    if captions.parse(title) is some(caption)
+        and caption.degrees.is_empty()
+        and caption.numbers.is_empty() {
+      return east
+    }
+  }
+
+  for (edge, way) in [(phrase.first, east), (phrase.last, west)] {
+    beside = moved(Point { row: phrase.row, column: edge }, way, -1)
+    at = if grid.mark(beside) is :blank { moved(beside, way, -1) } else { beside }
+    if grid.mark(at) == :arrowhead(way) { return way }
+  }
+
+  none
+}
+
 // Returns none if the phrase doesn't label an axis.
 pub fn clue(grid: Grid, frame: Frame, phrase: Phrase) -> Clue? {
   caption = try captions.parse(phrase.text)
@@ -128,6 +147,10 @@ pub fn clue(grid: Grid, frame: Frame, phrase: Phrase) -> Clue? {
   } else if arrow_of(grid, phrase) is some(way) and caption.numbers.is_empty() {
     degree = degree else if caption.is_ease { :low } else { :high }
     places = [Place { axis: axis_of(way), end: way }]
+  } else if degree is not none
+      and places[0].axis is :horizontal
+      and end_pointed_at(grid, phrase) is some(way) {
+    places = [Place { axis: :horizontal, end: way }]
   }
 
   Clue { phrase, caption, degree, places }
