@@ -222,3 +222,21 @@ test "an accent that has lost its letter is part of a name" {
   expect ideas_in("Search\n \u{301}a")
     == "Search 0,2.5;  \u{301}a 1,0.5; \"Search\" and the line under it are taken as two ideas"
 }
+
+test "a tick on an axis isn't a leader line from its number" {
+  upper = each("10 -| * API", "10 -|- * API", "10  |- API", "10 -+ * API")
+  found = parse(
+    [
+      "value",
+      upper,
+      "    |",
+      " 5 -|    * Sync",
+      "    +----+----- hard",
+      "         |",
+      "         2",
+    ],
+    0,
+  )
+  expect found.placements.map(placed => placed.name) == ["API", "Sync"]
+  expect found.warnings.is_empty()
+}
