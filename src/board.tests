@@ -275,3 +275,41 @@ test "dashes on an axis's row are more of the axis, and no leader line" {
 
   expect board_of(typed + "Sync --*").ballots[0] == ballot("Ann", "1/1 2/2")
 }
+
+type Gap = Int where 0 <= it <= 3
+
+test "ticks on the axes never change a chart's rankings" (
+  gaps: [Gap; 2],
+  has_markers: [Bool; 2],
+  ticks: [Bool; 4],
+) {
+  (outward, inward, below, above) = (ticks[0], ticks[1], ticks[2], ticks[3])
+  var canvas = typist.Canvas {}
+  for row in 1..10 { canvas.write(row, 8, "|") }
+  canvas.write(10, 8, "+{"-".repeat(40)} effort")
+  canvas.write(0, 6, "value")
+  for (row, label) in [(2, each("10", "high")), (6, "5")] {
+    canvas.write(row, 6 - label.size, label)
+    if outward { canvas.write(row, 7, "-") }
+    if inward { canvas.write(row, 9, "-") }
+  }
+
+  for (column, label) in [(20, "1"), (40, "2")] {
+    canvas.write(10, column, "+")
+    canvas.write(if below { 12 } else { 11 }, column, label)
+    if below { canvas.write(11, column, "|") }
+    if above { canvas.write(9, column, "|") }
+  }
+
+  // Each idea is in line with a tick, and may be right next to it.
+  canvas.write(2, 11 + gaps[0], if has_markers[0] { "* API" } else { "API" })
+  canvas.write(
+    (if above { 8 } else { 9 }) - gaps[1],
+    40,
+    if has_markers[1] { "* Sync" } else { "Sync" },
+  )
+  board = board_of("# Ann\n{canvas.text()}")
+  expect board.ideas == ["API", "Sync"]
+  expect board.ballots == [ballot("Ann", "1/1 2/2")]
+  expect board.warnings.is_empty()
+}
