@@ -55,6 +55,8 @@
 - Of several phrases under a line of a name, the name wraps onto the one that closes its bracket or
   helps to spell a teammate's idea, or else onto the best aligned that could be part of it.
 - Dashes on an axis's own row are more of the axis, even after a gap, and never a leader line.
+- A stroke of one cell that sticks out of an axis, in line with one of its labels, is a tick and no
+  leader line.
 - A leader line with no marker or arrowhead points to its loose end, with a warning.
 - Names that differ by a typo stay two ideas, with a warning if nobody has both.
 - Tied ideas share a rank and use up the next ones: 1, 2, 2, 4.

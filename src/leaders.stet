@@ -185,6 +185,14 @@ fn is_stray(grid: Grid, at: Point) -> Bool {
   grid.mark(at) == :stroke(south) or grid.glyph(at) == "."
 }
 
+// A tick sticks out of an axis by one cell, on either side or both, and leads to one of its labels.
+fn is_tick(page: Page, cells: [Point], ends: Ends) -> Bool {
+  ends.phrases.any(phrase => page.roles[phrase] is :axis_label(_)) and cells.all(at => {
+    page.grid.mark(at) is :stroke(way)
+      and [way, way.opposite()].any(side => page.grid.mark(moved(at, side)) is :frame)
+  })
+}
+
 // Returns the spot of each phrase that has a line. A line that touches no name is decoration. Fails
 // with a Remark if a name would have two spots.
 pub fn follow(page: Page, edit warnings: List<Remark>) -> Map<Size, Point> {
@@ -193,6 +201,7 @@ pub fn follow(page: Page, edit warnings: List<Remark>) -> Map<Size, Point> {
   for cells in connected(linked) {
     var ends = ends_of(page, cells, linked)
     if not (cells + ends.markers).any(at => page.frame.contains(at)) { continue }
+    if is_tick(page, cells, ends) { continue }
     if ends.markers.is_empty() {
       if cells is [only] and is_stray(page.grid, only) { continue }
 
