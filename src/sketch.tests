@@ -1,3 +1,5 @@
+import ./marks
+
 // Reads a chart whose author's teammates have the ideas in `known`.
 fn parse(lines: [Text], first_row: Int, known: [Str] = []) -> Sketch {
   team_keys = Set.of(known.map(name => names.key(name)))
@@ -238,5 +240,23 @@ test "a tick on an axis isn't a leader line from its number" {
     0,
   )
   expect found.placements.map(placed => placed.name) == ["API", "Sync"]
+  expect found.warnings.is_empty()
+}
+
+test "a leader line may point at a spot that's on an axis" {
+  found = parse(
+    [
+      "value",
+      "^  Sync",
+      "|   |",
+      "<---|--- API",
+      "|   |",
+      "+---v------------>",
+      "             effort",
+    ],
+    0,
+  )
+  expect found.growth == Orientation { effort: marks.east, benefit: marks.north }
+  expect found.placements.map(placed => (placed.spot.down, placed.spot.right)) == [(10, 8), (6, 0)]
   expect found.warnings.is_empty()
 }
