@@ -313,3 +313,38 @@ test "ticks on the axes never change a chart's rankings" (
   expect board.ballots == [ballot("Ann", "1/1 2/2")]
   expect board.warnings.is_empty()
 }
+
+// Each points at a spot on the vertical axis of a cross, or on the horizontal one.
+table Pointer | down: Int | right: Int | rows: Str {
+  from_left   | 0         | -8         | "Sync --->"
+  from_right  | 0         | 0          | "<--- Sync"
+  from_above  | -3        | -1         | "Sync\n |\n |\n v"
+  from_below  | 0         | -1         | " ^\n |\n |\nSync"
+}
+
+test "an arrowhead on an axis marks the same spot as a marker does" (
+  layout: Layout,
+  pointer: Pointer,
+  is_far: Bool,
+) {
+  var canvas = Layout { ..layout, shape: :cross }.axes(18, 76, (10, 46))
+  canvas.write(4, 20, "* API")
+  canvas.write(11, 48, "* Tags")
+  (row, column) = if pointer.rows.has('-') {
+    (if is_far { 15 } else { 5 }, 46)
+  } else {
+    (10, if is_far { 66 } else { 30 })
+  }
+
+  for index, line in pointer.rows.lines() {
+    indent = line.size - line.trim_start().size
+    canvas.write(row + pointer.down + index, column + pointer.right + indent, line.trim_start())
+  }
+
+  // With no labels at its ends, an axis has only arrowheads to go by.
+  for typed in [canvas.text(), canvas.text().replace("high", "    ").replace("low", "   ")] {
+    with_marker =
+      typed.replace("->", "-*").replace("<-", "*-").replace("-v", "-*").replace("-^", "-*")
+    expect board_of(typed) == board_of(with_marker)
+  }
+}
