@@ -141,7 +141,15 @@ fn Frame.claim_line(edit self, line: Line, edit grid: Grid) {
   for distance in 0..line.length() {
     at = moved(line.first, line.way, distance)
     mark = grid.mark(at)
-    if mark is :arrowhead(way) { @arrows.push_unique(way) }
+    if mark is :arrowhead(way) {
+      // One that points across this line is the tip of another, if there's one behind it.
+      if mark.runs(line.way) {
+        @arrows.push_unique(way)
+      } else if grid.mark(moved(at, way, -1)).is_line() {
+        continue
+      }
+    }
+
     if mark.is_line() { grid.set_mark(at, :frame) }
   }
 }
