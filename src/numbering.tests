@@ -228,6 +228,24 @@ test "a key may be worded in several ways" {
   expect over(one_to_five, title) == leftward
 }
 
+test "a key that gives both ends needs no title before it, and no equals sign" {
+  title = each(
+    "Effort: 1 (easy) to 5 (hard)",
+    "Effort (1 - easy, 5 - hard)",
+    "Effort  (1 = easy, 5 = hard)",
+    "Effort  (1 = low, 5 = high)",
+    "easy (1) to hard (5)",
+  )
+
+  expect over(one_to_five, title) == rightward
+  expect over("5       4       3       2       1", title) == leftward
+}
+
+test "with no numbers to explain, such a label reads from the left" {
+  expect over("", title: each("5 = hard, 1 = easy", "Effort: 5 (hard) to 1 (easy)")) == leftward
+  expect over("5 high 4 3 2 1 low") == leftward
+}
+
 test "a key's number may have a unit or a comma" {
   expect over("3 days          2 weeks", title: "Effort (100 hours = hard)") == leftward
   expect over("2     4     8 weeks", title: each("Effort (3 = hard)", "Effort (9 days = hard)"))
