@@ -480,3 +480,37 @@ test "a key reads as words do, wherever its title is typed" (
     expect ranks(Drawing { ..drawing, title_slot }.typed(Marking { ticks, note })) == expected
   }
 }
+
+table Legend | joint: Str | between: Str | is_number_first: Bool {
+  equated    | " = "      | ", "         | true
+  spaced     | " "        | ", "         | true
+  dashed     | " - "      | " to "       | true
+  turned     | " = "      | ", "         | false
+  bare       | " "        | " to "       | false
+}
+
+test "a label that numbers both ends reads as words do, whichever way the axis runs" (
+  drawing: Drawing,
+  legend: Legend,
+  is_high: Bool,
+  is_plain: Bool,
+  is_apart: Bool,
+) {
+  entries = [("1", not is_high), ("9", is_high)].map(((number, has_most)) => {
+    word = degree_word(drawing.scale, has_most, is_plain)
+    if legend.is_number_first {
+      "{number}{legend.joint}{word}"
+    } else {
+      "{word}{legend.joint}{number}"
+    }
+  })
+
+  // Two spaces make it a label of its own, which then has to be beside its axis. Further along
+  // a box's top, or further into a cross, it wouldn't be.
+  is_beside_axis = not drawing.is_upright
+    or drawing.shape is :corner
+    or (drawing.shape is :box and drawing.title_slot > 0)
+  note = "{if is_apart and is_beside_axis { " " } else { "" }}({entries.join(legend.between)})"
+  expect ranks(drawing.typed(Marking { ticks: ["1", "4", "9"], note }))
+    == in_words(drawing, is_high)
+}
