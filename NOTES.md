@@ -42,7 +42,8 @@
 - A number where the axes meet is for the axis whose other numbers it lines up with. If that's both,
   it's for the vertical one when it's in the side margin, and otherwise for the horizontal one.
 - A key follows the axis's name, and joins each degree to a number with `=`, `is` or `:`, either way
-  round. So `5 = high effort` and `Effort 5 (high)` label an end.
+  round. So `5 = high effort` and `Effort 5 (high)` label an end. Any other label with a number for
+  each end is a key too, but reads from the left, like `easy to hard`, if its axis has no numbers.
 - A key that gives both ends goes by its own order: `(1 = easy, 5 = hard)` also fits an axis of 1 to
   10. A key's number may have a unit. If it can't be compared with the axis's numbers, the title only
   names the axis.

@@ -104,8 +104,8 @@ option or a file that can't be read, and 3 if the output was lost.
   axis's numbers mean, wherever it's typed along that axis. With `Impact (1 = high)`, the end whose
   number is nearer 1 has the most benefit. A key counts as words, so one that contradicts the others
   is refused. If the numbers give no direction, or the key's number is midway between the ends, the
-  title only names the axis. Type the key right after its title, since `5 = hard` by itself labels
-  the end where it stands.
+  title only names the axis. Type a key of one end right after its title, since `5 = hard` by itself
+  labels the end where it stands. One that gives both may stand alone, as in `1 (easy) to 5 (hard)`.
 - **Names** are parted by two spaces or more. Case, spaces and hyphens don't matter when charts are
   lined up. Symbols in `[brackets]` are part of the name, and never a line or a marker.
 - **A name's spot** is the `*`, `o`, `x` or `•` next to it, or the marker or arrowhead at the end of

@@ -64,7 +64,7 @@ pub data Caption {
   units: List<Unit> = [],       // whether or not they follow a number
   is_only_units: Bool = false,  // as in "weeks" or "days to months"
   sides: List<Step> = [],       // as in "high on the left"
-  key: List<KeyEntry> = [],     // as in "Effort (5 = hard)", which then has no degree of its own
+  key: List<KeyEntry> = [],     // as in "Effort (5 = hard)"
 }
 
 const punctuation = ascii_set("-/(),:[]<>%")
@@ -108,7 +108,29 @@ fn meanings(plain: Str) -> List<(Text, Word)>? {
 // Returns none unless all of the text is made of the words above.
 pub fn parse(text: Str) -> Caption? {
   plain = numerals.as_words(unicode.lower(text).replace("\u{2013}", "-")).replace("→", " ")
-  title_with_key(plain) else caption_of(plain)
+  if title_with_key(plain) is some(title) { return title }
+  caption = try caption_of(plain)
+  Caption { ..caption, key: numbered_ends(caption, terms_of(try meanings(plain))) else [] }
+}
+
+// The key of a label such as "1 (easy) to 5 (hard)", which has a number for each of the two ends.
+fn numbered_ends(caption: Caption, terms: [Word]) -> List<KeyEntry>? {
+  if caption.degrees.size != 2 or not caption.sides.is_empty() { return none }
+  words = terms.filter(term => term is not :equals)
+  key_by_side(caption, words, -1) else key_by_side(caption, words, 1)
+}
+
+// Pairs each degree with the number that's `side` words away, or returns none if one has none.
+fn key_by_side(caption: Caption, terms: [Word], side: Int) -> List<KeyEntry>? {
+  var key = List<KeyEntry>()
+  for at, term in terms {
+    :degree(degree) = term else continue
+    if terms.get(at + side) is not some(:number(_)) { return none }
+    amount = caption.numbers[terms[..at + side].count(earlier => earlier is :number(_))]
+    key.push(KeyEntry { amount, degree })
+  }
+
+  key
 }
 
 fn caption_of(plain: Str) -> Caption? {
@@ -173,7 +195,8 @@ fn terms_of(words: [(Text, Word)]) -> List<Word> {
 }
 
 // Returns none unless the text names its axis first, and then equates each degree with a number.
-// So "5 = high effort" and "Effort (high)" are labels for an end.
+// So "5 = high effort" and "Effort (high)" are labels for an end. The title has no degree of its
+// own.
 fn title_with_key(plain: Str) -> Caption? {
   spaced = plain.replace(if plain.has('=') { "=" } else { ":" }, " = ")
   caption = try caption_of(spaced)

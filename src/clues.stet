@@ -128,7 +128,7 @@ pub fn clue(grid: Grid, frame: Frame, phrase: Phrase) -> Clue? {
   var places = places_beside(frame, phrase, degree is not none)
 
   // Inside the chart, a word such as "More" or "2027" is an idea unless it's placed as a label is.
-  if frame.contains(phrase.start()) and caption.scales.is_empty() {
+  if frame.contains(phrase.start()) and caption.scales.is_empty() and caption.key.is_empty() {
     places.retain(place => {
       if degree is not none { return place.end is not none }
       (caption.is_only_units or not caption.numbers.is_empty()) and is_divider(frame, place.axis)

@@ -60,10 +60,11 @@ fn is_range(tick: Clue) -> Bool {
     and ["-", "\u{2013}", " to "].any(part => numerals.as_words(tick.phrase.text).contains(part))
 }
 
-// The labels that have a number or a unit and name no scale, from the axis's left or its top.
+// The labels that have a number or a unit and no scale or key, from the axis's left or its top.
 fn ticks_on(labels: [Clue], frame: Frame, axis: Axis) -> List<Caption> {
   ticks = labels.filter(clue => {
     clue.caption.scales.is_empty()
+      and clue.caption.key.is_empty()
       and not (clue.caption.numbers.is_empty() and clue.caption.units.is_empty())
   })
 

@@ -193,6 +193,17 @@ fn follow_words(labels: [Clue], counts_ease: Bool) -> Choices {
   choices
 }
 
+// "1 (easy) to 5 (hard)" only reads from the left if there turn out to be no numbers to go by.
+fn without_keyed_degree(clue: Clue) -> Clue {
+  if clue.caption.key.is_empty() { clue } else { Clue { ..clue, degree: none } }
+}
+
+// The axis of the scale that a key names, or if it names none, the one that it's beside.
+fn axis_of_key(clue: Clue, growth: Orientation) -> Axis {
+  [scale] = clue.caption.scales else return clue.places[0].axis
+  if growth.scale_on(:horizontal) == scale { :horizontal } else { :vertical }
+}
+
 // Turns each title that has a key into a title for one axis, and a label for the end that the key
 // picks. The axis is settled first, so that a key can't escape a contradiction by changing axes.
 fn with_keys_resolved(frame: Frame, labels: [Clue], counts_ease: Bool) -> List<Clue> {
@@ -208,16 +219,19 @@ fn with_keys_resolved(frame: Frame, labels: [Clue], counts_ease: Bool) -> List<C
 
   // Of two titles in corners, one under the chart is the likelier to be the horizontal axis's.
   by_likelihood = labels.sorted_by(clue => (frame.contains(clue.phrase.start()), -clue.phrase.row))
-  named = follow_words(by_likelihood, counts_ease)
+  named = follow_words(by_likelihood.map(clue => without_keyed_degree(clue)), counts_ease)
 
   labels.flat_map(clue => {
     var meant: List<Clue> = [clue]
     if clue.caption.key.is_empty() { return meant }
-    scale = clue.caption.scales[0]
-    axis: Axis = if named.left[0].scale_on(:horizontal) == scale { :horizontal } else { :vertical }
-    meant[0].places = [Place { axis, end: none }]
-    if numbering.read(labels, frame, axis, scale) is :ordered(span) {
-      (caption, place) = (Caption { scales: [scale] }, Place { axis, end: span.larger_end })
+    axis = axis_of_key(clue, named.left[0])
+    meant[0].places = [
+      Place { axis, end: clue.places.first_where(place => place.axis == axis)?.end },
+    ]
+    if numbering.read(labels, frame, axis, named.left[0].scale_on(axis)) is :ordered(span) {
+      meant[0].degree = none
+      (caption, place) =
+        (Caption { scales: clue.caption.scales }, Place { axis, end: span.larger_end })
       for degree in span.degrees_at_larger_end(clue.caption.key) {
         meant.push(Clue { phrase: clue.phrase, caption, degree, places: [place] })
       }
