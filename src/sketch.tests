@@ -160,6 +160,12 @@ test "a hyphen or an open bracket continues a name" {
   expect ideas_in("[Single\n Sign\n On]\n[API]", ["Sign"]) == "[Single Sign On] 1,3; [API] 3,2"
 }
 
+test "brackets and quotes don't reach from one name into the next" {
+  expect ideas_on(["            [Bulk", "[Single      edit]", " sign-on]"])
+    == "[Bulk edit] 0.5,14.5; [Single sign-on] 1.5,4"
+  expect ideas_in("* 10\" tablet    * 27\" screen") == "10\" tablet 0,0; 27\" screen 0,16"
+}
+
 test "lines that spell a teammate's idea are one name" {
   expect ideas_in("Single\nSign\nOn\nAPI", ["single sign-on"]) == "Single Sign On 1,2.5; API 3,1"
   expect ideas_in("Offline\n  Sync ---*", ["Offline sync"]) == "Offline Sync 1,10"
