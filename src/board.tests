@@ -348,3 +348,26 @@ test "an arrowhead on an axis marks the same spot as a marker does" (
     expect board_of(typed) == board_of(with_marker)
   }
 }
+
+type Offset = Int where 0 <= it <= 3
+type Wrap = Int where 1 <= it <= 3
+
+test "brackets settle how names wrap, however they stand side by side" (
+  stands: [(Offset, Wrap, Bool); 3],
+  gap: Gap,
+) {
+  wanted: List<Text> = ["Add New API", "Fix The CLI", "Log All Ops"]
+  var canvas = typist.Canvas {}
+  for index, (row, words_per_line, has_marker) in stands {
+    column = 4 + index * (17 + gap)
+    for down, words in "[{wanted[index]}]".words().list().chunks(words_per_line).list() {
+      canvas.write(row + down, column, words.join(" "))
+    }
+
+    if has_marker { canvas.write(row, column - 2, "*") }
+  }
+
+  board = board_of(chart("Ann", [canvas.text().replace("\n", "\n|")]))
+  expect board.ideas == wanted
+  expect board.warnings.is_empty()
+}
