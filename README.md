@@ -107,7 +107,7 @@ option or a file that can't be read, and 3 if the output was lost.
   title only names the axis. Type a key of one end right after its title, since `5 = hard` by itself
   labels the end where it stands. One that gives both may stand alone, as in `1 (easy) to 5 (hard)`.
 - **Names** are parted by two spaces or more. Case, spaces and hyphens don't matter when charts are
-  lined up. Symbols in `[brackets]` are part of the name, and never a line or a marker.
+  lined up. Symbols in `[brackets]` on one line are part of the name, and never a line or a marker.
 - **A name's spot** is the `*`, `o`, `x` or `•` next to it, or the marker or arrowhead at the end of
   its leader line. Lines may slant, bend, fork and cross. A name with neither stands at its middle,
   so use markers to tie names of different lengths or heights.

@@ -14,16 +14,12 @@ pub type Grid { first_row: Int, rows: List<List<Cell>> }
 
 // `first_row` is where the lines start in their file.
 pub fn Grid.new(lines: [Text], first_row: Int) -> Grid {
-  var rows = List<List<Cell>>()
+  var rows = List<List<Cell>>(), open_brackets = 0
   for index, line in lines {
-    cells = glyphs(line, first_row + index)
-    row = if rows.last() is some(above) {
-      marks.classify(cells, above)
-    } else {
-      marks.classify(cells, [])
-    }
-
+    above = if rows.last() is some(last) { last[..] } else { [] }
+    row = marks.classify(glyphs(line, first_row + index), above, open_brackets > 0)
     rows.push(row)
+    open_brackets += line.count("[") - line.count("]")
   }
 
   Grid { first_row, rows }

@@ -49,11 +49,12 @@ fn usual_mark(glyph: Str) -> Mark {
   }
 }
 
-// Marks the glyphs of one line. `above` is the line before it.
-pub fn classify(glyphs: [Text], above: [Cell]) -> List<Cell> {
+// Marks the glyphs of one line. `above` is the line before it, and `is_wrapping` says that an
+// earlier line has left a bracket open.
+pub fn classify(glyphs: [Text], above: [Cell], is_wrapping: Bool) -> List<Cell> {
   var row = glyphs.map(glyph => Cell { glyph, mark: usual_mark(glyph) })
-  keep_enclosed(edit row, "[", "]")
-  keep_enclosed(edit row, "\"", "\"")
+  keep_enclosed(edit row, "[", "]", is_wrapping)
+  keep_enclosed(edit row, "\"", "\"", true)
   keep_attached_punctuation(edit row)
   mark_lone_letters(edit row, above)
   keep_spaced_punctuation(edit row)
@@ -66,17 +67,25 @@ fn keep_as_text(edit cells: [Cell]) {
   for edit cell in cells { cell.mark = :text }
 }
 
-// Whatever is in brackets or quotes is writing.
-fn keep_enclosed(edit row: [Cell], opener: Str, closer: Str) {
+// Whatever is in brackets or quotes is writing. If `may_be_unpaired`, the closer might be another
+// name's, so two spaces part names as they usually do.
+fn keep_enclosed(edit row: [Cell], opener: Str, closer: Str, may_be_unpaired: Bool) {
   var opened: Int? = none
   for column in 0..row.size {
     if opened is some(start) and row[column].glyph == closer {
-      keep_as_text(edit row[start..column])
+      if not (may_be_unpaired and has_wide_gap(row[start + 1..column])) {
+        keep_as_text(edit row[start..column])
+      }
+
       opened = none
     } else if row[column].glyph == opener {
       opened = column
     }
   }
+}
+
+fn has_wide_gap(cells: [Cell]) -> Bool {
+  cells.map(cell => cell.glyph[..]).join("").trim().contains("  ")
 }
 
 // A stretch of symbols, with text or a blank on each side.
