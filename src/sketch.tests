@@ -154,6 +154,15 @@ test "two corners make one line, even across an axis" {
   }
 }
 
+test "two corners that join a marker to an arrowhead are refused too" {
+  expect ideas_on([
+    "", "", "", "    *", "    |", "    +-- API", "    +-- Sync", "    |", "    v",
+  ]) fails Remark {
+    at: Point { row: 10, column: 5 },
+    message: "a line joins this arrowhead to a marker",
+  }
+}
+
 test "a hyphen or an open bracket continues a name" {
   expect ideas_in("* Notifi-\n  cations") == "Notifications 0,0"
   expect ideas_in("* Import/\n  Export") == "Import/Export 0,0"
