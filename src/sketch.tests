@@ -275,3 +275,12 @@ test "a leader line may point at a spot that's on an axis" {
   expect found.placements.map(placed => (placed.spot.down, placed.spot.right)) == [(10, 8), (6, 0)]
   expect found.warnings.is_empty()
 }
+
+type Reach = Int where 1 <= it <= 3
+
+test "a line that forks to two spots is refused, however each is marked" (up: Reach, down: Reach) {
+  (top, bottom) = (each("*", "^"), each("*", "v"))
+  (forks, bar) = (each("    +-- API\n", "    +-- API\n    +-- Sync\n"), "    |\n")
+  rows = "\n\n\n    {top}\n{bar.repeat(up)}{forks}{bar.repeat(down)}    {bottom}"
+  expect ideas_in(rows) fails Remark { .. }
+}
