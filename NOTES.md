@@ -52,7 +52,7 @@
 - A quadrant's title, such as "Quick wins", and an axis word beside an axis are labels and not ideas,
   unless they have a marker. There's a warning only if a teammate has that name as an idea.
 - Two corners of leader lines, one right above the other or with only an axis or a line between,
-  make one line. If that joins two markers, the chart is refused.
+  make one line. If that joins two spots, the chart is refused.
 - Of several phrases under a line of a name, the name wraps onto the one that closes its bracket or
   helps to spell a teammate's idea, or else onto the best aligned that could be part of it.
 - Dashes on an axis's own row are more of the axis, even after a gap, and never a leader line.

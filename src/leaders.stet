@@ -130,6 +130,10 @@ fn Ends.add(edit self, at: Point, target: Target?) {
   }
 }
 
+fn Ends.arrow_tips(self, grid: Grid) -> List<Point> {
+  @loose.filter(at => grid.mark(at) is :arrowhead(_))
+}
+
 // How squarely `way` leads from one cell toward another. It's negative if it leads away.
 fn toward(way: Step, from: Point, to: Point) -> Int {
   way.down * (to.row - from.row).sign() + way.right * (to.column - from.column).sign()
@@ -165,7 +169,7 @@ fn ends_of(page: Page, cells: [Point], linked: Map<Point, List<Point>>) -> Ends 
 
 // Where a line without a marker points: at its arrowhead, or failing that at its loose end.
 fn tip_of(page: Page, ends: Ends, edit warnings: List<Remark>) -> Point {
-  if ends.loose.filter(at => page.grid.mark(at) is :arrowhead(_)) is [tip] { return tip }
+  if ends.arrow_tips(page.grid) is [tip] { return tip }
   name = page.phrases[ends.phrases[0]]
   [tip] = ends.loose else fail Remark {
     at: name.start(),
@@ -212,7 +216,13 @@ pub fn follow(page: Page, edit warnings: List<Remark>) -> Map<Size, Point> {
     if ends.phrases.is_empty() { continue }
     spot = match ends.markers {
       [] => tip_of(page, ends, edit warnings)
-      [marker] => marker
+      [marker] => {
+        if ends.arrow_tips(page.grid) is [tip, ..] {
+          fail Remark { at: tip, message: "a line joins this arrowhead to a marker" }
+        }
+
+        marker
+      }
       [first, ..] => fail Remark { at: first, message: "a line joins this marker to another" }
     }
 
