@@ -90,10 +90,10 @@ fn modified(modifier: Str, word: Str) -> Word? {
 }
 
 // Each word with its meaning, or none if any is unknown. A word that modifies the next is left out.
-// Punctuation prevents that, so "less (easy)" isn't "less easy".
+// Punctuation prevents that, so "less (easy)" isn't "less easy", though "less-easy" is.
 fn meanings(plain: Str) -> List<(Text, Word)>? {
   var found = List<(Text, Word)>()
-  for clause in plain.split_in(punctuation) {
+  for clause in plain.replace("less-", "less ").replace("least-", "least ").split_in(punctuation) {
     words = words_of(clause)
     for at, word in words {
       joined = if at > 0 { modified(words[at - 1], word) } else { none }

@@ -11,6 +11,11 @@ test "several words may give one degree" {
   expect over("1     3     5", title: "Effort (1 = low/easy, 5 = high/hard)") == rightward
 }
 
+test "a hyphen joins less to the word that it turns around" {
+  expect over("less-costly".pad_start(36)) == leftward
+  expect over("", title: "Effort (least-easy on the left)") == leftward
+}
+
 test "easy is easy on an axis of ease too" {
   title = each(
     "Ease (easy to hard)",
