@@ -223,6 +223,18 @@ test "a guess about wrapping comes with a warning" {
     == "Search 0,2.5; iOS app 1,3; \"Search\" and the line under it are taken as two ideas"
 }
 
+test "a name that starts with a teammate's idea isn't cut short without a warning" {
+  expect ideas_in("* Dark\n  mode\n  toggle", ["Dark mode"])
+    == "Dark mode toggle 0,0; \"Dark mode toggle\" is taken as one wrapped name"
+  expect ideas_in("* Export\n  Tool", ["Export"])
+    == "Export 0,0; Tool 1,3.5; \"Export\" and the line under it are taken as two ideas"
+}
+
+test "I'm warned of a line that was passed over for another that lines up as well" {
+  expect ideas_in("* Sign-on for\n  Bulk    all\n  edit *", ["Bulk edit"])
+    .ends_with("\"all\" is taken as an idea, though it may be part of a name that it touches")
+}
+
 test "a teammate's idea that reads as a label gets a warning" {
   expect ideas_in("API      Quick wins", ["Quick wins"])
     == "API 0,1; \"Quick wins\" is taken as a label: give it a marker if it's an idea"
