@@ -371,3 +371,27 @@ test "brackets settle how names wrap, however they stand side by side" (
   expect board.ideas == wanted
   expect board.warnings.is_empty()
 }
+
+type WordCount = Int where 0 <= it <= 3
+
+test "a marked name is read whole or I'm warned, however little of it a teammate has" (
+  wishes: [Wish; 10],
+  shared_words: [WordCount; 10],
+  layout: Layout,
+) {
+  (typed, entries) = crowd.type_up(crowded_names, wishes, layout)
+  theirs = List.filled_by(10, idea => {
+    // Beside an axis, a line such as "cost" is a label unless it helps to spell a teammate's idea.
+    words = crowded_names[idea].words().list()
+    has_axis_word = words.has("More") or words.has("cost")
+    words.first_items(if has_axis_word { words.size } else { shared_words[idea] }).join(" ")
+  })
+
+  board = board_of("# Ann\n{typed}{chart("Bob", theirs.map(name => name[..]) + ["Zip"])}")
+  for idea, name in crowded_names {
+    if entries[idea] is none { continue }
+    is_whole = board.ideas.find(name) is some(found) and board.ballots[0].ratings[found] is not none
+    expect is_whole
+      or board.warnings.any(warning => name.words().any(word => warning.contains(word)))
+  }
+}
