@@ -54,7 +54,10 @@
 - Two corners of leader lines, one right above the other or with only an axis or a line between,
   make one line. If that joins two spots, the chart is refused.
 - Of several phrases under a line of a name, the name wraps onto the one that closes its bracket or
-  helps to spell a teammate's idea, or else onto the best aligned that could be part of it.
+  helps to spell a teammate's idea, or else onto the best aligned that could be part of it. Another
+  of them that has no spot, and that no teammate has, gets a warning.
+- Two lines that might be one name, but are taken as two ideas, get a warning unless a teammate has
+  the second, or has the first and the chart has other ideas with no marker.
 - Dashes on an axis's own row are more of the axis, even after a gap, and never a leader line.
 - A stroke of one cell that sticks out of an axis, in line with one of its labels, is a tick and no
   leader line.

@@ -115,7 +115,7 @@ option or a file that can't be read, and 3 if the output was lost.
   - the first ends in `-`, `/` or `&`, or has an open bracket, or
   - together they spell an idea on a teammate's chart, or
   - as a guess, with a warning: the second isn't a teammate's idea, and either it starts in lower
-    case under a capital, or the chart has markers for its other ideas.
+    case under a capital, or the chart has markers for its other ideas and no teammate has the first.
 
   Brackets settle any doubt: one pair around a wrapped name, or a pair around each of two names.
 

@@ -102,6 +102,10 @@ fn doubts(group: Group, name: Str) -> List<Text> {
     messages.push("\"{name}\" and the line under it are taken as two ideas")
   }
 
+  if group.is_stray and messages.is_empty() {
+    messages.push("\"{name}\" is taken as an idea, though it may be part of a name that it touches")
+  }
+
   messages
 }
 

@@ -183,7 +183,9 @@ test "lines that spell a teammate's idea are one name" {
 
 test "a line that's a teammate's idea is an idea" {
   expect ideas_in("Search\nbilling", ["Billing"]) == "Search 0,2.5; billing 1,3"
-  expect ideas_in("Search\n* API", ["Search"]) == "Search 0,2.5; API 1,0"
+  expect ideas_in("Search\n* API", ["Search", "API"]) == "Search 0,2.5; API 1,0"
+  expect ideas_in("Search\n* API", ["Search"])
+    == "Search 0,2.5; API 1,0; \"Search\" and the line under it are taken as two ideas"
 }
 
 test "lines that each have a spot, or brackets, are never joined" {

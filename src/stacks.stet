@@ -4,8 +4,9 @@ import ./page { Page, Role }
 import ./remarks { Point }
 import ./wrapping { Vocabulary }
 
-// A phrase, and the spot that a marker or a leader line gave it.
-pub data Piece { phrase: Phrase, role: Role, spot: Point? }
+// A phrase, and the spot that a marker or a leader line gave it. Where one phrase touches two on
+// the next row, all three are contested, since they may be stacked wrongly.
+pub data Piece { phrase: Phrase, role: Role, spot: Point?, is_contested: Bool }
 
 // How far two phrases are from being aligned on the left, in the middle or on the right.
 fn misalignment(a: Phrase, b: Phrase) -> Int {
@@ -43,14 +44,19 @@ pub fn Neighbors.new(page: Page, spots: Map<Size, Point>) -> Neighbors {
   claim result.pieces.map(piece => piece.phrase) == page.phrases
 
   count = page.phrases.size
+  above = List.filled_by(count, index => touching(page, index, -1))
+  below = List.filled_by(count, index => touching(page, index, 1))
   Neighbors {
     pieces: List.filled_by(count, index => {
       spot = spots.get(index)
       role = if spot is none { page.roles[index] } else { Role.name }
-      Piece { phrase: page.phrases[index], role, spot }
+      is_contested = max(above[index].size, below[index].size) > 1
+        or above[index].any(upper => below[upper].size > 1)
+        or below[index].any(lower => above[lower].size > 1)
+      Piece { phrase: page.phrases[index], role, spot, is_contested }
     }),
-    above: List.filled_by(count, index => touching(page, index, -1)),
-    below: List.filled_by(count, index => touching(page, index, 1)),
+    above,
+    below,
   }
 }
 

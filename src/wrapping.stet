@@ -88,13 +88,22 @@ pub fn Vocabulary.bond(self, upper: Piece, lower: Piece) -> Bond {
   }
 }
 
+// Whether these lines may belong to a name in another stack, for all that this chart shows.
+fn may_be_stray(pieces: [Piece]) -> Bool {
+  pieces.any(piece => piece.is_contested)
+    and not has_spot(pieces)
+    and not pieces[0].phrase.text.starts_with("[")
+}
+
 // The names in a stack that can't be part of a longer one.
 pub fn sure_names(stack: [Piece]) -> List<Text> {
   var sure = List<Text>()
   for index, piece in stack {
     is_first = index == 0 or is_parted(stack[index - 1..index], piece)
     is_last = index == stack.size - 1 or is_parted(stack[index..index + 1], stack[index + 1])
-    if is_first and is_last and piece.role is :name { sure.push(piece.phrase.text) }
+    if is_first and is_last and piece.role is :name and not may_be_stray([piece]) {
+      sure.push(piece.phrase.text)
+    }
   }
 
   sure
@@ -110,9 +119,9 @@ fn seems_to_continue(name: [Piece], next: Piece, known: Vocabulary, marks_all: B
   marks_all and next.role is :name and not known.knows(name)
 }
 
-// `is_guess` says that these lines might be several names, and `may_go_on` that the next group
-// might be the rest of this one.
-pub data Group { pieces: List<Piece>, is_guess: Bool, may_go_on: Bool }
+// `is_guess` says that these lines might be several names, `may_go_on` that the next group might
+// be the rest of this one, and `is_stray` that they might be part of a name in another stack.
+pub data Group { pieces: List<Piece>, is_guess: Bool, may_go_on: Bool, is_stray: Bool }
 
 fn first_group(stack: [Piece], known: Vocabulary, marks_all: Bool) -> Group {
   claim result.pieces.size > 0
@@ -126,9 +135,10 @@ fn first_group(stack: [Piece], known: Vocabulary, marks_all: Bool) -> Group {
   while size < stack.size and not is_parted(stack[..size], stack[size]) {
     (name, rest) = (stack[..size], stack[size..])
     if not is_unfinished(name, rest) {
-      if matched > 1 or known.match_size(rest) > 0 { break }
+      if known.match_size(rest) > 0 { break }
       if not seems_to_continue(name, rest[0], known, marks_all) {
-        may_go_on = rest[0].role is :name and not known.knows(name)
+        // Where every idea has a marker, even a teammate's idea may be just the start of a name.
+        may_go_on = rest[0].role is :name and (marks_all or not known.knows(name))
         break
       }
 
@@ -138,7 +148,8 @@ fn first_group(stack: [Piece], known: Vocabulary, marks_all: Bool) -> Group {
     size += 1
   }
 
-  Group { pieces: stack[..size], is_guess, may_go_on }
+  is_stray = may_be_stray(stack[..size]) and not known.knows(stack[..size])
+  Group { pieces: stack[..size], is_guess, may_go_on, is_stray }
 }
 
 // `marks_all` says that this chart gives every idea a marker or a line, so that a phrase without
