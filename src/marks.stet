@@ -110,6 +110,7 @@ fn symbol_runs(row: [Cell]) -> List<Run> {
 const inside_a_word = ["-", "–", "—", "_", "/", "\\", ".", "'", ":", "+", "=", ">", "->", "://"]
 const after_a_word = ["-", "/", ".", "...", "'", ":", "+"]
 const before_a_word = ["/", ".", "'", "+", "<", ">"]
+const minus_signs = ["-", "–"]
 const between_words = ["-", "=", "–", "—", "/", "+", "->", "→"]
 
 // Keeps the punctuation of "A/B tests", "C++", ".NET" and "-5", and a hyphen that ends a line of a
@@ -121,7 +122,7 @@ fn keep_attached_punctuation(edit row: [Cell]) {
       (true, true) => inside_a_word.has(run.symbols)
       (true, false) => after_a_word.has(run.symbols)
       (false, true) => before_a_word.has(run.symbols)
-        or (run.symbols == "-" and row[run.end].glyph.get(0) is some('0'..='9'))
+        or (minus_signs.has(run.symbols) and row[run.end].glyph.get(0) is some('0'..='9'))
       (false, false) => false
     }
 

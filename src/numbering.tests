@@ -88,6 +88,8 @@ test "a number may be negative" {
   expect over(each("-10    0", "-3    -1", "-10   +5", "-2 -1 0 1 2", "\u{2212}3    \u{2212}1"))
     == rightward
   expect over(each("5    -5", "0    -10", "2  1  0  -1  -2", "-1   -1   -2", "5 to -5")) == leftward
+  expect over("\u{2013}10    0") == rightward
+  expect over("10%-20%    30%-40%") == rightward
   expect over("-2    0    2", title: "Effort (-2 = hard)") == leftward
   expect over("-2    0    2", title: "Effort (hard = 2)") == rightward
 }

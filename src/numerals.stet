@@ -5,6 +5,7 @@ const minus = "\u{2212}"
 const over = "\u{2044}"
 const plus = "\u{2064}"
 
+const before_a_sign = ascii_set(" (,:=[<>")
 const digits = ascii_set("0123456789")
 
 fn ends_in_digit(text: Str) -> Bool { text.bytes.last() is some(last) and last.is_digit() }
@@ -27,7 +28,7 @@ fn without_thousands_commas(text: Str) -> Text {
 fn with_minus_signs(text: Str) -> Text {
   var signed = ""
   for index, part in text.split('-').list() {
-    follows_word = signed.bytes.last() is some(last) and (last.is_digit() or last.is_letter())
+    follows_word = signed.bytes.last() is some(last) and not before_a_sign.has(last)
     is_sign = not follows_word and part.bytes.skip(0, digits) > 0
     if index > 0 {
       signed.add(if is_sign { minus } else { "-" })
