@@ -72,8 +72,8 @@ fn ticks_on(labels: [Clue], frame: Frame, axis: Axis) -> List<Caption> {
   if axis is :horizontal { own.sort_by(tick => tick.phrase.first) }
   has_several = own.count(tick => not tick.caption.numbers.is_empty()) > 1
   own.map(tick => {
-    // A label is on one row, so it's at one place on the vertical axis, whatever it says.
-    is_one_place = axis is :vertical or (has_several and is_range(tick))
+    // By itself, "1-5" reads along the horizontal axis, but says nothing of up and down.
+    is_one_place = if has_several { is_range(tick) } else { axis is :vertical }
     if is_one_place {
       Caption { ..tick.caption, numbers: tick.caption.numbers.last_items(1) }
     } else {

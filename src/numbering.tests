@@ -38,6 +38,17 @@ test "a range beside a vertical axis says nothing of up and down" {
     == rightward
 }
 
+test "among a vertical axis's numbers, only a range counts as its last one" {
+  expect ranks("""
+    Value ^
+    2 000 |  * Search
+          |
+      500 |           * Rewrite
+          +------------------ hard
+    """)
+    == "{rightward}; the numbers on the vertical axis can't be put in order"
+}
+
 test "a range may be typed with a dash or a word" {
   expect over(each("8 to 13    3 to 5", "8\u{2013}13    3\u{2013}5", "8 - 13    3 - 5")) == leftward
   expect over("1 week to 2 weeks    1 day to 3 days") == leftward
