@@ -150,7 +150,9 @@ pub fn clue(grid: Grid, frame: Frame, phrase: Phrase) -> Clue? {
   } else if degree is not none
       and places[0].axis is :horizontal
       and end_pointed_at(grid, phrase) is some(way) {
-    places = [Place { axis: :horizontal, end: way }]
+    // A label that names a scale may yet turn out to be the other axis's.
+    places[0].end = way
+    if caption.scales.is_empty() { places.truncate(1) }
   }
 
   Clue { phrase, caption, degree, places }

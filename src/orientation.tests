@@ -66,6 +66,12 @@ test "an arrow from a title says which end has the degree that it points at" {
   expect l_chart("better", "", "                    hi <-- Cost") == "left up"
 }
 
+test "a title with an arrow in it may still be the vertical axis's, over a corner" {
+  (edge, side) = ("+------------------------+", "|                        |")
+  expect growth(["Value -> high", edge, side, side, edge, "easy                  hard"])
+    == "right up"
+}
+
 test "ease is effort counted backward" {
   expect l_chart("high impact", "", "low          ease          high") == "left up"
   expect l_chart("high impact", "", "easy         ease          hard") == "right up"
