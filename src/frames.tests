@@ -50,6 +50,11 @@ test "a divider may have a marker on it, and labels at its ends" {
   ]) == "1 5 0 10 [1, 5] [0, 5, 10]"
 }
 
+test "a divider that joins both borders is one, even with a marker just past its end" {
+  (edge, side) = ("+----+----+", "|    |    |")
+  expect outline(["   Tags", edge, side, side, edge, "     * Sync"]) == "1 4 0 10 [1, 4] [0, 5, 10]"
+}
+
 test "long leader lines and arrows aren't part of the frame" {
   expect outline([
     "          |  Sync",
