@@ -120,17 +120,19 @@ fn Frame.is_crossed_by(self, line: Line, grid: Grid) -> Bool {
     (line.first.column, @left, @right)
   }
 
-  // An arrow under the chart, as in "easy ------> hard", can be as long as an axis, and so can a
-  // leader line inside it.
+  // An arrow under the chart, as in "easy ------> hard", can be as long as an axis.
   overhang = if line.way == east { 0 } else { column_slack }
   if not low_edge <= place <= high_edge + overhang { return false }
-  if low_edge < place < high_edge and line.may_be_leader(grid) { return false }
 
   (shortfall, slack) = if line.way == east {
     (max(line.first.column - @left, @right - line.last.column), column_slack)
   } else {
     (max(line.first.row - @top, @bottom - line.last.row), row_slack)
   }
+
+  // So can a leader line inside it, but that has no joint on each edge.
+  joins_edges = shortfall == 0 and [line.first, line.last].all(end => grid.mark(end) is :joint)
+  if low_edge < place < high_edge and not joins_edges and line.may_be_leader(grid) { return false }
 
   has_arrowhead = [line.first, line.last].any(end => grid.mark(end) is :arrowhead(_))
   shortfall <= (if has_arrowhead { 0 } else { slack }) and line.strokes * 3 >= line.length()
