@@ -3,7 +3,18 @@
 ## Open questions about the spec
 - **Which axis is a title for, if it's typed where the two meet?** Right beside a crossing, or over a
   box's corner, it's along both. The other labels decide, and if none names an axis, it's the
-  horizontal one's, with or without a key. So rule 8 doesn't cover moving the vertical title there.
+  horizontal one's, with or without a key, and with no warning. So rule 8 doesn't cover moving the
+  vertical title there. It could get a warning, or go to the vertical axis when it's over the chart.
+- **Is `(1 = high)` a key if it's on a line of its own under its title?** Like `5 = hard`, it labels
+  the end where it stands, with no warning even if the axis's 1 is at the other end. It could go by
+  its number instead, whenever the axis has that number.
+- **Should an axis word inside the chart get a warning?** Beside an axis or a divider, "Benefits", or
+  the "cost" of a wrapped name that no teammate has, is silently a label. Further in, it's an idea, so
+  rule 1 doesn't cover it. A warning would also go to every cross that has its labels inside.
+- **Where does an axis end?** At the last stroke in its row or column, even after a gap, so that a
+  sparse axis is read. So a table or a `+` bullet in the vertical axis's column, a second chart with no
+  heading, or a leader line on the horizontal axis's row makes the chart larger, and the text that's
+  then inside becomes ideas. An axis could end at a gap, but then stretching could cut it.
 
 ## Rules that must always hold
 1. Stretching my chart never changes my rankings.
@@ -31,6 +42,10 @@
   chart twice, and a person with two charts.
 - Where nothing says otherwise, effort grows to the right and benefit upward, with a warning. Words
   overrule numbers, and numbers overrule arrowheads. An axis of "ease" is effort counted backward.
+- "less" and "least" turn the next word around, as in `less easy`, but not across punctuation, as in
+  `less (easy)`. "easy" and "hard" mean the same on an axis of ease.
+- Two opposite labels on one row are left and right of each other, unless they may be for different
+  axes: they name different scales, or one is in the side margin and they don't both name one.
 - A number may be repeated along an axis. One number, or several equal ones, count as none.
 - Among other numbers, or beside a vertical axis, a range such as `3-5` or `3 to 5` counts as its last
   number, so that rule 2 holds for it.

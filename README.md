@@ -121,7 +121,7 @@ option or a file that can't be read, and 3 if the output was lost.
 
 ## What's proved and what's tested
 Each proof covers one stage, and starts from what the stage before has read. They're about runs that
-finish, and none says that the program can't panic.
+finish, and none says that the program can't panic, or that a good chart isn't refused as it's read.
 
 **An axis's direction,** once its labels, numbers and arrowheads have been found, and keys, units with
 arrows and pairs of opposites on a row have been turned into plain labels:
@@ -129,7 +129,8 @@ arrows and pairs of opposites on a row have been turned into plain labels:
   corner is true for at least one of its two axes. The labels are refused only if no result would do.
 - Unless a word at one of its ends gives its direction, an axis grows toward its larger number, or
   else its only arrowhead, or else to the right or upward. There's then a warning if its numbers can't
-  be put in order, and one if its direction is assumed.
+  be put in order, and one if its direction is assumed. The proof lets a word in a corner excuse both
+  axes from this, so it's only tested that such a word directs just one.
 - Numbers give a direction exactly when they can be compared and only rise or only fall along the
   axis. In the opposite order they give the opposite direction.
 
@@ -154,7 +155,8 @@ as outside the chart, the warning for an idea that's taken as a label, and where
   have none.
 - At this stage, the charts are refused exactly when one of them has an idea twice.
 
-Only tested: which spellings count as one name, and splitting a file into people's charts.
+Only tested: which spellings count as one name, splitting a file into people's charts, and keeping each
+chart with its person as it's read.
 
 **Comparing the rankings:**
 - The test for "beats" passes exactly when someone placed both ideas, and all who did rated the first
@@ -169,12 +171,13 @@ Only tested: counting the clashes, listing each once with the sharpest first, an
 
 **The tests** draw random inputs, and:
 - type up charts in many sizes, directions and styles, both roomy and crowded, and compare their
-  rankings with a plain model's. A teammate always has the names, so guesses about wrapping have only
-  single examples.
-- compare numbers, units and keys with the same axis labeled in words.
+  rankings with a plain model's, when a teammate has the names.
+- wrap names that no teammate has. With brackets they have to be read whole, and with a marker they
+  have to be read whole or get a warning. Names with neither have only single examples.
+- compare numbers, units, keys and many wordings with the same axis labeled "low" and "high".
 - type names and slips in and around a chart, and check the line and column of each warning or refusal.
 - compare the team's ranks and the list of clashes with plain models.
 - read the report back. Its two lists of wins have to be exactly the pairs that pass the test for
   "beats", each with its voters, and its table, disagreements and combined chart have to match the
   rankings.
-- damage a chart, which has to end in a report or a refusal.
+- damage a chart, or paste odd characters into it, which has to end in a report or a refusal.

@@ -362,8 +362,8 @@ pub fn decide(frame: Frame, labels: [Clue], edit warnings: List<Remark>) -> Orie
     }
   }
 
-  // An axis that no words direct goes by its numbers or its arrowhead, and a guess always comes
-  // with a warning.
+  // An axis that no words direct goes by its numbers or its arrowhead, and a guessed direction
+  // always comes with a warning.
   claim if succeeds and resolved(frame, labels, is_ease) returns words {
     every axis: Axis {
       numbers = numbering.read(labels, frame, axis, measured(result, axis))
