@@ -86,8 +86,9 @@ option or a file that can't be read, and 3 if the output was lost.
 - **Axes** are an L, a cross or a box, made of `|`, `-` and `+` or of box-drawing characters. Either
   one may be effort, and either may run backward.
 - **Axis labels** go beside an axis or at its ends: `easy`, `hard`, `better`, `high impact`, a title
-  such as `Cost` with `low` and `high` or with numbers, `<-- Effort`, `Effort --> high`, or `Effort (high on the left)`.
-  src/captions.stet has all the words. With none of these, an axis grows toward its arrowhead.
+  such as `Cost` with `low` and `high` or with numbers, `<-- Effort`, `Effort --> high`, or
+  `Effort (high on the left)`. src/captions.stet has all the words. With none of these, an axis grows
+  toward its arrowhead.
 - **Numbers** along an axis say which way it grows. Words overrule them, and they overrule an
   arrowhead.
   - A comma between a digit and exactly three more digits is part of the number, as in `2,000`.

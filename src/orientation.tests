@@ -115,6 +115,11 @@ test "what isn't labeled is assumed, with a warning" {
   expect l_chart("low value", "", "          More effort") == "right down?"
 }
 
+test "a word in a corner directs only one axis, and the other gets a warning" {
+  expect l_chart("Value", "high", "             effort") == "right down?"
+  expect l_chart("Value", "", "high         effort") == "left up?"
+}
+
 test "labels that contradict each other are refused" {
   expect l_chart("better", "", "easy                       easy") fails Remark { .. }
   expect l_chart("effort", "", "             effort") fails Remark { .. }
