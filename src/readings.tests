@@ -37,3 +37,18 @@ pub fn in_words(drawing: Drawing, is_rising: Bool = true) -> Text {
   expect found.count(";") == 1  // There are two ideas, and no warning.
   found
 }
+
+// A line for each person, with their ranks for effort and benefit, and then one for each warning.
+pub fn reading(charts: Str) -> Text {
+  found = board.line_up(sections.split("team", charts))
+  people = found.ballots.map(ballot => {
+    var rated = List<Text>()
+    for idea, name in found.ideas {
+      if ballot.ratings[idea] is some(own) { rated.push("{name} {own.effort}/{own.benefit}") }
+    }
+
+    "{ballot.voter}: {rated.join("; ")}"
+  })
+
+  (people + found.warnings).join("\n")
+}
