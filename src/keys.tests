@@ -1,5 +1,6 @@
 // Reads whole charts that have a key apart from its title, such as "5 = hard".
-import ./readings { reading }
+import ./readings { in_words, ranks, reading }
+import ./ruler { Drawing, Marking }
 
 test "a key may be on a line of its own" {
   expect reading("""
@@ -37,4 +38,48 @@ test "such a label goes by the axis's numbers if there are any, and otherwise la
      5 = hard                         1 = easy
     """)
     == "Ann: Rewrite 2/2; Search 1/1\nBob: Rewrite 2/2; Search 1/1"
+}
+
+// What's typed before the key's first half, between the halves, and after the second.
+table Wording | before: Str | joint: Str | after: Str | is_number_first: Bool {
+  plain       | ""          | " = "      | ""         | true
+  bracketed   | "("         | " = "      | ")"        | true
+  tight       | ""          | "="        | ""         | true
+  worded      | ""          | " is "     | ""         | true
+  turned      | "("         | ": "       | ")"        | false
+}
+
+type Number = Int where 0 <= it <= 10
+type Rating = plain | own_word | with_scale
+
+fn Rating.words(self, drawing: Drawing, is_high: Bool) -> Text {
+  degree = if is_high { "high" } else { "low" }
+  match (self, drawing.scale) {
+    (:plain, _) => degree
+    (:with_scale, _) => "{degree} {drawing.scale.name}"
+    (:own_word, :effort) => if is_high { "hard" } else { "easy" }
+    (:own_word, :benefit) => if is_high { "best" } else { "worst" }
+  }
+}
+
+test "a key with no title reads as words do, wherever it's typed along its axis" (
+  drawing: Drawing,
+  wording: Wording,
+  number: Number,
+  rating: Rating,
+  is_high: Bool,
+) {
+  var halves: List<Text> = ["{number}", rating.words(drawing, is_high)]
+  if not wording.is_number_first { halves.reverse() }
+  key = "{wording.before}{halves.join(wording.joint)}{wording.after}"
+  ticks: List<Text> = ["1", "4", "9"]
+  expected = if number == 5 {
+    ranks(drawing.typed(Marking { ticks }))
+  } else {
+    in_words(drawing, is_high == (number > 5))
+  }
+
+  for key_slot in 0..=4 {
+    expect ranks(drawing.typed(Marking { ticks, key, key_slot })) == expected
+  }
 }

@@ -5,8 +5,9 @@ import ./votes { Scale }
 // How far along its axis a title stands, from the left or the top.
 pub type Slot = Int where 0 <= it <= 4
 
-// The ticks are evenly spaced, in the way that the axis runs. `note` follows the title.
-pub data Marking { ticks: List<Text>, note: Text = "" }
+// The ticks are evenly spaced, in the way that the axis runs. `note` follows the title, and `key`
+// has a place of its own.
+pub data Marking { ticks: List<Text>, note: Text = "", key: Text = "", key_slot: Slot = 0 }
 
 type Arrow = absent | forward | backward
 
@@ -78,6 +79,20 @@ fn Drawing.label_upright(self, edit canvas: Canvas, ticks: [Text], title: Str, s
   canvas.write([top, top + 8, bottom - 8, bottom][slot - 1], start, title)
 }
 
+// Each slot is clear of the title's, though it may be right under it.
+fn Drawing.key_place(self, slot: Slot) -> (Int, Int) {
+  (row, column) = @origin()
+  match (@is_upright, @shape) {
+    (false, :cross) => (row - 1, left + [12, 60, 115, 145, 175][slot])
+    (false, _) => (row + 3, left + 40 * slot)
+    (true, :corner | :cross) if slot == 0 => (top - 2, column - 1)
+    (true, _) => (
+      [top + 1, top + 4, top + 9, bottom - 7, bottom - 1][slot],
+      if @shape is :cross { column + 2 } else { 0 },
+    )
+  }
+}
+
 pub fn Drawing.typed(self, marking: Marking) -> Text {
   var canvas = Canvas {}
   @draw_lines(edit canvas)
@@ -94,6 +109,11 @@ pub fn Drawing.typed(self, marking: Marking) -> Text {
   } else {
     @label_across(edit canvas, ticks, title.trim(), @title_slot)
     @label_upright(edit canvas, other_ticks, other_title, 2)
+  }
+
+  if not marking.key.is_empty() {
+    (row, column) = @key_place(marking.key_slot)
+    canvas.write(row, column, marking.key)
   }
 
   canvas.text()
