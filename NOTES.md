@@ -5,9 +5,6 @@
   box's corner, it's along both. The other labels decide, and if none names an axis, it's the
   horizontal one's, with or without a key, and with no warning. So rule 8 doesn't cover moving the
   vertical title there. It could get a warning, or go to the vertical axis when it's over the chart.
-- **Is `(1 = high)` a key if it's on a line of its own under its title?** Like `5 = hard`, it labels
-  the end where it stands, with no warning even if the axis's 1 is at the other end. It could go by
-  its number instead, whenever the axis has that number.
 - **Should an axis word inside the chart get a warning?** Beside an axis or a divider, "Benefits", or
   the "cost" of a wrapped name that no teammate has, is silently a label. Further in, it's an idea, so
   rule 1 doesn't cover it. A warning would also go to every cross that has its labels inside.
@@ -27,7 +24,7 @@
 6. If my chart can't be read, or a name on it is left out, I'm told where.
 7. Numbering my axis in any of the ways in README.md gives the same rankings as labeling its ends in
    words, whether it runs forward or backward, across or upright.
-8. Moving a title with a key along its axis never changes my rankings.
+8. Moving a key along its numbered axis, with or without its title, never changes my rankings.
 9. If my axis's numbers can't be put in order, and no words give its direction, I'm told.
 
 ## Other rules
@@ -56,9 +53,12 @@
   parentheses, so "Day 1" and "Work week" are ideas.
 - A number where the axes meet is for the axis whose other numbers it lines up with. If that's both,
   it's for the vertical one when it's in the side margin, and otherwise for the horizontal one.
-- A key follows the axis's name, and joins each degree to a number with `=`, `is` or `:`, either way
-  round. So `5 = high effort` and `Effort 5 (high)` label an end. Any other label with a number for
-  each end is a key too, but reads from the left, like `easy to hard`, if its axis has no numbers.
+- A key joins each degree to a number with `=`, `is` or `:`, either way round. So `5 (hard)` and
+  `Effort 5 (high)` label an end. Any other label with a number for each end is a key too, but reads
+  from the left, like `easy to hard`, if its axis has no numbers.
+- The "other numbers" that make `5 = hard` a key don't include those of labels like it, or of
+  `3 = medium`. Each such key is judged by itself, so on an axis of 1 to 10, `1 = easy` and a separate
+  `5 = hard` contradict each other.
 - A key that gives both ends goes by its own order: `(1 = easy, 5 = hard)` also fits an axis of 1 to
   10. A key's number may have a unit. If it can't be compared with the axis's numbers, the title only
   names the axis.

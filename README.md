@@ -105,8 +105,10 @@ option or a file that can't be read, and 3 if the output was lost.
   axis's numbers mean, wherever it's typed along that axis. With `Impact (1 = high)`, the end whose
   number is nearer 1 has the most benefit. A key counts as words, so one that contradicts the others
   is refused. If the numbers give no direction, or the key's number is midway between the ends, the
-  title only names the axis. Type a key of one end right after its title, since `5 = hard` by itself
-  labels the end where it stands. One that gives both may stand alone, as in `1 (easy) to 5 (hard)`.
+  title only names the axis.
+- **A key needs no title.** `(1 = low)` or `5 = hard` is a key whenever the axis's other numbers give
+  a direction and can be compared with its number. Otherwise it labels the end where it stands. A key
+  that gives both ends may also be typed as `1 (easy) to 5 (hard)`.
 - **Names** are parted by two spaces or more. Case, spaces and hyphens don't matter when charts are
   lined up. Symbols in `[brackets]` on one line are part of the name, and never a line or a marker.
 - **A name's spot** is the `*`, `o`, `x` or `•` next to it, or the marker or arrowhead at the end of

@@ -65,6 +65,7 @@ pub data Caption {
   is_only_units: Bool = false,  // as in "weeks" or "days to months"
   sides: List<Step> = [],       // as in "high on the left"
   key: List<KeyEntry> = [],     // as in "Effort (5 = hard)"
+  is_lone_key: Bool = false,    // as in "5 = hard", which labels an end if it explains no numbers
 }
 
 const punctuation = ascii_set("-/(),:[]<>%")
@@ -108,7 +109,7 @@ fn meanings(plain: Str) -> List<(Text, Word)>? {
 // Returns none unless all of the text is made of the words above.
 pub fn parse(text: Str) -> Caption? {
   plain = numerals.as_words(unicode.lower(text).replace("\u{2013}", "-")).replace("→", " ")
-  if title_with_key(plain) is some(title) { return title }
+  if equated(plain) is some(keyed) { return keyed }
   caption = try caption_of(plain)
   Caption { ..caption, key: numbered_ends(caption, terms_of(try meanings(plain))) else [] }
 }
@@ -194,29 +195,40 @@ fn terms_of(words: [(Text, Word)]) -> List<Word> {
   terms
 }
 
-// Returns none unless the text names its axis first, and then equates each degree with a number.
-// So "5 = high effort" and "Effort (high)" are labels for an end. The title has no degree of its
-// own.
-fn title_with_key(plain: Str) -> Caption? {
+// Returns none unless the text equates each degree with a number. If it names its axis first, it's
+// a title with a key, and has no degree of its own. Otherwise it's a lone key, as "5 = high effort"
+// is.
+fn equated(plain: Str) -> Caption? {
   spaced = plain.replace(if plain.has('=') { "=" } else { ":" }, " = ")
   caption = try caption_of(spaced)
-  if caption.scales.size != 1 or caption.degrees.is_empty() or not caption.sides.is_empty() {
-    return none
+  if caption.scales.size > 1 or not caption.sides.is_empty() { return none }
+  words = try meanings(spaced)
+  terms = terms_of(words)
+  if caption.degrees.is_empty() {
+    // "3 = medium" picks no end, but may be a part of a key too.
+    is_middle = terms[..] is [:number(_), :equals] | [:equals, :number(_)]
+      and words.any(word => word.1 is :filler)
+    return if is_middle { Caption { ..caption, is_lone_key: true } } else { none }
   }
 
-  terms = terms_of(try meanings(spaced))
-  var key = List<KeyEntry>(), is_named = false, numbers_seen = 0
+  var key = List<KeyEntry>(), is_titled = false, numbers_seen = 0
   for at, term in terms {
-    if term is :names(_) | :names_ease { is_named = true }
+    if term is :names(_) | :names_ease and key.is_empty() { is_titled = true }
     if term is :number(_) { numbers_seen += 1 }
     :degree(degree) = term else continue
     is_after_number = terms[..at].last_items(2) is [:number(_), :equals]
-    if not is_named or not (is_after_number or terms[at + 1..] is [:equals, :number(_), ..]) {
-      return none
-    }
+    if not (is_after_number or terms[at + 1..] is [:equals, :number(_), ..]) { return none }
 
     amount = caption.numbers[if is_after_number { numbers_seen - 1 } else { numbers_seen }]
     key.push(KeyEntry { amount, degree })
+  }
+
+  if not is_titled {
+    return if caption.degrees.size == 1 {
+      Caption { ..caption, key, is_lone_key: true }
+    } else {
+      none
+    }
   }
 
   // The key's own units aren't the axis's.

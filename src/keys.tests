@@ -1,5 +1,6 @@
 // Reads whole charts that have a key apart from its title, such as "5 = hard".
-import ./readings { in_words, ranks, reading }
+import ./board
+import ./readings { in_words, leftward, over, ranks, reading, rightward }
 import ./ruler { Drawing, Marking }
 
 test "a key may be on a line of its own" {
@@ -38,6 +39,38 @@ test "such a label goes by the axis's numbers if there are any, and otherwise la
      5 = hard                         1 = easy
     """)
     == "Ann: Rewrite 2/2; Search 1/1\nBob: Rewrite 2/2; Search 1/1"
+}
+
+const five_to_one = "5       4       3       2       1"
+
+test "a key's own number marks no place" {
+  legend = each("1 = low   3 = medium   5 = high", "1 = easy  3 = medium  5 = hard")
+  expect over(five_to_one, title: "Effort\n{legend}") == leftward
+}
+
+test "a label that can't be compared with the numbers, or has none to go by, is for its end" {
+  numbers = each("", "3", "1   9   3", "3 days      2 weeks", "3 points      8 points")
+  key = if numbers.has('p') { "9 days = hard" } else { "9 = hard" }
+  expect over(numbers, title: "Effort\n{key}") == leftward
+}
+
+test "a key by itself is refused if it contradicts the words" {
+  expect over("1       3       5           easy", title: "5 = hard") fails board.Refusal { .. }
+}
+
+test "on an axis of ease, a key's plain degree is of ease" {
+  expect over("{five_to_one}\n{each("5 = high", "1 = hard", "1 = low ease")}", title: "Ease")
+    == rightward
+}
+
+test "a label at each end of a box's edge is for that edge, though the other axis has numbers" {
+  expect ranks("""
+           5 +------------------------------+
+             |  * Search                    |
+           1 |                  * Rewrite   |
+    5 = hard +------------------------------+ 1 = easy
+    """)
+    == leftward
 }
 
 // What's typed before the key's first half, between the halves, and after the second.

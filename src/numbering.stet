@@ -15,12 +15,16 @@ pub data Span { larger_end: Step, ends: List<Amount>, units: List<Unit> }
 
 fn distinct(units: [Unit]) -> List<Unit> { Set.of(units).keys() }
 
+// A key's amounts and then those at the two ends, on one scale, or none if they can't be compared.
+fn Span.sizes_with(self, keyed: [Amount]) -> List<F64>? {
+  units = if @units.is_empty() { distinct(keyed.filter_map(amount => amount.unit)) } else { @units }
+  amounts.sizes(keyed + @ends, units)
+}
+
 // What a key says of the end that has the larger number. That's nothing if the key's number is
 // midway or can't be compared with the axis's, and both degrees if the key contradicts itself.
 pub fn Span.degrees_at_larger_end(self, key: [KeyEntry]) -> List<Degree> {
-  keyed = key.map(entry => entry.amount)
-  units = if @units.is_empty() { distinct(keyed.filter_map(amount => amount.unit)) } else { @units }
-  sizes = amounts.sizes(keyed + @ends, units) else return []
+  sizes = @sizes_with(key.map(entry => entry.amount)) else return []
   middle = sizes[key.size..].sum() / 2.0
   var degrees = List<Degree>()
   for index, entry in key {
@@ -60,11 +64,12 @@ fn is_range(tick: Clue) -> Bool {
     and ["-", "\u{2013}", " to "].any(part => numerals.as_words(tick.phrase.text).contains(part))
 }
 
-// The labels that have a number or a unit and no scale or key, from the axis's left or its top.
+// The labels that have a number or a unit and no scale, from the axis's left or its top. A key for
+// both ends isn't one.
 fn ticks_on(labels: [Clue], frame: Frame, axis: Axis) -> List<Caption> {
   ticks = labels.filter(clue => {
     clue.caption.scales.is_empty()
-      and clue.caption.key.is_empty()
+      and (clue.caption.key.is_empty() or clue.caption.is_lone_key)
       and not (clue.caption.numbers.is_empty() and clue.caption.units.is_empty())
   })
 
@@ -153,8 +158,7 @@ fn ordered(numbers: [Amount], take units: List<Unit>, axis: Axis) -> Numbering {
   :ordered(Span { larger_end, ends: [numbers[0], numbers[numbers.size - 1]], units })
 }
 
-// The labels are in reading order, and `scale` is what the axis measures.
-pub fn read(labels: [Clue], frame: Frame, axis: Axis, scale: Scale) -> Numbering {
+fn read_all(labels: [Clue], frame: Frame, axis: Axis, scale: Scale) -> Numbering {
   claim if result is :ordered(span) { axis.ends().has(span.larger_end) }
 
   ticks = ticks_on(labels, frame, axis)
@@ -165,4 +169,24 @@ pub fn read(labels: [Clue], frame: Frame, axis: Axis, scale: Scale) -> Numbering
     .filter(title => title.scales.has(scale) and title.units.size == 1)
   units = distinct((ticks + titles).flat_map(caption => caption.units))
   ordered(amounts_of(ticks, axis), units, axis)
+}
+
+// The axis's numbers, if they give a direction and the key's can be compared with them. The number
+// of a lone key isn't among them, since it may not stand where that number is.
+pub fn explained(keyed: [Amount], labels: [Clue], frame: Frame, axis: Axis, scale: Scale) -> Span? {
+  others = labels.filter(clue => not clue.caption.is_lone_key)
+  :ordered(span) = read_all(others, frame, axis, scale) else return none
+  if span.sizes_with(keyed) is none { none } else { span }
+}
+
+// The labels are in reading order, and `scale` is what the axis measures.
+pub fn read(labels: [Clue], frame: Frame, axis: Axis, scale: Scale) -> Numbering {
+  claim if result is :ordered(span) { axis.ends().has(span.larger_end) }
+
+  placed = labels.filter(clue => {
+    not clue.caption.is_lone_key
+      or explained(clue.caption.numbers, labels, frame, axis, scale) is none
+  })
+
+  read_all(placed, frame, axis, scale)
 }

@@ -288,7 +288,7 @@ test "a key that contradicts the other words, or itself, is refused" {
 }
 
 test "a label for an end is no key" {
-  under = each("5 = hard", "5 = high effort", "High effort (5)", "Effort (high)", "Effort 5 (high)")
+  under = each("5 (hard)", "High effort (5)", "Effort (high)", "Effort 5 (high)")
   expect over(under, title: "1  3  5") == leftward
   expect over(one_to_five, title: each("Effort (high on the left)", "Effort 1-5 (high to low)"))
     == leftward

@@ -90,11 +90,16 @@ fn with_pairs_resolved(frame: Frame, labels: [Clue], counts_ease: Bool) -> List<
     }) else return clue
 
     end = if clue.phrase.first < partner.phrase.first { west } else { east }
-    places = clue.places.map(place => if place.axis is :horizontal {
-      Place { ..place, end }
-    } else {
-      place
-    })
+    own = Place { axis: :horizontal, end }
+
+    // With one at each end, as in "1 = easy +-----+ 5 = hard", neither is the vertical axis's key.
+    if clue.caption.is_lone_key
+        and clue.places.has(own)
+        and partner.places.has(Place { ..own, end: end.opposite() }) {
+      return Clue { ..clue, places: [own] }
+    }
+
+    places = clue.places.map(place => if place.axis is :horizontal { own } else { place })
 
     Clue { ..clue, places }
   })
@@ -193,7 +198,8 @@ fn follow_words(labels: [Clue], counts_ease: Bool) -> Choices {
   choices
 }
 
-// "1 (easy) to 5 (hard)" only reads from the left if there turn out to be no numbers to go by.
+// "1 (easy) to 5 (hard)" only reads from the left, and "5 = hard" only labels an end, if there turn
+// out to be no numbers to go by.
 fn without_keyed_degree(clue: Clue) -> Clue {
   if clue.caption.key.is_empty() { clue } else { Clue { ..clue, degree: none } }
 }
@@ -204,7 +210,7 @@ fn axis_of_key(clue: Clue, growth: Orientation) -> Axis {
   if growth.scale_on(:horizontal) == scale { :horizontal } else { :vertical }
 }
 
-// Turns each title that has a key into a title for one axis, and a label for the end that the key
+// Turns each label that has a key into a title for one axis, and a label for the end that the key
 // picks. The axis is settled first, so that a key can't escape a contradiction by changing axes.
 fn with_keys_resolved(frame: Frame, labels: [Clue], counts_ease: Bool) -> List<Clue> {
   claim if succeeds {
@@ -225,10 +231,19 @@ fn with_keys_resolved(frame: Frame, labels: [Clue], counts_ease: Bool) -> List<C
     var meant: List<Clue> = [clue]
     if clue.caption.key.is_empty() { return meant }
     axis = axis_of_key(clue, named.left[0])
+    scale = named.left[0].scale_on(axis)
+    numbers: Numbering = if clue.caption.is_lone_key {
+      :ordered(
+        numbering.explained(clue.caption.numbers, labels, frame, axis, scale) else return meant
+      )
+    } else {
+      numbering.read(labels, frame, axis, scale)
+    }
+
     meant[0].places = [
       Place { axis, end: clue.places.first_where(place => place.axis == axis)?.end },
     ]
-    if numbering.read(labels, frame, axis, named.left[0].scale_on(axis)) is :ordered(span) {
+    if numbers is :ordered(span) {
       meant[0].degree = none
       (caption, place) =
         (Caption { scales: clue.caption.scales }, Place { axis, end: span.larger_end })

@@ -83,7 +83,7 @@ fn Drawing.label_upright(self, edit canvas: Canvas, ticks: [Text], title: Str, s
 fn Drawing.key_place(self, slot: Slot) -> (Int, Int) {
   (row, column) = @origin()
   match (@is_upright, @shape) {
-    (false, :cross) => (row - 1, left + [12, 60, 115, 145, 175][slot])
+    (false, :cross) => (row - 1, left + [12, 56, 76, 140, 172][slot])
     (false, _) => (row + 3, left + 40 * slot)
     (true, :corner | :cross) if slot == 0 => (top - 2, column - 1)
     (true, _) => (
