@@ -1,5 +1,7 @@
 // Reads whole charts that have a title where the two axes meet.
-import ./readings { reading }
+import ./readings { ranks, reading }
+import ./typist { Canvas }
+import ./votes { Scale }
 
 test "a title over a box's corner is the vertical axis's, with a warning" {
   expect reading("""
@@ -18,4 +20,85 @@ test "a title over a box's corner is the vertical axis's, with a warning" {
       Ann: Plugins 2/3; Search 1/1; SSO 3/2
       team:2:6: "Value" is taken as the vertical axis's title, though it's beside both axes
       """
+}
+
+// Where a label is typed on a box or a cross whose lines are in rows 3, 9 and 15 and in columns 30,
+// 60 and 90. A label that's `is_before` ends at its column, and the others start there.
+table Stand       | is_box: Bool | row: Int | column: Int | is_before: Bool {
+  over_left       | true         | 2        | 30          | false
+  before_left     | true         | 2        | 29          | true
+  over_right      | true         | 2        | 90          | true
+  after_crossing  | false        | 8        | 62          | false
+  before_crossing | false        | 8        | 58          | true
+}
+
+// `rival` is the title of the axis that the one under test isn't for, and is clear of any corner.
+data Plan { stand: Stand, scale: Scale, is_upright: Bool, has_rival: Bool }
+
+fn Plan.other(self) -> Str {
+  if @scale is :effort { "benefit" } else { "effort" }
+}
+
+// Each axis's labels run from its left or its bottom.
+fn Plan.chart(self, across: [Str], upright: [Str]) -> Canvas {
+  var canvas = Canvas {}
+  (rows, columns): (List<Int>, List<Int>) = if @stand.is_box {
+    ([3, 15], [30, 90])
+  } else {
+    ([9], [60])
+  }
+
+  for row in rows { canvas.write(row, 30, "-".repeat(61)) }
+  for column in columns {
+    for row in 3..=15 {
+      canvas.write(row, column, if rows.has(row) { "+" } else { "|" })
+    }
+  }
+
+  (row, column) = (rows[rows.size - 1], columns[0])
+  for index, label in across { canvas.write(row + 1, 37 + 40 * index, label) }
+  for index, label in upright { canvas.write(13 - 9 * index, column - 1 - label.size, label) }
+  canvas.write(5, 40, "* Search")
+  canvas.write(12, 70, "* Rewrite")
+  if @has_rival { @write_clear(edit canvas, @other(), not @is_upright) }
+  canvas
+}
+
+fn Plan.write_clear(self, edit canvas: Canvas, title: Str, is_upright: Bool) {
+  match (@stand.is_box, is_upright) {
+    (true, true) => canvas.write(9, 0, title)
+    (true, false) => canvas.write(18, 50, title)
+    (false, true) => canvas.write(1, 58, title)
+    (false, false) => canvas.write(9, 92, title)
+  }
+}
+
+fn Stand.write(self, edit canvas: Canvas, label: Str, up: Int = 0) {
+  canvas.write(@row - up, if @is_before { @column + 1 - label.size } else { @column }, label)
+}
+
+// The ranks that the chart has with its title clear of the other axis. There's no warning.
+fn Plan.plainly_titled(self, across: [Str], upright: [Str], title: Str) -> Text {
+  var canvas = @chart(across, upright)
+  @write_clear(edit canvas, title, @is_upright)
+  found = ranks(canvas.text())
+  expect found.count(";") == 1
+  found
+}
+
+fn guess(label: Str, is_upright: Bool) -> Text {
+  axis = if is_upright { "vertical" } else { "horizontal" }
+  "; \"{label}\" is taken as the {axis} axis's title, though it's beside both axes"
+}
+
+test "where the axes meet, the other labels say which a title is for, or I'm told of the guess" (
+  wanted: Plan,
+  is_reversed: [Bool; 2],
+) {
+  plan = if wanted.has_rival { wanted } else { Plan { ..wanted, is_upright: wanted.stand.is_box } }
+  ends = is_reversed.map(turns => if turns { ["high", "low"] } else { ["low", "high"] })
+  var canvas = plan.chart(ends[0], ends[1])
+  plan.stand.write(edit canvas, plan.scale.name)
+  warning = if plan.has_rival { "" } else { guess(plan.scale.name, plan.is_upright) }
+  expect ranks(canvas.text()) == plan.plainly_titled(ends[0], ends[1], plan.scale.name) + warning
 }
