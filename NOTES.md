@@ -1,10 +1,6 @@
 # Notes
 
 ## Open questions about the spec
-- **Which axis is a title for, if it's typed where the two meet?** Right beside a crossing, or over a
-  box's corner, it's along both. The other labels decide, and if none names an axis, it's the
-  horizontal one's, with or without a key, and with no warning. So rule 8 doesn't cover moving the
-  vertical title there. It could get a warning, or go to the vertical axis when it's over the chart.
 - **Should an axis word inside the chart get a warning?** Beside an axis or a divider, "Benefits", or
   the "cost" of a wrapped name that no teammate has, is silently a label. Further in, it's an idea, so
   rule 1 doesn't cover it. A warning would also go to every cross that has its labels inside.
@@ -59,6 +55,9 @@
 - The "other numbers" that make `5 = hard` a key don't include those of labels like it, or of
   `3 = medium`. Each such key is judged by itself, so on an axis of 1 to 10, `1 = easy` and a separate
   `5 = hard` contradict each other.
+- A title under a box's corner or in its side margin counts among the labels that decide which axis
+  a title over a corner is for. One that ends an edge, as in `+-----+ Effort`, doesn't.
+- The inside corner of an L or a box counts as a crossing.
 - A key that gives both ends goes by its own order: `(1 = easy, 5 = hard)` also fits an axis of 1 to
   10. A key's number may have a unit. If it can't be compared with the axis's numbers, the title only
   names the axis.

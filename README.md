@@ -89,6 +89,10 @@ option or a file that can't be read, and 3 if the output was lost.
   such as `Cost` with `low` and `high` or with numbers, `<-- Effort`, `Effort --> high`, or
   `Effort (high on the left)`. src/captions.stet has all the words. With none of these, an axis grows
   toward its arrowhead.
+- **A title where the axes meet** is for the axis that the other labels leave it. If they don't decide,
+  one over either top corner of a box, within four columns, is the vertical axis's, and one right beside
+  a crossing is the horizontal one's. But if it has a key that fits the numbers of only one axis, it's
+  for that one. Each of these guesses gets a warning.
 - **Numbers** along an axis say which way it grows. Words overrule them, and they overrule an
   arrowhead.
   - A comma between a digit and exactly three more digits is part of the number, as in `2,000`.

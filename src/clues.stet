@@ -28,6 +28,10 @@ pub fn Clue.may_be_for(self, axis: Axis) -> Bool { @places.any(place => place.ax
 // How many columns from a vertical line its labels can be.
 const reach = 4
 
+pub fn is_near(phrase: Phrase, column: Int) -> Bool {
+  phrase.first - reach <= column <= phrase.last + reach
+}
+
 // Which third of `low..=high` the middle of `first..=last` is in. The middle third is no end.
 fn end_near(axis: Axis, first: Int, last: Int, low: Int, high: Int) -> Step? {
   if 3 * (first + last) < 2 * (2 * low + high) { return axis.ends()[0] }
@@ -51,8 +55,7 @@ fn places_beside(frame: Frame, phrase: Phrase, has_degree: Bool) -> List<Place> 
     end: end_near(:vertical, phrase.row, phrase.row, frame.top, frame.bottom),
   }
 
-  is_near_column =
-    frame.columns.any(column => phrase.first - reach <= column <= phrase.last + reach)
+  is_near_column = frame.columns.any(column => is_near(phrase, column))
 
   // As in a cross, "high" may stand over the middle of a box, and "easy" beside its middle.
   if not frame.top <= phrase.row <= frame.bottom {

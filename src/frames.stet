@@ -23,6 +23,9 @@ pub fn Frame.contains(self, at: Point) -> Bool {
   not @columns.has(edge) and not @rows.has(at.row)
 }
 
+// A box may have dividers, and one of its sides may be open.
+pub fn Frame.is_box(self) -> Bool { @rows.has(@top) and @rows.has(@bottom) }
+
 // All the strokes of one row or column that run along it. Names and markers may interrupt them.
 data Line { way: Step, first: Point, last: Point, strokes: Int }
 

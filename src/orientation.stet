@@ -1,8 +1,8 @@
 // Decides which axis is effort and which is benefit, and which way each one grows. There are eight
 // possibilities, and each label rules some out.
-part orientation_terms
+part orientation_terms, orientation_titles
 
-import ./captions { Caption }
+import ./captions { Caption, KeyEntry }
 import ./clues { Axis, Clue, Place, axis_of }
 import ./frames { Frame }
 import ./marks { Step, east, north, south, west }
@@ -276,6 +276,11 @@ fn resolved(frame: Frame, labels: [Clue], counts_ease: Bool) -> List<Clue> {
 // Where a warning about the axes is given.
 fn corner(frame: Frame) -> Point { Point { row: frame.bottom, column: frame.left } }
 
+// Whether either scale may still be the one that runs across.
+fn Choices.is_unnamed(self) -> Bool {
+  Scale.all.all(scale => @left.any(choice => choice.scale_on(:horizontal) == scale))
+}
+
 // Settles which scale each axis is for, and leaves their directions as open as they were.
 fn Choices.name_axes(edit self, frame: Frame, edit warnings: List<Remark>) {
   claim every choice in @left { (old @left).has(choice) }
@@ -288,7 +293,7 @@ fn Choices.name_axes(edit self, frame: Frame, edit warnings: List<Remark>) {
 
   claim (old warnings).is_prefix_of(warnings)
 
-  if Scale.all.all(scale => @left.any(choice => choice.scale_on(:horizontal) == scale)) {
+  if @is_unnamed() {
     _ = @narrow(choice => choice.scale_on(:horizontal) is :effort)
     warnings.push(Remark {
       at: corner(frame),

@@ -1,5 +1,5 @@
 // Reads whole charts that have a title where the two axes meet.
-import ./readings { ranks, reading }
+import ./readings { ranks, reading, rightward }
 import ./typist { Canvas }
 import ./votes { Scale }
 
@@ -101,4 +101,34 @@ test "where the axes meet, the other labels say which a title is for, or I'm tol
   plan.stand.write(edit canvas, plan.scale.name)
   warning = if plan.has_rival { "" } else { guess(plan.scale.name, plan.is_upright) }
   expect ranks(canvas.text()) == plan.plainly_titled(ends[0], ends[1], plan.scale.name) + warning
+}
+
+test "a title with a key stays with the only numbers that it could explain" (plan: Plan) {
+  (numbers, words) = (["5", "1"], ["low", "high"])
+  (across, upright) = if plan.is_upright { (words, numbers) } else { (numbers, words) }
+  title = "{plan.scale.name} (1 = high)"
+  var canvas = plan.chart(across, upright)
+  plan.stand.write(edit canvas, title)
+  warning = if plan.has_rival { "" } else { guess(title, plan.is_upright) }
+  expect ranks(canvas.text()) == plan.plainly_titled(across, upright, title) + warning
+}
+
+// A box with a title over it, a label on each side of it, and a line of text under it.
+fn boxed(over: Str, top_left: Str, bottom_right: Str, under: Str) -> Text {
+  ranks("""
+               {over}
+    {top_left.pad_start(10)} +------------------------------+
+               |  * Search                    |
+               |                              |
+               |                  * Rewrite   |
+               +------------------------------+ {bottom_right}
+               low                         high
+               {under}
+    """)
+}
+
+test "a label in another corner decides too, unless it ends the box's edge" {
+  expect boxed("Value", "high", "", "Effort") == rightward
+  expect boxed("Effort", "high value", "", "") == rightward
+  expect boxed("Value", "high", "Effort", "") == rightward + guess("Value", true)
 }
