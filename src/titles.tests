@@ -132,3 +132,49 @@ test "a label in another corner decides too, unless it ends the box's edge" {
   expect boxed("Effort", "high value", "", "") == rightward
   expect boxed("Value", "high", "Effort", "") == rightward + guess("Value", true)
 }
+
+// A key may be by itself, on the line under its title, or two spaces after it.
+type Company = alone | under_title | after_title
+
+test "a key that's apart from its title means the same where the axes meet" (
+  plan: Plan,
+  company: Company,
+  is_plain: Bool,
+) {
+  (numbers, words) = (["5", "1"], ["low", "high"])
+  (across, upright) = if plan.is_upright { (words, numbers) } else { (numbers, words) }
+  key = if is_plain { "(1 = high)" } else { "(1 = high {plan.scale.name})" }
+  var canvas = plan.chart(across, upright)
+  match company {
+    :alone => {
+      plan.stand.write(edit canvas, key)
+      if is_plain {
+        plan.write_clear(edit canvas, plan.scale.name, plan.is_upright)
+      }
+    }
+    :under_title => {
+      plan.stand.write(edit canvas, plan.scale.name, up: 1)
+      plan.stand.write(edit canvas, key)
+    }
+    :after_title => plan.stand.write(edit canvas, "{plan.scale.name}  {key}")
+  }
+
+  // In a cross, a title that's right beside the vertical axis is that axis's.
+  if not plan.stand.is_box and company is :under_title and not plan.is_upright { return }
+
+  // Nor is a title beside the vertical axis if its key stands between the two.
+  if company is :after_title and plan.stand.is_before and plan.is_upright { return }
+
+  found = ranks(canvas.text()).split_text("; ").filter(part => not part.contains("axis's title"))
+  expect found.join("; ") == plan.plainly_titled(across, upright, "{plan.scale.name} {key}")
+}
+
+test "I'm warned if a key where the axes meet could explain the numbers of either" (wanted: Plan) {
+  plan = Plan { ..wanted, is_upright: wanted.stand.is_box, has_rival: true }
+  (numbers, key) = (["5", "1"], "(1 = high)")
+  var canvas = plan.chart(numbers, numbers)
+  plan.stand.write(edit canvas, key)
+  expect ranks(canvas.text())
+    == plan.plainly_titled(numbers, numbers, "{plan.scale.name} {key}")
+      + guess(key, plan.is_upright)
+}
