@@ -112,7 +112,9 @@ option or a file that can't be read, and 3 if the output was lost.
   title only names the axis.
 - **A key needs no title.** `(1 = low)` or `5 = hard` is a key whenever the axis's other numbers give
   a direction and can be compared with its number. Otherwise it labels the end where it stands. A key
-  that gives both ends may also be typed as `1 (easy) to 5 (hard)`.
+  that gives both ends may also be typed as `1 (easy) to 5 (hard)`. A key that's right under or after
+  a title is for that title's axis. Any other has to be beside its axis. Where the axes meet, it goes
+  with the numbers that it fits, with a warning if that's in doubt.
 - **Names** are parted by two spaces or more. Case, spaces and hyphens don't matter when charts are
   lined up. Symbols in `[brackets]` on one line are part of the name, and never a line or a marker.
 - **A name's spot** is the `*`, `o`, `x` or `•` next to it, or the marker or arrowhead at the end of

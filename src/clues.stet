@@ -25,6 +25,10 @@ pub data Clue { phrase: Phrase, caption: Caption, degree: Degree?, places: List<
 
 pub fn Clue.may_be_for(self, axis: Axis) -> Bool { @places.any(place => place.axis == axis) }
 
+pub fn Clue.give_to(edit self, axis: Axis) {
+  @places = [Place { axis, end: @places.first_where(place => place.axis == axis)?.end }]
+}
+
 // How many columns from a vertical line its labels can be.
 const reach = 4
 

@@ -210,6 +210,13 @@ fn axis_of_key(clue: Clue, growth: Orientation) -> Axis {
   if growth.scale_on(:horizontal) == scale { :horizontal } else { :vertical }
 }
 
+// Which scale each axis is for, before any key has been read.
+fn named(frame: Frame, labels: [Clue], counts_ease: Bool) -> Orientation {
+  // Of two titles in corners, one under the chart is the likelier to be the horizontal axis's.
+  by_likelihood = labels.sorted_by(clue => (frame.contains(clue.phrase.start()), -clue.phrase.row))
+  follow_words(by_likelihood.map(clue => without_keyed_degree(clue)), counts_ease).left[0]
+}
+
 // Turns each label that has a key into a title for one axis, and a label for the end that the key
 // picks. The axis is settled first, so that a key can't escape a contradiction by changing axes.
 fn with_keys_resolved(frame: Frame, labels: [Clue], counts_ease: Bool) -> List<Clue> {
@@ -222,16 +229,12 @@ fn with_keys_resolved(frame: Frame, labels: [Clue], counts_ease: Bool) -> List<C
   }
 
   if labels.all(clue => clue.caption.key.is_empty()) { return labels }
-
-  // Of two titles in corners, one under the chart is the likelier to be the horizontal axis's.
-  by_likelihood = labels.sorted_by(clue => (frame.contains(clue.phrase.start()), -clue.phrase.row))
-  named = follow_words(by_likelihood.map(clue => without_keyed_degree(clue)), counts_ease)
-
+  growth = named(frame, labels, counts_ease)
   labels.flat_map(clue => {
     var meant: List<Clue> = [clue]
     if clue.caption.key.is_empty() { return meant }
-    axis = axis_of_key(clue, named.left[0])
-    scale = named.left[0].scale_on(axis)
+    axis = axis_of_key(clue, growth)
+    scale = growth.scale_on(axis)
     numbers: Numbering = if clue.caption.is_lone_key {
       :ordered(
         numbering.explained(clue.caption.numbers, labels, frame, axis, scale) else return meant
@@ -240,9 +243,7 @@ fn with_keys_resolved(frame: Frame, labels: [Clue], counts_ease: Bool) -> List<C
       numbering.read(labels, frame, axis, scale)
     }
 
-    meant[0].places = [
-      Place { axis, end: clue.places.first_where(place => place.axis == axis)?.end },
-    ]
+    meant[0].give_to(axis)
     if numbers is :ordered(span) {
       meant[0].degree = none
       (caption, place) =

@@ -1,4 +1,4 @@
-// Settles which axis a title is for, if it's typed where the two meet.
+// Settles which axis a title or a key is for, if it's typed where the two meet.
 part of orientation
 
 // The axis that a label is taken for if it's over a box's corner or right beside a crossing, and
@@ -29,46 +29,126 @@ fn axes_for_key(frame: Frame, labels: [Clue], key: [KeyEntry], usual: Axis) -> L
   })
 }
 
-fn only_for(clue: Clue, axis: Axis) -> Clue {
-  Clue { ..clue, places: clue.places.filter(place => place.axis == axis) }
+fn is_title(clue: Clue) -> Bool {
+  not clue.caption.scales.is_empty() and without_keyed_degree(clue).degree is none
+}
+
+// The title that a key is right under or right after, if the key has numbers to explain. Two keys
+// on one row are more likely for the ends of the horizontal axis.
+fn title_of(key: Clue, frame: Frame, labels: [Clue]) -> Clue? {
+  if key.caption.key.is_empty() { return none }
+  at = key.phrase
+  if labels.count(other => other.phrase.row == at.row and other.caption.is_lone_key) > 1 {
+    return none
+  }
+
+  title = try labels.first_where(other => {
+    is_over = other.phrase.row == at.row - 1
+      and other.phrase.first <= at.last
+      and at.first <= other.phrase.last
+    is_before = other.phrase.row == at.row
+      and other.phrase.last < at.first
+      and clues.is_near(other.phrase, at.first)
+    (is_over or is_before)
+      and is_title(other)
+      and other.caption.key.is_empty()
+      and key.caption.scales.all(scale => other.caption.scales.has(scale))
+  })
+
+  if axes_for_key(frame, labels, key.caption.key, :horizontal).is_empty() { none } else { title }
+}
+
+// The labels that say which axis is which. A key that has a title leaves that to the title.
+fn naming_words(frame: Frame, labels: [Clue], counts_ease: Bool) -> List<Clue> {
+  with_pairs_resolved(frame, without_arrows_of_units(labels), counts_ease)
+    .filter(clue => title_of(clue, frame, labels) is none)
+    .map(clue => without_keyed_degree(clue))
 }
 
 fn guess_warning(clue: Clue, axis: Axis) -> Remark {
+  kind = if clue.caption.is_lone_key or clue.caption.scales.is_empty() { "key" } else { "title" }
   Remark {
     at: clue.phrase.start(),
-    message: "\"{clue.phrase.text}\" is taken as the {axis.name} axis's title, though it's beside both axes",
+    message: "\"{clue.phrase.text}\" is taken as the {axis.name} axis's {kind}, though it's beside both axes",
   }
 }
 
 // Gives the first such title to one axis, which settles any others. It's a guess, with a warning,
-// unless the other labels decide. Fails with a Remark if they contradict each other.
-pub fn with_titles_placed(frame: Frame, labels: [Clue], edit warnings: List<Remark>) -> List<Clue> {
+// unless the other labels decide.
+fn place_title(
+  frame: Frame,
+  edit labels: List<Clue>,
+  counts_ease: Bool,
+  edit warnings: List<Remark>,
+) {
   claim (old warnings).is_prefix_of(warnings)
 
-  counts_ease = labels.any(clue => clue.caption.is_ease)
-  words = with_pairs_resolved(frame, without_arrows_of_units(labels), counts_ease)
-    .map(clue => without_keyed_degree(clue))
-  for index, title in words {
+  words = naming_words(frame, labels, counts_ease)
+  if not fitting(words, counts_ease).is_unnamed() { return }
+  for title in words.filter(clue => is_title(clue)) {
     usual = usual_axis(frame, title) else continue
-    if title.caption.scales.is_empty() or title.degree is not none or title.caption.is_lone_key {
-      continue
-    }
-
-    if not fitting(words, counts_ease).is_unnamed() { break }
-    others = follow_words(words.filter(clue => not is_between_axes(frame, clue)), counts_ease)
+    key = labels
+      .filter(
+        clue => (title_of(clue, frame, labels) else clue).caption.scales == title.caption.scales
+      )
+      .flat_map(clue => clue.caption.key)
 
     // A key stays with the numbers that it explains, so that moving it along them changes nothing.
+    // With none, "5 = hard" is no title.
+    numbered = axes_for_key(frame, labels, key, usual).first()
+    if title.caption.is_lone_key and numbered is none { continue }
+    others = follow_words(words.filter(clue => not is_between_axes(frame, clue)), counts_ease)
     axis = if others.is_unnamed() {
-      axes_for_key(frame, labels, title.caption.key, usual).first() else usual
+      numbered else usual
     } else {
       axis_of_key(title, others.left[0])
     }
 
     if others.is_unnamed() { warnings.push(guess_warning(title, axis)) }
-    var placed = copy labels
-    placed[index] = only_for(labels[index], axis)
-    return placed
-  }
+    for edit clue in labels {
+      if clue.phrase == title.phrase { clue.give_to(axis) }
+    }
 
-  labels
+    return
+  }
+}
+
+// A key goes with its title. One that names no scale, where the axes meet, goes with the numbers
+// that it explains, and I'm warned unless those can only be the usual axis's.
+fn place_keys(
+  frame: Frame,
+  edit labels: List<Clue>,
+  counts_ease: Bool,
+  edit warnings: List<Remark>,
+) {
+  claim (old warnings).is_prefix_of(warnings)
+
+  if labels.all(clue => clue.caption.key.is_empty()) { return }
+  words = naming_words(frame, labels, counts_ease)
+  growth = named(frame, words, counts_ease)
+  for index in 0..labels.size {
+    clue = labels[index]
+    if title_of(clue, frame, labels) is some(title) {
+      axis = axis_of_key(title, growth)
+      if axes_for_key(frame, labels, clue.caption.key, axis).has(axis) {
+        labels[index].give_to(axis)
+      }
+    } else if clue.caption.scales.is_empty()
+        and words.first_where(word => word.phrase == clue.phrase) is some(word)
+        and usual_axis(frame, word) is some(usual) {
+      axes = axes_for_key(frame, labels, clue.caption.key, usual)
+      axis = axes.first() else continue
+      if axes != [usual] { warnings.push(guess_warning(clue, axis)) }
+      labels[index].give_to(axis)
+    }
+  }
+}
+
+// Fails with a Remark if the labels contradict each other.
+pub fn place_titles_and_keys(frame: Frame, edit labels: List<Clue>, edit warnings: List<Remark>) {
+  claim (old warnings).is_prefix_of(warnings)
+
+  counts_ease = labels.any(clue => clue.caption.is_ease)
+  place_title(frame, edit labels, counts_ease, edit warnings)
+  place_keys(frame, edit labels, counts_ease, edit warnings)
 }

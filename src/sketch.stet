@@ -204,7 +204,7 @@ pub fn Draft.finish(self, team_keys: Set<Text>) -> Sketch {
 
   labels.sort_by(label => (label.phrase.row, label.phrase.first))
   placements.sort_by(placed => (placed.written_at.row, placed.written_at.column))
-  labels = orientation.with_titles_placed(@frame, labels, edit warnings)
+  orientation.place_titles_and_keys(@frame, edit labels, edit warnings)
   growth = orientation.decide(@frame, labels, edit warnings)
   Sketch { growth, placements, inner_labels, warnings }
 }

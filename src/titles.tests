@@ -86,9 +86,9 @@ fn Plan.plainly_titled(self, across: [Str], upright: [Str], title: Str) -> Text 
   found
 }
 
-fn guess(label: Str, is_upright: Bool) -> Text {
+fn guess(label: Str, is_upright: Bool, kind: Str = "title") -> Text {
   axis = if is_upright { "vertical" } else { "horizontal" }
-  "; \"{label}\" is taken as the {axis} axis's title, though it's beside both axes"
+  "; \"{label}\" is taken as the {axis} axis's {kind}, though it's beside both axes"
 }
 
 test "where the axes meet, the other labels say which a title is for, or I'm told of the guess" (
@@ -165,7 +165,8 @@ test "a key that's apart from its title means the same where the axes meet" (
   // Nor is a title beside the vertical axis if its key stands between the two.
   if company is :after_title and plan.stand.is_before and plan.is_upright { return }
 
-  found = ranks(canvas.text()).split_text("; ").filter(part => not part.contains("axis's title"))
+  found =
+    ranks(canvas.text()).split_text("; ").filter(part => not part.contains("beside both axes"))
   expect found.join("; ") == plan.plainly_titled(across, upright, "{plan.scale.name} {key}")
 }
 
@@ -176,5 +177,5 @@ test "I'm warned if a key where the axes meet could explain the numbers of eithe
   plan.stand.write(edit canvas, key)
   expect ranks(canvas.text())
     == plan.plainly_titled(numbers, numbers, "{plan.scale.name} {key}")
-      + guess(key, plan.is_upright)
+      + guess(key, plan.is_upright, "key")
 }
