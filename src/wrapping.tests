@@ -27,3 +27,44 @@ test "a name may wrap onto a teammate's idea" {
       team:6:31: "Saved search" is taken as one wrapped name
       """
 }
+
+fn chart(voter: Str, rows: [Str]) -> Text {
+  "# {voter}\nbetter\n|\n{rows.map(row => "|  {row}\n|\n").join("")}+{"-".repeat(30)} hard\n"
+}
+
+// Ann's ideas, and then each warning without its place.
+fn anns(rows: [Str], bobs: [Str]) -> Text {
+  lines = reading(chart("Ann", rows) + chart("Bob", bobs + ["Zip"])).lines()
+  ideas = lines[0].trim_prefix("Ann: ").split_text("; ").map(rated => Text(rated.cut_last(' ').0))
+  (ideas + lines[2..].map(warning => Text(warning.cut(' ').1 else ""))).join("; ")
+}
+
+test "two lines are only parted in silence by a teammate who has the first" {
+  (first, second) = (each("Saved", "Bulk saved"), each("search", "Search", "Search box"))
+  (has_first, has_second, marks_others) = (each(true, false), each(true, false), each(true, false))
+  marker = each("* ", "*-- ")
+  found = anns(
+    [
+      if marks_others { "* API" } else { "API" },
+      "{marker}{first}\n|  {" ".repeat(marker.size)}{second}",
+    ],
+    [if has_first { first } else { "" }, if has_second { second } else { "" }],
+  )
+
+  name = "{first} {second}"
+  whole = "API; {name}; \"{name}\" is taken as one wrapped name"
+  parted = "API; {first}; {second}"
+  warned = "{parted}; \"{first}\" and the line under it are taken as two ideas"
+  expect found
+    == if marks_others and not has_first {
+      whole
+    } else if has_second {
+      if has_first { parted } else { warned }
+    } else if second == "search" {
+      whole
+    } else if has_first and not marks_others {
+      parted
+    } else {
+      warned
+    }
+}
