@@ -70,8 +70,9 @@
 - Of several phrases under a line of a name, the name wraps onto the one that closes its bracket or
   helps to spell a teammate's idea, or else onto the best aligned that could be part of it. Another
   of them that has no spot, and that no teammate has, gets a warning.
-- Two lines that might be one name, but are taken as two ideas, get a warning unless a teammate has
-  the second, or has the first and the chart has other ideas with no marker.
+- Two lines that might be one name, but are taken as two ideas, get a warning unless teammates have
+  both, or one has the first and the chart has other ideas with no marker.
+- A chart only "has markers for its other ideas" if the lines in doubt have one between them too.
 - Dashes on an axis's own row are more of the axis, even after a gap, and never a leader line.
 - A stroke of one cell that sticks out of an axis, in line with one of its labels, is a tick and no
   leader line.

@@ -123,8 +123,8 @@ option or a file that can't be read, and 3 if the output was lost.
 - **A name wraps** onto the line below if that line has no spot of its own and
   - the first ends in `-`, `/` or `&`, or has an open bracket, or
   - together they spell an idea on a teammate's chart, or
-  - as a guess, with a warning: the second isn't a teammate's idea, and either it starts in lower
-    case under a capital, or the chart has markers for its other ideas and no teammate has the first.
+  - as a guess, with a warning: the chart has markers for its other ideas and no teammate has the
+    first line, or the second starts in lower case under a capital and isn't a teammate's idea.
 
   Brackets settle any doubt: one pair around a wrapped name, or a pair around each of two names.
 

@@ -44,11 +44,15 @@ test "one person's chart shows how another's names wrap, whichever comes first" 
 }
 
 test "I'm told that a teammate's idea was taken as a label, however they typed it" {
-  bob = chart("Bob", [each("* Quick wins", "* [Quick\n|  wins]", "* Quick wins\n|  API")])
+  bob = chart("Bob", [each("* Quick wins", "* [Quick\n|  wins]")])
   ann = chart("Ann", ["API      Quick wins"])
   expect board_of(ann + bob).warnings
     == ["team:4:11: \"Quick wins\" is taken as a label: give it a marker if it's an idea"]
   expect board_of(chart("Ann", ["API      Quick wins", "* Quick wins"]) + bob).warnings.is_empty()
+  expect board_of(ann + chart("Bob", ["* Quick wins\n|  API", "Sync"])).warnings == [
+    "team:4:11: \"Quick wins\" is taken as a label: give it a marker if it's an idea",
+    "team:10:4: \"Quick wins\" and the line under it are taken as two ideas",
+  ]
 }
 
 const idea_names: List<Text> = [

@@ -182,7 +182,9 @@ test "lines that spell a teammate's idea are one name" {
 }
 
 test "a line that's a teammate's idea is an idea" {
-  expect ideas_in("Search\nbilling", ["Billing"]) == "Search 0,2.5; billing 1,3"
+  expect ideas_in("Search\nbilling", ["Search", "Billing"]) == "Search 0,2.5; billing 1,3"
+  expect ideas_in("Search\nbilling", ["Billing"])
+    == "Search 0,2.5; billing 1,3; \"Search\" and the line under it are taken as two ideas"
   expect ideas_in("Search\n* API", ["Search", "API"]) == "Search 0,2.5; API 1,0"
   expect ideas_in("Search\n* API", ["Search"])
     == "Search 0,2.5; API 1,0; \"Search\" and the line under it are taken as two ideas"

@@ -72,7 +72,10 @@ fn Neighbors.likeliest(self, index: Size, others: [Size], known: Vocabulary) -> 
     }
 
     bond = known.bond(@pieces[upper], @pieces[lower])
-    (-Int(bond), misalignment(@pieces[upper].phrase, @pieces[lower].phrase))
+
+    // Two of a teammate's ideas are parted with no warning, so any other line above comes first.
+    is_silent = other == upper and known.knows([@pieces[upper]]) and known.knows([@pieces[lower]])
+    (-Int(bond), is_silent, misalignment(@pieces[upper].phrase, @pieces[lower].phrase))
   })
 }
 

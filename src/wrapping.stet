@@ -135,10 +135,14 @@ fn first_group(stack: [Piece], known: Vocabulary, marks_all: Bool) -> Group {
   while size < stack.size and not is_parted(stack[..size], stack[size]) {
     (name, rest) = (stack[..size], stack[size..])
     if not is_unfinished(name, rest) {
-      if known.match_size(rest) > 0 { break }
-      if not seems_to_continue(name, rest[0], known, marks_all) {
-        // Where every idea has a marker, even a teammate's idea may be just the start of a name.
-        may_go_on = rest[0].role is :name and (marks_all or not known.knows(name))
+      // Where every idea has a marker, a teammate's idea may be the rest of a name that nobody has.
+      theirs = rest[..known.match_size(rest)]
+      is_own_idea = not theirs.is_empty()
+        and (not marks_all or known.knows(name) or (has_spot(name) and has_spot(theirs)))
+      if is_own_idea or not seems_to_continue(name, rest[0], known, marks_all) {
+        // There, it may also be just the start of a name.
+        may_go_on =
+          rest[0].role is :name and (not known.knows(name) or (marks_all and theirs.is_empty()))
         break
       }
 

@@ -68,3 +68,13 @@ test "two lines are only parted in silence by a teammate who has the first" {
       warned
     }
 }
+
+test "a teammate's idea that has its own marker isn't cut in two to finish another name" {
+  expect anns(["* Saved\n|    Dark\n|    mode *"], ["Dark mode"])
+    == "Dark mode; Saved; \"Saved\" and the line under it are taken as two ideas"
+}
+
+test "of two lines over a teammate's idea, it may finish the one that nobody has" {
+  expect anns(["* API   Saved *\n|    search box"], ["API", "Search box"])
+    == "API; Saved search box; \"Saved search box\" is taken as one wrapped name"
+}
