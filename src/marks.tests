@@ -1,5 +1,8 @@
 // Reads whole charts whose names have symbols in them.
+import ./board
 import ./readings { reading }
+import ./sections
+import ./typist { Layout }
 
 test "a star or a plus on the end of a word is part of a name that follows its marker" {
   expect reading("""
@@ -30,4 +33,54 @@ test "two names with no gap between them get a warning" {
      easy                           hard
     """)
     == "Ann: Plugins 3/3; SELECT 1/1; support 2/1\nteam:3:6: \"SELECT\" and \"support\" {advice}"
+}
+
+// Reads a chart that has this text on it, clear of the axes. None of its words is a label's.
+fn board_with(text: Str, layout: Layout) -> board.Board {
+  var canvas = layout.axes(16, 150, (9, 110))
+  canvas.write(5, 25, text)
+  board.line_up(sections.split("Ann", canvas.text()))
+}
+
+const glue = "    **++-./|\\:=<>^'_xo"
+
+// What's typed between two words. It has no gap of two spaces.
+fn joint(picks: [u8?]) -> Text {
+  typed = picks.filter_map(pick => pick).map(pick => "{Char(glue[Int(pick) % glue.size])}").join("")
+  typed.replace("   ", " ").replace("  ", " ")
+}
+
+table Spot | before: Str | after: Str {
+  bare     | ""          | ""
+  starred  | "* "        | ""
+  tight    | "•"         | ""
+  far      | "o   "      | ""
+  led      | "*--- "     | ""
+  followed | ""          | " *"
+}
+
+test "a name on one line is read whole, or I'm told" (
+  joints: [[u8?; 3]; 2],
+  spot: Spot,
+  layout: Layout,
+) {
+  name = "Add{joint(joints[0])}new{joint(joints[1])}API"
+  found = board_with("{spot.before}{name}{spot.after}", layout) catch refusal {
+    expect refusal.message.starts_with("Ann:6:")
+    return
+  }
+
+  warnings =
+    found.warnings.filter(warning => warning.starts_with("Ann:6:") and warning.contains("brackets"))
+  expect warnings.size == found.ideas.size - 1
+  if warnings.is_empty() { expect found.ideas == [name] }
+}
+
+test "after its marker, a name keeps each star or plus that has more text after it" (
+  layout: Layout,
+) {
+  spot = each(Spot.starred, Spot.tight, Spot.far, Spot.led)
+  name = "C{each("*", "**", "+", "++", "+++", "*+")}{each("", " ", ".", "/", ": ", " - ", " .")}NET"
+  found = board_with("{spot.before}{name}", layout)
+  expect found.ideas == [name] and found.warnings.is_empty()
 }
