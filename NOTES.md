@@ -65,6 +65,9 @@
   name may run past the open end of the horizontal axis.
 - A quadrant's title, such as "Quick wins", and an axis word beside an axis are labels and not ideas,
   unless they have a marker. There's a warning only if a teammate has that name as an idea.
+- A name "follows its marker" if that's up to three spaces to its left, or at the end of a straight
+  leader line there. A marker that comes right after other text or a line doesn't count, so
+  `API* Sync* Tags*` is three ideas.
 - Two corners of leader lines, one right above the other or with only an axis or a line between,
   make one line. If that joins two spots, the chart is refused.
 - Of several phrases under a line of a name, the name wraps onto the one that closes its bracket or

@@ -117,6 +117,8 @@ option or a file that can't be read, and 3 if the output was lost.
   with the numbers that it fits, with a warning if that's in doubt.
 - **Names** are parted by two spaces or more. Case, spaces and hyphens don't matter when charts are
   lined up. Symbols in `[brackets]` on one line are part of the name, and never a line or a marker.
+  - In a name that follows its marker, so is a `*` or `+` on the end of a word, if more text follows
+    with no gap of two spaces: `* 5* reviews`, `* C++.NET`. A name that ends in `*` needs brackets.
 - **A name's spot** is the `*`, `o`, `x` or `•` next to it, or the marker or arrowhead at the end of
   its leader line. Lines may slant, bend, fork and cross. A name with neither stands at its middle,
   so use markers to tie names of different lengths or heights.

@@ -1,13 +1,11 @@
 // Gives each marker, such as the star of "* Search", to the name that it's next to.
 import ./grid { moved }
-import ./marks { Step, east, north, south, west }
+import ./marks { Step, east, north, south, west, widest_gap }
 import ./page { Page }
 import ./remarks { Point, Remark }
 
 // A phrase is close if at most one space parts it from the marker, on the same row.
 data Neighbor { phrase: Size, is_close: Bool }
-
-const widest_gap = 3
 
 fn neighbor_toward(page: Page, marker: Point, way: Step) -> Neighbor? {
   var is_close = true

@@ -57,6 +57,7 @@ pub fn classify(glyphs: [Text], above: [Cell], is_wrapping: Bool) -> List<Cell> 
   keep_enclosed(edit row, "\"", "\"", true)
   keep_attached_punctuation(edit row)
   mark_lone_letters(edit row, above)
+  keep_joined_symbols(edit row)
   keep_spaced_punctuation(edit row)
   row
 }
@@ -144,6 +145,73 @@ fn mark_lone_letters(edit row: [Cell], above: [Cell]) {
     if cell.glyph == "o" or cell.glyph == "x" { cell.mark = :marker }
     if (cell.glyph == "v" or cell.glyph == "V") and is_under_line { cell.mark = :arrowhead(south) }
   }
+}
+
+// How many spaces may part a marker from its name.
+pub const widest_gap = 3
+
+// Where the name starts that follows this marker, either directly or at the end of its line. A
+// marker that comes right after some text or a line has none, since it may be that text's.
+fn name_after(row: [Cell], marker: Int) -> Int? {
+  before = mark_at(row, marker - 1)
+  if before is :text or before.runs(east) { return none }
+  if before is :blank and mark_at(row, marker - 2) is :text { return none }
+  var at = marker + 1
+  while mark_at(row, at).runs(east)
+      or (mark_at(row, at) is :blank and mark_at(row, at + 1).runs(east)) {
+    at += 1
+  }
+
+  at += try row[at..].first_items(widest_gap + 1).find_where(cell => cell.mark is not :blank)
+  if row[at].mark is :text { at } else { none }
+}
+
+// Whether a run is a `*` or a `+` on the end of a word, with more text after it. It may go on with
+// other punctuation, as in "A*-search". `next` is the run after it.
+fn is_joined(row: [Cell], run: Run, next: Run?) -> Bool {
+  if mark_at(row, run.start - 1) is not :text { return false }
+  rest = run.symbols.trim_start_chars(ascii_set("*+"))
+  if rest == run.symbols and row[run.start - 1].glyph != "+" { return false }
+  if mark_at(row, run.end) is :text { return rest.is_empty() or inside_a_word.has(rest) }
+  resumes = if next is some(other)
+      and other.start == run.end + 1
+      and between_words.has(other.symbols) {
+    other.end + 1
+  } else {
+    run.end + 1
+  }
+
+  (rest.is_empty() or after_a_word.has(rest)) and mark_at(row, resumes) is :text
+}
+
+// Keeps the symbols of "* 5* reviews" and "* C++.NET". Only a name that follows its marker has
+// them, since the stars of "API* Sync* Tags*" are markers.
+fn keep_joined_symbols(edit row: [Cell]) {
+  runs = symbol_runs(row)
+  var name_end = 0
+  for index, run in runs {
+    if run.start < name_end and is_joined(row, run, runs.get(index + 1)) {
+      keep_as_text(edit row[run.start..run.end])
+    }
+
+    for column in max(run.start, name_end)..max(run.end, name_end) {
+      if row[column].mark is :marker and name_after(row, column) is some(start) {
+        name_end = end_of_stretch(row, start)
+        break
+      }
+    }
+  }
+}
+
+// Where the first gap of two spaces or the first bar is, from `start` on.
+fn end_of_stretch(row: [Cell], start: Int) -> Int {
+  for at in start..row.size {
+    is_gap = row[at].mark is :blank and mark_at(row, at + 1) is :blank
+    is_bar = row[at].mark == :stroke(south) and row[at].glyph != ":"
+    if is_gap or is_bar { return at }
+  }
+
+  row.size
 }
 
 // Keeps the punctuation of "Import / export".

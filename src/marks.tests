@@ -84,3 +84,10 @@ test "after its marker, a name keeps each star or plus that has more text after 
   found = board_with("{spot.before}{name}", layout)
   expect found.ideas == [name] and found.warnings.is_empty()
 }
+
+test "a star that may be a marker stays one" {
+  typed =
+    each("API* Sync* Tags*", "API * Sync* Tags*", "API --* Sync* Tags*", "* API | Sync* Tags*")
+  expect reading("# Ann\nbetter\n|\n|  {typed}\n|\n+{"-".repeat(40)} hard")
+    .starts_with("Ann: API 1/1; Sync 2/1; Tags 3/1")
+}
