@@ -22,6 +22,7 @@
    words, whether it runs forward or backward, across or upright.
 8. Moving a key along its numbered axis, with or without its title, never changes my rankings.
 9. If my axis's numbers can't be put in order, and no words give its direction, I'm told.
+10. A name that I type on one line, clear of the axes, is never split in two without my being told.
 
 ## Other rules
 - Someone who left an idea out abstains, so a pair is judged by those who placed both ideas, even if

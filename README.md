@@ -119,6 +119,8 @@ option or a file that can't be read, and 3 if the output was lost.
   lined up. Symbols in `[brackets]` on one line are part of the name, and never a line or a marker.
   - In a name that follows its marker, so is a `*` or `+` on the end of a word, if more text follows
     with no gap of two spaces: `* 5* reviews`, `* C++.NET`. A name that ends in `*` needs brackets.
+  - Wherever else a name is parted from other text with no such gap and no axis between, as in
+    `* SELECT * support`, there's a warning, which suggests brackets.
 - **A name's spot** is the `*`, `o`, `x` or `•` next to it, or the marker or arrowhead at the end of
   its leader line. Lines may slant, bend, fork and cross. A name with neither stands at its middle,
   so use markers to tie names of different lengths or heights.

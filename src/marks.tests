@@ -19,8 +19,7 @@ test "a star or a plus on the end of a word is part of a name that follows its m
     == "Ann: 5* reviews 1/1; A* routing 2/2; C++.NET 3/3"
 }
 
-const advice =
-  "are taken as two ideas: put them in brackets if they're one, or else two spaces apart"
+const advice = "are read apart: put them in brackets if they're one name, or else two spaces apart"
 
 test "two names with no gap between them get a warning" {
   expect reading("""
@@ -90,4 +89,21 @@ test "a star that may be a marker stays one" {
     each("API* Sync* Tags*", "API * Sync* Tags*", "API --* Sync* Tags*", "* API | Sync* Tags*")
   expect reading("# Ann\nbetter\n|\n|  {typed}\n|\n+{"-".repeat(40)} hard")
     .starts_with("Ann: API 1/1; Sync 2/1; Tags 3/1")
+}
+
+// The warnings for a cross that has this row above its horizontal axis. The vertical one is in
+// column 20.
+fn warnings_in_cross(row: Str) -> List<Text> {
+  bar = "{" ".repeat(20)}|"
+  chart = "{" ".repeat(18)}better\n{bar}\n{bar}\n{row}\n{"-".repeat(20)}+{"-".repeat(30)} hard\n{bar}\n{bar}"
+  board.line_up(sections.split("Ann", chart)).warnings
+}
+
+test "an axis or a gap parts two names with no warning" {
+  row = each("              * API | * Sync", "              * API * Sync", "    * API  * Sync   |")
+  expect warnings_in_cross(row).is_empty()
+}
+
+test "I'm told if the end of a name is split off and taken as a label" {
+  expect warnings_in_cross("  * Cut | cost      |") == ["Ann:4:5: \"Cut\" and \"cost\" {advice}"]
 }

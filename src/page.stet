@@ -2,7 +2,8 @@
 import ./captions
 import ./clues { Clue }
 import ./frames { Frame }
-import ./grid { Grid, Phrase }
+import ./grid { Grid, Phrase, moved }
+import ./marks { east }
 import ./remarks { Point, Remark }
 
 // A label or a quadrant's title is still an idea if a marker turns out to be its own.
@@ -67,5 +68,32 @@ pub fn Page.new(lines: [Text], first_row: Int) -> Page {
 
 // The phrase that covers a cell, which may be a space between its words.
 pub fn Page.phrase_at(self, at: Point) -> Size? { @covered.get(at) }
+
+// Whether two phrases are on one row, with no gap of two spaces and no axis between them.
+fn Page.are_run_together(self, left: Phrase, right: Phrase) -> Bool {
+  if left.row != right.row or left.last > right.first { return false }
+  is_beside_axes = @frame.top <= left.row <= @frame.bottom
+  for column in left.last + 1..right.first {
+    at = Point { row: left.row, column }
+    is_gap = @grid.mark(at) is :blank and @grid.mark(moved(at, east)) is :blank
+
+    // A marker may stand on an axis, and hide it.
+    is_axis = @grid.mark(at) is :frame or (is_beside_axes and @frame.columns.has(column))
+    if is_gap or is_axis { return false }
+  }
+
+  true
+}
+
+// The pairs of phrases that may have been typed as one, such as those of "SELECT * support".
+pub fn Page.splits(self) -> List<(Phrase, Phrase)> {
+  var pairs = List<(Phrase, Phrase)>()
+  for index in 1..@phrases.size {
+    (left, right) = (@phrases[index - 1], @phrases[index])
+    if @are_run_together(left, right) { pairs.push((left, right)) }
+  }
+
+  pairs
+}
 
 pub fn Page.is_inside(self, phrase: Size) -> Bool { @frame.contains(@phrases[phrase].start()) }

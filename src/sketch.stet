@@ -53,7 +53,12 @@ pub fn Sketch.ratings(self) -> List<Rating> {
 }
 
 // A chart that's been read as far as it can be without the others: all but its wrapped names.
-pub type Draft { frame: Frame, neighbors: Neighbors, warnings: List<Remark> }
+pub type Draft {
+  frame: Frame,
+  neighbors: Neighbors,
+  splits: List<(Phrase, Phrase)>,
+  warnings: List<Remark>,
+}
 
 // `first_row` is where the lines start in their file. Fails with a Remark if they can't be read.
 pub fn Draft.new(lines: [Text], first_row: Int) -> Draft {
@@ -68,7 +73,7 @@ pub fn Draft.new(lines: [Text], first_row: Int) -> Draft {
 
   var spots = leaders.follow(page, edit warnings)
   markers.pair(page, edit spots, edit warnings)
-  Draft { frame: page.frame, neighbors: Neighbors(page, spots), warnings }
+  Draft { frame: page.frame, neighbors: Neighbors(page, spots), splits: page.splits(), warnings }
 }
 
 fn marked_spot(pieces: [Piece]) -> Point? { pieces.filter_map(piece => piece.spot).first() }
@@ -145,6 +150,22 @@ fn left_out_warning(group: Group) -> Remark {
   }
 }
 
+// A warning wherever a line of an idea's name may have been typed as one with the text beside it.
+fn Draft.split_warnings(self, groups: [Group]) -> List<Remark> {
+  if @splits.is_empty() { return [] }
+  ideas = groups.filter(group => {
+    (group.pieces.size > 1 or group.pieces[0].role is :name) and @is_on_chart(group.pieces)
+  })
+
+  starts = Set.of(ideas.flat_map(group => group.pieces.map(piece => piece.phrase.start())))
+  @splits
+    .filter(((left, right)) => starts.has(left.start()) or starts.has(right.start()))
+    .map(((left, right)) => Remark {
+      at: left.start(),
+      message: "\"{left.text}\" and \"{right.text}\" are read apart: put them in brackets if they're one name, or else two spaces apart",
+    })
+}
+
 // `team_keys` has the sure keys of everyone's charts. Fails with a Remark if the axes' labels
 // contradict each other.
 pub fn Draft.finish(self, team_keys: Set<Text>) -> Sketch {
@@ -195,6 +216,7 @@ pub fn Draft.finish(self, team_keys: Set<Text>) -> Sketch {
     placements.push(placed)
   }
 
+  warnings += @split_warnings(groups)
   if placements.is_empty() {
     warnings.push(Remark {
       at: Point { row: @frame.top, column: @frame.left },

@@ -50,9 +50,16 @@ test "a marker may be on any side of its name" {
   expect ideas_in("  *     Sync\nSearch    o") == "Sync 1,10; Search 0,2"
 }
 
+// The warning for two names that have no gap of two spaces between them.
+fn apart(left: Str, right: Str) -> Text {
+  "; \"{left}\" and \"{right}\" are read apart: "
+    + "put them in brackets if they're one name, or else two spaces apart"
+}
+
 test "in a crowded row, the markers at the ends settle the rest" {
-  expect ideas_in("* API * Sync * Search") == "API 0,0; Sync 0,6; Search 0,13"
-  expect ideas_in("API * Sync * Search *") == "API 0,4; Sync 0,11; Search 0,20"
+  warnings = apart("API", "Sync") + apart("Sync", "Search")
+  expect ideas_in("* API * Sync * Search") == "API 0,0; Sync 0,6; Search 0,13" + warnings
+  expect ideas_in("API * Sync * Search *") == "API 0,4; Sync 0,11; Search 0,20" + warnings
 }
 
 test "a marker prefers the name that's close on its own row" {
@@ -102,7 +109,7 @@ test "leader lines may cross each other" {
     "API ---|--+---*",
     "       |  |",
     "   Search +-- Sync",
-  ]) == "API 1,14; Search 0,7; Sync 0,10"
+  ]) == "API 1,14; Search 0,7; Sync 0,10" + apart("Search", "Sync")
   expect ideas_on(["   *", "   |", "*------ API", "   |", "  Sync"]) == "API 2,0; Sync 0,3"
 }
 
@@ -124,9 +131,10 @@ test "a name outside the chart may point into it" {
 
 test "several ideas may share a spot" {
   expect ideas_on(["*", "+-- API", "+-- Sync"]) == "API 0,0; Sync 0,0"
-  expect ideas_in("API --*-- Sync") == "API 0,6; Sync 0,6"
+  expect ideas_in("API --*-- Sync") == "API 0,6; Sync 0,6" + apart("API", "Sync")
   expect ideas_in("API --* Sync")
     == "API 0,6; Sync 0,6; \"Sync\" is taken to share this marker with another idea"
+      + apart("API", "Sync")
 }
 
 test "a line with no marker points to its end, with a warning" {
