@@ -1,9 +1,6 @@
 # Notes
 
 ## Open questions about the spec
-- **Should an axis word inside the chart get a warning?** Beside an axis or a divider, "Benefits", or
-  the "cost" of a wrapped name that no teammate has, is silently a label. Further in, it's an idea, so
-  rule 1 doesn't cover it. A warning would also go to every cross that has its labels inside.
 - **Where does an axis end?** At the last stroke in its row or column, even after a gap, so that a
   sparse axis is read. So a table or a `+` bullet in the vertical axis's column, a second chart with no
   heading, or a leader line on the horizontal axis's row makes the chart larger, and the text that's
@@ -65,7 +62,7 @@
 - Text above, below or behind the axes is left out with a warning, unless its marker is inside. A
   name may run past the open end of the horizontal axis.
 - A quadrant's title, such as "Quick wins", and an axis word beside an axis are labels and not ideas,
-  unless they have a marker. There's a warning only if a teammate has that name as an idea.
+  unless they have a marker. A label that's typed over a line of an L or a box is inside it.
 - A name "follows its marker" if that's up to three spaces to its left, or at the end of a straight
   leader line there. A marker that comes right after other text or a line doesn't count, so
   `API* Sync* Tags*` is three ideas.

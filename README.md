@@ -93,6 +93,10 @@ option or a file that can't be read, and 3 if the output was lost.
   one over either top corner of a box, within four columns, is the vertical axis's, and one right beside
   a crossing is the horizontal one's. But if it has a key that fits the numbers of only one axis, it's
   for that one. Each of these guesses gets a warning.
+- **An axis word inside the chart,** such as `Benefits`, is a label if it's beside an axis or a divider
+  and has no marker. Inside an L or a box it gets a warning, unless it's on an arrowhead's row and at
+  most one space from it, as in `^ high value`. There, in a cross or a T, and for a quadrant's title,
+  there's a warning only if a teammate has it as an idea.
 - **Numbers** along an axis say which way it grows. Words overrule them, and they overrule an
   arrowhead.
   - A comma between a digit and exactly three more digits is part of the number, as in `2,000`.

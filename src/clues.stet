@@ -166,7 +166,7 @@ pub fn clue(grid: Grid, frame: Frame, phrase: Phrase) -> Clue? {
 }
 
 // Whether the axis runs through the chart, so that its labels have to be inside.
-fn is_divider(frame: Frame, axis: Axis) -> Bool {
+pub fn is_divider(frame: Frame, axis: Axis) -> Bool {
   match axis {
     :horizontal => not frame.rows.has(frame.top) and not frame.rows.has(frame.bottom)
     :vertical => not frame.columns.has(frame.left) and not frame.columns.has(frame.right)

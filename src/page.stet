@@ -15,6 +15,7 @@ pub type Page {
   pub readonly frame: Frame,
   pub readonly phrases: List<Phrase>,
   pub readonly roles: List<Role>,
+  pub readonly arrowheads: Set<Point>,  // including those of the axes
   covered: Map<Point, Size>,
 }
 
@@ -50,6 +51,7 @@ fn roles_of(grid: Grid, frame: Frame, phrases: [Phrase]) -> List<Role> {
 // `first_row` is where the lines start in their file. Fails with a Remark if they aren't a chart.
 pub fn Page.new(lines: [Text], first_row: Int) -> Page {
   var grid = Grid(lines, first_row)
+  arrowheads = Set.of(grid.points_where(mark => mark is :arrowhead(_)))
   frame = frames.find(edit grid) else fail Remark {
     at: Point { row: first_row, column: 0 },
     message: "there's no chart here: draw an axis of | and an axis of - that meet",
@@ -63,7 +65,7 @@ pub fn Page.new(lines: [Text], first_row: Int) -> Page {
   }
 
   roles = roles_of(grid, frame, phrases)
-  Page { grid, frame, phrases, roles, covered }
+  Page { grid, frame, phrases, roles, arrowheads, covered }
 }
 
 // The phrase that covers a cell, which may be a space between its words.

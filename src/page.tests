@@ -49,7 +49,27 @@ test "inside an L or a box, an axis word is an idea or I'm told where it is" (
     return
   }
 
-  warning = "Ann:{row + 1}:{column + 1}: \"{word}\" {as_label}"
-  is_warned = layout.shape is not :cross and not found.ideas.has(word)
+  // A word that touches the joint at the start of a divider takes it in, as "+Cost" does.
+  has_joint = row == 7 and column == left + 1 and canvas.rows[row][left] == '+'
+  (phrase, start) = if has_joint { ("+{word}", left) } else { (Text(word), column) }
+  warning = "Ann:{row + 1}:{start + 1}: \"{phrase}\" {as_label}"
+  is_warned = layout.shape is not :cross and not found.ideas.has(phrase)
   expect found.warnings.count(other => other == warning) == Int(is_warned)
+}
+
+// An L with this on its top row, and this on the row over its horizontal axis.
+fn l_with(first: Str, last: Str) -> Text {
+  "# Ann\n{first}\n|\n|        * API\n|\n|{last}\n+{"-".repeat(30)}> hard\n"
+}
+
+test "a label that's right beside an arrowhead gets no warning, and nor does a quadrant's title" {
+  last = each("", "   Quick wins", "                 --> hard")
+  expect reading(l_with(each("^ high value", "^high value"), last)) == "Ann: API 1/1"
+  expect reading(l_with("^  high value", "")) == "Ann: API 1/1\nteam:2:4: \"high value\" {as_label}"
+}
+
+test "a label gets one warning, whoever has it as an idea" {
+  bob = l_with("^ better", "   * Benefits").replace("Ann", "Bob")
+  found = reading(l_with("^ better", " Benefits").replace("|\n| Benefits", "| Benefits\n|") + bob)
+  expect found.lines()[2..] == ["team:5:3: \"Benefits\" {as_label}"]
 }

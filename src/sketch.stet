@@ -1,5 +1,5 @@
 // Reads one person's chart: its axes, and then the name and the spot of each idea.
-import ./clues { Clue }
+import ./clues { Axis, Clue }
 import ./frames { Frame }
 import ./grid { Phrase, tab_width }
 import ./leaders
@@ -16,7 +16,7 @@ import ./wrapping { Group, Vocabulary }
 // `written_at` is where the name starts.
 pub data Placement { name: Text, written_at: Point, is_wrapped: Bool, spot: Spot }
 
-// `inner_labels` are the phrases on the chart that were taken as labels, and not as ideas.
+// `inner_labels` are the phrases on the chart that were taken as labels with no warning.
 pub data Sketch {
   growth: Orientation,
   placements: List<Placement>,
@@ -24,15 +24,21 @@ pub data Sketch {
   warnings: List<Remark>,
 }
 
+fn label_warning(label: Phrase) -> Remark {
+  Remark {
+    at: label.start(),
+    message: "\"{label.text}\" is taken as a label: give it a marker if it's an idea",
+  }
+}
+
 // A warning for each of the team's ideas that this chart only has as a label.
 pub fn Sketch.lost_ideas(self, team_keys: Set<Text>) -> List<Remark> {
   suspects = @inner_labels.filter(label => team_keys.has(names.key(label.text)))
   if suspects.is_empty() { return [] }
   own_keys = Set.of(@placements.map(placed => names.key(placed.name)))
-  suspects.filter(label => not own_keys.has(names.key(label.text))).map(label => Remark {
-    at: label.start(),
-    message: "\"{label.text}\" is taken as a label: give it a marker if it's an idea",
-  })
+  suspects
+    .filter(label => not own_keys.has(names.key(label.text)))
+    .map(label => label_warning(label))
 }
 
 // A rating for each of the placements.
@@ -57,6 +63,7 @@ pub type Draft {
   frame: Frame,
   neighbors: Neighbors,
   splits: List<(Phrase, Phrase)>,
+  arrowheads: Set<Point>,
   warnings: List<Remark>,
 }
 
@@ -73,13 +80,27 @@ pub fn Draft.new(lines: [Text], first_row: Int) -> Draft {
 
   var spots = leaders.follow(page, edit warnings)
   markers.pair(page, edit spots, edit warnings)
-  Draft { frame: page.frame, neighbors: Neighbors(page, spots), splits: page.splits(), warnings }
+  Draft {
+    frame: page.frame,
+    neighbors: Neighbors(page, spots),
+    splits: page.splits(),
+    arrowheads: page.arrowheads,
+    warnings,
+  }
 }
 
 fn marked_spot(pieces: [Piece]) -> Point? { pieces.filter_map(piece => piece.spot).first() }
 
 fn Draft.is_on_chart(self, pieces: [Piece]) -> Bool {
   @frame.contains(marked_spot(pieces) else pieces[0].phrase.start())
+}
+
+// Whether an axis label that's on the chart has a reason to be there. An L or a box has room for
+// its labels outside it.
+fn Draft.belongs_inside(self, label: Phrase) -> Bool {
+  beside = [label.first - 2, label.first - 1, label.last + 1, label.last + 2]
+  Axis.all.any(axis => clues.is_divider(@frame, axis))
+    or beside.any(column => @arrowheads.has(Point { row: label.row, column }))
 }
 
 // The keys of the names that can only be read one way.
@@ -199,7 +220,13 @@ pub fn Draft.finish(self, team_keys: Set<Text>) -> Sketch {
 
     if group.pieces is [piece] and piece.role is not :name {
       if piece.role is :axis_label(label) { labels.push(label) }
-      if @is_on_chart([piece]) { inner_labels.push(piece.phrase) }
+      if not @is_on_chart([piece]) { continue }
+      if piece.role is :axis_label(_) and not @belongs_inside(piece.phrase) {
+        warnings.push(label_warning(piece.phrase))
+      } else {
+        inner_labels.push(piece.phrase)
+      }
+
       continue
     }
 
