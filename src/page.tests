@@ -1,4 +1,4 @@
-// Reads whole charts on which a label might be an idea.
+// Reads whole charts on which a label might be an idea, or other text part of the chart.
 import ./board
 import ./readings { reading }
 import ./sections
@@ -72,4 +72,22 @@ test "a label gets one warning, whoever has it as an idea" {
   bob = l_with("^ better", "   * Benefits").replace("Ann", "Bob")
   found = reading(l_with("^ better", " Benefits").replace("|\n| Benefits", "| Benefits\n|") + bob)
   expect found.lines()[2..] == ["team:5:3: \"Benefits\" {as_label}"]
+}
+
+const after_gap =
+  "the vertical axis goes on here after a gap, so this is taken as part of the chart"
+
+test "a bullet under the chart gets a warning" {
+  expect reading("""
+    # Ann
+    high value
+    |  * Search
+    |
+    |                          * Plugins
+    +-------------------------------------
+     easy                           hard
+
+    + Ask legal
+    """)
+    == "Ann: Ask legal 2/3; Plugins 3/2; Search 1/1\nteam:9:1: {after_gap}"
 }
