@@ -91,3 +91,41 @@ test "a bullet under the chart gets a warning" {
     """)
     == "Ann: Ask legal 2/3; Plugins 3/2; Search 1/1\nteam:9:1: {after_gap}"
 }
+
+// What may be on a line where the vertical axis has no stroke.
+table Between | typed: Str                        | is_gap: Bool {
+  blank       | ""                                | true
+  ends        | "    easy                   hard" | true
+  with_middle | "    easy      medium       hard" | true
+  arrow       | "    easy <---> hard"             | true
+  title       | "              Effort"            | true
+  margin      | "3"                               | true
+  name        | "         Billing"                | false
+  marked      | "         * Cost"                 | false
+  both        | "    easy        Tags"            | false
+}
+
+// What then goes on in its column, and how many of its lines come before that.
+table Sequel | typed: Str                           | skipped: Int {
+  bullets    | "  + Ask legal\n\n  + Ask sales"     | 0
+  grid       | "  | Who | When |\n  | Cy  | May  |" | 0
+  chart      | "     Notes\n  ^\n  |   * Sync\n  |\n  +----------------" | 1
+  more_axis  | "  |\n\n  |"                         | 0
+}
+
+test "I'm told once where the vertical axis first goes on after a gap" {
+  (first, second, sequel) = (each(Between.all), each(Between.all), each(Sequel.all))
+  if first == second and not first.is_gap { return }  // An idea can't be on a chart twice.
+  chart = "# Ann\nbetter\n  |\n  |  * API\n  |\n  +{"-".repeat(30)}\n"
+  told = reading("{chart}{first.typed}\n{second.typed}\n{sequel.typed}").lines()
+  row: Int? = if first.is_gap or second.is_gap {
+    9 + sequel.skipped
+  } else if sequel is :bullets | :more_axis {
+    11
+  } else {
+    none
+  }
+
+  expect told.filter(line => line.contains("gap")).join("\n")
+    == if row is some(at) { "team:{at}:3: {after_gap}" } else { "" }
+}
