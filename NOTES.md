@@ -1,10 +1,7 @@
 # Notes
 
 ## Open questions about the spec
-- **Where does an axis end?** At the last stroke in its row or column, even after a gap, so that a
-  sparse axis is read. So a table or a `+` bullet in the vertical axis's column, a second chart with no
-  heading, or a leader line on the horizontal axis's row makes the chart larger, and the text that's
-  then inside becomes ideas. An axis could end at a gap, but then stretching could cut it.
+None.
 
 ## Rules that must always hold
 1. Stretching my chart never changes my rankings.
@@ -74,7 +71,7 @@
 - Two lines that might be one name, but are taken as two ideas, get a warning unless teammates have
   both, or one has the first and the chart has other ideas with no marker.
 - A chart only "has markers for its other ideas" if the lines in doubt have one between them too.
-- Dashes on an axis's own row are more of the axis, even after a gap, and never a leader line.
+- Dashes on an axis's own row are never a leader line.
 - A stroke of one cell that sticks out of an axis, in line with one of its labels, is a tick and no
   leader line.
 - A leader line with no marker or arrowhead points to its loose end, with a warning.

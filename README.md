@@ -85,6 +85,10 @@ option or a file that can't be read, and 3 if the output was lost.
 ## Typing a chart
 - **Axes** are an L, a cross or a box, made of `|`, `-` and `+` or of box-drawing characters. Either
   one may be effort, and either may run backward.
+  - The vertical axis runs to the last stroke in its column, so a table, a `+` bullet or a second chart
+    there becomes part of the chart. If it goes on after a line that's blank or has only axis labels,
+    there's one warning, where it first does. After only other lines, there's none.
+  - Dashes on the horizontal axis's row are more of that axis, even after a gap, with no warning.
 - **Axis labels** go beside an axis or at its ends: `easy`, `hard`, `better`, `high impact`, a title
   such as `Cost` with `low` and `high` or with numbers, `<-- Effort`, `Effort --> high`, or
   `Effort (high on the left)`. src/captions.stet has all the words. With none of these, an axis grows

@@ -9,9 +9,10 @@ pub data Frame {
   bottom: Int,
   left: Int,
   right: Int,
-  rows: List<Int>,     // the rows that have a horizontal line
-  columns: List<Int>,  // the columns that have a vertical one
-  arrows: List<Step>,  // the ways that their arrowheads point
+  rows: List<Int>,       // the rows that have a horizontal line
+  columns: List<Int>,    // the columns that have a vertical one
+  arrows: List<Step>,    // the ways that their arrowheads point
+  upright: List<Point>,  // the cells of the vertical axis, from the top
 }
 
 // Names often run past the end of an axis, so the left and right are open unless a line closes
@@ -31,6 +32,12 @@ data Line { way: Step, first: Point, last: Point, strokes: Int }
 
 fn Line.length(self) -> Int {
   (@last.row - @first.row) + (@last.column - @first.column) + 1
+}
+
+fn Line.cells(self, grid: Grid) -> List<Point> {
+  List
+    .filled_by(@length(), distance => moved(@first, @way, distance))
+    .filter(at => grid.mark(at).runs(@way) or grid.mark(at) is :joint)
 }
 
 // Keyed by row if `way` is east, and otherwise by column.
@@ -179,6 +186,7 @@ pub fn find(edit grid: Grid) -> Frame? {
     rows: [],
     columns: [],
     arrows: [],
+    upright: upright.cells(grid),
   }
 
   lines = (rows.values() + columns.values()).filter(line => {

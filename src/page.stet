@@ -98,4 +98,35 @@ pub fn Page.splits(self) -> List<(Phrase, Phrase)> {
   pairs
 }
 
+// The rows that have more on them than axis labels and their arrows.
+fn Page.used_rows(self) -> Set<Int> {
+  var labeled = Set<Int>(), used = Set.of(@frame.rows)
+  for index, phrase in @phrases {
+    // Under the horizontal axis, a label such as "medium" is an idea once the chart has grown.
+    is_label = @roles[index] is :axis_label(_)
+      or (@frame.rows.any(row => row < phrase.row) and captions.parse(phrase.text) is not none)
+    _ = if is_label { labeled.add(phrase.row) } else { used.add(phrase.row) }
+  }
+
+  for at in @grid.points_where(mark => mark is not :blank | :text) {
+    if @grid.mark(at) is :marker or not labeled.has(at.row) { used.add(at.row) }
+  }
+
+  used
+}
+
+// Where the vertical axis first goes on after a line that's blank or has only axis labels.
+pub fn Page.first_gap_end(self) -> Point? {
+  cells = @frame.upright
+  if cells.size == cells[cells.size - 1].row - cells[0].row + 1 { return none }
+  used = @used_rows()
+  for index in 1..cells.size {
+    for row in cells[index - 1].row + 1..cells[index].row {
+      if not used.has(row) { return cells[index] }
+    }
+  }
+
+  none
+}
+
 pub fn Page.is_inside(self, phrase: Size) -> Bool { @frame.contains(@phrases[phrase].start()) }

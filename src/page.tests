@@ -106,26 +106,44 @@ table Between | typed: Str                        | is_gap: Bool {
 }
 
 // What then goes on in its column, and how many of its lines come before that.
-table Sequel | typed: Str                           | skipped: Int {
-  bullets    | "  + Ask legal\n\n  + Ask sales"     | 0
-  grid       | "  | Who | When |\n  | Cy  | May  |" | 0
+table Sequel | typed: Str                       | skipped: Int {
+  bullets    | "  + Ask legal\n\n  + Ask sales" | 0
+  grid       | "  | Who\n  | Cy and Di"         | 0
   chart      | "     Notes\n  ^\n  |   * Sync\n  |\n  +----------------" | 1
-  more_axis  | "  |\n\n  |"                         | 0
+  more_axis  | "  |\n\n  |"                     | 0
 }
 
 test "I'm told once where the vertical axis first goes on after a gap" {
-  (first, second, sequel) = (each(Between.all), each(Between.all), each(Sequel.all))
-  if first == second and not first.is_gap { return }  // An idea can't be on a chart twice.
+  (between, sequel) = (each(Between.all), each(Sequel.all))
+  more = each("", "\n", "                Themes\n")
   chart = "# Ann\nbetter\n  |\n  |  * API\n  |\n  +{"-".repeat(30)}\n"
-  told = reading("{chart}{first.typed}\n{second.typed}\n{sequel.typed}").lines()
-  row: Int? = if first.is_gap or second.is_gap {
-    9 + sequel.skipped
+  told = reading("{chart}{between.typed}\n{more}{sequel.typed}").lines()
+  start = 8 + more.count("\n")
+  row: Int? = if between.is_gap or more == "\n" {
+    start + sequel.skipped
   } else if sequel is :bullets | :more_axis {
-    11
+    start + 2
   } else {
     none
   }
 
   expect told.filter(line => line.contains("gap")).join("\n")
     == if row is some(at) { "team:{at}:3: {after_gap}" } else { "" }
+}
+
+test "a sparse axis gets the warning too, but not one that names are typed over" {
+  cross = """
+    # Ann
+             better
+               |
+       * API   |
+    ROW
+               |
+    -----------+----------- hard
+               |
+               |
+    """
+  expect reading(cross.replace("ROW", each("", "           5")))
+    == "Ann: API 1/1\nteam:6:12: {after_gap}"
+  expect not reading(cross.replace("ROW", each("        Dark mode", "  Points"))).contains("gap")
 }

@@ -3,7 +3,8 @@ import ./board
 import ./ruler { Drawing, Marking }
 import ./sections
 
-// Each idea's ranks for effort and benefit, and then each warning.
+// Each idea's ranks for effort and benefit, and then each warning. A number that's typed over a
+// cross's vertical axis makes a gap in it, and that warning is left to page.tests.
 pub fn ranks(chart: Str) -> Text {
   found = board.line_up(sections.split("Ann", chart))
   rated = List.filled_by(found.ideas.size, idea => {
@@ -11,7 +12,8 @@ pub fn ranks(chart: Str) -> Text {
     "{found.ideas[idea]} {rating.effort}/{rating.benefit}"
   })
 
-  (rated + found.warnings.map(warning => Text(warning.cut(' ').1 else ""))).join("; ")
+  warnings = found.warnings.filter(warning => not warning.contains("after a gap"))
+  (rated + warnings.map(warning => Text(warning.cut(' ').1 else ""))).join("; ")
 }
 
 // Search is left of Rewrite, and above it. `tip` ends the horizontal axis.

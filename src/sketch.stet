@@ -78,6 +78,13 @@ pub fn Draft.new(lines: [Text], first_row: Int) -> Draft {
     })
   }
 
+  if page.first_gap_end() is some(at) {
+    warnings.push(Remark {
+      at,
+      message: "the vertical axis goes on here after a gap, so this is taken as part of the chart",
+    })
+  }
+
   var spots = leaders.follow(page, edit warnings)
   markers.pair(page, edit spots, edit warnings)
   Draft {
