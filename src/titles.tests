@@ -179,3 +179,25 @@ test "I'm warned if a key where the axes meet could explain the numbers of eithe
     == plan.plainly_titled(numbers, numbers, "{plan.scale.name} {key}")
       + guess(key, plan.is_upright, "key")
 }
+
+test "labels over a box's corner and under it may be for the vertical axis's ends" {
+  (top, bottom) = each(("1 = easy", "5 = hard"), ("9 = low", ""))
+  (across, warning) = each(
+    ("        1                   5", ""),
+    ("", "; the horizontal axis has no direction, so it's taken to grow to the right"),
+  )
+
+  expect ranks("""
+    Effort
+    {top}
+    +----------------------------------------+
+    |  * Search                              |
+    |                                        |
+    |                  * Rewrite             |
+    +----------------------------------------+
+              {across}
+    {bottom}
+    Value
+    """)
+    == "Rewrite 2/1; Search 1/2{warning}"
+}
