@@ -29,8 +29,10 @@ fn axes_for_key(frame: Frame, labels: [Clue], key: [KeyEntry], usual: Axis) -> L
   })
 }
 
-fn is_title(clue: Clue) -> Bool {
-  not clue.caption.scales.is_empty() and without_keyed_degree(clue).degree is none
+fn is_title(clue: Clue) -> Bool { not clue.caption.scales.is_empty() and clue.degree is none }
+
+fn has_numbers(key: Clue, frame: Frame, labels: [Clue]) -> Bool {
+  not axes_for_key(frame, labels, key.caption.key, :horizontal).is_empty()
 }
 
 // The title that a key is right under or right after, if the key has numbers to explain. Two keys
@@ -55,14 +57,20 @@ fn title_of(key: Clue, frame: Frame, labels: [Clue]) -> Clue? {
       and key.caption.scales.all(scale => other.caption.scales.has(scale))
   })
 
-  if axes_for_key(frame, labels, key.caption.key, :horizontal).is_empty() { none } else { title }
+  if has_numbers(key, frame, labels) { title } else { none }
 }
 
-// The labels that say which axis is which. A key that has a title leaves that to the title.
+// The labels that say which axis is which. A key that has a title leaves that to the title, and any
+// other lone key comes last. With no numbers, "5 = hard" stays a label for an end.
 fn naming_words(frame: Frame, labels: [Clue], counts_ease: Bool) -> List<Clue> {
   with_pairs_resolved(frame, without_arrows_of_units(labels), counts_ease)
     .filter(clue => title_of(clue, frame, labels) is none)
-    .map(clue => without_keyed_degree(clue))
+    .sorted_by(clue => clue.caption.is_lone_key)
+    .map(clue => if clue.caption.is_lone_key and not has_numbers(clue, frame, labels) {
+      clue
+    } else {
+      without_keyed_degree(clue)
+    })
 }
 
 fn guess_warning(clue: Clue, axis: Axis) -> Remark {
@@ -94,9 +102,7 @@ fn place_title(
       .flat_map(clue => clue.caption.key)
 
     // A key stays with the numbers that it explains, so that moving it along them changes nothing.
-    // With none, "5 = hard" is no title.
     numbered = axes_for_key(frame, labels, key, usual).first()
-    if title.caption.is_lone_key and numbered is none { continue }
     others = follow_words(words.filter(clue => not is_between_axes(frame, clue)), counts_ease)
     axis = if others.is_unnamed() {
       numbered else usual
@@ -130,7 +136,7 @@ fn place_keys(
     clue = labels[index]
     if title_of(clue, frame, labels) is some(title) {
       axis = axis_of_key(title, growth)
-      if axes_for_key(frame, labels, clue.caption.key, axis).has(axis) {
+      if clue.may_be_for(axis) or axes_for_key(frame, labels, clue.caption.key, axis).has(axis) {
         labels[index].give_to(axis)
       }
     } else if clue.caption.scales.is_empty()
