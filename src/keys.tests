@@ -73,6 +73,17 @@ test "a label at each end of a box's edge is for that edge, though the other axi
     == leftward
 }
 
+test "so is a plain degree at each end of an axis" {
+  expect ranks("""
+             value
+           5 |  * Search
+             |
+           1 |                  * Rewrite
+    1 = high +------------------------------ 5 = low
+    """)
+    == leftward
+}
+
 // What's typed before the key's first half, between the halves, and after the second.
 table Wording | before: Str | joint: Str | after: Str | is_number_first: Bool {
   plain       | ""          | " = "      | ""         | true
