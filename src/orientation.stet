@@ -70,10 +70,16 @@ fn are_opposites(a: Caption, b: Caption, counts_ease: Bool) -> Bool {
 }
 
 // A label that's behind the vertical axis may be that axis's, and then it's no partner for one
-// that's along the horizontal axis.
+// that's along the horizontal axis. Two lone keys that the axis runs between are partners.
 fn share_an_axis(frame: Frame, a: Clue, b: Clue) -> Bool {
   if not a.caption.scales.is_empty() and not b.caption.scales.is_empty() {
     return a.caption.scales == b.caption.scales
+  }
+
+  if a.caption.is_lone_key
+      and b.caption.is_lone_key
+      and max(a.phrase.first, b.phrase.first) > frame.right {
+    return true
   }
 
   not clues.is_in_side_margin(frame, a.phrase) and not clues.is_in_side_margin(frame, b.phrase)
