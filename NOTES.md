@@ -1,7 +1,15 @@
 # Notes
 
 ## Open questions about the spec
-None.
+- **May a key overrule the guess about a title?** A title over a box's corner is the vertical axis's,
+  and one beside a crossing the horizontal one's. But then moving `Effort (5 = hard)` there along its
+  numbers could break rule 8. So if its key fits the numbers of only one axis, it's for that one, with
+  the same warning. If both have such numbers, the guess stands, and rule 8 doesn't cover that move.
+- **Should other labels over a box get the title's rule?** `high value` over a corner, and a title over
+  a divider or more than four columns from a corner, are the horizontal axis's unless the other labels
+  decide, with no warning.
+- **Is a number that's typed over a cross's vertical axis a gap?** Its line has only axis labels, so
+  it gets the warning, though nothing is misread.
 
 ## Rules that must always hold
 1. Stretching my chart never changes my rankings.
@@ -53,6 +61,7 @@ None.
 - A title under a box's corner or in its side margin counts among the labels that decide which axis
   a title over a corner is for. One that ends an edge, as in `+-----+ Effort`, doesn't.
 - The inside corner of an L or a box counts as a crossing.
+- Two labels such as `1 = high` and `5 = low`, at the two ends of one row, are the horizontal axis's.
 - A key that gives both ends goes by its own order: `(1 = easy, 5 = hard)` also fits an axis of 1 to
   10. A key's number may have a unit. If it can't be compared with the axis's numbers, the title only
   names the axis.

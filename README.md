@@ -121,12 +121,13 @@ option or a file that can't be read, and 3 if the output was lost.
 - **A key needs no title.** `(1 = low)` or `5 = hard` is a key whenever the axis's other numbers give
   a direction and can be compared with its number. Otherwise it labels the end where it stands. A key
   that gives both ends may also be typed as `1 (easy) to 5 (hard)`. A key that's right under or after
-  a title is for that title's axis. Any other has to be beside its axis. Where the axes meet, it goes
-  with the numbers that it fits, with a warning if that's in doubt.
+  a title is for that title's axis. Any other that's where the axes meet goes with the numbers that it
+  fits, with a warning if that's in doubt. Inside the chart, a key that isn't beside an axis is an idea.
 - **Names** are parted by two spaces or more. Case, spaces and hyphens don't matter when charts are
   lined up. Symbols in `[brackets]` on one line are part of the name, and never a line or a marker.
-  - In a name that follows its marker, so is a `*` or `+` on the end of a word, if more text follows
-    with no gap of two spaces: `* 5* reviews`, `* C++.NET`. A name that ends in `*` needs brackets.
+  - In a name that follows its marker, a `*` or `+` on the end of a word is part of the name, if more
+    text follows with no gap of two spaces: `* 5* reviews`, `* C++.NET`. So `* API* Sync` is one idea,
+    and a name that ends in `*` needs brackets.
   - Wherever else a name is parted from other text with no such gap and no axis between, as in
     `* SELECT * support`, there's a warning, which suggests brackets.
 - **A name's spot** is the `*`, `o`, `x` or `•` next to it, or the marker or arrowhead at the end of
@@ -138,14 +139,16 @@ option or a file that can't be read, and 3 if the output was lost.
   - as a guess, with a warning: the chart has markers for its other ideas and no teammate has the
     first line, or the second starts in lower case under a capital and isn't a teammate's idea.
 
+  If they stay two ideas, a teammate's having the second only spares a warning if one has the first too.
   Brackets settle any doubt: one pair around a wrapped name, or a pair around each of two names.
 
 ## What's proved and what's tested
 Each proof covers one stage, and starts from what the stage before has read. They're about runs that
 finish, and none says that the program can't panic, or that a good chart isn't refused as it's read.
 
-**An axis's direction,** once its labels, numbers and arrowheads have been found, and keys, units with
-arrows and pairs of opposites on a row have been turned into plain labels:
+**An axis's direction,** once its labels, numbers and arrowheads have been found, a title or a key
+where the axes meet has been given to one, and keys, units with arrows and pairs of opposites on a row
+have been turned into plain labels:
 - One axis is effort and the other benefit, and every label is true of the result. A label in a
   corner is true for at least one of its two axes. The labels are refused only if no result would do.
 - Unless a word at one of its ends gives its direction, an axis grows toward its larger number, or
@@ -155,15 +158,17 @@ arrows and pairs of opposites on a row have been turned into plain labels:
 - Numbers give a direction exactly when they can be compared and only rise or only fall along the
   axis. In the opposite order they give the opposite direction.
 
-Only tested: what a label's words mean, which axis and end a label is for, keys, gathering each axis's
-numbers, how two amounts compare, and that effort runs across if nothing names the axes.
+Only tested: what a label's words mean, which axis and end a label is for and the warning if that's a
+guess, keys, gathering each axis's numbers, how two amounts compare, and that effort runs across if
+nothing names the axes.
 
 **A chart's names,** once its phrases have been found and told from its labels:
 - No phrase is lost as wrapped lines are joined. Each name is either placed, or has a warning at its
   start that it's left out, and that warning is among those that are handed over to be printed.
 
 Only tested: finding the axes, phrases, markers and leader lines, which lines are one name, what counts
-as outside the chart, the warning for an idea that's taken as a label, and where a refusal points.
+as outside the chart, where a refusal points, and the warnings for an idea that's taken as a label, a
+name that's split and a gap in the axis.
 
 **One chart's rankings,** once the spots and the directions have been read:
 - Less effort and more benefit rank first, and spots that are level on an axis are tied on it, in
@@ -195,7 +200,10 @@ Only tested: counting the clashes, listing each once with the sharpest first, an
   rankings with a plain model's, when a teammate has the names.
 - wrap names that no teammate has. With brackets they have to be read whole, and with a marker they
   have to be read whole or get a warning. Names with neither have only single examples.
-- compare numbers, units, keys and many wordings with the same axis labeled "low" and "high".
+- compare numbers, units, keys and many wordings with the same axis labeled "low" and "high". They
+  move each key along its axis, and titles and keys to where the axes meet.
+- type symbols between a name's words, and axis words all over an L or a box. Each has to be read as
+  one idea, or get a warning or a refusal.
 - type names and slips in and around a chart, and check the line and column of each warning or refusal.
 - compare the team's ranks and the list of clashes with plain models.
 - read the report back. Its two lists of wins have to be exactly the pairs that pass the test for

@@ -187,7 +187,7 @@ test "labels over a box's corner and under it may be for the vertical axis's end
     ("", "; the horizontal axis has no direction, so it's taken to grow to the right"),
   )
 
-  // With no numbers at all, a plain degree over a corner is for the left end, as it always was.
+  // With no numbers at all, a plain degree over a corner is for the left end.
   if bottom.is_empty() and across.is_empty() { return }
   expect ranks("""
     Effort
