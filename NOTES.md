@@ -1,15 +1,9 @@
 # Notes
 
 ## Open questions about the spec
-- **May a key overrule the guess about a title?** A title over a box's corner is the vertical axis's,
-  and one beside a crossing the horizontal one's. But then moving `Effort (5 = hard)` there along its
-  numbers could break rule 8. So if its key fits the numbers of only one axis, it's for that one, with
-  the same warning. If both have such numbers, the guess stands, and rule 8 doesn't cover that move.
-- **Should other labels over a box get the title's rule?** `high value` over a corner, and a title over
-  a divider or more than four columns from a corner, are the horizontal axis's unless the other labels
-  decide, with no warning.
-- **Is a number that's typed over a cross's vertical axis a gap?** Its line has only axis labels, so
-  it gets the warning, though nothing is misread.
+- **Should a legend's `V` overrule an arrowhead?** A `v` or `V` right under a line stays an arrowhead,
+  as `o` and `x` stay markers, so rule 11 doesn't cover it. Its entry is then "unused", or the chart is
+  refused. `[V]` is always a name.
 
 ## Rules that must always hold
 1. Stretching my chart never changes my rankings.
@@ -22,9 +16,15 @@
 6. If my chart can't be read, or a name on it is left out, I'm told where.
 7. Numbering my axis in any of the ways in README.md gives the same rankings as labeling its ends in
    words, whether it runs forward or backward, across or upright.
-8. Moving a key along its numbered axis, with or without its title, never changes my rankings.
+8. Moving a key along its numbered axis, with or without its title, never changes my rankings. The
+   one exception is among README.md's limits.
 9. If my axis's numbers can't be put in order, and no words give its direction, I'm told.
 10. A name that I type on one line, clear of the axes, is never split in two without my being told.
+11. Typing a name that stands for an idea, in place of the idea's own name at the same spot, never
+    changes a ranking, a disagreement or who beats whom. A marker isn't such a name, and nor is a label
+    that's outside the chart or typed over an axis.
+12. My legend applies only to my chart: my `A` and a teammate's may be different ideas.
+13. Being in a legend or the team's list never gets an idea a vote from someone who didn't place it.
 
 ## Other rules
 - Someone who left an idea out abstains, so a pair is judged by those who placed both ideas, even if
@@ -35,7 +35,7 @@
   wraps onto two lines stands between them.
 - If any chart can't be read, there's no report. That covers a chart with no axes, labels that
   contradict each other, a marker or a line that doesn't give one name one spot, an idea that's on a
-  chart twice, and a person with two charts.
+  chart twice under any of its names, and a person with two charts.
 - Where nothing says otherwise, effort grows to the right and benefit upward, with a warning. Words
   overrule numbers, and numbers overrule arrowheads. An axis of "ease" is effort counted backward.
 - "less" and "least" turn the next word around, as in `less easy`, but not across punctuation, as in
@@ -68,7 +68,8 @@
 - Text above, below or behind the axes is left out with a warning, unless its marker is inside. A
   name may run past the open end of the horizontal axis.
 - A quadrant's title, such as "Quick wins", and an axis word beside an axis are labels and not ideas,
-  unless they have a marker. A label that's typed over a line of an L or a box is inside it.
+  unless they have a marker or are in the chart's legend. A label that's typed over a line of an L or a
+  box is inside it.
 - A name "follows its marker" if that's up to three spaces to its left, or at the end of a straight
   leader line there. A marker that comes right after other text or a line doesn't count, so
   `API* Sync* Tags*` is three ideas.
@@ -84,10 +85,22 @@
 - A stroke of one cell that sticks out of an axis, in line with one of its labels, is a tick and no
   leader line.
 - A leader line with no marker or arrowhead points to its loose end, with a warning.
-- Names that differ by a typo stay two ideas, with a warning if nobody has both.
+- Names that differ by a typo stay two ideas, with a warning if nobody has both, unless both are listed.
 - Tied ideas share a rank and use up the next ones: 1, 2, 2, 4.
 - In the team's ranks a tie is half a win, and an idea that was never compared wins half. An idea can
   rank behind one that it beats, if others placed only one of the two.
 - The combined chart shows order and ties, and not distance.
 - Each clash is listed once, under the more disputed of its two ideas.
 - Columns are those of a terminal: a wide character takes two, and tabs stop every 8, with a warning.
+- A line with only `Legend:` ends the drawing. A name goes through its chart's legend once, and then
+  through the team's list. An entry whose left side isn't placed is "unused", even if its idea is placed
+  under another name.
+- A left side is an idea inside the chart, unless it's a label that's typed over an axis. A box's borders
+  count as axes, and the dividers of a box or an L don't. A legend's `A` is never the word "a" of a label.
+- An entry with no `=`, an empty name or wording, a left side that's in a legend twice, a wording that's
+  on two lines of the list and a list that isn't UTF-8 are refused. A name of only hyphens or brackets is
+  empty. A control character is refused as on a chart, and a tab is a space.
+- An idea that the list lacks is "unlisted" where it's placed, even if the list is empty. A listed name
+  is printed with any brackets that it has there, and a legend's is printed as a chart's would be.
+- For wrapping, a teammate's ideas include the list's wordings, what teammates placed through their
+  legends, and the left sides of my own legend.

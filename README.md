@@ -142,6 +142,14 @@ option or a file that can't be read, and 3 if the output was lost.
   If they stay two ideas, a teammate's having the second only spares a warning if one has the first too.
   Brackets settle any doubt: one pair around a wrapped name, or a pair around each of two names.
 
+## Limits
+- If both axes have numbers that fit a title's key, moving that title to where the axes meet may give it
+  to the other axis, and so change the rankings. There's a warning about the guess.
+- `high value` over a box's corner, and a title over a divider or more than four columns from a corner,
+  are the horizontal axis's unless the other labels decide, with no warning.
+- A number that's typed over a cross's vertical axis gets the warning about a gap if its line has only
+  axis labels, though nothing is misread.
+
 ## What's proved and what's tested
 Each proof covers one stage, and starts from what the stage before has read. They're about runs that
 finish, and none says that the program can't panic, or that a good chart isn't refused as it's read.
