@@ -40,7 +40,8 @@ fn read_together(charts: [Section]) -> List<Sketch> {
 
   var sketches = List<Sketch>()
   for index, draft in drafts {
-    sketches.push(draft.finish(team_keys) catch remark { fail refusal(charts[index], remark) })
+    typed = draft.finish(team_keys) catch remark { fail refusal(charts[index], remark) }
+    sketches.push(typed.resolved())
   }
 
   sketches

@@ -25,8 +25,8 @@ pub fn Grid.new(lines: [Text], first_row: Int) -> Grid {
   Grid { first_row, rows }
 }
 
-// Returns one glyph for each column of the screen.
-fn glyphs(line: Str, row: Int) -> List<Text> {
+// Returns one glyph for each column of the screen. Fails with a Remark at a control character.
+pub fn glyphs(line: Str, row: Int) -> List<Text> {
   var cells = List<Text>()
   for glyph in unicode.graphemes(line) {
     if glyph == "\t" {

@@ -119,3 +119,91 @@ test "a reader that goes away ends the tool with 141" with scenarios {
     expect process.wait_for_exit(1m) == 141
   })
 }
+
+test "an entry that isn't placed adds only a warning" with scenarios {
+  input = """
+    # Ann
+    high value
+    |   A
+    |            B
+    +-------------------------------------
+     easy                           hard
+    Legend:
+    A = B
+    B = Search
+    C = Plugins
+    D = Webhooks
+    # Bob
+    high value
+    |   * Search
+    |            * Plugins
+    |                        * A
+    +-------------------------------------
+     easy                           hard
+
+    """
+  stdout = """
+    Combined chart
+      high benefit
+      ^
+      |   * B
+      |
+      |               * Search
+      |
+      |                           * Plugins
+      |
+      |                                       * A
+      |
+      +------------------------------------------>
+      low effort                       high effort
+
+    Rankings (effort / benefit, where 1 is the easiest or the best)
+      Idea     Team   Ann    Bob
+      B        1 / 1  1 / 1  -
+      Search   2 / 2  2 / 2  1 / 1
+      Plugins  3 / 3  -      2 / 2
+      A        4 / 4  -      3 / 3
+
+    Sharpest disagreements
+      None.
+
+    Easier and better, say all
+      None.
+
+    Easier and better, say all who placed both
+      Search beats A and Plugins (only Bob voted)
+      B beats Search (only Ann voted)
+      Plugins beats A (only Bob voted)
+
+    """
+  stderr = """
+    quadrants: warning: stdin:10:1: the entry for "Plugins" is unused, since "C" isn't placed on the chart
+    quadrants: warning: stdin:11:1: the entry for "Webhooks" is unused, since "D" isn't placed on the chart
+
+    """
+  scenarios.run(main, autostart: false, () => {
+    expect run_command("", input: input) == CommandResult { stdout, stderr }
+  })
+}
+
+test "there's no report if a legend can't be read" with scenarios {
+  input = """
+    # Ann
+    high value
+    |   A
+    |                  B
+    +-------------------------------------
+     easy                           hard
+    Legend:
+    A = Search
+    B Plugins
+
+    """
+  stderr = """
+    quadrants: stdin:9:1: this entry has no "=": write it as in "A = Search"
+
+    """
+  scenarios.run(main, autostart: false, () => {
+    expect run_command("", input: input) == CommandResult { exit_code: 1, stderr }
+  })
+}

@@ -54,3 +54,8 @@ pub fn reading(charts: Str) -> Text {
 
   (people + found.warnings).join("\n")
 }
+
+// A chart with the usual axes, and a blank row after each of these.
+pub fn chart(voter: Str, rows: [Str]) -> Text {
+  "# {voter}\nbetter\n|\n{rows.map(row => "|  {row}\n|\n").join("")}+{"-".repeat(30)} hard\n"
+}

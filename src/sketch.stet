@@ -1,8 +1,10 @@
 // Reads one person's chart: its axes, and then the name and the spot of each idea.
 import ./clues { Axis, Clue }
 import ./frames { Frame }
+import ./glossary { Glossary }
 import ./grid { Phrase, tab_width }
 import ./leaders
+import ./legends
 import ./markers
 import ./names
 import ./orientation { Orientation }
@@ -19,6 +21,7 @@ pub data Placement { name: Text, written_at: Point, is_wrapped: Bool, spot: Spot
 // `inner_labels` are the phrases on the chart that were taken as labels with no warning.
 pub data Sketch {
   growth: Orientation,
+  glossary: Glossary,
   placements: List<Placement>,
   inner_labels: List<Phrase>,
   warnings: List<Remark>,
@@ -33,12 +36,27 @@ fn label_warning(label: Phrase) -> Remark {
 
 // A warning for each of the team's ideas that this chart only has as a label.
 pub fn Sketch.lost_ideas(self, team_keys: Set<Text>) -> List<Remark> {
-  suspects = @inner_labels.filter(label => team_keys.has(names.key(label.text)))
+  suspects = @inner_labels.filter(label => team_keys.has(@glossary.idea_key(names.key(label.text))))
   if suspects.is_empty() { return [] }
   own_keys = Set.of(@placements.map(placed => names.key(placed.name)))
   suspects
-    .filter(label => not own_keys.has(names.key(label.text)))
+    .filter(label => not own_keys.has(@glossary.idea_key(names.key(label.text))))
     .map(label => label_warning(label))
+}
+
+fn Placement.resolved(self, terms: Glossary) -> Placement {
+  idea = terms.meaning(names.key(@name)) else return self
+  Placement { ..self, name: idea.text, is_wrapped: false }
+}
+
+// The sketch with each name that was typed replaced by the idea that it stands for.
+pub fn Sketch.resolved(self) -> Sketch {
+  if @glossary.is_empty() { return self }
+  Sketch {
+    ..self,
+    placements: @placements.map(placed => placed.resolved(@glossary)),
+    warnings: @warnings + @glossary.unused(@placements.map(placed => placed.name)),
+  }
 }
 
 // A rating for each of the placements.
@@ -61,6 +79,7 @@ pub fn Sketch.ratings(self) -> List<Rating> {
 // A chart that's been read as far as it can be without the others: all but its wrapped names.
 pub type Draft {
   frame: Frame,
+  glossary: Glossary,
   neighbors: Neighbors,
   splits: List<(Phrase, Phrase)>,
   arrowheads: Set<Point>,
@@ -69,9 +88,11 @@ pub type Draft {
 
 // `first_row` is where the lines start in their file. Fails with a Remark if they can't be read.
 pub fn Draft.new(lines: [Text], first_row: Int) -> Draft {
-  page = Page(lines, first_row)
+  drawing = lines[..legends.drawing_size(lines)]
+  legend = legends.parse(lines, first_row)
+  page = Page(drawing, first_row)
   var warnings = List<Remark>()
-  if lines.find_where(line => line.has('\t')) is some(index) {
+  if drawing.find_where(line => line.has('\t')) is some(index) {
     warnings.push(Remark {
       at: Point { row: first_row + index, column: 0 },
       message: "tabs are taken to stop every {tab_width} columns",
@@ -89,6 +110,7 @@ pub fn Draft.new(lines: [Text], first_row: Int) -> Draft {
   markers.pair(page, edit spots, edit warnings)
   Draft {
     frame: page.frame,
+    glossary: Glossary { legend },
     neighbors: Neighbors(page, spots),
     splits: page.splits(),
     arrowheads: page.arrowheads,
@@ -262,5 +284,5 @@ pub fn Draft.finish(self, team_keys: Set<Text>) -> Sketch {
   placements.sort_by(placed => (placed.written_at.row, placed.written_at.column))
   orientation.place_titles_and_keys(@frame, edit labels, edit warnings)
   growth = orientation.decide(@frame, labels, edit warnings)
-  Sketch { growth, placements, inner_labels, warnings }
+  Sketch { growth, glossary: @glossary, placements, inner_labels, warnings }
 }

@@ -1,5 +1,5 @@
 // Reads whole charts on which a line of a name is a teammate's idea.
-import ./readings { reading }
+import ./readings { chart, reading }
 
 test "a name may wrap onto a teammate's idea" {
   expect reading("""
@@ -26,10 +26,6 @@ test "a name may wrap onto a teammate's idea" {
       Bob: Plugins 2/2; Search 1/1
       team:6:31: "Saved search" is taken as one wrapped name
       """
-}
-
-fn chart(voter: Str, rows: [Str]) -> Text {
-  "# {voter}\nbetter\n|\n{rows.map(row => "|  {row}\n|\n").join("")}+{"-".repeat(30)} hard\n"
 }
 
 // Ann's ideas, and then each warning without its place.
