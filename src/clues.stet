@@ -173,6 +173,17 @@ pub fn is_divider(frame: Frame, axis: Axis) -> Bool {
   }
 }
 
+// Whether a phrase that's inside the chart is typed over an axis. A box's borders count as axes,
+// and the dividers of a box or an L don't.
+pub fn is_over_axis(frame: Frame, phrase: Phrase) -> Bool {
+  is_over_row = frame.rows.has(phrase.row)
+    and (phrase.row == frame.top or phrase.row == frame.bottom or is_divider(frame, :horizontal))
+  is_over_row or frame.columns.any(column => {
+    phrase.first <= column <= phrase.last
+      and (column == frame.left or column == frame.right or is_divider(frame, :vertical))
+  })
+}
+
 // Finds the titles that are spelled down the left margin, a letter to a row, and takes their
 // letters out of the grid.
 pub fn take_spelled_titles(edit grid: Grid, frame: Frame) -> List<Phrase> {

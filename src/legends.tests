@@ -1,6 +1,8 @@
 // Reads whole charts that have legends.
 import ./board { Refusal }
 import ./readings { chart, reading }
+import ./scribbles { Column, Row, Sheet }
+import ./typist { Layout }
 
 // Ann has A over B, and what follows her chart starts on line 9.
 fn with_letters(rest: Str) -> Text { reading(chart("Ann", ["A", "     B"]) + rest) }
@@ -59,4 +61,102 @@ test "a slip in a legend is refused where it was typed" {
   slip = each(Slip.all)
   found = with_letters("Legend:\n{slip.entries}") catch Refusal(refusal) { refusal.message }
   expect found.starts_with("team:{slip.complaint}")
+}
+
+test "inside the chart, a left side is read as an idea's own name of that length is" (
+  layout: Layout,
+  row: Row,
+  column: Column,
+) {
+  if Sheet(layout).is_outside(row, column) { return }
+  for typed in ["3", "10", "A", "Benefits", "easy", "More", "weeks", "Quick wins"] {
+    var canvas = layout.axes(16, 70, (9, 43))
+    canvas.write(if row < 9 { 13 } else { 5 }, 30, "* API")
+
+    // It may touch a bar, but a name takes in a `+` or a `-` that it touches.
+    line = canvas.rows[row].utf8_lossy().pad_end(110)
+    if line.has('+') or not line[column..column + typed.size].is_blank() { continue }
+    own_name = "Z".repeat(typed.size)
+    canvas.write(row, column, own_name)
+    expected = reading(canvas.text())
+    expect expected.contains("; {own_name} ")
+    canvas.write(row, column, typed)
+    expect reading("{canvas.text()}Legend:\n{typed} = {own_name}") == expected
+  }
+}
+
+test "a number that's outside the chart or over an axis stays a label" {
+  axis = each("3 ---------+--------- 1", "  --3------+------1--")
+  expect reading("""
+    # Ann
+             better
+               |
+       API     |
+               |   1
+    {axis}
+               |
+               |
+    Legend:
+    1 = Sync
+    3 = Tags
+    """)
+    == """
+      Ann: API 2/1; Sync 1/2
+      team:11:1: the entry for "Tags" is unused, since "3" isn't placed on the chart
+      """
+}
+
+// A cross with this row under its horizontal axis. Its legend says that `left` is Sync.
+fn cross_with(row: Str, left: Str) -> Text {
+  reading("""
+    # Ann
+             better
+               |
+       API     |
+               |
+    -----------+----------- hard
+    {row}
+               |
+               |
+    Legend:
+    {left} = Sync
+    """)
+}
+
+test "over an axis, a left side is an idea only if it's no label" {
+  expect cross_with("           3", "3").starts_with("Ann: API 1/1\n")
+  letter = each("A", "B")
+  expect cross_with("           {letter}", letter) == "Ann: API 1/1; Sync 2/2"
+}
+
+test "a number in the legend makes no gap in the axis, and no label of a unit on its row" {
+  expect cross_with("              3", "3") == "Ann: API 1/1; Sync 2/2"
+  expect cross_with("Points     |  3", "3") == "Ann: API 2/1; Points 1/2; Sync 3/2"
+}
+
+test "a left side may be typed over a divider" {
+  rows = ["API      |", "         |", "        Cost", "         |"].map(row => "|  {row}\n")
+  expect reading("better\n{rows.join("")}+-----------+----------- hard\nLegend:\nCost = Sync")
+    == "team: API 1/1; Sync 2/2"
+}
+
+test "like any other letter, A may point into the chart from outside" {
+  letter = each("A", "B")
+  expect reading("""
+    better |  API
+      {letter} ---|------->
+           |
+           +------------------------- hard
+    Legend:
+    {letter} = Sync
+    """)
+    == "team: API 1/1; Sync 2/2"
+}
+
+test "o and x stay markers" {
+  marker = each("o", "x")
+  expect reading(chart("Ann", ["{marker} API"]) + "Legend:\n{marker} = Sync") == """
+    Ann: API 1/1
+    team:8:1: the entry for "Sync" is unused, since "{marker}" isn't placed on the chart
+    """
 }

@@ -207,3 +207,73 @@ test "there's no report if a legend can't be read" with scenarios {
     expect run_command("", input: input) == CommandResult { exit_code: 1, stderr }
   })
 }
+
+test "numbers stand for ideas, even beside an axis" with scenarios {
+  input = """
+    # Ann
+      Value
+    4 |
+      |     1
+      |                    2
+      |           4
+      |                           3
+    1 |
+      +--------------------------------
+         1                          4
+                   Effort
+    Legend:
+    1 = Search
+    2 = Export
+    3 = Plugins
+    4 = Benefits
+    # Bob
+                  Value
+                    ^
+        1           |
+                    |       2
+                    |
+      --------------+--------------> Effort
+            4       |           3
+                    |
+                    |
+    Legend:
+    1 = Search
+    2 = Export
+    3 = Plugins
+    4 = Benefits
+
+    """
+  stdout = """
+    Combined chart
+      high benefit
+      ^
+      |   * Search
+      |
+      |                           * Export
+      |
+      |               * Benefits
+      |
+      |                                       * Plugins
+      |
+      +------------------------------------------>
+      low effort                       high effort
+
+    Rankings (effort / benefit, where 1 is the easiest or the best)
+      Idea      Team   Ann    Bob
+      Search    1 / 1  1 / 1  1 / 1
+      Export    3 / 2  3 / 2  3 / 2
+      Benefits  2 / 3  2 / 3  2 / 3
+      Plugins   4 / 4  4 / 4  4 / 3
+
+    Sharpest disagreements
+      None.
+
+    Easier and better, say all
+      Search beats Benefits, Export and Plugins
+      Export beats Plugins
+
+    """
+  scenarios.run(main, autostart: false, () => {
+    expect run_command("", input: input) == CommandResult { stdout }
+  })
+}

@@ -90,7 +90,7 @@ pub type Draft {
 pub fn Draft.new(lines: [Text], first_row: Int) -> Draft {
   drawing = lines[..legends.drawing_size(lines)]
   legend = legends.parse(lines, first_row)
-  page = Page(drawing, first_row)
+  page = Page(drawing, first_row, legend)
   var warnings = List<Remark>()
   if drawing.find_where(line => line.has('\t')) is some(index) {
     warnings.push(Remark {
@@ -99,7 +99,7 @@ pub fn Draft.new(lines: [Text], first_row: Int) -> Draft {
     })
   }
 
-  if page.first_gap_end() is some(at) {
+  if page.first_gap_end(legend) is some(at) {
     warnings.push(Remark {
       at,
       message: "the vertical axis goes on here after a gap, so this is taken as part of the chart",
