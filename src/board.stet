@@ -1,5 +1,6 @@
 // Lines up the team's charts: one list of ideas, and each person's ratings of them.
 import unicode
+import ./idea_list { IdeaList }
 import ./names
 import ./remarks { Point, Remark }
 import ./sections { Section }
@@ -30,10 +31,10 @@ fn refuse_second_charts(charts: [Section]) {
 }
 
 // The names that are plain to see on one chart help to read the wrapped names on the others.
-fn read_together(charts: [Section]) -> List<Sketch> {
+fn read_together(charts: [Section], list: IdeaList?) -> List<Sketch> {
   var drafts = List<Draft>(), team_keys = Set<Text>()
   for chart in charts {
-    draft = Draft(chart.lines, chart.first_row) catch remark { fail refusal(chart, remark) }
+    draft = Draft(chart.lines, chart.first_row, list) catch remark { fail refusal(chart, remark) }
     team_keys.add_all(draft.sure_keys())
     drafts.push(draft)
   }
@@ -61,7 +62,7 @@ fn spellings(sketches: [Sketch]) -> List<(Text, Text)> {
 
   claim every entry in result {
     any placed in written {
-      entry.0 == names.key(placed.name) and entry.1 == names.tidied(placed.name)
+      entry.0 == names.key(placed.name) and entry.1 == placed.spelling()
     }
   }
 
@@ -69,12 +70,10 @@ fn spellings(sketches: [Sketch]) -> List<(Text, Text)> {
   var by_key = Map<Text, Text>()
   for placed in placements {
     invariant every key, name in by_key {
-      any first in placements {
-        key == names.key(first.name) and name == names.tidied(first.name)
-      }
+      any first in placements { key == names.key(first.name) and name == first.spelling() }
     }
 
-    _ = by_key.get_or_insert(names.key(placed.name), names.tidied(placed.name))
+    _ = by_key.get_or_insert(names.key(placed.name), placed.spelling())
   }
 
   by_key.map((key, name) => (key, name)).sorted()
@@ -208,23 +207,23 @@ fn warnings_for(chart: Section, found: Sketch, team_keys: Set<Text>) -> List<Tex
 }
 
 // Fails with a Refusal if any chart can't be read, since a result without it would mislead.
-pub fn line_up(charts: [Section]) -> Board {
+pub fn line_up(charts: [Section], list: IdeaList? = none) -> Board {
   claim if succeeds {
-    read_together(charts) returns sketches
+    read_together(charts, list) returns sketches
       and matched(charts, sketches) returns lined_up
       and result.ideas == lined_up.ideas
       and result.ballots == lined_up.ballots
   }
 
   // No warning about a chart is dropped.
-  claim if succeeds and read_together(charts) returns sketches {
+  claim if succeeds and read_together(charts, list) returns sketches {
     every person, chart in charts {
       every warning in sketches[person].warnings { result.warnings.has(located(chart, warning)) }
     }
   }
 
   refuse_second_charts(charts)
-  sketches = read_together(charts)
+  sketches = read_together(charts, list)
   var board = matched(charts, sketches)
   keys = board.ideas.map(name => names.key(name))
   team_keys = Set.of(keys)

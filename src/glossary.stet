@@ -1,18 +1,26 @@
 // Says which idea each name on one chart stands for.
+import ./idea_list { IdeaList }
 import ./legends { Legend }
 import ./names
 import ./remarks { Remark }
 import ./wordings { Wording }
 
-pub data Glossary { legend: Legend = Map() }
+// The chart's own legend, and the team's list if there is one.
+pub data Glossary { legend: Legend = Map(), list: IdeaList? = none }
+
+// The list's name for the wording with this key.
+pub fn Glossary.listed(self, key: Str) -> Wording? { (try @list).ideas.get(key) }
 
 // The idea that the name with this key stands for, or none if the glossary doesn't have the name.
-pub fn Glossary.meaning(self, key: Str) -> Wording? { @legend.get(key)?.idea }
+pub fn Glossary.meaning(self, key: Str) -> Wording? {
+  entry = @legend.get(key) else return @listed(key)
+  @listed(entry.idea.key) else entry.idea
+}
 
 // The key of the idea that the name with this key comes to.
 pub fn Glossary.idea_key(self, key: Str) -> Text { @meaning(key)?.key else key }
 
-pub fn Glossary.is_empty(self) -> Bool { @legend.is_empty() }
+pub fn Glossary.is_empty(self) -> Bool { @legend.is_empty() and @list is none }
 
 // A warning for each entry of the legend that isn't among the names that were placed.
 pub fn Glossary.unused(self, placed: [Text]) -> List<Remark> {

@@ -17,7 +17,11 @@ pub fn Grid.new(lines: [Text], first_row: Int) -> Grid {
   var rows = List<List<Cell>>(), open_brackets = 0
   for index, line in lines {
     above = if rows.last() is some(last) { last[..] } else { [] }
-    row = marks.classify(glyphs(line, first_row + index), above, open_brackets > 0)
+    row = marks.classify(
+      glyphs(line, Point { row: first_row + index, column: 0 }),
+      above,
+      open_brackets > 0,
+    )
     rows.push(row)
     open_brackets += line.count("[") - line.count("]")
   }
@@ -25,18 +29,18 @@ pub fn Grid.new(lines: [Text], first_row: Int) -> Grid {
   Grid { first_row, rows }
 }
 
-// Returns one glyph for each column of the screen. Fails with a Remark at a control character.
-pub fn glyphs(line: Str, row: Int) -> List<Text> {
+// Returns one glyph for each column of the screen, for text that's typed at `from`.
+fn glyphs(line: Str, from: Point) -> List<Text> {
   var cells = List<Text>()
   for glyph in unicode.graphemes(line) {
     if glyph == "\t" {
-      cells.grow_by(tab_width - cells.size % tab_width, " ")
+      cells.grow_by(tab_width - (from.column + cells.size) % tab_width, " ")
       continue
     }
 
     if glyph.chars.any(c => c.is_unsafe_to_print()) {
       fail Remark {
-        at: Point { row, column: cells.size },
+        at: moved(from, marks.east, cells.size),
         message: "there's a control character here",
       }
     }
@@ -49,6 +53,9 @@ pub fn glyphs(line: Str, row: Int) -> List<Text> {
 
   cells
 }
+
+// The cell after text that's typed at `from`. Fails with a Remark at a control character.
+pub fn end_of(text: Str, from: Point) -> Point { moved(from, marks.east, glyphs(text, from).size) }
 
 fn Grid.cell(self, at: Point) -> read Cell? { (try @rows.get(at.row - @first_row)).get(at.column) }
 

@@ -1,6 +1,6 @@
 // A chart's legend, which lets a letter, a number or any other name stand for an idea.
 import unicode
-import ./remarks { Remark }
+import ./remarks { Point, Remark }
 import ./wordings { Wording }
 
 // As in "A = Search".
@@ -15,12 +15,15 @@ pub fn drawing_size(lines: [Text]) -> Size {
 }
 
 fn parse_entry(line: Str, row: Int) -> Entry {
-  equals = line.find('=') else fail Remark {
-    at: wordings.start_of(line, row, 0),
-    message: "this entry has no \"=\": write it as in \"A = Search\"",
+  if not line.has('=') {
+    fail Remark {
+      at: wordings.start_of(line, Point { row, column: 0 }),
+      message: "this entry has no \"=\": write it as in \"A = Search\"",
+    }
   }
 
-  Entry { left: Wording(line, row, 0, equals), idea: Wording(line, row, equals + 1, line.size) }
+  sides = wordings.split(line, row, only_first: true)
+  Entry { left: sides[0], idea: sides[1] }
 }
 
 // `lines` are the whole chart's, and start at `first_row` in their file. Fails with a Remark if an

@@ -277,3 +277,65 @@ test "numbers stand for ideas, even beside an axis" with scenarios {
     expect run_command("", input: input) == CommandResult { stdout }
   })
 }
+
+test "two names for one idea are refused" with scenarios {
+  ideas = """
+    Single sign-on = SSO = Okta login
+
+    """
+  input = """
+    # Ann
+    high value
+    |   * SSO
+    |                  * K
+    +-------------------------------------
+     easy                           hard
+    Legend:
+    K = Okta login
+
+    """
+  stderr = """
+    quadrants: stdin:4:22: "Single sign-on" is on Ann's chart twice
+
+    """
+  scenarios.run(main, autostart: false, files: [("ideas.txt", ideas)], () => {
+    expect run_command("--ideas ideas.txt", input: input) == CommandResult { exit_code: 1, stderr }
+  })
+}
+
+test "a wording that's on two lines of the list is refused" with scenarios {
+  ideas = """
+    CSV export = Export
+    Search
+    PDF export = export
+
+    """
+  input = """
+    # Ann
+    high value
+    |   * Search
+    |                  * CSV export
+    +-------------------------------------
+     easy                           hard
+
+    """
+  stderr = """
+    quadrants: ideas.txt:3:14: "export" is in the list twice: it's also on line 1
+
+    """
+  scenarios.run(main, autostart: false, files: [("ideas.txt", ideas)], () => {
+    expect run_command("--ideas ideas.txt", input: input) == CommandResult { exit_code: 1, stderr }
+  })
+}
+
+test "the list has to be a file of UTF-8, though it may be empty" with scenarios {
+  with_tool(() => {
+    expect run_command("--ideas latin1 Ann.txt")
+      == CommandResult { exit_code: 1, stderr: "quadrants: latin1: the text isn't UTF-8\n" }
+    expect run_command("--ideas x Ann.txt")
+      == CommandResult { exit_code: 2, stderr: "quadrants: \"x\": no such file or folder\n" }
+    outcome = run_command("--ideas empty Ann.txt Bob.txt")
+    expect outcome.exit_code == 0 and outcome.stdout == comparison
+    expect outcome.stderr.count("unlisted") == 7
+  })
+}

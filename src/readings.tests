@@ -1,5 +1,6 @@
 // Reads a whole chart, for the tests of how its axes are labeled.
 import ./board
+import ./idea_list { IdeaList }
 import ./ruler { Drawing, Marking }
 import ./sections
 
@@ -41,8 +42,8 @@ pub fn in_words(drawing: Drawing, is_rising: Bool = true) -> Text {
 }
 
 // A line for each person, with their ranks for effort and benefit, and then one for each warning.
-pub fn reading(charts: Str) -> Text {
-  found = board.line_up(sections.split("team", charts))
+pub fn reading(charts: Str, list: IdeaList? = none) -> Text {
+  found = board.line_up(sections.split("team", charts), list)
   people = found.ballots.map(ballot => {
     var rated = List<Text>()
     for idea, name in found.ideas {

@@ -3,6 +3,7 @@ import ./clues { Axis, Clue }
 import ./frames { Frame }
 import ./glossary { Glossary }
 import ./grid { Phrase, tab_width }
+import ./idea_list { IdeaList }
 import ./leaders
 import ./legends
 import ./markers
@@ -16,7 +17,18 @@ import ./votes { Rating }
 import ./wrapping { Group, Vocabulary }
 
 // `written_at` is where the name starts.
-pub data Placement { name: Text, written_at: Point, is_wrapped: Bool, spot: Spot }
+pub data Placement {
+  name: Text,
+  written_at: Point,
+  is_wrapped: Bool,
+  spot: Spot,
+  is_listed: Bool = false,
+}
+
+// The name as it's printed. The team's list has its own spelling.
+pub fn Placement.spelling(self) -> Text {
+  if @is_listed { @name } else { names.tidied(@name) }
+}
 
 // `inner_labels` are the phrases on the chart that were taken as labels with no warning.
 pub data Sketch {
@@ -46,17 +58,27 @@ pub fn Sketch.lost_ideas(self, team_keys: Set<Text>) -> List<Remark> {
 
 fn Placement.resolved(self, terms: Glossary) -> Placement {
   idea = terms.meaning(names.key(@name)) else return self
-  Placement { ..self, name: idea.text, is_wrapped: false }
+  Placement {
+    ..self,
+    name: idea.text,
+    is_wrapped: false,
+    is_listed: terms.listed(idea.key) is not none,
+  }
 }
 
 // The sketch with each name that was typed replaced by the idea that it stands for.
 pub fn Sketch.resolved(self) -> Sketch {
   if @glossary.is_empty() { return self }
-  Sketch {
-    ..self,
-    placements: @placements.map(placed => placed.resolved(@glossary)),
-    warnings: @warnings + @glossary.unused(@placements.map(placed => placed.name)),
-  }
+  placements = @placements.map(placed => placed.resolved(@glossary))
+  unused = @glossary.unused(@placements.map(placed => placed.name))
+  unlisted = placements
+    .filter(placed => @glossary.list is not none and not placed.is_listed)
+    .map(placed => Remark {
+      at: placed.written_at,
+      message: "\"{placed.spelling()}\" is unlisted, but still counts",
+    })
+
+  Sketch { ..self, placements, warnings: @warnings + unused + unlisted }
 }
 
 // A rating for each of the placements.
@@ -87,7 +109,7 @@ pub type Draft {
 }
 
 // `first_row` is where the lines start in their file. Fails with a Remark if they can't be read.
-pub fn Draft.new(lines: [Text], first_row: Int) -> Draft {
+pub fn Draft.new(lines: [Text], first_row: Int, list: IdeaList? = none) -> Draft {
   drawing = lines[..legends.drawing_size(lines)]
   legend = legends.parse(lines, first_row)
   page = Page(drawing, first_row, legend)
@@ -110,7 +132,7 @@ pub fn Draft.new(lines: [Text], first_row: Int) -> Draft {
   markers.pair(page, edit spots, edit warnings)
   Draft {
     frame: page.frame,
-    glossary: Glossary { legend },
+    glossary: Glossary { legend, list },
     neighbors: Neighbors(page, spots),
     splits: page.splits(),
     arrowheads: page.arrowheads,

@@ -7,30 +7,42 @@ import ./remarks { Point, Remark }
 // `at` is where the text starts.
 pub data Wording { text: Text, key: Text, at: Point }
 
-// Where the first character that isn't blank is, from the byte `start` on.
-pub fn start_of(line: Str, row: Int, start: Int) -> Point {
-  var at = start
-  for c in line[start..].chars {
+// Where the first character that isn't blank is, in text that's typed at `from`.
+pub fn start_of(typed: Str, from: Point) -> Point {
+  var indent = 0
+  for c in typed.chars {
     if not c.is_space() { break }
-    at += c.utf8_size()
+    indent += c.utf8_size()
   }
 
-  Point { row, column: grid.glyphs(line[..at], row).size }
+  grid.end_of(typed[..indent], from)
 }
 
-// Reads the bytes `start..end` of a line. Fails with a Remark if they have no name, or have a
-// control character.
-pub fn Wording.new(line: Str, row: Int, start: Int, end: Int) -> Wording {
-  _ = grid.glyphs(line[..end], row)  // This refuses what a chart couldn't have either.
-  at = start_of(line, row, start)
-  text = unicode.trim(line[start..end]).replace("\t", " ")
-  key = names.key(text)
-  if key.is_empty() { fail Remark { at, message: "this name is empty" } }
-  Wording { text, key, at }
+// Parts a line at each `=`, or only at the first. Fails with a Remark if a part has no name, or has
+// a control character.
+pub fn split(line: Str, row: Int, only_first: Bool = false) -> List<Wording> {
+  parts: List<Str> = if only_first and line.cut('=') is (left, some(right)) {
+    [left, right]
+  } else {
+    line.split('=').list()
+  }
+
+  var found = List<Wording>(), from = Point { row, column: 0 }
+  for part in parts {
+    text = unicode.trim(part).replace("\t", " ")
+    wording = Wording { text, key: names.key(text), at: start_of(part, from) }
+    if wording.key.is_empty() {
+      fail Remark { at: wording.at, message: "this name is empty" }
+    }
+
+    found.push(wording)
+    from = grid.end_of("{part}=", from)
+  }
+
+  found
 }
 
 test "a wording's column is the one on the screen" {
-  line = "検 =\tDark\tmode "
-  expect Wording(line, 3, 5, line.size)
+  expect split("検 =\tDark\tmode ", 3)[1]
     == Wording { text: "Dark mode", key: "darkmode", at: Point { row: 3, column: 8 } }
 }
