@@ -8,7 +8,13 @@ import ./sketch { Draft, Sketch }
 import ./votes { Ballot, Idea, Rating }
 
 // The ideas are in alphabetical order, so that no result depends on the order of reading.
-pub data Board { ideas: List<Text>, ballots: List<Ballot>, warnings: List<Text> }
+// `unplaced` has the rest of the team's list.
+pub data Board {
+  ideas: List<Text>,
+  ballots: List<Ballot>,
+  warnings: List<Text>,
+  unplaced: List<Text> = [],
+}
 
 // Why the charts can't be compared. The message starts with the file, the line and the column.
 pub data Refusal { message: Text }
@@ -237,16 +243,19 @@ pub fn line_up(charts: [Section], list: IdeaList? = none) -> Board {
     board.warnings += warnings_for(chart, sketches[index], team_keys)
   }
 
-  board.warnings += likely_typos(board, keys)
+  board.warnings += likely_typos(board, keys, list)
+  if list is some(given) { board.unplaced = given.unplaced(team_keys) }
   board
 }
 
 // Names are never merged by a guess, but a typo costs an idea a vote, so it's worth a warning.
-fn likely_typos(board: Board, keys: [Text]) -> List<Text> {
+fn likely_typos(board: Board, keys: [Text], list: IdeaList?) -> List<Text> {
+  is_listed = keys.map(key => list is some(given) and given.ideas.has(key))
   var warnings = List<Text>()
   for b in 0..keys.size {
     for a in 0..b {
-      if board.ballots.any(ballot => ballot.has_both(a, b))
+      if (is_listed[a] and is_listed[b])
+          or board.ballots.any(ballot => ballot.has_both(a, b))
           or not names.is_near_miss(keys[a], keys[b]) {
         continue
       }

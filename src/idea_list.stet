@@ -3,16 +3,19 @@ import unicode
 import ./remarks { Remark }
 import ./wordings { Wording }
 
-// `ideas` has the first name of each line, by the key of each wording on that line.
-pub type IdeaList { pub readonly ideas: Map<Text, Wording> }
+pub type IdeaList {
+  pub readonly names: List<Wording>,       // the first name of each line
+  pub readonly ideas: Map<Text, Wording>,  // the same, by the key of each wording on its line
+}
 
 // Reads lines such as "Single sign-on = SSO". Fails with a Remark if a wording can't be read, or
 // is on two lines.
 pub fn IdeaList.new(contents: Str) -> IdeaList {
-  var ideas = Map<Text, Wording>()
+  var names = List<Wording>(), ideas = Map<Text, Wording>()
   for row, line in contents.trim_prefix("\u{feff}").lines() {
     if unicode.trim(line).is_empty() { continue }
     found = wordings.split(line, row)
+    names.push(found[0])
     for wording in found {
       first_row = ideas.get_or_insert(wording.key, found[0]).at.row
       if first_row == row { continue }
@@ -23,5 +26,10 @@ pub fn IdeaList.new(contents: Str) -> IdeaList {
     }
   }
 
-  IdeaList { ideas }
+  IdeaList { names, ideas }
+}
+
+// The listed ideas that aren't among those that were placed, in the list's order.
+pub fn IdeaList.unplaced(self, placed_keys: Set<Text>) -> List<Text> {
+  @names.filter(name => not placed_keys.has(name.key)).map(name => name.text)
 }

@@ -1,5 +1,8 @@
 // Reads whole charts with the team's list.
+import ./board
 import ./readings { chart, reading }
+import ./report
+import ./sections
 
 test "each wording is its line's first name, as it's spelled there" {
   name = each("Single sign-on", "single SIGN ON", "[Single sign-on]", "[(Single sign-on)]")
@@ -47,4 +50,23 @@ test "a slip in the list is refused where it was typed" {
   slip = each(Slip.all)
   found = (IdeaList(slip.list).ideas.keys().join(" ")) catch remark { remark.located() }
   expect found.starts_with(slip.complaint)
+}
+
+fn report_on(charts: Str, list: IdeaList?) -> Text {
+  report.compose(board.line_up(sections.split("team", charts), list), 5)
+}
+
+test "listed ideas that nobody placed add only a last section" {
+  charts = chart("Ann", ["API", "   Sync"]) + "Legend:\nA = Audit log\n" + chart("Bob", ["API"])
+  plain = report_on(charts, none)
+  expect report_on(charts, IdeaList("Sync\nAPI = REST")) == plain
+  expect report_on(charts, IdeaList("Zip = Archive\nSync\n\nAudit log"))
+    == "{plain}\nNobody placed\n  Zip\n  Audit log\n"
+}
+
+test "two listed ideas are never taken for a typo, though a listed one and another may be" {
+  charts = chart("Ann", ["Import"]) + chart("Bob", ["Imports"])
+  expect reading(charts, IdeaList("Import\nImports")) == "Ann: Import 1/1\nBob: Imports 1/1"
+  expect reading(charts, IdeaList(each("Import", "Imports", "")))
+    .ends_with("\"Import\" and \"Imports\" are taken as two ideas, though nobody has both")
 }

@@ -339,3 +339,74 @@ test "the list has to be a file of UTF-8, though it may be empty" with scenarios
     expect outcome.stderr.count("unlisted") == 7
   })
 }
+
+test "the list lines up wordings, and the report ends with what nobody placed" with scenarios {
+  ideas = """
+    Webhooks
+    Search
+    Single sign-on = SSO = Okta login
+
+    CSV export = Export to CSV
+    Audit log = History
+
+    """
+  anns = """
+    high value
+    |  * search
+    |            * export to csv
+    |                        * SSO
+    +-------------------------------------
+     easy                           hard
+
+    """
+  bobs = """
+    high value
+    |  * Search
+    |                        * CSV export
+    |            * K
+    +-------------------------------------
+     easy                           hard
+    Legend:
+    K = Okta login
+
+    """
+  stdout = """
+    Combined chart
+      high benefit
+      ^
+      |   * Search
+      |
+      |               * CSV export
+      |
+      |               * Single sign-on
+      |
+      +---------------------------->
+      low effort         high effort
+
+    Rankings (effort / benefit, where 1 is the easiest or the best)
+      Idea            Team   Ann    Bob
+      Search          1 / 1  1 / 1  1 / 1
+      CSV export      2 / 2  2 / 2  3 / 2
+      Single sign-on  2 / 3  3 / 3  2 / 3
+
+    Sharpest disagreements
+      CSV export, on effort (1 clash)
+        Ann has it easier than Single sign-on; Bob has it harder
+
+    Easier and better, say all
+      Search beats CSV export and Single sign-on
+
+    Nobody placed
+      Webhooks
+      Audit log
+
+    """
+  scenarios.run(
+    main,
+    autostart: false,
+    files: [("ideas.txt", ideas), ("Ann.txt", anns), ("Bob.txt", bobs)],
+    () => {
+      expect run_command("--ideas ideas.txt Ann.txt Bob.txt") == CommandResult { stdout }
+    },
+  )
+}

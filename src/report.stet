@@ -129,5 +129,9 @@ pub fn compose(board: Board, most_disputes: Size) -> Text {
     sections.push(section("Easier and better, say all who placed both", partial))
   }
 
+  if not board.unplaced.is_empty() {
+    sections.push(section("Nobody placed", board.unplaced.join("\n")))
+  }
+
   sections.join("\n")
 }
