@@ -45,9 +45,21 @@ fn read_together(charts: [Section], list: IdeaList?) -> List<Sketch> {
     drafts.push(draft)
   }
 
+  // So do the ideas that it places through its legend. This has the people who placed each that
+  // way.
+  var placers = Map<Text, List<Size>>()
+  for index, draft in drafts {
+    for key in draft.legend_keys(team_keys) { placers.get_or_insert(key, []).push(index) }
+  }
+
   var sketches = List<Sketch>()
   for index, draft in drafts {
-    typed = draft.finish(team_keys) catch remark { fail refusal(charts[index], remark) }
+    var known = copy team_keys
+    for key, people in placers {
+      if people.any(person => person != index) { known.add(key) }
+    }
+
+    typed = draft.finish(known) catch remark { fail refusal(charts[index], remark) }
     sketches.push(typed.resolved())
   }
 

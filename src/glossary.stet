@@ -20,6 +20,13 @@ pub fn Glossary.meaning(self, key: Str) -> Wording? {
 // The key of the idea that the name with this key comes to.
 pub fn Glossary.idea_key(self, key: Str) -> Text { @meaning(key)?.key else key }
 
+// The keys of the legend's left sides and of the list's wordings.
+pub fn Glossary.keys(self) -> Set<Text> {
+  var keys = Set.of(@legend.keys())
+  if @list is some(given) { keys.extend(given.ideas.keys()) }
+  keys
+}
+
 pub fn Glossary.is_empty(self) -> Bool { @legend.is_empty() and @list is none }
 
 // A warning for each entry of the legend that isn't among the names that were placed.

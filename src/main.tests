@@ -410,3 +410,126 @@ test "the list lines up wordings, and the report ends with what nobody placed" w
     },
   )
 }
+
+test "each chart's letters stand for its own ideas, even one right above another" with scenarios {
+  input = """
+    # Ann
+    high value
+    |   A
+    |            B
+    |            C
+    +-------------------------------------
+     easy                           hard
+
+    Legend:
+    A = Search
+    B = Single sign-on
+    C = Plugins
+    # Bob
+    high value
+    |   B
+    |                        A
+    |            C
+    +-------------------------------------
+     easy                           hard
+      legend:
+      a = Plugins
+
+      b = Search
+      c = Single sign-on
+    # Cy
+    high value
+    |   * Search
+    |            * Single sign-on
+    |                        * Plugins
+    +-------------------------------------
+     easy                           hard
+
+    """
+  stdout = """
+    Combined chart
+      high benefit
+      ^
+      |   * Search
+      |
+      |               * Single sign-on
+      |
+      |                           * Plugins
+      |
+      +------------------------------>
+      low effort           high effort
+
+    Rankings (effort / benefit, where 1 is the easiest or the best)
+      Idea            Team   Ann    Bob    Cy
+      Search          1 / 1  1 / 1  1 / 1  1 / 1
+      Single sign-on  2 / 2  2 / 2  2 / 3  2 / 2
+      Plugins         3 / 3  2 / 3  3 / 2  3 / 3
+
+    Sharpest disagreements
+      Plugins, on benefit (2 clashes)
+        Bob has it better than Single sign-on; Ann and Cy have it worse
+
+    Easier and better, say all
+      Search beats Plugins and Single sign-on
+
+    """
+  scenarios.run(main, autostart: false, () => {
+    expect run_command("", input: input) == CommandResult { stdout }
+  })
+}
+
+test "a wording wraps, and an unlisted idea still counts" with scenarios {
+  ideas = """
+    Search
+    Single sign-on = Okta login
+
+    """
+  input = """
+    # Ann
+    high value
+    |   Search
+    |
+    |              Okta
+    |              Login
+    |
+    |                          Plugins
+    |
+    +-------------------------------------
+     easy                           hard
+
+    """
+  stdout = """
+    Combined chart
+      high benefit
+      ^
+      |   * Search
+      |
+      |               * Single sign-on
+      |
+      |                           * Plugins
+      |
+      +------------------------------>
+      low effort           high effort
+
+    Rankings (effort / benefit, where 1 is the easiest or the best)
+      Idea            Team   Ann
+      Search          1 / 1  1 / 1
+      Single sign-on  2 / 2  2 / 2
+      Plugins         3 / 3  3 / 3
+
+    Sharpest disagreements
+      None.
+
+    Easier and better, say all
+      Search beats Plugins and Single sign-on
+      Single sign-on beats Plugins
+
+    """
+  stderr = """
+    quadrants: warning: stdin:8:28: "Plugins" is unlisted, but still counts
+
+    """
+  scenarios.run(main, autostart: false, files: [("ideas.txt", ideas)], () => {
+    expect run_command("--ideas ideas.txt", input: input) == CommandResult { stdout, stderr }
+  })
+}

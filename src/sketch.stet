@@ -154,10 +154,11 @@ fn Draft.belongs_inside(self, label: Phrase) -> Bool {
     or beside.any(column => @arrowheads.has(Point { row: label.row, column }))
 }
 
-// The keys of the names that can only be read one way.
+// The keys of the ideas whose names can only be read one way.
 pub fn Draft.sure_keys(self) -> Set<Text> {
-  on_chart = @neighbors.stacks(Vocabulary(Set())).filter(stack => @is_on_chart(stack))
-  Set.of(on_chart.flat_map(stack => wrapping.sure_names(stack)).map(name => names.key(name)))
+  on_chart = @neighbors.stacks(Vocabulary.empty()).filter(stack => @is_on_chart(stack))
+  sure = on_chart.flat_map(stack => wrapping.sure_names(stack))
+  Set.of(sure.map(name => @glossary.idea_key(names.key(name))))
 }
 
 // A name without a marker stands at its middle, which stays put when an axis is reversed.
@@ -194,7 +195,7 @@ fn Draft.groups(self, team_keys: Set<Text>) -> List<Group> {
     }
   }
 
-  known = Vocabulary(team_keys.difference(@sure_keys()))
+  known = Vocabulary(team_keys, @glossary, @sure_keys())
   stacked = @neighbors.stacks(known)
   marks_all = stacked.all(stack => {
     marked_spot(stack) is not none
@@ -203,6 +204,19 @@ fn Draft.groups(self, team_keys: Set<Text>) -> List<Group> {
   })
 
   stacked.flat_map(stack => wrapping.split(stack, known, marks_all))
+}
+
+fn Draft.is_idea(self, group: Group) -> Bool {
+  (group.pieces.size > 1 or group.pieces[0].role is :name) and @is_on_chart(group.pieces)
+}
+
+// The keys of the ideas that are placed through the chart's legend. They needn't be sure ones,
+// since one letter is often right above another.
+pub fn Draft.legend_keys(self, team_keys: Set<Text>) -> Set<Text> {
+  if @glossary.legend.is_empty() { return Set() }
+  ideas = @groups(team_keys).filter(group => @is_idea(group))
+  typed = ideas.map(group => names.key(wrapping.joined(group.pieces)))
+  Set.of(typed.filter(key => @glossary.legend.has(key)).map(key => @glossary.idea_key(key)))
 }
 
 fn placement(group: Group) -> Placement {
@@ -225,10 +239,7 @@ fn left_out_warning(group: Group) -> Remark {
 // A warning wherever a line of an idea's name may have been typed as one with the text beside it.
 fn Draft.split_warnings(self, groups: [Group]) -> List<Remark> {
   if @splits.is_empty() { return [] }
-  ideas = groups.filter(group => {
-    (group.pieces.size > 1 or group.pieces[0].role is :name) and @is_on_chart(group.pieces)
-  })
-
+  ideas = groups.filter(group => @is_idea(group))
   starts = Set.of(ideas.flat_map(group => group.pieces.map(piece => piece.phrase.start())))
   @splits
     .filter(((left, right)) => starts.has(left.start()) or starts.has(right.start()))
@@ -238,8 +249,8 @@ fn Draft.split_warnings(self, groups: [Group]) -> List<Remark> {
     })
 }
 
-// `team_keys` has the sure keys of everyone's charts. Fails with a Remark if the axes' labels
-// contradict each other.
+// `team_keys` has the sure keys of everyone's charts, and teammates' legend keys. Fails with a
+// Remark if the axes' labels contradict each other.
 pub fn Draft.finish(self, team_keys: Set<Text>) -> Sketch {
   // Whatever isn't a label is placed if it's on the chart, and otherwise I'm told where it is.
   claim if succeeds {

@@ -1,16 +1,23 @@
 // Decides which lines of a stack are one wrapped name. The layout alone can't say, so it also goes
 // by punctuation, by capitals, and by the names that are plain to see on teammates' charts.
 import unicode
+import ./glossary { Glossary }
 import ./names
 import ./stacks { Piece }
 
-// The keys of the names that other people have on their charts, and that this one still lacks.
+// The keys of the names that other people have on their charts or that are in this one's glossary,
+// for the ideas that it still lacks.
 pub type Vocabulary { keys: Set<Text>, longest: Int }
 
-pub fn Vocabulary.new(take keys: Set<Text>) -> Vocabulary {
+// `own_keys` are those of the ideas that this chart surely has.
+pub fn Vocabulary.new(team_keys: Set<Text>, terms: Glossary, own_keys: Set<Text>) -> Vocabulary {
+  var keys = team_keys.union(terms.keys())
+  keys.retain(key => not own_keys.has(terms.idea_key(key)))
   longest = keys.map(key => key.size).max() else 0
   Vocabulary { keys, longest }
 }
+
+pub fn Vocabulary.empty() -> Vocabulary { Vocabulary(Set(), Glossary {}, Set()) }
 
 pub fn Vocabulary.knows(self, pieces: [Piece]) -> Bool { @keys.has(names.key(joined(pieces))) }
 

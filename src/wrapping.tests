@@ -1,4 +1,5 @@
 // Reads whole charts on which a line of a name is a teammate's idea.
+import ./idea_list { IdeaList }
 import ./readings { chart, reading }
 
 test "a name may wrap onto a teammate's idea" {
@@ -73,4 +74,37 @@ test "a teammate's idea that has its own marker isn't cut in two to finish anoth
 test "of two lines over a teammate's idea, it may finish the one that nobody has" {
   expect anns(["* API   Saved *\n|    search box"], ["API", "Search box"])
     == "API; Saved search box; \"Saved search box\" is taken as one wrapped name"
+}
+
+const two_lines = "Dark\n|  Mode"
+
+test "a name wraps to spell an idea that a teammate placed through their legend" {
+  bob = chart("Bob", [each("A    B", "A\n|  B")]) + "Legend:\nA = Dark mode\nB = Zip"
+  found = reading(chart("Ann", [two_lines]) + bob).lines()
+  expect found[0] == "Ann: Dark mode 1/1" and found.size == 2
+}
+
+test "a teammate's left sides and unused entries don't help a name to wrap" {
+  (typed, entry) = each(("Dark mode", "Dark mode = Themes"), ("Zip", "A = Dark mode"))
+  found = reading(chart("Ann", [two_lines]) + chart("Bob", [typed]) + "Legend:\n{entry}")
+  expect found.lines()[0] == "Ann: Dark 1/1; Mode 1/2"
+}
+
+test "a name wraps to spell one of my own left sides, or any wording in the list" {
+  ann = chart("Ann", [two_lines])
+  expect reading(ann + "Legend:\nDark mode = Themes") == "Ann: Themes 1/1"
+  expect reading(ann, IdeaList("Themes = Skins = Dark mode")) == "Ann: Themes 1/1"
+  expect reading(ann, IdeaList("Dark mode")) == "Ann: Dark mode 1/1"
+}
+
+test "an idea that I placed through my legend isn't a teammate's" {
+  ann = chart("Ann", [each("A", "A\n|  B"), two_lines]) + "Legend:\nA = Dark mode\nB = Zip"
+  expect reading(ann).lines()[0].contains("; Mode ")
+}
+
+test "an idea that's whole on my chart under another name isn't read into it again" {
+  (ann, bob) = (chart("Ann", ["Skin", two_lines]), chart("Bob", ["Dark mode", "Dark", "Mode"]))
+  expected = "Ann: Dark 1/2; Dark mode 1/1; Mode 1/3"
+  expect reading("{ann}Legend:\nSkin = Dark mode\n{bob}").lines()[0] == expected
+  expect reading(ann + bob, IdeaList("Dark mode = Skin")).lines()[0] == expected
 }
