@@ -104,3 +104,7 @@
   is printed with any brackets that it has there, and a legend's is printed as a chart's would be.
 - For wrapping, a teammate's ideas include the list's wordings, what teammates placed through their
   legends, and the left sides of my own legend.
+- Lines that are each a left side of my legend aren't joined to spell a teammate's idea, so `D` over `B`
+  isn't "DB". A name wraps onto one that stands for an idea only if no other phrase helps to spell it.
+- Lines aren't joined to spell an idea that's plainly on my chart already, under any name. But if they
+  spell another wording of it, and don't start with a teammate's idea, it's there twice and is refused.

@@ -7,19 +7,29 @@ import ./stacks { Piece }
 
 // The keys of the names that other people have on their charts or that are in this one's glossary,
 // for the ideas that it still lacks.
-pub type Vocabulary { keys: Set<Text>, longest: Int }
+pub type Vocabulary {
+  keys: Set<Text>,
+  stand_ins: Set<Text>,  // the keys that aren't their idea's own, whether or not the chart lacks it
+  left_sides: Set<Text>,  // the keys of the chart's legend
+  longest: Int,
+}
 
 // `own_keys` are those of the ideas that this chart surely has.
 pub fn Vocabulary.new(team_keys: Set<Text>, terms: Glossary, own_keys: Set<Text>) -> Vocabulary {
   var keys = team_keys.union(terms.keys())
   keys.retain(key => not own_keys.has(terms.idea_key(key)))
-  longest = keys.map(key => key.size).max() else 0
-  Vocabulary { keys, longest }
+  stand_ins = terms.keys().filter(key => terms.idea_key(key) != key)
+  longest = (keys.map(key => key.size) + stand_ins.map(key => key.size)).max() else 0
+  Vocabulary { keys, stand_ins, left_sides: Set.of(terms.legend.keys()), longest }
 }
 
 pub fn Vocabulary.empty() -> Vocabulary { Vocabulary(Set(), Glossary {}, Set()) }
 
 pub fn Vocabulary.knows(self, pieces: [Piece]) -> Bool { @keys.has(names.key(joined(pieces))) }
+
+fn is_among(piece: Piece, keys: Set<Text>) -> Bool {
+  not keys.is_empty() and keys.has(names.key(piece.phrase.text))
+}
 
 // How many of the first pieces spell a known name. It's the most that do, and may be 0.
 fn Vocabulary.match_size(self, pieces: [Piece]) -> Int {
@@ -27,7 +37,14 @@ fn Vocabulary.match_size(self, pieces: [Piece]) -> Int {
   for end in 1..=pieces.size {
     if end > 1 and is_parted(pieces[..end - 1], pieces[end - 1]) { break }
     key = names.key(joined(pieces[..end]))
-    if @keys.has(key) { size = end }
+
+    // A legend's D and B are two ideas, even if a teammate has "DB".
+    is_chance =
+      not @left_sides.has(key) and pieces[..end].all(piece => is_among(piece, @left_sides))
+
+    // Another wording of an idea that the chart already has is read whole, so that it's refused.
+    is_repeat = end > 1 and size == 0 and @stand_ins.has(key)
+    if (@keys.has(key) or is_repeat) and not is_chance { size = end }
 
     // A key may yet lose the bracket or the quote that it starts with.
     if key.size > @longest + 1 { break }
@@ -83,16 +100,16 @@ fn is_unfinished(name: [Piece], rest: [Piece]) -> Bool {
 }
 
 // How surely two lines, one right above the other, are part of one name, from the least sure.
-pub type Bond = parted | possible | likely
+pub type Bond = parted | possible | plausible | likely
 
 pub fn Vocabulary.bond(self, upper: Piece, lower: Piece) -> Bond {
   if is_parted([upper], lower) { return :parted }
+  if has_open_bracket([upper], [lower]) { return :likely }
   spelled = names.key(joined([upper, lower]))
-  if has_open_bracket([upper], [lower]) or @keys.any(key => key.contains(spelled)) {
-    :likely
-  } else {
-    :possible
-  }
+  if not @keys.any(key => key.contains(spelled)) { return :possible }
+
+  // A letter often fits by chance, as E does before the "sign-on" of "Single sign-on".
+  if is_among(upper, @stand_ins) or is_among(lower, @stand_ins) { :plausible } else { :likely }
 }
 
 // Whether these lines may belong to a name in another stack, for all that this chart shows.

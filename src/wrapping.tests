@@ -1,4 +1,5 @@
 // Reads whole charts on which a line of a name is a teammate's idea.
+import ./board { Refusal }
 import ./idea_list { IdeaList }
 import ./readings { chart, reading }
 
@@ -107,4 +108,27 @@ test "an idea that's whole on my chart under another name isn't read into it aga
   expected = "Ann: Dark 1/2; Dark mode 1/1; Mode 1/3"
   expect reading("{ann}Legend:\nSkin = Dark mode\n{bob}").lines()[0] == expected
   expect reading(ann + bob, IdeaList("Dark mode = Skin")).lines()[0] == expected
+}
+
+test "two of my left sides stay two ideas, even if they spell a teammate's" {
+  ann = chart("Ann", ["D\n|  B"]) + "Legend:\nD = Docs\nB = Billing\n"
+  expect reading(ann + chart("Bob", ["DB"])) == "Ann: Billing 1/2; Docs 1/1\nBob: DB 1/1"
+}
+
+test "a letter doesn't take the rest of a name that has that letter in it" {
+  ann = chart("Ann", ["* E  Single *\n|    sign-on API"])
+  bob = chart("Bob", ["Single sign-on API", "Export"])
+  expected = "Ann: Export 1/1; Single sign-on API 2/1\nBob: Export 1/2; Single sign-on API 2/1"
+  expect reading("{ann}Legend:\nE = Export\n{bob}") == expected
+  expect reading(ann + bob, IdeaList("Export = E\nSingle sign-on API")) == expected
+}
+
+test "a second wording of an idea is refused even if it wraps, unless it starts with another idea" {
+  ann = chart("Ann", [each("Themes", "Skins", "Dark mode"), two_lines])
+  list = "Themes = Skins = Dark mode"
+  expect reading(ann, IdeaList(list)) fails Refusal {
+    message: "team:6:4: \"Themes\" is on Ann's chart twice",
+  }
+
+  expect reading(ann, IdeaList("{list}\nDark\nMode")) == "Ann: Dark 1/2; Mode 1/3; Themes 3/1"
 }
