@@ -4,7 +4,7 @@ import ./ballots { ballot }
 import ./crowd { Wish }
 import ./report
 import ./scribbles { Column, Row, Sheet }
-import ./typist { Entry, Layout }
+import ./typist { Entry, Layout, model_ratings, typable }
 
 // A chart with the usual axes, and a blank row after each of these.
 fn chart(voter: Str, rows: [Str]) -> Text {
@@ -61,28 +61,6 @@ const idea_names: List<Text> = [
 
 // A teammate who has each name on one line, so that every wrap can be read without a guess.
 fn teammate() -> Text { chart("Bob", idea_names.map(name => name[..])) }
-
-// Two names can't be typed in one place, so the later one is left out.
-fn typable(entries: [Entry?]) -> List<Entry?> {
-  var taken = Set<(Int, Int)>()
-  entries.map(entry => if entry is some(at) and taken.add((at.effort, at.benefit)) {
-    at
-  } else {
-    none
-  })
-}
-
-// The ratings for ideas with this much effort and benefit.
-fn model_ratings(amounts: [(Int, Int)?]) -> List<Rating?> {
-  placed = amounts.filter_map(amount => amount)
-  amounts.map(amount => {
-    (effort, benefit) = amount else return none
-    Rating {
-      effort: 1 + placed.count(other => other.0 < effort),
-      benefit: 1 + placed.count(other => other.1 > benefit),
-    }
-  })
-}
 
 test "size, direction and style never change a chart's rankings" (
   wanted: [Entry?; 5],

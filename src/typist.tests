@@ -1,4 +1,5 @@
 // Types up a chart from known positions, in many layouts, for the tests of the whole reader.
+import ./votes { Rating }
 
 pub type Level = Int where 0 <= it <= 3
 type Stretch = Int where 0 <= it <= 5
@@ -126,4 +127,26 @@ pub fn type_up(names: [Text], entries: [Entry?], layout: Layout) -> Text {
   }
 
   canvas.text()
+}
+
+// Two names can't be typed in one place, so the later one is left out.
+pub fn typable(entries: [Entry?]) -> List<Entry?> {
+  var taken = Set<(Int, Int)>()
+  entries.map(entry => if entry is some(at) and taken.add((at.effort, at.benefit)) {
+    at
+  } else {
+    none
+  })
+}
+
+// The ratings for ideas with this much effort and benefit.
+pub fn model_ratings(amounts: [(Int, Int)?]) -> List<Rating?> {
+  placed = amounts.filter_map(amount => amount)
+  amounts.map(amount => {
+    (effort, benefit) = amount else return none
+    Rating {
+      effort: 1 + placed.count(other => other.0 < effort),
+      benefit: 1 + placed.count(other => other.1 > benefit),
+    }
+  })
 }

@@ -1,0 +1,109 @@
+// Types up charts with names that stand for ideas, and compares them with the ideas' own names.
+import random
+import ./board
+import ./crowd { Wish }
+import ./readings { chart }
+import ./report
+import ./sections
+import ./typist { Entry, Layout, typable }
+
+fn board_of(charts: Str, list: IdeaList?) -> board.Board {
+  board.line_up(sections.split("team", charts), list)
+}
+
+// The typist's names are three words of three letters.
+const own_names: List<Text> = ["Add new API", "Fix the CLI", "Log all Ops", "Tag any doc"]
+const other_names: List<Text> = ["Big web job", "Our old bug", "see who did", "Pin its tab"]
+const left_sides: List<Text> = ["Box one red", "Pot two tan", "Cup six ash", "Jar ten sky"]
+
+type Route = own_name | list | legend | legend_and_list
+
+// `shift` says which left side stands for which idea, so that people use them differently.
+data Person { layout: Layout, entries: [Entry?; 4], routes: [Route; 4], shift: u8 }
+
+// The legend has entries for ideas that were left out too.
+fn Person.with_stand_ins(self) -> Text {
+  var typed = List<Text>(), legend = "Legend:\n"
+  for idea, route in @routes {
+    name = if route is :own_name | :legend { own_names[idea] } else { other_names[idea] }
+    left = left_sides[(idea + @shift) % 4]
+    typed.push(if route is :own_name | :list { name } else { left })
+    legend.add("{left} = {name}\n")
+  }
+
+  typist.type_up(typed, typable(@entries), @layout) + legend
+}
+
+test "names that stand for ideas change nothing in the report, and cast no votes" (
+  team: [Person; 2],
+) {
+  var plain = chart("Cy", own_names.map(name => name[..])), reworded = copy plain
+  for index, person in team {
+    plain.add("# {index}\n{typist.type_up(own_names, typable(person.entries), person.layout)}")
+    reworded.add("# {index}\n{person.with_stand_ins()}")
+  }
+
+  list = List.filled_by(4, idea => "{own_names[idea]} = {other_names[idea]}").join("\n")
+  found = board_of(reworded, IdeaList(list))
+  expect report.compose(found, 99) == report.compose(board_of(plain, none), 99)
+  for index, person in team {
+    expect found.ballots[index + 1].ratings.map(rating => rating is none)
+      == typable(person.entries).map(entry => entry is none)
+  }
+}
+
+// No line of these is an axis word, since a short line from one through an axis is a tick.
+const crowded_names: List<Text> = [
+  "A/B tests",
+  "AI",
+  "Bulk Edit",
+  "Dark mode",
+  "Export to CSV",
+  "New themes",
+  "offline sync",
+  "Reduce hosting fees",
+  "Search",
+  "Single sign-on for teams",
+]
+
+test "letters and numbers never change a crowded chart's rankings" (
+  wishes: [Wish; 10],
+  is_short: [Bool; 10],
+  seed: u32,
+  layout: Layout,
+) {
+  var rng = random.new(seed), letters = "ABEIKMSTXcdgr123".char_list()
+  rng.shuffle(edit letters)
+  var typed = List<Text>(), legend = "Legend:\n"
+  for idea, name in crowded_names {
+    typed.push(if is_short[idea] { "{letters[idea]}" } else { name })
+    legend.add("{letters[idea]} = {name}\n")
+  }
+
+  (drawing, entries) = crowd.type_up(typed, wishes, layout)
+  found =
+    board_of("# Ann\n{drawing}{legend}{chart("Bob", crowded_names.map(name => name[..]))}", none)
+  amounts = entries.map(entry => entry.map(at => (Int(at.effort), Int(at.benefit))))
+  expect found.ideas == crowded_names
+  expect found.ballots[0].ratings == typist.model_ratings(amounts)
+  expect found.warnings.all(warning => warning.contains("unused"))
+}
+
+test "a short line through an axis is a tick if it's from an axis word, but not from a left side" {
+  cross = """
+    better |  Reduce
+           |  hosting
+           |  cost
+           |    |
+    -------+----|------- hard
+           |    |
+           |    *
+           |
+    """
+  expect board_of(cross, none) fails board.Refusal {
+    message: "team:7:13: this marker has no name: put one next to it, or draw a line to one",
+  }
+
+  numbered = cross.replace("Reduce", "").replace("hosting", "").replace("cost", "  3")
+  expect board_of("{numbered}\nLegend:\n3 = Sync", none).ideas == ["Sync"]
+}
