@@ -8,14 +8,18 @@ import ./wordings { Wording }
 // The chart's own legend, and the team's list if there is one.
 pub data Glossary { legend: Legend = Map(), list: IdeaList? = none }
 
-// The list's name for the wording with this key.
-pub fn Glossary.listed(self, key: Str) -> Wording? { (try @list).ideas.get(key) }
+// What the list calls the name with this key, once that has been through the legend.
+pub fn Glossary.listed(self, key: Str) -> Wording? {
+  some(given) = @list else return none
+  if @legend.get(key) is some(entry) {
+    given.ideas.get(entry.idea.key)
+  } else {
+    given.ideas.get(key)
+  }
+}
 
 // The idea that the name with this key stands for, or none if the glossary doesn't have the name.
-pub fn Glossary.meaning(self, key: Str) -> Wording? {
-  entry = @legend.get(key) else return @listed(key)
-  @listed(entry.idea.key) else entry.idea
-}
+pub fn Glossary.meaning(self, key: Str) -> Wording? { @listed(key) else @legend.get(key)?.idea }
 
 // The key of the idea that the name with this key comes to.
 pub fn Glossary.idea_key(self, key: Str) -> Text { @meaning(key)?.key else key }

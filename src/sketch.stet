@@ -57,17 +57,34 @@ pub fn Sketch.lost_ideas(self, team_keys: Set<Text>) -> List<Remark> {
 }
 
 fn Placement.resolved(self, terms: Glossary) -> Placement {
-  idea = terms.meaning(names.key(@name)) else return self
-  Placement {
-    ..self,
-    name: idea.text,
-    is_wrapped: false,
-    is_listed: terms.listed(idea.key) is not none,
-  }
+  key = names.key(@name)
+  idea = terms.meaning(key) else return self
+  Placement { ..self, name: idea.text, is_wrapped: false, is_listed: terms.listed(key) is not none }
 }
 
 // The sketch with each name that was typed replaced by the idea that it stands for.
 pub fn Sketch.resolved(self) -> Sketch {
+  // No legend or list adds an idea to the chart, takes one off it or changes its rankings.
+  claim result.placements.size == @placements.size
+  claim result.ratings() == @ratings() by { prove identical(result.spots(), @spots()) }
+
+  // A name goes through the chart's legend once, and then through the list.
+  claim every index, typed in @placements {
+    (name, key) = if @glossary.legend.get(names.key(typed.name)) is some(entry) {
+      (entry.idea.text, entry.idea.key)
+    } else {
+      (typed.name, names.key(typed.name))
+    }
+
+    if @glossary.list is some(list) and list.ideas.get(key) is some(first) {
+      result.placements[index].spelling() == first.text
+    } else {
+      result.placements[index].name == name
+    }
+  }
+
+  claim every warning in @warnings { result.warnings.has(warning) }
+
   if @glossary.is_empty() { return self }
   placements = @placements.map(placed => placed.resolved(@glossary))
   unused = @glossary.unused(@placements.map(placed => placed.name))
@@ -81,6 +98,8 @@ pub fn Sketch.resolved(self) -> Sketch {
   Sketch { ..self, placements, warnings: @warnings + unused + unlisted }
 }
 
+fn Sketch.spots(self) -> List<Spot> { @placements.map(placed => placed.spot) }
+
 // A rating for each of the placements.
 pub fn Sketch.ratings(self) -> List<Rating> {
   claim result.size == @placements.size
@@ -92,10 +111,10 @@ pub fn Sketch.ratings(self) -> List<Rating> {
           == (amount(a.spot, @growth.benefit) >= amount(b.spot, @growth.benefit))
     }
   } by {
-    rating.ratings_follow_the_chart(@placements.map(placed => placed.spot), @growth, i, j)
+    rating.ratings_follow_the_chart(@spots(), @growth, i, j)
   }
 
-  rating.rate(@placements.map(placed => placed.spot), @growth)
+  rating.rate(@spots(), @growth)
 }
 
 // A chart that's been read as far as it can be without the others: all but its wrapped names.
