@@ -9,7 +9,7 @@ both easier and better than another.
 
 Each file is one person's chart, and is named after them. A file may also hold several charts, each
 under a heading such as `# Ann`. With no file, or `-`, it reads standard input. `--top N` lists N
-disagreements, and not 5.
+disagreements, and not 5. `--ideas FILE` reads [the team's list](#legends-and-the-teams-list).
 
 This is examples/Bob.txt, whose effort axis runs backward:
 
@@ -79,8 +79,8 @@ Easier and better, say all who placed both
 A *clash* is two people putting two ideas in opposite orders. The team's ranks go by the share of
 its comparisons that each idea wins, over all the charts that have it.
 
-Warnings go to standard error. The exit code is 1 if a chart can't be understood, 2 for a wrong
-option or a file that can't be read, and 3 if the output was lost.
+Warnings go to standard error. The exit code is 1 if a chart or the list can't be understood, 2 for a
+wrong option or a file that can't be read, and 3 if the output was lost.
 
 ## Typing a chart
 - **Axes** are an L, a cross or a box, made of `|`, `-` and `+` or of box-drawing characters. Either
@@ -98,9 +98,9 @@ option or a file that can't be read, and 3 if the output was lost.
   a crossing is the horizontal one's. But if it has a key that fits the numbers of only one axis, it's
   for that one. Each of these guesses gets a warning.
 - **An axis word inside the chart,** such as `Benefits`, is a label if it's beside an axis or a divider
-  and has no marker. Inside an L or a box it gets a warning, unless it's on an arrowhead's row and at
-  most one space from it, as in `^ high value`. There, in a cross or a T, and for a quadrant's title,
-  there's a warning only if a teammate has it as an idea.
+  and has no marker or entry in the legend. Inside an L or a box it gets a warning, unless it's on an
+  arrowhead's row and at most one space from it, as in `^ high value`. There, in a cross or a T, and for
+  a quadrant's title, there's a warning only if a teammate has it as an idea.
 - **Numbers** along an axis say which way it grows. Words overrule them, and they overrule an
   arrowhead.
   - A comma between a digit and exactly three more digits is part of the number, as in `2,000`.
@@ -142,6 +142,61 @@ option or a file that can't be read, and 3 if the output was lost.
   If they stay two ideas, a teammate's having the second only spares a warning if one has the first too.
   Brackets settle any doubt: one pair around a wrapped name, or a pair around each of two names.
 
+## Legends and the team's list
+A legend lets a letter, a number or any other name stand for an idea on one chart. This is
+examples/legend/Di.txt:
+
+```
+high benefit
+|   A                 D
+|        B
+|        C      SSO
++------------------------
+ easy               hard
+
+Legend:
+A = Search
+B = Export to CSV
+C = Dark mode
+D = Offline sync
+```
+
+The team's list gives each idea's name, and then its other wordings. This is examples/legend/ideas.txt:
+
+```
+Search
+CSV export = Export to CSV
+Single sign-on = SSO = Okta login
+Offline sync
+Dark mode
+Plugins
+Audit log = History
+```
+
+    tmp/main --ideas examples/legend/ideas.txt examples/*.txt examples/legend/Di.txt
+
+Di's `B` is then everyone's "CSV export", her `SSO` is their "Single sign-on", and the report ends with:
+
+```
+Nobody placed
+  Audit log
+```
+
+- **A legend** starts at a line that has only `Legend:`, and runs to the next heading. Each entry is parted
+  at its first `=`. A name goes through it once, so with `A = B` and `B = Search`, A is "B". An entry that
+  isn't placed gets a warning that it's "unused".
+- **A left side** is an idea inside the chart, even where it would be a label, as `3` would be beside a
+  cross's axis. A label that's outside the chart or typed over an axis stays a label, and `o` and `x`
+  stay markers.
+- **The list** applies to every chart, after its legend, and the report spells each idea as its line
+  starts. An idea that the list lacks still counts, with a warning that it's "unlisted". Two listed ideas
+  are never taken for a typo.
+- **For wrapping,** a teammate's ideas include every wording in the list, the ideas that teammates placed
+  through their legends, and the left sides of the chart's own legend.
+- **These are refused:** two names for one idea on a chart, an entry with no `=`, an empty name or wording,
+  a left side that's in a legend twice, a wording that's on two lines of the list, and a list that isn't
+  UTF-8.
+
 ## Limits
 - If both axes have numbers that fit a title's key, moving that title to where the axes meet may give it
   to the other axis, and so change the rankings. There's a warning about the guess.
@@ -149,6 +204,8 @@ option or a file that can't be read, and 3 if the output was lost.
   are the horizontal axis's unless the other labels decide, with no warning.
 - A number that's typed over a cross's vertical axis gets the warning about a gap if its line has only
   axis labels, though nothing is misread.
+- A `V` right under a line is an arrowhead, even if the legend has it. Type `[V]` there.
+- A wording in the list doesn't turn a label into an idea, as a legend's left side does. Give it a marker.
 
 ## What's proved and what's tested
 Each proof covers one stage, and starts from what the stage before has read. They're about runs that
@@ -183,6 +240,13 @@ name that's split and a gap in the axis.
   whatever order they're read.
 - Stretching a chart, reversing an axis or swapping the two never changes its rankings.
 
+**Legends and the list,** once they've been read, and a chart's names have been placed:
+- Each name goes through the legend once, and then through the list, whose spelling it takes.
+- That adds no idea to the chart, takes none off it, changes none of its rankings and drops no warning.
+
+Only tested: reading legends and the list, keeping each legend with its chart, telling a left side from a
+label, how they help names to wrap, their warnings and refusals, and what nobody placed.
+
 **Lining up the charts,** once each has been read:
 - The team's ideas are the names on the charts, each once.
 - A person's rating for an idea is the one that their own chart gives it. If they left it out, they
@@ -208,6 +272,7 @@ Only tested: counting the clashes, listing each once with the sharpest first, an
   rankings with a plain model's, when a teammate has the names.
 - wrap names that no teammate has. With brackets they have to be read whole, and with a marker they
   have to be read whole or get a warning. Names with neither have only single examples.
+- type letters, numbers and other wordings in place of names, which has to leave the rankings as they were.
 - compare numbers, units, keys and many wordings with the same axis labeled "low" and "high". They
   move each key along its axis, and titles and keys to where the axes meet.
 - type symbols between a name's words, and axis words all over an L or a box. Each has to be read as

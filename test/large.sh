@@ -34,3 +34,25 @@ grep -qE '^  Idea 399( +381 / 381){21}$' out
 # An idea beats those that are both below it and to its right, so the last row and column beat none.
 [ "$(grep -c ' beats ' out)" = 361 ]
 grep -qx '  Idea 378 beats Idea 399' out
+
+# The report is the same if each person numbers the ideas in their own way, with a legend whose
+# wordings are in the team's list.
+awk 'BEGIN { for (idea = 0; idea < 400; idea++) print "Idea " idea " = Task " idea }' > ideas.txt
+awk '
+  /^# / { shift += 7 }
+  {
+    while (match($0, /Idea [0-9]+/)) {
+      number = sprintf("%-" RLENGTH "s", (substr($0, RSTART + 5, RLENGTH - 5) + shift) % 400)
+      $0 = substr($0, 1, RSTART - 1) number substr($0, RSTART + RLENGTH)
+    }
+    print
+  }
+  /^[+]/ {
+    print "Legend:"
+    for (idea = 0; idea < 400; idea++) print ((idea + shift) % 400) " = Task " idea
+  }
+' team.txt > numbered.txt
+
+"$PROGRAM" --ideas ideas.txt numbered.txt > reworded 2> err
+[ ! -s err ]
+cmp out reworded

@@ -49,3 +49,10 @@ project=$(dirname "$0")/..
 expect_exit 0 "$PROGRAM" "$project"/examples/*.txt
 [ ! -s err ]
 sed -n '/^Combined chart/,/^```/p' "$project/README.md" | sed '$d' | diff - out
+
+# So are the legend and the list.
+expect_exit 0 "$PROGRAM" --ideas "$project/examples/legend/ideas.txt" \
+  "$project"/examples/*.txt "$project/examples/legend/Di.txt"
+[ ! -s err ]
+sed -n '/^Nobody placed/,$p' out > ending
+sed -n '/^Nobody placed/,/^```/p' "$project/README.md" | sed '$d' | diff - ending
