@@ -3,9 +3,11 @@ import unicode
 import ./remarks { Remark }
 import ./wordings { Wording }
 
+// The fields are frozen, so that every chart's glossary shares them.
 pub type IdeaList {
-  pub readonly names: List<Wording>,       // the first name of each line
-  pub readonly ideas: Map<Text, Wording>,  // the same, by the key of each wording on its line
+  pub readonly names: Frozen<List<Wording>>,  // the first name of each line
+  // the same, by the key of each wording on its line
+  pub readonly ideas: Frozen<Map<Text, Wording>>,
 }
 
 // Reads lines such as "Single sign-on = SSO". Fails with a Remark if a wording can't be read, or
@@ -26,7 +28,7 @@ pub fn IdeaList.new(contents: Str) -> IdeaList {
     }
   }
 
-  IdeaList { names, ideas }
+  IdeaList { names: Frozen.of(names), ideas: Frozen.of(ideas) }
 }
 
 // The listed ideas that aren't among those that were placed, in the list's order.
