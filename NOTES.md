@@ -4,6 +4,9 @@
 - **Should a legend's `V` overrule an arrowhead?** A `v` or `V` right under a line stays an arrowhead,
   as `o` and `x` stay markers, so rule 11 doesn't cover it. Its entry is then "unused", or the chart is
   refused. `[V]` is always a name.
+- **May a legend settle a wrap that's in doubt?** A left side counts as a teammate's idea, though the
+  idea's own name doesn't if no teammate or list has it. So `A` over `b` is two ideas where `Search` over
+  `billing` is guessed to be one, with a warning. Rule 11 doesn't cover lines that get such a warning.
 
 ## Rules that must always hold
 1. Stretching my chart never changes my rankings.

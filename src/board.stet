@@ -45,8 +45,7 @@ fn read_together(charts: [Section], list: IdeaList?) -> List<Sketch> {
     drafts.push(draft)
   }
 
-  // So do the ideas that it places through its legend. This has the people who placed each that
-  // way.
+  // An idea that's placed through a legend only helps teammates, so this keeps who placed each.
   var placers = Map<Text, List<Size>>()
   for index, draft in drafts {
     for key in draft.legend_keys(team_keys) { placers.get_or_insert(key, []).push(index) }
