@@ -86,7 +86,8 @@
 - A chart only "has markers for its other ideas" if the lines in doubt have one between them too.
 - Dashes on an axis's own row are never a leader line.
 - A stroke of one cell that sticks out of an axis, in line with one of its labels, is a tick and no
-  leader line.
+  leader line. But it is one if it joins a marker that has no other name to an axis word inside the
+  chart, and that word is right above or below a name.
 - A leader line with no marker or arrowhead points to its loose end, with a warning.
 - Names that differ by a typo stay two ideas, with a warning if nobody has both, unless both are listed.
 - Tied ideas share a rank and use up the next ones: 1, 2, 2, 4.

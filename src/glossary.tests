@@ -52,16 +52,15 @@ test "names that stand for ideas change nothing in the report, and cast no votes
   }
 }
 
-// No line of these is an axis word, since a short line from one through an axis is a tick.
 const crowded_names: List<Text> = [
   "A/B tests",
   "AI",
   "Bulk Edit",
   "Dark mode",
   "Export to CSV",
-  "New themes",
+  "More themes",
   "offline sync",
-  "Reduce hosting fees",
+  "Reduce hosting cost",
   "Search",
   "Single sign-on for teams",
 ]
@@ -89,7 +88,7 @@ test "letters and numbers never change a crowded chart's rankings" (
   expect found.warnings.all(warning => warning.contains("unused"))
 }
 
-test "a short line through an axis is a tick if it's from an axis word, but not from a left side" {
+test "a short line through an axis may lead from a wrapped name or a left side, but not from a label" {
   cross = """
     better |  Reduce
            |  hosting
@@ -100,10 +99,12 @@ test "a short line through an axis is a tick if it's from an axis word, but not 
            |    *
            |
     """
-  expect board_of(cross, none) fails board.Refusal {
+  expect board_of(cross, IdeaList("Reduce hosting cost")).ideas == ["Reduce hosting cost"]
+  alone = cross.replace("Reduce", "").replace("hosting", "")
+  expect board_of(each(alone, cross.replace("cost", " 3")), none) fails board.Refusal {
     message: "team:7:13: this marker has no name: put one next to it, or draw a line to one",
   }
 
-  numbered = cross.replace("Reduce", "").replace("hosting", "").replace("cost", "  3")
+  numbered = alone.replace("cost", " 3")
   expect board_of("{numbered}\nLegend:\n3 = Sync", none).ideas == ["Sync"]
 }

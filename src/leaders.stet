@@ -197,15 +197,25 @@ fn is_tick(page: Page, cells: [Point], ends: Ends) -> Bool {
   })
 }
 
-// Returns the spot of each phrase that has a line. A line that touches no name is decoration. Fails
-// with a Remark if a name would have two spots.
-pub fn follow(page: Page, edit warnings: List<Remark>) -> Map<Size, Point> {
+// `spots` has the spot of each phrase that has a line. `ticks` has the markers that a tick joins to
+// what may be a line of a name, with that phrase.
+pub data Leads { spots: Map<Size, Point>, ticks: Map<Point, Size> }
+
+// A line that touches no name is decoration. Fails with a Remark if a name would have two spots.
+pub fn follow(page: Page, edit warnings: List<Remark>) -> Leads {
   linked = links(page.grid)
-  var spots = Map<Size, Point>()
+  var spots = Map<Size, Point>(), ticks = Map<Point, Size>()
   for cells in connected(linked) {
     var ends = ends_of(page, cells, linked)
     if not (cells + ends.markers).any(at => page.frame.contains(at)) { continue }
-    if is_tick(page, cells, ends) { continue }
+    if is_tick(page, cells, ends) {
+      if ends.markers is [marker] and ends.phrases is [label] and page.may_be_in_name(label) {
+        ticks[marker] = label
+      }
+
+      continue
+    }
+
     if ends.markers.is_empty() {
       if cells is [only] and is_stray(page.grid, only) { continue }
 
@@ -233,5 +243,5 @@ pub fn follow(page: Page, edit warnings: List<Remark>) -> Map<Size, Point> {
     }
   }
 
-  spots
+  Leads { spots, ticks }
 }

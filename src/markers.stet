@@ -58,6 +58,31 @@ fn pair_forced(
     }
   }
 
+  settle(edit waiting, edit spots, claims)
+}
+
+// Takes the tick at a marker that has no name as its leader line. Returns whether any was paired.
+fn pair_by_ticks(
+  edit waiting: List<Unpaired>,
+  edit spots: Map<Size, Point>,
+  ticks: Map<Point, Size>,
+) -> Bool {
+  var claims = Map<Size, List<Point>>()
+  for marker in waiting {
+    if ticks.get(marker.at) is some(phrase) and not spots.has(phrase) {
+      claims.get_or_insert(phrase, []).push(marker.at)
+    }
+  }
+
+  settle(edit waiting, edit spots, claims)
+}
+
+// Pairs each phrase that just one marker claims. Returns whether any was paired.
+fn settle(
+  edit waiting: List<Unpaired>,
+  edit spots: Map<Size, Point>,
+  claims: Map<Size, List<Point>>,
+) -> Bool {
   var paired = Set<Point>()
   for phrase, claimants in claims {
     if claimants is [at] {
@@ -79,9 +104,15 @@ fn complaint(page: Page, marker: Unpaired) -> Text {
   }
 }
 
-// Adds to `spots`, which is keyed by phrase, and already has those that leader lines gave. Fails
-// with a Remark if a marker in the chart is left without a name.
-pub fn pair(page: Page, edit spots: Map<Size, Point>, edit warnings: List<Remark>) {
+// Adds to `spots`, which is keyed by phrase, and already has those that leader lines gave. A marker
+// that nothing else names takes its phrase in `ticks`. Fails with a Remark if a marker in the chart
+// is left without a name.
+pub fn pair(
+  page: Page,
+  ticks: Map<Point, Size>,
+  edit spots: Map<Size, Point>,
+  edit warnings: List<Remark>,
+) {
   markers = page.grid.points_where(mark => mark is :marker)
   has_line = Set.of(spots.values())
   var waiting = markers.filter(at => not has_line.has(at)).map(at => {
@@ -89,7 +120,8 @@ pub fn pair(page: Page, edit spots: Map<Size, Point>, edit warnings: List<Remark
   })
 
   while pair_forced(edit waiting, edit spots, false)
-    or pair_forced(edit waiting, edit spots, true) {}
+    or pair_forced(edit waiting, edit spots, true)
+    or pair_by_ticks(edit waiting, edit spots, ticks) {}
 
   if waiting.first_where(marker => page.frame.contains(marker.at)) is some(marker) {
     fail Remark { at: marker.at, message: complaint(page, marker) }

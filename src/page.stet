@@ -144,3 +144,17 @@ pub fn Page.first_gap_end(self, legend: Legend) -> Point? {
 }
 
 pub fn Page.is_inside(self, phrase: Size) -> Bool { @frame.contains(@phrases[phrase].start()) }
+
+// Whether this is an axis word inside the chart, with a name right above or below it, as the "cost"
+// of a wrapped "Hosting cost" is.
+pub fn Page.may_be_in_name(self, index: Size) -> Bool {
+  :axis_label(label) = @roles[index] else return false
+  if not label.caption.numbers.is_empty() or not @is_inside(index) { return false }
+  for column in label.phrase.first..=label.phrase.last {
+    for row in [label.phrase.row - 1, label.phrase.row + 1] {
+      if @phrase_at(Point { row, column }) is some(other) and @roles[other] is :name { return true }
+    }
+  }
+
+  false
+}

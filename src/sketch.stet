@@ -147,12 +147,12 @@ pub fn Draft.new(lines: [Text], first_row: Int, list: IdeaList? = none) -> Draft
     })
   }
 
-  var spots = leaders.follow(page, edit warnings)
-  markers.pair(page, edit spots, edit warnings)
+  var leads = leaders.follow(page, edit warnings)
+  markers.pair(page, leads.ticks, edit leads.spots, edit warnings)
   Draft {
     frame: page.frame,
     glossary: Glossary { legend, list },
-    neighbors: Neighbors(page, spots),
+    neighbors: Neighbors(page, leads.spots),
     splits: page.splits(),
     arrowheads: page.arrowheads,
     warnings,
