@@ -1,12 +1,9 @@
 # Notes
 
 ## Open questions about the spec
-- **Should a legend's `V` overrule an arrowhead?** A `v` or `V` right under a line stays an arrowhead,
-  as `o` and `x` stay markers, so rule 11 doesn't cover it. Its entry is then "unused", or the chart is
-  refused. `[V]` is always a name.
-- **May a legend settle a wrap that's in doubt?** A left side counts as a teammate's idea, though the
-  idea's own name doesn't if no teammate or list has it. So `A` over `b` is two ideas where `Search` over
-  `billing` is guessed to be one, with a warning. Rule 11 doesn't cover lines that get such a warning.
+- **Is a name a group if the legend or the list has the whole of it, as well as each part?** With
+  `Import`, `Export` and `Transfer = Import, export` in the list, `Import, export` is taken as Transfer.
+  As a group it would break rule 11, and give votes to two ideas that weren't placed (rule 13).
 
 ## Rules that must always hold
 1. Stretching my chart never changes my rankings.
@@ -23,11 +20,15 @@
    one exception is among README.md's limits.
 9. If my axis's numbers can't be put in order, and no words give its direction, I'm told.
 10. A name that I type on one line, clear of the axes, is never split in two without my being told.
+    A group is several names.
 11. Typing a name that stands for an idea, in place of the idea's own name at the same spot, never
     changes a ranking, a disagreement or who beats whom. A marker isn't such a name, and nor is a label
-    that's outside the chart or typed over an axis.
+    that's outside the chart or typed over an axis. The two exceptions, a `V` under a line and a wrap
+    that's in doubt, are among README.md's limits.
 12. My legend applies only to my chart: my `A` and a teammate's may be different ideas.
 13. Being in a legend or the team's list never gets an idea a vote from someone who didn't place it.
+14. Ideas in one group are tied on both axes on my chart, in whatever order I type them.
+15. A group gives the same rankings as a leader line from each of its ideas to that one spot.
 
 ## Other rules
 - Someone who left an idea out abstains, so a pair is judged by those who placed both ideas, even if
@@ -107,8 +108,14 @@
 - An idea that the list lacks is "unlisted" where it's placed, even if the list is empty. A listed name
   is printed with any brackets that it has there, and a legend's is printed as a chart's would be.
 - For wrapping, a teammate's ideas include the list's wordings, what teammates placed through their
-  legends, and the left sides of my own legend.
-- Lines that are each a left side of my legend aren't joined to spell a teammate's idea, so `D` over `B`
-  isn't "DB". A name wraps onto one that stands for an idea only if no other phrase helps to spell it.
+  legends, the left sides of my own legend, and my groups, even one that repeats an idea.
+- Lines that are each a left side of my legend, or a group of them, aren't joined to spell a teammate's
+  idea, so `D` over `B` isn't "DB". A name wraps onto one that stands for an idea only if no other phrase
+  helps to spell it.
 - Lines aren't joined to spell an idea that's plainly on my chart already, under any name. But if they
   spell another wording of it, and don't start with a teammate's idea, it's there twice and is refused.
+- Brackets or quotes may go around a group or around its parts: `[A, B]` and `[A], [B]` are groups. A name
+  with an empty part, such as `A,,B`, is no group, and nor is a wrapped name or a legend's right side.
+- A warning or a refusal about one idea of a group points at its part.
+- A group with a part that's only in the list stays a label where it reads as one, as `Cost, Impact` does,
+  unless another part is the legend's `A`. It gets a warning if I lack one of its ideas and a teammate has it.

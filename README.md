@@ -205,6 +205,8 @@ Nobody placed
 - A number that's typed over a cross's vertical axis gets the warning about a gap if its line has only
   axis labels, though nothing is misread.
 - A `V` right under a line is an arrowhead, even if the legend has it. Type `[V]` there.
+- A left side may settle a wrap that's in doubt, since it counts as a teammate's idea. So `A` over `b` is two
+  ideas, where `Search` over `billing` is guessed to be one, with a warning, if nobody else has them.
 - A wording in the list doesn't turn a label into an idea, as a legend's left side does. Give it a marker.
 
 ## What's proved and what's tested
