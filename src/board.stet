@@ -59,7 +59,7 @@ fn read_together(charts: [Section], list: IdeaList?) -> List<Sketch> {
     }
 
     typed = draft.finish(known) catch remark { fail refusal(charts[index], remark) }
-    sketches.push(typed.resolved())
+    sketches.push(typed.ungrouped().resolved())
   }
 
   sketches

@@ -1,7 +1,7 @@
 // Says which idea each name on one chart stands for.
 import ./idea_list { IdeaList }
 import ./legends { Legend }
-import ./names
+import ./names { Part }
 import ./remarks { Remark }
 import ./wordings { Wording }
 
@@ -23,6 +23,21 @@ pub fn Glossary.meaning(self, key: Str) -> Wording? { @listed(key) else @legend.
 
 // The key of the idea that the name with this key comes to.
 pub fn Glossary.idea_key(self, key: Str) -> Text { @meaning(key)?.key else key }
+
+fn Glossary.has(self, name: Str) -> Bool { @meaning(names.key(name)) is not none }
+
+// Whether a name that's typed on one line is several, as "A,B" is. One that the glossary has as a
+// whole already stands for an idea.
+pub fn Glossary.is_group(self, line: Str) -> Bool {
+  if not line.has(',') or @has(line) { return false }
+  parts = names.between_commas(line)
+  parts.size > 1 and parts.all(part => @has(part.text))
+}
+
+// The names on a line: each part of a group, or else the whole line.
+pub fn Glossary.parts(self, line: Str) -> List<Part> {
+  if @is_group(line) { names.between_commas(line) } else { [Part { text: line, indent: 0 }] }
+}
 
 // The keys of the legend's left sides and of the list's wordings.
 pub fn Glossary.keys(self) -> Set<Text> {

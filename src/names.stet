@@ -35,6 +35,23 @@ pub fn key(written: Str) -> Text {
   letters
 }
 
+// `indent` is how many columns into the whole name the part starts.
+pub data Part { text: Text, indent: Int }
+
+// What's between the commas of a name such as "A,B" or "[A, B],".
+pub fn between_commas(written: Str) -> List<Part> {
+  name = tidied(written)
+  start = written.bytes.find_bytes(name) else panic("tidying only trims a name")
+  var parts = List<Part>(), indent = unicode.display_width(written[..start])
+  for typed in name.split(',') {
+    spaces = typed.size - typed.trim_start().size
+    parts.push(Part { text: typed.trim(), indent: indent + spaces })
+    indent += unicode.display_width(typed) + 1
+  }
+
+  parts
+}
+
 // Whether two keys differ by one letter, or by two that are swapped. Short names and numbered ones,
 // such as "Phase 1" and "Phase 2", often differ that little on purpose.
 pub fn is_near_miss(first: Str, second: Str) -> Bool {
@@ -59,6 +76,10 @@ expect key(each("Dark mode", "dark-mode", "[ DARKMODE ]", "\"Dark  mode\",")) ==
 expect key("Phase 1-2") != key("Phase 12")
 expect key("C++") != key("C#")
 expect tidied("(Old) API (v1)") == "(Old) API (v1)"
+
+expect between_commas("[検 , B,C],").map(part => "{part.text} {part.indent}")
+  == ["検 1", "B 6", "C 8"]
+
 expect listed(["Ann"]) == "Ann" and listed(["Ann", "Bob", "Cy"]) == "Ann, Bob and Cy"
 expect is_near_miss("search", each("serach", "searh", "searchs", "seerch"))
 expect not is_near_miss("phase1", each("phase1", "phase2", "phase", "chaser1"))

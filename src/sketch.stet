@@ -56,6 +56,21 @@ pub fn Sketch.lost_ideas(self, team_keys: Set<Text>) -> List<Remark> {
     .map(label => label_warning(label))
 }
 
+// One placement for each part of a group such as "A,B". A wrapped name is never a group.
+fn Placement.parts(self, terms: Glossary) -> List<Placement> {
+  if @is_wrapped { return [self] }
+  terms.parts(@name).map(part => Placement {
+    ..self,
+    name: part.text,
+    written_at: Point { ..@written_at, column: @written_at.column + part.indent },
+  })
+}
+
+// The sketch with each group such as "A,B" replaced by its parts, which share its spot.
+pub fn Sketch.ungrouped(self) -> Sketch {
+  Sketch { ..self, placements: @placements.flat_map(placed => placed.parts(@glossary)) }
+}
+
 fn Placement.resolved(self, terms: Glossary) -> Placement {
   key = names.key(@name)
   idea = terms.meaning(key) else return self

@@ -143,6 +143,7 @@ fn seems_to_continue(name: [Piece], next: Piece, known: Vocabulary, marks_all: B
   marks_all and next.role is :name and not known.knows(name)
 }
 
+// The lines of one name or label, and not what README.md calls a group, which is on one line.
 // `is_guess` says that these lines might be several names, `may_go_on` that the next group might
 // be the rest of this one, and `is_stray` that they might be part of a name in another stack.
 pub data Group { pieces: List<Piece>, is_guess: Bool, may_go_on: Bool, is_stray: Bool }
