@@ -39,6 +39,15 @@ pub fn Glossary.parts(self, line: Str) -> List<Part> {
   if @is_group(line) { names.between_commas(line) } else { [Part { text: line, indent: 0 }] }
 }
 
+pub fn Glossary.part_keys(self, line: Str) -> List<Text> {
+  @parts(line).map(part => names.key(part.text))
+}
+
+// The keys of the ideas that the names on a line come to.
+pub fn Glossary.idea_keys(self, line: Str) -> List<Text> {
+  @part_keys(line).map(key => @idea_key(key))
+}
+
 // The keys of the legend's left sides and of the list's wordings.
 pub fn Glossary.keys(self) -> Set<Text> {
   var keys = Set.of(@legend.keys())

@@ -2,6 +2,8 @@
 import ./board { Refusal }
 import ./idea_list { IdeaList }
 import ./readings { chart, reading }
+import ./scribbles { Column, Row, Sheet }
+import ./typist { Layout }
 
 const letters = "Legend:\nA = API\nB = Billing\n"
 
@@ -56,4 +58,70 @@ test "an idea that's in a group twice, or in two groups, is refused at its secon
 test "a group that's outside the chart is left out, with a warning" {
   expect reading(chart("Ann", ["Zip"]) + "   A,B\n{letters}").lines()[..2]
     == ["Ann: Zip 1/1", "team:7:4: \"A,B\" is outside the chart, and is left out"]
+}
+
+test "inside the chart, a group of left sides is read as a group of other names is" (
+  layout: Layout,
+  row: Row,
+  column: Column,
+) {
+  if Sheet(layout).is_outside(row, column) { return }
+  for (first, second) in [("1", "2"), ("1", "200"), ("3", " easy"), ("Cost", " value")] {
+    var canvas = layout.axes(16, 70, (9, 43))
+    canvas.write(if row < 9 { 13 } else { 5 }, 30, "* API")
+    (typed, line) = ("{first},{second}", canvas.rows[row].utf8_lossy().pad_end(110))
+    if line.has('+') or not line[column..column + typed.size].is_blank() { continue }
+    (own_first, own_second) = ("Y".repeat(first.size), "Z".repeat(second.size))
+    canvas.write(row, column, "{own_first},{own_second}")
+    expected = reading("{canvas.text()}Legend:\n{own_first} = Sync\n{own_second} = Tags")
+    expect expected.contains("; Sync ") and expected.contains("; Tags ")
+    canvas.write(row, column, typed)
+    expect reading("{canvas.text()}Legend:\n{first} = Sync\n{second} = Tags") == expected
+  }
+}
+
+// A cross with this row under its horizontal axis, and this one under the whole chart.
+fn cross_with(row: Str, under: Str = "") -> Text {
+  """
+    # Ann
+             better
+               |
+       API     |
+               |
+    -----------+----------- hard
+    {row}
+               |
+               |
+    {under}
+
+    """
+}
+
+test "a label that's outside the chart or over an axis is no group" {
+  drawing = each(cross_with("          1,2"), cross_with("           |", "          1,2"))
+  found = reading("{drawing}Legend:\n1 = Sync\n2 = Tags").lines()
+  expect found.filter(line => not line.contains("is unused")) == reading(drawing).lines()
+  expect found[0] == "Ann: API 1/1" and found.count(line => line.contains("is unused")) == 2
+}
+
+test "over an axis, A keeps a group from being a label, as any other letter does" {
+  letter = each("A", "B")
+  drawing = cross_with("          {each("{letter},1", "1,{letter}")}")
+  expect reading("{drawing}Legend:\n{letter} = Sync\n1 = Tags")
+    == "Ann: API 1/1; Sync 2/2; Tags 2/2"
+}
+
+test "a label is still one if a part is no left side" {
+  drawing = cross_with("           | 1,2")
+  expect reading("{drawing}Legend:\n1 = API", IdeaList(each("API", "API\n2"))).lines()[0]
+    == "Ann: API 1/1"
+}
+
+test "I'm told that a group of the list's wordings was taken as a label, if I lose a vote by it" {
+  (list, bob) = (IdeaList("API\nBilling = Cost\nImpact"), chart("Bob", ["Billing"]))
+  typed = each("Cost, Impact", "Impact, Cost")
+  expect reading(chart("Ann", ["API   {typed}"]) + bob, list).lines()[2..]
+    == ["team:4:10: \"{typed}\" is taken as a label: give it a marker if it's an idea"]
+  expect reading(chart("Ann", ["Billing   {typed}"]) + bob, list).lines().size == 2
+  expect reading(chart("Ann", ["* {typed}"]), list) == "Ann: Billing 1/1; Impact 1/1"
 }

@@ -781,3 +781,54 @@ test "an idea that's in a group and by itself is refused" with scenarios {
     expect run_command("", input: input) == CommandResult { exit_code: 1, stderr }
   })
 }
+
+test "a group of numbers is ideas, even beside an axis" with scenarios {
+  input = """
+    # Ann
+                high value
+                    |
+                    |       3
+                    |
+          4         | 1,2
+    hard -----------+------------ easy
+                    |
+                low value
+    Legend:
+    1 = Search
+    2 = Export
+    3 = Dark mode
+    4 = Plugins
+
+    """
+  stdout = """
+    Combined chart
+      high benefit
+      ^
+      |   * Dark mode
+      |
+      |               *           * Plugins
+      |               |
+      |               +-- Export
+      |               +-- Search
+      |
+      +------------------------------>
+      low effort           high effort
+
+    Rankings (effort / benefit, where 1 is the easiest or the best)
+      Idea       Team   Ann
+      Dark mode  1 / 1  1 / 1
+      Export     2 / 2  2 / 2
+      Search     2 / 2  2 / 2
+      Plugins    4 / 2  4 / 2
+
+    Sharpest disagreements
+      None.
+
+    Easier and better, say all
+      Dark mode beats Export, Plugins and Search
+
+    """
+  scenarios.run(main, autostart: false, () => {
+    expect run_command("", input: input) == CommandResult { stdout }
+  })
+}

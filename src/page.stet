@@ -2,10 +2,9 @@
 import ./captions
 import ./clues { Clue }
 import ./frames { Frame }
+import ./glossary { Glossary }
 import ./grid { Grid, Phrase, moved }
-import ./legends { Legend }
 import ./marks { east }
-import ./names
 import ./remarks { Point, Remark }
 
 // A label or a quadrant's title is still an idea if a marker turns out to be its own.
@@ -21,17 +20,20 @@ pub type Page {
   covered: Map<Point, Size>,
 }
 
-// Whether the legend makes this phrase an idea, whatever it would be otherwise.
-fn is_legend_idea(frame: Frame, phrase: Phrase, legend: Legend) -> Bool {
-  if legend.is_empty() or not legend.has(names.key(phrase.text)) { return false }
+// Whether the legend makes this phrase an idea or a group of them, whatever it would be otherwise.
+fn is_legend_idea(frame: Frame, phrase: Phrase, terms: Glossary) -> Bool {
+  if terms.legend.is_empty() { return false }
+  keys = terms.part_keys(phrase.text)
 
   // "A" is a word of labels such as "a lot", but by itself it's a letter like any other.
-  names.key(phrase.text) == "a"
-    or (frame.contains(phrase.start()) and not clues.is_over_axis(frame, phrase))
+  if keys.has("a") and terms.legend.has("a") { return true }
+  keys.all(key => terms.legend.has(key))
+    and frame.contains(phrase.start())
+    and not clues.is_over_axis(frame, phrase)
 }
 
-fn role_of(grid: Grid, frame: Frame, phrase: Phrase, legend: Legend) -> Role {
-  if is_legend_idea(frame, phrase, legend) { return :name }
+fn role_of(grid: Grid, frame: Frame, phrase: Phrase, terms: Glossary) -> Role {
+  if is_legend_idea(frame, phrase, terms) { return :name }
   if clues.clue(grid, frame, phrase) is some(clue) { return :axis_label(clue) }
   if captions.is_quadrant_title(phrase.text) { :quadrant_title } else { :name }
 }
@@ -48,8 +50,8 @@ fn is_in_series(unit: Clue, labels: [Clue]) -> Bool {
 }
 
 // Inside the chart, a unit such as "Points" is an idea unless it's one of a series.
-fn roles_of(grid: Grid, frame: Frame, phrases: [Phrase], legend: Legend) -> List<Role> {
-  roles = phrases.map(phrase => role_of(grid, frame, phrase, legend))
+fn roles_of(grid: Grid, frame: Frame, phrases: [Phrase], terms: Glossary) -> List<Role> {
+  roles = phrases.map(phrase => role_of(grid, frame, phrase, terms))
   labels = roles.filter_map(role => if role is :axis_label(label) { label } else { none })
   roles.map(role => {
     is_idea = role is :axis_label(label)
@@ -61,7 +63,7 @@ fn roles_of(grid: Grid, frame: Frame, phrases: [Phrase], legend: Legend) -> List
 }
 
 // `first_row` is where the lines start in their file. Fails with a Remark if they aren't a chart.
-pub fn Page.new(lines: [Text], first_row: Int, legend: Legend) -> Page {
+pub fn Page.new(lines: [Text], first_row: Int, terms: Glossary) -> Page {
   var grid = Grid(lines, first_row)
   arrowheads = Set.of(grid.points_where(mark => mark is :arrowhead(_)))
   frame = frames.find(edit grid) else fail Remark {
@@ -76,7 +78,7 @@ pub fn Page.new(lines: [Text], first_row: Int, legend: Legend) -> Page {
     for column in phrase.first..=phrase.last { covered[Point { row: phrase.row, column }] = index }
   }
 
-  roles = roles_of(grid, frame, phrases, legend)
+  roles = roles_of(grid, frame, phrases, terms)
   Page { grid, frame, phrases, roles, arrowheads, covered }
 }
 
@@ -111,14 +113,14 @@ pub fn Page.splits(self) -> List<(Phrase, Phrase)> {
 }
 
 // The rows that have more on them than axis labels and their arrows.
-fn Page.used_rows(self, legend: Legend) -> Set<Int> {
+fn Page.used_rows(self, terms: Glossary) -> Set<Int> {
   var labeled = Set<Int>(), used = Set.of(@frame.rows)
   for index, phrase in @phrases {
     // Under the horizontal axis, a label such as "medium" is an idea once the chart has grown.
     is_label = @roles[index] is :axis_label(_)
       or (@frame.rows.any(row => row < phrase.row)
         and captions.parse(phrase.text) is not none
-        and not is_legend_idea(@frame, phrase, legend))
+        and not is_legend_idea(@frame, phrase, terms))
     _ = if is_label { labeled.add(phrase.row) } else { used.add(phrase.row) }
   }
 
@@ -130,10 +132,10 @@ fn Page.used_rows(self, legend: Legend) -> Set<Int> {
 }
 
 // Where the vertical axis first goes on after a line that's blank or has only axis labels.
-pub fn Page.first_gap_end(self, legend: Legend) -> Point? {
+pub fn Page.first_gap_end(self, terms: Glossary) -> Point? {
   cells = @frame.upright
   if cells.size == cells[cells.size - 1].row - cells[0].row + 1 { return none }
-  used = @used_rows(legend)
+  used = @used_rows(terms)
   for index in 1..cells.size {
     for row in cells[index - 1].row + 1..cells[index].row {
       if not used.has(row) { return cells[index] }

@@ -48,11 +48,12 @@ fn label_warning(label: Phrase) -> Remark {
 
 // A warning for each of the team's ideas that this chart only has as a label.
 pub fn Sketch.lost_ideas(self, team_keys: Set<Text>) -> List<Remark> {
-  suspects = @inner_labels.filter(label => team_keys.has(@glossary.idea_key(names.key(label.text))))
+  suspects =
+    @inner_labels.filter(label => @glossary.idea_keys(label.text).any(key => team_keys.has(key)))
   if suspects.is_empty() { return [] }
-  own_keys = Set.of(@placements.map(placed => names.key(placed.name)))
+  lacked = team_keys.difference(Set.of(@placements.map(placed => names.key(placed.name))))
   suspects
-    .filter(label => not own_keys.has(@glossary.idea_key(names.key(label.text))))
+    .filter(label => @glossary.idea_keys(label.text).any(key => lacked.has(key)))
     .map(label => label_warning(label))
 }
 
@@ -145,8 +146,8 @@ pub type Draft {
 // `first_row` is where the lines start in their file. Fails with a Remark if they can't be read.
 pub fn Draft.new(lines: [Text], first_row: Int, list: IdeaList? = none) -> Draft {
   drawing = lines[..legends.drawing_size(lines)]
-  legend = legends.parse(lines, first_row)
-  page = Page(drawing, first_row, legend)
+  terms = Glossary { legend: legends.parse(lines, first_row), list }
+  page = Page(drawing, first_row, terms)
   var warnings = List<Remark>()
   if drawing.find_where(line => line.has('\t')) is some(index) {
     warnings.push(Remark {
@@ -155,7 +156,7 @@ pub fn Draft.new(lines: [Text], first_row: Int, list: IdeaList? = none) -> Draft
     })
   }
 
-  if page.first_gap_end(legend) is some(at) {
+  if page.first_gap_end(terms) is some(at) {
     warnings.push(Remark {
       at,
       message: "the vertical axis goes on here after a gap, so this is taken as part of the chart",
@@ -166,7 +167,7 @@ pub fn Draft.new(lines: [Text], first_row: Int, list: IdeaList? = none) -> Draft
   markers.pair(page, leads.ticks, edit leads.spots, edit warnings)
   Draft {
     frame: page.frame,
-    glossary: Glossary { legend, list },
+    glossary: terms,
     neighbors: Neighbors(page, leads.spots),
     splits: page.splits(),
     arrowheads: page.arrowheads,
