@@ -43,6 +43,11 @@ pub fn Glossary.part_keys(self, line: Str) -> List<Text> {
   @parts(line).map(part => names.key(part.text))
 }
 
+// Whether a line is one of the legend's left sides, or a group of them.
+pub fn Glossary.has_only_left_sides(self, line: Str) -> Bool {
+  not @legend.is_empty() and @part_keys(line).all(key => @legend.has(key))
+}
+
 // The keys of the ideas that the names on a line come to.
 pub fn Glossary.idea_keys(self, line: Str) -> List<Text> {
   @part_keys(line).map(key => @idea_key(key))

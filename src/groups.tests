@@ -125,3 +125,58 @@ test "I'm told that a group of the list's wordings was taken as a label, if I lo
   expect reading(chart("Ann", ["Billing   {typed}"]) + bob, list).lines().size == 2
   expect reading(chart("Ann", ["* {typed}"]), list) == "Ann: Billing 1/1; Impact 1/1"
 }
+
+const legend = "Legend:\nA = API\nB = Billing\nC = Cache\nD = Docs\n"
+
+fn doubts(found: Str) -> Text {
+  found.lines().filter(line => line.contains("taken as")).join("\n")
+}
+
+test "a group wraps just as a teammate's idea does" {
+  other = each("Saved", "saved", "Saved-", "Zip", "zip", "Zip *", "C", "c", "C,D", "cost")
+  (marker, first) = (each("* ", "  "), each("* Tags", "Tags"))
+  rows = each("{marker}NAME\n|    {other}", "{marker}{other.trim_suffix(" *")}\n|    NAME")
+  team = chart("Ann", [first, rows]) + legend + chart("Bob", ["Zip", "A+B"])
+  (whole, grouped) = (reading(team.replace("NAME", "A+B")), reading(team.replace("NAME", "A,B")))
+  expect doubts(grouped) == doubts(whole.replace("A+B", "A,B"))
+
+  // The two ideas are placed exactly when the teammate's would be.
+  is_placed = whole.lines()[0]
+    .trim_prefix("Ann: ")
+    .split_text("; ")
+    .any(rated => { rated.cut_last(' ').0 == "A+B" })
+
+  expect grouped.lines()[0].contains("Billing") == is_placed
+}
+
+test "two lines don't wrap to spell a group, whoever has it" {
+  list = IdeaList("Search\nExport")
+  ann = chart("Ann", ["Search,\n|  Export"])
+  expect reading(ann + chart("Bob", ["Search, Export"]), list)
+    == "Ann: Export 1/2; Search 2/1\nBob: Export 1/1; Search 1/1"
+}
+
+test "a group may be the first line of a teammate's longer name, unless the rest is left sides" {
+  expect reading(chart("Ann", ["A,B\n|  tests"]) + letters + chart("Bob", ["A,B tests"])).lines()[0]
+    == "Ann: A,B tests 1/1"
+  expect reading(chart("Ann", ["A,B\n|  C,D"]) + legend + chart("Bob", ["A, BC, D"]))
+    == "Ann: API 1/1; Billing 1/1; Cache 1/3; Docs 1/3\nBob: A, BC, D 1/1"
+}
+
+test "the ideas in a teammate's group help my names to wrap" {
+  bob = chart("Bob", [each("A,B\n|\n|  C", "A,B\n|  C")])
+  found = reading(chart("Ann", ["Dark\n|  Mode"]) + "{bob}Legend:\nA = Zip\nB = Dark mode\nC = API")
+  expect found.lines()[0] == "Ann: Dark mode 1/1" and found.lines().size == 2
+}
+
+test "an idea that's in my group isn't read into my chart again" {
+  ann = chart("Ann", ["A,B", "Dark\n|  Mode"]) + "Legend:\nA = Zip\nB = Dark mode\n"
+  expect reading(ann + chart("Bob", ["Dark mode", "Dark", "Mode"])).lines()[0]
+    == "Ann: Dark 3/3; Dark mode 1/1; Mode 3/4; Zip 1/1"
+}
+
+test "a group that repeats an idea is refused, and not wrapped onto the next line" {
+  expect reading(chart("Ann", ["* B", "* A,B\n|    C"]) + legend) fails Refusal {
+    message: "team:6:8: \"Billing\" is on Ann's chart twice",
+  }
+}

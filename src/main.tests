@@ -832,3 +832,55 @@ test "a group of numbers is ideas, even beside an axis" with scenarios {
     expect run_command("", input: input) == CommandResult { stdout }
   })
 }
+
+test "a group doesn't wrap onto a left side" with scenarios {
+  input = """
+    # Ann
+    high value
+    |   * Search
+    |          * A, B
+    |            C
+    +-------------------------------------
+     easy                           hard
+    Legend:
+    A = Export
+    B = Dark mode
+    C = Plugins
+
+    """
+  stdout = """
+    Combined chart
+      high benefit
+      ^
+      |   * Search
+      |
+      |               *
+      |               |
+      |               +-- Dark mode
+      |               +-- Export
+      |
+      |                           * Plugins
+      |
+      +------------------------------>
+      low effort           high effort
+
+    Rankings (effort / benefit, where 1 is the easiest or the best)
+      Idea       Team   Ann
+      Search     1 / 1  1 / 1
+      Dark mode  2 / 2  2 / 2
+      Export     2 / 2  2 / 2
+      Plugins    4 / 4  4 / 4
+
+    Sharpest disagreements
+      None.
+
+    Easier and better, say all
+      Search beats Dark mode, Export and Plugins
+      Dark mode beats Plugins
+      Export beats Plugins
+
+    """
+  scenarios.run(main, autostart: false, () => {
+    expect run_command("", input: input) == CommandResult { stdout }
+  })
+}

@@ -22,12 +22,9 @@ pub type Page {
 
 // Whether the legend makes this phrase an idea or a group of them, whatever it would be otherwise.
 fn is_legend_idea(frame: Frame, phrase: Phrase, terms: Glossary) -> Bool {
-  if terms.legend.is_empty() { return false }
-  keys = terms.part_keys(phrase.text)
-
   // "A" is a word of labels such as "a lot", but by itself it's a letter like any other.
-  if keys.has("a") and terms.legend.has("a") { return true }
-  keys.all(key => terms.legend.has(key))
+  if terms.legend.has("a") and terms.part_keys(phrase.text).has("a") { return true }
+  terms.has_only_left_sides(phrase.text)
     and frame.contains(phrase.start())
     and not clues.is_over_axis(frame, phrase)
 }

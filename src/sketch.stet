@@ -193,7 +193,7 @@ fn Draft.belongs_inside(self, label: Phrase) -> Bool {
 pub fn Draft.sure_keys(self) -> Set<Text> {
   on_chart = @neighbors.stacks(Vocabulary.empty()).filter(stack => @is_on_chart(stack))
   sure = on_chart.flat_map(stack => wrapping.sure_names(stack))
-  Set.of(sure.map(name => @glossary.idea_key(names.key(name))))
+  Set.of(sure.flat_map(line => @glossary.idea_keys(line)))
 }
 
 // A name without a marker stands at its middle, which stays put when an axis is reversed.
@@ -250,7 +250,8 @@ fn Draft.is_idea(self, group: Group) -> Bool {
 pub fn Draft.legend_keys(self, team_keys: Set<Text>) -> Set<Text> {
   if @glossary.legend.is_empty() { return Set() }
   ideas = @groups(team_keys).filter(group => @is_idea(group))
-  typed = ideas.map(group => names.key(wrapping.joined(group.pieces)))
+  typed =
+    ideas.flat_map(group => placement(group).parts(@glossary)).map(part => names.key(part.name))
   Set.of(typed.filter(key => @glossary.legend.has(key)).map(key => @glossary.idea_key(key)))
 }
 

@@ -6,11 +6,11 @@ import ./names
 import ./stacks { Piece }
 
 // The keys of the names that other people have on their charts or that are in this one's glossary,
-// for the ideas that it still lacks.
+// for the ideas that it still lacks. A group such as "A,B" is known too, but only on one line.
 pub type Vocabulary {
   keys: Set<Text>,
   stand_ins: Set<Text>,  // the keys that aren't their idea's own, whether or not the chart lacks it
-  left_sides: Set<Text>,  // the keys of the chart's legend
+  terms: Glossary,
   longest: Int,
 }
 
@@ -20,12 +20,18 @@ pub fn Vocabulary.new(team_keys: Set<Text>, terms: Glossary, own_keys: Set<Text>
   keys.retain(key => not own_keys.has(terms.idea_key(key)))
   stand_ins = terms.keys().filter(key => terms.idea_key(key) != key)
   longest = (keys.map(key => key.size) + stand_ins.map(key => key.size)).max() else 0
-  Vocabulary { keys, stand_ins, left_sides: Set.of(terms.legend.keys()), longest }
+  Vocabulary { keys, stand_ins, terms, longest }
 }
 
 pub fn Vocabulary.empty() -> Vocabulary { Vocabulary(Set(), Glossary {}, Set()) }
 
-pub fn Vocabulary.knows(self, pieces: [Piece]) -> Bool { @keys.has(names.key(joined(pieces))) }
+fn Vocabulary.is_group(self, pieces: [Piece]) -> Bool {
+  pieces is [only] and @terms.is_group(only.phrase.text)
+}
+
+pub fn Vocabulary.knows(self, pieces: [Piece]) -> Bool {
+  @keys.has(names.key(joined(pieces))) or @is_group(pieces)
+}
 
 fn is_among(piece: Piece, keys: Set<Text>) -> Bool {
   not keys.is_empty() and keys.has(names.key(piece.phrase.text))
@@ -39,12 +45,13 @@ fn Vocabulary.match_size(self, pieces: [Piece]) -> Int {
     key = names.key(joined(pieces[..end]))
 
     // A legend's D and B are two ideas, even if a teammate has "DB".
-    is_chance =
-      not @left_sides.has(key) and pieces[..end].all(piece => is_among(piece, @left_sides))
+    is_chance = end > 1
+      and not @terms.legend.has(key)
+      and pieces[..end].all(piece => @terms.has_only_left_sides(piece.phrase.text))
 
     // Another wording of an idea that the chart already has is read whole, so that it's refused.
     is_repeat = end > 1 and size == 0 and @stand_ins.has(key)
-    if (@keys.has(key) or is_repeat) and not is_chance { size = end }
+    if (@keys.has(key) or @is_group(pieces[..end]) or is_repeat) and not is_chance { size = end }
 
     // A key may yet lose the bracket or the quote that it starts with.
     if key.size > @longest + 1 { break }
