@@ -5,7 +5,7 @@ import ./crowd { Wish }
 import ./readings { chart }
 import ./report
 import ./sections
-import ./typist { Entry, Layout, typable }
+import ./typist { Entry, Layout, Style, typable }
 
 fn board_of(charts: Str, list: IdeaList?) -> board.Board {
   board.line_up(sections.split("team", charts), list)
@@ -107,4 +107,73 @@ test "a short line through an axis may lead from a wrapped name or a left side, 
 
   numbered = alone.replace("cost", " 3")
   expect board_of("{numbered}\nLegend:\n3 = Sync", none).ideas == ["Sync"]
+}
+
+// A wrapped name is no group, so these are the styles that keep a name on one line.
+type OneLine = Style where it is not :bare_wrapped | :marker_wrapped | :leader_across
+
+test "a group, in any order, gives the report of a leader line from each idea to its spot" (
+  spot: (typist.Level, typist.Level),
+  style: OneLine,
+  other: Entry,
+  seed: u32,
+  layout: Layout,
+) {
+  shared = Entry { effort: spot.0, benefit: spot.1, style }
+  lone = typable([shared, other])[1]
+  leaders: [Style; 3] = [:leader_up, :leader_across, :leader_slanted]
+  entries: List<Entry?> = leaders.map(leader => some(Entry { ..shared, style: leader }))
+  lined = typist.type_up(own_names, entries + [lone], layout)
+
+  // One part is in the legend, one in the list, and one goes through both.
+  var rng = random.new(seed), parts: List<Text> = ["101", "CLI", "ops"]
+  rng.shuffle(edit parts)
+  grouped = typist.type_up([parts.join(","), own_names[3]], [shared, lone], layout)
+  list = IdeaList(own_names.join("\n").replace("CLI", "CLI = CLI").replace("Ops", "Ops = Logs"))
+  found = board_of("# Ann\n{grouped}Legend:\n101 = {own_names[0]}\nOps = Logs", list)
+  expect found == board_of("# Ann\n{lined}", list)
+  expect found.ballots[0].ratings[..3].all(rating => rating == found.ballots[0].ratings[0])
+}
+
+type Slot = Int where 0 <= it <= 5
+
+test "on a crowded chart, each idea of a group is ranked at the group's spot" (
+  wishes: [Wish; 6],
+  slots: [Slot; 10],
+  has_spaces: [Bool; 6],
+  seed: u32,
+  layout: Layout,
+) {
+  var rng = random.new(seed), letters = "ABEIKMSTXcdgr123".char_list()
+  var order = List.filled_by(10, idea => idea)
+  rng.shuffle(edit letters)
+  rng.shuffle(edit order)
+  var typed = List<Text>(), one_line = List<Wish>()
+  for slot, wish in wishes {
+    members = order.filter(idea => slots[idea] == slot)
+    group = members.map(idea => "{letters[idea]}")
+    typed.push(match members {
+      [] => "Zip {slot}"
+      [only] => crowded_names[only]
+      else => group.join(if has_spaces[slot] and group.size <= 7 { ", " } else { "," })
+    })
+
+    one_line.push(if members.size == 1 { wish } else { Wish { ..wish, width: 20 } })
+  }
+
+  (drawing, entries) = crowd.type_up(typed, one_line, layout)
+  legend = List.filled_by(10, idea => "{letters[idea]} = {crowded_names[idea]}\n").join("")
+  ideas = crowded_names + List.filled_by(6, slot => "Zip {slot}")
+  found =
+    board_of("# Ann\n{drawing}Legend:\n{legend}{chart("Bob", ideas.map(name => name[..]))}", none)
+  spots = slots.map(slot => entries[slot])
+    + List.filled_by(6, slot => if slots.has(slot) { none } else { entries[slot] })
+  amounts = spots.map(entry => entry.map(at => (Int(at.effort), Int(at.benefit))))
+  expect found.ideas == ideas
+  expect found.ballots[0].ratings == typist.model_ratings(amounts)
+
+  // A long group may find no room, and so leave the chart empty.
+  others = found.warnings.filter(warning => not warning.contains("unused"))
+  expect others.map(warning => warning.ends_with("has no ideas on it"))
+    == if entries.all(entry => entry is none) { [true] } else { [] }
 }
