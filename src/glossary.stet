@@ -24,11 +24,22 @@ pub fn Glossary.meaning(self, key: Str) -> Wording? { @listed(key) else @legend.
 // The key of the idea that the name with this key comes to.
 pub fn Glossary.idea_key(self, key: Str) -> Text { @meaning(key)?.key else key }
 
-fn Glossary.has(self, name: Str) -> Bool { @meaning(names.key(name)) is not none }
+fn Glossary.has(self, name: Str) -> Bool {
+  claim result
+    == (@legend.has(names.key(name)) or (@list is some(given) and given.ideas.has(names.key(name))))
+
+  @meaning(names.key(name)) is not none
+}
 
 // Whether a name that's typed on one line is several, as "A,B" is. One that the glossary has as a
 // whole already stands for an idea.
 pub fn Glossary.is_group(self, line: Str) -> Bool {
+  claim result
+    == (line.has(',')
+      and not @has(line)
+      and names.between_commas(line).size > 1
+      and every part in names.between_commas(line) { @has(part.text) })
+
   if not line.has(',') or @has(line) { return false }
   parts = names.between_commas(line)
   parts.size > 1 and parts.all(part => @has(part.text))

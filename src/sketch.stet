@@ -59,6 +59,8 @@ pub fn Sketch.lost_ideas(self, team_keys: Set<Text>) -> List<Remark> {
 
 // One placement for each part of a group such as "A,B". A wrapped name is never a group.
 fn Placement.parts(self, terms: Glossary) -> List<Placement> {
+  claim every part in result { part.spot == @spot }
+
   if @is_wrapped { return [self] }
   terms.parts(@name).map(part => Placement {
     ..self,
@@ -69,6 +71,31 @@ fn Placement.parts(self, terms: Glossary) -> List<Placement> {
 
 // The sketch with each group such as "A,B" replaced by its parts, which share its spot.
 pub fn Sketch.ungrouped(self) -> Sketch {
+  // Each part of a group is placed at the group's spot, and any other name stays as it was.
+  claim every typed in @placements {
+    if not typed.is_wrapped and @glossary.is_group(typed.name) {
+      every part in names.between_commas(typed.name) {
+        any placed in result.placements { placed.name == part.text and placed.spot == typed.spot }
+      }
+    } else {
+      result.placements.has(typed)
+    }
+  }
+
+  // Nothing else is placed, and nor is the group itself.
+  claim every placed in result.placements {
+    any typed in @placements {
+      if not typed.is_wrapped and @glossary.is_group(typed.name) {
+        placed.spot == typed.spot
+          and any part in names.between_commas(typed.name) { placed.name == part.text }
+      } else {
+        placed == typed
+      }
+    }
+  }
+
+  claim identical(result, Sketch { ..self, placements: result.placements })
+
   Sketch { ..self, placements: @placements.flat_map(placed => placed.parts(@glossary)) }
 }
 
@@ -131,6 +158,19 @@ pub fn Sketch.ratings(self) -> List<Rating> {
   }
 
   rating.rate(@spots(), @growth)
+}
+
+// The ideas of one group end up tied on both axes, wherever they are among the placements.
+pub proof fn a_group_is_tied(chart: Sketch, typed: Placement, i: Size, j: Size) {
+  claim if typed.parts(chart.glossary) returns parts
+      and chart.ungrouped() returns parted
+      and parted.resolved() returns found
+      and i < parted.placements.size
+      and j < parted.placements.size
+      and parts.has(parted.placements[i])
+      and parts.has(parted.placements[j]) {
+    found.ratings()[i] == found.ratings()[j]
+  }
 }
 
 // A chart that's been read as far as it can be without the others: all but its wrapped names.
