@@ -197,6 +197,46 @@ Nobody placed
   a left side that's in a legend twice, a wording that's on two lines of the list, and a list that isn't
   UTF-8.
 
+## Several ideas at one spot
+Commas make a *group* of ideas that are equally easy and equally good. This is examples/legend/Ed.txt:
+
+```
+high benefit
+|   A,B
+|
+|            * SSO, C
+|                        * Plugins
++---------------------------------
+ easy                        hard
+
+Legend:
+A = Search
+B = Export to CSV
+C = Dark mode
+```
+
+    tmp/main --ideas examples/legend/ideas.txt examples/legend/Ed.txt
+
+Each of the five ideas gets his vote:
+
+```
+  Idea            Team   Ed
+  CSV export      1 / 1  1 / 1
+  Search          1 / 1  1 / 1
+  Dark mode       3 / 3  3 / 3
+  Single sign-on  3 / 3  3 / 3
+  Plugins         5 / 5  5 / 5
+```
+
+- **A group** is typed on one line, and each part between its commas is a left side in the chart's legend or
+  a wording in the list. Two spaces still part names, and a comma at the end is ignored. If any part is in
+  neither, or if the legend or the list has the whole name, it's one name.
+- **Every part** stands at the group's marker, the end of its leader line, or else the middle of the whole
+  group. It then goes through the legend and the list like any name, so it may be "unlisted", and is refused
+  if its idea is on the chart twice.
+- **A group of left sides** is ideas wherever one left side would be, as `1,2` is beside a cross's axis.
+- **For wrapping,** a group counts as a teammate's idea.
+
 ## Limits
 - If both axes have numbers that fit a title's key, moving that title to where the axes meet may give it
   to the other axis, and so change the rankings. There's a warning about the guess.
@@ -207,7 +247,8 @@ Nobody placed
 - A `V` right under a line is an arrowhead, even if the legend has it. Type `[V]` there.
 - A left side may settle a wrap that's in doubt, since it counts as a teammate's idea. So `A` over `b` is two
   ideas, where `Search` over `billing` is guessed to be one, with a warning, if nobody else has them.
-- A wording in the list doesn't turn a label into an idea, as a legend's left side does. Give it a marker.
+- A wording in the list doesn't turn a label into an idea, as a legend's left side does, and nor does a
+  group with such a part, as in `Cost, Impact`. Give it a marker.
 
 ## What's proved and what's tested
 Each proof covers one stage, and starts from what the stage before has read. They're about runs that
@@ -242,7 +283,17 @@ name that's split and a gap in the axis.
   whatever order they're read.
 - Stretching a chart, reversing an axis or swapping the two never changes its rankings.
 
-**Legends and the list,** once they've been read, and a chart's names have been placed:
+**Groups,** once the legend and the list have been read, and a chart's names have been placed:
+- A name is a group exactly when it's on one line, it has two or more parts between commas, and the legend
+  or the list has each part but not the whole.
+- Each part is placed at the group's spot, in place of the group. Every other name stays as it was, nothing
+  else is placed, and no warning is dropped.
+- The ideas of one group are tied on both axes, in whatever order they're typed.
+
+Only tested: cutting a name at its commas, finding a group's spot and that leader lines to it give the same
+rankings, telling a group from a label, how groups wrap, and where a warning about a part points.
+
+**Legends and the list,** once they've been read, and a chart's names and its groups' parts have been placed:
 - Each name goes through the legend once, and then through the list, whose spelling it takes.
 - That adds no idea to the chart, takes none off it, changes none of its rankings and drops no warning.
 
@@ -275,6 +326,7 @@ Only tested: counting the clashes, listing each once with the sharpest first, an
 - wrap names that no teammate has. With brackets they have to be read whole, and with a marker they
   have to be read whole or get a warning. Names with neither have only single examples.
 - type letters, numbers and other wordings in place of names, which has to leave the rankings as they were.
+- type groups in any order, and compare them with a leader line from each idea, and with the plain model.
 - compare numbers, units, keys and many wordings with the same axis labeled "low" and "high". They
   move each key along its axis, and titles and keys to where the axes meet.
 - type symbols between a name's words, and axis words all over an L or a box. Each has to be read as

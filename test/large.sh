@@ -56,3 +56,22 @@ awk '
 "$PROGRAM" --ideas ideas.txt numbered.txt > reworded 2> err
 [ ! -s err ]
 cmp out reworded
+
+# Each person types the ideas as twenty groups down the diagonal, and starts each with another part.
+awk 'BEGIN {
+  for (person = 0; person < 20; person++) {
+    print "# Person " person "\nhigh benefit"
+    for (row = 0; row < 20; row++) {
+      line = sprintf("|%" (2 + row) "s*", "")
+      for (part = 0; part < 20; part++) line = line " Task " (row * 20 + (part + person) % 20) ","
+      print line
+    }
+    print "+------------------------------ hard"
+  }
+}' > groups.txt
+
+"$PROGRAM" --ideas ideas.txt groups.txt > out 2> err
+[ ! -s err ]
+grep -A1 '^Sharpest disagreements' out | grep -q 'None\.'
+[ "$(grep -cE '^  Idea 3[89][0-9]( +381 / 381){21}$' out)" = 20 ]
+[ "$(grep -c ' beats ' out)" = 380 ]

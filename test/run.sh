@@ -56,3 +56,10 @@ expect_exit 0 "$PROGRAM" --ideas "$project/examples/legend/ideas.txt" \
 [ ! -s err ]
 sed -n '/^Nobody placed/,$p' out > ending
 sed -n '/^Nobody placed/,/^```/p' "$project/README.md" | sed '$d' | diff - ending
+
+# So are the groups.
+expect_exit 0 "$PROGRAM" --ideas "$project/examples/legend/ideas.txt" "$project/examples/legend/Ed.txt"
+[ ! -s err ]
+sed -n '/^  Idea  *Team  *Ed$/,/^$/p' out | sed '$d' > ranks
+[ -s ranks ]
+sed -n '/^  Idea  *Team  *Ed$/,/^```/p' "$project/README.md" | sed '$d' | diff - ranks
