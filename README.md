@@ -251,37 +251,40 @@ Each of the five ideas gets his vote:
   group with such a part, as in `Cost, Impact`. Give it a marker.
 
 ## What's proved and what's tested
-Each proof covers one stage, and starts from what the stage before has read. They're about runs that
-finish, and none says that the program can't panic, or that a good chart isn't refused as it's read.
+Each proof covers one stage, and takes what the stage before has read as right. Reading the typed text, and
+handing each stage's results to the next, are only tested. So the proofs don't rule out a misread chart, a
+good chart that's refused, or a crash.
 
-**An axis's direction,** once its labels, numbers and arrowheads have been found, a title or a key
-where the axes meet has been given to one, and keys, units with arrows and pairs of opposites on a row
-have been turned into plain labels:
-- One axis is effort and the other benefit, and every label is true of the result. A label in a
-  corner is true for at least one of its two axes. The labels are refused only if no result would do.
+**An axis's direction,** once its labels, numbers and arrowheads have been found and understood:
+- One axis is effort and the other benefit, and no label is overruled. A label in a corner holds for at
+  least one of its two axes. At this stage, the labels are refused only if they contradict each other.
 - Unless a word at one of its ends gives its direction, an axis grows toward its larger number, or
   else its only arrowhead, or else to the right or upward. There's then a warning if its numbers can't
-  be put in order, and one if its direction is assumed. The proof lets a word in a corner excuse both
-  axes from this, so it's only tested that such a word directs just one.
+  be put in order, and one if its direction is assumed. If a word in a corner directs one axis, this rule
+  is only tested for the other.
 - Numbers give a direction exactly when they can be compared and only rise or only fall along the
   axis. In the opposite order they give the opposite direction.
 
-Only tested: what a label's words mean, which axis and end a label is for and the warning if that's a
-guess, keys, gathering each axis's numbers, how two amounts compare, and that effort runs across if
-nothing names the axes.
+Only tested: which text is a label, what its words or its key mean, which axis and end it's for and the
+warning if that's a guess, gathering each axis's numbers, how two amounts compare, and that effort runs
+across if nothing names the axes.
 
-**A chart's names,** once its phrases have been found and told from its labels:
-- No phrase is lost as wrapped lines are joined. Each name is either placed, or has a warning at its
-  start that it's left out, and that warning is among those that are handed over to be printed.
+**A chart's names,** once its text has been found and sorted into names and labels:
+- Each piece of that text ends up in a name or a label, however the names wrap.
+- Each name is either placed, or gets a warning at its start that it's left out.
 
-Only tested: finding the axes, phrases, markers and leader lines, which lines are one name, what counts
-as outside the chart, where a refusal points, and the warnings for an idea that's taken as a label, a
-name that's split and a gap in the axis.
+Only tested: finding the axes, text, markers and leader lines, which lines are one name and how it's then
+spelled, what counts as outside the chart, where a refusal points, and the warnings for an idea that's taken
+as a label, a name that's split and a gap in the axis.
 
 **One chart's rankings,** once the spots and the directions have been read:
 - Less effort and more benefit rank first, and spots that are level on an axis are tied on it, in
   whatever order they're read.
-- Stretching a chart, reversing an axis or swapping the two never changes its rankings.
+- Stretching a chart, reversing an axis or swapping the two never changes its rankings, as long as its spots
+  are read in the same order from easy to hard, and from better to worse.
+
+Only tested: finding each name's spot, and that a chart which is retyped in another size or direction is read
+in that same order. Stretching can change which end a label is taken for, and so turn an axis around.
 
 **Groups,** once the legend and the list have been read, and a chart's names have been placed:
 - A name is a group exactly when it's on one line, it has two or more parts between commas, and the legend
@@ -310,15 +313,16 @@ Only tested: which spellings count as one name, splitting a file into people's c
 chart with its person as it's read.
 
 **Comparing the rankings:**
-- The test for "beats" passes exactly when someone placed both ideas, and all who did rated the first
-  both easier and better. No two ideas beat each other.
+- One idea beats another exactly when someone placed both, and all who did rated the first both easier
+  and better. No two ideas beat each other.
 - Someone who left an idea out has no say in what it beats or is beaten by, and their chart adds
   nothing to its score.
 - An idea's rank for the team is 1 plus the number of ideas that win a larger share of their
   comparisons. A tie is half a win, and an idea that was never compared wins half.
 - Two ideas clash exactly when one person has the first ahead and another has it behind.
 
-Only tested: counting the clashes, listing each once with the sharpest first, and all that's printed.
+Only tested: counting the clashes, listing each once with the sharpest first, and all that's printed,
+including the warnings and the lists of who beats whom.
 
 **The tests** draw random inputs, and:
 - type up charts in many sizes, directions and styles, both roomy and crowded, and compare their
@@ -333,7 +337,7 @@ Only tested: counting the clashes, listing each once with the sharpest first, an
   one idea, or get a warning or a refusal.
 - type names and slips in and around a chart, and check the line and column of each warning or refusal.
 - compare the team's ranks and the list of clashes with plain models.
-- read the report back. Its two lists of wins have to be exactly the pairs that pass the test for
-  "beats", each with its voters, and its table, disagreements and combined chart have to match the
+- read the report back. Its two lists of wins have to be exactly the pairs where one idea beats
+  the other, each with its voters, and its table, disagreements and combined chart have to match the
   rankings.
 - damage a chart, or paste odd characters into it, which has to end in a report or a refusal.
