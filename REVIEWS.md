@@ -138,3 +138,142 @@ README.md or NOTES.md allows each of these. I saw each one happen.
   only warning is that the vertical axis has no direction.
 - **An arrow on the horizontal axis's row,** as in `+-----     <-- note`, can reverse the axis. The only warning
   is that "note" is left out.
+
+## 2027-01-09, second review, at d37d788
+I looked where the review above didn't: arrows, ticks, dividers, grids and tables, wrapped axis labels, 150 names
+with odd punctuation or scripts, headings, options, encodings, a full disk, and the combined chart read back in.
+I also compared 60,000 random Ls, crosses and boxes, with leader lines right up against their axes and labels, with
+known rankings. They found much of bugs 3 and 4. Nothing crashed, and 1,000 stacked names or 3,000 lines of notes
+take under a second. The code is unchanged, so the four bugs above are still open.
+
+Each input goes to `tmp/main` on standard input, and ranks are effort / benefit.
+
+### Bugs, worst first
+**1. A leader line's arrowhead right under an axis label turns an axis around, with no warning.**
+
+```
+High impact
+5 |  * <-- Search
+3 |
+1 |            * Plugins
+  +---------------------
+   1     2     3     4
+```
+
+Search should be 1 / 1 and beat Plugins, as it does with one more `|` row under the title. SPEC.md says that
+stretching never changes the rankings. The program gives Search 2 / 1 and Plugins 1 / 2. It does the same here,
+and is right if the leader is `---` or is one row lower:
+
+```
+              Value
+                ^
+   * Search     |
+                |
+----------------+----------------->
+                |           Effort
+                |          * <-- Plugins
+```
+
+If the horizontal axis has words, a good chart is refused instead. With `* <-- Search` or `Tags --> *` on the row
+under `high benefit`, it says that `the axis label "hard" contradicts the other labels`.
+
+**2. An arrow that's two spaces from its label, or has text after it, is ignored, so the axis is read backward.**
+
+```
+better
+|  * Search
+|
+|            * Plugins
++----------------------------------------
+ more effort  ------------------------->
+```
+
+Search should be 1 / 1, as it is with one space before the arrow. The program gives Search 2 / 1 and Plugins 1 / 2,
+with no warning. It's the same with `harder  -->` or `harder --> (weeks)` there, even if the axis ends in `>`.
+Typed into the axis, `+-- more effort ------>` is right, and is reversed once it's stretched to 25 dashes, against
+SPEC.md. Both only warn that the words are taken as a label.
+
+**3. Tick marks turn an axis's labels into ideas, or cost an idea its spot, with no warning.**
+
+```
+better
+|  * Search
+|
+|       Plugins ------*
++---+---------+-----+---- Effort
+    |         |     |
+    1         3     5
+```
+
+This should be two ideas, as it is with one more `|` row above the axis. NOTES.md says that such a stroke is a tick
+and no leader line. The program adds an idea "5" at Plugins' spot. With `hard` and `easy` under the ticks, it adds
+"easy". With a `*` typed on the axis at the 3, and `API` right above it, it adds "3". On a cross, every number under
+a tick is an idea, so this has six ideas and not two, and Search is 2 / 1 and Plugins 4 / 6:
+
+```
+                 better
+       * Search    |
+                   |
+   ---+------+-----+-----+------+--> Effort
+      |      |     |     |      |
+      1      2     |     4      5
+                   |
+                   |   * Plugins
+```
+
+Here Search should be 1 / 2, at its arrowhead, as it is without the tick and the 1 under it. The program gives it 1 / 1,
+and says that it beats Tags. With a `*` for the `v`, it refuses the chart, since "this marker has no name":
+
+```
+better
+|  Search
+|   |
+|   |       * Tags
+|   v
++---+---------+-----+---- Effort
+    1         3     5
+```
+
+**4. An arrowhead that's next to an axis points through it, at whatever is on the other side.**
+
+```
+            better
+              |
+    *--- Tags |
+easy ---------+--------- hard
+     ^        |
+     |        |   * API
+   Search     |
+```
+
+README.md says that a name's spot is the arrowhead at the end of its line, so Tags should be 1 / 1 and beat Search,
+which should be 2 / 2. The program ties them at 1 / 1, with no warning, and is right with one more `|` row under the
+axis. If a label is on the other side, as in `better | <-- Search`, or a `v` right above the axis with `easy` under it,
+a good chart is refused: `the line from "Search" doesn't lead to one spot`.
+
+**5. An axis label that wraps after "less" or "least" is read as its opposite.**
+
+```
+       |  * Search
+       |
+       |
+  less |            * Plugins
+useful |
+       +----------------------
+        easy              hard
+```
+
+Search should be 1 / 1, since the bottom is the less useful end. The program gives Search 1 / 2 and Plugins 2 / 1,
+with no warning. With `more` over `useful` at the top as well, the chart is refused as a contradiction, and so is a
+cross with `most` over `valuable` and `least` over `valuable`.
+
+### Known gaps that could hurt, for the owner to decide
+README.md or NOTES.md allows each of these. I saw each one happen.
+- **Text to the right of an L is an idea,** with no warning. A note such as `Draft, not final` is ranked, and a legend
+  that's typed there without its `Legend:` line gives the ideas "A" and "A = Search".
+- **A quadrant's title that the program doesn't know,** such as `DO FIRST` or `AVOID`, is ranked, with no warning.
+- **A quadrant's title on two lines,** such as `High value` over `Low effort`, can get a plain box refused as a
+  contradiction. On one line, `High effort, high value` gives the axes no direction, even if nothing else does.
+- **A title such as `# of users` is a heading,** so Ann.txt becomes the chart of "of users", with no warning.
+- **An idea can rank behind one that it beats,** in the team's ranks and on the combined chart. If Ann has A ahead of
+  B, Bob has B, C, D, and Cy has C, D, A, the team's order is C, B, A, D, over "A beats B" and "B beats C and D".
