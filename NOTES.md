@@ -1,9 +1,7 @@
 # Notes
 
 ## Open questions about the spec
-- **Is a name a group if the legend or the list has the whole of it, as well as each part?** With
-  `Import`, `Export` and `Transfer = Import, export` in the list, `Import, export` is taken as Transfer.
-  As a group it would break rule 11, and give votes to two ideas that weren't placed (rule 13).
+None.
 
 ## Rules that must always hold
 1. Stretching my chart never changes my rankings.
