@@ -127,3 +127,46 @@ test "a key with no title reads as words do, wherever it's typed along its axis"
     expect ranks(drawing.typed(Marking { ticks, key, key_slot })) == expected
   }
 }
+
+test "a key may say what higher or lower numbers mean" {
+  expect reading("""
+    # Ann
+    high benefit
+    |  * Search
+    |
+    |            * Plugins
+    +--------------------------------------------------
+     1           2           3           4           5
+     Effort (higher = harder)
+    # Bob
+    Impact (lower is better)
+    1 |  * Search
+    2 |
+    3 |            * Plugins
+      +-------------------------
+       easy                 hard
+    # Cy
+    high benefit
+    |                          * Search
+    |
+    |  * Plugins
+    +--------------------------------------------------
+     1           2           3           4           5
+     Effort (higher is easier)
+    # Di
+    high benefit
+    |                          * Search
+    |
+    |  * Plugins
+    +--------------------------------------------------
+     5           4           3           2           1
+     Effort
+     (lower = easier)
+    """)
+    == """
+      Ann: Plugins 2/2; Search 1/1
+      Bob: Plugins 2/2; Search 1/1
+      Cy: Plugins 2/2; Search 1/1
+      Di: Plugins 2/2; Search 1/1
+      """
+}

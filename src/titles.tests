@@ -203,3 +203,45 @@ test "labels over a box's corner and under it may be for the vertical axis's end
     """)
     == "Rewrite 2/1; Search 1/2{warning}"
 }
+
+test "a title's limit or unit isn't a label for an end" {
+  expect reading("""
+    # Ann
+    high benefit
+    |  * Search
+    |
+    |            * Plugins
+    +--------------------------------------------------
+     1           2           3           4           5
+     Effort (max 5)
+    # Bob
+    high benefit
+    |  * Search
+    |
+    |            * Plugins
+    +--------------------------------------------------
+     1           2           3           4           5
+                                    Effort (no of days)
+    # Cy
+    high benefit
+    |  * Search
+    |
+    |            * Plugins
+    +--------------------------------------------------
+     1           2           3           4           5
+                                           Effort (min)
+    # Di
+    high benefit
+    |                          * Search
+    |
+    |  * Plugins
+    +--------------------------------------------------
+     Effort (high)
+    """)
+    == """
+      Ann: Plugins 2/2; Search 1/1
+      Bob: Plugins 2/2; Search 1/1
+      Cy: Plugins 2/2; Search 1/1
+      Di: Plugins 2/2; Search 1/1
+      """
+}
