@@ -170,3 +170,92 @@ test "a key may say what higher or lower numbers mean" {
       Di: Plugins 2/2; Search 1/1
       """
 }
+
+// Ways to say what an axis's larger or smaller numbers mean.
+table Comparison | before: Str | joint: Str  | after: Str | is_turned: Bool {
+  plain          | ""          | " = "       | ""         | false
+  tight          | "("         | "="         | ")"        | false
+  worded         | "("         | " is "      | ")"        | false
+  stressed       | ""          | " is very " | ""         | false
+  turned         | "("         | " = "       | ")"        | true
+}
+
+data Comparing { form: Comparison, is_higher: Bool, rating: Rating, is_high: Bool, has_both: Bool }
+
+// The key, with these two for the axis's smaller and larger numbers.
+fn Comparing.typed(self, drawing: Drawing, smaller: Str, larger: Str) -> Text {
+  (subject, other) = if @is_higher { (larger, smaller) } else { (smaller, larger) }
+  var halves = [(subject, @is_high), (other, not @is_high)].map(((numbers, has_most)) => {
+    degree = @rating.words(drawing, has_most)
+    if @form.is_turned {
+      "{degree}{@form.joint}{numbers}"
+    } else {
+      "{numbers}{@form.joint}{degree}"
+    }
+  })
+
+  if not @has_both { halves.truncate(1) }
+  "{@form.before}{halves.join(", ")}{@form.after}"
+}
+
+test "higher and lower read as the axis's own numbers do, wherever they're typed along it" (
+  drawing: Drawing,
+  comparing: Comparing,
+) {
+  ticks: List<Text> = ["1", "4", "9"]
+  expected = in_words(drawing, comparing.is_high == comparing.is_higher)
+  for (smaller, larger) in [("1", "9"), ("lower", "higher")] {
+    note = comparing.typed(drawing, smaller, larger)
+
+    // A long key would be typed over the title, or over an axis.
+    key = Comparing { ..comparing, has_both: false }.typed(drawing, smaller, larger)
+    for slot in 0..=4 {
+      expect ranks(drawing.typed(Marking { ticks, key, key_slot: slot })) == expected
+      titled = Drawing { ..drawing, title_slot: if comparing.has_both { 0 } else { slot } }
+      expect ranks(titled.typed(Marking { ticks, note })) == expected
+    }
+  }
+}
+
+test "with no numbers in order, higher and lower only name the axis" (
+  drawing: Drawing,
+  comparing: Comparing,
+  key_slot: ruler.Slot,
+) {
+  ticks: List<Text> = each([], ["3", "3"], ["1", "9", "4"], ["high", "low"])
+  key = Comparing { ..comparing, has_both: false }.typed(drawing, "lower", "higher")
+  expected = ranks(drawing.typed(Marking { ticks }))
+  expect ranks(drawing.typed(Marking { ticks, key, key_slot })) == expected
+  expect ranks(drawing.typed(Marking { ticks, note: key })) == expected
+}
+
+test "a key of higher or lower may be worded in several ways" {
+  title = each(
+    "Effort: higher is easier",
+    "Effort 1-5 (Lower = more effort)",
+    "Effort (higher = lower)",
+    "Effort (higher is a lot less costly)",
+    "Effort (more effort = lower)",
+    "Effort (lower = harder, 5 = easy)",
+    "Ease (higher = more)",
+    "Ease (higher = easier)",
+    "lower = harder, higher = easier",
+    "Effort (1 = higher, 5 = lower)",
+  )
+
+  expect over(five_to_one, title, tip: "") == rightward
+  expect over("1       3       5", title, tip: "") == leftward
+}
+
+test "such a key counts as words, and leaves its title's arrow to an axis with no numbers" {
+  expect over("1       3       5           easy", title: "higher = harder") fails board.Refusal {
+    ..,
+  }
+
+  expect over("", title: "<-- Effort (higher = harder)") == leftward
+  expect over("1       3       5", title: "<-- Effort (higher = harder)") == rightward
+}
+
+test "with no numbers, such a key doesn't move a label that's on its row" {
+  expect over("{" ".repeat(26)}easy  (higher = harder)") == leftward
+}

@@ -1,5 +1,6 @@
-// Reads whole charts that have a title where the two axes meet.
-import ./readings { ranks, reading, rightward }
+// Reads whole charts that have a title where the two axes meet, or one with a note after it.
+import ./readings { in_words, leftward, over, ranks, reading, rightward }
+import ./ruler { Drawing, Marking }
 import ./typist { Canvas }
 import ./votes { Scale }
 
@@ -244,4 +245,64 @@ test "a title's limit or unit isn't a label for an end" {
       Cy: Plugins 2/2; Search 1/1
       Di: Plugins 2/2; Search 1/1
       """
+}
+
+test "where the axes meet, higher and lower go to the same axis as a number would" (
+  plan: Plan,
+  is_numbered: [Bool; 2],
+  is_titled: Bool,
+) {
+  if not is_numbered[Int(plan.is_upright)] { return }
+  ends = is_numbered.map(has_numbers => if has_numbers { ["5", "1"] } else { ["low", "high"] })
+
+  // The two are equally long, so that they stand in the same columns.
+  found = ["000001", "higher"].map(subject => {
+    key = "({subject} = {if subject == "higher" { "less" } else { "more" }})"
+    var canvas = plan.chart(ends[0], ends[1])
+    plan.stand.write(edit canvas, if is_titled { "{plan.scale.name} {key}" } else { key })
+    ranks(canvas.text()).replace(key, "KEY")
+  })
+
+  expect found[0] == found[1]
+}
+
+test "a limit or a count after a title changes nothing, wherever it's typed" (drawing: Drawing) {
+  note = each("(max 9)", "(min 1)", "[max 9]", "max 9", "(no of days)", "(max 9 days)")
+  ticks: List<Text> = each([], ["1", "4", "9"], ["1", "9", "4"], ["low", "high"])
+  expect ranks(drawing.typed(Marking { ticks, note })) == ranks(drawing.typed(Marking { ticks }))
+}
+
+test "min or max after a title gives way to numbers in order, and is otherwise a degree" (
+  drawing: Drawing,
+) {
+  (note, degree) = each(("(min)", "(low)"), ("(max)", "(big)"), ("[Min]", "[Low]"))
+  expect ranks(drawing.typed(Marking { ticks: ["1", "4", "9"], note })) == in_words(drawing)
+
+  unordered: List<List<Text>> = [[], ["1", "9", "4"]]
+  for ticks in unordered {
+    expect ranks(drawing.typed(Marking { ticks, note }))
+      == ranks(drawing.typed(Marking { ticks, note: degree }))
+  }
+}
+
+test "where the axes meet, a title's min or max gives way to its own axis's numbers" (plan: Plan) {
+  found = ["(max)", "(1-5)"].map(note => {
+    var canvas = plan.chart(["5", "1"], ["5", "1"])
+    plan.stand.write(edit canvas, "{plan.scale.name} {note}")
+    ranks(canvas.text()).replace(note, "NOTE")
+  })
+
+  expect found[0] == found[1]
+}
+
+test "min and max still label the ends in other wordings" {
+  under = each("Max effort", "max", "max 5", "Effort (max 5, min 1)", "Effort (max on the left)")
+  expect over(under) == leftward
+  expect over("1       3       5", title: "Effort (min)\n Max effort") == leftward
+}
+
+test "a title with a limit may have a key too" {
+  title =
+    each("Effort (max 5, lower = harder)", "Effort (max 5, 5 = easy)", "Effort (min) 1 = hard")
+  expect over("1       3       5", title) == leftward
 }
