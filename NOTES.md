@@ -27,6 +27,8 @@ None.
 13. Being in a legend or the team's list never gets an idea a vote from someone who didn't place it.
 14. Ideas in one group are tied on both axes on my chart, in whatever order I type them.
 15. A group gives the same rankings as a leader line from each of its ideas to that one spot.
+16. `higher = harder` and its like give the same rankings as a key with my axis's own number, wherever I
+    type them along it.
 
 ## Other rules
 - Someone who left an idea out abstains, so a pair is judged by those who placed both ideas, even if
@@ -57,6 +59,8 @@ None.
 - A key joins each degree to a number with `=`, `is` or `:`, either way round. So `5 (hard)` and
   `Effort 5 (high)` label an end. Any other label with a number for each end is a key too, but reads
   from the left, like `easy to hard`, if its axis has no numbers.
+- `higher` and `lower` may be on either side of a key's `=` or `is`, but a colon doesn't join them. In
+  `higher effort = harder` they're only degrees. With no numbers, an arrow from such a key's title counts.
 - The "other numbers" that make `5 = hard` a key don't include those of labels like it, or of
   `3 = medium`. Each such key is judged by itself, so on an axis of 1 to 10, `1 = easy` and a separate
   `5 = hard` contradict each other.

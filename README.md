@@ -123,6 +123,9 @@ wrong option or a file that can't be read, and 3 if the output was lost.
   that gives both ends may also be typed as `1 (easy) to 5 (hard)`. A key that's right under or after
   a title is for that title's axis. Any other that's where the axes meet goes with the numbers that it
   fits, with a warning if that's in doubt. Inside the chart, a key that isn't beside an axis is an idea.
+- **A key may say `higher` or `lower`** in place of a number, as in `Effort (higher = harder)` or
+  `lower is better`. It says what the axis's larger or smaller numbers mean, wherever it's typed along
+  that axis. If the numbers give no direction, it only names the axis.
 - **Names** are parted by two spaces or more. Case, spaces and hyphens don't matter when charts are
   lined up. Symbols in `[brackets]` on one line are part of the name, and never a line or a marker.
   - In a name that follows its marker, a `*` or `+` on the end of a word is part of the name, if more

@@ -17,10 +17,14 @@ type Word =
   | degree(Degree)
   | rates(Scale, Degree)
   | number(F64)
+  | numbers(Degree)  // the axis's smaller or larger ones, as in "higher = harder"
   | unit(Unit)
   | side(Step)
   | equals
   | filler
+
+// This stands for a colon that joins a degree to a number, so that it doesn't part the words.
+const colon = "\u{2236}"
 
 fn meaning(word: Str) -> Word? {
   if word.bytes.any(b => b.is_digit()) { return :number(try numerals.value(word)) }
@@ -43,7 +47,7 @@ fn meaning(word: Str) -> Word? {
     "right" => :side(marks.east)
     "top" | "up" => :side(marks.north)
     "bottom" | "down" => :side(marks.south)
-    "is" | "=" => :equals
+    "is" | "=" | captions.colon => :equals
     "at" | "on" | "the" => :filler
     "medium" | "med" | "mid" | "very" | "a" | "of" | "to" | "in" | "axis" => :filler
     "business" | "customer" | "user" | "dev" | "engineering" | "implementation" => :filler
@@ -52,7 +56,10 @@ fn meaning(word: Str) -> Word? {
 }
 
 // One part of a key, such as "5 = hard". The degree is of effort or benefit, and never of ease.
-pub data KeyEntry { amount: Amount, degree: Degree }
+// With no amount, it's that of the axis's larger numbers, as it is in "higher = harder".
+pub data KeyEntry { amount: Amount?, degree: Degree }
+
+pub fn amounts_in(key: [KeyEntry]) -> List<Amount> { key.filter_map(entry => entry.amount) }
 
 // What a label says. It has two or more degrees or numbers if it reads "low to high" or "1 2 3".
 // Its degrees are of its scale and never of ease, so that of "high ease" is low.
@@ -67,6 +74,9 @@ pub data Caption {
   key: List<KeyEntry> = [],     // as in "Effort (5 = hard)"
   is_lone_key: Bool = false,    // as in "5 = hard", which labels an end if it explains no numbers
 }
+
+// Whether it has a key such as "higher = harder", which never labels an end.
+pub fn Caption.compares(self) -> Bool { @key.any(entry => entry.amount is none) }
 
 const punctuation = ascii_set("-/(),:[]<>%")
 const separators = ascii_set(" -/(),:[]<>%")
@@ -90,6 +100,24 @@ fn modified(modifier: Str, word: Str) -> Word? {
   :rates(scale, if amount is :high { rated } else { amount })
 }
 
+// Whether the first of these words, apart from those that don't matter, is a degree.
+fn starts_with_degree(words: [(Text, Word)]) -> Bool {
+  words.first_where(word => word.1 is not :filler | :unit(_) | :names(_) | :names_ease)?.1
+    is some(:degree(_) | :rates(_, _))
+}
+
+// Whether the word is a "higher" or a "lower" that "=" or "is" joins to a degree, on either side.
+fn stands_for_numbers(words: [(Text, Word)], at: Int) -> Bool {
+  if words[at].0 != "higher" and words[at].0 != "lower" { return false }
+  (before, after) = (words[..at].reversed(), words[at + 1..])
+
+  // "higher effort" is a degree itself.
+  if after.first()?.1 is some(:names(_) | :names_ease) { return false }
+  [before[..], after].any(side => {
+    side.first()?.0 is some("=" | "is") and starts_with_degree(side[1..])
+  })
+}
+
 // Each word with its meaning, or none if any is unknown. A word that modifies the next is left out.
 // Punctuation prevents that, so "less (easy)" isn't "less easy", though "less-easy" is.
 fn meanings(plain: Str) -> List<(Text, Word)>? {
@@ -100,6 +128,12 @@ fn meanings(plain: Str) -> List<(Text, Word)>? {
       joined = if at > 0 { modified(words[at - 1], word) } else { none }
       if joined is not none { _ = found.pop() }
       found.push((word, try (joined else meaning(word))))
+    }
+  }
+
+  for at in 0..found.size {
+    if found[at].1 is :degree(degree) and stands_for_numbers(found, at) {
+      found[at].1 = :numbers(degree)
     }
   }
 
@@ -150,7 +184,7 @@ fn caption_of(plain: Str) -> Caption? {
         caption.scales.push_unique(:effort)
         caption.is_ease = true
       }
-      :degree(_) => {}
+      :degree(_) | :numbers(_) => {}
       :rates(scale, _) => caption.scales.push_unique(scale)
       :number(number) => caption.numbers.push(Amount { number })
       :unit(unit) => {
@@ -195,11 +229,16 @@ fn terms_of(words: [(Text, Word)]) -> List<Word> {
   terms
 }
 
-// Returns none unless the text equates each degree with a number. If it names its axis first, it's
-// a title with a key, and has no degree of its own. Otherwise it's a lone key, as "5 = high effort"
-// is.
+// "lower = easier" says the same as "higher = harder".
+fn comparison(size: Degree, degree: Degree) -> KeyEntry {
+  KeyEntry { amount: none, degree: if size is :high { degree } else { degree.opposite() } }
+}
+
+// Returns none unless the text equates each degree with a number, or with "higher" or "lower". If
+// it names its axis first, it's a title with a key, and has no degree of its own. Otherwise it's a
+// lone key, as "5 = high effort" is.
 fn equated(plain: Str) -> Caption? {
-  spaced = plain.replace(if plain.has('=') { "=" } else { ":" }, " = ")
+  spaced = if plain.has('=') { plain.replace("=", " = ") } else { plain.replace(":", " {colon} ") }
   caption = try caption_of(spaced)
   if caption.scales.size > 1 or not caption.sides.is_empty() { return none }
   words = try meanings(spaced)
@@ -216,23 +255,23 @@ fn equated(plain: Str) -> Caption? {
     if term is :names(_) | :names_ease and key.is_empty() { is_titled = true }
     if term is :number(_) { numbers_seen += 1 }
     :degree(degree) = term else continue
-    is_after_number = terms[..at].last_items(2) is [:number(_), :equals]
-    if not (is_after_number or terms[at + 1..] is [:equals, :number(_), ..]) { return none }
-
-    amount = caption.numbers[if is_after_number { numbers_seen - 1 } else { numbers_seen }]
-    key.push(KeyEntry { amount, degree })
+    key.push(match (terms[..at].last_items(2), terms[at + 1..]) {
+      ([:number(_), :equals], _) => KeyEntry { amount: caption.numbers[numbers_seen - 1], degree }
+      ([:numbers(size), :equals], _) => comparison(size, degree)
+      (_, [:equals, :number(_), ..]) => KeyEntry { amount: caption.numbers[numbers_seen], degree }
+      (_, [:equals, :numbers(size), ..]) => comparison(size, degree)
+      else => return none
+    })
   }
 
   if not is_titled {
-    return if caption.degrees.size == 1 {
-      Caption { ..caption, key, is_lone_key: true }
-    } else {
-      none
-    }
+    // A key for both ends that has only numbers is left to `numbered_ends`.
+    keyed = Caption { ..caption, key, is_lone_key: caption.degrees.size == 1 }
+    return if keyed.is_lone_key or keyed.compares() { keyed } else { none }
   }
 
   // The key's own units aren't the axis's.
-  units = caption.units.filter(unit => key.all(entry => entry.amount.unit != unit))
+  units = caption.units.filter(unit => key.all(entry => entry.amount?.unit != unit))
   Caption { ..caption, degrees: [], units, key }
 }
 

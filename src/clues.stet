@@ -151,7 +151,9 @@ pub fn clue(grid: Grid, frame: Frame, phrase: Phrase) -> Clue? {
     for edit place in places {
       place.end = if place.axis is :horizontal { west } else { none }
     }
-  } else if arrow_of(grid, phrase) is some(way) and caption.numbers.is_empty() {
+  } else if arrow_of(grid, phrase) is some(way)
+      and caption.numbers.is_empty()
+      and not caption.is_lone_key {
     degree = degree else if caption.is_ease { :low } else { :high }
     places = [Place { axis: axis_of(way), end: way }]
   } else if degree is not none
@@ -162,6 +164,8 @@ pub fn clue(grid: Grid, frame: Frame, phrase: Phrase) -> Clue? {
     if caption.scales.is_empty() { places.truncate(1) }
   }
 
+  // Unlike "5 = hard", "higher = harder" has nothing to say of the end where it stands.
+  if caption.compares() and not caption.degrees.is_empty() { degree = none }
   Clue { phrase, caption, degree, places }
 }
 

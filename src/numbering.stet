@@ -24,13 +24,14 @@ fn Span.sizes_with(self, keyed: [Amount]) -> List<F64>? {
 // What a key says of the end that has the larger number. That's nothing if the key's number is
 // midway or can't be compared with the axis's, and both degrees if the key contradicts itself.
 pub fn Span.degrees_at_larger_end(self, key: [KeyEntry]) -> List<Degree> {
-  sizes = @sizes_with(key.map(entry => entry.amount)) else return []
-  middle = sizes[key.size..].sum() / 2.0
-  var degrees = List<Degree>()
-  for index, entry in key {
+  var degrees = key.filter(entry => entry.amount is none).map(entry => entry.degree)
+  numbered = key.filter(entry => entry.amount is not none)
+  sizes = @sizes_with(captions.amounts_in(numbered)) else return degrees
+  middle = sizes[numbered.size..].sum() / 2.0
+  for index, entry in numbered {
     // A key that gives both ends is judged by its own order, since the axis may run past it.
     opposite =
-      key.find_where(other => other.degree != entry.degree and other.amount != entry.amount)
+      numbered.find_where(other => other.degree != entry.degree and other.amount != entry.amount)
     pivot = if opposite is some(at) { sizes[at] } else { middle }
     if exceeds(sizes[index], pivot) { _ = degrees.push_unique(entry.degree) }
     if exceeds(pivot, sizes[index]) { _ = degrees.push_unique(entry.degree.opposite()) }

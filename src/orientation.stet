@@ -85,6 +85,12 @@ fn share_an_axis(frame: Frame, a: Clue, b: Clue) -> Bool {
   not clues.is_in_side_margin(frame, a.phrase) and not clues.is_in_side_margin(frame, b.phrase)
 }
 
+// With no numbers to explain, "higher = harder" is no label's opposite.
+fn only_names(clue: Clue, frame: Frame, labels: [Clue]) -> Bool {
+  clue.caption.compares()
+    and not axes_for_key(frame, labels, clue.caption.key, :horizontal).has(:horizontal)
+}
+
 // Two opposite labels on one row are left and right of each other, wherever they stand.
 fn with_pairs_resolved(frame: Frame, labels: [Clue], counts_ease: Bool) -> List<Clue> {
   labels.map(clue => {
@@ -93,6 +99,7 @@ fn with_pairs_resolved(frame: Frame, labels: [Clue], counts_ease: Bool) -> List<
         and are_opposites(clue.caption, other.caption, counts_ease)
         and other.may_be_for(:horizontal)
         and share_an_axis(frame, clue, other)
+        and not only_names(other, frame, labels)
     }) else return clue
 
     end = if clue.phrase.first < partner.phrase.first { west } else { east }

@@ -23,7 +23,7 @@ fn is_between_axes(frame: Frame, clue: Clue) -> Bool {
 // The axes whose numbers a key could explain, with `usual` first.
 fn axes_for_key(frame: Frame, labels: [Clue], key: [KeyEntry], usual: Axis) -> List<Axis> {
   if key.is_empty() { return [] }
-  keyed = key.map(entry => entry.amount)
+  keyed = captions.amounts_in(key)
   Axis.all.sorted_by(axis => axis != usual).filter(axis => {
     Scale.all.any(scale => numbering.explained(keyed, labels, frame, axis, scale) is not none)
   })
