@@ -61,6 +61,9 @@ None.
   from the left, like `easy to hard`, if its axis has no numbers.
 - `higher` and `lower` may be on either side of a key's `=` or `is`, but a colon doesn't join them. In
   `higher effort = harder` they're only degrees. With no numbers, an arrow from such a key's title counts.
+- A `min` or a `max` is only a limit after a title, in the same label, and if that has no other degree
+  for an end. So `Max effort`, `max 5` and `Effort (min 1, max 5)` have degrees. Any other in a title's
+  brackets, as in `Effort (5 max)`, is read as that of `Effort (max)` is. "no of" is never a degree.
 - The "other numbers" that make `5 = hard` a key don't include those of labels like it, or of
   `3 = medium`. Each such key is judged by itself, so on an axis of 1 to 10, `1 = easy` and a separate
   `5 = hard` contradict each other.

@@ -126,6 +126,9 @@ wrong option or a file that can't be read, and 3 if the output was lost.
 - **A key may say `higher` or `lower`** in place of a number, as in `Effort (higher = harder)` or
   `lower is better`. It says what the axis's larger or smaller numbers mean, wherever it's typed along
   that axis. If the numbers give no direction, it only names the axis.
+- **A title with a limit or a count,** such as `Effort (max 5)` or `Effort (no of days)`, only names the
+  axis. So does `Effort (min)` or `Effort (max)`, if the numbers give a direction. Otherwise it labels an
+  end, as `Effort (high)` always does.
 - **Names** are parted by two spaces or more. Case, spaces and hyphens don't matter when charts are
   lined up. Symbols in `[brackets]` on one line are part of the name, and never a line or a marker.
   - In a name that follows its marker, a `*` or `+` on the end of a word is part of the name, if more

@@ -73,6 +73,7 @@ pub data Caption {
   sides: List<Step> = [],       // as in "high on the left"
   key: List<KeyEntry> = [],     // as in "Effort (5 = hard)"
   is_lone_key: Bool = false,    // as in "5 = hard", which labels an end if it explains no numbers
+  may_be_title: Bool = false,   // as in "Effort (min)", which labels an end if there are no numbers
 }
 
 // Whether it has a key such as "higher = harder", which never labels an end.
@@ -91,8 +92,10 @@ const comparatives = [
   "less", "more", "lower", "higher", "easier", "harder", "cheaper", "better", "worse",
 ]
 
-// What a word means, given the one before it. In "much less" and "less useful", the two make one.
+// What a word means, given the one before it. In "much less" and "less useful", the two make one,
+// and so they do in "no of days".
 fn modified(modifier: Str, word: Str) -> Word? {
+  if modifier == "no" and word == "of" { return :filler }
   if softeners.has(modifier) and comparatives.has(word) { return meaning(word) }
   (some(:degree(amount)), some(:rates(scale, rated))) =
     (meaning(modifier), meaning(word)) else return none
@@ -143,9 +146,30 @@ fn meanings(plain: Str) -> List<(Text, Word)>? {
 // Returns none unless all of the text is made of the words above.
 pub fn parse(text: Str) -> Caption? {
   plain = numerals.as_words(unicode.lower(text).replace("\u{2013}", "-")).replace("→", " ")
+  caption = try parse_plain(plain)
+  if not caption.key.is_empty() or not caption.sides.is_empty() { return caption }
+  with_limit(plain, "min", caption) else with_limit(plain, "max", caption) else caption
+}
+
+fn parse_plain(plain: Str) -> Caption? {
   if equated(plain) is some(keyed) { return keyed }
   caption = try caption_of(plain)
   Caption { ..caption, key: numbered_ends(caption, terms_of(try meanings(plain))) else [] }
+}
+
+// Whether it names a scale, and has no degree for an end.
+pub fn Caption.is_title(self) -> Bool { not @scales.is_empty() and @degrees.is_empty() }
+
+// Reads a title whose only degree is a "min" or a "max" that comes after it. That's a limit in
+// "Effort (max 5)", and may be a limit or a unit in "Effort (min)". `literal` takes it as a degree.
+fn with_limit(plain: Str, limit: Str, literal: Caption) -> Caption? {
+  (before, some(after)) = plain.cut_text(limit) else return none
+  title = try parse_plain("{before}{after}")
+  if not title.is_title() or not (try parse_plain(before)).is_title() { return none }
+  has_number =
+    after.starts_with(" ") and meaning(words_of(after).first() else "") is some(:number(_))
+  if has_number or not title.key.is_empty() { return Caption { ..title, numbers: [] } }
+  if before.has('(') or before.has('[') { Caption { ..literal, may_be_title: true } } else { none }
 }
 
 // The key of a label such as "1 (easy) to 5 (hard)", which has a number for each of the two ends.

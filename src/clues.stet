@@ -81,6 +81,16 @@ fn places_beside(frame: Frame, phrase: Phrase, has_degree: Bool) -> List<Place> 
   places
 }
 
+// The label as it would be with no degree and no arrow.
+pub fn Clue.as_title(self, frame: Frame) -> Clue {
+  Clue {
+    ..self,
+    caption: Caption { ..@caption, degrees: [] },
+    degree: none,
+    places: places_beside(frame, @phrase, false),
+  }
+}
+
 // The arrowheads of a line that leaves a label at `start`, unless it leads to another label.
 fn arrowheads_from(grid: Grid, start: Point, way: Step) -> List<Step> {
   gap = if way.down == 0 { 1 } else { 0 }

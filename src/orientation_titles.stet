@@ -150,11 +150,33 @@ fn place_keys(
   }
 }
 
+// "Effort (min)" is only a title if the axis that it would then be for has numbers in order.
+fn settle_limits(frame: Frame, edit labels: List<Clue>, counts_ease: Bool) {
+  if not labels.any(clue => clue.caption.may_be_title) { return }
+  titled = labels.map(clue => if clue.caption.may_be_title { clue.as_title(frame) } else { clue })
+  var trial = copy titled, guesses = List<Remark>()
+  growth = {
+    place_title(frame, edit trial, counts_ease, edit guesses)
+    named(frame, naming_words(frame, trial, counts_ease), counts_ease)
+  } catch _ {
+    return
+  }  // They contradict each other as titles, but may not as labels for ends.
+
+  for index, title in titled {
+    if not title.caption.may_be_title { continue }
+    axis = axis_of_key(title, growth)
+    if numbering.read(labels, frame, axis, growth.scale_on(axis)) is :ordered(_) {
+      labels[index] = title
+    }
+  }
+}
+
 // Fails with a Remark if the labels contradict each other.
 pub fn place_titles_and_keys(frame: Frame, edit labels: List<Clue>, edit warnings: List<Remark>) {
   claim (old warnings).is_prefix_of(warnings)
 
   counts_ease = labels.any(clue => clue.caption.is_ease)
+  settle_limits(frame, edit labels, counts_ease)
   place_title(frame, edit labels, counts_ease, edit warnings)
   place_keys(frame, edit labels, counts_ease, edit warnings)
 }
