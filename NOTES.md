@@ -29,6 +29,7 @@ None.
 15. A group gives the same rankings as a leader line from each of its ideas to that one spot.
 16. `higher = harder` and its like give the same rankings as a key with my axis's own number, wherever I
     type them along it.
+17. An arrowhead on a leader line never turns my axis around.
 
 ## Other rules
 - Someone who left an idea out abstains, so a pair is judged by those who placed both ideas, even if
@@ -90,7 +91,8 @@ None.
 - Two lines that might be one name, but are taken as two ideas, get a warning unless teammates have
   both, or one has the first and the chart has other ideas with no marker.
 - A chart only "has markers for its other ideas" if the lines in doubt have one between them too.
-- Dashes on an axis's own row are never a leader line.
+- Dashes on an axis's own row are never a leader line. A line across the whole chart is a divider, but if
+  it has no joint and leads to a name, its arrowhead directs no axis.
 - A stroke of one cell that sticks out of an axis, in line with one of its labels, is a tick and no
   leader line. But it is one if it joins a marker that has no other name to an axis word inside the
   chart, and that word is right above or below a name.

@@ -92,7 +92,7 @@ wrong option or a file that can't be read, and 3 if the output was lost.
 - **Axis labels** go beside an axis or at its ends: `easy`, `hard`, `better`, `high impact`, a title
   such as `Cost` with `low` and `high` or with numbers, `<-- Effort`, `Effort --> high`, or
   `Effort (high on the left)`. src/captions.stet has all the words. With none of these, an axis grows
-  toward its arrowhead.
+  toward its arrowhead. An arrowhead on an idea's leader line never says which way an axis runs.
 - **A title where the axes meet** is for the axis that the other labels leave it. If they don't decide,
   one over either top corner of a box, within four columns, is the vertical axis's, and one right beside
   a crossing is the horizontal one's. But if it has a key that fits the numbers of only one axis, it's

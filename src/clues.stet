@@ -91,54 +91,8 @@ pub fn Clue.as_title(self, frame: Frame) -> Clue {
   }
 }
 
-// The arrowheads of a line that leaves a label at `start`, unless it leads to another label.
-fn arrowheads_from(grid: Grid, start: Point, way: Step) -> List<Step> {
-  gap = if way.down == 0 { 1 } else { 0 }
-  var at = if grid.mark(start) is :blank { moved(start, way, gap) } else { start }
-  var heads = List<Step>()
-  while grid.mark(at).is_line() {
-    if grid.mark(at) is :arrowhead(head) { heads.push(head) }
-    at = moved(at, way)
-  }
-
-  if grid.mark(at) is :text or grid.mark(moved(at, way, gap)) is :text { [] } else { heads }
-}
-
-// The way that a label's own arrow points, as in "<-- Effort".
-fn arrow_of(grid: Grid, phrase: Phrase) -> Step? {
-  var heads = arrowheads_from(grid, moved(phrase.start(), west), west)
-  heads += arrowheads_from(grid, Point { row: phrase.row, column: phrase.last + 1 }, east)
-  for column in phrase.first..=phrase.last {
-    for way in [north, south] {
-      heads += arrowheads_from(grid, moved(Point { row: phrase.row, column }, way), way)
-    }
-  }
-
-  head = try heads.first()
-  if heads.all(other => other == head) { head } else { none }
-}
-
-// The end that a degree is for if an arrow points at it, as in "Effort --> high".
-fn end_pointed_at(grid: Grid, phrase: Phrase) -> Step? {
-  if phrase.text.replace("→", "->").cut_text("->") is (title, some(_)) {
-    if captions.parse(title) is some(caption)
-        and caption.degrees.is_empty()
-        and caption.numbers.is_empty() {
-      return east
-    }
-  }
-
-  for (edge, way) in [(phrase.first, east), (phrase.last, west)] {
-    beside = moved(Point { row: phrase.row, column: edge }, way, -1)
-    at = if grid.mark(beside) is :blank { moved(beside, way, -1) } else { beside }
-    if grid.mark(at) == :arrowhead(way) { return way }
-  }
-
-  none
-}
-
-// Returns none if the phrase doesn't label an axis.
-pub fn clue(grid: Grid, frame: Frame, phrase: Phrase) -> Clue? {
+// Returns none if the phrase doesn't label an axis. Its arrow, if it has one, is read later.
+pub fn clue(frame: Frame, phrase: Phrase) -> Clue? {
   caption = try captions.parse(phrase.text)
   if caption.scales.size > 1 { return none }
   var degree = caption.degrees.first()
@@ -161,17 +115,6 @@ pub fn clue(grid: Grid, frame: Frame, phrase: Phrase) -> Clue? {
     for edit place in places {
       place.end = if place.axis is :horizontal { west } else { none }
     }
-  } else if arrow_of(grid, phrase) is some(way)
-      and caption.numbers.is_empty()
-      and not caption.is_lone_key {
-    degree = degree else if caption.is_ease { :low } else { :high }
-    places = [Place { axis: axis_of(way), end: way }]
-  } else if degree is not none
-      and places[0].axis is :horizontal
-      and end_pointed_at(grid, phrase) is some(way) {
-    // A label that names a scale may yet turn out to be the other axis's.
-    places[0].end = way
-    if caption.scales.is_empty() { places.truncate(1) }
   }
 
   // Unlike "5 = hard", "higher = harder" has nothing to say of the end where it stands.

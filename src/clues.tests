@@ -1,3 +1,5 @@
+import ./arrows { Arrows }
+
 const end_names = [(north, "top"), (south, "bottom"), (west, "left"), (east, "right")]
 
 fn Place.describe(self) -> Text {
@@ -13,8 +15,10 @@ fn labels(chart: Str) -> Text {
   var grid = Grid(chart.lines().map(line => Text(line)), 0)
   frame = frames.find(edit grid) else panic("it has axes")
   titles = take_spelled_titles(edit grid, frame)
-  (titles + grid.phrases())
-    .filter_map(phrase => clue(grid, frame, phrase))
+  var all = (titles + grid.phrases()).filter_map(phrase => clue(frame, phrase))
+  leaders = Set<Point>()
+  for edit label in all { Arrows { grid, leaders }.aim(edit label) }
+  all
     .map(found => "{found.phrase.text}: {found.places.map(place => place.describe()).join("/")}")
     .join(", ")
 }

@@ -1,4 +1,5 @@
 // Finds a chart's axes, whether they're drawn as an L, a cross or a box.
+import ./captions
 import ./grid { Grid, moved }
 import ./marks { Step, east, south }
 import ./remarks { Point }
@@ -148,7 +149,25 @@ fn Frame.is_crossed_by(self, line: Line, grid: Grid) -> Bool {
   shortfall <= (if has_arrowhead { 0 } else { slack }) and line.strokes * 3 >= line.length()
 }
 
-fn Frame.claim_line(edit self, line: Line, edit grid: Grid) {
+// Whether a line has no joint, and leads to some text that's no label, as a leader line does.
+fn Line.leads_to_name(self, grid: Grid) -> Bool {
+  if @cells(grid).size > @strokes { return false }
+  gap = if @way == east { 2 } else { 1 }
+  (from, to) = (moved(@first, @way, -gap), moved(@last, @way, gap))
+  grid.phrases().any(phrase => {
+    from.row <= phrase.row <= to.row
+      and from.column <= phrase.last
+      and phrase.first <= to.column
+      and captions.parse(phrase.text) is none
+  })
+}
+
+fn Frame.claim_line(edit self, line: Line, is_axis: Bool, edit grid: Grid) {
+  // A leader line that crosses the whole chart passes for a divider, but its arrowhead is an
+  // idea's.
+  is_leader = not is_axis
+    and line.cells(grid).any(at => grid.mark(at) is :arrowhead(_))
+    and line.leads_to_name(grid)
   if line.way == east { @rows.push(line.first.row) } else { @columns.push(line.first.column) }
   for distance in 0..line.length() {
     at = moved(line.first, line.way, distance)
@@ -156,7 +175,7 @@ fn Frame.claim_line(edit self, line: Line, edit grid: Grid) {
     if mark is :arrowhead(way) {
       // One that points across this line is the tip of another, if there's one behind it.
       if mark.runs(line.way) {
-        @arrows.push_unique(way)
+        if not is_leader { @arrows.push_unique(way) }
       } else if grid.mark(moved(at, way, -1)).is_line() {
         continue
       }
@@ -193,7 +212,9 @@ pub fn find(edit grid: Grid) -> Frame? {
     line == across or line == upright or frame.is_crossed_by(line, grid)
   })
 
-  for line in lines { frame.claim_line(line, edit grid) }
+  for line in lines {
+    frame.claim_line(line, line == across or line == upright, edit grid)
+  }
 
   Frame {
     ..frame,

@@ -198,16 +198,22 @@ fn is_tick(page: Page, cells: [Point], ends: Ends) -> Bool {
 }
 
 // `spots` has the spot of each phrase that has a line. `ticks` has the markers that a tick joins to
-// what may be a line of a name, with that phrase.
-pub data Leads { spots: Map<Size, Point>, ticks: Map<Point, Size> }
+// what may be a line of a name, with that phrase. `cells` are those of all the leader lines.
+pub data Leads { spots: Map<Size, Point>, ticks: Map<Point, Size>, cells: Set<Point> }
 
 // A line that touches no name is decoration. Fails with a Remark if a name would have two spots.
 pub fn follow(page: Page, edit warnings: List<Remark>) -> Leads {
   linked = links(page.grid)
-  var spots = Map<Size, Point>(), ticks = Map<Point, Size>()
+  var spots = Map<Size, Point>(), ticks = Map<Point, Size>(), followed = Set<Point>()
   for cells in connected(linked) {
     var ends = ends_of(page, cells, linked)
-    if not (cells + ends.markers).any(at => page.frame.contains(at)) { continue }
+    if not (cells + ends.markers).any(at => page.frame.contains(at)) {
+      // An idea that's outside the chart is left out, but its line is still its own.
+      has_name = ends.phrases.any(phrase => page.roles[phrase] is :name)
+      if has_name and not ends.markers.is_empty() { followed.extend(cells) }
+      continue
+    }
+
     if is_tick(page, cells, ends) {
       if ends.markers is [marker] and ends.phrases is [label] and page.may_be_in_name(label) {
         ticks[marker] = label
@@ -224,6 +230,7 @@ pub fn follow(page: Page, edit warnings: List<Remark>) -> Leads {
     }
 
     if ends.phrases.is_empty() { continue }
+    followed.extend(cells)
     spot = match ends.markers {
       [] => tip_of(page, ends, edit warnings)
       [marker] => {
@@ -243,5 +250,5 @@ pub fn follow(page: Page, edit warnings: List<Remark>) -> Leads {
     }
   }
 
-  Leads { spots, ticks }
+  Leads { spots, ticks, cells: followed }
 }

@@ -1,3 +1,4 @@
+import ./arrows { Arrows }
 import ./grid { Grid }
 
 fn way_name(way: Step) -> Str {
@@ -10,7 +11,9 @@ fn way_name(way: Step) -> Str {
 fn growth(lines: [Text]) -> Text {
   var grid = Grid(lines, 0), warnings = List<Remark>()
   frame = frames.find(edit grid) else panic("it has axes")
-  labels = grid.phrases().filter_map(phrase => clues.clue(grid, frame, phrase))
+  var labels = grid.phrases().filter_map(phrase => clues.clue(frame, phrase))
+  leaders = Set<Point>()
+  for edit label in labels { Arrows { grid, leaders }.aim(edit label) }
   found = decide(frame, labels, edit warnings)
   "{way_name(found.effort)} {way_name(found.benefit)}{"?".repeat(warnings.size)}"
 }

@@ -1,4 +1,5 @@
 // A chart once its frame and its phrases have been found, and before any phrase has a spot.
+import ./arrows { Arrows }
 import ./captions
 import ./clues { Clue }
 import ./frames { Frame }
@@ -29,9 +30,9 @@ fn is_legend_idea(frame: Frame, phrase: Phrase, terms: Glossary) -> Bool {
     and not clues.is_over_axis(frame, phrase)
 }
 
-fn role_of(grid: Grid, frame: Frame, phrase: Phrase, terms: Glossary) -> Role {
+fn role_of(frame: Frame, phrase: Phrase, terms: Glossary) -> Role {
   if is_legend_idea(frame, phrase, terms) { return :name }
-  if clues.clue(grid, frame, phrase) is some(clue) { return :axis_label(clue) }
+  if clues.clue(frame, phrase) is some(clue) { return :axis_label(clue) }
   if captions.is_quadrant_title(phrase.text) { :quadrant_title } else { :name }
 }
 
@@ -47,8 +48,8 @@ fn is_in_series(unit: Clue, labels: [Clue]) -> Bool {
 }
 
 // Inside the chart, a unit such as "Points" is an idea unless it's one of a series.
-fn roles_of(grid: Grid, frame: Frame, phrases: [Phrase], terms: Glossary) -> List<Role> {
-  roles = phrases.map(phrase => role_of(grid, frame, phrase, terms))
+fn roles_of(frame: Frame, phrases: [Phrase], terms: Glossary) -> List<Role> {
+  roles = phrases.map(phrase => role_of(frame, phrase, terms))
   labels = roles.filter_map(role => if role is :axis_label(label) { label } else { none })
   roles.map(role => {
     is_idea = role is :axis_label(label)
@@ -75,8 +76,16 @@ pub fn Page.new(lines: [Text], first_row: Int, terms: Glossary) -> Page {
     for column in phrase.first..=phrase.last { covered[Point { row: phrase.row, column }] = index }
   }
 
-  roles = roles_of(grid, frame, phrases, terms)
+  roles = roles_of(frame, phrases, terms)
   Page { grid, frame, phrases, roles, arrowheads, covered }
+}
+
+// Reads the labels' arrows, which can't be told from ideas' until `leaders` has the cells of those.
+pub fn Page.read_arrows(edit self, leaders: Set<Point>) {
+  drawing = Arrows { grid: @grid, leaders }
+  for edit role in @roles {
+    if edit role is :axis_label(label) { drawing.aim(edit label) }
+  }
 }
 
 // The phrase that covers a cell, which may be a space between its words.

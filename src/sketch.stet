@@ -187,7 +187,7 @@ pub type Draft {
 pub fn Draft.new(lines: [Text], first_row: Int, list: IdeaList? = none) -> Draft {
   drawing = lines[..legends.drawing_size(lines)]
   terms = Glossary { legend: legends.parse(lines, first_row), list }
-  page = Page(drawing, first_row, terms)
+  var page = Page(drawing, first_row, terms)
   var warnings = List<Remark>()
   if drawing.find_where(line => line.has('\t')) is some(index) {
     warnings.push(Remark {
@@ -205,6 +205,7 @@ pub fn Draft.new(lines: [Text], first_row: Int, list: IdeaList? = none) -> Draft
 
   var leads = leaders.follow(page, edit warnings)
   markers.pair(page, leads.ticks, edit leads.spots, edit warnings)
+  page.read_arrows(leads.cells)
   Draft {
     frame: page.frame,
     glossary: terms,
