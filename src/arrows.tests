@@ -138,3 +138,42 @@ test "a leader line that crosses the whole chart doesn't direct an axis, though 
     """)
     .contains("Search 1/{benefit}")
 }
+
+test "an arrow may be apart from its label, or have a unit after it" {
+  expect reading("""
+    # Ann
+    better
+    |  * Search
+    |
+    |            * Plugins
+    +--------------------------------------------------
+     more effort  ------------------------->
+    # Bob
+    better
+    |  * Search
+    |
+    |            * Plugins
+    +--------------------------------------------------
+     harder --> (weeks)
+    # Cy
+    better
+    |                          * Search
+    |
+    |  * Plugins
+    +--------------------------------------------------
+     <---------------------          Effort
+    # Di
+    better
+    |                          * Search
+    |
+    |  * Plugins
+    +--------------------------------------------------
+     hard  ---------------------------------->  easy
+    """)
+    == """
+      Ann: Plugins 2/2; Search 1/1
+      Bob: Plugins 2/2; Search 1/1
+      Cy: Plugins 2/2; Search 1/1
+      Di: Plugins 2/2; Search 1/1
+      """
+}
