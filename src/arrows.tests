@@ -1,5 +1,5 @@
 // Reads whole charts that have arrows, which may be a label's or an idea's.
-import ./readings { over, ranks, reading, rightward }
+import ./readings { leftward, over, ranks, reading, rightward }
 import ./typist { Canvas }
 
 test "a leader line may be right under a label" {
@@ -176,4 +176,83 @@ test "an arrow may be apart from its label, or have a unit after it" {
       Cy: Plugins 2/2; Search 1/1
       Di: Plugins 2/2; Search 1/1
       """
+}
+
+type Gap = Int where 1 <= it <= 60
+
+// An L with Search at its top left, and this in its side margin and under it.
+fn l_with(beside: Str, under: Str) -> Text {
+  margin = " ".repeat(80)
+  ranks("""
+    {beside.pad_start(79)} |
+    {margin}|  * Search
+    {margin}|
+    {margin}|                  * Rewrite
+    {margin}+{"-".repeat(100)}
+    {margin}  {under}
+    """)
+}
+
+// Labels, and whether each is for the end that has the most effort.
+const effort_labels = [
+  ("more effort", true),
+  ("harder", true),
+  ("Effort", true),
+  ("easier", false),
+  ("Ease", false),
+]
+
+test "an arrow under the chart points to its label's end, however wide the gap" (
+  gap: Gap,
+  indent: Gap,
+  unit_gap: Gap,
+  is_label_first: Bool,
+) {
+  (label, is_most) = effort_labels[each(0..effort_labels.size)]
+  (arrow, is_east) = each(("-->", true), ("<------", false), ("\u{2192}", true), ("->", true))
+  (space, unit_space) = (" ".repeat(gap), " ".repeat(unit_gap))
+  rows: List<List<Text>> = [
+    [label, space, arrow],
+    [label, space, arrow, unit_space, "(weeks)"],
+    [label, unit_space, "(weeks)", space, arrow],
+    ["(weeks)", unit_space, label, space, arrow],
+  ]
+
+  for parts in rows {
+    row = (if is_label_first { parts } else { parts.reversed() }).join("")
+    expect l_with("better", " ".repeat(indent) + row)
+      == if is_east == is_most { rightward } else { leftward }
+  }
+}
+
+test "so does one in the side margin" (gap: Gap) {
+  (label, found) = each(("Value", rightward), ("worse", "Rewrite 2/1; Search 1/2"))
+  row = each("{label}{" ".repeat(gap)}^  ", "^{" ".repeat(gap)}{label}")
+  expect l_with(row, "easy") == found
+}
+
+test "an arrow that's between two labels, or is an axis's own, is no label's" (gap: Gap) {
+  space = " ".repeat(gap)
+  expect l_with("better", "hard{space}---->{space}easy") == leftward
+  expect l_with("better", "Effort  1{space}<----{space}5") == rightward
+  expect over("", title: "", tip: ">{space}easy") == leftward
+}
+
+test "a label's arrow may be past a note, but not right beside one" {
+  left_out = "is outside the chart, and is left out"
+  expect l_with("better", "harder --> (sprints)") == "{rightward}; \"(sprints)\" {left_out}"
+  expect l_with("better", "harder   my guess   -->") == "{rightward}; \"my guess\" {left_out}"
+  expect l_with("better", each("easy   ----> tough", "easy   tough -->"))
+    == "{rightward}; \"tough\" {left_out}"
+}
+
+test "a leader line is no label's arrow, though it's on the label's row" {
+  expect ranks("""
+    Value     Tags  -->  *
+    ^
+    |  * Search
+    |              * Rewrite
+    +---------------------------> Effort
+    """)
+    == "{rightward}; \"Tags\" is outside the chart, and is left out"
 }
