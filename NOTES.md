@@ -29,7 +29,7 @@ None.
 15. A group gives the same rankings as a leader line from each of its ideas to that one spot.
 16. `higher = harder` and its like give the same rankings as a key with my axis's own number, wherever I
     type them along it.
-17. An arrowhead on a leader line never turns my axis around.
+17. An arrowhead on a leader line, or a wider gap before a label's arrow, never turns my axis around.
 
 ## Other rules
 - Someone who left an idea out abstains, so a pair is judged by those who placed both ideas, even if
@@ -45,6 +45,9 @@ None.
   overrule numbers, and numbers overrule arrowheads. An axis of "ease" is effort counted backward.
 - "less" and "least" turn the next word around, as in `less easy`, but not across punctuation, as in
   `less (easy)`. "easy" and "hard" mean the same on an axis of ease.
+- A lone label's arrow is the nearest line to its left or its right, on the same side of the chart. An
+  arrow that's at most a space from other text, as in `easy  ---> tough`, isn't the label's, unless that
+  text is in parentheses.
 - Two opposite labels on one row are left and right of each other, unless they may be for different
   axes: they name different scales, or one is in the side margin and they don't both name one.
 - A number may be repeated along an axis. One number, or several equal ones, count as none.

@@ -93,6 +93,9 @@ wrong option or a file that can't be read, and 3 if the output was lost.
   such as `Cost` with `low` and `high` or with numbers, `<-- Effort`, `Effort --> high`, or
   `Effort (high on the left)`. src/captions.stet has all the words. With none of these, an axis grows
   toward its arrowhead. An arrowhead on an idea's leader line never says which way an axis runs.
+- **An arrow outside the chart** that shares its row with just one label is that label's, however wide the
+  gap, as in `more effort    ---->`. A unit in parentheses isn't a second label, so `harder --> (weeks)`
+  works too. An axis's own arrowhead is no label's, and nor is the arrow of `hard  ---->  easy`.
 - **A title where the axes meet** is for the axis that the other labels leave it. If they don't decide,
   one over either top corner of a box, within four columns, is the vertical axis's, and one right beside
   a crossing is the horizontal one's. But if it has a key that fits the numbers of only one axis, it's
@@ -248,6 +251,9 @@ Each of the five ideas gets his vote:
   to the other axis, and so change the rankings. There's a warning about the guess.
 - `high value` over a box's corner, and a title over a divider or more than four columns from a corner,
   are the horizontal axis's unless the other labels decide, with no warning.
+- A label that's typed into an axis, as in `+-- more effort ------>`, is for the end that it's near, whichever
+  way the arrowhead points. So stretching that axis may turn it around.
+- Leader lines on one row that together span the chart may be taken for a divider or an axis.
 - A number that's typed over a cross's vertical axis gets the warning about a gap if its line has only
   axis labels, though nothing is misread.
 - A `V` right under a line is an arrowhead, even if the legend has it. Type `[V]` there.

@@ -17,7 +17,8 @@ fn labels(chart: Str) -> Text {
   titles = take_spelled_titles(edit grid, frame)
   var all = (titles + grid.phrases()).filter_map(phrase => clue(frame, phrase))
   leaders = Set<Point>()
-  for edit label in all { Arrows { grid, leaders }.aim(edit label) }
+  drawing = Arrows(grid, frame, leaders, all.map(label => label.phrase), [])
+  for edit label in all { drawing.aim(edit label) }
   all
     .map(found => "{found.phrase.text}: {found.places.map(place => place.describe()).join("/")}")
     .join(", ")

@@ -59,6 +59,8 @@ pub fn end_of(text: Str, from: Point) -> Point { moved(from, marks.east, glyphs(
 
 fn Grid.cell(self, at: Point) -> read Cell? { (try @rows.get(at.row - @first_row)).get(at.column) }
 
+pub fn Grid.width(self, row: Int) -> Int { @rows[row - @first_row].size }
+
 pub fn Grid.mark(self, at: Point) -> Mark { @cell(at)?.mark else :blank }
 
 pub fn Grid.glyph(self, at: Point) -> Str {
@@ -86,6 +88,10 @@ pub fn Grid.points_where(self, is_wanted: fn(Mark) -> Bool) -> List<Point> {
 pub data Phrase { text: Text, row: Int, first: Int, last: Int }
 
 pub fn Phrase.start(self) -> Point { Point { row: @row, column: @first } }
+
+pub fn Phrase.cells(self) -> List<Point> {
+  List.filled_by(@last - @first + 1, offset => Point { row: @row, column: @first + offset })
+}
 
 // In reading order.
 pub fn Grid.phrases(self) -> List<Phrase> {

@@ -13,7 +13,8 @@ fn growth(lines: [Text]) -> Text {
   frame = frames.find(edit grid) else panic("it has axes")
   var labels = grid.phrases().filter_map(phrase => clues.clue(frame, phrase))
   leaders = Set<Point>()
-  for edit label in labels { Arrows { grid, leaders }.aim(edit label) }
+  drawing = Arrows(grid, frame, leaders, labels.map(label => label.phrase), [])
+  for edit label in labels { drawing.aim(edit label) }
   found = decide(frame, labels, edit warnings)
   "{way_name(found.effort)} {way_name(found.benefit)}{"?".repeat(warnings.size)}"
 }

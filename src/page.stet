@@ -81,8 +81,15 @@ pub fn Page.new(lines: [Text], first_row: Int, terms: Glossary) -> Page {
 }
 
 // Reads the labels' arrows, which can't be told from ideas' until `leaders` has the cells of those.
-pub fn Page.read_arrows(edit self, leaders: Set<Point>) {
-  drawing = Arrows { grid: @grid, leaders }
+// A phrase that has one of the `spots` is no label.
+pub fn Page.read_arrows(edit self, leaders: Set<Point>, spots: Map<Size, Point>) {
+  var labels = List<Phrase>(), others = List<Phrase>()
+  for index, phrase in @phrases {
+    is_label = @roles[index] is :axis_label(_) and not spots.has(index)
+    if is_label { labels.push(phrase) } else { others.push(phrase) }
+  }
+
+  drawing = Arrows(@grid, @frame, leaders, labels, others)
   for edit role in @roles {
     if edit role is :axis_label(label) { drawing.aim(edit label) }
   }

@@ -205,7 +205,7 @@ pub fn Draft.new(lines: [Text], first_row: Int, list: IdeaList? = none) -> Draft
 
   var leads = leaders.follow(page, edit warnings)
   markers.pair(page, leads.ticks, edit leads.spots, edit warnings)
-  page.read_arrows(leads.cells)
+  page.read_arrows(leads.cells, leads.spots)
   Draft {
     frame: page.frame,
     glossary: terms,
