@@ -30,6 +30,7 @@ None.
 16. `higher = harder` and its like give the same rankings as a key with my axis's own number, wherever I
     type them along it.
 17. An arrowhead on a leader line, or a wider gap before a label's arrow, never turns my axis around.
+18. A date, or a one-word signature after a blank line, never changes my rankings.
 
 ## Other rules
 - Someone who left an idea out abstains, so a pair is judged by those who placed both ideas, even if
@@ -80,6 +81,9 @@ None.
   names the axis.
 - Text above, below or behind the axes is left out with a warning, unless its marker is inside. A
   name may run past the open end of the horizontal axis.
+- A date inside the chart is an idea. Beside other text it counts for nothing, so `Max  2026-12-03` is a word
+  that's alone on its line, and `hard 2026-12-03` is `hard`. With only numbers or a time, it's all left out.
+- After a blank line, a lone word's arrow has to be on its own line. `1-5` and `low-effort` are two words each.
 - A quadrant's title, such as "Quick wins", and an axis word beside an axis are labels and not ideas,
   unless they have a marker or are in the chart's legend. A label that's typed over a line of an L or a
   box is inside it.

@@ -132,6 +132,11 @@ wrong option or a file that can't be read, and 3 if the output was lost.
 - **A title with a limit or a count,** such as `Effort (max 5)` or `Effort (no of days)`, only names the
   axis. So does `Effort (min)` or `Effort (max)`, if the numbers give a direction. Otherwise it labels an
   end, as `Effort (high)` always does.
+- **A date** such as `2026-12-03` or `3-12-2026` is never a label. Outside the chart, it gets a warning that
+  it's "left out".
+- **A signature** gets that warning too. Anywhere after a blank line under the chart, that's any word or number
+  that's alone on its line with no arrow, unless it's a title such as `Effort`, or a key. Other labels there
+  still count.
 - **Names** are parted by two spaces or more. Case, spaces and hyphens don't matter when charts are
   lined up. Symbols in `[brackets]` on one line are part of the name, and never a line or a marker.
   - In a name that follows its marker, a `*` or `+` on the end of a word is part of the name, if more
@@ -253,6 +258,8 @@ Each of the five ideas gets his vote:
   are the horizontal axis's unless the other labels decide, with no warning.
 - A label that's typed into an axis, as in `+-- more effort ------>`, is for the end that it's near, whichever
   way the arrowhead points. So stretching that axis may turn it around.
+- A signature that reads as a label, such as `Max`, is one if there's no blank line between it and the chart.
+  A date or a signature after `Legend:` is refused, as an entry with no `=`.
 - Leader lines on one row that together span the chart may be taken for a divider or an axis.
 - A number that's typed over a cross's vertical axis gets the warning about a gap if its line has only
   axis labels, though nothing is misread.

@@ -1,6 +1,7 @@
 // Understands the words that label an axis, such as "easy", "high benefit" or "Effort (weeks)".
 import unicode
 import ./amounts { Amount, Unit }
+import ./dates
 import ./marks { Step }
 import ./numerals
 import ./votes { Scale }
@@ -143,10 +144,24 @@ fn meanings(plain: Str) -> List<(Text, Word)>? {
   found
 }
 
-// Returns none unless all of the text is made of the words above.
+// The text in lower case, with each number as one word.
+fn plain_of(text: Str) -> Text {
+  numerals.as_words(unicode.lower(text).replace("\u{2013}", "-")).replace("→", " ")
+}
+
+// How many words and numbers there are, apart from dates.
+pub fn word_count(text: Str) -> Size { words_of(plain_of(dates.removed_from(text) else text)).size }
+
+// Returns none unless all of the text is made of the words above. A date counts for nothing, and
+// what's beside it needs a scale or a degree, since the rest of "2026-12-03 10:30" marks no place.
 pub fn parse(text: Str) -> Caption? {
-  plain = numerals.as_words(unicode.lower(text).replace("\u{2013}", "-")).replace("→", " ")
+  undated = dates.removed_from(text)
+  plain = plain_of(undated else text)
   caption = try parse_plain(plain)
+  if undated is not none and caption.scales.is_empty() and caption.degrees.is_empty() {
+    return none
+  }
+
   if not caption.key.is_empty() or not caption.sides.is_empty() { return caption }
   with_limit(plain, "min", caption) else with_limit(plain, "max", caption) else caption
 }

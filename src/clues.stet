@@ -144,8 +144,10 @@ pub fn is_over_axis(frame: Frame, phrase: Phrase) -> Bool {
 // Finds the titles that are spelled down the left margin, a letter to a row, and takes their
 // letters out of the grid.
 pub fn take_spelled_titles(edit grid: Grid, frame: Frame) -> List<Phrase> {
+  blank_row = grid.blank_row_after(frame.bottom)
   letters = grid.points_where(mark => mark is :text | :marker | :arrowhead(_)).filter(at => {
     at.column < frame.left
+      and at.row < blank_row
       and grid.glyph(at).chars.any(c => unicode.is_letter(c))
       and [west, east].all(way => grid.mark(moved(at, way)) is not :text)
   })

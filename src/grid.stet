@@ -61,6 +61,11 @@ fn Grid.cell(self, at: Point) -> read Cell? { (try @rows.get(at.row - @first_row
 
 pub fn Grid.width(self, row: Int) -> Int { @rows[row - @first_row].size }
 
+pub fn Grid.blank_row_after(self, row: Int) -> Int {
+  rest = @rows[row + 1 - @first_row..]
+  row + 1 + (rest.find_where(cells => cells.all(cell => cell.mark is :blank)) else rest.size)
+}
+
 pub fn Grid.mark(self, at: Point) -> Mark { @cell(at)?.mark else :blank }
 
 pub fn Grid.glyph(self, at: Point) -> Str {

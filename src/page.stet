@@ -7,6 +7,7 @@ import ./glossary { Glossary }
 import ./grid { Grid, Phrase, moved }
 import ./marks { east }
 import ./remarks { Point, Remark }
+import ./signatures
 
 // A label or a quadrant's title is still an idea if a marker turns out to be its own.
 pub type Role = name | axis_label(Clue) | quadrant_title
@@ -48,8 +49,11 @@ fn is_in_series(unit: Clue, labels: [Clue]) -> Bool {
 }
 
 // Inside the chart, a unit such as "Points" is an idea unless it's one of a series.
-fn roles_of(frame: Frame, phrases: [Phrase], terms: Glossary) -> List<Role> {
-  roles = phrases.map(phrase => role_of(frame, phrase, terms))
+fn roles_of(frame: Frame, phrases: [Phrase], signed: Set<Point>, terms: Glossary) -> List<Role> {
+  roles = phrases.map(phrase => {
+    if signed.has(phrase.start()) { Role.name } else { role_of(frame, phrase, terms) }
+  })
+
   labels = roles.filter_map(role => if role is :axis_label(label) { label } else { none })
   roles.map(role => {
     is_idea = role is :axis_label(label)
@@ -76,7 +80,11 @@ pub fn Page.new(lines: [Text], first_row: Int, terms: Glossary) -> Page {
     for column in phrase.first..=phrase.last { covered[Point { row: phrase.row, column }] = index }
   }
 
-  roles = roles_of(frame, phrases, terms)
+  // A signature is left out as a name would be, and stands in the way of no arrow.
+  signed = Set.of(signatures.find(grid, frame, phrases, arrowheads).flat_map(text => text.cells()))
+  for at in signed { grid.set_mark(at, :blank) }
+
+  roles = roles_of(frame, phrases, signed, terms)
   Page { grid, frame, phrases, roles, arrowheads, covered }
 }
 
