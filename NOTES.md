@@ -46,6 +46,9 @@ None.
   overrule numbers, and numbers overrule arrowheads. An axis of "ease" is effort counted backward.
 - "less" and "least" turn the next word around, as in `less easy`, but not across punctuation, as in
   `less (easy)`. "easy" and "hard" mean the same on an axis of ease.
+- A label that wraps after `less` stands on whichever of its rows is at an end or beside an axis, and counts
+  after a blank line too. A line that's on an axis's own row is on neither side of it. Inside the
+  chart, `less-` with its hyphen starts a wrapped name.
 - A lone label's arrow is the nearest line to its left or its right, on the same side of the chart. An
   arrow that's at most a space from other text, as in `easy  ---> tough`, isn't the label's, unless that
   text is in parentheses.

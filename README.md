@@ -93,6 +93,8 @@ wrong option or a file that can't be read, and 3 if the output was lost.
   such as `Cost` with `low` and `high` or with numbers, `<-- Effort`, `Effort --> high`, or
   `Effort (high on the left)`. src/captions.stet has all the words. With none of these, an axis grows
   toward its arrowhead. An arrowhead on an idea's leader line never says which way an axis runs.
+- **A label may wrap** after `less` or `least`, as in `less` over `useful`. It reads as it would on one line,
+  if the two share a column and are on the same side of both axes.
 - **An arrow outside the chart** that shares its row with just one label is that label's, however wide the
   gap, as in `more effort    ---->`. A unit in parentheses isn't a second label, so `harder --> (weeks)`
   works too. An axis's own arrowhead is no label's, and nor is the arrow of `hard  ---->  easy`.
@@ -258,6 +260,8 @@ Each of the five ideas gets his vote:
   are the horizontal axis's unless the other labels decide, with no warning.
 - A label that's typed into an axis, as in `+-- more effort ------>`, is for the end that it's near, whichever
   way the arrowhead points. So stretching that axis may turn it around.
+- Any other label on two lines is two labels. So `more` over `easy` contradicts itself, and the `(max 5)` or
+  `(min)` under a title labels an end.
 - A signature that reads as a label, such as `Max`, is one if there's no blank line between it and the chart.
   A date or a signature after `Legend:` is refused, as an entry with no `=`.
 - Leader lines on one row that together span the chart may be taken for a divider or an axis.

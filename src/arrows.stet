@@ -104,9 +104,9 @@ fn Arrows.heads_across(self, label: Phrase) -> List<Step> {
 }
 
 // The way that a label's own arrow points, as in "<-- Effort".
-fn Arrows.way_of(self, phrase: Phrase) -> Step? {
-  var heads = @heads_across(phrase)
-  for at in phrase.cells() {
+fn Arrows.way_of(self, lines: [Phrase]) -> Step? {
+  var heads = lines.flat_map(line => @heads_across(line))
+  for at in lines.flat_map(line => line.cells()) {
     for way in [north, south] { heads += @heads_from(moved(at, way), way) }
   }
 
@@ -131,18 +131,19 @@ fn Arrows.end_pointed_at(self, phrase: Phrase) -> Step? {
   none
 }
 
-// Gives a label the end that its arrow shows, unless its own words say where it's for.
-pub fn Arrows.aim(self, edit label: Clue) {
+// Gives a label the end that its arrow shows, unless its own words say where it's for. It's typed
+// on one or two `lines`.
+pub fn Arrows.aim(self, edit label: Clue, lines: [Phrase]) {
   caption = label.caption
   has_degree = not caption.degrees.is_empty()
   if has_degree and not caption.sides.is_empty() { return }
   if caption.degrees.first() != caption.degrees.last() { return }
-  if caption.numbers.is_empty() and not caption.is_lone_key and @way_of(label.phrase) is some(way) {
+  if caption.numbers.is_empty() and not caption.is_lone_key and @way_of(lines) is some(way) {
     label.degree = label.degree else if caption.is_ease { :low } else { :high }
     label.places = [Place { axis: axis_of(way), end: way }]
   } else if has_degree
       and label.places[0].axis is :horizontal
-      and @end_pointed_at(label.phrase) is some(way) {
+      and lines.filter_map(line => @end_pointed_at(line)).first() is some(way) {
     // A label that names a scale may yet turn out to be the other axis's.
     label.places[0].end = way
     if caption.scales.is_empty() { label.places.truncate(1) }

@@ -104,6 +104,15 @@ fn modified(modifier: Str, word: Str) -> Word? {
   :rates(scale, if amount is :high { rated } else { amount })
 }
 
+// Whether `upper` ends in a "less" or a "least" that turns around the word that `lower` starts
+// with.
+pub fn turns_around(upper: Str, lower: Str) -> Bool {
+  last = unicode.lower(upper).replace("=", " ").trim_suffix("-").split_in(separators).last()
+  if last is not some("less" | "least") { return false }
+  first = unicode.lower(lower).replace("=", " ").split_in(separators).first()
+  meaning(first else "") is some(:rates(_, _))
+}
+
 // Whether the first of these words, apart from those that don't matter, is a degree.
 fn starts_with_degree(words: [(Text, Word)]) -> Bool {
   words.first_where(word => word.1 is not :filler | :unit(_) | :names(_) | :names_ease)?.1

@@ -130,12 +130,15 @@ pub fn is_divider(frame: Frame, axis: Axis) -> Bool {
   }
 }
 
-// Whether a phrase that's inside the chart is typed over an axis. A box's borders count as axes,
-// and the dividers of a box or an L don't.
+// A box's borders count as axes, and the dividers of a box or an L don't.
+pub fn is_axis_row(frame: Frame, row: Int) -> Bool {
+  frame.rows.has(row)
+    and (row == frame.top or row == frame.bottom or is_divider(frame, :horizontal))
+}
+
+// Whether a phrase that's inside the chart is typed over an axis, or a box's border.
 pub fn is_over_axis(frame: Frame, phrase: Phrase) -> Bool {
-  is_over_row = frame.rows.has(phrase.row)
-    and (phrase.row == frame.top or phrase.row == frame.bottom or is_divider(frame, :horizontal))
-  is_over_row or frame.columns.any(column => {
+  is_axis_row(frame, phrase.row) or frame.columns.any(column => {
     phrase.first <= column <= phrase.last
       and (column == frame.left or column == frame.right or is_divider(frame, :vertical))
   })

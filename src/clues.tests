@@ -18,7 +18,7 @@ fn labels(chart: Str) -> Text {
   var all = (titles + grid.phrases()).filter_map(phrase => clue(frame, phrase))
   leaders = Set<Point>()
   drawing = Arrows(grid, frame, leaders, all.map(label => label.phrase), [])
-  for edit label in all { drawing.aim(edit label) }
+  for edit label in all { drawing.aim(edit label, [label.phrase]) }
   all
     .map(found => "{found.phrase.text}: {found.places.map(place => place.describe()).join("/")}")
     .join(", ")

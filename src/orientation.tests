@@ -14,7 +14,7 @@ fn growth(lines: [Text]) -> Text {
   var labels = grid.phrases().filter_map(phrase => clues.clue(frame, phrase))
   leaders = Set<Point>()
   drawing = Arrows(grid, frame, leaders, labels.map(label => label.phrase), [])
-  for edit label in labels { drawing.aim(edit label) }
+  for edit label in labels { drawing.aim(edit label, [label.phrase]) }
   found = decide(frame, labels, edit warnings)
   "{way_name(found.effort)} {way_name(found.benefit)}{"?".repeat(warnings.size)}"
 }

@@ -5,7 +5,8 @@ import ./clues { Clue }
 import ./frames { Frame }
 import ./glossary { Glossary }
 import ./grid { Grid, Phrase, moved }
-import ./marks { east }
+import ./label_wraps { Wrap }
+import ./marks { Step, east, north, south }
 import ./remarks { Point, Remark }
 import ./signatures
 
@@ -19,6 +20,7 @@ pub type Page {
   pub readonly phrases: List<Phrase>,
   pub readonly roles: List<Role>,
   pub readonly arrowheads: Set<Point>,  // including those of the axes
+  pub readonly wraps: List<Wrap> = [],  // the labels on two lines, once `join_labels` has run
   covered: Map<Point, Size>,
 }
 
@@ -88,6 +90,36 @@ pub fn Page.new(lines: [Text], first_row: Int, terms: Glossary) -> Page {
   Page { grid, frame, phrases, roles, arrowheads, covered }
 }
 
+// The phrases that share a column with this one, on the next row to the north or the south.
+pub fn Page.touching(self, index: Size, way: Step) -> List<Size> {
+  var found = @phrases[index].cells().filter_map(at => @phrase_at(moved(at, way)))
+  found.dedup()
+  found
+}
+
+// Finds the labels that wrap. No line of one has any of the `spots`, or is an idea by the legend.
+pub fn Page.join_labels(edit self, spots: Map<Size, Point>, terms: Glossary) {
+  for upper in 0..@phrases.size {
+    for lower in @touching(upper, south) {
+      wrap = label_wraps.read(@frame, @phrases[upper], @phrases[lower]) else continue
+      lines = [upper, lower]
+      if lines.any(line => spots.has(line) or is_legend_idea(@frame, @phrases[line], terms)) {
+        continue
+      }
+
+      // A line that's no label by itself becomes one, unless it may be part of a longer name.
+      around = @touching(upper, north) + @touching(lower, south)
+      if not around.any(other => @roles[other] is :name and @is_inside(other)) {
+        for line in lines.filter(line => @roles[line] is :name) {
+          @roles[line] = :axis_label(Clue { ..wrap.label, phrase: @phrases[line] })
+        }
+      }
+
+      @wraps.push(wrap)
+    }
+  }
+}
+
 // Reads the labels' arrows, which can't be told from ideas' until `leaders` has the cells of those.
 // A phrase that has one of the `spots` is no label.
 pub fn Page.read_arrows(edit self, leaders: Set<Point>, spots: Map<Size, Point>) {
@@ -99,8 +131,10 @@ pub fn Page.read_arrows(edit self, leaders: Set<Point>, spots: Map<Size, Point>)
 
   drawing = Arrows(@grid, @frame, leaders, labels, others)
   for edit role in @roles {
-    if edit role is :axis_label(label) { drawing.aim(edit label) }
+    if edit role is :axis_label(label) { drawing.aim(edit label, [label.phrase]) }
   }
+
+  for edit wrap in @wraps { drawing.aim(edit wrap.label, wrap.lines) }
 }
 
 // The phrase that covers a cell, which may be a space between its words.
@@ -173,11 +207,5 @@ pub fn Page.is_inside(self, phrase: Size) -> Bool { @frame.contains(@phrases[phr
 pub fn Page.may_be_in_name(self, index: Size) -> Bool {
   :axis_label(label) = @roles[index] else return false
   if not label.caption.numbers.is_empty() or not @is_inside(index) { return false }
-  for column in label.phrase.first..=label.phrase.last {
-    for row in [label.phrase.row - 1, label.phrase.row + 1] {
-      if @phrase_at(Point { row, column }) is some(other) and @roles[other] is :name { return true }
-    }
-  }
-
-  false
+  (@touching(index, north) + @touching(index, south)).any(other => @roles[other] is :name)
 }

@@ -4,6 +4,7 @@ import ./frames { Frame }
 import ./glossary { Glossary }
 import ./grid { Phrase, tab_width }
 import ./idea_list { IdeaList }
+import ./label_wraps { Wrap }
 import ./leaders
 import ./legends
 import ./markers
@@ -180,6 +181,7 @@ pub type Draft {
   neighbors: Neighbors,
   splits: List<(Phrase, Phrase)>,
   arrowheads: Set<Point>,
+  wraps: List<Wrap>,
   warnings: List<Remark>,
 }
 
@@ -205,6 +207,7 @@ pub fn Draft.new(lines: [Text], first_row: Int, list: IdeaList? = none) -> Draft
 
   var leads = leaders.follow(page, edit warnings)
   markers.pair(page, leads.ticks, edit leads.spots, edit warnings)
+  page.join_labels(leads.spots, terms)
   page.read_arrows(leads.cells, leads.spots)
   Draft {
     frame: page.frame,
@@ -212,6 +215,7 @@ pub fn Draft.new(lines: [Text], first_row: Int, list: IdeaList? = none) -> Draft
     neighbors: Neighbors(page, leads.spots),
     splits: page.splits(),
     arrowheads: page.arrowheads,
+    wraps: page.wraps,
     warnings,
   }
 }
@@ -390,6 +394,7 @@ pub fn Draft.finish(self, team_keys: Set<Text>) -> Sketch {
     })
   }
 
+  label_wraps.join(edit labels, @wraps)
   labels.sort_by(label => (label.phrase.row, label.phrase.first))
   placements.sort_by(placed => (placed.written_at.row, placed.written_at.column))
   orientation.place_titles_and_keys(@frame, edit labels, edit warnings)

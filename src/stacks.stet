@@ -1,5 +1,6 @@
 // Finds the phrases that stand right above one another, and so might be the lines of one name.
 import ./grid { Phrase }
+import ./marks { Step, north, south }
 import ./page { Page, Role }
 import ./remarks { Point }
 import ./wrapping { Vocabulary }
@@ -21,16 +22,9 @@ fn may_stack(page: Page, a: Size, b: Size) -> Bool {
   page.roles[a] is :name and page.roles[b] is :name
 }
 
-// The phrases that overlap this one in the row `down` rows below.
-fn touching(page: Page, index: Size, down: Int) -> List<Size> {
-  phrase = page.phrases[index]
-  var found = List<Size>()
-  for column in phrase.first..=phrase.last {
-    other = page.phrase_at(Point { row: phrase.row + down, column }) else continue
-    if may_stack(page, index, other) { _ = found.push_unique(other) }
-  }
-
-  found
+// The phrases that overlap this one on the next row, and may be lines of the same name.
+fn touching(page: Page, index: Size, way: Step) -> List<Size> {
+  page.touching(index, way).filter(other => may_stack(page, index, other))
 }
 
 // A chart's pieces, and for each one the positions of those right above it and right below it.
@@ -44,8 +38,8 @@ pub fn Neighbors.new(page: Page, spots: Map<Size, Point>) -> Neighbors {
   claim result.pieces.map(piece => piece.phrase) == page.phrases
 
   count = page.phrases.size
-  above = List.filled_by(count, index => touching(page, index, -1))
-  below = List.filled_by(count, index => touching(page, index, 1))
+  above = List.filled_by(count, index => touching(page, index, north))
+  below = List.filled_by(count, index => touching(page, index, south))
   Neighbors {
     pieces: List.filled_by(count, index => {
       spot = spots.get(index)

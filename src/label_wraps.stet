@@ -1,0 +1,45 @@
+// Reads an axis label that's typed on two lines, as "less" over "useful" is. Each line by itself
+// would say something else.
+import ./captions
+import ./clues { Clue }
+import ./frames { Frame }
+import ./grid { Phrase }
+
+pub data Wrap { lines: [Phrase; 2], label: Clue }
+
+// On an axis is a side of its own, so the "easy" of "easy +-----" isn't with a "less" right over
+// it.
+fn are_on_one_side(frame: Frame, upper: Phrase, lower: Phrase) -> Bool {
+  if clues.is_axis_row(frame, upper.row) or clues.is_axis_row(frame, lower.row) { return false }
+  upper.row < frame.top
+    or lower.row > frame.bottom
+    or clues.is_over_axis(frame, upper) == clues.is_over_axis(frame, lower)
+}
+
+// The label that two phrases make, if they do. `lower` is right under `upper`, and shares a column.
+pub fn read(frame: Frame, upper: Phrase, lower: Phrase) -> Wrap? {
+  if not captions.turns_around(upper.text, lower.text) or not are_on_one_side(frame, upper, lower) {
+    return none
+  }
+
+  // It may stand on either row, and only one of them may be near an end, or beside an axis.
+  readings = [upper.row, lower.row].filter_map(row => clues.clue(frame, Phrase {
+    text: "{upper.text} {lower.text}",
+    row,
+    first: min(upper.first, lower.first),
+    last: max(upper.last, lower.last),
+  }))
+
+  label = try readings.max_by(clue => (clue.places[0].end is not none, clue.places.size))
+  Wrap { lines: [upper, lower], label }
+}
+
+// Puts each wrapped label in place of its lines, unless one of those has become part of a name.
+pub fn join(edit labels: List<Clue>, wraps: [Wrap]) {
+  for wrap in wraps {
+    if wrap.lines.all(line => labels.any(label => label.phrase == line)) {
+      labels.retain(label => not wrap.lines.has(label.phrase))
+      labels.push(wrap.label)
+    }
+  }
+}
