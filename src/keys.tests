@@ -259,3 +259,15 @@ test "such a key counts as words, and leaves its title's arrow to an axis with n
 test "with no numbers, such a key doesn't move a label that's on its row" {
   expect over("{" ".repeat(26)}easy  (higher = harder)") == leftward
 }
+
+test "such a key is no line of a name that it's right under, though it's in lower case" {
+  expect ranks("""
+                       better
+       * Search          |
+         {each("higher", "5")} = easier
+    ---------------------+---------------------
+     1                   |                   5
+                         |     * Rewrite
+    """)
+    == leftward
+}
