@@ -1,10 +1,12 @@
 # Notes
 
 ## Open questions about the spec
-None.
+- **Should `Cost (lower is better)` be a key?** It names one scale and rates the other, so it's passed over as
+  a quadrant's title, with no warning, just as `Cost (1 = best)` is.
 
 ## Rules that must always hold
-1. Stretching my chart never changes my rankings.
+1. Stretching my chart never changes my rankings. A label that's typed into an axis is among README.md's
+   limits.
 2. Reversing a labeled axis never changes my rankings.
 3. Ideas that I put at the same height, or in the same column, are tied on that axis, whatever order
    they're read in.
@@ -71,7 +73,8 @@ None.
   `higher effort = harder` they're only degrees. With no numbers, an arrow from such a key's title counts.
 - A `min` or a `max` is only a limit after a title, in the same label, and if that has no other degree
   for an end. So `Max effort`, `max 5` and `Effort (min 1, max 5)` have degrees. Any other in a title's
-  brackets, as in `Effort (5 max)`, is read as that of `Effort (max)` is. "no of" is never a degree.
+  brackets, as in `Effort (5 max)`, is read as that of `Effort (max)` is, and where that only names the
+  axis, its arrow doesn't count. "no of" is never a degree.
 - The "other numbers" that make `5 = hard` a key don't include those of labels like it, or of
   `3 = medium`. Each such key is judged by itself, so on an axis of 1 to 10, `1 = easy` and a separate
   `5 = hard` contradict each other.

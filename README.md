@@ -288,9 +288,9 @@ good chart that's refused, or a crash.
 - Numbers give a direction exactly when they can be compared and only rise or only fall along the
   axis. In the opposite order they give the opposite direction.
 
-Only tested: which text is a label, what its words or its key mean, which axis and end it's for and the
-warning if that's a guess, gathering each axis's numbers, how two amounts compare, and that effort runs
-across if nothing names the axes.
+Only tested: which text is a label and which arrow is its own, what its words or its key mean, which axis
+and end it's for and the warning if that's a guess, gathering each axis's numbers, how two amounts compare,
+and that effort runs across if nothing names the axes.
 
 **A chart's names,** once its text has been found and sorted into names and labels:
 - Each piece of that text ends up in a name or a label, however the names wrap.
@@ -356,6 +356,9 @@ including the warnings and the lists of who beats whom.
 - type groups in any order, and compare them with a leader line from each idea, and with the plain model.
 - compare numbers, units, keys and many wordings with the same axis labeled "low" and "high". They
   move each key along its axis, and titles and keys to where the axes meet.
+- compare `higher` and `lower` with the axis's own numbers, and a label that wraps with a plain word.
+- type leader lines all over a chart with and without arrowheads, widen the gap before a label's arrow, and
+  add dates and signatures, none of which may change the rankings.
 - type symbols between a name's words, and axis words all over an L or a box. Each has to be read as
   one idea, or get a warning or a refusal.
 - type names and slips in and around a chart, and check the line and column of each warning or refusal.

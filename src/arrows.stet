@@ -12,7 +12,7 @@ pub type Arrows {
   frame: read Frame,
   leaders: read Set<Point>,  // the cells of the ideas' leader lines
   alone: Set<Point>,         // where each label starts that's outside, and the only one on its row
-  asides: Set<Point>,        // the cells of text that comes between no label and its arrow
+  asides: Set<Point>,        // the cells of text in parentheses on such a label's row
 }
 
 fn is_in_parentheses(text: Str) -> Bool { text.starts_with("(") and text.ends_with(")") }
@@ -50,7 +50,8 @@ pub fn Arrows.new(
   Arrows { grid, frame, leaders, alone, asides: Set.of(asides.flat_map(aside => aside.cells())) }
 }
 
-// An arrowhead on a leader line is an idea's, so here it's only a piece of that line.
+// An arrowhead on a leader line is an idea's, so here it's only a piece of that line. An aside
+// doesn't part a label from its arrow, so here it's blank.
 fn Arrows.mark(self, at: Point) -> Mark {
   if @asides.has(at) { return :blank }
   mark = @grid.mark(at)

@@ -104,8 +104,7 @@ fn modified(modifier: Str, word: Str) -> Word? {
   :rates(scale, if amount is :high { rated } else { amount })
 }
 
-// Whether `upper` ends in a "less" or a "least" that turns around the word that `lower` starts
-// with.
+// Whether `upper` ends in a "less" or a "least" that turns around the first word of `lower`.
 pub fn turns_around(upper: Str, lower: Str) -> Bool {
   last = unicode.lower(upper).replace("=", " ").trim_suffix("-").split_in(separators).last()
   if last is not some("less" | "least") { return false }

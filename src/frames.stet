@@ -163,8 +163,7 @@ fn Line.leads_to_name(self, grid: Grid) -> Bool {
 }
 
 fn Frame.claim_line(edit self, line: Line, is_axis: Bool, edit grid: Grid) {
-  // A leader line that crosses the whole chart passes for a divider, but its arrowhead is an
-  // idea's.
+  // A leader line across the whole chart passes for a divider, but its arrowhead is an idea's.
   is_leader = not is_axis
     and line.cells(grid).any(at => grid.mark(at) is :arrowhead(_))
     and line.leads_to_name(grid)

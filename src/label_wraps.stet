@@ -7,8 +7,7 @@ import ./grid { Phrase }
 
 pub data Wrap { lines: [Phrase; 2], label: Clue }
 
-// On an axis is a side of its own, so the "easy" of "easy +-----" isn't with a "less" right over
-// it.
+// A line that's on an axis is on neither side, so "less" over "easy +-----" is two labels.
 fn are_on_one_side(frame: Frame, upper: Phrase, lower: Phrase) -> Bool {
   if clues.is_axis_row(frame, upper.row) or clues.is_axis_row(frame, lower.row) { return false }
   upper.row < frame.top

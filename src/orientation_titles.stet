@@ -159,8 +159,9 @@ fn settle_limits(frame: Frame, edit labels: List<Clue>, counts_ease: Bool) {
     place_title(frame, edit trial, counts_ease, edit guesses)
     named(frame, naming_words(frame, trial, counts_ease), counts_ease)
   } catch _ {
+    // They contradict each other as titles, but may not as labels for ends.
     return
-  }  // They contradict each other as titles, but may not as labels for ends.
+  }
 
   for index, title in titled {
     if not title.caption.may_be_title { continue }

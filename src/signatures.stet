@@ -15,7 +15,7 @@ fn may_be_signature(text: Str) -> Bool {
 }
 
 // The dates outside the chart, and each word that's alone on its line with no arrow, after a blank
-// line under the chart. A date keeps no word company, since it mustn't change how that's read.
+// line under the chart. A word with only a date beside it is still alone.
 pub fn find(grid: Grid, frame: Frame, phrases: [Phrase], arrowheads: Set<Point>) -> List<Phrase> {
   outside = phrases.filter(phrase => not frame.contains(phrase.start()))
   var found = outside.filter(phrase => dates.is_only_dates(phrase.text))
