@@ -2,16 +2,10 @@ import random
 import tasks
 import ./ballots { ballot }
 import ./crowd { Wish }
+import ./readings { board_of, chart }
 import ./report
 import ./scribbles { Column, Row, Sheet }
 import ./typist { Entry, Layout, model_ratings, typable }
-
-// A chart with the usual axes, and a blank row after each of these.
-fn chart(voter: Str, rows: [Str]) -> Text {
-  "# {voter}\nbetter\n|\n{rows.map(row => "|{row}\n|\n").join("")}+{"-".repeat(30)} hard\n"
-}
-
-fn board_of(contents: Str) -> Board { line_up(sections.split("team", contents)) }
 
 test "ideas are matched across spellings, and one that's left out has no rating" {
   board = board_of(
@@ -30,28 +24,28 @@ test "a likely typo gets a warning, unless someone has both spellings" {
 
 test "nobody gets two votes" {
   expect board_of(chart("Ann", ["API", "  api"])) fails Refusal {
-    message: "team:6:4: \"api\" is on Ann's chart twice",
+    message: "team:6:6: \"api\" is on Ann's chart twice",
   }
 
   expect board_of(chart("Ann", ["API"]) + chart("ann", ["API"])) fails Refusal { .. }
 }
 
 test "one person's chart shows how another's names wrap, whichever comes first" {
-  (ann, bob) = (chart("Ann", ["Single\n|Sign On\n|API"]), chart("Bob", ["Single sign-on  API"]))
+  (ann, bob) = (chart("Ann", ["Single\n|  Sign On\n|  API"]), chart("Bob", ["Single sign-on  API"]))
   board = board_of(each(ann + bob, bob + ann))
   expect board.ideas == ["API", "Single sign-on"]
   expect board.warnings.is_empty()
 }
 
 test "I'm told that a teammate's idea was taken as a label, however they typed it" {
-  bob = chart("Bob", [each("* Quick wins", "* [Quick\n|  wins]")])
+  bob = chart("Bob", [each("* Quick wins", "* [Quick\n|    wins]")])
   ann = chart("Ann", ["API      Quick wins"])
   expect board_of(ann + bob).warnings
-    == ["team:4:11: \"Quick wins\" is taken as a label: give it a marker if it's an idea"]
+    == ["team:4:13: \"Quick wins\" is taken as a label: give it a marker if it's an idea"]
   expect board_of(chart("Ann", ["API      Quick wins", "* Quick wins"]) + bob).warnings.is_empty()
-  expect board_of(ann + chart("Bob", ["* Quick wins\n|  API", "Sync"])).warnings == [
-    "team:4:11: \"Quick wins\" is taken as a label: give it a marker if it's an idea",
-    "team:10:4: \"Quick wins\" and the line under it are taken as two ideas",
+  expect board_of(ann + chart("Bob", ["* Quick wins\n|    API", "Sync"])).warnings == [
+    "team:4:13: \"Quick wins\" is taken as a label: give it a marker if it's an idea",
+    "team:10:6: \"Quick wins\" and the line under it are taken as two ideas",
   ]
 }
 
@@ -118,18 +112,7 @@ test "a chart is read or refused, wherever an odd character is pasted into it" {
 expect board_of(busy_chart).ideas
   == ["API", "C++", "Dark mode", "Notifications", "Offline", "Search"]
 
-const crowded_names: List<Text> = [
-  "A/B tests",
-  "API",
-  "Bulk Edit",
-  "Dark mode",
-  "Export to CSV",
-  "More themes",
-  "offline sync",
-  "Reduce hosting cost",
-  "Search",
-  "Single sign-on for teams",
-]
+const crowded_names = crowd.names_with("API")
 
 fn expect_crowd_is_read(wishes: [Wish], layout: Layout) {
   (typed, entries) = crowd.type_up(crowded_names, wishes, layout)
@@ -349,7 +332,7 @@ test "brackets settle how names wrap, however they stand side by side" (
     if has_marker { canvas.write(row, column - 2, "*") }
   }
 
-  board = board_of(chart("Ann", [canvas.text().replace("\n", "\n|")]))
+  board = board_of(chart("Ann", [canvas.text().replace("\n", "\n|  ")]))
   expect board.ideas == wanted
   expect board.warnings.is_empty()
 }

@@ -2,6 +2,22 @@
 // where it's wanted, and then on other leader lines, until there's room.
 import ./typist { Layout }
 
+// Ten names of many lengths. They're in a board's order if the acronym comes before "Bulk".
+pub fn names_with(acronym: Str) -> List<Text> {
+  [
+    "A/B tests",
+    acronym,
+    "Bulk Edit",
+    "Dark mode",
+    "Export to CSV",
+    "More themes",
+    "offline sync",
+    "Reduce hosting cost",
+    "Search",
+    "Single sign-on for teams",
+  ]
+}
+
 pub type Level = Int where 0 <= it <= 4
 type Width = Int where 0 <= it <= 20
 type Length = Int where 0 <= it <= 9

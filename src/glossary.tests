@@ -2,14 +2,9 @@
 import random
 import ./board
 import ./crowd { Wish }
-import ./readings { chart }
+import ./readings { board_of, chart }
 import ./report
-import ./sections
 import ./typist { Entry, Layout, Style, typable }
-
-fn board_of(charts: Str, list: IdeaList?) -> board.Board {
-  board.line_up(sections.split("team", charts), list)
-}
 
 // The typist's names are three words of three letters.
 const own_names: List<Text> = ["Add new API", "Fix the CLI", "Log all Ops", "Tag any doc"]
@@ -45,25 +40,15 @@ test "names that stand for ideas change nothing in the report, and cast no votes
 
   list = List.filled_by(4, idea => "{own_names[idea]} = {other_names[idea]}").join("\n")
   found = board_of(reworded, IdeaList(list))
-  expect report.compose(found, 99) == report.compose(board_of(plain, none), 99)
+  expect report.compose(found, 99) == report.compose(board_of(plain), 99)
   for index, person in team {
     expect found.ballots[index + 1].ratings.map(rating => rating is none)
       == typable(person.entries).map(entry => entry is none)
   }
 }
 
-const crowded_names: List<Text> = [
-  "A/B tests",
-  "AI",
-  "Bulk Edit",
-  "Dark mode",
-  "Export to CSV",
-  "More themes",
-  "offline sync",
-  "Reduce hosting cost",
-  "Search",
-  "Single sign-on for teams",
-]
+// The left sides A and I may spell "AI" by chance.
+const crowded_names = crowd.names_with("AI")
 
 test "letters and numbers never change a crowded chart's rankings" (
   wishes: [Wish; 10],
@@ -80,8 +65,7 @@ test "letters and numbers never change a crowded chart's rankings" (
   }
 
   (drawing, entries) = crowd.type_up(typed, wishes, layout)
-  found =
-    board_of("# Ann\n{drawing}{legend}{chart("Bob", crowded_names.map(name => name[..]))}", none)
+  found = board_of("# Ann\n{drawing}{legend}{chart("Bob", crowded_names.map(name => name[..]))}")
   amounts = entries.map(entry => entry.map(at => (Int(at.effort), Int(at.benefit))))
   expect found.ideas == crowded_names
   expect found.ballots[0].ratings == typist.model_ratings(amounts)
@@ -101,12 +85,12 @@ test "a short line through an axis may lead from a wrapped name or a left side, 
     """
   expect board_of(cross, IdeaList("Reduce hosting cost")).ideas == ["Reduce hosting cost"]
   alone = cross.replace("Reduce", "").replace("hosting", "")
-  expect board_of(each(alone, cross.replace("cost", " 3")), none) fails board.Refusal {
+  expect board_of(each(alone, cross.replace("cost", " 3"))) fails board.Refusal {
     message: "team:7:13: this marker has no name: put one next to it, or draw a line to one",
   }
 
   numbered = alone.replace("cost", " 3")
-  expect board_of("{numbered}\nLegend:\n3 = Sync", none).ideas == ["Sync"]
+  expect board_of("{numbered}\nLegend:\n3 = Sync").ideas == ["Sync"]
 }
 
 // A wrapped name is no group, so these are the styles that keep a name on one line.
@@ -164,8 +148,7 @@ test "on a crowded chart, each idea of a group is ranked at the group's spot" (
   (drawing, entries) = crowd.type_up(typed, one_line, layout)
   legend = List.filled_by(10, idea => "{letters[idea]} = {crowded_names[idea]}\n").join("")
   ideas = crowded_names + List.filled_by(6, slot => "Zip {slot}")
-  found =
-    board_of("# Ann\n{drawing}Legend:\n{legend}{chart("Bob", ideas.map(name => name[..]))}", none)
+  found = board_of("# Ann\n{drawing}Legend:\n{legend}{chart("Bob", ideas.map(name => name[..]))}")
   spots = slots.map(slot => entries[slot])
     + List.filled_by(6, slot => if slots.has(slot) { none } else { entries[slot] })
   amounts = spots.map(entry => entry.map(at => (Int(at.effort), Int(at.benefit))))

@@ -1,7 +1,7 @@
 // Reads whole charts on which several ideas share one spot, as those of "A,B" do.
 import ./board { Refusal }
 import ./idea_list { IdeaList }
-import ./readings { chart, reading }
+import ./readings { chart, cross_with, reading }
 import ./scribbles { Column, Row, Sheet }
 import ./typist { Layout }
 
@@ -78,23 +78,6 @@ test "inside the chart, a group of left sides is read as a group of other names 
     canvas.write(row, column, typed)
     expect reading("{canvas.text()}Legend:\n{first} = Sync\n{second} = Tags") == expected
   }
-}
-
-// A cross with this row under its horizontal axis, and this one under the whole chart.
-fn cross_with(row: Str, under: Str = "") -> Text {
-  """
-    # Ann
-             better
-               |
-       API     |
-               |
-    -----------+----------- hard
-    {row}
-               |
-               |
-    {under}
-
-    """
 }
 
 test "a label that's outside the chart or over an axis is no group" {

@@ -1,8 +1,6 @@
 // Reads whole charts with the team's list.
-import ./board
-import ./readings { chart, reading }
+import ./readings { board_of, chart, reading }
 import ./report
-import ./sections
 
 test "each wording is its line's first name, as it's spelled there" {
   name = each("Single sign-on", "single SIGN ON", "[Single sign-on]", "[(Single sign-on)]")
@@ -52,9 +50,7 @@ test "a slip in the list is refused where it was typed" {
   expect found.starts_with(slip.complaint)
 }
 
-fn report_on(charts: Str, list: IdeaList?) -> Text {
-  report.compose(board.line_up(sections.split("team", charts), list), 5)
-}
+fn report_on(charts: Str, list: IdeaList?) -> Text { report.compose(board_of(charts, list), 5) }
 
 test "listed ideas that nobody placed add only a last section" {
   charts = chart("Ann", ["API", "   Sync"]) + "Legend:\nA = Audit log\n" + chart("Bob", ["API"])

@@ -1,7 +1,7 @@
 // Reads whole charts that have a key apart from its title, such as "5 = hard".
 import ./board
 import ./readings { in_words, leftward, over, ranks, reading, rightward }
-import ./ruler { Drawing, Marking }
+import ./ruler { Drawing, Marking, Phrasing }
 
 test "a key may be on a line of its own" {
   expect reading("""
@@ -94,26 +94,15 @@ table Wording | before: Str | joint: Str | after: Str | is_number_first: Bool {
 }
 
 type Number = Int where 0 <= it <= 10
-type Rating = plain | own_word | with_scale
-
-fn Rating.words(self, drawing: Drawing, is_high: Bool) -> Text {
-  degree = if is_high { "high" } else { "low" }
-  match (self, drawing.scale) {
-    (:plain, _) => degree
-    (:with_scale, _) => "{degree} {drawing.scale.name}"
-    (:own_word, :effort) => if is_high { "hard" } else { "easy" }
-    (:own_word, :benefit) => if is_high { "best" } else { "worst" }
-  }
-}
 
 test "a key with no title reads as words do, wherever it's typed along its axis" (
   drawing: Drawing,
   wording: Wording,
   number: Number,
-  rating: Rating,
+  phrasing: Phrasing,
   is_high: Bool,
 ) {
-  var halves: List<Text> = ["{number}", rating.words(drawing, is_high)]
+  var halves: List<Text> = ["{number}", phrasing.degree(drawing.scale, is_high)]
   if not wording.is_number_first { halves.reverse() }
   key = "{wording.before}{halves.join(wording.joint)}{wording.after}"
   ticks: List<Text> = ["1", "4", "9"]
@@ -180,13 +169,19 @@ table Comparison | before: Str | joint: Str  | after: Str | is_turned: Bool {
   turned         | "("         | " = "       | ")"        | true
 }
 
-data Comparing { form: Comparison, is_higher: Bool, rating: Rating, is_high: Bool, has_both: Bool }
+data Comparing {
+  form: Comparison,
+  is_higher: Bool,
+  phrasing: Phrasing,
+  is_high: Bool,
+  has_both: Bool,
+}
 
 // The key, with these two for the axis's smaller and larger numbers.
 fn Comparing.typed(self, drawing: Drawing, smaller: Str, larger: Str) -> Text {
   (subject, other) = if @is_higher { (larger, smaller) } else { (smaller, larger) }
   var halves = [(subject, @is_high), (other, not @is_high)].map(((numbers, has_most)) => {
-    degree = @rating.words(drawing, has_most)
+    degree = @phrasing.degree(drawing.scale, has_most)
     if @form.is_turned {
       "{degree}{@form.joint}{numbers}"
     } else {

@@ -1,6 +1,6 @@
 // Reads whole charts that have legends.
 import ./board { Refusal }
-import ./readings { chart, reading }
+import ./readings { chart, cross_with, reading }
 import ./scribbles { Column, Row, Sheet }
 import ./typist { Layout }
 
@@ -106,32 +106,17 @@ test "a number that's outside the chart or over an axis stays a label" {
       """
 }
 
-// A cross with this row under its horizontal axis. Its legend says that `left` is Sync.
-fn cross_with(row: Str, left: Str) -> Text {
-  reading("""
-    # Ann
-             better
-               |
-       API     |
-               |
-    -----------+----------- hard
-    {row}
-               |
-               |
-    Legend:
-    {left} = Sync
-    """)
-}
-
 test "over an axis, a left side is an idea only if it's no label" {
-  expect cross_with("           3", "3").starts_with("Ann: API 1/1\n")
+  expect reading(cross_with("           3", "Legend:\n3 = Sync")).starts_with("Ann: API 1/1\n")
   letter = each("A", "B")
-  expect cross_with("           {letter}", letter) == "Ann: API 1/1; Sync 2/2"
+  expect reading(cross_with("           {letter}", "Legend:\n{letter} = Sync"))
+    == "Ann: API 1/1; Sync 2/2"
 }
 
 test "a number in the legend makes no gap in the axis, and no label of a unit on its row" {
-  expect cross_with("              3", "3") == "Ann: API 1/1; Sync 2/2"
-  expect cross_with("Points     |  3", "3") == "Ann: API 2/1; Points 1/2; Sync 3/2"
+  expect reading(cross_with("              3", "Legend:\n3 = Sync")) == "Ann: API 1/1; Sync 2/2"
+  expect reading(cross_with("Points     |  3", "Legend:\n3 = Sync"))
+    == "Ann: API 2/1; Points 1/2; Sync 3/2"
 }
 
 test "a left side may be typed over a divider" {

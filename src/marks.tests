@@ -1,7 +1,6 @@
 // Reads whole charts whose names have symbols in them.
 import ./board
-import ./readings { reading }
-import ./sections
+import ./readings { board_of, reading }
 import ./typist { Layout }
 
 test "a star or a plus on the end of a word is part of a name that follows its marker" {
@@ -38,7 +37,7 @@ test "two names with no gap between them get a warning" {
 fn board_with(text: Str, layout: Layout) -> board.Board {
   var canvas = layout.axes(16, 150, (9, 110))
   canvas.write(5, 25, text)
-  board.line_up(sections.split("Ann", canvas.text()))
+  board_of(canvas.text())
 }
 
 const glue = "    **++-./|\\:=<>^'_xo"
@@ -65,12 +64,13 @@ test "a name on one line is read whole, or I'm told" (
 ) {
   name = "Add{joint(joints[0])}new{joint(joints[1])}API"
   found = board_with("{spot.before}{name}{spot.after}", layout) catch refusal {
-    expect refusal.message.starts_with("Ann:6:")
+    expect refusal.message.starts_with("team:6:")
     return
   }
 
-  warnings =
-    found.warnings.filter(warning => warning.starts_with("Ann:6:") and warning.contains("brackets"))
+  warnings = found.warnings.filter(
+    warning => warning.starts_with("team:6:") and warning.contains("brackets")
+  )
   expect warnings.size == found.ideas.size - 1
   if warnings.is_empty() { expect found.ideas == [name] }
 }
@@ -96,7 +96,7 @@ test "a star that may be a marker stays one" {
 fn warnings_in_cross(row: Str) -> List<Text> {
   bar = "{" ".repeat(20)}|"
   chart = "{" ".repeat(18)}better\n{bar}\n{bar}\n{row}\n{"-".repeat(20)}+{"-".repeat(30)} hard\n{bar}\n{bar}"
-  board.line_up(sections.split("Ann", chart)).warnings
+  board_of(chart).warnings
 }
 
 test "an axis or a gap parts two names with no warning" {
@@ -105,5 +105,5 @@ test "an axis or a gap parts two names with no warning" {
 }
 
 test "I'm told if the end of a name is split off and taken as a label" {
-  expect warnings_in_cross("  * Cut | cost      |") == ["Ann:4:5: \"Cut\" and \"cost\" {advice}"]
+  expect warnings_in_cross("  * Cut | cost      |") == ["team:4:5: \"Cut\" and \"cost\" {advice}"]
 }

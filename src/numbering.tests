@@ -1,8 +1,7 @@
 // Reads whole charts whose axes are numbered.
 import ./board
 import ./readings { in_words, leftward, over, ranks, rightward }
-import ./ruler { Drawing, Marking }
-import ./votes { Scale }
+import ./ruler { Drawing, Marking, Phrasing }
 
 const unordered = "the numbers on the horizontal axis can't be put in order"
 
@@ -452,33 +451,19 @@ test "numbers whose units differ or are missing are read by length, or get a war
   }
 }
 
-// `is_plain` chooses "low" and "high" over the scale's own words, such as "easy".
-fn degree_word(scale: Scale, is_high: Bool, is_plain: Bool) -> Str {
-  if is_plain {
-    return if is_high { "high" } else { "low" }
-  }
-
-  match scale {
-    :effort => if is_high { "hard" } else { "easy" }
-    :benefit => if is_high { "best" } else { "worst" }
-  }
-}
-
 test "a key reads as words do, wherever its title is typed" (
   drawing: Drawing,
   counts: Ticks<Count>,
   key: Count,
   is_high: Bool,
-  is_plain: Bool,
+  phrasing: Phrasing,
   gives_both_ends: Bool,
 ) {
   sizes = counts.list().sorted()
   (smallest, largest) = (sizes[0], sizes[sizes.size - 1])
   ticks = sizes.map(size => "{size}")
-  (word, opposite) = (
-    degree_word(drawing.scale, is_high, is_plain),
-    degree_word(drawing.scale, not is_high, is_plain),
-  )
+  (word, opposite) =
+    (phrasing.degree(drawing.scale, is_high), phrasing.degree(drawing.scale, not is_high))
 
   (to_smallest, to_largest) = ((key - smallest).abs(), (key - largest).abs())
   (note, expected) = if gives_both_ends and smallest < largest {
@@ -506,11 +491,11 @@ test "a label that numbers both ends reads as words do, whichever way the axis r
   drawing: Drawing,
   legend: Legend,
   is_high: Bool,
-  is_plain: Bool,
+  phrasing: Phrasing,
   is_apart: Bool,
 ) {
   entries = [("1", not is_high), ("9", is_high)].map(((number, has_most)) => {
-    word = degree_word(drawing.scale, has_most, is_plain)
+    word = phrasing.degree(drawing.scale, has_most)
     if legend.is_number_first {
       "{number}{legend.joint}{word}"
     } else {

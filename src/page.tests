@@ -1,7 +1,5 @@
 // Reads whole charts on which a label might be an idea, or other text part of the chart.
-import ./board
-import ./readings { reading }
-import ./sections
+import ./readings { board_of, reading }
 import ./typist { Layout, left, top }
 
 const as_label = "is taken as a label: give it a marker if it's an idea"
@@ -44,7 +42,7 @@ test "inside an L or a box, an axis word is an idea or I'm told where it is" (
 
   canvas.write(4, 62, "* API")
   canvas.write(row, column, word)
-  found = board.line_up(sections.split("Ann", canvas.text())) catch refusal {
+  found = board_of(canvas.text()) catch refusal {
     expect refusal.message.contains("contradicts the other labels")
     return
   }
@@ -52,7 +50,7 @@ test "inside an L or a box, an axis word is an idea or I'm told where it is" (
   // A word that touches the joint at the start of a divider takes it in, as "+Cost" does.
   has_joint = row == 7 and column == left + 1 and canvas.rows[row][left] == '+'
   (phrase, start) = if has_joint { ("+{word}", left) } else { (Text(word), column) }
-  warning = "Ann:{row + 1}:{start + 1}: \"{phrase}\" {as_label}"
+  warning = "team:{row + 1}:{start + 1}: \"{phrase}\" {as_label}"
   is_warned = layout.shape is not :cross and not found.ideas.has(phrase)
   expect found.warnings.count(other => other == warning) == Int(is_warned)
 }

@@ -1,6 +1,5 @@
-import ./board
 import ./ranking
-import ./sections
+import ./readings { board_of }
 
 test "crowded names hang on leader lines" {
   ratings =
@@ -42,7 +41,7 @@ test "the chart reads back as the rankings that it was drawn from" (spots: [(Col
   effort = ranking.ranks(spots.map(spot => Int(spot.0)), :smallest)
   benefit = ranking.ranks(spots.map(spot => Int(spot.1)), :smallest)
   ratings = List.filled_by(8, idea => Rating { effort: effort[idea], benefit: benefit[idea] })
-  again = board.line_up(sections.split("team", draw(in_order, ratings)))
+  again = board_of(draw(in_order, ratings))
   expect again.ideas == in_order
   expect again.ballots[0].ratings.filter_map(rating => rating) == ratings
   expect again.warnings.is_empty()

@@ -1,13 +1,18 @@
-// Reads a whole chart, for the tests of how its axes are labeled.
-import ./board
+// Types up small charts and reads whole ones, for the tests of other modules.
+import ./board { Board }
 import ./idea_list { IdeaList }
 import ./ruler { Drawing, Marking }
 import ./sections
 
+// The charts are in a file that's called "team".
+pub fn board_of(charts: Str, list: IdeaList? = none) -> Board {
+  board.line_up(sections.split("team", charts), list)
+}
+
 // Each idea's ranks for effort and benefit, and then each warning. A number that's typed over a
 // cross's vertical axis makes a gap in it, and that warning is left to page.tests.
 pub fn ranks(chart: Str) -> Text {
-  found = board.line_up(sections.split("Ann", chart))
+  found = board_of(chart)
   rated = List.filled_by(found.ideas.size, idea => {
     rating = found.ballots[0].ratings[idea] else panic("there's only one chart")
     "{found.ideas[idea]} {rating.effort}/{rating.benefit}"
@@ -43,7 +48,7 @@ pub fn in_words(drawing: Drawing, is_rising: Bool = true) -> Text {
 
 // A line for each person, with their ranks for effort and benefit, and then one for each warning.
 pub fn reading(charts: Str, list: IdeaList? = none) -> Text {
-  found = board.line_up(sections.split("team", charts), list)
+  found = board_of(charts, list)
   people = found.ballots.map(ballot => {
     var rated = List<Text>()
     for idea, name in found.ideas {
@@ -59,4 +64,21 @@ pub fn reading(charts: Str, list: IdeaList? = none) -> Text {
 // A chart with the usual axes, and a blank row after each of these.
 pub fn chart(voter: Str, rows: [Str]) -> Text {
   "# {voter}\nbetter\n|\n{rows.map(row => "|  {row}\n|\n").join("")}+{"-".repeat(30)} hard\n"
+}
+
+// A cross with this row under its horizontal axis, and this one under the whole chart.
+pub fn cross_with(row: Str, under: Str = "") -> Text {
+  """
+    # Ann
+             better
+               |
+       API     |
+               |
+    -----------+----------- hard
+    {row}
+               |
+               |
+    {under}
+
+    """
 }

@@ -9,6 +9,19 @@ pub type Slot = Int where 0 <= it <= 4
 // has a place of its own.
 pub data Marking { ticks: List<Text>, note: Text = "", key: Text = "", key_slot: Slot = 0 }
 
+// An end may be called "high", "hard" or "high effort".
+pub type Phrasing = plain | own_word | with_scale
+
+pub fn Phrasing.degree(self, scale: Scale, is_high: Bool) -> Text {
+  plain = if is_high { "high" } else { "low" }
+  match (self, scale) {
+    (:plain, _) => plain
+    (:with_scale, _) => "{plain} {scale.name}"
+    (:own_word, :effort) => if is_high { "hard" } else { "easy" }
+    (:own_word, :benefit) => if is_high { "best" } else { "worst" }
+  }
+}
+
 type Arrow = absent | forward | backward
 
 // The other axis runs the usual way, and has words or numbers at its ends.
