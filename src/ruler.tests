@@ -74,7 +74,7 @@ fn Drawing.label_across(self, edit canvas: Canvas, ticks: [Text], title: Str, sl
   }
 
   title_row = if @shape is :cross { row - 1 } else { row + 2 }
-  start = if @shape is :cross { [0, 45, 103, 130, 160][slot] } else { 40 * slot }
+  start = if @shape is :cross { [0, 45, 103, 125, 165][slot] } else { 40 * slot }
   canvas.write(title_row, left + start, title)
 }
 
@@ -96,7 +96,7 @@ fn Drawing.label_upright(self, edit canvas: Canvas, ticks: [Text], title: Str, s
 fn Drawing.key_place(self, slot: Slot) -> (Int, Int) {
   (row, column) = @origin()
   match (@is_upright, @shape) {
-    (false, :cross) => (row - 1, left + [12, 56, 76, 140, 172][slot])
+    (false, :cross) => (row - 1, left + [12, 56, 72, 135, 175][slot])
     (false, _) => (row + 3, left + 40 * slot)
     (true, :corner | :cross) if slot == 0 => (top - 2, column - 1)
     (true, _) => (
