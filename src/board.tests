@@ -5,7 +5,7 @@ import ./crowd { Wish }
 import ./readings { board_of, chart }
 import ./report
 import ./scribbles { Column, Row, Sheet }
-import ./typist { Entry, Layout, model_ratings, typable }
+import ./typist { Area, Entry, Layout, model_ratings, typable }
 
 test "ideas are matched across spellings, and one that's left out has no rating" {
   board = board_of(
@@ -250,8 +250,8 @@ test "ticks on the axes never change a chart's rankings" (
 ) {
   (outward, inward, below, above) = (ticks[0], ticks[1], ticks[2], ticks[3])
   var canvas = typist.Canvas {}
-  for row in 1..10 { canvas.write(row, 8, "|") }
-  canvas.write(10, 8, "+{"-".repeat(40)} effort")
+  canvas.draw_lines(Area { top: 1, bottom: 10, left: 8, right: 48 }, [10], [8])
+  canvas.write(10, 50, "effort")
   canvas.write(0, 6, "value")
   for (row, label) in [(2, each("10", "high")), (6, "5")] {
     canvas.write(row, 6 - label.size, label)

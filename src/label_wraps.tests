@@ -1,6 +1,6 @@
 // Reads whole charts on which an axis label runs onto a second line.
 import ./readings { leftward, over, ranks, reading, rightward }
-import ./typist { Canvas }
+import ./typist { Area, Canvas }
 import ./votes { Scale }
 
 test "less or least may be right over the word that it turns around" {
@@ -72,11 +72,7 @@ table Stand        | is_cross: Bool | row: Int | column: Int | is_upright: Bool 
 fn Stand.chart(self, scale: Scale) -> Canvas {
   var canvas = Canvas {}
   (row, column) = if @is_cross { (9, 60) } else { (15, 30) }
-  canvas.write(row, 30, "-".repeat(61))
-  for down in 3..=15 {
-    canvas.write(down, column, if down == row { "+" } else { "|" })
-  }
-
+  canvas.draw_lines(Area { top: 3, bottom: 15, left: 30, right: 90 }, [row], [column])
   canvas.write(4, 45, "* Search")
   canvas.write(14, 78, "* Rewrite")
   other = if scale is :effort { "high benefit" } else { "high effort" }

@@ -1,6 +1,6 @@
 // Reads whole charts on which a label might be an idea, or other text part of the chart.
 import ./readings { board_of, reading }
-import ./typist { Layout, left, top }
+import ./typist { Area, Layout, left, top }
 
 const as_label = "is taken as a label: give it a marker if it's an idea"
 
@@ -34,10 +34,7 @@ test "inside an L or a box, an axis word is an idea or I'm told where it is" (
   middle = if has_dividers or layout.shape is :cross { (7, 40) } else { (top, left) }
   var canvas = layout.axes(12, 70, middle)
   if layout.shape is :corner and has_dividers {
-    canvas.write(7, left, "+{"-".repeat(70 - left)}")
-    for down in top..12 {
-      canvas.write(down, 40, if down == 7 { "+" } else { "|" })
-    }
+    canvas.draw_lines(Area { top, bottom: 11, left, right: 70 }, [7], [left, 40])
   }
 
   canvas.write(4, 62, "* API")

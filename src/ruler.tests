@@ -1,5 +1,5 @@
 // Types up a chart of two ideas in many layouts, with the given ticks and title on one of its axes.
-import ./typist { Canvas, Shape }
+import ./typist { Area, Canvas, Shape }
 import ./votes { Scale }
 
 // How far along its axis a title stands, from the left or the top.
@@ -45,16 +45,11 @@ fn Drawing.origin(self) -> (Int, Int) {
   if @shape is :cross { ((top + bottom) / 2, (left + right) / 2) } else { (bottom, left) }
 }
 
-fn Drawing.draw_lines(self, edit canvas: Canvas) {
+fn Drawing.draw_axes(self, edit canvas: Canvas) {
   (row, column) = @origin()
   rows: List<Int> = if @shape is :box { [top, row] } else { [row] }
   columns: List<Int> = if @shape is :box { [column, right] } else { [column] }
-  for at in rows { canvas.write(at, left, "-".repeat(right - left + 1)) }
-  for at in columns {
-    for down in top..=bottom {
-      canvas.write(down, at, if rows.has(down) { "+" } else { "|" })
-    }
-  }
+  canvas.draw_lines(Area { top, bottom, left, right }, rows, columns)
 
   // Only a cross has a loose end on the left and at the bottom, and a box has none.
   match (@shape, @arrow, @is_upright) {
@@ -108,7 +103,7 @@ fn Drawing.key_place(self, slot: Slot) -> (Int, Int) {
 
 pub fn Drawing.typed(self, marking: Marking) -> Text {
   var canvas = Canvas {}
-  @draw_lines(edit canvas)
+  @draw_axes(edit canvas)
   canvas.write(top + 3, left + 20, "* Search")
   canvas.write(bottom - 3, right - 30, "* Rewrite")
 

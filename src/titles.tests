@@ -1,7 +1,7 @@
 // Reads whole charts that have a title where the two axes meet, or one with a note after it.
 import ./readings { in_words, leftward, over, ranks, reading, rightward }
 import ./ruler { Drawing, Marking }
-import ./typist { Canvas }
+import ./typist { Area, Canvas }
 import ./votes { Scale }
 
 test "a title over a box's corner is the vertical axis's, with a warning" {
@@ -49,13 +49,7 @@ fn Plan.chart(self, across: [Str], upright: [Str]) -> Canvas {
     ([9], [60])
   }
 
-  for row in rows { canvas.write(row, 30, "-".repeat(61)) }
-  for column in columns {
-    for row in 3..=15 {
-      canvas.write(row, column, if rows.has(row) { "+" } else { "|" })
-    }
-  }
-
+  canvas.draw_lines(Area { top: 3, bottom: 15, left: 30, right: 90 }, rows, columns)
   (row, column) = (rows[rows.size - 1], columns[0])
   for index, label in across { canvas.write(row + 1, 37 + 40 * index, label) }
   for index, label in upright { canvas.write(13 - 9 * index, column - 1 - label.size, label) }

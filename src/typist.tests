@@ -41,6 +41,22 @@ pub fn Canvas.write(edit self, row: Int, column: Int, text: Str) {
 
 pub fn Canvas.text(self) -> Text { @rows.map(line => "{line.utf8_lossy()}\n").join("") }
 
+// The edges of a chart.
+pub data Area { top: Int, bottom: Int, left: Int, right: Int }
+
+// Draws a line from edge to edge along each of these rows and columns, with a + where two meet.
+pub fn Canvas.draw_lines(edit self, area: Area, rows: [Int], columns: [Int]) {
+  for row in rows {
+    @write(row, area.left, "-".repeat(area.right - area.left + 1))
+  }
+
+  for column in columns {
+    for row in area.top..=area.bottom {
+      @write(row, column, if rows.has(row) { "+" } else { "|" })
+    }
+  }
+}
+
 // Each name is three words of three letters.
 fn Canvas.place(edit self, row: Int, column: Int, name: Str, style: Style) {
   strokes: List<(Int, Int, Text)> = match style {
@@ -80,12 +96,7 @@ pub fn Layout.axes(self, bottom: Int, right: Int, middle: (Int, Int)) -> Canvas 
   }
 
   var canvas = Canvas {}
-  for row in line_rows { canvas.write(row, left, "-".repeat(right - left + 1)) }
-  for column in line_columns {
-    for row in top..=bottom {
-      canvas.write(row, column, if line_rows.has(row) { "+" } else { "|" })
-    }
-  }
+  canvas.draw_lines(Area { top, bottom, left, right }, line_rows, line_columns)
 
   (across, upright) = if @is_swapped { ("benefit", "effort") } else { ("effort", "benefit") }
   var (at_left, at_right) = end_labels(@wording, across)
