@@ -1,5 +1,5 @@
 // Reads whole charts that have arrows, which may be a label's or an idea's.
-import ./readings { leftward, over, ranks, reading, rightward }
+import ./readings { leftward, ranks, ranks_of_l, reading, rightward }
 import ./typist { Canvas }
 
 test "a leader line may be right under a label" {
@@ -122,7 +122,7 @@ test "a leader line gives the same rankings with or without an arrowhead, wherev
 }
 
 test "the line of an idea that's outside the chart is no label's arrow either" {
-  expect over("{" ".repeat(15)}* <-- Tags")
+  expect ranks_of_l("{" ".repeat(15)}* <-- Tags")
     == "{rightward}; \"Tags\" is outside the chart, and is left out"
 }
 
@@ -180,8 +180,9 @@ test "an arrow may be apart from its label, or have a unit after it" {
 
 type Gap = Int where 1 <= it <= 60
 
-// An L with Search at its top left, and this in its side margin and under it.
-fn l_with(beside: Str, under: Str) -> Text {
+// The ranks on an L that has room for a long arrow, both in its side margin and under it. Search is
+// at its top left.
+fn ranks_of_wide_l(beside: Str, under: Str) -> Text {
   margin = " ".repeat(80)
   ranks("""
     {beside.pad_start(79)} |
@@ -220,7 +221,7 @@ test "an arrow under the chart points to its label's end, however wide the gap" 
 
   for parts in rows {
     row = (if is_label_first { parts } else { parts.reversed() }).join("")
-    expect l_with("better", " ".repeat(indent) + row)
+    expect ranks_of_wide_l("better", " ".repeat(indent) + row)
       == if is_east == is_most { rightward } else { leftward }
   }
 }
@@ -228,21 +229,23 @@ test "an arrow under the chart points to its label's end, however wide the gap" 
 test "so does one in the side margin" (gap: Gap) {
   (label, found) = each(("Value", rightward), ("worse", "Rewrite 2/1; Search 1/2"))
   row = each("{label}{" ".repeat(gap)}^  ", "^{" ".repeat(gap)}{label}")
-  expect l_with(row, "easy") == found
+  expect ranks_of_wide_l(row, "easy") == found
 }
 
 test "an arrow that's between two labels, or is an axis's own, is no label's" (gap: Gap) {
   space = " ".repeat(gap)
-  expect l_with("better", "hard{space}---->{space}easy") == leftward
-  expect l_with("better", "Effort  1{space}<----{space}5") == rightward
-  expect over("", title: "", tip: ">{space}easy") == leftward
+  expect ranks_of_wide_l("better", "hard{space}---->{space}easy") == leftward
+  expect ranks_of_wide_l("better", "Effort  1{space}<----{space}5") == rightward
+  expect ranks_of_l("", title: "", tip: ">{space}easy") == leftward
 }
 
 test "a label's arrow may be past a note, but not right beside one" {
   left_out = "is outside the chart, and is left out"
-  expect l_with("better", "harder --> (sprints)") == "{rightward}; \"(sprints)\" {left_out}"
-  expect l_with("better", "harder   my guess   -->") == "{rightward}; \"my guess\" {left_out}"
-  expect l_with("better", each("easy   ----> tough", "easy   tough -->"))
+  expect ranks_of_wide_l("better", "harder --> (sprints)")
+    == "{rightward}; \"(sprints)\" {left_out}"
+  expect ranks_of_wide_l("better", "harder   my guess   -->")
+    == "{rightward}; \"my guess\" {left_out}"
+  expect ranks_of_wide_l("better", each("easy   ----> tough", "easy   tough -->"))
     == "{rightward}; \"tough\" {left_out}"
 }
 

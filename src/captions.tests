@@ -1,19 +1,19 @@
 // Reads whole charts whose axes are labeled in words.
-import ./readings { in_words, leftward, over, ranks, rightward }
+import ./readings { in_words, leftward, ranks, ranks_of_l, rightward }
 import ./ruler { Drawing, Marking }
 
 test "several words may give one degree" {
   easy = each("Low (easy)", "small/quick", "a lot easier", "much less effort", "a little easier")
-  expect over(easy) == rightward
-  expect over("{" ".repeat(28)}{easy}") == leftward
-  expect over("Low (easy)              High (hard)") == rightward
-  expect over("", title: "Effort (most easy to least easy)") == rightward
-  expect over("1     3     5", title: "Effort (1 = low/easy, 5 = high/hard)") == rightward
+  expect ranks_of_l(easy) == rightward
+  expect ranks_of_l("{" ".repeat(28)}{easy}") == leftward
+  expect ranks_of_l("Low (easy)              High (hard)") == rightward
+  expect ranks_of_l("", title: "Effort (most easy to least easy)") == rightward
+  expect ranks_of_l("1     3     5", title: "Effort (1 = low/easy, 5 = high/hard)") == rightward
 }
 
 test "a hyphen joins less to the word that it turns around" {
-  expect over("less-costly".pad_start(36)) == leftward
-  expect over("", title: "Effort (least-easy on the left)") == leftward
+  expect ranks_of_l("less-costly".pad_start(36)) == leftward
+  expect ranks_of_l("", title: "Effort (least-easy on the left)") == leftward
 }
 
 test "easy is easy on an axis of ease too" {
@@ -26,8 +26,8 @@ test "easy is easy on an axis of ease too" {
     "Ease: high <--> hard",
   )
 
-  expect over("", title) == rightward
-  expect over("1     3     5", title: "Ease (1 = high/easy, 5 = low/hard)") == rightward
+  expect ranks_of_l("", title) == rightward
+  expect ranks_of_l("1     3     5", title: "Ease (1 = high/easy, 5 = low/hard)") == rightward
 }
 
 // Ways to say that an end has little of a scale, and ways to say that it has much.
@@ -115,9 +115,9 @@ test "naming an axis for ease only turns a plain low or high around" (low: u8, h
   if [little, much].any(words => words.has('(') or words.has('/') or words.has('-')) { return }
   (easy, hard) =
     (each(little[..], "high", "high ease", "easy (high)"), each(much[..], "low", "low ease"))
-  expect over("", title: "Ease: {easy} to {hard}", tip: "") == rightward
-  expect over("", title: "Ease: {hard} to {easy}", tip: "") == leftward
-  expect over("", title: "Ease ({easy} on the right)", tip: "") == leftward
-  expect over("", title: "Ease: {easy}    {hard}", tip: "") == rightward
-  expect over("5    3    1", title: "Ease (1 = {easy}, 5 = {hard})", tip: "") == leftward
+  expect ranks_of_l("", title: "Ease: {easy} to {hard}", tip: "") == rightward
+  expect ranks_of_l("", title: "Ease: {hard} to {easy}", tip: "") == leftward
+  expect ranks_of_l("", title: "Ease ({easy} on the right)", tip: "") == leftward
+  expect ranks_of_l("", title: "Ease: {easy}    {hard}", tip: "") == rightward
+  expect ranks_of_l("5    3    1", title: "Ease (1 = {easy}, 5 = {hard})", tip: "") == leftward
 }

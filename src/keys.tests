@@ -1,6 +1,6 @@
 // Reads whole charts that have a key apart from its title, such as "5 = hard".
 import ./board
-import ./readings { in_words, leftward, over, ranks, reading, rightward }
+import ./readings { in_words, leftward, ranks, ranks_of_l, reading, rightward }
 import ./ruler { Drawing, Marking, Phrasing }
 
 test "a key may be on a line of its own" {
@@ -45,21 +45,23 @@ const five_to_one = "5       4       3       2       1"
 
 test "a key's own number marks no place" {
   legend = each("1 = low   3 = medium   5 = high", "1 = easy  3 = medium  5 = hard")
-  expect over(five_to_one, title: "Effort\n{legend}") == leftward
+  expect ranks_of_l(five_to_one, title: "Effort\n{legend}") == leftward
 }
 
 test "a label that can't be compared with the numbers, or has none to go by, is for its end" {
   numbers = each("", "3", "1   9   3", "3 days      2 weeks", "3 points      8 points")
   key = if numbers.has('p') { "9 days = hard" } else { "9 = hard" }
-  expect over(numbers, title: "Effort\n{key}") == leftward
+  expect ranks_of_l(numbers, title: "Effort\n{key}") == leftward
 }
 
 test "a key by itself is refused if it contradicts the words" {
-  expect over("1       3       5           easy", title: "5 = hard") fails board.Refusal { .. }
+  expect ranks_of_l("1       3       5           easy", title: "5 = hard") fails board.Refusal {
+    ..,
+  }
 }
 
 test "on an axis of ease, a key's plain degree is of ease" {
-  expect over("{five_to_one}\n{each("5 = high", "1 = hard", "1 = low ease")}", title: "Ease")
+  expect ranks_of_l("{five_to_one}\n{each("5 = high", "1 = hard", "1 = low ease")}", title: "Ease")
     == rightward
 }
 
@@ -238,21 +240,22 @@ test "a key of higher or lower may be worded in several ways" {
     "Effort (1 = higher, 5 = lower)",
   )
 
-  expect over(five_to_one, title, tip: "") == rightward
-  expect over("1       3       5", title, tip: "") == leftward
+  expect ranks_of_l(five_to_one, title, tip: "") == rightward
+  expect ranks_of_l("1       3       5", title, tip: "") == leftward
 }
 
 test "such a key counts as words, and leaves its title's arrow to an axis with no numbers" {
-  expect over("1       3       5           easy", title: "higher = harder") fails board.Refusal {
-    ..,
-  }
+  expect ranks_of_l(
+    "1       3       5           easy",
+    title: "higher = harder",
+  ) fails board.Refusal { .. }
 
-  expect over("", title: "<-- Effort (higher = harder)") == leftward
-  expect over("1       3       5", title: "<-- Effort (higher = harder)") == rightward
+  expect ranks_of_l("", title: "<-- Effort (higher = harder)") == leftward
+  expect ranks_of_l("1       3       5", title: "<-- Effort (higher = harder)") == rightward
 }
 
 test "with no numbers, such a key doesn't move a label that's on its row" {
-  expect over("{" ".repeat(26)}easy  (higher = harder)") == leftward
+  expect ranks_of_l("{" ".repeat(26)}easy  (higher = harder)") == leftward
 }
 
 test "such a key is no line of a name that it's right under, though it's in lower case" {

@@ -1,5 +1,5 @@
 // Reads whole charts on which an axis label runs onto a second line.
-import ./readings { leftward, over, ranks, reading, rightward }
+import ./readings { leftward, ranks, ranks_of_l, reading, rightward }
 import ./typist { Area, Canvas }
 import ./votes { Scale }
 
@@ -114,11 +114,12 @@ test "a label that wraps after less reads as its plain word would, wherever it's
 }
 
 test "an arrow from either line is the whole label's" {
-  expect over(each("less  -->\n easy", "less\n easy  -->", "<-- less\n     costly")) == rightward
+  expect ranks_of_l(each("less  -->\n easy", "less\n easy  -->", "<-- less\n     costly"))
+    == rightward
 }
 
 test "a key may wrap too" {
-  expect over("1      3      5\n 1 = least\n     easy") == leftward
+  expect ranks_of_l("1      3      5\n 1 = least\n     easy") == leftward
 }
 
 test "lines that an axis parts, or that share no column, are two labels" {
@@ -129,7 +130,7 @@ test "lines that an axis parts, or that share no column, are two labels" {
     easy +---------------------- hard
     """)
     == rightward
-  expect over(each("less\n     easy", "less,\n easy", "less\n (easy)", "less\n effort"))
+  expect ranks_of_l(each("less\n     easy", "less,\n easy", "less\n (easy)", "less\n effort"))
     == rightward
 }
 

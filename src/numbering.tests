@@ -1,28 +1,28 @@
 // Reads whole charts whose axes are numbered.
 import ./board
-import ./readings { in_words, leftward, over, ranks, rightward }
+import ./readings { in_words, leftward, ranks, ranks_of_l, rightward }
 import ./ruler { Drawing, Marking, Phrasing }
 
 const unordered = "the numbers on the horizontal axis can't be put in order"
 
 test "numbers that rise and fall give no direction, with a warning" {
-  expect over("5              9              3") == "{rightward}; {unordered}"
-  expect over("5    9    3", tip: "")
+  expect ranks_of_l("5              9              3") == "{rightward}; {unordered}"
+  expect ranks_of_l("5    9    3", tip: "")
     == "{rightward}; {unordered}; "
       + "the horizontal axis has no direction, so it's taken to grow to the right"
-  expect over("5    9    3                  easy") == leftward
+  expect ranks_of_l("5    9    3                  easy") == leftward
 }
 
 test "a number may be repeated" {
-  expect over("5    5    3") == leftward
-  expect over("5    5") == rightward
+  expect ranks_of_l("5    5    3") == leftward
+  expect ranks_of_l("5    5") == rightward
 }
 
 test "a range marks one place, so ranges may run backward" {
-  expect over("1-2    3-5    8-13", tip: "") == rightward
-  expect over(each("8-13    3-5    1-2", "13    3-5    1", "1-2 weeks    2-3 days", "5-1"))
+  expect ranks_of_l("1-2    3-5    8-13", tip: "") == rightward
+  expect ranks_of_l(each("8-13    3-5    1-2", "13    3-5    1", "1-2 weeks    2-3 days", "5-1"))
     == leftward
-  expect over(each("3-5    8-13    1-2", "5 9    3")) == "{rightward}; {unordered}"
+  expect ranks_of_l(each("3-5    8-13    1-2", "5 9    3")) == "{rightward}; {unordered}"
 }
 
 test "a range beside a vertical axis says nothing of up and down" {
@@ -49,14 +49,16 @@ test "among a vertical axis's numbers, only a range counts as its last one" {
 }
 
 test "a range may be typed with a dash or a word" {
-  expect over(each("8 to 13    3 to 5", "8\u{2013}13    3\u{2013}5", "8 - 13    3 - 5")) == leftward
-  expect over("1 week to 2 weeks    1 day to 3 days") == leftward
+  expect ranks_of_l(each("8 to 13    3 to 5", "8\u{2013}13    3\u{2013}5", "8 - 13    3 - 5"))
+    == leftward
+  expect ranks_of_l("1 week to 2 weeks    1 day to 3 days") == leftward
 }
 
 test "a fraction is one number" {
-  expect over(each("1 day    1/2 day", "3/4    1/2", "1 1/2 days    1 day", "2    1 1/2"))
+  expect ranks_of_l(each("1 day    1/2 day", "3/4    1/2", "1 1/2 days    1 day", "2    1 1/2"))
     == leftward
-  expect over(each("1/2 day    1 day", "1/5    3/5    5/5", "0    1/2    1    1 1/2")) == rightward
+  expect ranks_of_l(each("1/2 day    1 day", "1/5    3/5    5/5", "0    1/2    1    1 1/2"))
+    == rightward
 }
 
 test "a number where the axes meet is for the axis that it lines up with" {
@@ -91,21 +93,23 @@ test "a comma may mark thousands" {
                         Cost
     """)
     == rightward
-  expect over("1,000,000     2,500.5     900") == leftward
+  expect ranks_of_l("1,000,000     2,500.5     900") == leftward
 }
 
 test "a number may be negative" {
-  expect over(each("-10    0", "-3    -1", "-10   +5", "-2 -1 0 1 2", "\u{2212}3    \u{2212}1"))
-    == rightward
-  expect over(each("5    -5", "0    -10", "2  1  0  -1  -2", "-1   -1   -2", "5 to -5")) == leftward
-  expect over("\u{2013}10    0") == rightward
-  expect over("10%-20%    30%-40%") == rightward
-  expect over("-2    0    2", title: "Effort (-2 = hard)") == leftward
-  expect over("-2    0    2", title: "Effort (hard = 2)") == rightward
+  expect ranks_of_l(
+    each("-10    0", "-3    -1", "-10   +5", "-2 -1 0 1 2", "\u{2212}3    \u{2212}1")
+  ) == rightward
+  expect ranks_of_l(each("5    -5", "0    -10", "2  1  0  -1  -2", "-1   -1   -2", "5 to -5"))
+    == leftward
+  expect ranks_of_l("\u{2013}10    0") == rightward
+  expect ranks_of_l("10%-20%    30%-40%") == rightward
+  expect ranks_of_l("-2    0    2", title: "Effort (-2 = hard)") == leftward
+  expect ranks_of_l("-2    0    2", title: "Effort (hard = 2)") == rightward
 }
 
 test "any other comma parts two numbers" {
-  expect over(each("3,2,1", "30,20", "3000,2000", "300, 200")) == leftward
+  expect ranks_of_l(each("3,2,1", "30,20", "3000,2000", "300, 200")) == leftward
 }
 
 test "lengths of time are compared by their length" {
@@ -118,13 +122,13 @@ test "lengths of time are compared by their length" {
      hard                    easy
     """)
     == rightward
-  expect over("3 days                      2 weeks") == rightward
-  expect over("1 month       2 weeks        36 hours") == leftward
-  expect over(
+  expect ranks_of_l("3 days                      2 weeks") == rightward
+  expect ranks_of_l("1 month       2 weeks        36 hours") == leftward
+  expect ranks_of_l(
     each("25 hours  1 day  23 hours", "8 days  1 week  6 days", "31 days  1 month  29 days")
   ) == leftward
-  expect over("1 week  7 days  168 hours  0.1 days  2.4 hours  0.1 days  0") == leftward
-  expect over("2 weeks    3 business days") == leftward
+  expect ranks_of_l("1 week  7 days  168 hours  0.1 days  2.4 hours  0.1 days  0") == leftward
+  expect ranks_of_l("2 weeks    3 business days") == leftward
   expect ranks("""
     Effort
     2 months |  * Rewrite
@@ -139,23 +143,25 @@ test "lengths of time are compared by their length" {
 }
 
 test "on an axis that names one unit, every number is in it" {
-  expect over(each("8    4    2 weeks", "8 4 2 weeks", "8 weeks   4   2", "8   4   2   weeks"))
-    == leftward
-  expect over("8    4    1 point") == leftward
-  expect over("8    4    2", title: each("Effort (weeks)", "Effort (week)")) == leftward
-  expect over("5    3    1", title: "Effort (1 = days, 5 = months)") == leftward
+  expect ranks_of_l(
+    each("8    4    2 weeks", "8 4 2 weeks", "8 weeks   4   2", "8   4   2   weeks")
+  ) == leftward
+  expect ranks_of_l("8    4    1 point") == leftward
+  expect ranks_of_l("8    4    2", title: each("Effort (weeks)", "Effort (week)")) == leftward
+  expect ranks_of_l("5    3    1", title: "Effort (1 = days, 5 = months)") == leftward
 }
 
 test "on an axis with no numbers, a unit by itself is one of it" {
-  expect over(each("months    weeks    days", "month  week  day", "weeks to hours")) == leftward
-  expect over(each("months    weeks    days -->", "<-- months      days -->")) == leftward
-  expect over("hours    3 weeks    2 weeks    months") == leftward
+  expect ranks_of_l(each("months    weeks    days", "month  week  day", "weeks to hours"))
+    == leftward
+  expect ranks_of_l(each("months    weeks    days -->", "<-- months      days -->")) == leftward
+  expect ranks_of_l("hours    3 weeks    2 weeks    months") == leftward
 }
 
 test "a title's unit marks no place" {
-  expect over("months", title: "Effort (weeks)") == rightward
-  expect over("weeks   days", title: "Effort (months)") == leftward
-  expect over(each("       <-- weeks", "1   2   3     <-- weeks")) == leftward
+  expect ranks_of_l("months", title: "Effort (weeks)") == rightward
+  expect ranks_of_l("weeks   days", title: "Effort (months)") == leftward
+  expect ranks_of_l(each("       <-- weeks", "1   2   3     <-- weeks")) == leftward
   expect ranks("""
           Effort ^  * Rewrite
     (days/weeks) |
@@ -175,8 +181,8 @@ test "units that can't be compared give no direction, with a warning" {
     "3 days    2 weeks    1 day",
   )
 
-  expect over(under) == "{rightward}; {unordered}"
-  expect over("3 days    2", title: "Effort (weeks)") == "{rightward}; {unordered}"
+  expect ranks_of_l(under) == "{rightward}; {unordered}"
+  expect ranks_of_l("3 days    2", title: "Effort (weeks)") == "{rightward}; {unordered}"
 }
 
 test "a name that only has a unit in it is still an idea" {
@@ -237,7 +243,7 @@ test "a key may be worded in several ways" {
     "Effort (5 = high ease)",
   )
 
-  expect over(one_to_five, title) == leftward
+  expect ranks_of_l(one_to_five, title) == leftward
 }
 
 test "a key that gives both ends needs no title before it, and no equals sign" {
@@ -249,38 +255,42 @@ test "a key that gives both ends needs no title before it, and no equals sign" {
     "easy (1) to hard (5)",
   )
 
-  expect over(one_to_five, title) == rightward
-  expect over("5       4       3       2       1", title) == leftward
+  expect ranks_of_l(one_to_five, title) == rightward
+  expect ranks_of_l("5       4       3       2       1", title) == leftward
 }
 
 test "with no numbers to explain, such a label reads from the left" {
-  expect over("", title: each("5 = hard, 1 = easy", "Effort: 5 (hard) to 1 (easy)")) == leftward
-  expect over("5 high 4 3 2 1 low") == leftward
+  expect ranks_of_l("", title: each("5 = hard, 1 = easy", "Effort: 5 (hard) to 1 (easy)"))
+    == leftward
+  expect ranks_of_l("5 high 4 3 2 1 low") == leftward
 }
 
 test "a key's number may have a unit or a comma" {
-  expect over("3 days          2 weeks", title: "Effort (100 hours = hard)") == leftward
-  expect over("2     4     8 weeks", title: each("Effort (3 = hard)", "Effort (9 days = hard)"))
-    == leftward
-  expect over("500          2,000", title: "Cost (1,900 = low)") == leftward
+  expect ranks_of_l("3 days          2 weeks", title: "Effort (100 hours = hard)") == leftward
+  expect ranks_of_l(
+    "2     4     8 weeks",
+    title: each("Effort (3 = hard)", "Effort (9 days = hard)"),
+  ) == leftward
+  expect ranks_of_l("500          2,000", title: "Cost (1,900 = low)") == leftward
 }
 
 test "a key that picks no end only names the axis" {
-  expect over(each("", "5", "5   5"), title: "Effort (5 = easy)") == rightward
-  expect over("5       3       1", title: each("Effort (3 = easy)", "Effort (3 = hard)"))
+  expect ranks_of_l(each("", "5", "5   5"), title: "Effort (5 = easy)") == rightward
+  expect ranks_of_l("5       3       1", title: each("Effort (3 = easy)", "Effort (3 = hard)"))
     == leftward
-  expect over("0.5          0.1", title: each("Effort (0.3 = easy)", "Effort (0.3 = hard)"))
+  expect ranks_of_l("0.5          0.1", title: each("Effort (0.3 = easy)", "Effort (0.3 = hard)"))
     == leftward
-  expect over("2 weeks      3 days", title: "Effort (5 = hard)") == leftward
-  expect over("5    9    3", title: "Effort (3 = hard)") == "{rightward}; {unordered}"
+  expect ranks_of_l("2 weeks      3 days", title: "Effort (5 = hard)") == leftward
+  expect ranks_of_l("5    9    3", title: "Effort (3 = hard)") == "{rightward}; {unordered}"
 }
 
 test "a key that contradicts the other words, or itself, is refused" {
-  expect over("1       3       5           easy", title: "Effort (5 = hard)") fails board.Refusal {
-    ..,
-  }
+  expect ranks_of_l(
+    "1       3       5           easy",
+    title: "Effort (5 = hard)",
+  ) fails board.Refusal { .. }
 
-  expect over(
+  expect ranks_of_l(
     one_to_five,
     title: each("Effort (1 = easy, 5 = easy)", "Effort (1 = easy, 1 = hard)"),
   ) fails board.Refusal { .. }
@@ -288,9 +298,11 @@ test "a key that contradicts the other words, or itself, is refused" {
 
 test "a label for an end is no key" {
   under = each("5 (hard)", "High effort (5)", "Effort (high)", "Effort 5 (high)")
-  expect over(under, title: "1  3  5") == leftward
-  expect over(one_to_five, title: each("Effort (high on the left)", "Effort 1-5 (high to low)"))
-    == leftward
+  expect ranks_of_l(under, title: "1  3  5") == leftward
+  expect ranks_of_l(
+    one_to_five,
+    title: each("Effort (high on the left)", "Effort 1-5 (high to low)"),
+  ) == leftward
 }
 
 test "two titles may both be in corners" {

@@ -19,8 +19,8 @@ fn growth(lines: [Text]) -> Text {
   "{way_name(found.effort)} {way_name(found.benefit)}{"?".repeat(warnings.size)}"
 }
 
-// An L with labels left of its top and its bottom, and a line of text under it.
-fn l_chart(top: Str, bottom: Str, under: Str) -> Text {
+// The growth of an L with labels left of its top and its bottom, and a line of text under it.
+fn growth_of_l(top: Str, bottom: Str, under: Str) -> Text {
   bar = "".pad_start(13) + "|"
   growth([
     "{top.pad_start(12)} |",
@@ -32,8 +32,8 @@ fn l_chart(top: Str, bottom: Str, under: Str) -> Text {
   ])
 }
 
-// An L whose bottom is labeled on the row under the corner.
-fn l_under(corner: Str, under: Str) -> Text {
+// The growth of an L whose bottom is labeled from the row under it, left of the corner.
+fn growth_from_under(corner: Str, under: Str) -> Text {
   bar = "".pad_start(13) + "|"
   growth([
     "  high value |",
@@ -45,29 +45,29 @@ fn l_under(corner: Str, under: Str) -> Text {
 }
 
 test "words say which axis is which, and which way each runs" {
-  expect l_chart("high benefit", "low", "easy                       hard") == "right up"
-  expect l_chart("low benefit", "high", "hard                       easy") == "left down"
-  expect l_chart("easy", "hard", "low         value          high") == "down right"
-  expect l_chart("high", "low", "high        effort          low") == "left up"
-  expect l_chart("low", "high", "low         effort         high") == "right down"
-  expect l_chart("better", "", "hard --> easy") == "left up"
-  expect l_chart("better", "", "     Effort (high to low)") == "left up"
-  expect l_chart("better", "", "Effort (low on the right)") == "left up"
-  expect l_chart("", "", "Benefit: bottom = high     easy") == "left down"
-  expect l_chart("better", "", "          <-- more effort") == "left up"
-  expect l_chart("better", "", "          <-- less effort") == "right up"
-  expect l_chart("better", "", "easy <----- effort -----> hard") == "right up"
+  expect growth_of_l("high benefit", "low", "easy                       hard") == "right up"
+  expect growth_of_l("low benefit", "high", "hard                       easy") == "left down"
+  expect growth_of_l("easy", "hard", "low         value          high") == "down right"
+  expect growth_of_l("high", "low", "high        effort          low") == "left up"
+  expect growth_of_l("low", "high", "low         effort         high") == "right down"
+  expect growth_of_l("better", "", "hard --> easy") == "left up"
+  expect growth_of_l("better", "", "     Effort (high to low)") == "left up"
+  expect growth_of_l("better", "", "Effort (low on the right)") == "left up"
+  expect growth_of_l("", "", "Benefit: bottom = high     easy") == "left down"
+  expect growth_of_l("better", "", "          <-- more effort") == "left up"
+  expect growth_of_l("better", "", "          <-- less effort") == "right up"
+  expect growth_of_l("better", "", "easy <----- effort -----> hard") == "right up"
 }
 
 test "the vertical axis's label may be on the same row as the horizontal one's" {
-  expect l_under("low value", "hard") == "left up"
-  expect l_under("low value", "hard                       easy") == "left up"
-  expect l_under("low", "high       effort          low") == "left up"
+  expect growth_from_under("low value", "hard") == "left up"
+  expect growth_from_under("low value", "hard                       easy") == "left up"
+  expect growth_from_under("low", "high       effort          low") == "left up"
 }
 
 test "an arrow from a title says which end has the degree that it points at" {
-  expect l_chart("better", "", each("Effort->high", "Cost → hi", "Cost-->hi")) == "right up"
-  expect l_chart("better", "", "                    hi <-- Cost") == "left up"
+  expect growth_of_l("better", "", each("Effort->high", "Cost → hi", "Cost-->hi")) == "right up"
+  expect growth_of_l("better", "", "                    hi <-- Cost") == "left up"
 }
 
 test "a title with an arrow in it may still be the vertical axis's, over a corner" {
@@ -77,14 +77,14 @@ test "a title with an arrow in it may still be the vertical axis's, over a corne
 }
 
 test "ease is effort counted backward" {
-  expect l_chart("high impact", "", "low          ease          high") == "left up"
-  expect l_chart("high impact", "", "easy         ease          hard") == "right up"
-  expect l_chart("high impact", "", "             ease -->") == "left up"
+  expect growth_of_l("high impact", "", "low          ease          high") == "left up"
+  expect growth_of_l("high impact", "", "easy         ease          hard") == "right up"
+  expect growth_of_l("high impact", "", "             ease -->") == "left up"
 }
 
 test "numbers give a direction, but words overrule them" {
-  expect l_chart("0", "10", "9   6   3   0      effort") == "left down"
-  expect l_chart("best", "", "1 2 3 4 5                  easy") == "left up"
+  expect growth_of_l("0", "10", "9   6   3   0      effort") == "left down"
+  expect growth_of_l("best", "", "1 2 3 4 5                  easy") == "left up"
 }
 
 test "an arrowhead gives a direction, but words overrule it" {
@@ -114,19 +114,19 @@ test "a box may be labeled along its sides, or at their middles" {
 }
 
 test "what isn't labeled is assumed, with a warning" {
-  expect l_chart("", "", "") == "right up???"
-  expect l_chart("Effort", "", "") == "up right??"
-  expect l_chart("low value", "", "          More effort") == "right down?"
+  expect growth_of_l("", "", "") == "right up???"
+  expect growth_of_l("Effort", "", "") == "up right??"
+  expect growth_of_l("low value", "", "          More effort") == "right down?"
 }
 
 test "a word in a corner directs only one axis, and the other gets a warning" {
-  expect l_chart("Value", "high", "             effort") == "right down?"
-  expect l_chart("Value", "", "high         effort") == "left up?"
+  expect growth_of_l("Value", "high", "             effort") == "right down?"
+  expect growth_of_l("Value", "", "high         effort") == "left up?"
 }
 
 test "labels that contradict each other are refused" {
-  expect l_chart("better", "", "easy                       easy") fails Remark { .. }
-  expect l_chart("effort", "", "             effort") fails Remark { .. }
+  expect growth_of_l("better", "", "easy                       easy") fails Remark { .. }
+  expect growth_of_l("effort", "", "             effort") fails Remark { .. }
 }
 
 test "reversing the horizontal axis only reverses it, whatever is under the corner" {
@@ -138,7 +138,7 @@ test "reversing the horizontal axis only reverses it, whatever is under the corn
     under = left + if has_far_end { right.pad_start(30 - left.size) } else { "" }
 
     // By itself, a plain degree under the corner may be the vertical axis's.
-    if has_far_end or left != "less" { expect l_under(corner, under) == "{way} up" }
+    if has_far_end or left != "less" { expect growth_from_under(corner, under) == "{way} up" }
   }
 }
 

@@ -52,20 +52,23 @@ test "inside an L or a box, an axis word is an idea or I'm told where it is" (
   expect found.warnings.count(other => other == warning) == Int(is_warned)
 }
 
-// An L with this on its top row, and this on the row over its horizontal axis.
-fn l_with(first: Str, last: Str) -> Text {
+// The text of an L that has this on its top row, and this on the row over its horizontal axis.
+fn l_with_end_rows(first: Str, last: Str) -> Text {
   "# Ann\n{first}\n|\n|        * API\n|\n|{last}\n+{"-".repeat(30)}> hard\n"
 }
 
 test "a label that's right beside an arrowhead gets no warning, and nor does a quadrant's title" {
   last = each("", "   Quick wins", "                 --> hard")
-  expect reading(l_with(each("^ high value", "^high value"), last)) == "Ann: API 1/1"
-  expect reading(l_with("^  high value", "")) == "Ann: API 1/1\nteam:2:4: \"high value\" {as_label}"
+  expect reading(l_with_end_rows(each("^ high value", "^high value"), last)) == "Ann: API 1/1"
+  expect reading(l_with_end_rows("^  high value", ""))
+    == "Ann: API 1/1\nteam:2:4: \"high value\" {as_label}"
 }
 
 test "a label gets one warning, whoever has it as an idea" {
-  bob = l_with("^ better", "   * Benefits").replace("Ann", "Bob")
-  found = reading(l_with("^ better", " Benefits").replace("|\n| Benefits", "| Benefits\n|") + bob)
+  bob = l_with_end_rows("^ better", "   * Benefits").replace("Ann", "Bob")
+  found = reading(
+    l_with_end_rows("^ better", " Benefits").replace("|\n| Benefits", "| Benefits\n|") + bob
+  )
   expect found.lines()[2..] == ["team:5:3: \"Benefits\" {as_label}"]
 }
 

@@ -22,8 +22,9 @@ pub fn ranks(chart: Str) -> Text {
   (rated + warnings.map(warning => Text(warning.cut(' ').1 else ""))).join("; ")
 }
 
-// Search is left of Rewrite, and above it. `tip` ends the horizontal axis.
-pub fn over(under: Str, title: Str = "Effort", tip: Str = ">") -> Text {
+// The ranks on an L that has a row of labels `under` it, and a title under that. Search is left of
+// Rewrite, and above it. `tip` ends the horizontal axis.
+pub fn ranks_of_l(under: Str, title: Str = "Effort", tip: Str = ">") -> Text {
   ranks("""
     high benefit
     |  * Search

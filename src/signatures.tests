@@ -1,5 +1,5 @@
 // Reads whole charts that are dated or signed.
-import ./readings { leftward, over, ranks, reading, rightward }
+import ./readings { leftward, ranks, ranks_of_l, reading, rightward }
 import ./ruler { Drawing, Marking }
 
 test "a date is no label" {
@@ -144,21 +144,22 @@ test "a word by itself after a blank line only adds a warning" (
 }
 
 test "a signature may have a dash or a date on its line" {
-  expect over("", title: "Effort\n  \n-- Max") == rightward + left_out("Max")
-  expect over("", title: "Effort\n\nMax, 2026-12-03") == rightward + left_out("Max, 2026-12-03")
-  expect over("", title: "Effort\n\nMax   2026-12-03")
+  expect ranks_of_l("", title: "Effort\n  \n-- Max") == rightward + left_out("Max")
+  expect ranks_of_l("", title: "Effort\n\nMax, 2026-12-03")
+    == rightward + left_out("Max, 2026-12-03")
+  expect ranks_of_l("", title: "Effort\n\nMax   2026-12-03")
     == rightward + left_out("Max") + left_out("2026-12-03")
 }
 
 test "after a blank line, a title, a key, an arrow and a longer label still count" {
   label = each("<-- Effort", "hard  <--", "high effort", "hard    easy", "hard (weeks)", "5-1")
-  expect over("", title: "Effort\n\n{label}") == leftward
-  expect over("1    3    5", title: "Effort\n\n{each("1=hard", "lower=harder")}") == leftward
-  expect over("1    3    5", title: "\n\n{" ".repeat(15)}Ease") == leftward
+  expect ranks_of_l("", title: "Effort\n\n{label}") == leftward
+  expect ranks_of_l("1    3    5", title: "Effort\n\n{each("1=hard", "lower=harder")}") == leftward
+  expect ranks_of_l("1    3    5", title: "\n\n{" ".repeat(15)}Ease") == leftward
 }
 
 test "with no blank line before it, a word is a label, and so are numbers that are no date" {
-  expect over(each("Max", "100-10-1", "1000-100-10-1", "hard 2026-12-03")) == leftward
+  expect ranks_of_l(each("Max", "100-10-1", "1000-100-10-1", "hard 2026-12-03")) == leftward
 }
 
 test "a date inside the chart is an idea" {
@@ -179,6 +180,6 @@ test "a signature is no part of a spelled title, a series of units or an arrow" 
   cross = "     better\n       |  Points\n       |\n-------+--------- hard\n       |\n Tags  |\n"
   expect ranks("{cross}\n Weeks") == "Points 2/1; Tags 1/2" + left_out("Weeks")
 
-  expect over("", title: "\n\n Effort\n <-------\n Max") == leftward + left_out("Max")
-  expect over("2026-12-03 <-- harder".pad_start(36)) == leftward + left_out("2026-12-03")
+  expect ranks_of_l("", title: "\n\n Effort\n <-------\n Max") == leftward + left_out("Max")
+  expect ranks_of_l("2026-12-03 <-- harder".pad_start(36)) == leftward + left_out("2026-12-03")
 }

@@ -1,5 +1,5 @@
 // Reads whole charts that have a title where the two axes meet, or one with a note after it.
-import ./readings { in_words, leftward, over, ranks, reading, rightward }
+import ./readings { in_words, leftward, ranks, ranks_of_l, reading, rightward }
 import ./ruler { Drawing, Marking }
 import ./typist { Area, Canvas }
 import ./votes { Scale }
@@ -291,12 +291,12 @@ test "where the axes meet, a title's min or max gives way to its own axis's numb
 
 test "min and max still label the ends in other wordings" {
   under = each("Max effort", "max", "max 5", "Effort (max 5, min 1)", "Effort (max on the left)")
-  expect over(under) == leftward
-  expect over("1       3       5", title: "Effort (min)\n Max effort") == leftward
+  expect ranks_of_l(under) == leftward
+  expect ranks_of_l("1       3       5", title: "Effort (min)\n Max effort") == leftward
 }
 
 test "a title with a limit may have a key too" {
   title =
     each("Effort (max 5, lower = harder)", "Effort (max 5, 5 = easy)", "Effort (min) 1 = hard")
-  expect over("1       3       5", title) == leftward
+  expect ranks_of_l("1       3       5", title) == leftward
 }
