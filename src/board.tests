@@ -315,10 +315,10 @@ test "an arrowhead on an axis marks the same spot as a marker does" (
 }
 
 type Offset = Int where 0 <= it <= 3
-type Wrap = Int where 1 <= it <= 3
+type WordsPerLine = Int where 1 <= it <= 3
 
 test "brackets settle how names wrap, however they stand side by side" (
-  stands: [(Offset, Wrap, Bool); 3],
+  stands: [(Offset, WordsPerLine, Bool); 3],
   gap: Gap,
 ) {
   wanted: List<Text> = ["Add New API", "Fix The CLI", "Log All Ops"]

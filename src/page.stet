@@ -5,7 +5,7 @@ import ./clues { Clue }
 import ./frames { Frame }
 import ./glossary { Glossary }
 import ./grid { Grid, Phrase, moved }
-import ./label_wraps { Wrap }
+import ./two_line_labels { TwoLineLabel }
 import ./marks { Step, east, north, south }
 import ./remarks { Point, Remark }
 import ./signatures
@@ -20,21 +20,22 @@ pub type Page {
   pub readonly phrases: List<Phrase>,
   pub readonly roles: List<Role>,
   pub readonly arrowheads: Set<Point>,  // including those of the axes
-  pub readonly wraps: List<Wrap> = [],  // the labels on two lines, once `join_labels` has run
+  // the labels on two lines, once `join_labels` has run
+  pub readonly wraps: List<TwoLineLabel> = [],
   covered: Map<Point, Size>,
 }
 
 // Whether the legend makes this phrase an idea or a group of them, whatever it would be otherwise.
-fn is_legend_idea(frame: Frame, phrase: Phrase, terms: Glossary) -> Bool {
+fn is_legend_idea(frame: Frame, phrase: Phrase, glossary: Glossary) -> Bool {
   // "A" is a word of labels such as "a lot", but by itself it's a letter like any other.
-  if terms.legend.has("a") and terms.part_keys(phrase.text).has("a") { return true }
-  terms.has_only_left_sides(phrase.text)
+  if glossary.legend.has("a") and glossary.part_keys(phrase.text).has("a") { return true }
+  glossary.has_only_left_sides(phrase.text)
     and frame.contains(phrase.start())
     and not clues.is_over_axis(frame, phrase)
 }
 
-fn role_of(frame: Frame, phrase: Phrase, terms: Glossary) -> Role {
-  if is_legend_idea(frame, phrase, terms) { return :name }
+fn role_of(frame: Frame, phrase: Phrase, glossary: Glossary) -> Role {
+  if is_legend_idea(frame, phrase, glossary) { return :name }
   if clues.clue(frame, phrase) is some(clue) { return :axis_label(clue) }
   if captions.is_quadrant_title(phrase.text) { :quadrant_title } else { :name }
 }
@@ -51,9 +52,9 @@ fn is_in_series(unit: Clue, labels: [Clue]) -> Bool {
 }
 
 // Inside the chart, a unit such as "Points" is an idea unless it's one of a series.
-fn roles_of(frame: Frame, phrases: [Phrase], signed: Set<Point>, terms: Glossary) -> List<Role> {
+fn roles_of(frame: Frame, phrases: [Phrase], signed: Set<Point>, glossary: Glossary) -> List<Role> {
   roles = phrases.map(phrase => {
-    if signed.has(phrase.start()) { Role.name } else { role_of(frame, phrase, terms) }
+    if signed.has(phrase.start()) { Role.name } else { role_of(frame, phrase, glossary) }
   })
 
   labels = roles.filter_map(role => if role is :axis_label(label) { label } else { none })
@@ -67,7 +68,7 @@ fn roles_of(frame: Frame, phrases: [Phrase], signed: Set<Point>, terms: Glossary
 }
 
 // `first_row` is where the lines start in their file. Fails with a Remark if they aren't a chart.
-pub fn Page.new(lines: [Text], first_row: Int, terms: Glossary) -> Page {
+pub fn Page.new(lines: [Text], first_row: Int, glossary: Glossary) -> Page {
   var grid = Grid(lines, first_row)
   arrowheads = Set.of(grid.points_where(mark => mark is :arrowhead(_)))
   frame = frames.find(edit grid) else fail Remark {
@@ -86,7 +87,7 @@ pub fn Page.new(lines: [Text], first_row: Int, terms: Glossary) -> Page {
   signed = Set.of(signatures.find(grid, frame, phrases, arrowheads).flat_map(text => text.cells()))
   for at in signed { grid.set_mark(at, :blank) }
 
-  roles = roles_of(frame, phrases, signed, terms)
+  roles = roles_of(frame, phrases, signed, glossary)
   Page { grid, frame, phrases, roles, arrowheads, covered }
 }
 
@@ -98,12 +99,12 @@ pub fn Page.touching(self, index: Size, way: Step) -> List<Size> {
 }
 
 // Finds the labels that wrap. No line of one has any of the `spots`, or is an idea by the legend.
-pub fn Page.join_labels(edit self, spots: Map<Size, Point>, terms: Glossary) {
+pub fn Page.join_labels(edit self, spots: Map<Size, Point>, glossary: Glossary) {
   for upper in 0..@phrases.size {
     for lower in @touching(upper, south) {
-      wrap = label_wraps.read(@frame, @phrases[upper], @phrases[lower]) else continue
+      wrap = two_line_labels.read(@frame, @phrases[upper], @phrases[lower]) else continue
       lines = [upper, lower]
-      if lines.any(line => spots.has(line) or is_legend_idea(@frame, @phrases[line], terms)) {
+      if lines.any(line => spots.has(line) or is_legend_idea(@frame, @phrases[line], glossary)) {
         continue
       }
 
@@ -168,14 +169,14 @@ pub fn Page.splits(self) -> List<(Phrase, Phrase)> {
 }
 
 // The rows that have more on them than axis labels and their arrows.
-fn Page.used_rows(self, terms: Glossary) -> Set<Int> {
+fn Page.used_rows(self, glossary: Glossary) -> Set<Int> {
   var labeled = Set<Int>(), used = Set.of(@frame.rows)
   for index, phrase in @phrases {
     // Under the horizontal axis, a label such as "medium" is an idea once the chart has grown.
     is_label = @roles[index] is :axis_label(_)
       or (@frame.rows.any(row => row < phrase.row)
         and captions.parse(phrase.text) is not none
-        and not is_legend_idea(@frame, phrase, terms))
+        and not is_legend_idea(@frame, phrase, glossary))
     _ = if is_label { labeled.add(phrase.row) } else { used.add(phrase.row) }
   }
 
@@ -187,10 +188,10 @@ fn Page.used_rows(self, terms: Glossary) -> Set<Int> {
 }
 
 // Where the vertical axis first goes on after a line that's blank or has only axis labels.
-pub fn Page.first_gap_end(self, terms: Glossary) -> Point? {
+pub fn Page.first_gap_end(self, glossary: Glossary) -> Point? {
   cells = @frame.upright
   if cells.size == cells[cells.size - 1].row - cells[0].row + 1 { return none }
-  used = @used_rows(terms)
+  used = @used_rows(glossary)
   for index in 1..cells.size {
     for row in cells[index - 1].row + 1..cells[index].row {
       if not used.has(row) { return cells[index] }

@@ -4,7 +4,7 @@ import ./frames { Frame }
 import ./glossary { Glossary }
 import ./grid { Phrase, tab_width }
 import ./idea_list { IdeaList }
-import ./label_wraps { Wrap }
+import ./two_line_labels { TwoLineLabel }
 import ./leaders
 import ./legends
 import ./markers
@@ -15,7 +15,7 @@ import ./rating { Spot, amount }
 import ./remarks { Point, Remark }
 import ./stacks { Neighbors, Piece }
 import ./votes { Rating }
-import ./wrapping { Group, Vocabulary }
+import ./wrapping { Block, Vocabulary }
 
 // `written_at` is where the name starts.
 pub data Placement {
@@ -59,11 +59,11 @@ pub fn Sketch.lost_ideas(self, team_keys: Set<Text>) -> List<Remark> {
 }
 
 // One placement for each part of a group such as "A,B". A wrapped name is never a group.
-fn Placement.parts(self, terms: Glossary) -> List<Placement> {
+fn Placement.parts(self, glossary: Glossary) -> List<Placement> {
   claim every part in result { part.spot == @spot }
 
   if @is_wrapped { return [self] }
-  terms.parts(@name).map(part => Placement {
+  glossary.parts(@name).map(part => Placement {
     ..self,
     name: part.text,
     written_at: Point { ..@written_at, column: @written_at.column + part.indent },
@@ -100,10 +100,15 @@ pub fn Sketch.ungrouped(self) -> Sketch {
   Sketch { ..self, placements: @placements.flat_map(placed => placed.parts(@glossary)) }
 }
 
-fn Placement.resolved(self, terms: Glossary) -> Placement {
+fn Placement.resolved(self, glossary: Glossary) -> Placement {
   key = names.key(@name)
-  idea = terms.meaning(key) else return self
-  Placement { ..self, name: idea.text, is_wrapped: false, is_listed: terms.listed(key) is not none }
+  idea = glossary.meaning(key) else return self
+  Placement {
+    ..self,
+    name: idea.text,
+    is_wrapped: false,
+    is_listed: glossary.listed(key) is not none,
+  }
 }
 
 // The sketch with each name that was typed replaced by the idea that it stands for.
@@ -181,15 +186,15 @@ pub type Draft {
   neighbors: Neighbors,
   splits: List<(Phrase, Phrase)>,
   arrowheads: Set<Point>,
-  wraps: List<Wrap>,
+  wraps: List<TwoLineLabel>,
   warnings: List<Remark>,
 }
 
 // `first_row` is where the lines start in their file. Fails with a Remark if they can't be read.
 pub fn Draft.new(lines: [Text], first_row: Int, list: IdeaList? = none) -> Draft {
   drawing = lines[..legends.drawing_size(lines)]
-  terms = Glossary { legend: legends.parse(lines, first_row), list }
-  var page = Page(drawing, first_row, terms)
+  glossary = Glossary { legend: legends.parse(lines, first_row), list }
+  var page = Page(drawing, first_row, glossary)
   var warnings = List<Remark>()
   if drawing.find_where(line => line.has('\t')) is some(index) {
     warnings.push(Remark {
@@ -198,7 +203,7 @@ pub fn Draft.new(lines: [Text], first_row: Int, list: IdeaList? = none) -> Draft
     })
   }
 
-  if page.first_gap_end(terms) is some(at) {
+  if page.first_gap_end(glossary) is some(at) {
     warnings.push(Remark {
       at,
       message: "the vertical axis goes on here after a gap, so this is taken as part of the chart",
@@ -207,11 +212,11 @@ pub fn Draft.new(lines: [Text], first_row: Int, list: IdeaList? = none) -> Draft
 
   var leads = leaders.follow(page, edit warnings)
   markers.pair(page, leads.ticks, edit leads.spots, edit warnings)
-  page.join_labels(leads.spots, terms)
+  page.join_labels(leads.spots, glossary)
   page.read_arrows(leads.cells, leads.spots)
   Draft {
     frame: page.frame,
-    glossary: terms,
+    glossary,
     neighbors: Neighbors(page, leads.spots),
     splits: page.splits(),
     arrowheads: page.arrowheads,
@@ -253,14 +258,14 @@ fn spot_of(pieces: [Piece]) -> Spot {
   Spot { down: pieces[0].phrase.row + pieces[pieces.size - 1].phrase.row, right: left + right }
 }
 
-fn doubts(group: Group, name: Str) -> List<Text> {
+fn doubts(block: Block, name: Str) -> List<Text> {
   var messages = List<Text>()
-  if group.is_guess { messages.push("\"{name}\" is taken as one wrapped name") }
-  if group.may_go_on {
+  if block.is_guess { messages.push("\"{name}\" is taken as one wrapped name") }
+  if block.may_go_on {
     messages.push("\"{name}\" and the line under it are taken as two ideas")
   }
 
-  if group.is_stray and messages.is_empty() {
+  if block.is_stray and messages.is_empty() {
     messages.push("\"{name}\" is taken as an idea, though it may be part of a name that it touches")
   }
 
@@ -268,10 +273,10 @@ fn doubts(group: Group, name: Str) -> List<Text> {
 }
 
 // The chart's labels and names, each with all of its lines.
-fn Draft.groups(self, team_keys: Set<Text>) -> List<Group> {
+fn Draft.blocks(self, team_keys: Set<Text>) -> List<Block> {
   claim every piece in @neighbors.pieces {
-    any group in result {
-      any other in group.pieces { identical(other, piece) }
+    any block in result {
+      any other in block.pieces { identical(other, piece) }
     }
   }
 
@@ -286,42 +291,42 @@ fn Draft.groups(self, team_keys: Set<Text>) -> List<Group> {
   stacked.flat_map(stack => wrapping.split(stack, known, marks_all))
 }
 
-fn Draft.is_idea(self, group: Group) -> Bool {
-  (group.pieces.size > 1 or group.pieces[0].role is :name) and @is_on_chart(group.pieces)
+fn Draft.is_idea(self, block: Block) -> Bool {
+  (block.pieces.size > 1 or block.pieces[0].role is :name) and @is_on_chart(block.pieces)
 }
 
 // The keys of the ideas that are placed through the chart's legend. They needn't be sure ones,
 // since one letter is often right above another.
 pub fn Draft.legend_keys(self, team_keys: Set<Text>) -> Set<Text> {
   if @glossary.legend.is_empty() { return Set() }
-  ideas = @groups(team_keys).filter(group => @is_idea(group))
+  ideas = @blocks(team_keys).filter(block => @is_idea(block))
   typed =
-    ideas.flat_map(group => placement(group).parts(@glossary)).map(part => names.key(part.name))
+    ideas.flat_map(block => placement(block).parts(@glossary)).map(part => names.key(part.name))
   Set.of(typed.filter(key => @glossary.legend.has(key)).map(key => @glossary.idea_key(key)))
 }
 
-fn placement(group: Group) -> Placement {
+fn placement(block: Block) -> Placement {
   Placement {
-    name: wrapping.joined(group.pieces),
-    written_at: group.pieces[0].phrase.start(),
-    is_wrapped: group.pieces.size > 1,
-    spot: spot_of(group.pieces),
+    name: wrapping.joined(block.pieces),
+    written_at: block.pieces[0].phrase.start(),
+    is_wrapped: block.pieces.size > 1,
+    spot: spot_of(block.pieces),
   }
 }
 
-fn left_out_warning(group: Group) -> Remark {
-  name = wrapping.joined(group.pieces)
+fn left_out_warning(block: Block) -> Remark {
+  name = wrapping.joined(block.pieces)
   Remark {
-    at: group.pieces[0].phrase.start(),
+    at: block.pieces[0].phrase.start(),
     message: "\"{name}\" is outside the chart, and is left out",
   }
 }
 
 // A warning wherever a line of an idea's name may have been typed as one with the text beside it.
-fn Draft.split_warnings(self, groups: [Group]) -> List<Remark> {
+fn Draft.split_warnings(self, blocks: [Block]) -> List<Remark> {
   if @splits.is_empty() { return [] }
-  ideas = groups.filter(group => @is_idea(group))
-  starts = Set.of(ideas.flat_map(group => group.pieces.map(piece => piece.phrase.start())))
+  ideas = blocks.filter(block => @is_idea(block))
+  starts = Set.of(ideas.flat_map(block => block.pieces.map(piece => piece.phrase.start())))
   @splits
     .filter(((left, right)) => starts.has(left.start()) or starts.has(right.start()))
     .map(((left, right)) => Remark {
@@ -335,12 +340,12 @@ fn Draft.split_warnings(self, groups: [Group]) -> List<Remark> {
 pub fn Draft.finish(self, team_keys: Set<Text>) -> Sketch {
   // Whatever isn't a label is placed if it's on the chart, and otherwise I'm told where it is.
   claim if succeeds {
-    every group in @groups(team_keys) {
-      if group.pieces.size > 1 or group.pieces[0].role is :name {
-        if @is_on_chart(group.pieces) {
-          result.placements.has(placement(group))
+    every block in @blocks(team_keys) {
+      if block.pieces.size > 1 or block.pieces[0].role is :name {
+        if @is_on_chart(block.pieces) {
+          result.placements.has(placement(block))
         } else {
-          result.warnings.has(left_out_warning(group))
+          result.warnings.has(left_out_warning(block))
         }
       }
     }
@@ -348,10 +353,10 @@ pub fn Draft.finish(self, team_keys: Set<Text>) -> Sketch {
 
   var labels = List<Clue>(), inner_labels = List<Phrase>()
   var placements = List<Placement>(), warnings = @warnings
-  groups = @groups(team_keys)
-  for done, group in groups {
+  blocks = @blocks(team_keys)
+  for done, block in blocks {
     // The prover can find this, but only by a long search.
-    invariant every earlier in groups[..done] {
+    invariant every earlier in blocks[..done] {
       if earlier.pieces.size > 1 or earlier.pieces[0].role is :name {
         if @is_on_chart(earlier.pieces) {
           placements.has(placement(earlier))
@@ -361,7 +366,7 @@ pub fn Draft.finish(self, team_keys: Set<Text>) -> Sketch {
       }
     }
 
-    if group.pieces is [piece] and piece.role is not :name {
+    if block.pieces is [piece] and piece.role is not :name {
       if piece.role is :axis_label(label) { labels.push(label) }
       if not @is_on_chart([piece]) { continue }
       if piece.role is :axis_label(_) and not @belongs_inside(piece.phrase) {
@@ -373,20 +378,20 @@ pub fn Draft.finish(self, team_keys: Set<Text>) -> Sketch {
       continue
     }
 
-    if not @is_on_chart(group.pieces) {
-      warnings.push(left_out_warning(group))
+    if not @is_on_chart(block.pieces) {
+      warnings.push(left_out_warning(block))
       continue
     }
 
-    placed = placement(group)
-    for message in doubts(group, placed.name) {
+    placed = placement(block)
+    for message in doubts(block, placed.name) {
       warnings.push(Remark { at: placed.written_at, message })
     }
 
     placements.push(placed)
   }
 
-  warnings += @split_warnings(groups)
+  warnings += @split_warnings(blocks)
   if placements.is_empty() {
     warnings.push(Remark {
       at: Point { row: @frame.top, column: @frame.left },
@@ -394,7 +399,7 @@ pub fn Draft.finish(self, team_keys: Set<Text>) -> Sketch {
     })
   }
 
-  label_wraps.join(edit labels, @wraps)
+  two_line_labels.join(edit labels, @wraps)
   labels.sort_by(label => (label.phrase.row, label.phrase.first))
   placements.sort_by(placed => (placed.written_at.row, placed.written_at.column))
   orientation.place_titles_and_keys(@frame, edit labels, edit warnings)

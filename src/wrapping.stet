@@ -10,23 +10,23 @@ import ./stacks { Piece }
 pub type Vocabulary {
   keys: Set<Text>,
   stand_ins: Set<Text>,  // the keys that aren't their idea's own, whether or not the chart lacks it
-  terms: Glossary,
+  glossary: Glossary,
   longest: Int,
 }
 
 // `own_keys` are those of the ideas that this chart surely has.
-pub fn Vocabulary.new(team_keys: Set<Text>, terms: Glossary, own_keys: Set<Text>) -> Vocabulary {
-  var keys = team_keys.union(terms.keys())
-  keys.retain(key => not own_keys.has(terms.idea_key(key)))
-  stand_ins = terms.keys().filter(key => terms.idea_key(key) != key)
+pub fn Vocabulary.new(team_keys: Set<Text>, glossary: Glossary, own_keys: Set<Text>) -> Vocabulary {
+  var keys = team_keys.union(glossary.keys())
+  keys.retain(key => not own_keys.has(glossary.idea_key(key)))
+  stand_ins = glossary.keys().filter(key => glossary.idea_key(key) != key)
   longest = (keys.map(key => key.size) + stand_ins.map(key => key.size)).max() else 0
-  Vocabulary { keys, stand_ins, terms, longest }
+  Vocabulary { keys, stand_ins, glossary, longest }
 }
 
 pub fn Vocabulary.empty() -> Vocabulary { Vocabulary(Set(), Glossary {}, Set()) }
 
 fn Vocabulary.is_group(self, pieces: [Piece]) -> Bool {
-  pieces is [only] and @terms.is_group(only.phrase.text)
+  pieces is [only] and @glossary.is_group(only.phrase.text)
 }
 
 pub fn Vocabulary.knows(self, pieces: [Piece]) -> Bool {
@@ -46,8 +46,8 @@ fn Vocabulary.match_size(self, pieces: [Piece]) -> Int {
 
     // A legend's D and B are two ideas, even if a teammate has "DB".
     is_chance = end > 1
-      and not @terms.legend.has(key)
-      and pieces[..end].all(piece => @terms.has_only_left_sides(piece.phrase.text))
+      and not @glossary.legend.has(key)
+      and pieces[..end].all(piece => @glossary.has_only_left_sides(piece.phrase.text))
 
     // Another wording of an idea that the chart already has is read whole, so that it's refused.
     is_repeat = end > 1 and size == 0 and @stand_ins.has(key)
@@ -153,12 +153,15 @@ fn seems_to_continue(name: [Piece], next: Piece, known: Vocabulary, marks_all: B
   marks_all and next.role is :name and not known.knows(name)
 }
 
-// The lines of one name or label, and not what README.md calls a group, which is on one line.
-// `is_guess` says that these lines might be several names, `may_go_on` that the next group might
-// be the rest of this one, and `is_stray` that they might be part of a name in another stack.
-pub data Group { pieces: List<Piece>, is_guess: Bool, may_go_on: Bool, is_stray: Bool }
+// The lines of one name, or the one line of a label.
+pub data Block {
+  pieces: List<Piece>,
+  is_guess: Bool,   // they might be several names
+  may_go_on: Bool,  // the next block might be the rest of this one
+  is_stray: Bool,   // they might be part of a name in another stack
+}
 
-fn first_group(stack: [Piece], known: Vocabulary, marks_all: Bool) -> Group {
+fn first_block(stack: [Piece], known: Vocabulary, marks_all: Bool) -> Block {
   claim result.pieces.size > 0
     and result.pieces.size <= stack.size
     and identical(result.pieces, stack[..result.pieces.size])
@@ -188,21 +191,21 @@ fn first_group(stack: [Piece], known: Vocabulary, marks_all: Bool) -> Group {
   }
 
   is_stray = may_be_stray(stack[..size]) and not known.knows(stack[..size])
-  Group { pieces: stack[..size], is_guess, may_go_on, is_stray }
+  Block { pieces: stack[..size], is_guess, may_go_on, is_stray }
 }
 
 // `marks_all` says that this chart gives every idea a marker or a line, so that a phrase without
 // one is probably part of a name that has one.
-pub fn split(stack: [Piece], known: Vocabulary, marks_all: Bool) -> List<Group> {
+pub fn split(stack: [Piece], known: Vocabulary, marks_all: Bool) -> List<Block> {
   // No line is lost or repeated.
-  claim identical(result.flat_map(group => group.pieces), stack)
+  claim identical(result.flat_map(block => block.pieces), stack)
 
-  var groups = List<Group>(), done = 0
+  var blocks = List<Block>(), done = 0
   while done < stack.size {
-    group = first_group(stack[done..], known, marks_all)
-    done += group.pieces.size
-    groups.push(group)
+    block = first_block(stack[done..], known, marks_all)
+    done += block.pieces.size
+    blocks.push(block)
   }
 
-  groups
+  blocks
 }

@@ -5,7 +5,7 @@ import ./clues { Clue }
 import ./frames { Frame }
 import ./grid { Phrase }
 
-pub data Wrap { lines: [Phrase; 2], label: Clue }
+pub data TwoLineLabel { lines: [Phrase; 2], label: Clue }
 
 // A line that's on an axis is on neither side, so "less" over "easy +-----" is two labels.
 fn are_on_one_side(frame: Frame, upper: Phrase, lower: Phrase) -> Bool {
@@ -16,7 +16,7 @@ fn are_on_one_side(frame: Frame, upper: Phrase, lower: Phrase) -> Bool {
 }
 
 // The label that two phrases make, if they do. `lower` is right under `upper`, and shares a column.
-pub fn read(frame: Frame, upper: Phrase, lower: Phrase) -> Wrap? {
+pub fn read(frame: Frame, upper: Phrase, lower: Phrase) -> TwoLineLabel? {
   if not captions.turns_around(upper.text, lower.text) or not are_on_one_side(frame, upper, lower) {
     return none
   }
@@ -30,11 +30,11 @@ pub fn read(frame: Frame, upper: Phrase, lower: Phrase) -> Wrap? {
   }))
 
   label = try readings.max_by(clue => (clue.places[0].end is not none, clue.places.size))
-  Wrap { lines: [upper, lower], label }
+  TwoLineLabel { lines: [upper, lower], label }
 }
 
 // Puts each wrapped label in place of its lines, unless one of those has become part of a name.
-pub fn join(edit labels: List<Clue>, wraps: [Wrap]) {
+pub fn join(edit labels: List<Clue>, wraps: [TwoLineLabel]) {
   for wrap in wraps {
     if wrap.lines.all(line => labels.any(label => label.phrase == line)) {
       labels.retain(label => not wrap.lines.has(label.phrase))
