@@ -1,10 +1,11 @@
 // Lines up the team's charts: one list of ideas, and each person's ratings of them.
 import unicode
+import ./draft { Draft }
 import ./idea_list { IdeaList }
 import ./names
 import ./remarks { Point, Remark }
 import ./sections { Section }
-import ./sketch { Draft, Sketch }
+import ./sketch { Sketch }
 import ./votes { Ballot, Idea, Rating }
 
 // The ideas are in alphabetical order, so that no result depends on the order of reading.
