@@ -1,6 +1,6 @@
 // Reads one person's chart into a sketch. How its names wrap depends on teammates' charts, so that
 // takes two steps, with a draft between them.
-import ./clues { Axis, Clue }
+import ./clues { Axis }
 import ./frames { Frame }
 import ./glossary { Glossary }
 import ./grid { Phrase, tab_width }
@@ -9,7 +9,7 @@ import ./leaders
 import ./legends
 import ./markers
 import ./names
-import ./orientation
+import ./orientation { Orientation }
 import ./page { Page }
 import ./rating { Spot }
 import ./remarks { Point, Remark }
@@ -70,14 +70,6 @@ fn Draft.is_on_chart(self, pieces: [Piece]) -> Bool {
   @frame.contains(marked_spot(pieces) else pieces[0].phrase.start())
 }
 
-// Whether an axis label that's on the chart has a reason to be there. An L or a box has room for
-// its labels outside it.
-fn Draft.belongs_inside(self, label: Phrase) -> Bool {
-  beside = [label.first - 2, label.first - 1, label.last + 1, label.last + 2]
-  Axis.all.any(axis => clues.is_divider(@frame, axis))
-    or beside.any(column => @arrowheads.has(Point { row: label.row, column }))
-}
-
 // The keys of the ideas whose names can only be read one way.
 pub fn Draft.sure_keys(self) -> Set<Text> {
   on_chart = @neighbors.stacks(Vocabulary.empty()).filter(stack => @is_on_chart(stack))
@@ -95,20 +87,6 @@ fn spot_of(pieces: [Piece]) -> Spot {
   }
 
   Spot { down: pieces[0].phrase.row + pieces[pieces.size - 1].phrase.row, right: left + right }
-}
-
-fn doubts(block: Block, name: Str) -> List<Text> {
-  var messages = List<Text>()
-  if block.is_guess { messages.push("\"{name}\" is taken as one wrapped name") }
-  if block.may_go_on {
-    messages.push("\"{name}\" and the line under it are taken as two ideas")
-  }
-
-  if block.is_stray and messages.is_empty() {
-    messages.push("\"{name}\" is taken as an idea, though it may be part of a name that it touches")
-  }
-
-  messages
 }
 
 // The chart's labels and names, each with all of its lines.
@@ -130,9 +108,7 @@ fn Draft.blocks(self, team_keys: Set<Text>) -> List<Block> {
   stacked.flat_map(stack => wrapping.split(stack, known, marks_all))
 }
 
-fn Draft.is_idea(self, block: Block) -> Bool {
-  (block.pieces.size > 1 or block.pieces[0].role is :name) and @is_on_chart(block.pieces)
-}
+fn Draft.is_idea(self, block: Block) -> Bool { not block.is_label() and @is_on_chart(block.pieces) }
 
 // The keys of the ideas that are placed through the chart's legend. They needn't be sure ones,
 // since one letter is often right above another.
@@ -161,6 +137,42 @@ fn left_out_warning(block: Block) -> Remark {
   }
 }
 
+fn doubts(block: Block) -> List<Text> {
+  name = wrapping.joined(block.pieces)
+  var messages = List<Text>()
+  if block.is_guess { messages.push("\"{name}\" is taken as one wrapped name") }
+  if block.may_go_on {
+    messages.push("\"{name}\" and the line under it are taken as two ideas")
+  }
+
+  if block.is_stray and messages.is_empty() {
+    messages.push("\"{name}\" is taken as an idea, though it may be part of a name that it touches")
+  }
+
+  messages
+}
+
+// Whether this is an axis label that's on the chart with no reason to be there. An L or a box has
+// room for its labels outside it, though one may stand by an arrowhead.
+fn Draft.is_out_of_place(self, piece: Piece) -> Bool {
+  label = piece.phrase
+  beside = [label.first - 2, label.first - 1, label.last + 1, label.last + 2]
+  piece.role is :axis_label(_)
+    and @is_on_chart([piece])
+    and not Axis.all.any(axis => clues.is_divider(@frame, axis))
+    and not beside.any(column => @arrowheads.has(Point { row: label.row, column }))
+}
+
+fn Draft.block_warnings(self, block: Block) -> List<Remark> {
+  first = block.pieces[0]
+  if block.is_label() {
+    return if @is_out_of_place(first) { [label_warning(first.phrase)] } else { [] }
+  }
+
+  if not @is_on_chart(block.pieces) { return [left_out_warning(block)] }
+  doubts(block).map(message => Remark { at: first.phrase.start(), message })
+}
+
 // A warning wherever a line of an idea's name may have been typed as one with the text beside it.
 fn Draft.split_warnings(self, blocks: [Block]) -> List<Remark> {
   if @splits.is_empty() { return [] }
@@ -172,6 +184,47 @@ fn Draft.split_warnings(self, blocks: [Block]) -> List<Remark> {
       at: left.start(),
       message: "\"{left.text}\" and \"{right.text}\" are read apart: put them in brackets if they're one name, or else two spaces apart",
     })
+}
+
+// The warnings about how the chart's text was sorted into ideas and labels.
+fn Draft.text_warnings(self, blocks: [Block]) -> List<Remark> {
+  claim every block in blocks {
+    if not block.is_label() and not @is_on_chart(block.pieces) {
+      result.has(left_out_warning(block))
+    }
+  }
+
+  var warnings = blocks.flat_map(block => @block_warnings(block)) + @split_warnings(blocks)
+  if not blocks.any(block => @is_idea(block)) {
+    warnings.push(Remark {
+      at: Point { row: @frame.top, column: @frame.left },
+      message: "this chart has no ideas on it",
+    })
+  }
+
+  warnings
+}
+
+// In reading order.
+fn Draft.placements(self, blocks: [Block]) -> List<Placement> {
+  claim every block in blocks {
+    if @is_idea(block) { result.has(placement(block)) }
+  }
+
+  var placements = blocks.filter_map(block => if @is_idea(block) { placement(block) } else { none })
+  placements.sort_by(placed => (placed.written_at.row, placed.written_at.column))
+  placements
+}
+
+// `lines` are the pieces that are labels.
+fn Draft.growth(self, lines: [Piece], edit warnings: List<Remark>) -> Orientation {
+  claim (old warnings).is_prefix_of(warnings)
+
+  var labels = lines.filter_map(line => if line.role is :axis_label(label) { label } else { none })
+  two_line_labels.join(edit labels, @wraps)
+  labels.sort_by(label => (label.phrase.row, label.phrase.first))
+  orientation.place_titles_and_keys(@frame, edit labels, edit warnings)
+  orientation.decide(@frame, labels, edit warnings)
 }
 
 // `team_keys` has the sure keys of everyone's charts, and teammates' legend keys. Fails with a
@@ -190,58 +243,16 @@ pub fn Draft.finish(self, team_keys: Set<Text>) -> Sketch {
     }
   }
 
-  var labels = List<Clue>(), inner_labels = List<Phrase>()
-  var placements = List<Placement>(), warnings = @warnings
   blocks = @blocks(team_keys)
-  for done, block in blocks {
-    // The prover can find this, but only by a long search.
-    invariant every earlier in blocks[..done] {
-      if earlier.pieces.size > 1 or earlier.pieces[0].role is :name {
-        if @is_on_chart(earlier.pieces) {
-          placements.has(placement(earlier))
-        } else {
-          warnings.has(left_out_warning(earlier))
-        }
-      }
-    }
-
-    if block.pieces is [piece] and piece.role is not :name {
-      if piece.role is :axis_label(label) { labels.push(label) }
-      if not @is_on_chart([piece]) { continue }
-      if piece.role is :axis_label(_) and not @belongs_inside(piece.phrase) {
-        warnings.push(label_warning(piece.phrase))
-      } else {
-        inner_labels.push(piece.phrase)
-      }
-
-      continue
-    }
-
-    if not @is_on_chart(block.pieces) {
-      warnings.push(left_out_warning(block))
-      continue
-    }
-
-    placed = placement(block)
-    for message in doubts(block, placed.name) {
-      warnings.push(Remark { at: placed.written_at, message })
-    }
-
-    placements.push(placed)
+  labels = blocks.filter_map(block => if block.is_label() { block.pieces[0] } else { none })
+  inner = labels.filter(label => @is_on_chart([label]) and not @is_out_of_place(label))
+  var warnings = @warnings + @text_warnings(blocks)
+  growth = @growth(labels, edit warnings)
+  Sketch {
+    growth,
+    glossary: @glossary,
+    placements: @placements(blocks),
+    inner_labels: inner.map(label => label.phrase),
+    warnings,
   }
-
-  warnings += @split_warnings(blocks)
-  if placements.is_empty() {
-    warnings.push(Remark {
-      at: Point { row: @frame.top, column: @frame.left },
-      message: "this chart has no ideas on it",
-    })
-  }
-
-  two_line_labels.join(edit labels, @wraps)
-  labels.sort_by(label => (label.phrase.row, label.phrase.first))
-  placements.sort_by(placed => (placed.written_at.row, placed.written_at.column))
-  orientation.place_titles_and_keys(@frame, edit labels, edit warnings)
-  growth = orientation.decide(@frame, labels, edit warnings)
-  Sketch { growth, glossary: @glossary, placements, inner_labels, warnings }
 }

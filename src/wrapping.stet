@@ -161,6 +161,9 @@ pub data Block {
   is_stray: Bool,   // they might be part of a name in another stack
 }
 
+// Whether it's an axis label or a quadrant's title. One that's joined to another line is a name.
+pub fn Block.is_label(self) -> Bool { @pieces is [only] and only.role is not :name }
+
 fn first_block(stack: [Piece], known: Vocabulary, marks_all: Bool) -> Block {
   claim result.pieces.size > 0
     and result.pieces.size <= stack.size
