@@ -197,58 +197,74 @@ fn is_tick(page: Page, cells: [Point], ends: Ends) -> Bool {
   })
 }
 
+// What a line is drawn for.
+type Purpose =
+  | leader(Ends)
+  | outside_leader  // its idea is left out, but it's no label's arrow
+  | tick(Ends)
+  | decoration
+
+fn purpose_of(page: Page, cells: [Point], take ends: Ends) -> Purpose {
+  names = ends.phrases.filter(phrase => page.roles[phrase] is :name)
+  if not (cells + ends.markers).any(at => page.frame.contains(at)) {
+    return if names.is_empty() or ends.markers.is_empty() { :decoration } else { :outside_leader }
+  }
+
+  if is_tick(page, cells, ends) { return :tick(ends) }
+  if ends.markers.is_empty() {
+    if cells is [only] and is_stray(page.grid, only) { return :decoration }
+
+    // An arrow beside an axis's label belongs to that label.
+    ends.phrases = names
+  }
+
+  if ends.phrases.is_empty() { :decoration } else { :leader(ends) }
+}
+
+// The spot that a leader line leads to. Fails with a Remark unless there's just one.
+fn spot_of(page: Page, ends: Ends, edit warnings: List<Remark>) -> Point {
+  match (ends.markers[..], ends.arrow_tips(page.grid).first()) {
+    ([], _) => tip_of(page, ends, edit warnings)
+    ([marker], none) => marker
+    ([_], some(tip)) => fail Remark { at: tip, message: "a line joins this arrowhead to a marker" }
+    ([first, ..], _) => fail Remark { at: first, message: "a line joins this marker to another" }
+  }
+}
+
 // `spots` has the spot of each phrase that has a line. `ticks` has the markers that a tick joins to
 // what may be a line of a name, with that phrase. `cells` are those of all the leader lines.
 pub data Leads { spots: Map<Size, Point>, ticks: Map<Point, Size>, cells: Set<Point> }
 
-// A line that touches no name is decoration. Fails with a Remark if a name would have two spots.
+fn Leads.add_leader(edit self, page: Page, ends: Ends, edit warnings: List<Remark>) {
+  spot = spot_of(page, ends, edit warnings)
+  for phrase in ends.phrases {
+    if @spots.get_or_insert(phrase, spot) == spot { continue }
+    name = page.phrases[phrase]
+    fail Remark { at: name.start(), message: "\"{name.text}\" has lines to two spots" }
+  }
+}
+
+fn Leads.add_tick(edit self, page: Page, ends: Ends) {
+  if ends.markers is [marker] and ends.phrases is [label] and page.may_be_in_name(label) {
+    @ticks[marker] = label
+  }
+}
+
+// Fails with a Remark if a leader line doesn't give its names one spot.
 pub fn follow(page: Page, edit warnings: List<Remark>) -> Leads {
   linked = links(page.grid)
-  var spots = Map<Size, Point>(), ticks = Map<Point, Size>(), followed = Set<Point>()
+  var leads = Leads { spots: Map(), ticks: Map(), cells: Set() }
   for cells in connected(linked) {
-    var ends = ends_of(page, cells, linked)
-    if not (cells + ends.markers).any(at => page.frame.contains(at)) {
-      // An idea that's outside the chart is left out, but its line is still its own.
-      has_name = ends.phrases.any(phrase => page.roles[phrase] is :name)
-      if has_name and not ends.markers.is_empty() { followed.extend(cells) }
-      continue
-    }
-
-    if is_tick(page, cells, ends) {
-      if ends.markers is [marker] and ends.phrases is [label] and page.may_be_in_name(label) {
-        ticks[marker] = label
+    match purpose_of(page, cells, ends_of(page, cells, linked)) {
+      :leader(ends) => {
+        leads.add_leader(page, ends, edit warnings)
+        leads.cells.extend(cells)
       }
-
-      continue
-    }
-
-    if ends.markers.is_empty() {
-      if cells is [only] and is_stray(page.grid, only) { continue }
-
-      // An arrow beside an axis's label belongs to that label.
-      ends.phrases.retain(phrase => page.roles[phrase] is :name)
-    }
-
-    if ends.phrases.is_empty() { continue }
-    followed.extend(cells)
-    spot = match ends.markers {
-      [] => tip_of(page, ends, edit warnings)
-      [marker] => {
-        if ends.arrow_tips(page.grid) is [tip, ..] {
-          fail Remark { at: tip, message: "a line joins this arrowhead to a marker" }
-        }
-
-        marker
-      }
-      [first, ..] => fail Remark { at: first, message: "a line joins this marker to another" }
-    }
-
-    for phrase in ends.phrases {
-      if spots.get_or_insert(phrase, spot) == spot { continue }
-      name = page.phrases[phrase]
-      fail Remark { at: name.start(), message: "\"{name.text}\" has lines to two spots" }
+      :outside_leader => leads.cells.extend(cells)
+      :tick(ends) => leads.add_tick(page, ends)
+      :decoration => {}
     }
   }
 
-  Leads { spots, ticks, cells: followed }
+  leads
 }
