@@ -27,13 +27,13 @@ fn is_unit(text: Str) -> Bool {
     and caption.numbers.is_empty()
 }
 
-// `labels` are the phrases that label an axis, and `others` are the rest.
+// `labels` are the phrases that label an axis, and `phrases` are all of the chart's.
 pub fn Arrows.new(
   grid: Grid,
   frame: Frame,
   leaders: Set<Point>,
   labels: [Phrase],
-  others: [Phrase],
+  phrases: [Phrase],
 ) -> Arrows {
   var alone = Set<Point>(), asides = List<Phrase>(), rows = Set<Int>()
   for row, mates in labels.group_by(label => label.row) {
@@ -46,7 +46,9 @@ pub fn Arrows.new(
     asides += units.filter(unit => unit != only)
   }
 
-  asides += others.filter(other => rows.has(other.row) and is_in_parentheses(other.text))
+  asides += phrases.filter(
+    other => rows.has(other.row) and is_in_parentheses(other.text) and not labels.has(other)
+  )
   Arrows { grid, frame, leaders, alone, asides: Set.of(asides.flat_map(aside => aside.cells())) }
 }
 

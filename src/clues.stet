@@ -4,7 +4,6 @@ import ./captions { Caption, Degree }
 import ./frames { Frame }
 import ./grid { Grid, Phrase, moved }
 import ./marks { Step, east, north, south, west }
-import ./remarks { Point }
 import ./votes { Scale }
 
 pub type Axis = horizontal | vertical
@@ -91,9 +90,9 @@ pub fn Clue.as_title(self, frame: Frame) -> Clue {
   }
 }
 
-// Returns none if the phrase doesn't label an axis. Its arrow, if it has one, is read later.
-pub fn clue(frame: Frame, phrase: Phrase) -> Clue? {
-  caption = try captions.parse(phrase.text)
+// Returns none if a phrase with this caption doesn't label an axis. Its arrow, if it has one, is
+// read later.
+pub fn clue(frame: Frame, phrase: Phrase, caption: Caption) -> Clue? {
   if caption.scales.size > 1 { return none }
   var degree = caption.degrees.first()
   var places = places_beside(frame, phrase, degree is not none)

@@ -1,4 +1,4 @@
-import ./arrows { Arrows }
+import ./readings { axes_of }
 
 const end_names = [(north, "top"), (south, "bottom"), (west, "left"), (east, "right")]
 
@@ -12,14 +12,7 @@ fn Place.describe(self) -> Text {
 
 // Lists the labels of a chart, each with the places that it may be for.
 fn labels(chart: Str) -> Text {
-  var grid = Grid(chart.lines().map(line => Text(line)), 0)
-  frame = frames.find(edit grid) else panic("it has axes")
-  titles = take_spelled_titles(edit grid, frame)
-  var all = (titles + grid.phrases()).filter_map(phrase => clue(frame, phrase))
-  leaders = Set<Point>()
-  drawing = Arrows(grid, frame, leaders, all.map(label => label.phrase), [])
-  for edit label in all { drawing.aim(edit label, [label.phrase]) }
-  all
+  axes_of(chart.lines().map(line => Text(line))).1
     .map(found => "{found.phrase.text}: {found.places.map(place => place.describe()).join("/")}")
     .join(", ")
 }

@@ -1,21 +1,20 @@
 // Reads one person's chart into a sketch. How its names wrap depends on teammates' charts, so that
 // takes two steps, with a draft between them.
+import ./axis_labels { AxisLabels }
 import ./clues { Axis }
 import ./frames { Frame }
 import ./glossary { Glossary }
 import ./grid { Phrase, tab_width }
 import ./idea_list { IdeaList }
-import ./leaders
 import ./legends
-import ./markers
 import ./names
 import ./orientation { Orientation }
 import ./page { Page }
 import ./rating { Spot }
 import ./remarks { Point, Remark }
 import ./sketch { Placement, Sketch, label_warning }
+import ./spots { Spots }
 import ./stacks { Neighbors, Piece }
-import ./two_line_labels { TwoLineLabel }
 import ./wrapping { Block, Vocabulary }
 
 // A chart that's been read as far as it can be without the others: all but its wrapped names.
@@ -23,43 +22,48 @@ pub type Draft {
   frame: Frame,
   glossary: Glossary,
   neighbors: Neighbors,
+  labels: AxisLabels,
   splits: List<(Phrase, Phrase)>,
   arrowheads: Set<Point>,
-  wraps: List<TwoLineLabel>,
   warnings: List<Remark>,
 }
 
-// `first_row` is where the lines start in their file. Fails with a Remark if they can't be read.
-pub fn Draft.new(lines: [Text], first_row: Int, list: IdeaList? = none) -> Draft {
-  drawing = lines[..legends.drawing_size(lines)]
-  glossary = Glossary { legend: legends.parse(lines, first_row), list }
-  var page = Page(drawing, first_row, glossary)
+// The warnings about how the chart is drawn. `first_row` is where its lines start in their file.
+fn drawing_warnings(page: Page, lines: [Text], first_row: Int) -> List<Remark> {
   var warnings = List<Remark>()
-  if drawing.find_where(line => line.has('\t')) is some(index) {
+  if lines.find_where(line => line.has('\t')) is some(index) {
     warnings.push(Remark {
       at: Point { row: first_row + index, column: 0 },
       message: "tabs are taken to stop every {tab_width} columns",
     })
   }
 
-  if page.first_gap_end(glossary) is some(at) {
+  if page.first_gap_end() is some(at) {
     warnings.push(Remark {
       at,
       message: "the vertical axis goes on here after a gap, so this is taken as part of the chart",
     })
   }
 
-  var leads = leaders.follow(page, edit warnings)
-  markers.pair(page, leads.ticks, edit leads.spots, edit warnings)
-  page.join_labels(leads.spots, glossary)
-  page.read_arrows(leads.cells, leads.spots)
+  warnings
+}
+
+// `first_row` is where the lines start in their file. Fails with a Remark if they can't be read.
+pub fn Draft.new(lines: [Text], first_row: Int, list: IdeaList? = none) -> Draft {
+  drawing = lines[..legends.drawing_size(lines)]
+  glossary = Glossary { legend: legends.parse(lines, first_row), list }
+  page = Page(drawing, first_row, glossary)
+  var warnings = drawing_warnings(page, drawing, first_row)
+  spots = Spots(page, edit warnings)
+  labels = AxisLabels(page, spots)
+  neighbors = Neighbors(page, spots, labels.roles)
   Draft {
     frame: page.frame,
     glossary,
-    neighbors: Neighbors(page, leads.spots),
+    neighbors,
+    labels,
     splits: page.splits(),
     arrowheads: page.arrowheads,
-    wraps: page.wraps,
     warnings,
   }
 }
@@ -220,9 +224,7 @@ fn Draft.placements(self, blocks: [Block]) -> List<Placement> {
 fn Draft.growth(self, lines: [Piece], edit warnings: List<Remark>) -> Orientation {
   claim (old warnings).is_prefix_of(warnings)
 
-  var labels = lines.filter_map(line => if line.role is :axis_label(label) { label } else { none })
-  two_line_labels.join(edit labels, @wraps)
-  labels.sort_by(label => (label.phrase.row, label.phrase.first))
+  var labels = @labels.made_of(lines.map(line => line.phrase))
   orientation.place_titles_and_keys(@frame, edit labels, edit warnings)
   orientation.decide(@frame, labels, edit warnings)
 }

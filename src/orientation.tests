@@ -1,5 +1,4 @@
-import ./arrows { Arrows }
-import ./grid { Grid }
+import ./readings { axes_of }
 
 fn way_name(way: Step) -> Str {
   if way == north { return "up" }
@@ -9,12 +8,8 @@ fn way_name(way: Step) -> Str {
 
 // The ways that effort and benefit grow, and a question mark for each warning.
 fn growth(lines: [Text]) -> Text {
-  var grid = Grid(lines, 0), warnings = List<Remark>()
-  frame = frames.find(edit grid) else panic("it has axes")
-  var labels = grid.phrases().filter_map(phrase => clues.clue(frame, phrase))
-  leaders = Set<Point>()
-  drawing = Arrows(grid, frame, leaders, labels.map(label => label.phrase), [])
-  for edit label in labels { drawing.aim(edit label, [label.phrase]) }
+  (frame, labels) = axes_of(lines)
+  var warnings = List<Remark>()
   found = decide(frame, labels, edit warnings)
   "{way_name(found.effort)} {way_name(found.benefit)}{"?".repeat(warnings.size)}"
 }

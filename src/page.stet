@@ -1,17 +1,15 @@
 // A chart once its frame and its phrases have been found, and before any phrase has a spot.
-import ./arrows { Arrows }
-import ./captions
+import ./captions { Caption }
 import ./clues { Clue }
 import ./frames { Frame }
 import ./glossary { Glossary }
 import ./grid { Grid, Phrase, moved }
-import ./two_line_labels { TwoLineLabel }
 import ./marks { Step, east, north, south }
 import ./remarks { Point, Remark }
 import ./signatures
 
 // A label or a quadrant's title is still an idea if a marker turns out to be its own.
-pub type Role = name | axis_label(Clue) | quadrant_title
+pub type Role = name | axis_label(Caption) | quadrant_title
 
 // A phrase is known by its position in `phrases`, and `roles` has the same order.
 pub type Page {
@@ -19,9 +17,9 @@ pub type Page {
   pub readonly frame: Frame,
   pub readonly phrases: List<Phrase>,
   pub readonly roles: List<Role>,
-  pub readonly arrowheads: Set<Point>,  // including those of the axes
+  pub readonly arrowheads: Set<Point>,   // including those of the axes
   // the labels on two lines, once `join_labels` has run
-  pub readonly wraps: List<TwoLineLabel> = [],
+  pub readonly legend_ideas: Set<Size>,  // the phrases that the legend makes ideas
   covered: Map<Point, Size>,
 }
 
@@ -34,10 +32,17 @@ fn is_legend_idea(frame: Frame, phrase: Phrase, glossary: Glossary) -> Bool {
     and not clues.is_over_axis(frame, phrase)
 }
 
-fn role_of(frame: Frame, phrase: Phrase, glossary: Glossary) -> Role {
-  if is_legend_idea(frame, phrase, glossary) { return :name }
-  if clues.clue(frame, phrase) is some(clue) { return :axis_label(clue) }
+fn role_of(frame: Frame, phrase: Phrase) -> Role {
+  if captions.parse(phrase.text) is some(caption)
+      and clues.clue(frame, phrase, caption) is not none {
+    return :axis_label(caption)
+  }
+
   if captions.is_quadrant_title(phrase.text) { :quadrant_title } else { :name }
+}
+
+fn label_of(frame: Frame, phrase: Phrase, role: Role) -> Clue? {
+  if role is :axis_label(caption) { clues.clue(frame, phrase, caption) } else { none }
 }
 
 // Whether a unit stands with other units along its axis, or in a row of numbers.
@@ -52,19 +57,21 @@ fn is_in_series(unit: Clue, labels: [Clue]) -> Bool {
 }
 
 // Inside the chart, a unit such as "Points" is an idea unless it's one of a series.
-fn roles_of(frame: Frame, phrases: [Phrase], signed: Set<Point>, glossary: Glossary) -> List<Role> {
-  roles = phrases.map(phrase => {
-    if signed.has(phrase.start()) { Role.name } else { role_of(frame, phrase, glossary) }
-  })
+fn roles_of(frame: Frame, phrases: [Phrase], is_name: fn(Size) -> Bool) -> List<Role> {
+  var roles = List<Role>(), labels = Map<Size, Clue>()
+  for index, phrase in phrases {
+    role = if is_name(index) { Role.name } else { role_of(frame, phrase) }
+    if label_of(frame, phrase, role) is some(label) { labels[index] = label }
+    roles.push(role)
+  }
 
-  labels = roles.filter_map(role => if role is :axis_label(label) { label } else { none })
-  roles.map(role => {
-    is_idea = role is :axis_label(label)
-      and label.caption.is_only_units
-      and frame.contains(label.phrase.start())
-      and not is_in_series(label, labels)
-    if is_idea { Role.name } else { role }
-  })
+  all = labels.values()
+  for index, label in labels {
+    is_inner_unit = label.caption.is_only_units and frame.contains(label.phrase.start())
+    if is_inner_unit and not is_in_series(label, all) { roles[index] = :name }
+  }
+
+  roles
 }
 
 // `first_row` is where the lines start in their file. Fails with a Remark if they aren't a chart.
@@ -78,17 +85,19 @@ pub fn Page.new(lines: [Text], first_row: Int, glossary: Glossary) -> Page {
 
   titles = clues.take_spelled_titles(edit grid, frame)
   phrases = titles + grid.phrases()
-  var covered = Map<Point, Size>()
+  var covered = Map<Point, Size>(), legend_ideas = Set<Size>()
   for index, phrase in phrases {
     for column in phrase.first..=phrase.last { covered[Point { row: phrase.row, column }] = index }
+    if is_legend_idea(frame, phrase, glossary) { legend_ideas.add(index) }
   }
 
   // A signature is left out as a name would be, and stands in the way of no arrow.
   signed = Set.of(signatures.find(grid, frame, phrases, arrowheads).flat_map(text => text.cells()))
   for at in signed { grid.set_mark(at, :blank) }
 
-  roles = roles_of(frame, phrases, signed, glossary)
-  Page { grid, frame, phrases, roles, arrowheads, covered }
+  roles =
+    roles_of(frame, phrases, index => legend_ideas.has(index) or signed.has(phrases[index].start()))
+  Page { grid, frame, phrases, roles, arrowheads, legend_ideas, covered }
 }
 
 // The phrases that share a column with this one, on the next row to the north or the south.
@@ -98,44 +107,9 @@ pub fn Page.touching(self, index: Size, way: Step) -> List<Size> {
   found
 }
 
-// Finds the labels that wrap. No line of one has any of the `spots`, or is an idea by the legend.
-pub fn Page.join_labels(edit self, spots: Map<Size, Point>, glossary: Glossary) {
-  for upper in 0..@phrases.size {
-    for lower in @touching(upper, south) {
-      wrap = two_line_labels.read(@frame, @phrases[upper], @phrases[lower]) else continue
-      lines = [upper, lower]
-      if lines.any(line => spots.has(line) or is_legend_idea(@frame, @phrases[line], glossary)) {
-        continue
-      }
-
-      // A line that's no label by itself becomes one, unless it may be part of a longer name.
-      around = @touching(upper, north) + @touching(lower, south)
-      if not around.any(other => @roles[other] is :name and @is_inside(other)) {
-        for line in lines.filter(line => @roles[line] is :name) {
-          @roles[line] = :axis_label(Clue { ..wrap.label, phrase: @phrases[line] })
-        }
-      }
-
-      @wraps.push(wrap)
-    }
-  }
-}
-
-// Reads the labels' arrows, which can't be told from ideas' until `leaders` has the cells of those.
-// A phrase that has one of the `spots` is no label.
-pub fn Page.read_arrows(edit self, leaders: Set<Point>, spots: Map<Size, Point>) {
-  var labels = List<Phrase>(), others = List<Phrase>()
-  for index, phrase in @phrases {
-    is_label = @roles[index] is :axis_label(_) and not spots.has(index)
-    if is_label { labels.push(phrase) } else { others.push(phrase) }
-  }
-
-  drawing = Arrows(@grid, @frame, leaders, labels, others)
-  for edit role in @roles {
-    if edit role is :axis_label(label) { drawing.aim(edit label, [label.phrase]) }
-  }
-
-  for edit wrap in @wraps { drawing.aim(edit wrap.label, wrap.lines) }
+// What a phrase says as an axis label, taken by itself and with no arrow.
+pub fn Page.label_at(self, index: Size) -> Clue? {
+  label_of(@frame, @phrases[index], @roles[index])
 }
 
 // The phrase that covers a cell, which may be a space between its words.
@@ -169,14 +143,14 @@ pub fn Page.splits(self) -> List<(Phrase, Phrase)> {
 }
 
 // The rows that have more on them than axis labels and their arrows.
-fn Page.used_rows(self, glossary: Glossary) -> Set<Int> {
+fn Page.used_rows(self) -> Set<Int> {
   var labeled = Set<Int>(), used = Set.of(@frame.rows)
   for index, phrase in @phrases {
     // Under the horizontal axis, a label such as "medium" is an idea once the chart has grown.
     is_label = @roles[index] is :axis_label(_)
       or (@frame.rows.any(row => row < phrase.row)
         and captions.parse(phrase.text) is not none
-        and not is_legend_idea(@frame, phrase, glossary))
+        and not @legend_ideas.has(index))
     _ = if is_label { labeled.add(phrase.row) } else { used.add(phrase.row) }
   }
 
@@ -188,10 +162,10 @@ fn Page.used_rows(self, glossary: Glossary) -> Set<Int> {
 }
 
 // Where the vertical axis first goes on after a line that's blank or has only axis labels.
-pub fn Page.first_gap_end(self, glossary: Glossary) -> Point? {
+pub fn Page.first_gap_end(self) -> Point? {
   cells = @frame.upright
   if cells.size == cells[cells.size - 1].row - cells[0].row + 1 { return none }
-  used = @used_rows(glossary)
+  used = @used_rows()
   for index in 1..cells.size {
     for row in cells[index - 1].row + 1..cells[index].row {
       if not used.has(row) { return cells[index] }
@@ -206,7 +180,7 @@ pub fn Page.is_inside(self, phrase: Size) -> Bool { @frame.contains(@phrases[phr
 // Whether this is an axis word inside the chart, with a name right above or below it, as the "cost"
 // of a wrapped "Hosting cost" is.
 pub fn Page.may_be_in_name(self, index: Size) -> Bool {
-  :axis_label(label) = @roles[index] else return false
-  if not label.caption.numbers.is_empty() or not @is_inside(index) { return false }
+  :axis_label(caption) = @roles[index] else return false
+  if not caption.numbers.is_empty() or not @is_inside(index) { return false }
   (@touching(index, north) + @touching(index, south)).any(other => @roles[other] is :name)
 }

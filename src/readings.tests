@@ -1,12 +1,26 @@
 // Types up small charts and reads whole ones, for the tests of other modules.
+import ./axis_labels { AxisLabels }
 import ./board { Board }
+import ./clues { Clue }
+import ./frames { Frame }
+import ./glossary { Glossary }
 import ./idea_list { IdeaList }
+import ./page { Page }
+import ./remarks { Remark }
 import ./ruler { Drawing, Marking }
 import ./sections
+import ./spots { Spots }
 
 // The charts are in a file that's called "team".
 pub fn board_of(charts: Str, list: IdeaList? = none) -> Board {
   board.line_up(sections.split("team", charts), list)
+}
+
+// A chart's frame and its axis labels, if none of them is part of a name.
+pub fn axes_of(lines: [Text]) -> (Frame, List<Clue>) {
+  page = Page(lines, 0, Glossary {})
+  var warnings = List<Remark>()
+  (page.frame, AxisLabels(page, Spots(page, edit warnings)).made_of(page.phrases))
 }
 
 // Each idea's ranks for effort and benefit, and then each warning. A number that's typed over a

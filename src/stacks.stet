@@ -3,6 +3,7 @@ import ./grid { Phrase }
 import ./marks { Step, north, south }
 import ./page { Page, Role }
 import ./remarks { Point }
+import ./spots { Spots }
 import ./wrapping { Vocabulary }
 
 // A phrase, and the spot that a marker or a leader line gave it. Where one phrase touches two on
@@ -17,14 +18,14 @@ fn misalignment(a: Phrase, b: Phrase) -> Int {
 
 // Inside a chart, a word such as "cost" may be the end of a name. Outside it, a label stays a
 // label.
-fn may_stack(page: Page, a: Size, b: Size) -> Bool {
+fn may_stack(page: Page, roles: [Role], a: Size, b: Size) -> Bool {
   if page.is_inside(a) or page.is_inside(b) { return page.is_inside(a) and page.is_inside(b) }
-  page.roles[a] is :name and page.roles[b] is :name
+  roles[a] is :name and roles[b] is :name
 }
 
 // The phrases that overlap this one on the next row, and may be lines of the same name.
-fn touching(page: Page, index: Size, way: Step) -> List<Size> {
-  page.touching(index, way).filter(other => may_stack(page, index, other))
+fn touching(page: Page, roles: [Role], index: Size, way: Step) -> List<Size> {
+  page.touching(index, way).filter(other => may_stack(page, roles, index, other))
 }
 
 // A chart's pieces, and for each one the positions of those right above it and right below it.
@@ -34,16 +35,17 @@ pub type Neighbors {
   below: List<List<Size>>,
 }
 
-pub fn Neighbors.new(page: Page, spots: Map<Size, Point>) -> Neighbors {
+// `roles` has one for each of the page's phrases.
+pub fn Neighbors.new(page: Page, spots: Spots, roles: [Role]) -> Neighbors {
   claim result.pieces.map(piece => piece.phrase) == page.phrases
 
   count = page.phrases.size
-  above = List.filled_by(count, index => touching(page, index, north))
-  below = List.filled_by(count, index => touching(page, index, south))
+  above = List.filled_by(count, index => touching(page, roles, index, north))
+  below = List.filled_by(count, index => touching(page, roles, index, south))
   Neighbors {
     pieces: List.filled_by(count, index => {
-      spot = spots.get(index)
-      role = if spot is none { page.roles[index] } else { Role.name }
+      spot = spots.by_phrase.get(index)
+      role = if spot is none { roles[index] } else { Role.name }
       is_contested = max(above[index].size, below[index].size) > 1
         or above[index].any(upper => below[upper].size > 1)
         or below[index].any(lower => above[lower].size > 1)

@@ -5,8 +5,6 @@ import ./clues { Clue }
 import ./frames { Frame }
 import ./grid { Phrase }
 
-pub data TwoLineLabel { lines: [Phrase; 2], label: Clue }
-
 // A line that's on an axis is on neither side, so "less" over "easy +-----" is two labels.
 fn are_on_one_side(frame: Frame, upper: Phrase, lower: Phrase) -> Bool {
   if clues.is_axis_row(frame, upper.row) or clues.is_axis_row(frame, lower.row) { return false }
@@ -16,29 +14,18 @@ fn are_on_one_side(frame: Frame, upper: Phrase, lower: Phrase) -> Bool {
 }
 
 // The label that two phrases make, if they do. `lower` is right under `upper`, and shares a column.
-pub fn read(frame: Frame, upper: Phrase, lower: Phrase) -> TwoLineLabel? {
+pub fn read(frame: Frame, upper: Phrase, lower: Phrase) -> Clue? {
   if not captions.turns_around(upper.text, lower.text) or not are_on_one_side(frame, upper, lower) {
     return none
   }
 
+  text = "{upper.text} {lower.text}"
+  caption = try captions.parse(text)
+  (first, last) = (min(upper.first, lower.first), max(upper.last, lower.last))
+
   // It may stand on either row, and only one of them may be near an end, or beside an axis.
-  readings = [upper.row, lower.row].filter_map(row => clues.clue(frame, Phrase {
-    text: "{upper.text} {lower.text}",
-    row,
-    first: min(upper.first, lower.first),
-    last: max(upper.last, lower.last),
-  }))
-
-  label = try readings.max_by(clue => (clue.places[0].end is not none, clue.places.size))
-  TwoLineLabel { lines: [upper, lower], label }
-}
-
-// Puts each wrapped label in place of its lines, unless one of those has become part of a name.
-pub fn join(edit labels: List<Clue>, wraps: [TwoLineLabel]) {
-  for wrap in wraps {
-    if wrap.lines.all(line => labels.any(label => label.phrase == line)) {
-      labels.retain(label => not wrap.lines.has(label.phrase))
-      labels.push(wrap.label)
-    }
-  }
+  readings = [upper.row, lower.row].filter_map(
+    row => clues.clue(frame, Phrase { text, row, first, last }, caption)
+  )
+  readings.max_by(clue => (clue.places[0].end is not none, clue.places.size))
 }

@@ -145,7 +145,7 @@ fn seems_to_continue(name: [Piece], next: Piece, known: Vocabulary, marks_all: B
   if name[0].role is not :name or (next.role is not :name and known.knows(name)) { return false }
 
   // "higher = harder" reads as "5 = hard" does, though it starts in lower case.
-  if next.role is :axis_label(label) and label.caption.compares() { return false }
+  if next.role is :axis_label(caption) and caption.compares() { return false }
   if starts_in_lower_case(next.phrase.text) and not starts_in_lower_case(name[0].phrase.text) {
     return true
   }
