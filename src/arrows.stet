@@ -141,7 +141,9 @@ pub fn Arrows.aim(self, edit label: Clue, lines: [Phrase]) {
   has_degree = not caption.degrees.is_empty()
   if has_degree and not caption.sides.is_empty() { return }
   if caption.degrees.first() != caption.degrees.last() { return }
-  if caption.numbers.is_empty() and not caption.is_lone_key and @way_of(lines) is some(way) {
+  if caption.numbers.is_empty()
+      and caption.kind is not :lone_key(_)
+      and @way_of(lines) is some(way) {
     label.degree = label.degree else if caption.is_ease { :low } else { :high }
     label.places = [Place { axis: axis_of(way), end: way }]
   } else if has_degree

@@ -62,23 +62,38 @@ pub data KeyEntry { amount: Amount?, degree: Degree }
 
 pub fn amounts_in(key: [KeyEntry]) -> List<Amount> { key.filter_map(entry => entry.amount) }
 
+// Whether a key says "higher" or "lower" in place of a number. Such a key never labels an end.
+pub fn has_comparison(key: [KeyEntry]) -> Bool { key.any(entry => entry.amount is none) }
+
+// A lone key labels an end if it explains no numbers, and so does a `title_or_end` if its axis has
+// none. A two-ended key then reads from the left.
+pub type Kind =
+  | plain                          // "hard", "low to high" or "1 2 3"
+  | only_units                     // "weeks" or "days to months"
+  | title                          // "Effort (weeks)" or "Effort (max 5)"
+  | title_or_end                   // "Effort (min)"
+  | titled_key(List<KeyEntry>)     // "Effort (5 = hard)"
+  | two_ended_key(List<KeyEntry>)  // "1 (easy) to 5 (hard)"
+  | lone_key(List<KeyEntry>)       // "5 = hard", or "3 = medium", which has no entry
+
 // What a label says. It has two or more degrees or numbers if it reads "low to high" or "1 2 3".
 // Its degrees are of its scale and never of ease, so that of "high ease" is low.
 pub data Caption {
+  kind: Kind = :plain,
   scales: List<Scale> = [],
   is_ease: Bool = false,
   degrees: List<Degree> = [],
   numbers: List<Amount> = [],
-  units: List<Unit> = [],       // whether or not they follow a number
-  is_only_units: Bool = false,  // as in "weeks" or "days to months"
-  sides: List<Step> = [],       // as in "high on the left"
-  key: List<KeyEntry> = [],     // as in "Effort (5 = hard)"
-  is_lone_key: Bool = false,    // as in "5 = hard", which labels an end if it explains no numbers
-  may_be_title: Bool = false,   // as in "Effort (min)", which labels an end if there are no numbers
+  units: List<Unit> = [],  // whether or not they follow a number
+  sides: List<Step> = [],  // as in "high on the left"
 }
 
-// Whether it has a key such as "higher = harder", which never labels an end.
-pub fn Caption.compares(self) -> Bool { @key.any(entry => entry.amount is none) }
+pub fn Caption.key(self) -> [KeyEntry] {
+  match @kind {
+    :titled_key(key) | :two_ended_key(key) | :lone_key(key) => key
+    :plain | :only_units | :title | :title_or_end => []
+  }
+}
 
 const punctuation = ascii_set("-/(),:[]<>%")
 const separators = ascii_set(" -/(),:[]<>%")
@@ -170,29 +185,28 @@ pub fn parse(text: Str) -> Caption? {
     return none
   }
 
-  if not caption.key.is_empty() or not caption.sides.is_empty() { return caption }
+  if not caption.key().is_empty() or not caption.sides.is_empty() { return caption }
   with_limit(plain, "min", caption) else with_limit(plain, "max", caption) else caption
 }
 
 fn parse_plain(plain: Str) -> Caption? {
   if equated(plain) is some(keyed) { return keyed }
   caption = try caption_of(plain)
-  Caption { ..caption, key: numbered_ends(caption, terms_of(try meanings(plain))) else [] }
+  key = numbered_ends(caption, terms_of(try meanings(plain))) else return caption
+  Caption { ..caption, kind: :two_ended_key(key) }
 }
-
-// Whether it names a scale, and has no degree for an end.
-pub fn Caption.is_title(self) -> Bool { not @scales.is_empty() and @degrees.is_empty() }
 
 // Reads a title whose only degree is a "min" or a "max" that comes after it. That's a limit in
 // "Effort (max 5)", and may be a limit or a unit in "Effort (min)". `literal` takes it as a degree.
 fn with_limit(plain: Str, limit: Str, literal: Caption) -> Caption? {
   (before, some(after)) = plain.cut_text(limit) else return none
   title = try parse_plain("{before}{after}")
-  if not title.is_title() or not (try parse_plain(before)).is_title() { return none }
+  kinds = [title.kind, (try parse_plain(before)).kind]
+  if kinds.any(kind => kind is not :title | :titled_key(_)) { return none }
   has_number =
     after.starts_with(" ") and meaning(words_of(after).first() else "") is some(:number(_))
-  if has_number or not title.key.is_empty() { return Caption { ..title, numbers: [] } }
-  if before.has('(') or before.has('[') { Caption { ..literal, may_be_title: true } } else { none }
+  if has_number or title.kind is :titled_key(_) { return Caption { ..title, numbers: [] } }
+  if before.has('(') or before.has('[') { Caption { ..literal, kind: :title_or_end } } else { none }
 }
 
 // The key of a label such as "1 (easy) to 5 (hard)", which has a number for each of the two ends.
@@ -217,12 +231,9 @@ fn key_by_side(caption: Caption, terms: [Word], side: Int) -> List<KeyEntry>? {
 
 fn caption_of(plain: Str) -> Caption? {
   words = words_of(plain)
-  var caption = Caption {
-    is_only_units: words.any(word => word != "to")
-      and words.all(word => word == "to" or meaning(word) is some(:unit(_))),
-  }
-
-  var follows_number = false
+  is_only_units = words.any(word => word != "to")
+    and words.all(word => word == "to" or meaning(word) is some(:unit(_)))
+  var caption = Caption {}, follows_number = false
   meant_words = try meanings(plain)
   for (word, meant) in meant_words {
     match meant {
@@ -236,7 +247,7 @@ fn caption_of(plain: Str) -> Caption? {
       :number(number) => caption.numbers.push(Amount { number })
       :unit(unit) => {
         // "Day 1" and "Work week" are more likely ideas than labels.
-        is_alone = caption.is_only_units or plain.contains("({word})")
+        is_alone = is_only_units or plain.contains("({word})")
         if not (word.ends_with("s") or follows_number or is_alone) { return none }
         if follows_number { caption.numbers[caption.numbers.size - 1].unit = unit }
         caption.units.push(unit)
@@ -251,6 +262,8 @@ fn caption_of(plain: Str) -> Caption? {
   caption.degrees =
     terms_of(meant_words).filter_map(term => if term is :degree(degree) { degree } else { none })
   caption.degrees.dedup()
+  if is_only_units { caption.kind = :only_units }
+  if not caption.scales.is_empty() and caption.degrees.is_empty() { caption.kind = :title }
   if words.is_empty() { none } else { caption }
 }
 
@@ -294,7 +307,7 @@ fn equated(plain: Str) -> Caption? {
     // "3 = medium" picks no end, but may be a part of a key too.
     is_middle = terms[..] is [:number(_), :equals] | [:equals, :number(_)]
       and words.any(word => word.1 is :filler)
-    return if is_middle { Caption { ..caption, is_lone_key: true } } else { none }
+    return if is_middle { Caption { ..caption, kind: :lone_key([]) } } else { none }
   }
 
   var key = List<KeyEntry>(), is_titled = false, numbers_seen = 0
@@ -312,14 +325,15 @@ fn equated(plain: Str) -> Caption? {
   }
 
   if not is_titled {
+    if caption.degrees.size == 1 { return Caption { ..caption, kind: :lone_key(key) } }
+
     // A key for both ends that has only numbers is left to `numbered_ends`.
-    keyed = Caption { ..caption, key, is_lone_key: caption.degrees.size == 1 }
-    return if keyed.is_lone_key or keyed.compares() { keyed } else { none }
+    return if has_comparison(key) { Caption { ..caption, kind: :two_ended_key(key) } } else { none }
   }
 
   // The key's own units aren't the axis's.
   units = caption.units.filter(unit => key.all(entry => entry.amount?.unit != unit))
-  Caption { ..caption, degrees: [], units, key }
+  Caption { ..caption, kind: :titled_key(key), degrees: [], units }
 }
 
 const quadrant_titles = [
@@ -337,7 +351,7 @@ expect parse("High business value") == Caption { scales: [:benefit], degrees: [:
 expect parse("easy -> hard") == Caption { scales: [:effort], degrees: [:low, :high] }
 expect parse("less useful") == Caption { scales: [:benefit], degrees: [:low] }
 expect parse("more easy") == Caption { scales: [:effort], degrees: [:low] }
-expect parse("Effort (weeks)") == Caption { scales: [:effort], units: [:week] }
+expect parse("Effort (weeks)") == Caption { kind: :title, scales: [:effort], units: [:week] }
 
 expect parse("10 5 0.5")
   == Caption { numbers: [Amount { number: 10.0 }, Amount { number: 5.0 }, Amount { number: 0.5 }] }

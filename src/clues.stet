@@ -84,7 +84,7 @@ fn places_beside(frame: Frame, phrase: Phrase, has_degree: Bool) -> List<Place> 
 pub fn Clue.as_title(self, frame: Frame) -> Clue {
   Clue {
     ..self,
-    caption: Caption { ..@caption, degrees: [] },
+    caption: Caption { ..@caption, kind: :title, degrees: [] },
     degree: none,
     places: places_beside(frame, @phrase, false),
   }
@@ -98,10 +98,11 @@ pub fn clue(frame: Frame, phrase: Phrase, caption: Caption) -> Clue? {
   var places = places_beside(frame, phrase, degree is not none)
 
   // Inside the chart, a word such as "More" or "2027" is an idea unless it's placed as a label is.
-  if frame.contains(phrase.start()) and caption.scales.is_empty() and caption.key.is_empty() {
+  if frame.contains(phrase.start()) and caption.scales.is_empty() and caption.key().is_empty() {
     places.retain(place => {
       if degree is not none { return place.end is not none }
-      (caption.is_only_units or not caption.numbers.is_empty()) and is_divider(frame, place.axis)
+      (caption.kind is :only_units or not caption.numbers.is_empty())
+        and is_divider(frame, place.axis)
     })
   }
 
@@ -117,7 +118,7 @@ pub fn clue(frame: Frame, phrase: Phrase, caption: Caption) -> Clue? {
   }
 
   // Unlike "5 = hard", "higher = harder" has nothing to say of the end where it stands.
-  if caption.compares() and not caption.degrees.is_empty() { degree = none }
+  if captions.has_comparison(caption.key()) { degree = none }
   Clue { phrase, caption, degree, places }
 }
 

@@ -70,7 +70,7 @@ fn is_range(tick: Clue) -> Bool {
 fn ticks_on(labels: [Clue], frame: Frame, axis: Axis) -> List<Caption> {
   ticks = labels.filter(clue => {
     clue.caption.scales.is_empty()
-      and (clue.caption.key.is_empty() or clue.caption.is_lone_key)
+      and clue.caption.kind is not :two_ended_key(_)
       and not (clue.caption.numbers.is_empty() and clue.caption.units.is_empty())
   })
 
@@ -95,7 +95,7 @@ fn amounts_of(ticks: [Caption], axis: Axis) -> List<Amount> {
 
   // Like "low to high", "days to weeks" says nothing of up and down.
   ticks
-    .filter(tick => tick.is_only_units and (axis is :horizontal or tick.units.size == 1))
+    .filter(tick => tick.kind is :only_units and (axis is :horizontal or tick.units.size == 1))
     .flat_map(tick => tick.units.map(unit => Amount { number: 1.0, unit }))
 }
 
@@ -175,7 +175,7 @@ fn read_all(labels: [Clue], frame: Frame, axis: Axis, scale: Scale) -> Numbering
 // The axis's numbers, if they give a direction and the key's can be compared with them. The number
 // of a lone key isn't among them, since it may not stand where that number is.
 pub fn explained(keyed: [Amount], labels: [Clue], frame: Frame, axis: Axis, scale: Scale) -> Span? {
-  others = labels.filter(clue => not clue.caption.is_lone_key)
+  others = labels.filter(clue => clue.caption.kind is not :lone_key(_))
   :ordered(span) = read_all(others, frame, axis, scale) else return none
   if span.sizes_with(keyed) is none { none } else { span }
 }
@@ -185,7 +185,7 @@ pub fn read(labels: [Clue], frame: Frame, axis: Axis, scale: Scale) -> Numbering
   claim if result is :ordered(span) { axis.ends().has(span.larger_end) }
 
   placed = labels.filter(clue => {
-    not clue.caption.is_lone_key
+    clue.caption.kind is not :lone_key(_)
       or explained(clue.caption.numbers, labels, frame, axis, scale) is none
   })
 

@@ -76,8 +76,8 @@ fn share_an_axis(frame: Frame, a: Clue, b: Clue) -> Bool {
     return a.caption.scales == b.caption.scales
   }
 
-  if a.caption.is_lone_key
-      and b.caption.is_lone_key
+  if a.caption.kind is :lone_key(_)
+      and b.caption.kind is :lone_key(_)
       and max(a.phrase.first, b.phrase.first) > frame.right {
     return true
   }
@@ -87,8 +87,8 @@ fn share_an_axis(frame: Frame, a: Clue, b: Clue) -> Bool {
 
 // With no numbers to explain, "higher = harder" is no label's opposite.
 fn only_names(clue: Clue, frame: Frame, labels: [Clue]) -> Bool {
-  clue.caption.compares()
-    and not axes_for_key(frame, labels, clue.caption.key, :horizontal).has(:horizontal)
+  captions.has_comparison(clue.caption.key())
+    and not axes_for_key(frame, labels, clue.caption.key(), :horizontal).has(:horizontal)
 }
 
 // Two opposite labels on one row are left and right of each other, wherever they stand.
@@ -106,7 +106,7 @@ fn with_pairs_resolved(frame: Frame, labels: [Clue], counts_ease: Bool) -> List<
     own = Place { axis: :horizontal, end }
 
     // With one at each end, as in "1 = easy +-----+ 5 = hard", neither is the vertical axis's key.
-    if clue.caption.is_lone_key
+    if clue.caption.kind is :lone_key(_)
         and clue.places.has(own)
         and partner.places.has(Place { ..own, end: end.opposite() }) {
       return Clue { ..clue, places: [own] }
@@ -121,9 +121,10 @@ fn with_pairs_resolved(frame: Frame, labels: [Clue], counts_ease: Bool) -> List<
 // "weeks -->" is a title with an arrow, but among other units it's a number, and overrules arrows.
 fn without_arrows_of_units(labels: [Clue]) -> List<Clue> {
   labels.map(clue => {
-    if not clue.caption.is_only_units { return clue }
-    series =
-      labels.filter(other => other.caption.is_only_units and other.may_be_for(clue.places[0].axis))
+    if clue.caption.kind is not :only_units { return clue }
+    series = labels.filter(
+      other => other.caption.kind is :only_units and other.may_be_for(clue.places[0].axis)
+    )
     units = Set.of(series.flat_map(other => other.caption.units))
     if units.size > 1 { Clue { ..clue, degree: none } } else { clue }
   })
@@ -214,7 +215,7 @@ fn follow_words(labels: [Clue], counts_ease: Bool) -> Choices {
 // "1 (easy) to 5 (hard)" only reads from the left, and "5 = hard" only labels an end, if there turn
 // out to be no numbers to go by.
 fn without_keyed_degree(clue: Clue) -> Clue {
-  if clue.caption.key.is_empty() { clue } else { Clue { ..clue, degree: none } }
+  if clue.caption.key().is_empty() { clue } else { Clue { ..clue, degree: none } }
 }
 
 // The axis of the scale that a key names, or if it names none, the one that it's beside.
@@ -235,20 +236,20 @@ fn named(frame: Frame, labels: [Clue], counts_ease: Bool) -> Orientation {
 fn with_keys_resolved(frame: Frame, labels: [Clue], counts_ease: Bool) -> List<Clue> {
   claim if succeeds {
     every clue in labels {
-      if clue.caption.key.size == 0 {
+      if has_no_key(clue) {
         any word in result { identical(word, clue) }
       }
     }
   }
 
-  if labels.all(clue => clue.caption.key.is_empty()) { return labels }
+  if labels.all(clue => clue.caption.key().is_empty()) { return labels }
   growth = named(frame, labels, counts_ease)
   labels.flat_map(clue => {
     var meant: List<Clue> = [clue]
-    if clue.caption.key.is_empty() { return meant }
+    if clue.caption.key().is_empty() { return meant }
     axis = axis_of_key(clue, growth)
     scale = growth.scale_on(axis)
-    numbers: Numbering = if clue.caption.is_lone_key {
+    numbers: Numbering = if clue.caption.kind is :lone_key(_) {
       :ordered(
         numbering.explained(clue.caption.numbers, labels, frame, axis, scale) else return meant
       )
@@ -261,7 +262,7 @@ fn with_keys_resolved(frame: Frame, labels: [Clue], counts_ease: Bool) -> List<C
       meant[0].degree = none
       (caption, place) =
         (Caption { scales: clue.caption.scales }, Place { axis, end: span.larger_end })
-      for degree in span.degrees_at_larger_end(clue.caption.key) {
+      for degree in span.degrees_at_larger_end(clue.caption.key()) {
         meant.push(Clue { phrase: clue.phrase, caption, degree, places: [place] })
       }
     }

@@ -94,9 +94,13 @@ proof fn placing_keeps_open(
   claim is_open_unless_worded(after, labels, axis, counts_ease)
 }
 
+spec fn has_no_key(clue: Clue) -> Bool {
+  if clue.caption.kind is :titled_key(key) | :two_ended_key(key) | :lone_key(key) { key.size == 0 }
+}
+
 // Whether the label has no key, isn't only a unit, and has no opposite on its row.
 spec fn stands_alone(clue: Clue, labels: [Clue], counts_ease: Bool) -> Bool {
-  clue.caption.key.size == 0 and not clue.caption.is_only_units and every other in labels {
+  has_no_key(clue) and clue.caption.kind is not :only_units and every other in labels {
     other.phrase.row != clue.phrase.row
       or other.caption.degrees.size != 1
       or clue.caption.degrees.size != 1

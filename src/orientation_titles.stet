@@ -29,18 +29,19 @@ fn axes_for_key(frame: Frame, labels: [Clue], key: [KeyEntry], usual: Axis) -> L
   })
 }
 
+// Whether a label names its axis, and neither its words nor its arrow picks an end.
 fn is_title(clue: Clue) -> Bool { not clue.caption.scales.is_empty() and clue.degree is none }
 
 fn has_numbers(key: Clue, frame: Frame, labels: [Clue]) -> Bool {
-  not axes_for_key(frame, labels, key.caption.key, :horizontal).is_empty()
+  not axes_for_key(frame, labels, key.caption.key(), :horizontal).is_empty()
 }
 
 // The title that a key is right under or right after, if the key has numbers to explain. Two keys
 // on one row are more likely for the ends of the horizontal axis.
 fn title_of(key: Clue, frame: Frame, labels: [Clue]) -> Clue? {
-  if key.caption.key.is_empty() { return none }
+  if key.caption.key().is_empty() { return none }
   at = key.phrase
-  if labels.count(other => other.phrase.row == at.row and other.caption.is_lone_key) > 1 {
+  if labels.count(other => other.phrase.row == at.row and other.caption.kind is :lone_key(_)) > 1 {
     return none
   }
 
@@ -53,7 +54,7 @@ fn title_of(key: Clue, frame: Frame, labels: [Clue]) -> Clue? {
       and clues.is_near(other.phrase, at.first)
     (is_over or is_before)
       and is_title(other)
-      and other.caption.key.is_empty()
+      and other.caption.key().is_empty()
       and key.caption.scales.all(scale => other.caption.scales.has(scale))
   })
 
@@ -65,8 +66,8 @@ fn title_of(key: Clue, frame: Frame, labels: [Clue]) -> Clue? {
 fn naming_words(frame: Frame, labels: [Clue], counts_ease: Bool) -> List<Clue> {
   with_pairs_resolved(frame, without_arrows_of_units(labels), counts_ease)
     .filter(clue => title_of(clue, frame, labels) is none)
-    .sorted_by(clue => clue.caption.is_lone_key)
-    .map(clue => if clue.caption.is_lone_key and not has_numbers(clue, frame, labels) {
+    .sorted_by(clue => clue.caption.kind is :lone_key(_))
+    .map(clue => if clue.caption.kind is :lone_key(_) and not has_numbers(clue, frame, labels) {
       clue
     } else {
       without_keyed_degree(clue)
@@ -74,7 +75,12 @@ fn naming_words(frame: Frame, labels: [Clue], counts_ease: Bool) -> List<Clue> {
 }
 
 fn guess_warning(clue: Clue, axis: Axis) -> Remark {
-  kind = if clue.caption.is_lone_key or clue.caption.scales.is_empty() { "key" } else { "title" }
+  kind = if clue.caption.kind is :lone_key(_) or clue.caption.scales.is_empty() {
+    "key"
+  } else {
+    "title"
+  }
+
   Remark {
     at: clue.phrase.start(),
     message: "\"{clue.phrase.text}\" is taken as the {axis.name} axis's {kind}, though it's beside both axes",
@@ -99,7 +105,7 @@ fn place_title(
       .filter(
         clue => (title_of(clue, frame, labels) else clue).caption.scales == title.caption.scales
       )
-      .flat_map(clue => clue.caption.key)
+      .flat_map(clue => clue.caption.key())
 
     // A key stays with the numbers that it explains, so that moving it along them changes nothing.
     numbered = axes_for_key(frame, labels, key, usual).first()
@@ -129,20 +135,20 @@ fn place_keys(
 ) {
   claim (old warnings).is_prefix_of(warnings)
 
-  if labels.all(clue => clue.caption.key.is_empty()) { return }
+  if labels.all(clue => clue.caption.key().is_empty()) { return }
   words = naming_words(frame, labels, counts_ease)
   growth = named(frame, words, counts_ease)
   for index in 0..labels.size {
     clue = labels[index]
     if title_of(clue, frame, labels) is some(title) {
       axis = axis_of_key(title, growth)
-      if clue.may_be_for(axis) or axes_for_key(frame, labels, clue.caption.key, axis).has(axis) {
+      if clue.may_be_for(axis) or axes_for_key(frame, labels, clue.caption.key(), axis).has(axis) {
         labels[index].give_to(axis)
       }
     } else if clue.caption.scales.is_empty()
         and words.first_where(word => word.phrase == clue.phrase) is some(word)
         and usual_axis(frame, word) is some(usual) {
-      axes = axes_for_key(frame, labels, clue.caption.key, usual)
+      axes = axes_for_key(frame, labels, clue.caption.key(), usual)
       axis = axes.first() else continue
       if axes != [usual] { warnings.push(guess_warning(clue, axis)) }
       labels[index].give_to(axis)
@@ -152,8 +158,9 @@ fn place_keys(
 
 // "Effort (min)" is only a title if the axis that it would then be for has numbers in order.
 fn settle_limits(frame: Frame, edit labels: List<Clue>, counts_ease: Bool) {
-  if not labels.any(clue => clue.caption.may_be_title) { return }
-  titled = labels.map(clue => if clue.caption.may_be_title { clue.as_title(frame) } else { clue })
+  if not labels.any(clue => clue.caption.kind is :title_or_end) { return }
+  titled =
+    labels.map(clue => if clue.caption.kind is :title_or_end { clue.as_title(frame) } else { clue })
   var trial = copy titled, guesses = List<Remark>()
   growth = {
     place_title(frame, edit trial, counts_ease, edit guesses)
@@ -164,7 +171,7 @@ fn settle_limits(frame: Frame, edit labels: List<Clue>, counts_ease: Bool) {
   }
 
   for index, title in titled {
-    if not title.caption.may_be_title { continue }
+    if labels[index].caption.kind is not :title_or_end { continue }
     axis = axis_of_key(title, growth)
     if numbering.read(labels, frame, axis, growth.scale_on(axis)) is :ordered(_) {
       labels[index] = title

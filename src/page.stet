@@ -48,7 +48,7 @@ fn label_of(frame: Frame, phrase: Phrase, role: Role) -> Clue? {
 // Whether a unit stands with other units along its axis, or in a row of numbers.
 fn is_in_series(unit: Clue, labels: [Clue]) -> Bool {
   unit.caption.units.size > 1 or labels.any(other => {
-    if other.caption.is_only_units {
+    if other.caption.kind is :only_units {
       other.phrase != unit.phrase and unit.places.any(place => other.may_be_for(place.axis))
     } else {
       other.phrase.row == unit.phrase.row and not other.caption.numbers.is_empty()
@@ -67,7 +67,7 @@ fn roles_of(frame: Frame, phrases: [Phrase], is_name: fn(Size) -> Bool) -> List<
 
   all = labels.values()
   for index, label in labels {
-    is_inner_unit = label.caption.is_only_units and frame.contains(label.phrase.start())
+    is_inner_unit = label.caption.kind is :only_units and frame.contains(label.phrase.start())
     if is_inner_unit and not is_in_series(label, all) { roles[index] = :name }
   }
 

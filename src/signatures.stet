@@ -8,10 +8,7 @@ import ./remarks { Point }
 // A title or a key isn't taken for a signature, since nobody signs with one.
 fn may_be_signature(text: Str) -> Bool {
   caption = captions.parse(text) else return true
-  captions.word_count(text) == 1
-    and not caption.is_title()
-    and caption.key.is_empty()
-    and not caption.is_lone_key
+  captions.word_count(text) == 1 and caption.kind is :plain | :only_units | :title_or_end
 }
 
 // The dates outside the chart, and each word that's alone on its line with no arrow, after a blank

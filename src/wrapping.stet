@@ -1,6 +1,7 @@
 // Decides which lines of a stack are one wrapped name. The layout alone can't say, so it also goes
 // by punctuation, by capitals, and by the names that are plain to see on teammates' charts.
 import unicode
+import ./captions
 import ./glossary { Glossary }
 import ./names
 import ./stacks { Piece }
@@ -145,7 +146,7 @@ fn seems_to_continue(name: [Piece], next: Piece, known: Vocabulary, marks_all: B
   if name[0].role is not :name or (next.role is not :name and known.knows(name)) { return false }
 
   // "higher = harder" reads as "5 = hard" does, though it starts in lower case.
-  if next.role is :axis_label(caption) and caption.compares() { return false }
+  if next.role is :axis_label(caption) and captions.has_comparison(caption.key()) { return false }
   if starts_in_lower_case(next.phrase.text) and not starts_in_lower_case(name[0].phrase.text) {
     return true
   }
