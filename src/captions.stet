@@ -1,60 +1,11 @@
-// Understands the words that label an axis, such as "easy", "high benefit" or "Effort (weeks)".
+// Works out what the text of an axis label says, such as "easy", "high benefit" or "Effort
+// (weeks)".
 import unicode
 import ./amounts { Amount, Unit }
 import ./dates
+import ./label_words { Degree, Meaning, Word }
 import ./marks { Step }
-import ./numerals
 import ./votes { Scale }
-
-pub type Degree = low | high
-
-pub fn Degree.opposite(self) -> Degree {
-  if self is :low { :high } else { :low }
-}
-
-type Word =
-  | names(Scale)
-  | names_ease  // effort, counted backward
-  | degree(Degree)
-  | rates(Scale, Degree)
-  | number(F64)
-  | numbers(Degree)  // the axis's smaller or larger ones, as in "higher = harder"
-  | unit(Unit)
-  | side(Step)
-  | equals
-  | filler
-
-// This stands for a colon that joins a degree to a number, so that it doesn't part the words.
-const colon = "\u{2236}"
-
-fn meaning(word: Str) -> Word? {
-  if word.bytes.any(b => b.is_digit()) { return :number(try numerals.value(word)) }
-  if Unit.from_name(word.trim_suffix("s")) is some(unit) { return :unit(unit) }
-  match word {
-    "effort" | "cost" | "work" | "difficulty" | "complexity" => :names(:effort)
-    "benefit" | "benefits" | "value" | "impact" | "payoff" | "gain" => :names(:benefit)
-    "ease" | "feasibility" => :names_ease
-    "low" | "lo" | "lower" | "lowest" | "less" | "least" | "min" => :degree(:low)
-    "small" | "little" | "no" | "none" => :degree(:low)
-    "high" | "hi" | "higher" | "highest" | "more" | "most" | "max" => :degree(:high)
-    "big" | "large" | "huge" | "lots" | "lot" | "much" => :degree(:high)
-    "easy" | "easier" | "easiest" | "cheap" | "cheaper" => :rates(:effort, :low)
-    "simple" | "quick" | "trivial" => :rates(:effort, :low)
-    "hard" | "harder" | "hardest" | "difficult" | "complex" => :rates(:effort, :high)
-    "costly" | "expensive" => :rates(:effort, :high)
-    "worse" | "worst" | "useless" => :rates(:benefit, :low)
-    "better" | "best" | "useful" | "valuable" => :rates(:benefit, :high)
-    "left" => :side(marks.west)
-    "right" => :side(marks.east)
-    "top" | "up" => :side(marks.north)
-    "bottom" | "down" => :side(marks.south)
-    "is" | "=" | captions.colon => :equals
-    "at" | "on" | "the" => :filler
-    "medium" | "med" | "mid" | "very" | "a" | "of" | "to" | "in" | "axis" => :filler
-    "business" | "customer" | "user" | "dev" | "engineering" | "implementation" => :filler
-    else => none
-  }
-}
 
 // One part of a key, such as "5 = hard". The degree is of effort or benefit, and never of ease.
 // With no amount, it's that of the axis's larger numbers, as it is in "higher = harder".
@@ -95,190 +46,138 @@ pub fn Caption.key(self) -> [KeyEntry] {
   }
 }
 
-const punctuation = ascii_set("-/(),:[]<>%")
-const separators = ascii_set(" -/(),:[]<>%")
-
-fn words_of(plain: Str) -> List<Str> {
-  plain.split_in(separators).filter(word => not word.is_empty())
-}
-
-const softeners = ["much", "lot", "lots", "little"]
-
-const comparatives = [
-  "less", "more", "lower", "higher", "easier", "harder", "cheaper", "better", "worse",
-]
-
-// What a word means, given the one before it. In "much less" and "less useful", the two make one,
-// and so they do in "no of days".
-fn modified(modifier: Str, word: Str) -> Word? {
-  if modifier == "no" and word == "of" { return :filler }
-  if softeners.has(modifier) and comparatives.has(word) { return meaning(word) }
-  (some(:degree(amount)), some(:rates(scale, rated))) =
-    (meaning(modifier), meaning(word)) else return none
-  if modifier == "less" or modifier == "least" { return :rates(scale, rated.opposite()) }
-  :rates(scale, if amount is :high { rated } else { amount })
-}
-
-// Whether `upper` ends in a "less" or a "least" that turns around the first word of `lower`.
-pub fn turns_around(upper: Str, lower: Str) -> Bool {
-  last = unicode.lower(upper).replace("=", " ").trim_suffix("-").split_in(separators).last()
-  if last is not some("less" | "least") { return false }
-  first = unicode.lower(lower).replace("=", " ").split_in(separators).first()
-  meaning(first else "") is some(:rates(_, _))
-}
-
-// Whether the first of these words, apart from those that don't matter, is a degree.
-fn starts_with_degree(words: [(Text, Word)]) -> Bool {
-  words.first_where(word => word.1 is not :filler | :unit(_) | :names(_) | :names_ease)?.1
-    is some(:degree(_) | :rates(_, _))
-}
-
-// Whether the word is a "higher" or a "lower" that "=" or "is" joins to a degree, on either side.
-fn stands_for_numbers(words: [(Text, Word)], at: Int) -> Bool {
-  if words[at].0 != "higher" and words[at].0 != "lower" { return false }
-  (before, after) = (words[..at].reversed(), words[at + 1..])
-
-  // "higher effort" is a degree itself.
-  if after.first()?.1 is some(:names(_) | :names_ease) { return false }
-  [before[..], after].any(side => {
-    side.first()?.0 is some("=" | "is") and starts_with_degree(side[1..])
-  })
-}
-
-// Each word with its meaning, or none if any is unknown. A word that modifies the next is left out.
-// Punctuation prevents that, so "less (easy)" isn't "less easy", though "less-easy" is.
-fn meanings(plain: Str) -> List<(Text, Word)>? {
-  var found = List<(Text, Word)>()
-  for clause in plain.replace("less-", "less ").replace("least-", "least ").split_in(punctuation) {
-    words = words_of(clause)
-    for at, word in words {
-      joined = if at > 0 { modified(words[at - 1], word) } else { none }
-      if joined is not none { _ = found.pop() }
-      found.push((word, try (joined else meaning(word))))
-    }
-  }
-
-  for at in 0..found.size {
-    if found[at].1 is :degree(degree) and stands_for_numbers(found, at) {
-      found[at].1 = :numbers(degree)
-    }
-  }
-
-  found
-}
-
-// The text in lower case, with each number as one word.
-fn plain_of(text: Str) -> Text {
-  numerals.as_words(unicode.lower(text).replace("\u{2013}", "-")).replace("→", " ")
-}
-
 // How many words and numbers there are, apart from dates.
-pub fn word_count(text: Str) -> Size { words_of(plain_of(dates.removed_from(text) else text)).size }
+pub fn word_count(text: Str) -> Size { label_words.count(dates.removed_from(text) else text) }
 
-// Returns none unless all of the text is made of the words above. A date counts for nothing, and
+// Returns none unless all of the text is made of a label's words. A date counts for nothing, and
 // what's beside it needs a scale or a degree, since the rest of "2026-12-03 10:30" marks no place.
 pub fn parse(text: Str) -> Caption? {
   undated = dates.removed_from(text)
-  plain = plain_of(undated else text)
-  caption = try parse_plain(plain)
+  plain = label_words.plain(undated else text)
+  words = try label_words.split(plain)
+  caption = try caption_of(words)
   if undated is not none and caption.scales.is_empty() and caption.degrees.is_empty() {
     return none
   }
 
   if not caption.key().is_empty() or not caption.sides.is_empty() { return caption }
-  with_limit(plain, "min", caption) else with_limit(plain, "max", caption) else caption
-}
-
-fn parse_plain(plain: Str) -> Caption? {
-  if equated(plain) is some(keyed) { return keyed }
-  caption = try caption_of(plain)
-  key = numbered_ends(caption, terms_of(try meanings(plain))) else return caption
-  Caption { ..caption, kind: :two_ended_key(key) }
+  with_limit(words, "min", caption) else with_limit(words, "max", caption) else caption
 }
 
 // Reads a title whose only degree is a "min" or a "max" that comes after it. That's a limit in
 // "Effort (max 5)", and may be a limit or a unit in "Effort (min)". `literal` takes it as a degree.
-fn with_limit(plain: Str, limit: Str, literal: Caption) -> Caption? {
-  (before, some(after)) = plain.cut_text(limit) else return none
-  title = try parse_plain("{before}{after}")
-  kinds = [title.kind, (try parse_plain(before)).kind]
+fn with_limit(words: [Word], limit: Str, literal: Caption) -> Caption? {
+  at = try words.find_where(word => word.text == limit)
+  (before, word, after) = (words[..at], words[at], words[at + 1..])
+  title = try caption_of(before + after)
+  kinds = [title.kind, (try caption_of(before)).kind]
   if kinds.any(kind => kind is not :title | :titled_key(_)) { return none }
-  has_number =
-    after.starts_with(" ") and meaning(words_of(after).first() else "") is some(:number(_))
+  next = after.first_where(other => other.meaning is not :punctuation | :colon)
+  has_number = word.after.starts_with(" ") and next?.meaning is some(:number(_))
   if has_number or title.kind is :titled_key(_) { return Caption { ..title, numbers: [] } }
-  if before.has('(') or before.has('[') { Caption { ..literal, kind: :title_or_end } } else { none }
+  is_bracketed = word.before.has('(') or word.before.has('[')
+  if is_bracketed { Caption { ..literal, kind: :title_or_end } } else { none }
 }
 
-// The key of a label such as "1 (easy) to 5 (hard)", which has a number for each of the two ends.
-fn numbered_ends(caption: Caption, terms: [Word]) -> List<KeyEntry>? {
-  if caption.degrees.size != 2 or not caption.sides.is_empty() { return none }
-  words = terms.filter(term => term is not :equals)
-  key_by_side(caption, words, -1) else key_by_side(caption, words, 1)
-}
+// What the words say, with any "min" or "max" as a degree.
+fn caption_of(typed: [Word]) -> Caption? {
+  with_colons = label_words.joined(typed)
+  words = with_colons.filter(word => word.meaning is not :colon)
+  caption = try named_in(words)
+  terms = terms_of(words)
 
-// Pairs each degree with the number that's `side` words away, or returns none if one has none.
-fn key_by_side(caption: Caption, terms: [Word], side: Int) -> List<KeyEntry>? {
-  var key = List<KeyEntry>()
-  for at, term in terms {
-    :degree(degree) = term else continue
-    if terms.get(at + side) is not some(:number(_)) { return none }
-    amount = caption.numbers[terms[..at + side].count(earlier => earlier is :number(_))]
-    key.push(KeyEntry { amount, degree })
+  // In a label that has no "=", a colon stands for one if that makes a key.
+  may_use_colons = with_colons.size > words.size and words.all(word => word.text != "=")
+  keyed = equated(caption, if may_use_colons { terms_of(with_colons) } else { terms }, words)
+  if keyed is not none { return keyed }
+  if words.any(word => word.is_tight_equals()) { return none }
+  degrees = degrees_in(terms)
+  kind: Kind = if degrees.size == 2
+      and caption.sides.is_empty()
+      and numbered_ends(terms) is some(key) {
+    :two_ended_key(key)
+  } else if degrees.is_empty() and not caption.scales.is_empty() {
+    :title
+  } else {
+    caption.kind
   }
 
-  key
+  Caption { ..caption, kind, degrees }
 }
 
-fn caption_of(plain: Str) -> Caption? {
-  words = words_of(plain)
-  is_only_units = words.any(word => word != "to")
-    and words.all(word => word == "to" or meaning(word) is some(:unit(_)))
-  var caption = Caption {}, follows_number = false
-  meant_words = try meanings(plain)
-  for (word, meant) in meant_words {
-    match meant {
-      :names(scale) => caption.scales.push_unique(scale)
+// The scales, numbers, units and sides that the words name, or none if they're no label.
+fn named_in(words: [Word]) -> Caption? {
+  if words.is_empty() { return none }
+  is_only_units = words.any(word => word.text != "to")
+    and words.all(word => word.text == "to" or word.meaning is :unit(_))
+  var caption = Caption { kind: if is_only_units { :only_units } else { :plain } }
+  for at, word in words {
+    match word.meaning {
+      :names(scale) | :rates(scale, _) => caption.scales.push_unique(scale)
       :names_ease => {
         caption.scales.push_unique(:effort)
         caption.is_ease = true
       }
-      :degree(_) | :numbers(_) => {}
-      :rates(scale, _) => caption.scales.push_unique(scale)
-      :number(number) => caption.numbers.push(Amount { number })
+      :number(amount) => caption.numbers.push(amount)
       :unit(unit) => {
-        // "Day 1" and "Work week" are more likely ideas than labels.
-        is_alone = is_only_units or plain.contains("({word})")
-        if not (word.ends_with("s") or follows_number or is_alone) { return none }
-        if follows_number { caption.numbers[caption.numbers.size - 1].unit = unit }
+        if not is_only_units and not is_sure_unit(words, at) { return none }
         caption.units.push(unit)
       }
       :side(way) => caption.sides.push(way)
-      :equals | :filler => continue
+      :degree(_) | :higher_or_lower(_) | :equals | :colon | :punctuation | :filler => {}
     }
-
-    follows_number = meant is :number(_)
   }
 
-  caption.degrees =
-    terms_of(meant_words).filter_map(term => if term is :degree(degree) { degree } else { none })
-  caption.degrees.dedup()
-  if is_only_units { caption.kind = :only_units }
-  if not caption.scales.is_empty() and caption.degrees.is_empty() { caption.kind = :title }
-  if words.is_empty() { none } else { caption }
+  caption
 }
 
-// The words that matter, with each rating as a degree of the label's scale. "high effort", "low
+// A singular unit needs a number or parentheses, since "Day 1" and "Work week" are more likely
+// ideas than labels.
+fn is_sure_unit(words: [Word], at: Int) -> Bool {
+  unit = words[at].text
+  unit.ends_with("s")
+    or label_words.number_before(words[..at]) is not none
+    or words.any(word => word.text == unit and word.is_in_parentheses())
+}
+
+// Whether the first of these words, apart from those that don't matter, is a degree.
+fn starts_with_degree(words: [Word]) -> Bool {
+  words.first_where(
+    word => word.meaning is not :filler | :unit(_) | :names(_) | :names_ease
+  )?.meaning is some(:degree(_) | :rates(_, _))
+}
+
+// Whether the word is a "higher" or a "lower" that "=" or "is" joins to a degree, on either side.
+fn stands_for_numbers(words: [Word], at: Int) -> Bool {
+  if words[at].text != "higher" and words[at].text != "lower" { return false }
+  (before, after) = (words[..at].reversed(), words[at + 1..])
+
+  // "higher effort" is a degree itself.
+  if after.first()?.meaning is some(:names(_) | :names_ease) { return false }
+  [before[..], after].any(side => {
+    side.first()?.text is some("=" | "is") and starts_with_degree(side[1..])
+  })
+}
+
+// What matters in the words, with each rating as a degree of the label's scale. "high effort", "low
 // ease" and "hard/costly" each become one high degree.
-fn terms_of(words: [(Text, Word)]) -> List<Word> {
-  is_ease = words.any(word => word.1 is :names_ease)
-  var rest = words.map(word => word.1).filter(word => word is not :filler | :unit(_))
-  var terms = List<Word>()
+fn terms_of(take words: List<Word>) -> List<Meaning> {
+  for at in 0..words.size {
+    if words[at].meaning is :degree(degree) and stands_for_numbers(words, at) {
+      words[at].meaning = :higher_or_lower(degree)
+    }
+  }
+
+  var rest = words.map(word => word.meaning).filter(meaning => meaning is not :filler | :unit(_))
+  is_ease = rest.has(:names_ease)
+  var terms = List<Meaning>()
   while not rest.is_empty() {
-    (term, size): (Word, Int) = match rest[..] {
+    (term, size): (Meaning, Int) = match rest[..] {
       [:degree(amount), :names(_), ..] => (:degree(amount), 2)
       [:degree(amount), :names_ease, ..] => (:degree(amount.opposite()), 2)
       [:degree(amount), ..] if is_ease => (:degree(amount.opposite()), 1)
       [:rates(_, rated), ..] => (:degree(rated), 1)
+      [:colon, ..] => (:equals, 1)
       else => (rest[0], 1)
     }
 
@@ -289,51 +188,75 @@ fn terms_of(words: [(Text, Word)]) -> List<Word> {
   terms
 }
 
-// "lower = easier" says the same as "higher = harder".
-fn comparison(size: Degree, degree: Degree) -> KeyEntry {
-  KeyEntry { amount: none, degree: if size is :high { degree } else { degree.opposite() } }
+fn degrees_in(terms: [Meaning]) -> List<Degree> {
+  var degrees = terms.filter_map(term => if term is :degree(degree) { degree } else { none })
+  degrees.dedup()
+  degrees
 }
 
-// Returns none unless the text equates each degree with a number, or with "higher" or "lower". If
-// it names its axis first, it's a title with a key, and has no degree of its own. Otherwise it's a
-// lone key, as "5 = high effort" is.
-fn equated(plain: Str) -> Caption? {
-  spaced = if plain.has('=') { plain.replace("=", " = ") } else { plain.replace(":", " {colon} ") }
-  caption = try caption_of(spaced)
+// The key of a label such as "1 (easy) to 5 (hard)", which has a number for each of the two ends.
+fn numbered_ends(terms: [Meaning]) -> List<KeyEntry>? {
+  unjoined = terms.filter(term => term is not :equals)
+  key_by_side(unjoined, -1) else key_by_side(unjoined, 1)
+}
+
+// Pairs each degree with the number that's `side` terms away, or returns none if one has none.
+fn key_by_side(terms: [Meaning], side: Int) -> List<KeyEntry>? {
+  var key = List<KeyEntry>()
+  for at, term in terms {
+    :degree(degree) = term else continue
+    some(:number(amount)) = terms.get(at + side) else return none
+    key.push(KeyEntry { amount, degree })
+  }
+
+  key
+}
+
+// Pairs a degree with what it's equated to. "lower = easier" says the same as "higher = harder".
+fn entry_for(subject: Meaning?, degree: Degree) -> KeyEntry? {
+  match try subject {
+    :number(amount) => KeyEntry { amount, degree }
+    :higher_or_lower(:high) => KeyEntry { amount: none, degree }
+    :higher_or_lower(:low) => KeyEntry { amount: none, degree: degree.opposite() }
+    else => none
+  }
+}
+
+// Returns none unless each degree is equated with a number, or with "higher" or "lower".
+fn equated_key(terms: [Meaning]) -> List<KeyEntry>? {
+  var key = List<KeyEntry>()
+  for at, term in terms {
+    :degree(degree) = term else continue
+    sides = [-1, 1].filter(side => terms.get(at + side) is some(:equals))
+    key.push(try sides.filter_map(side => entry_for(terms.get(at + 2 * side), degree)).first())
+  }
+
+  key
+}
+
+// The caption as a key, if the terms make one. If they name the axis first, it's a title with a
+// key, and has no degree of its own. Otherwise it has no title, as "5 = high effort" hasn't.
+fn equated(caption: Caption, terms: [Meaning], words: [Word]) -> Caption? {
   if caption.scales.size > 1 or not caption.sides.is_empty() { return none }
-  words = try meanings(spaced)
-  terms = terms_of(words)
-  if caption.degrees.is_empty() {
+  key = try equated_key(terms)
+  first_degree = terms.find_where(term => term is :degree(_)) else {
     // "3 = medium" picks no end, but may be a part of a key too.
-    is_middle = terms[..] is [:number(_), :equals] | [:equals, :number(_)]
-      and words.any(word => word.1 is :filler)
+    is_middle = terms is [:number(_), :equals] | [:equals, :number(_)]
+      and words.any(word => word.meaning is :filler)
     return if is_middle { Caption { ..caption, kind: :lone_key([]) } } else { none }
   }
 
-  var key = List<KeyEntry>(), is_titled = false, numbers_seen = 0
-  for at, term in terms {
-    if term is :names(_) | :names_ease and key.is_empty() { is_titled = true }
-    if term is :number(_) { numbers_seen += 1 }
-    :degree(degree) = term else continue
-    key.push(match (terms[..at].last_items(2), terms[at + 1..]) {
-      ([:number(_), :equals], _) => KeyEntry { amount: caption.numbers[numbers_seen - 1], degree }
-      ([:numbers(size), :equals], _) => comparison(size, degree)
-      (_, [:equals, :number(_), ..]) => KeyEntry { amount: caption.numbers[numbers_seen], degree }
-      (_, [:equals, :numbers(size), ..]) => comparison(size, degree)
-      else => return none
-    })
+  if terms[..first_degree].any(term => term is :names(_) | :names_ease) {
+    // The key's own units aren't the axis's.
+    units = caption.units.filter(unit => key.all(entry => entry.amount?.unit != unit))
+    return Caption { ..caption, kind: :titled_key(key), units }
   }
 
-  if not is_titled {
-    if caption.degrees.size == 1 { return Caption { ..caption, kind: :lone_key(key) } }
+  degrees = degrees_in(terms)
+  if degrees.size == 1 { return Caption { ..caption, kind: :lone_key(key), degrees } }
 
-    // A key for both ends that has only numbers is left to `numbered_ends`.
-    return if has_comparison(key) { Caption { ..caption, kind: :two_ended_key(key) } } else { none }
-  }
-
-  // The key's own units aren't the axis's.
-  units = caption.units.filter(unit => key.all(entry => entry.amount?.unit != unit))
-  Caption { ..caption, kind: :titled_key(key), degrees: [], units }
+  // A key for both ends that has only numbers is left to `numbered_ends`.
+  if has_comparison(key) { Caption { ..caption, kind: :two_ended_key(key), degrees } } else { none }
 }
 
 const quadrant_titles = [
@@ -343,8 +266,9 @@ const quadrant_titles = [
 
 // Whether the text names a quarter of the chart, as "Quick wins" or "low effort, high value" does.
 pub fn is_quadrant_title(text: Str) -> Bool {
-  quadrant_titles.has(unicode.lower(text).replace("-", " ").trim_chars(separators).trim_suffix("s"))
-    or (parse(text) is some(caption) and caption.scales.size > 1)
+  quadrant_titles.has(
+    unicode.lower(text).replace("-", " ").trim_chars(label_words.separators).trim_suffix("s")
+  ) or (parse(text) is some(caption) and caption.scales.size > 1)
 }
 
 expect parse("High business value") == Caption { scales: [:benefit], degrees: [:high] }

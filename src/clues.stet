@@ -1,8 +1,9 @@
 // Works out which axis a label is for, and which end of it, from where the label stands.
 import unicode
-import ./captions { Caption, Degree }
+import ./captions { Caption }
 import ./frames { Frame }
 import ./grid { Grid, Phrase, moved }
+import ./label_words { Degree }
 import ./marks { Step, east, north, south, west }
 import ./votes { Scale }
 

@@ -1,8 +1,9 @@
 // Reads the numbers along an axis, and says which end has the larger.
 import ./amounts { Amount, Unit, exceeds }
-import ./captions { Caption, Degree, KeyEntry }
+import ./captions { Caption, KeyEntry }
 import ./clues { Axis, Clue }
 import ./frames { Frame }
+import ./label_words { Degree }
 import ./marks { Step, east, north, south, west }
 import ./numerals
 import ./votes { Scale }

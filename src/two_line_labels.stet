@@ -4,6 +4,7 @@ import ./captions
 import ./clues { Clue }
 import ./frames { Frame }
 import ./grid { Phrase }
+import ./label_words
 
 // A line that's on an axis is on neither side, so "less" over "easy +-----" is two labels.
 fn are_on_one_side(frame: Frame, upper: Phrase, lower: Phrase) -> Bool {
@@ -15,7 +16,8 @@ fn are_on_one_side(frame: Frame, upper: Phrase, lower: Phrase) -> Bool {
 
 // The label that two phrases make, if they do. `lower` is right under `upper`, and shares a column.
 pub fn read(frame: Frame, upper: Phrase, lower: Phrase) -> Clue? {
-  if not captions.turns_around(upper.text, lower.text) or not are_on_one_side(frame, upper, lower) {
+  if not label_words.turns_around(upper.text, lower.text)
+      or not are_on_one_side(frame, upper, lower) {
     return none
   }
 
