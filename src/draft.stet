@@ -8,7 +8,7 @@ import ./grid { Phrase, tab_width }
 import ./idea_list { IdeaList }
 import ./legends
 import ./names
-import ./orientation { Orientation }
+import ./orientation
 import ./page { Page }
 import ./rating { Spot }
 import ./remarks { Point, Remark }
@@ -220,15 +220,6 @@ fn Draft.placements(self, blocks: [Block]) -> List<Placement> {
   placements
 }
 
-// `lines` are the pieces that are labels.
-fn Draft.growth(self, lines: [Piece], edit warnings: List<Remark>) -> Orientation {
-  claim (old warnings).is_prefix_of(warnings)
-
-  var labels = @labels.made_of(lines.map(line => line.phrase))
-  orientation.place_titles_and_keys(@frame, edit labels, edit warnings)
-  orientation.decide(@frame, labels, edit warnings)
-}
-
 // `team_keys` has the sure keys of everyone's charts, and teammates' legend keys. Fails with a
 // Remark if the axes' labels contradict each other.
 pub fn Draft.finish(self, team_keys: Set<Text>) -> Sketch {
@@ -249,7 +240,8 @@ pub fn Draft.finish(self, team_keys: Set<Text>) -> Sketch {
   labels = blocks.filter_map(block => if block.is_label() { block.pieces[0] } else { none })
   inner = labels.filter(label => @is_on_chart([label]) and not @is_out_of_place(label))
   var warnings = @warnings + @text_warnings(blocks)
-  growth = @growth(labels, edit warnings)
+  growth =
+    orientation.find(@frame, @labels.made_of(labels.map(label => label.phrase)), edit warnings)
   Sketch {
     growth,
     glossary: @glossary,

@@ -1,4 +1,5 @@
 import ./marks
+import ./orientation { Orientation }
 
 // Reads a chart whose author's teammates have the ideas in `known`.
 fn parse(lines: [Text], first_row: Int, known: [Str] = []) -> Sketch {

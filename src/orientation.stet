@@ -1,6 +1,6 @@
 // Decides which axis is effort and which is benefit, and which way each one grows. There are eight
 // possibilities, and each label rules some out.
-part orientation_terms, orientation_titles
+part orientation_labels, orientation_terms, orientation_titles
 
 import ./captions { Caption, KeyEntry }
 import ./clues { Axis, Clue, Place, axis_of }
@@ -14,6 +14,19 @@ import ./votes { Scale }
 pub data Orientation { effort: Way, benefit: Way }
 
 pub type Way = Step where it == north or it == south or it == west or it == east
+
+// A chart's frame, and its axis labels in reading order. If any label names ease, a plain "high" on
+// the axis of effort is the easy end.
+type Axes { frame: Frame, labels: List<Clue>, counts_ease: Bool }
+  claim @counts_ease == any clue in @labels { clue.caption.is_ease }
+
+fn Axes.new(frame: Frame, labels: [Clue]) -> Axes {
+  Axes { frame, labels, counts_ease: labels.any(clue => clue.caption.is_ease) }
+}
+
+fn Axes.numbers(self, axis: Axis, growth: Orientation) -> Numbering {
+  numbering.read(@labels, @frame, axis, growth.scale_on(axis))
+}
 
 fn Orientation.scale_on(self, axis: Axis) -> Scale {
   if axis_of(@effort) == axis { :effort } else { :benefit }
@@ -60,74 +73,6 @@ fn Choices.narrow(edit self, passes: fn(Orientation) -> Bool) -> Bool {
   if not @left.any(passes) { return false }
   @left.retain(passes)
   true
-}
-
-// On an axis of ease, "hard" is the opposite of a plain "high".
-fn are_opposites(a: Caption, b: Caption, counts_ease: Bool) -> Bool {
-  ([first], [second]) = (a.degrees[..], b.degrees[..]) else return false
-  is_turned = counts_ease and a.scales.has(:effort) != b.scales.has(:effort)
-  (first != second) != is_turned
-}
-
-// A label that's behind the vertical axis may be that axis's, and then it's no partner for one
-// that's along the horizontal axis. Two lone keys that the axis runs between are partners.
-fn share_an_axis(frame: Frame, a: Clue, b: Clue) -> Bool {
-  if not a.caption.scales.is_empty() and not b.caption.scales.is_empty() {
-    return a.caption.scales == b.caption.scales
-  }
-
-  if a.caption.kind is :lone_key(_)
-      and b.caption.kind is :lone_key(_)
-      and max(a.phrase.first, b.phrase.first) > frame.right {
-    return true
-  }
-
-  not clues.is_in_side_margin(frame, a.phrase) and not clues.is_in_side_margin(frame, b.phrase)
-}
-
-// With no numbers to explain, "higher = harder" is no label's opposite.
-fn only_names(clue: Clue, frame: Frame, labels: [Clue]) -> Bool {
-  captions.has_comparison(clue.caption.key())
-    and not axes_for_key(frame, labels, clue.caption.key(), :horizontal).has(:horizontal)
-}
-
-// Two opposite labels on one row are left and right of each other, wherever they stand.
-fn with_pairs_resolved(frame: Frame, labels: [Clue], counts_ease: Bool) -> List<Clue> {
-  labels.map(clue => {
-    partner = labels.first_where(other => {
-      other.phrase.row == clue.phrase.row
-        and are_opposites(clue.caption, other.caption, counts_ease)
-        and other.may_be_for(:horizontal)
-        and share_an_axis(frame, clue, other)
-        and not only_names(other, frame, labels)
-    }) else return clue
-
-    end = if clue.phrase.first < partner.phrase.first { west } else { east }
-    own = Place { axis: :horizontal, end }
-
-    // With one at each end, as in "1 = easy +-----+ 5 = hard", neither is the vertical axis's key.
-    if clue.caption.kind is :lone_key(_)
-        and clue.places.has(own)
-        and partner.places.has(Place { ..own, end: end.opposite() }) {
-      return Clue { ..clue, places: [own] }
-    }
-
-    places = clue.places.map(place => if place.axis is :horizontal { own } else { place })
-
-    Clue { ..clue, places }
-  })
-}
-
-// "weeks -->" is a title with an arrow, but among other units it's a number, and overrules arrows.
-fn without_arrows_of_units(labels: [Clue]) -> List<Clue> {
-  labels.map(clue => {
-    if clue.caption.kind is not :only_units { return clue }
-    series = labels.filter(
-      other => other.caption.kind is :only_units and other.may_be_for(clue.places[0].axis)
-    )
-    units = Set.of(series.flat_map(other => other.caption.units))
-    if units.size > 1 { Clue { ..clue, degree: none } } else { clue }
-  })
 }
 
 // An axis with an arrowhead at only one end grows toward it.
@@ -212,82 +157,6 @@ fn follow_words(labels: [Clue], counts_ease: Bool) -> Choices {
   choices
 }
 
-// "1 (easy) to 5 (hard)" only reads from the left, and "5 = hard" only labels an end, if there turn
-// out to be no numbers to go by.
-fn without_keyed_degree(clue: Clue) -> Clue {
-  if clue.caption.key().is_empty() { clue } else { Clue { ..clue, degree: none } }
-}
-
-// The axis of the scale that a key names, or if it names none, the one that it's beside.
-fn axis_of_key(clue: Clue, growth: Orientation) -> Axis {
-  [scale] = clue.caption.scales else return clue.places[0].axis
-  if growth.scale_on(:horizontal) == scale { :horizontal } else { :vertical }
-}
-
-// Which scale each axis is for, before any key has been read.
-fn named(frame: Frame, labels: [Clue], counts_ease: Bool) -> Orientation {
-  // Of two titles in corners, one under the chart is the likelier to be the horizontal axis's.
-  by_likelihood = labels.sorted_by(clue => (frame.contains(clue.phrase.start()), -clue.phrase.row))
-  follow_words(by_likelihood.map(clue => without_keyed_degree(clue)), counts_ease).left[0]
-}
-
-// Turns each label that has a key into a title for one axis, and a label for the end that the key
-// picks. The axis is settled first, so that a key can't escape a contradiction by changing axes.
-fn with_keys_resolved(frame: Frame, labels: [Clue], counts_ease: Bool) -> List<Clue> {
-  claim if succeeds {
-    every clue in labels {
-      if has_no_key(clue) {
-        any word in result { identical(word, clue) }
-      }
-    }
-  }
-
-  if labels.all(clue => clue.caption.key().is_empty()) { return labels }
-  growth = named(frame, labels, counts_ease)
-  labels.flat_map(clue => {
-    var meant: List<Clue> = [clue]
-    if clue.caption.key().is_empty() { return meant }
-    axis = axis_of_key(clue, growth)
-    scale = growth.scale_on(axis)
-    numbers: Numbering = if clue.caption.kind is :lone_key(_) {
-      :ordered(
-        numbering.explained(clue.caption.numbers, labels, frame, axis, scale) else return meant
-      )
-    } else {
-      numbering.read(labels, frame, axis, scale)
-    }
-
-    meant[0].give_to(axis)
-    if numbers is :ordered(span) {
-      meant[0].degree = none
-      (caption, place) =
-        (Caption { scales: clue.caption.scales }, Place { axis, end: span.larger_end })
-      for degree in span.degrees_at_larger_end(clue.caption.key()) {
-        meant.push(Clue { phrase: clue.phrase, caption, degree, places: [place] })
-      }
-    }
-
-    meant
-  })
-}
-
-// The labels as they're meant, which for some depends on the others.
-fn resolved(frame: Frame, labels: [Clue], counts_ease: Bool) -> List<Clue> {
-  claim if succeeds {
-    every clue in labels {
-      if stands_alone(clue, labels, counts_ease) {
-        any word in result { identical(word, clue) }
-      }
-    }
-  }
-
-  with_keys_resolved(
-    frame,
-    with_pairs_resolved(frame, without_arrows_of_units(labels), counts_ease),
-    counts_ease,
-  )
-}
-
 // Where a warning about the axes is given.
 fn corner(frame: Frame) -> Point { Point { row: frame.bottom, column: frame.left } }
 
@@ -332,10 +201,9 @@ fn undirected_warning(frame: Frame, axis: Axis) -> Remark {
 // Gives the axis a direction, if the words have left that open.
 fn Choices.direct(
   edit self,
-  frame: Frame,
+  axes: Axes,
   axis: Axis,
   numbers: Numbering,
-  counts_ease: Bool,
   edit warnings: List<Remark>,
 ) {
   proved require is_named(@left)
@@ -352,10 +220,10 @@ fn Choices.direct(
 
   claim every choice in @left {
     if (old @left).has(reversed(choice, axis)) {
-      grows_as_shown(choice, axis, shown_end(numbers, frame, axis), counts_ease)
-        and (if numbers is :unordered { warnings.has(unordered_warning(frame, axis)) })
-        and if shown_end(numbers, frame, axis) is none {
-          warnings.has(undirected_warning(frame, axis))
+      grows_as_shown(choice, axis, shown_end(numbers, axes.frame, axis), axes.counts_ease)
+        and (if numbers is :unordered { warnings.has(unordered_warning(axes.frame, axis)) })
+        and if shown_end(numbers, axes.frame, axis) is none {
+          warnings.has(undirected_warning(axes.frame, axis))
         }
     }
   }
@@ -363,20 +231,25 @@ fn Choices.direct(
   claim (old warnings).is_prefix_of(warnings)
 
   if @left.all(choice => choice.high_end(axis, false) == @left[0].high_end(axis, false)) { return }
-  shown: Step? = if numbers is :ordered(span) { span.larger_end } else { pointed_end(frame, axis) }
+  shown: Step? = if numbers is :ordered(span) {
+    span.larger_end
+  } else {
+    pointed_end(axes.frame, axis)
+  }
+
   usual = if axis is :horizontal { east } else { north }
-  _ = @narrow(choice => choice.high_end(axis, counts_ease) == (shown else usual))
-  if numbers is :unordered { warnings.push(unordered_warning(frame, axis)) }
-  if shown is none { warnings.push(undirected_warning(frame, axis)) }
+  _ = @narrow(choice => choice.high_end(axis, axes.counts_ease) == (shown else usual))
+  if numbers is :unordered { warnings.push(unordered_warning(axes.frame, axis)) }
+  if shown is none { warnings.push(undirected_warning(axes.frame, axis)) }
 }
 
 // Words count first, then numbers, and then arrowheads. What they leave open is assumed, with a
 // warning. Fails if the words contradict each other.
-pub fn decide(frame: Frame, labels: [Clue], edit warnings: List<Remark>) -> Orientation {
-  spec is_ease = any clue in labels { clue.caption.is_ease }
+fn Axes.decide(self, edit warnings: List<Remark>) -> Orientation {
+  spec is_ease = any clue in @labels { clue.caption.is_ease }
 
   // No label is ever overruled, and a chart is only refused if there's no way to honor them all.
-  claim if resolved(frame, labels, is_ease) returns words {
+  claim if @resolved() returns words {
     if succeeds {
       is_square(result) and are_true(words, result, is_ease)
     } else {
@@ -386,8 +259,8 @@ pub fn decide(frame: Frame, labels: [Clue], edit warnings: List<Remark>) -> Orie
 
   // Nobody's votes are turned upside down: the end that says "easy" or "worse" never has the most.
   claim if succeeds {
-    every clue in labels {
-      if stands_alone(clue, labels, is_ease)
+    every clue in @labels {
+      if stands_alone(clue, @labels, is_ease)
           and clue.caption.scales is [scale]
           and clue.degree is some(degree)
           and clue.places is [place]
@@ -399,26 +272,35 @@ pub fn decide(frame: Frame, labels: [Clue], edit warnings: List<Remark>) -> Orie
 
   // An axis that no words direct goes by its numbers or its arrowhead, and a guessed direction
   // always comes with a warning.
-  claim if succeeds and resolved(frame, labels, is_ease) returns words {
+  claim if succeeds and @resolved() returns words {
     every axis: Axis {
-      numbers = numbering.read(labels, frame, axis, measured(result, axis))
-      shown = shown_end(numbers, frame, axis)
+      numbers = numbering.read(@labels, @frame, axis, measured(result, axis))
+      shown = shown_end(numbers, @frame, axis)
       if not is_worded(words, result, axis, is_ease) {
         grows_as_shown(result, axis, shown, is_ease)
-          and (if numbers is :unordered { warnings.has(unordered_warning(frame, axis)) })
-          and if shown is none { warnings.has(undirected_warning(frame, axis)) }
+          and (if numbers is :unordered { warnings.has(unordered_warning(@frame, axis)) })
+          and if shown is none { warnings.has(undirected_warning(@frame, axis)) }
       }
     }
   }
 
   claim (old warnings).is_prefix_of(warnings)
 
-  counts_ease = labels.any(clue => clue.caption.is_ease)
-  var choices = follow_words(resolved(frame, labels, counts_ease), counts_ease)
-  choices.name_axes(frame, edit warnings)
-  across = numbering.read(labels, frame, :horizontal, choices.left[0].scale_on(:horizontal))
-  upright = numbering.read(labels, frame, :vertical, choices.left[0].scale_on(:vertical))
-  choices.direct(frame, :horizontal, across, counts_ease, edit warnings)
-  choices.direct(frame, :vertical, upright, counts_ease, edit warnings)
+  var choices = follow_words(@resolved(), @counts_ease)
+  choices.name_axes(@frame, edit warnings)
+  (across, upright) = (@numbers(:horizontal, choices.left[0]), @numbers(:vertical, choices.left[0]))
+  choices.direct(self, :horizontal, across, edit warnings)
+  choices.direct(self, :vertical, upright, edit warnings)
   choices.left[0]
+}
+
+// The labels are in reading order. Fails with a Remark if they contradict each other.
+pub fn find(frame: Frame, labels: [Clue], edit warnings: List<Remark>) -> Orientation {
+  claim (old warnings).is_prefix_of(warnings)
+
+  var axes = Axes(frame, labels)
+  axes.settle_limits()
+  axes.place_title(edit warnings)
+  axes.place_keys(edit warnings)
+  axes.decide(edit warnings)
 }

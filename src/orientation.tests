@@ -10,7 +10,7 @@ fn way_name(way: Step) -> Str {
 fn growth(lines: [Text]) -> Text {
   (frame, labels) = axes_of(lines)
   var warnings = List<Remark>()
-  found = decide(frame, labels, edit warnings)
+  found = Axes(frame, labels).decide(edit warnings)
   "{way_name(found.effort)} {way_name(found.benefit)}{"?".repeat(warnings.size)}"
 }
 
