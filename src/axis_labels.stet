@@ -11,10 +11,9 @@ import ./two_line_labels
 // A label, and the one or two lines that it's typed on.
 data Label { lines: List<Phrase>, clue: Clue }
 
-// Any line may yet turn out to be part of a name. So a label on two lines is in `labels` ahead of
-// each line's own reading, which counts if the other line is lost. `roles` are the page's, except
-// that a line which is only a label with its other line is one here.
-pub type AxisLabels { labels: List<Label>, pub readonly roles: List<Role> }
+// Any line may yet turn out to be part of a name. So a label on two lines comes ahead of each
+// line's own reading, which counts if the other line is lost.
+pub type AxisLabels { labels: List<Label> }
 
 // The label that two phrases make, unless either has a spot or is an idea by the legend.
 fn joined(page: Page, spots: Spots, upper: Size, lower: Size) -> Clue? {
@@ -30,7 +29,9 @@ fn read_arrows(edit labels: List<Label>, page: Page, spots: Spots) {
   for edit label in labels { drawing.aim(edit label.clue, label.lines) }
 }
 
-pub fn AxisLabels.new(page: Page, spots: Spots) -> AxisLabels {
+// The labels, and each phrase's role. That's the page's, except that a line which is only a label
+// with its other line now has a label's role.
+pub fn read(page: Page, spots: Spots) -> (AxisLabels, List<Role>) {
   var roles = page.roles, on_two_lines = List<Label>(), on_one_line = List<Label>()
   for index, phrase in page.phrases {
     if not spots.by_phrase.has(index) and page.label_at(index) is some(clue) {
@@ -56,12 +57,12 @@ pub fn AxisLabels.new(page: Page, spots: Spots) -> AxisLabels {
 
   var labels = on_two_lines + on_one_line
   read_arrows(edit labels, page, spots)
-  AxisLabels { labels, roles }
+  (AxisLabels { labels }, roles)
 }
 
 // The labels that are typed on these phrases, in reading order. No phrase is a line of two of them.
 pub fn AxisLabels.made_of(self, phrases: [Phrase]) -> List<Clue> {
-  var free = Set.of(phrases), found = List<Label>()
+  var free = Set.of(phrases), found = List<read Label>()
   for label in @labels {
     if not label.lines.all(line => free.has(line)) { continue }
     for line in label.lines { _ = free.swap_remove(line) }

@@ -55,12 +55,11 @@ pub fn Draft.new(lines: [Text], first_row: Int, list: IdeaList? = none) -> Draft
   page = Page(drawing, first_row, glossary)
   var warnings = drawing_warnings(page, drawing, first_row)
   spots = Spots(page, edit warnings)
-  labels = AxisLabels(page, spots)
-  neighbors = Neighbors(page, spots, labels.roles)
+  (labels, roles) = axis_labels.read(page, spots)
   Draft {
     frame: page.frame,
     glossary,
-    neighbors,
+    neighbors: Neighbors(page, spots, roles),
     labels,
     splits: page.splits(),
     arrowheads: page.arrowheads,

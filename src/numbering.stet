@@ -44,11 +44,13 @@ pub fn Span.degrees_at_larger_end(self, key: [KeyEntry]) -> List<Degree> {
 // A number where the axes meet is for the likelier one, unless it only lines up with the other's.
 fn axis_of_tick(tick: Clue, ticks: [Clue], frame: Frame) -> Axis {
   if tick.places.size == 1 { return tick.places[0].axis }
-  others = ticks.filter(other => other.phrase != tick.phrase)
-  is_in_row =
-    others.any(other => other.phrase.row == tick.phrase.row and other.may_be_for(:horizontal))
-  is_in_column =
-    others.any(other => other.phrase.row != tick.phrase.row and other.may_be_for(:vertical))
+  row = tick.phrase.row
+  is_in_row = ticks.any(
+    other => other.phrase.row == row
+      and other.phrase != tick.phrase
+      and other.may_be_for(:horizontal)
+  )
+  is_in_column = ticks.any(other => other.phrase.row != row and other.may_be_for(:vertical))
   match (is_in_row, is_in_column) {
     (true, false) => :horizontal
     (false, true)

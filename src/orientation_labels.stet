@@ -37,12 +37,12 @@ fn Axes.explained_by(self, key: [KeyEntry], usual: Axis = :horizontal) -> List<A
 // Whether `other` is the label's opposite, on its row and for the horizontal axis. With no numbers
 // to explain there, "higher = harder" is no label's opposite.
 fn Axes.is_partner(self, clue: Clue, other: Clue) -> Bool {
-  key = other.caption.key()
   other.phrase.row == clue.phrase.row
     and are_opposites(clue.caption, other.caption, @counts_ease)
     and other.may_be_for(:horizontal)
     and share_an_axis(@frame, clue, other)
-    and (not captions.has_comparison(key) or @explained_by(key).has(:horizontal))
+    and (not captions.has_comparison(other.caption.key())
+      or @explained_by(other.caption.key()).has(:horizontal))
 }
 
 // "weeks -->" is a title with an arrow, but among other units it's a number, and overrules arrows.

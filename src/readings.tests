@@ -1,5 +1,5 @@
 // Types up small charts and reads whole ones, for the tests of other modules.
-import ./axis_labels { AxisLabels }
+import ./axis_labels
 import ./board { Board }
 import ./clues { Clue }
 import ./frames { Frame }
@@ -20,7 +20,7 @@ pub fn board_of(charts: Str, list: IdeaList? = none) -> Board {
 pub fn axes_of(lines: [Text]) -> (Frame, List<Clue>) {
   page = Page(lines, 0, Glossary {})
   var warnings = List<Remark>()
-  (page.frame, AxisLabels(page, Spots(page, edit warnings)).made_of(page.phrases))
+  (page.frame, axis_labels.read(page, Spots(page, edit warnings)).0.made_of(page.phrases))
 }
 
 // Each idea's ranks for effort and benefit, and then each warning. A number that's typed over a
