@@ -77,6 +77,13 @@ test "of two lines over a teammate's idea, it may finish the one that nobody has
     == "API; Saved search box; \"Saved search box\" is taken as one wrapped name"
 }
 
+// The first answer is among README.md's limits. A long search of board.tests can find it too.
+test "a name that wraps over two phrases needs brackets, if a teammate has its first line and the other" {
+  bobs = ["Export to", "Dark"]
+  expect anns(["Export to\n|  Dark  CSV --*"], bobs) == "CSV; Dark; Export to"
+  expect anns(["[Export to\n|  Dark  CSV] --*"], bobs) == "Dark; Export to CSV"
+}
+
 const two_lines = "Dark\n|  Mode"
 
 test "a name wraps to spell an idea that a teammate placed through their legend" {
