@@ -44,11 +44,24 @@ fi
 expect_exit 0 "$PROGRAM" --help
 expect_text out usage
 
-# The examples are read without a warning, and give the report that README.md shows.
 project=$(dirname "$0")/..
+
+# Prints the first fenced block of README.md after the line that has this text.
+shown_after() {
+  awk -v text="$1" 'index($0, text) { found = 1 } found && /^```/ { if (fences++) exit; next } fences' \
+    "$project/README.md"
+}
+
+# README.md's first chart is read without a warning, and gives the report that it shows.
+shown_after '## A first chart' | sed '1,/^tmp\/main <</d; $d' > first.txt
+expect_exit 0 "$PROGRAM" < first.txt
+[ ! -s err ]
+shown_after 'It prints this report' | diff - out
+
+# So are the team's charts.
 expect_exit 0 "$PROGRAM" "$project"/examples/*.txt
 [ ! -s err ]
-sed -n '/^Combined chart/,/^```/p' "$project/README.md" | sed '$d' | diff - out
+shown_after "With Ann's and Cy's charts" | diff - out
 
 # So are the legend and the list.
 expect_exit 0 "$PROGRAM" --ideas "$project/examples/legend/ideas.txt" \
