@@ -1,51 +1,47 @@
 # Notes
 
-## Open questions about the spec
-- **Should `Cost (lower is better)` be a key?** It names one scale and rates the other, so it's passed over as
-  a quadrant's title, with no warning, just as `Cost (1 = best)` is.
-
 ## Rules that must always hold
-1. Stretching my chart never changes my rankings. A label that's typed into an axis is among README.md's
-   limits.
-2. Reversing a labeled axis never changes my rankings.
+README.md's limits list the known charts that break one of these.
+
+1. Stretching my chart never changes my rankings.
+2. Reversing a labeled axis never changes my rankings. Numbering it in any of the ways in README.md gives the
+   same rankings as labeling its ends in words, whether it runs forward or backward, across or upright.
 3. Ideas that I put at the same height, or in the same column, are tied on that axis, whatever order
    they're read in.
-4. If I leave an idea out, it gets no vote from me, for it or against it.
+4. If I leave an idea out, it gets no vote from me, for it or against it, even if it's in a legend or the
+   team's list.
 5. An idea is said to beat another exactly when everyone who placed both rated it both easier and
    better. A tie isn't a win.
 6. If my chart can't be read, or a name on it is left out, I'm told where.
-7. Numbering my axis in any of the ways in README.md gives the same rankings as labeling its ends in
-   words, whether it runs forward or backward, across or upright.
-8. Moving a key along its numbered axis, with or without its title, never changes my rankings. The
-   one exception is among README.md's limits.
-9. If my axis's numbers can't be put in order, and no words give its direction, I'm told.
-10. A name that I type on one line, clear of the axes, is never split in two without my being told.
-    A group is several names.
-11. Typing a name that stands for an idea, in place of the idea's own name at the same spot, never
+7. A key gives the same rankings wherever I type it along its numbered axis, with or without its title, and
+   whether it has the axis's own number or says `higher` or `lower`.
+8. If my axis's numbers can't be put in order, and no words give its direction, I'm told.
+9. A name that I type on one line, clear of the axes, is never split in two without my being told.
+   A group is several names.
+10. Typing a name that stands for an idea, in place of the idea's own name at the same spot, never
     changes a ranking, a disagreement or who beats whom. A marker isn't such a name, and nor is a label
-    that's outside the chart or typed over an axis. The two exceptions, a `V` under a line and a wrap
-    that's in doubt, are among README.md's limits.
-12. My legend applies only to my chart: my `A` and a teammate's may be different ideas.
-13. Being in a legend or the team's list never gets an idea a vote from someone who didn't place it.
-14. Ideas in one group are tied on both axes on my chart, in whatever order I type them.
-15. A group gives the same rankings as a leader line from each of its ideas to that one spot.
-16. `higher = harder` and its like give the same rankings as a key with my axis's own number, wherever I
-    type them along it.
-17. An arrowhead on a leader line, or a wider gap before a label's arrow, never turns my axis around.
-18. A date, or a one-word signature after a blank line, never changes my rankings.
+    that's outside the chart or typed over an axis.
+11. My legend applies only to my chart: my `A` and a teammate's may be different ideas.
+12. A group gives the same rankings as a leader line from each of its ideas to that one spot. So its ideas are
+    tied on both axes, in whatever order I type them.
+13. An arrowhead on a leader line, or a wider gap before a label's arrow, never turns my axis around.
+14. A date, or a one-word signature after a blank line, never changes my rankings.
 
 ## Other rules
-- Someone who left an idea out abstains, so a pair is judged by those who placed both ideas, even if
-  that's one person. The report keeps such pairs apart from those that the whole team voted on, and
-  says who voted.
-- A name with no marker stands at its middle, since that's the only point that stays put when an axis
-  is reversed. So names of different lengths that start in one column aren't tied, and a name that
-  wraps onto two lines stands between them.
-- If any chart can't be read, there's no report. That covers a chart with no axes, labels that
-  contradict each other, a marker or a line that doesn't give one name one spot, an idea that's on a
-  chart twice under any of its names, and a person with two charts.
-- Where nothing says otherwise, effort grows to the right and benefit upward, with a warning. Words
-  overrule numbers, and numbers overrule arrowheads. An axis of "ease" is effort counted backward.
+These are the ones that neither SPEC.md nor README.md gives.
+
+### The whole chart
+- A chart is refused if it has no axes, labels that contradict each other, or a marker or a line that doesn't
+  give one name one spot. So is a person's second chart.
+- Columns are those of a terminal: a wide character takes two, and tabs stop every 8, with a warning.
+- Text that's outside the axes is an idea if its marker is inside. A name may run past the open end of the
+  horizontal axis.
+- A date inside the chart is an idea. Beside other text it counts for nothing, so `Max  2026-12-03` is a word
+  that's alone on its line, and `hard 2026-12-03` is `hard`. With only numbers or a time, it's all left out.
+- After a blank line, a lone word's arrow has to be on its own line. `1-5` and `low-effort` are two words each.
+
+### Axis labels
+- If nothing names the axes, effort runs across, with a warning. An axis of "ease" is effort counted backward.
 - "less" and "least" turn the next word around, as in `less easy`, but not across punctuation, as in
   `less (easy)`. "easy" and "hard" mean the same on an axis of ease.
 - A label that wraps after `less` stands on whichever of its rows is at an end or beside an axis, and counts
@@ -56,6 +52,13 @@
   text is in parentheses.
 - Two opposite labels on one row are left and right of each other, unless they may be for different
   axes: they name different scales, or one is in the side margin and they don't both name one.
+- A title under a box's corner or in its side margin counts among the labels that decide which axis
+  a title over a corner is for. One that ends an edge, as in `+-----+ Effort`, doesn't.
+- The inside corner of an L or a box counts as a crossing.
+- A quadrant's title, such as "Quick wins", is a label and not an idea, unless it has a marker or is in the
+  chart's legend. A label that's typed over a line of an L or a box is inside it.
+
+### Numbers and keys
 - A number may be repeated along an axis. One number, or several equal ones, count as none.
 - Among other numbers, or beside a vertical axis, a range such as `3-5` or `3 to 5` counts as its last
   number, so that rule 2 holds for it.
@@ -78,64 +81,54 @@
 - The "other numbers" that make `5 = hard` a key don't include those of labels like it, or of
   `3 = medium`. Each such key is judged by itself, so on an axis of 1 to 10, `1 = easy` and a separate
   `5 = hard` contradict each other.
-- A title under a box's corner or in its side margin counts among the labels that decide which axis
-  a title over a corner is for. One that ends an edge, as in `+-----+ Effort`, doesn't.
-- The inside corner of an L or a box counts as a crossing.
 - Two labels such as `1 = high` and `5 = low`, at the two ends of one row, are the horizontal axis's.
 - A key that gives both ends goes by its own order: `(1 = easy, 5 = hard)` also fits an axis of 1 to
   10. A key's number may have a unit. If it can't be compared with the axis's numbers, the title only
   names the axis.
-- Text above, below or behind the axes is left out with a warning, unless its marker is inside. A
-  name may run past the open end of the horizontal axis.
-- A date inside the chart is an idea. Beside other text it counts for nothing, so `Max  2026-12-03` is a word
-  that's alone on its line, and `hard 2026-12-03` is `hard`. With only numbers or a time, it's all left out.
-- After a blank line, a lone word's arrow has to be on its own line. `1-5` and `low-effort` are two words each.
-- A quadrant's title, such as "Quick wins", and an axis word beside an axis are labels and not ideas,
-  unless they have a marker or are in the chart's legend. A label that's typed over a line of an L or a
-  box is inside it.
+
+### Names and their spots
+- A name with no marker stands at its middle, since that's the only point that stays put when an axis
+  is reversed. If it wraps onto two lines, it stands between them.
 - A name "follows its marker" if that's up to three spaces to its left, or at the end of a straight
   leader line there. A marker that comes right after other text or a line doesn't count, so
   `API* Sync* Tags*` is three ideas.
 - Two corners of leader lines, one right above the other or with only an axis or a line between,
   make one line. If that joins two spots, the chart is refused.
+- A line across the whole chart is a divider, but if it has no joint and leads to a name, its arrowhead directs
+  no axis.
+- A stroke of one cell that sticks out of an axis, in line with one of its labels, is a tick and no
+  leader line. But it is one if it joins a marker that has no other name to an axis word inside the
+  chart, and that word is right above or below a name.
+- A leader line with no marker or arrowhead points to its loose end, with a warning.
+- Names that differ by a typo stay two ideas, with a warning if nobody has both.
+
+### Wrapping
 - Of several phrases under a line of a name, the name wraps onto the one that closes its bracket or
   helps to spell a teammate's idea, or else onto the best aligned that could be part of it. Another
   of them that has no spot, and that no teammate has, gets a warning.
 - Two lines that might be one name, but are taken as two ideas, get a warning unless teammates have
   both, or one has the first and the chart has other ideas with no marker.
 - A chart only "has markers for its other ideas" if the lines in doubt have one between them too.
-- Dashes on an axis's own row are never a leader line. A line across the whole chart is a divider, but if
-  it has no joint and leads to a name, its arrowhead directs no axis.
-- A stroke of one cell that sticks out of an axis, in line with one of its labels, is a tick and no
-  leader line. But it is one if it joins a marker that has no other name to an axis word inside the
-  chart, and that word is right above or below a name.
-- A leader line with no marker or arrowhead points to its loose end, with a warning.
-- Names that differ by a typo stay two ideas, with a warning if nobody has both, unless both are listed.
-- Tied ideas share a rank and use up the next ones: 1, 2, 2, 4.
-- In the team's ranks a tie is half a win, and an idea that was never compared wins half. An idea can
-  rank behind one that it beats, if others placed only one of the two.
-- The combined chart shows order and ties, and not distance.
-- Each clash is listed once, under the more disputed of its two ideas.
-- Columns are those of a terminal: a wide character takes two, and tabs stop every 8, with a warning.
-- A line with only `Legend:` ends the drawing. A name goes through its chart's legend once, and then
-  through the team's list. An entry whose left side isn't placed is "unused", even if its idea is placed
-  under another name.
-- A left side is an idea inside the chart, unless it's a label that's typed over an axis. A box's borders
-  count as axes, and the dividers of a box or an L don't. A legend's `A` is never the word "a" of a label.
-- An entry with no `=`, an empty name or wording, a left side that's in a legend twice, a wording that's
-  on two lines of the list and a list that isn't UTF-8 are refused. A name of only hyphens or brackets is
-  empty. A control character is refused as on a chart, and a tab is a space.
-- An idea that the list lacks is "unlisted" where it's placed, even if the list is empty. A listed name
-  is printed with any brackets that it has there, and a legend's is printed as a chart's would be.
-- For wrapping, a teammate's ideas include the list's wordings, what teammates placed through their
-  legends, the left sides of my own legend, and my groups, even one that repeats an idea.
+- One of my groups counts as a teammate's idea even if it repeats an idea.
 - Lines that are each a left side of my legend, or a group of them, aren't joined to spell a teammate's
   idea, so `D` over `B` isn't "DB". A name wraps onto one that stands for an idea only if no other phrase
   helps to spell it.
 - Lines aren't joined to spell an idea that's plainly on my chart already, under any name. But if they
   spell another wording of it, and don't start with a teammate's idea, it's there twice and is refused.
+
+### Legends, the list and groups
+- An entry whose left side isn't placed is "unused", even if its idea is placed under another name.
+- For a left side that's typed over a line, a box's borders count as axes, and the dividers of a box or an L
+  don't. A legend's `A` is never the word "a" of a label.
+- In a legend or the list, a name of only hyphens or brackets is empty. A control character is refused there
+  as on a chart, and a tab is a space.
+- An idea is "unlisted" where it's placed, even if the list is empty. A legend's name is printed as a chart's
+  would be, without its brackets.
 - Brackets or quotes may go around a group or around its parts: `[A, B]` and `[A], [B]` are groups. A name
-  with an empty part, such as `A,,B`, is no group, and nor is a wrapped name or a legend's right side.
+  with an empty part, such as `A,,B`, is no group, and nor is a wrapped name.
 - A warning or a refusal about one idea of a group points at its part.
-- A group with a part that's only in the list stays a label where it reads as one, as `Cost, Impact` does,
-  unless another part is the legend's `A`. It gets a warning if I lack one of its ideas and a teammate has it.
+- A group that reads as a label, as `Cost, Impact` does, is ideas if one part is the legend's `A`. If it stays a
+  label, it gets a warning when I lack one of its ideas and a teammate has it.
+
+### The report
+- Each clash is listed once, under the more disputed of its two ideas.

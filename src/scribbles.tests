@@ -18,7 +18,7 @@ pub fn Sheet.new(layout: Layout) -> Sheet {
 
 pub fn Sheet.text(self) -> Text { @canvas.text() }
 
-// By the notes' rule: above, below or behind the axes. The open end of an axis runs on.
+// By README.md's rule: above, below or behind the axes. The open end of an axis runs on.
 pub fn Sheet.is_outside(self, row: Int, column: Int) -> Bool {
   is_beside = not left <= column <= right
   not top <= row <= bottom or match @layout.shape {
