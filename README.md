@@ -323,6 +323,7 @@ These are the known ways to get a wrong answer. Many give no warning, so check y
   stand. Write `Effort (higher = harder)` or `Effort (5 = hard)`.
 - `Cost (lower is better)` names one scale and rates the other, so it's passed over, as `Cost (1 = best)` is.
   Write `Cost (lower is cheaper)`.
+- `1=easy, 5=hard` with no title is left out, with a warning. Put spaces around each `=`.
 - `months  weeks  1 day` gives no direction, so the axis follows its arrowhead. Give every unit a number, or none.
 - `Best, Max` labels the end where it stands, and so does `Max` if there's no blank line between it and the chart.
   Sign with one word on a line, after a blank line.

@@ -1,5 +1,4 @@
-// Works out what the text of an axis label says, such as "easy", "high benefit" or "Effort
-// (weeks)".
+// Works out what an axis label says, such as "easy", "high benefit" or "Effort (weeks)".
 import unicode
 import ./amounts { Amount, Unit }
 import ./dates
@@ -90,6 +89,8 @@ fn caption_of(typed: [Word]) -> Caption? {
   may_use_colons = with_colons.size > words.size and words.all(word => word.text != "=")
   keyed = equated(caption, if may_use_colons { terms_of(with_colons) } else { terms }, words)
   if keyed is not none { return keyed }
+
+  // Any other label needs a space or punctuation on each side of an "=".
   if words.any(word => word.is_tight_equals()) { return none }
   degrees = degrees_in(terms)
   kind: Kind = if degrees.size == 2

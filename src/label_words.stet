@@ -53,7 +53,7 @@ fn meaning(word: Str) -> Meaning? {
     "right" => :side(marks.east)
     "top" | "up" => :side(marks.north)
     "bottom" | "down" => :side(marks.south)
-    "is" | "=" | "\u{2236}" => :equals
+    "is" | "=" | "\u{2236}" => :equals  // The last is the sign for a ratio.
     ":" => :colon
     "at" | "on" | "the" => :filler
     "medium" | "med" | "mid" | "very" | "a" | "of" | "to" | "in" | "axis" => :filler
